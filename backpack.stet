@@ -2,6 +2,7 @@
 
 pub module
 
+import ./rules { are_apart, covers, find_obstacle, is_inside }
 import ./shape
 
 pub type Shape = shape.Shape
@@ -9,3 +10,107 @@ pub type Rotation = shape.Rotation
 pub type Length = shape.Length
 pub type PictureError = shape.PictureError
 pub type Position = shape.Position
+pub type Item = rules.Item
+pub type Place = rules.Place
+pub type Entry = rules.Entry
+pub type Obstacle = rules.Obstacle
+
+// Each case has the id of the item.
+pub type ItemError = not_in_bag(Int) | already_in_bag(Int) | is_pinned(Int)
+
+ItemError is Shown {
+  fn text(self) -> Text {
+    match self {
+      :not_in_bag(id) => "item {id} isn't in the bag"
+      :already_in_bag(id) => "item {id} is already in the bag"
+      :is_pinned(id) => "item {id} is pinned"
+    }
+  }
+}
+
+// The entries are in the order that their items came in.
+pub type Bag { pub readonly outline: Shape, pub readonly entries: List<Entry> }
+  // No item sticks out.
+  claim every entry in @entries { is_inside(@outline, entry.item, entry.place) }
+  // No two items share an id or a cell.
+  claim every i, a in @entries {
+    every j, b in @entries {
+      i == j or (a.item.id != b.item.id and are_apart(a.item, a.place, b))
+    }
+  }
+
+pub fn Bag.new(take outline: Shape) -> Bag { Bag { outline, entries: [] } }
+
+pub fn Bag.get(self, id: Int) -> read Entry? { @entries.first_where(entry => entry.item.id == id) }
+
+// Returns the entry of the item that covers a cell.
+pub fn Bag.at(self, x: Int, y: Int) -> read Entry? {
+  @entries.first_where(entry => covers(entry.item.shape, entry.place, x, y))
+}
+
+// Puts a new item exactly where the caller says.
+pub fn Bag.put(edit self, take item: Item, place: Place) fails ItemError | Obstacle {
+  claim if fails { identical(self, old self) }
+  claim if succeeds { @entries == old @entries + [Entry { item: old item, place }] }
+
+  if @get(item.id) is not none { fail ItemError.already_in_bag(item.id) }
+  if find_obstacle(@outline, @entries, item, place) is some(obstacle) { fail obstacle }
+  @entries.push(Entry { item, place })
+}
+
+// Moves or turns one item. The new place may overlap the old one.
+pub fn Bag.move(edit self, id: Int, place: Place) fails ItemError | Obstacle {
+  claim if fails { identical(self, old self) }
+  claim @entries.size == old @entries.size
+  claim if succeeds {
+    every i, was in old @entries {
+      @entries[i]
+        == if was.item.id == id and not was.is_pinned { Entry { ..was, place } } else { was }
+    }
+  }
+
+  index = @unpinned_index(id)
+  if find_obstacle(@outline, @entries, @entries[index].item, place) is some(obstacle) {
+    fail obstacle
+  }
+
+  @entries[index].place = place
+}
+
+// Takes an item out, and returns it.
+pub fn Bag.remove(edit self, id: Int) -> Item fails ItemError {
+  claim succeeds == (old @entries).any(was => was.item.id == id and not was.is_pinned)
+  claim if fails { identical(self, old self) }
+  claim if succeeds {
+    any i, was in old @entries {
+      was.item.id == id
+        and result == was.item
+        and @entries == old @entries[..i] + old @entries[i + 1..]
+    }
+  }
+
+  index = @unpinned_index(id)
+  @entries.remove(index).item
+}
+
+// Nothing can move or remove a pinned item until it's unpinned.
+pub fn Bag.set_pinned(edit self, id: Int, is_pinned: Bool) fails ItemError {
+  claim if fails { identical(self, old self) }
+  claim @entries.size == old @entries.size
+  claim every i, was in old @entries {
+    @entries[i] == if was.item.id == id { Entry { ..was, is_pinned } } else { was }
+  }
+
+  index = @index(id)
+  @entries[index].is_pinned = is_pinned
+}
+
+fn Bag.index(self, id: Int) -> Size {
+  @entries.find_where(entry => entry.item.id == id) else fail ItemError.not_in_bag(id)
+}
+
+fn Bag.unpinned_index(self, id: Int) -> Size {
+  index = @index(id)
+  if @entries[index].is_pinned { fail ItemError.is_pinned(id) }
+  index
+}

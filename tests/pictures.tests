@@ -1,0 +1,51 @@
+// Lets a test write a bag as a picture. Each letter is an item, whose id is the letter's code, and
+// a capital is a pinned one. A dot is an empty cell, and a space isn't part of the bag.
+
+import backpack { Bag, Item, Place, Shape }
+
+pub fn id(letter: u8) -> Int { Int(letter) }
+
+// Rows may be separated by slashes.
+pub fn shape(picture: Str) -> Shape { Shape.parse(picture.replace("/", "\n")) }
+
+pub fn item(letter: u8, picture: Str) -> Item { Item { id: id(letter), shape: shape(picture) } }
+
+pub fn bag_of(picture: Str) -> Bag {
+  var bag = Bag(shape_where(picture, mark => mark != ' '))
+  rows = picture.split('/').list()
+  for letter in Set.of(picture.bytes.filter(mark => mark.is_letter())) {
+    x = rows.filter_map(row => row.find(letter)).min() else panic("the letter is in a row")
+    y = rows.find_where(row => row.has(letter)) else panic("the letter is in a row")
+    bag.put(
+      Item { id: id(letter), shape: shape_where(picture, mark => mark == letter) },
+      Place { x, y },
+    )
+    bag.set_pinned(id(letter), letter is 'A'..='Z')
+  }
+
+  bag
+}
+
+fn shape_where(picture: Str, is_cell: fn(u8) -> Bool) -> Shape {
+  var marks = ""
+  for mark in picture.bytes {
+    marks.push(if mark == '/' { '/' } else if is_cell(mark) { '#' } else { '.' })
+  }
+
+  shape(marks)
+}
+
+pub fn drawn(bag: Bag) -> Text {
+  var picture = ""
+  for y in 0..bag.outline.height {
+    if y > 0 { picture.push('/') }
+    for x in 0..bag.outline.width {
+      picture.add(match bag.at(x, y) {
+        some(entry) => "{Char(u8(entry.item.id))}"
+        none => if bag.outline.has(x, y) { "." } else { " " }
+      })
+    }
+  }
+
+  picture
+}
