@@ -2,7 +2,7 @@
 
 pub module
 
-import ./rules { are_apart, covers, find_obstacle, is_inside }
+import ./rules { are_apart, covers, find_obstacle, is_inside, respects_pockets }
 import ./shape
 
 pub type Shape = shape.Shape
@@ -13,6 +13,8 @@ pub type Position = shape.Position
 pub type Item = rules.Item
 pub type Place = rules.Place
 pub type Entry = rules.Entry
+pub type Pocket = rules.Pocket
+pub type Layout = rules.Layout
 pub type Obstacle = rules.Obstacle
 
 // Each case has the id of the item.
@@ -29,9 +31,11 @@ ItemError is Shown {
 }
 
 // The entries are in the order that their items came in.
-pub type Bag { pub readonly outline: Shape, pub readonly entries: List<Entry> }
+pub type Bag { pub readonly layout: Layout, pub readonly entries: List<Entry> }
   // No item sticks out.
-  claim every entry in @entries { is_inside(@outline, entry.item, entry.place) }
+  claim every entry in @entries { is_inside(@layout.outline, entry.item, entry.place) }
+  // No item lies in a pocket for other goods.
+  claim every entry in @entries { respects_pockets(@layout.pockets, entry.item, entry.place) }
   // No two items share an id or a cell.
   claim every i, a in @entries {
     every j, b in @entries {
@@ -39,7 +43,9 @@ pub type Bag { pub readonly outline: Shape, pub readonly entries: List<Entry> }
     }
   }
 
-pub fn Bag.new(take outline: Shape) -> Bag { Bag { outline, entries: [] } }
+pub fn Bag.new(take outline: Shape, take pockets: List<Pocket> = []) -> Bag {
+  Bag { layout: Layout { outline, pockets }, entries: [] }
+}
 
 pub fn Bag.get(self, id: Int) -> read Entry? { @entries.first_where(entry => entry.item.id == id) }
 
@@ -54,7 +60,7 @@ pub fn Bag.put(edit self, take item: Item, place: Place) fails ItemError | Obsta
   claim if succeeds { @entries == old @entries + [Entry { item: old item, place }] }
 
   if @get(item.id) is not none { fail ItemError.already_in_bag(item.id) }
-  if find_obstacle(@outline, @entries, item, place) is some(obstacle) { fail obstacle }
+  if find_obstacle(@layout, @entries, item, place) is some(obstacle) { fail obstacle }
   @entries.push(Entry { item, place })
 }
 
@@ -70,7 +76,7 @@ pub fn Bag.move(edit self, id: Int, place: Place) fails ItemError | Obstacle {
   }
 
   index = @unpinned_index(id)
-  if find_obstacle(@outline, @entries, @entries[index].item, place) is some(obstacle) {
+  if find_obstacle(@layout, @entries, @entries[index].item, place) is some(obstacle) {
     fail obstacle
   }
 

@@ -3,8 +3,9 @@
 
 import ./shape { Rotation, Shape }
 
-// The id is the caller's own, and no two items in a bag have the same one.
-pub data Item { id: Int, shape: Shape, can_rotate: Bool = true }
+// The id is the caller's own, and no two items in a bag have the same one. The kind says which
+// pockets take it.
+pub data Item { id: Int, shape: Shape, kind: Text = "", can_rotate: Bool = true }
 
 // Gives the top left corner of the box around the turned shape. Cells count from 0, and y grows
 // downward.
@@ -12,14 +13,21 @@ pub data Place { x: Int, y: Int, rotation: Rotation = :upright }
 
 pub data Entry { item: Item, place: Place, is_pinned: Bool = false }
 
+// Cells that only items of these kinds may cover. Pockets may overlap, or overhang the bag's edge.
+pub data Pocket { shape: Shape, place: Place, kinds: List<Text> }
+
+// The part of a bag that never changes.
+pub data Layout { outline: Shape, pockets: List<Pocket> }
+
 // Why an item can't lie in a place. `taken_by` has the id of an item that's in the way.
-pub type Obstacle = cannot_rotate | outside | taken_by(Int)
+pub type Obstacle = cannot_rotate | outside | reserved | taken_by(Int)
 
 Obstacle is Shown {
   fn text(self) -> Text {
     match self {
       :cannot_rotate => "the item can't be turned"
       :outside => "the item would stick out of the bag"
+      :reserved => "the item would lie in a pocket for other goods"
       :taken_by(id) => "item {id} is in the way"
     }
   }
@@ -34,6 +42,14 @@ pub spec fn lies_on(shape: Shape, place: Place, x: Int, y: Int) -> Bool {
 pub spec fn is_inside(outline: Shape, item: Item, place: Place) -> Bool {
   every x: Int, y: Int {
     if lies_on(item.shape, place, x, y) { lies_on(outline, Place { x: 0, y: 0 }, x, y) }
+  }
+}
+
+pub spec fn respects_pockets(pockets: [Pocket], item: Item, place: Place) -> Bool {
+  every pocket in pockets {
+    pocket.kinds.has(item.kind) or every x: Int, y: Int {
+      not (lies_on(item.shape, place, x, y) and lies_on(pocket.shape, pocket.place, x, y))
+    }
   }
 }
 
@@ -53,14 +69,16 @@ pub fn covers(shape: Shape, place: Place, x: Int, y: Int) -> Bool {
 
 // Returns what keeps an item from lying in a place, if anything does. The item's own entry, if it
 // has one, isn't in its way.
-pub fn find_obstacle(outline: Shape, entries: [Entry], item: Item, place: Place) -> Obstacle? {
+pub fn find_obstacle(layout: Layout, entries: [Entry], item: Item, place: Place) -> Obstacle? {
   claim if result is none {
-    is_inside(outline, item, place)
+    is_inside(layout.outline, item, place)
+      and respects_pockets(layout.pockets, item, place)
       and every other in entries { other.item.id == item.id or are_apart(item, place, other) }
   }
 
   if place.rotation != :upright and not item.can_rotate { return :cannot_rotate }
-  if not stays_inside(outline, item, place) { return :outside }
+  if not stays_inside(layout.outline, item, place) { return :outside }
+  if layout.pockets.any(pocket => intrudes(item, place, pocket)) { return :reserved }
   for at, other in entries {
     invariant every earlier in entries[..at] {
       earlier.item.id == item.id or are_apart(item, place, earlier)
@@ -80,6 +98,11 @@ fn stays_inside(outline: Shape, item: Item, place: Place) -> Bool {
   0 <= place.x <= outline.width - width
     and 0 <= place.y <= outline.height - height
     and not covers_any(item.shape, place, (x, y) => not outline.has(x, y))
+}
+
+fn intrudes(item: Item, place: Place, pocket: Pocket) -> Bool {
+  not pocket.kinds.has(item.kind)
+    and covers_any(item.shape, place, (x, y) => covers(pocket.shape, pocket.place, x, y))
 }
 
 fn collides(item: Item, place: Place, other: Entry) -> Bool {

@@ -1,5 +1,5 @@
 import backpack { Item, Place }
-import ./pictures { bag_of, drawn, id, item }
+import ./pictures { bag_of, drawn, id, item, pocket }
 
 test "an item goes where it's put, even in another's hollow" {
   var bag = bag_of("aaa./a.a./....")
@@ -51,4 +51,18 @@ test "an unknown id is refused" {
   expect bag.remove(7) fails :not_in_bag(7)
   expect bag.move(7, Place { x: 1, y: 0 }) fails :not_in_bag(7)
   expect bag.set_pinned(7, true) fails :not_in_bag(7)
+}
+
+test "a pocket keeps other goods out, and doesn't keep its own in" {
+  var bag = bag_of("..../a...", [pocket("q", "#/#/#", 3, 0)])
+  expect bag.put(item('b', "##"), Place { x: 2, y: 0 }) fails :reserved
+  expect bag.move(id('a'), Place { x: 3, y: 1 }) fails :reserved
+  bag.put(item('q', "##"), Place { x: 2, y: 0 })
+  bag.move(id('q'), Place { x: 0, y: 0 })
+  expect drawn(bag) == "qq../a..."
+}
+
+test "a cell in two pockets only takes what both do" {
+  var bag = bag_of("...", [pocket("p", "##", 0, 0), pocket("q", "##", 1, 0)])
+  expect bag.put(item(each('p', 'q'), "#"), Place { x: 1, y: 0 }) fails :reserved
 }

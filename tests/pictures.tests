@@ -1,23 +1,36 @@
 // Lets a test write a bag as a picture. Each letter is an item, whose id is the letter's code, and
 // a capital is a pinned one. A dot is an empty cell, and a space isn't part of the bag.
 
-import backpack { Bag, Item, Place, Shape }
+import backpack { Bag, Item, Place, Pocket, Shape }
 
 pub fn id(letter: u8) -> Int { Int(letter) }
 
 // Rows may be separated by slashes.
 pub fn shape(picture: Str) -> Shape { Shape.parse(picture.replace("/", "\n")) }
 
-pub fn item(letter: u8, picture: Str) -> Item { Item { id: id(letter), shape: shape(picture) } }
+pub fn item(letter: u8, picture: Str) -> Item {
+  Item { id: id(letter), shape: shape(picture), kind: kind(letter) }
+}
 
-pub fn bag_of(picture: Str) -> Bag {
-  var bag = Bag(shape_where(picture, mark => mark != ' '))
+fn kind(letter: u8) -> Text { "{Char(letter)}" }
+
+pub fn pocket(kind: Str, picture: Str, x: Int, y: Int) -> Pocket {
+  Pocket { shape: shape(picture), place: Place { x, y }, kinds: [kind] }
+}
+
+// An item's kind is its letter.
+pub fn bag_of(picture: Str, pockets: [Pocket] = []) -> Bag {
+  var bag = Bag(shape_where(picture, mark => mark != ' '), pockets)
   rows = picture.split('/').list()
   for letter in Set.of(picture.bytes.filter(mark => mark.is_letter())) {
     x = rows.filter_map(row => row.find(letter)).min() else panic("the letter is in a row")
     y = rows.find_where(row => row.has(letter)) else panic("the letter is in a row")
     bag.put(
-      Item { id: id(letter), shape: shape_where(picture, mark => mark == letter) },
+      Item {
+        id: id(letter),
+        shape: shape_where(picture, mark => mark == letter),
+        kind: kind(letter),
+      },
       Place { x, y },
     )
     bag.set_pinned(id(letter), letter is 'A'..='Z')
@@ -37,12 +50,12 @@ fn shape_where(picture: Str, is_cell: fn(u8) -> Bool) -> Shape {
 
 pub fn drawn(bag: Bag) -> Text {
   var picture = ""
-  for y in 0..bag.outline.height {
+  for y in 0..bag.layout.outline.height {
     if y > 0 { picture.push('/') }
-    for x in 0..bag.outline.width {
+    for x in 0..bag.layout.outline.width {
       picture.add(match bag.at(x, y) {
         some(entry) => "{Char(u8(entry.item.id))}"
-        none => if bag.outline.has(x, y) { "." } else { " " }
+        none => if bag.layout.outline.has(x, y) { "." } else { " " }
       })
     }
   }
