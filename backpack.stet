@@ -2,6 +2,7 @@
 
 pub module
 
+import ./board { Board, lift }
 import ./rules { are_apart, covers, find_obstacle, is_inside, respects_pockets }
 import ./shape
 
@@ -31,7 +32,7 @@ ItemError is Shown {
 }
 
 // The entries are in the order that their items came in.
-pub type Bag { pub readonly layout: Layout, pub readonly entries: List<Entry> }
+pub type Bag { pub readonly layout: Layout, pub readonly entries: List<Entry>, board: Board }
   // No item sticks out.
   claim every entry in @entries { is_inside(@layout.outline, entry.item, entry.place) }
   // No item lies in a pocket for other goods.
@@ -44,7 +45,9 @@ pub type Bag { pub readonly layout: Layout, pub readonly entries: List<Entry> }
   }
 
 pub fn Bag.new(take outline: Shape, take pockets: List<Pocket> = []) -> Bag {
-  Bag { layout: Layout { outline, pockets }, entries: [] }
+  layout = Layout { outline, pockets }
+  board = Board(layout)
+  Bag { layout, entries: [], board }
 }
 
 pub fn Bag.get(self, id: Int) -> read Entry? { @entries.first_where(entry => entry.item.id == id) }
@@ -54,6 +57,29 @@ pub fn Bag.at(self, x: Int, y: Int) -> read Entry? {
   @entries.first_where(entry => covers(entry.item.shape, entry.place, x, y))
 }
 
+// Returns every place where an item fits as things stand, by rotation and then in reading order. Of
+// rotations that look the same, only the first is listed. If the item is already in the bag, its
+// own cells count as empty.
+pub fn Bag.fits(self, item: Item) -> List<Place> {
+  var room = copy @board.free, places = List<Place>()
+  if @entries.find_where(entry => entry.item.id == item.id) is some(index) {
+    lift(edit room, @board.placed[index])
+  }
+
+  piece = @board.piece_for(item)
+  @board.each_fit(piece, room, @board.zones[piece.zone].allowed, spot => {
+    places.push(@board.place_of(piece, spot))
+    true
+  })
+
+  places
+}
+
+// Says what keeps an item from lying in one place, such as under the pointer while it's dragged.
+pub fn Bag.obstacle(self, item: Item, place: Place) -> Obstacle? {
+  find_obstacle(@layout, @entries, item, place)
+}
+
 // Puts a new item exactly where the caller says.
 pub fn Bag.put(edit self, take item: Item, place: Place) fails ItemError | Obstacle {
   claim if fails { identical(self, old self) }
@@ -61,6 +87,9 @@ pub fn Bag.put(edit self, take item: Item, place: Place) fails ItemError | Obsta
 
   if @get(item.id) is not none { fail ItemError.already_in_bag(item.id) }
   if find_obstacle(@layout, @entries, item, place) is some(obstacle) { fail obstacle }
+  piece = @board.piece_for(item)
+  spot = @board.spot_of(piece, item.shape, place)
+  @board.push(piece, spot)
   @entries.push(Entry { item, place })
 }
 
@@ -80,6 +109,8 @@ pub fn Bag.move(edit self, id: Int, place: Place) fails ItemError | Obstacle {
     fail obstacle
   }
 
+  spot = @board.spot_of(@board.placed[index].piece, @entries[index].item.shape, place)
+  @board.relocate([(index, spot)])
   @entries[index].place = place
 }
 
@@ -96,6 +127,7 @@ pub fn Bag.remove(edit self, id: Int) -> Item fails ItemError {
   }
 
   index = @unpinned_index(id)
+  @board.remove(index)
   @entries.remove(index).item
 }
 

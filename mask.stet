@@ -15,3 +15,66 @@ pub fn Mask.has(self, cell: Int) -> Bool {
 pub fn Mask.add(edit self, cell: Size) { @words[cell / 64] |= u64(1) << (cell % 64) }
 
 pub fn Mask.count(self) -> Size { @words.sum(word => word.count_ones()) }
+
+// The rest of this file lays a small mask, called a stamp, over a large one, with the stamp's cell
+// 0 at a given cell. It reads whole words past the stamp's end, so the large mask needs this many
+// spare cells, which stay empty.
+pub const margin = 64 * lanes
+
+// A scan tries this many words of cells together, which fills an AVX2 register.
+const lanes = 4
+
+pub fn Mask.add_stamp(edit self, stamp: Mask, at: Size) {
+  for i, word in stamp.words {
+    (low, high) = shifted(word, at % 64)
+    @words[at / 64 + i] |= low
+    @words[at / 64 + i + 1] |= high
+  }
+}
+
+pub fn Mask.remove_stamp(edit self, stamp: Mask, at: Size) {
+  for i, word in stamp.words {
+    (low, high) = shifted(word, at % 64)
+    @words[at / 64 + i] &= ~low
+    @words[at / 64 + i + 1] &= ~high
+  }
+}
+
+// Shifts a word up across two. It takes two steps, since a word can't be shifted by 64.
+fn shifted(word: u64, bits: Int) -> (u64, u64) { (word <<% bits, (word >> 1) >> (63 - bits)) }
+
+// Visits, in order, each cell up to `last` where the whole stamp lies on cells that are both in
+// this mask and allowed. It stops if `visit` returns false.
+//
+// Shifting the mask down by the number of one of the stamp's cells gives the places where that cell
+// fits, so the intersection of those shifts gives the places where they all do.
+pub simd fn Mask.scan(self, allowed: Mask, stamp: Mask, last: Size, visit: fn(Size) -> Bool) {
+  for start in 0..=last / 64 by lanes {
+    var fits = [u64.max_value(); lanes]
+    for i, word in stamp.words {
+      room = @words[start + i..start + i + lanes + 1]
+      zone = allowed.words[start + i..start + i + lanes + 1]
+      var low = [u64(0); lanes], high = [u64(0); lanes]
+      for k in 0..lanes { low[k] = room[k] & zone[k] }
+      for k in 0..lanes { high[k] = (room[k + 1] & zone[k + 1]) <<% 1 }
+
+      var cells = word
+      while cells != 0 {
+        cell = cells.trailing_zeros()
+        for k in 0..lanes { fits[k] &= (low[k] >> cell) | (high[k] <<% (63 - cell)) }
+        cells &= cells - 1
+      }
+
+      if (fits[0] | fits[1] | fits[2] | fits[3]) == 0 { break }
+    }
+
+    for k in 0..lanes {
+      var found = fits[k]
+      while found != 0 {
+        at = (start + k) * 64 + found.trailing_zeros()
+        if at > last or not visit(at) { return }
+        found &= found - 1
+      }
+    }
+  }
+}

@@ -20,6 +20,8 @@ pub type Shape {
   pub readonly width: Length,
   pub readonly height: Length,
   pub readonly area: Size,
+  // This is 1, 2 or 4. After that many quarter turns, the shape looks the same again.
+  pub readonly distinct_rotations: Size,
   cells: Mask,
 }
 
@@ -72,7 +74,23 @@ fn Shape.drawn_by(width: Length, height: Length, is_cell: fn(Int, Int) -> Bool) 
     }
   }
 
-  Shape { width, height, area: cells.count(), cells }
+  var shape = Shape { width, height, area: cells.count(), distinct_rotations: 4, cells }
+  if shape.looks_the_same(:upside_down) {
+    shape.distinct_rotations = if shape.looks_the_same(:right) { 1 } else { 2 }
+  }
+
+  shape
+}
+
+fn Shape.looks_the_same(self, rotation: Rotation) -> Bool {
+  if @turned_width(rotation) != @width { return false }
+  for y in 0..@height {
+    for x in 0..@width {
+      if @has(x, y, rotation) != @has(x, y) { return false }
+    }
+  }
+
+  true
 }
 
 pub fn Shape.turned_width(self, rotation: Rotation) -> Length {

@@ -35,4 +35,5 @@ test "each rotation is a quarter turn on from the one before" (rows: List<List<B
   }
 
   expect turned == shape
+  expect shape.distinct_rotations == Set.of(Rotation.all.map(turn => shape.picture(turn))).size
 }
