@@ -4,6 +4,7 @@ pub module
 
 import ./board { Board, lift }
 import ./rules { are_apart, covers, find_obstacle, is_inside, respects_pockets }
+import ./search { find_room }
 import ./shape
 
 pub type Shape = shape.Shape
@@ -17,6 +18,7 @@ pub type Entry = rules.Entry
 pub type Pocket = rules.Pocket
 pub type Layout = rules.Layout
 pub type Obstacle = rules.Obstacle
+pub type Refusal = search.Refusal
 
 // Each case has the id of the item.
 pub type ItemError = not_in_bag(Int) | already_in_bag(Int) | is_pinned(Int)
@@ -78,6 +80,23 @@ pub fn Bag.fits(self, item: Item) -> List<Place> {
 // Says what keeps an item from lying in one place, such as under the pointer while it's dragged.
 pub fn Bag.obstacle(self, item: Item, place: Place) -> Obstacle? {
   find_obstacle(@layout, @entries, item, place)
+}
+
+// Adds a new item wherever it fits, and returns that place.
+pub fn Bag.add(edit self, take item: Item) -> Place fails ItemError | Refusal {
+  claim if fails { identical(self, old self) }
+  claim if succeeds {
+    @entries == old @entries + [Entry { item: old item, place: result }]
+  }
+
+  if @get(item.id) is not none { fail ItemError.already_in_bag(item.id) }
+  piece = @board.piece_for(item)
+  spot = find_room(@board, @entries, piece, item.shape.area)
+  place = @board.place_of(piece, spot)
+  if @obstacle(item, place) is not none { panic("the search chose a place that breaks a rule") }
+  @board.push(piece, spot)
+  @entries.push(Entry { item, place })
+  place
 }
 
 // Puts a new item exactly where the caller says.

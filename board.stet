@@ -1,7 +1,7 @@
 // A bag's cells and items as bitmasks, for finding where things fit.
 
 import ./mask { Mask, margin }
-import ./rules { Item, Layout, Place, covers }
+import ./rules { Item, Layout, Place, Pocket, covers }
 import ./shape { Length, Rotation, Shape }
 
 // One rotation of a shape, with rows as long as the bag's, so that one shift moves it anywhere.
@@ -16,12 +16,13 @@ pub data Spot { stamp: Size, at: Size }
 
 pub data Placed { piece: Piece, spot: Spot }
 
-// The cells that one kind of item may cover.
-pub data Zone { allowed: Mask }
+// The cells that one kind of item may cover, and those of them that are in pockets.
+pub data Zone { allowed: Mask, pockets: Mask }
 
 pub type Board {
   pub readonly width: Length,
   pub readonly height: Length,
+  pub readonly cells: Mask,
   pub readonly free: Mask,
   // These are in the same order as the bag's entries.
   pub readonly placed: List<Placed>,
@@ -35,18 +36,31 @@ pub fn Board.new(layout: Layout) -> Board {
   kinds = Set.of(layout.pockets.flat_map(pocket => pocket.kinds)).keys()
   var zones: List<Zone> = [zone_for(layout, none)]
   for kind in kinds { zones.push(zone_for(layout, kind)) }
-  free = cells_where(outline, (_, _) => true)
-  Board { width: outline.width, height: outline.height, free, placed: [], zones, kinds }
+  cells = cells_where(outline, (_, _) => true)
+  Board {
+    width: outline.width,
+    height: outline.height,
+    cells,
+    free: cells,
+    placed: [],
+    zones,
+    kinds,
+  }
 }
 
 fn zone_for(layout: Layout, kind: Str?) -> Zone {
-  closed = layout.pockets.filter(pocket => not (kind is some(name) and pocket.kinds.has(name)))
-  Zone {
-    allowed: cells_where(
-      layout.outline,
-      (x, y) => not closed.any(pocket => covers(pocket.shape, pocket.place, x, y)),
-    ),
-  }
+  open = layout.pockets.filter(pocket => takes(pocket, kind))
+  closed = layout.pockets.filter(pocket => not takes(pocket, kind))
+  allowed = cells_where(layout.outline, (x, y) => not any_covers(closed, x, y))
+  pockets =
+    cells_where(layout.outline, (x, y) => any_covers(open, x, y) and not any_covers(closed, x, y))
+  Zone { allowed, pockets }
+}
+
+fn takes(pocket: Pocket, kind: Str?) -> Bool { kind is some(name) and pocket.kinds.has(name) }
+
+fn any_covers(pockets: [Pocket], x: Int, y: Int) -> Bool {
+  pockets.any(pocket => covers(pocket.shape, pocket.place, x, y))
 }
 
 fn cells_where(outline: Shape, matches: fn(Int, Int) -> Bool) -> Mask {

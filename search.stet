@@ -1,0 +1,77 @@
+// Finds a place for a new item, or the reason that it has none.
+
+import ./board { Board, Piece, Spot, lift }
+import ./mask { Mask }
+import ./rules { Entry }
+
+// If several reasons hold, the first of them is given.
+pub type Refusal =
+  // It wouldn't fit even if the bag were empty, and had no pockets.
+  | too_big
+  // Wherever it went, it would lie in a pocket for other goods.
+  | pockets_in_the_way
+  // The bag would need this many more empty cells.
+  | full(Size)
+  // The cells that it may use are needed by items that can't leave them for another pocket.
+  | only_pockets_left
+  // Wherever else it went, it would lie on a pinned item.
+  | pins_in_the_way
+  // There are enough empty cells, but not in its shape.
+  | too_scattered
+
+Refusal is Shown {
+  fn text(self) -> Text {
+    match self {
+      :too_big => "the item is too big for this bag"
+      :pockets_in_the_way => "pockets for other goods are in the way"
+      :full(missing) => "the bag is {missing.with_noun("cell", "cells")} short"
+      :only_pockets_left => "the room that's left is reserved for other goods"
+      :pins_in_the_way => "pinned items are in the way"
+      :too_scattered => "the empty cells are too scattered"
+    }
+  }
+}
+
+pub fn find_room(board: Board, entries: [Entry], piece: Piece, area: Size) -> Spot fails Refusal {
+  zone = board.zones[piece.zone]
+
+  // Filling its own pockets first saves the cells that anything can use.
+  if piece.zone > 0 and first_fit(board, piece, board.free, zone.pockets) is some(spot) {
+    return spot
+  }
+
+  if first_fit(board, piece, board.free, zone.allowed) is some(spot) { return spot }
+
+  rule_out_hopeless(board, entries, piece, area)
+  fail :too_scattered
+}
+
+// Fails if there's a plain reason why no number of moves could make room.
+fn rule_out_hopeless(board: Board, entries: [Entry], piece: Piece, area: Size) fails Refusal {
+  allowed = board.zones[piece.zone].allowed
+  if first_fit(board, piece, board.cells, board.cells) is none { fail :too_big }
+  if first_fit(board, piece, board.cells, allowed) is none { fail :pockets_in_the_way }
+
+  missing = area - board.free.count()
+  if missing > 0 { fail :full(missing) }
+
+  var needed = area, unpinned = copy board.free
+  for index, entry in entries {
+    placed = board.placed[index]
+    if placed.piece.zone == 0 or placed.piece.zone == piece.zone { needed += entry.item.shape.area }
+    if not entry.is_pinned { lift(edit unpinned, placed) }
+  }
+
+  if needed > allowed.count() { fail :only_pockets_left }
+  if first_fit(board, piece, unpinned, allowed) is none { fail :pins_in_the_way }
+}
+
+fn first_fit(board: Board, piece: Piece, room: Mask, allowed: Mask) -> Spot? {
+  var first: Spot? = none
+  board.each_fit(piece, room, allowed, spot => {
+    first = spot
+    false
+  })
+
+  first
+}

@@ -1,0 +1,47 @@
+import backpack { Item }
+import ./pictures { bag_of, drawn, item, pocket }
+
+test "an item takes the first place where it fits, and is only turned if it has to be" {
+  var bag = bag_of(".a../.a../.bb.")
+  _ = bag.add(item('n', "##"))
+  _ = bag.add(item('o', "###"))
+  expect drawn(bag) == "oann/oa../obb."
+  expect bag.add(item('o', "#")) fails :already_in_bag(111)
+}
+
+test "goods fill their own pocket first, and then spill out of it" {
+  var bag = bag_of("....", [pocket("q", "##", 2, 0)])
+  _ = bag.add(item('q', "##"))
+  _ = bag.add(Item { ..item('r', "#"), kind: "q" })
+  expect drawn(bag) == "r.qq"
+}
+
+test "an item that no empty bag would hold is too big" {
+  var bag = bag_of(".. /a..")
+  expect bag.add(item('n', each("####", "###/###"))) fails :too_big
+  expect bag.add(Item { ..item('n', "#/#/#"), can_rotate: false }) fails :too_big
+}
+
+test "a bag is only full if it's short of cells" {
+  var bag = bag_of("aa./bb.")
+  expect bag.add(item('n', "##/##")) fails :full(2)
+}
+
+test "a refusal names pockets if they're the cause" {
+  var split = bag_of("...", [pocket("q", "#", 1, 0)])
+  expect split.add(item('n', "##")) fails :pockets_in_the_way
+
+  var crowded = bag_of("ab..", [pocket("q", "##", 2, 0)])
+  expect crowded.add(item('n', "#")) fails :only_pockets_left
+}
+
+test "a refusal names pins if they're the cause" {
+  var bag = bag_of(".A.B.")
+  expect bag.add(item('n', "##")) fails :pins_in_the_way
+  expect drawn(bag) == ".A.B."
+}
+
+test "cells that can't be brought together are too scattered" {
+  var bag = bag_of(".a./aaa/.a.")
+  expect bag.add(item('n', "##")) fails :too_scattered
+}
