@@ -2,10 +2,13 @@
 
 pub module
 
-import ./board { Board, lift }
-import ./rules { are_apart, covers, find_obstacle, is_inside, respects_pockets }
+import ./board { Board, Piece, lift }
+import ./rearrange { Arrangement }
+import ./rules { carry_out, covers, find_obstacle, follows, is_packed }
 import ./search { find_room }
 import ./shape
+
+pub type MoveCount = rearrange.MoveCount
 
 pub type Shape = shape.Shape
 pub type Rotation = shape.Rotation
@@ -18,6 +21,9 @@ pub type Entry = rules.Entry
 pub type Pocket = rules.Pocket
 pub type Layout = rules.Layout
 pub type Obstacle = rules.Obstacle
+pub type Plan = rules.Plan
+pub type Move = rules.Move
+pub type Limits = search.Limits
 pub type Refusal = search.Refusal
 
 // Each case has the id of the item.
@@ -35,16 +41,7 @@ ItemError is Shown {
 
 // The entries are in the order that their items came in.
 pub type Bag { pub readonly layout: Layout, pub readonly entries: List<Entry>, board: Board }
-  // No item sticks out.
-  claim every entry in @entries { is_inside(@layout.outline, entry.item, entry.place) }
-  // No item lies in a pocket for other goods.
-  claim every entry in @entries { respects_pockets(@layout.pockets, entry.item, entry.place) }
-  // No two items share an id or a cell.
-  claim every i, a in @entries {
-    every j, b in @entries {
-      i == j or (a.item.id != b.item.id and are_apart(a.item, a.place, b))
-    }
-  }
+  claim is_packed(@layout, @entries)
 
 pub fn Bag.new(take outline: Shape, take pockets: List<Pocket> = []) -> Bag {
   layout = Layout { outline, pockets }
@@ -82,21 +79,29 @@ pub fn Bag.obstacle(self, item: Item, place: Place) -> Obstacle? {
   find_obstacle(@layout, @entries, item, place)
 }
 
-// Adds a new item wherever it fits, and returns that place.
-pub fn Bag.add(edit self, take item: Item) -> Place fails ItemError | Refusal {
+// Works out what `add` would do, without doing it.
+pub fn Bag.plan(self, item: Item, limits: Limits = Limits {}) -> Plan fails ItemError | Refusal {
+  piece = @board.piece_for(item)
+  @plan_for(piece, @arrange(item, piece, limits))
+}
+
+// Adds a new item, moving as few others as it can, and returns what it did.
+pub fn Bag.add(edit self, take item: Item, limits: Limits = Limits {}) -> Plan
+    fails ItemError | Refusal {
   claim if fails { identical(self, old self) }
   claim if succeeds {
-    @entries == old @entries + [Entry { item: old item, place: result }]
+    @entries.size == old @entries.size + 1
+      and @entries[old @entries.size] == Entry { item: old item, place: result.place }
+      and every i, was in old @entries { follows(was, @entries[i], result.moves) }
   }
 
-  if @get(item.id) is not none { fail ItemError.already_in_bag(item.id) }
   piece = @board.piece_for(item)
-  spot = find_room(@board, @entries, piece, item.shape.area)
-  place = @board.place_of(piece, spot)
-  if @obstacle(item, place) is not none { panic("the search chose a place that breaks a rule") }
-  @board.push(piece, spot)
-  @entries.push(Entry { item, place })
-  place
+  arrangement = @arrange(item, piece, limits)
+  plan = @plan_for(piece, arrangement)
+  carry_out(@layout, edit @entries, item, plan)
+  @board.relocate(arrangement.moves)
+  @board.push(piece, arrangement.spot)
+  plan
 }
 
 // Puts a new item exactly where the caller says.
@@ -160,6 +165,21 @@ pub fn Bag.set_pinned(edit self, id: Int, is_pinned: Bool) fails ItemError {
 
   index = @index(id)
   @entries[index].is_pinned = is_pinned
+}
+
+fn Bag.arrange(self, item: Item, piece: Piece, limits: Limits) -> Arrangement {
+  if @get(item.id) is not none { fail ItemError.already_in_bag(item.id) }
+  find_room(@board, @entries, piece, item.shape.area, limits)
+}
+
+fn Bag.plan_for(self, piece: Piece, arrangement: Arrangement) -> Plan {
+  moves = arrangement.moves.map(((index, spot)) => Move {
+    id: @entries[index].item.id,
+    from: @entries[index].place,
+    to: @board.place_of(@board.placed[index].piece, spot),
+  })
+
+  Plan { place: @board.place_of(piece, arrangement.spot), moves }
 }
 
 fn Bag.index(self, id: Int) -> Size {

@@ -40,6 +40,15 @@ pub fn Mask.remove_stamp(edit self, stamp: Mask, at: Size) {
   }
 }
 
+pub fn Mask.has_stamp(self, stamp: Mask, at: Size) -> Bool {
+  for i, word in stamp.words {
+    (low, high) = shifted(word, at % 64)
+    if ((low & ~@words[at / 64 + i]) | (high & ~@words[at / 64 + i + 1])) != 0 { return false }
+  }
+
+  true
+}
+
 // Shifts a word up across two. It takes two steps, since a word can't be shifted by 64.
 fn shifted(word: u64, bits: Int) -> (u64, u64) { (word <<% bits, (word >> 1) >> (63 - bits)) }
 

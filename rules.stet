@@ -19,6 +19,12 @@ pub data Pocket { shape: Shape, place: Place, kinds: List<Text> }
 // The part of a bag that never changes.
 pub data Layout { outline: Shape, pockets: List<Pocket> }
 
+// Where a new item goes, and what makes way for it. The moves happen all at once, so two items may
+// take each other's cells.
+pub data Plan { place: Place, moves: List<Move> = [] }
+
+pub data Move { id: Int, from: Place, to: Place }
+
 // Why an item can't lie in a place. `taken_by` has the id of an item that's in the way.
 pub type Obstacle = cannot_rotate | outside | reserved | taken_by(Int)
 
@@ -33,19 +39,19 @@ Obstacle is Shown {
   }
 }
 
-pub spec fn lies_on(shape: Shape, place: Place, x: Int, y: Int) -> Bool {
+spec fn lies_on(shape: Shape, place: Place, x: Int, y: Int) -> Bool {
   0 <= x - place.x < shape.turned_width(place.rotation)
     and 0 <= y - place.y < shape.turned_height(place.rotation)
     and shape.has(x - place.x, y - place.y, place.rotation)
 }
 
-pub spec fn is_inside(outline: Shape, item: Item, place: Place) -> Bool {
+spec fn is_inside(outline: Shape, item: Item, place: Place) -> Bool {
   every x: Int, y: Int {
     if lies_on(item.shape, place, x, y) { lies_on(outline, Place { x: 0, y: 0 }, x, y) }
   }
 }
 
-pub spec fn respects_pockets(pockets: [Pocket], item: Item, place: Place) -> Bool {
+spec fn respects_pockets(pockets: [Pocket], item: Item, place: Place) -> Bool {
   every pocket in pockets {
     pocket.kinds.has(item.kind) or every x: Int, y: Int {
       not (lies_on(item.shape, place, x, y) and lies_on(pocket.shape, pocket.place, x, y))
@@ -53,10 +59,34 @@ pub spec fn respects_pockets(pockets: [Pocket], item: Item, place: Place) -> Boo
   }
 }
 
-pub spec fn are_apart(item: Item, place: Place, other: Entry) -> Bool {
+spec fn are_apart(item: Item, place: Place, other: Entry) -> Bool {
   every x: Int, y: Int {
     not (lies_on(item.shape, place, x, y) and lies_on(other.item.shape, other.place, x, y))
   }
+}
+
+// The item is inside the bag, is in no pocket for other goods, and shares no cell with another
+// item.
+spec fn is_clear(layout: Layout, entries: [Entry], item: Item, place: Place) -> Bool {
+  is_inside(layout.outline, item, place)
+    and respects_pockets(layout.pockets, item, place)
+    and every other in entries { other.item.id == item.id or are_apart(item, place, other) }
+}
+
+pub spec fn is_packed(layout: Layout, entries: [Entry]) -> Bool {
+  (every entry in entries { is_clear(layout, entries, entry.item, entry.place) })
+    and every i, a in entries {
+      every j, b in entries { i == j or a.item.id != b.item.id }
+    }
+}
+
+// An entry is just as it was, unless it's unpinned and one of the moves says where it went.
+pub spec fn follows(was: Entry, now: Entry, moves: [Move]) -> Bool {
+  now.item == was.item
+    and now.is_pinned == was.is_pinned
+    and (now.place == was.place
+      or (not was.is_pinned
+        and any move in moves { move.id == was.item.id and move.to == now.place }))
 }
 
 pub fn covers(shape: Shape, place: Place, x: Int, y: Int) -> Bool {
@@ -70,11 +100,7 @@ pub fn covers(shape: Shape, place: Place, x: Int, y: Int) -> Bool {
 // Returns what keeps an item from lying in a place, if anything does. The item's own entry, if it
 // has one, isn't in its way.
 pub fn find_obstacle(layout: Layout, entries: [Entry], item: Item, place: Place) -> Obstacle? {
-  claim if result is none {
-    is_inside(layout.outline, item, place)
-      and respects_pockets(layout.pockets, item, place)
-      and every other in entries { other.item.id == item.id or are_apart(item, place, other) }
-  }
+  claim if result is none { is_clear(layout, entries, item, place) }
 
   if place.rotation != :upright and not item.can_rotate { return :cannot_rotate }
   if not stays_inside(layout.outline, item, place) { return :outside }
@@ -88,6 +114,43 @@ pub fn find_obstacle(layout: Layout, entries: [Entry], item: Item, place: Place)
   }
 
   none
+}
+
+// Makes a plan's moves and adds its item. Nothing is proved about the search that the plan came
+// from, so each part of it is checked here.
+pub fn carry_out(layout: Layout, edit entries: List<Entry>, take item: Item, plan: Plan) {
+  proved require is_packed(layout, entries) and entries.all(entry => entry.item.id != item.id)
+  claim is_packed(layout, entries)
+  claim entries.size == old entries.size + 1
+  claim entries[old entries.size] == Entry { item: old item, place: plan.place }
+  claim every i, was in old entries { follows(was, entries[i], plan.moves) }
+
+  for i, edit entry in entries {
+    invariant every j in 0..i { follows((old entries)[j], entries[j], plan.moves) }
+
+    move = plan.moves.first_where(each => each.id == entry.item.id) else continue
+    if entry.is_pinned { panic("the search moved a pinned item") }
+    entry.place = move.to
+  }
+
+  for i, entry in entries {
+    invariant every j in 0..i {
+      entries[j] == (old entries)[j] or is_clear(layout, entries, entries[j].item, entries[j].place)
+    }
+
+    if plan.moves.any(move => move.id == entry.item.id) {
+      check(layout, entries, entry.item, entry.place)
+    }
+  }
+
+  check(layout, entries, item, plan.place)
+  entries.push(Entry { item, place: plan.place })
+}
+
+fn check(layout: Layout, entries: [Entry], item: Item, place: Place) {
+  if find_obstacle(layout, entries, item, place) is some(obstacle) {
+    panic("the search chose a bad place for item {item.id}: {obstacle}")
+  }
 }
 
 fn stays_inside(outline: Shape, item: Item, place: Place) -> Bool {

@@ -2,6 +2,7 @@
 
 import ./board { Board, Piece, Spot, lift }
 import ./mask { Mask }
+import ./rearrange { Arrangement, MoveCount, rearrange }
 import ./rules { Entry }
 
 // If several reasons hold, the first of them is given.
@@ -16,7 +17,7 @@ pub type Refusal =
   | only_pockets_left
   // Wherever else it went, it would lie on a pinned item.
   | pins_in_the_way
-  // There are enough empty cells, but not in its shape.
+  // There are enough empty cells, but the moves that are allowed can't bring them together.
   | too_scattered
 
 Refusal is Shown {
@@ -32,7 +33,27 @@ Refusal is Shown {
   }
 }
 
-pub fn find_room(board: Board, entries: [Entry], piece: Piece, area: Size) -> Spot fails Refusal {
+pub data Limits { max_moves: MoveCount = 1 }
+
+pub fn find_room(
+  board: Board,
+  entries: [Entry],
+  piece: Piece,
+  area: Size,
+  limits: Limits,
+) -> Arrangement fails Refusal {
+  if fit_as_things_stand(board, piece) is some(spot) { return Arrangement { spot } }
+  rule_out_hopeless(board, entries, piece, area)
+
+  var movable = List<Size>()
+  for index, entry in entries {
+    if not entry.is_pinned { movable.push(index) }
+  }
+
+  rearrange(board, movable, piece, limits.max_moves) else fail :too_scattered
+}
+
+fn fit_as_things_stand(board: Board, piece: Piece) -> Spot? {
   zone = board.zones[piece.zone]
 
   // Filling its own pockets first saves the cells that anything can use.
@@ -40,10 +61,7 @@ pub fn find_room(board: Board, entries: [Entry], piece: Piece, area: Size) -> Sp
     return spot
   }
 
-  if first_fit(board, piece, board.free, zone.allowed) is some(spot) { return spot }
-
-  rule_out_hopeless(board, entries, piece, area)
-  fail :too_scattered
+  first_fit(board, piece, board.free, zone.allowed)
 }
 
 // Fails if there's a plain reason why no number of moves could make room.

@@ -1,5 +1,5 @@
-import backpack { Item }
-import ./pictures { bag_of, drawn, item, pocket }
+import backpack { Item, Limits, Move, Place, Plan }
+import ./pictures { bag_of, drawn, id, item, pocket }
 
 test "an item takes the first place where it fits, and is only turned if it has to be" {
   var bag = bag_of(".a../.a../.bb.")
@@ -44,4 +44,32 @@ test "a refusal names pins if they're the cause" {
 test "cells that can't be brought together are too scattered" {
   var bag = bag_of(".a./aaa/.a.")
   expect bag.add(item('n', "##")) fails :too_scattered
+}
+
+test "one item makes way, and the plan says so beforehand" {
+  var bag = bag_of(".a./BBB")
+  plan = bag.plan(item('n', "##"))
+  expect drawn(bag) == ".a./BBB"
+  expect plan == Plan {
+    place: Place { x: 0, y: 0 },
+    moves: [Move { id: id('a'), from: Place { x: 1, y: 0 }, to: Place { x: 2, y: 0 } }],
+  }
+
+  expect bag.add(item('n', "##")) == plan
+  expect drawn(bag) == "nna/BBB"
+}
+
+test "an item that makes way may be turned, or go back to its pocket" {
+  var turned = bag_of("aa./...")
+  _ = turned.add(item('n', "##/##"))
+  expect drawn(turned) == "nna/nna"
+
+  var stowed = bag_of("qb.", [pocket("q", "#", 2, 0)])
+  _ = stowed.add(item('n', "#"))
+  expect drawn(stowed) == "nbq"
+}
+
+test "the caller can forbid moves" {
+  var bag = bag_of(".a.")
+  expect bag.add(item('n', "##"), Limits { max_moves: 0 }) fails :too_scattered
 }
