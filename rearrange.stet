@@ -6,10 +6,21 @@
 import ./board { Board, Piece, Spot, lift }
 import ./mask { Mask }
 
-pub type MoveCount = Int where 0 <= it <= 1
+pub type MoveCount = Int where 0 <= it <= 2
 
 // Each move has the index of a piece on the board, and where that goes.
 pub data Arrangement { spot: Spot, moves: List<(Size, Spot)> = [] }
+
+// A piece that may be moved, and the outermost columns and rows that it's in.
+data Candidate {
+  index: Size,
+  left: Int,
+  top: Int,
+  right: Int,
+  bottom: Int,
+  // Whether the new piece would fit if just this one were gone.
+  opens_a_spot: Bool = false,
+}
 
 // One piece that needs a spot. The index is none for the new piece.
 data Seeker { index: Size? = none, spots: List<Spot> = [], choice: Size = 0 }
@@ -20,22 +31,73 @@ type Search {
   // This is the board's free cells, plus those of the lifted pieces, less those that are chosen.
   room: Mask,
   // The first `count` are in use. The lists are kept between tries, so that a try doesn't allocate.
-  seekers: [Seeker; 2],
+  seekers: [Seeker; 3],
   count: Size = 0,
 }
 
 // The new piece must not fit as things stand.
 pub fn rearrange(board: Board, movable: [Size], new: Piece, max_moves: MoveCount) -> Arrangement? {
   if max_moves == 0 { return none }
-  var search = Search { board, new, room: board.free, seekers: [Seeker {}, Seeker {}] }
-  for index in movable {
-    search.start([index])
-    if search.enlist(none) and search.enlist(index) and search.solve() {
-      return search.arrangement()
-    }
+  var search = Search { board, new, room: board.free, seekers: [Seeker {}, Seeker {}, Seeker {}] }
+  var candidates = movable.map(index => candidate(board, index))
+  if search.move_one(edit candidates) or (max_moves == 2 and search.move_two(candidates)) {
+    return search.arrangement()
   }
 
   none
+}
+
+fn candidate(board: Board, index: Size) -> Candidate {
+  placed = board.placed[index]
+  place = board.place_of(placed.piece, placed.spot)
+  stamp = placed.piece.stamps[placed.spot.stamp]
+  Candidate {
+    index,
+    left: place.x,
+    top: place.y,
+    right: place.x + stamp.width - 1,
+    bottom: place.y + stamp.height - 1,
+  }
+}
+
+fn Search.move_one(edit self, edit candidates: [Candidate]) -> Bool {
+  for edit a in candidates {
+    @start([a.index])
+    a.opens_a_spot = @enlist(none)
+    if a.opens_a_spot and @enlist(a.index) and @solve() { return true }
+  }
+
+  false
+}
+
+// The new piece either lies on both of a pair, or on just one, which then lies on the other. Pairs
+// for which neither can happen are skipped.
+fn Search.move_two(edit self, candidates: [Candidate]) -> Bool {
+  for i, a in candidates {
+    for b in candidates[i + 1..] {
+      // The piece that's likeliest to have no spot is listed first.
+      order: [Size?; 3] = if a.opens_a_spot {
+        [a.index, b.index, none]
+      } else if b.opens_a_spot {
+        [b.index, a.index, none]
+      } else if could_cover_both(@new, a, b) {
+        [none, a.index, b.index]
+      } else {
+        continue
+      }
+
+      @start([a.index, b.index])
+      if @enlist(order[0]) and @enlist(order[1]) and @enlist(order[2]) and @solve() { return true }
+    }
+  }
+
+  false
+}
+
+fn could_cover_both(piece: Piece, a: Candidate, b: Candidate) -> Bool {
+  across = max(a.left - b.right, b.left - a.right)
+  down = max(a.top - b.bottom, b.top - a.bottom)
+  piece.stamps.any(stamp => across < stamp.width and down < stamp.height)
 }
 
 fn Search.start(edit self, lifted: [Size]) {
@@ -68,6 +130,7 @@ fn Search.solve(edit self) -> Bool {
   @choose_from(0)
 }
 
+// allow(deep-input): it goes one level deeper for each of at most three seekers.
 fn Search.choose_from(edit self, first: Size) -> Bool {
   require first <= @count
   decreases @count - first

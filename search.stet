@@ -33,7 +33,7 @@ Refusal is Shown {
   }
 }
 
-pub data Limits { max_moves: MoveCount = 1 }
+pub data Limits { max_moves: MoveCount = 2 }
 
 pub fn find_room(
   board: Board,

@@ -73,3 +73,22 @@ test "the caller can forbid moves" {
   var bag = bag_of(".a.")
   expect bag.add(item('n', "##"), Limits { max_moves: 0 }) fails :too_scattered
 }
+
+test "two items make way if one isn't enough" {
+  var spread = bag_of(".ab.C..")
+  expect spread.add(item('n', "####"), Limits { max_moves: 1 }) fails :too_scattered
+  expect spread.add(item('n', "####")).moves.size == 2
+  expect drawn(spread).starts_with("nnnnC")
+}
+
+test "an item may make way for the one that makes way" {
+  var bag = bag_of("aa.Xb.X.")
+  expect bag.add(item('n', "###")).moves.size == 2
+  expect drawn(bag) == "nnnXaaXb"
+}
+
+test "an item that needs three moves is refused" {
+  var bag = bag_of("abc.X...")
+  expect bag.add(item('n', "####")) fails :too_scattered
+  expect drawn(bag) == "abc.X..."
+}

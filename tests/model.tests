@@ -1,7 +1,7 @@
 // A slow and plain version of the rules, on lists of cells. It reads a bag's entries and each
 // shape's upright picture, and calls nothing else of the package.
 
-import backpack { Bag, Entry, Item, Layout, Place, Rotation, Shape }
+import backpack { Bag, Entry, Item, Layout, Place, Refusal, Rotation, Shape }
 
 pub type Cell = (Int, Int)
 
@@ -58,4 +58,65 @@ pub fn places_among(layout: Layout, entries: [Entry], item: Item) -> List<Place>
 
 pub fn plain_fits(bag: Bag, item: Item) -> List<Place> {
   places_among(bag.layout, bag.entries.filter(entry => entry.item.id != item.id), item)
+}
+
+// Whether every item is on cells that are open to it, and no cell is covered twice.
+pub fn is_sound(bag: Bag) -> Bool {
+  cells = covered(bag.entries)
+  Set.of(cells).size == cells.size and bag.entries.all(entry => {
+    open_to(bag.layout, entry.item).has_all(Set.of(covered([entry])))
+      and (entry.item.can_rotate or entry.place.rotation == :upright)
+  })
+}
+
+// Tries lifting out no items, then each one and then each two, and packing them back in every way.
+pub fn fewest_moves(bag: Bag, item: Item) -> Int? {
+  loose = bag.entries.filter(entry => not entry.is_pinned).map(entry => entry.item)
+  if can_repack(bag, [item]) { return 0 }
+  if loose.any(a => can_repack(bag, [item, a])) { return 1 }
+  if loose.any(a => loose.any(b => a.id < b.id and can_repack(bag, [item, a, b]))) { return 2 }
+  none
+}
+
+fn can_repack(bag: Bag, items: [Item]) -> Bool {
+  staying = bag.entries.filter(entry => not items.any(item => item.id == entry.item.id))
+  choices = items.map(
+    item => places_among(bag.layout, staying, item).map(place => cells_of(item.shape, place))
+  )
+  can_choose(choices, [])
+}
+
+fn can_choose(choices: [List<List<Cell>>], taken: [Cell]) -> Bool {
+  decreases choices.size
+
+  first = choices.first() else return true
+  for cells in first {
+    if not cells.any(cell => taken.has(cell)) and can_choose(choices[1..], taken + cells) {
+      return true
+    }
+  }
+
+  false
+}
+
+// Returns the first reason that holds, for an item that two moves can't make room for.
+pub fn plain_refusal(bag: Bag, item: Item) -> Refusal {
+  layout = bag.layout
+  cells = Set.of(cells_of(layout.outline, Place { x: 0, y: 0 }))
+  empty = cells.size - covered(bag.entries).size
+  area = cells_of(item.shape, Place { x: 0, y: 0 }).size
+  confined = bag.entries.filter(entry => {
+    entry.item.kind == item.kind
+      or not layout.pockets.any(pocket => pocket.kinds.has(entry.item.kind))
+  })
+
+  if places_within(layout, cells, item).is_empty() { return :too_big }
+  if places_among(layout, [], item).is_empty() { return :pockets_in_the_way }
+  if empty < area { return :full(area - empty) }
+  if covered(confined).size + area > open_to(layout, item).size { return :only_pockets_left }
+  if places_among(layout, bag.entries.filter(entry => entry.is_pinned), item).is_empty() {
+    return :pins_in_the_way
+  }
+
+  :too_scattered
 }

@@ -1,0 +1,67 @@
+// Plays at random, and compares each outcome with the plain version's.
+
+import backpack { Bag, Entry, Item }
+import random
+import ./model { fewest_moves, is_sound, plain_refusal }
+import ./samples { any_empty_bag, any_item }
+
+// Returns the number of moves, or the refusal's text.
+fn add_and_compare(edit bag: Bag, item: Item) -> Text {
+  before = copy bag
+  fewest = fewest_moves(bag, item)
+  plan = bag.add(item) catch refusal {
+    expect fewest is none and "{refusal}" == "{plain_refusal(before, item)}"
+    expect bag.entries == before.entries
+    return "{refusal}"
+  }
+
+  expect plan.moves.size == fewest and plan == before.plan(item)
+  var expected = copy before.entries
+  for move in plan.moves {
+    edit entry = expected.first_where(each => each.item.id == move.id) else panic("an unknown id")
+    expect not entry.is_pinned and entry.place == move.from and move.to != move.from
+    entry.place = move.to
+  }
+
+  expect bag.entries == expected + [Entry { item, place: plan.place }] and is_sound(bag)
+  "{plan.moves.size}"
+}
+
+// Scatters items about, pins and drops some, and adds the rest. It counts each kind of outcome.
+fn play(seed: u64, width: Int, height: Int, turns: Int, edit outcomes: Map<Text, Int>) {
+  var rng = random.new(seed)
+  var bag = any_empty_bag(edit rng, width, height)
+  for id in 0..turns {
+    item = any_item(edit rng, id, 4)
+    if rng.choice(bag.fits(item)) is some(place) and rng.below(4) > 0 {
+      bag.put(item, place)
+      bag.set_pinned(id, rng.below(7) == 0)
+      continue
+    }
+
+    outcomes.increment(add_and_compare(edit bag, item))
+    if rng.below(5) == 0 and rng.choice(bag.entries) is some(entry) {
+      dropped = entry.item.id
+      bag.set_pinned(dropped, false)
+      _ = bag.remove(dropped)
+    }
+  }
+}
+
+test "small bags behave as the plain version does, in every kind of outcome" {
+  set_time_limit(120s)
+  var outcomes = Map<Text, Int>()
+  for seed in 0..200 {
+    play(u64(seed), 2 + seed % 6, 2 + seed % 5, 24, edit outcomes)
+  }
+
+  for outcome in ["0", "1", "2"] { expect (outcomes.get(outcome) else 0) >= 100 }
+}
+
+test "so do bags of more than one word" {
+  set_time_limit(120s)
+  (width, height) = each((9, 8), (35, 2), (3, 25))
+  var outcomes = Map<Text, Int>()
+  play(each(1, 2), width, height, 40, edit outcomes)
+  expect outcomes.has("1") or outcomes.has("2")
+}
