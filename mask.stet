@@ -16,6 +16,9 @@ pub fn Mask.add(edit self, cell: Size) { @words[cell / 64] |= u64(1) << (cell % 
 
 pub fn Mask.count(self) -> Size { @words.sum(word => word.count_ones()) }
 
+// Both masks have to be the same size.
+pub fn Mask.copy_from(edit self, other: Mask) { @words.copy_from(other.words) }
+
 // The rest of this file lays a small mask, called a stamp, over a large one, with the stamp's cell
 // 0 at a given cell. It reads whole words past the stamp's end, so the large mask needs this many
 // spare cells, which stay empty.
@@ -59,7 +62,7 @@ fn shifted(word: u64, bits: Int) -> (u64, u64) { (word <<% bits, (word >> 1) >> 
 // fits, so the intersection of those shifts gives the places where they all do.
 pub simd fn Mask.scan(self, allowed: Mask, stamp: Mask, last: Size, visit: fn(Size) -> Bool) {
   for start in 0..=last / 64 by lanes {
-    var fits = [u64.max_value(); lanes]
+    var fits = [u64.max_value(); lanes], live_lanes: u32 = 0
     for i, word in stamp.words {
       room = @words[start + i..start + i + lanes + 1]
       zone = allowed.words[start + i..start + i + lanes + 1]
@@ -74,16 +77,29 @@ pub simd fn Mask.scan(self, allowed: Mask, stamp: Mask, last: Size, visit: fn(Si
         cells &= cells - 1
       }
 
-      if (fits[0] | fits[1] | fits[2] | fits[3]) == 0 { break }
+      live_lanes = 0
+      for k in 0..lanes {
+        live_lanes |= if fits[k] != 0 { u32(1) << k } else { 0 }
+      }
+
+      if live_lanes == 0 { break }
     }
 
-    for k in 0..lanes {
-      var found = fits[k]
+    if live_lanes == 0 { continue }
+
+    // Indexing `fits` itself by a variable would keep it out of a register in the loop above.
+    var words = [u64(0); lanes]
+    for k in 0..lanes { words[k] = fits[k] }
+    while live_lanes != 0 {
+      lane = live_lanes.trailing_zeros()
+      var found = words[lane]
       while found != 0 {
-        at = (start + k) * 64 + found.trailing_zeros()
+        at = (start + lane) * 64 + found.trailing_zeros()
         if at > last or not visit(at) { return }
         found &= found - 1
       }
+
+      live_lanes &= live_lanes - 1
     }
   }
 }

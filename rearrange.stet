@@ -30,7 +30,7 @@ type Search {
   new: read Piece,
   // This is the board's free cells, plus those of the lifted pieces, less those that are chosen.
   room: Mask,
-  // The first `count` are in use. The lists are kept between tries, so that a try doesn't allocate.
+  // The first `count` are in use. The lists are reused from one try to the next.
   seekers: [Seeker; 3],
   count: Size = 0,
 }
@@ -101,7 +101,7 @@ fn could_cover_both(piece: Piece, a: Candidate, b: Candidate) -> Bool {
 }
 
 fn Search.start(edit self, lifted: [Size]) {
-  @room = @board.free
+  @room.copy_from(@board.free)
   for index in lifted { lift(edit @room, @board.placed[index]) }
   @count = 0
 }
