@@ -23,7 +23,7 @@ pub type Layout = rules.Layout
 pub type Obstacle = rules.Obstacle
 pub type Plan = rules.Plan
 pub type Move = rules.Move
-pub type Limits = search.Limits
+pub type Limits = rearrange.Limits
 pub type Refusal = search.Refusal
 
 // Each case has the id of the item.
@@ -169,7 +169,7 @@ pub fn Bag.set_pinned(edit self, id: Int, is_pinned: Bool) fails ItemError {
 
 fn Bag.arrange(self, item: Item, piece: Piece, limits: Limits) -> Arrangement {
   if @get(item.id) is not none { fail ItemError.already_in_bag(item.id) }
-  find_room(@board, @entries, piece, item.shape.area, limits)
+  find_room(@board, @entries, piece, limits)
 }
 
 fn Bag.plan_for(self, piece: Piece, arrangement: Arrangement) -> Plan {

@@ -1,6 +1,6 @@
 // A bag's cells and items as bitmasks, for finding where things fit.
 
-import ./mask { Mask, margin }
+import ./mask { Mask, margin, scan_steps }
 import ./rules { Item, Layout, Place, Pocket, covers }
 import ./shape { Length, Rotation, Shape }
 
@@ -9,7 +9,7 @@ pub data Stamp { cells: Mask, width: Length, height: Length, rotation: Rotation 
 
 // An item in one bag's terms. It has a stamp for each rotation that looks different and isn't
 // larger than the bag.
-pub data Piece { stamps: List<Stamp>, zone: Size }
+pub data Piece { stamps: List<Stamp>, area: Size, zone: Size }
 
 // A piece's stamp, and the cell that's under its top left corner.
 pub data Spot { stamp: Size, at: Size }
@@ -92,7 +92,7 @@ pub fn Board.piece_for(self, item: Item) -> Piece {
   }
 
   zone = if @kinds.find(item.kind) is some(index) { index + 1 } else { 0 }
-  Piece { stamps, zone }
+  Piece { stamps, area: item.shape.area, zone }
 }
 
 // The place has to be inside the bag.
@@ -134,7 +134,7 @@ pub fn Board.each_fit(self, piece: Piece, room: Mask, allowed: Mask, visit: fn(S
   var goes_on = true
   for index, stamp in piece.stamps {
     last_column = @width - stamp.width
-    room.scan(allowed, stamp.cells, (@height - stamp.height) * @width + last_column, at => {
+    room.scan(allowed, stamp.cells, @last_corner(stamp), at => {
       // A stamp that starts further right would wrap around into the next row.
       if at % @width <= last_column { goes_on = visit(Spot { stamp: index, at }) }
       goes_on
@@ -142,4 +142,13 @@ pub fn Board.each_fit(self, piece: Piece, room: Mask, allowed: Mask, visit: fn(S
 
     if not goes_on { return }
   }
+}
+
+// Returns the most work that `each_fit` can do, apart from its visits.
+pub fn Board.fit_steps(self, piece: Piece) -> Size {
+  piece.stamps.sum(stamp => scan_steps(stamp.cells, piece.area, @last_corner(stamp)))
+}
+
+fn Board.last_corner(self, stamp: Stamp) -> Size {
+  (@height - stamp.height) * @width + @width - stamp.width
 }

@@ -55,6 +55,14 @@ pub fn Mask.has_stamp(self, stamp: Mask, at: Size) -> Bool {
 // Shifts a word up across two. It takes two steps, since a word can't be shifted by 64.
 fn shifted(word: u64, bits: Int) -> (u64, u64) { (word <<% bits, (word >> 1) >> (63 - bits)) }
 
+// These say what the operations on stamps cost at most, in steps of about a nanosecond. A scan's
+// visits aren't included.
+pub fn Mask.steps(self) -> Size { 4 + 2 * @words.size }
+
+pub fn scan_steps(stamp: Mask, area: Size, last: Size) -> Size {
+  8 + (last / (64 * lanes) + 1) * (3 * stamp.words.size + area)
+}
+
 // Visits, in order, each cell up to `last` where the whole stamp lies on cells that are both in
 // this mask and allowed. It stops if `visit` returns false.
 //

@@ -8,6 +8,19 @@ import ./mask { Mask }
 
 pub type MoveCount = Int where 0 <= it <= 2
 
+pub data Limits {
+  max_moves: MoveCount = 2,
+  // A step is about a nanosecond's work, so the default is about a quarter of a frame at 60 Hz.
+  max_steps: Size = 4_000_000,
+}
+
+pub data OutOfSteps {}
+
+// These are the costs, in steps, of the work that doesn't depend on the size of a mask.
+const pair_steps = 4
+const try_steps = 30
+const spot_steps = 8
+
 // Each move has the index of a piece on the board, and where that goes.
 pub data Arrangement { spot: Spot, moves: List<(Size, Spot)> = [] }
 
@@ -33,14 +46,23 @@ type Search {
   // The first `count` are in use. The lists are reused from one try to the next.
   seekers: [Seeker; 3],
   count: Size = 0,
+  steps_left: Size,
 }
 
 // The new piece must not fit as things stand.
-pub fn rearrange(board: Board, movable: [Size], new: Piece, max_moves: MoveCount) -> Arrangement? {
-  if max_moves == 0 { return none }
-  var search = Search { board, new, room: board.free, seekers: [Seeker {}, Seeker {}, Seeker {}] }
+pub fn rearrange(board: Board, movable: [Size], new: Piece, limits: Limits) -> Arrangement?
+    fails OutOfSteps {
+  if limits.max_moves == 0 { return none }
+  var search = Search {
+    board,
+    new,
+    room: board.free,
+    seekers: [Seeker {}, Seeker {}, Seeker {}],
+    steps_left: limits.max_steps,
+  }
+
   var candidates = movable.map(index => candidate(board, index))
-  if search.move_one(edit candidates) or (max_moves == 2 and search.move_two(candidates)) {
+  if search.move_one(edit candidates) or (limits.max_moves == 2 and search.move_two(candidates)) {
     return search.arrangement()
   }
 
@@ -74,6 +96,7 @@ fn Search.move_one(edit self, edit candidates: [Candidate]) -> Bool {
 // for which neither can happen are skipped.
 fn Search.move_two(edit self, candidates: [Candidate]) -> Bool {
   for i, a in candidates {
+    @spend(pair_steps * (candidates.size - i - 1))
     for b in candidates[i + 1..] {
       // The piece that's likeliest to have no spot is listed first.
       order: [Size?; 3] = if a.opens_a_spot {
@@ -101,6 +124,7 @@ fn could_cover_both(piece: Piece, a: Candidate, b: Candidate) -> Bool {
 }
 
 fn Search.start(edit self, lifted: [Size]) {
+  @spend(try_steps + @room.steps() / 4)
   @room.copy_from(@board.free)
   for index in lifted { lift(edit @room, @board.placed[index]) }
   @count = 0
@@ -111,6 +135,8 @@ fn Search.start(edit self, lifted: [Size]) {
 fn Search.enlist(edit self, index: Size?) -> Bool {
   piece = piece_at(@board, @new, index)
   home = index.map(each => @board.placed[each].spot)
+  @spend(@board.fit_steps(piece))
+
   edit seeker = @seekers[@count]
   seeker.index = index
   seeker.spots.clear()
@@ -119,8 +145,10 @@ fn Search.enlist(edit self, index: Size?) -> Bool {
     true
   })
 
+  found = seeker.spots.size
   @count += 1
-  not seeker.spots.is_empty()
+  @spend(spot_steps * found)
+  found > 0
 }
 
 // Returns whether the pieces can all have a spot at once.
@@ -140,6 +168,7 @@ fn Search.choose_from(edit self, first: Size) -> Bool {
   for choice in 0..@seekers[first].spots.size {
     spot = @seekers[first].spots[choice]
     cells = piece.stamps[spot.stamp].cells
+    @spend(cells.steps())
     if not @room.has_stamp(cells, spot.at) { continue }
 
     @seekers[first].choice = choice
@@ -159,6 +188,11 @@ fn Search.arrangement(self) -> Arrangement {
   }
 
   Arrangement { spot: new_spot else panic("every try enlists the new piece"), moves }
+}
+
+fn Search.spend(edit self, steps: Size) {
+  if steps > @steps_left { fail OutOfSteps {} }
+  @steps_left -= steps
 }
 
 fn piece_at(board: Board, new: Piece, index: Size?) -> read Piece {

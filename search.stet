@@ -2,7 +2,7 @@
 
 import ./board { Board, Piece, Spot, lift }
 import ./mask { Mask }
-import ./rearrange { Arrangement, MoveCount, rearrange }
+import ./rearrange { Arrangement, Limits, rearrange }
 import ./rules { Entry }
 
 // If several reasons hold, the first of them is given.
@@ -19,6 +19,8 @@ pub type Refusal =
   | pins_in_the_way
   // There are enough empty cells, but the moves that are allowed can't bring them together.
   | too_scattered
+  // The search used up `max_steps` before it had tried everything, so there may yet be a way.
+  | out_of_steps
 
 Refusal is Shown {
   fn text(self) -> Text {
@@ -29,28 +31,23 @@ Refusal is Shown {
       :only_pockets_left => "the room that's left is reserved for other goods"
       :pins_in_the_way => "pinned items are in the way"
       :too_scattered => "the empty cells are too scattered"
+      :out_of_steps => "the search for room reached max_steps"
     }
   }
 }
 
-pub data Limits { max_moves: MoveCount = 2 }
-
-pub fn find_room(
-  board: Board,
-  entries: [Entry],
-  piece: Piece,
-  area: Size,
-  limits: Limits,
-) -> Arrangement fails Refusal {
+pub fn find_room(board: Board, entries: [Entry], piece: Piece, limits: Limits) -> Arrangement
+    fails Refusal {
   if fit_as_things_stand(board, piece) is some(spot) { return Arrangement { spot } }
-  rule_out_hopeless(board, entries, piece, area)
+  rule_out_hopeless(board, entries, piece)
 
   var movable = List<Size>()
   for index, entry in entries {
     if not entry.is_pinned { movable.push(index) }
   }
 
-  rearrange(board, movable, piece, limits.max_moves) else fail :too_scattered
+  found = rearrange(board, movable, piece, limits) catch _ { fail :out_of_steps }
+  found else fail :too_scattered
 }
 
 fn fit_as_things_stand(board: Board, piece: Piece) -> Spot? {
@@ -65,18 +62,18 @@ fn fit_as_things_stand(board: Board, piece: Piece) -> Spot? {
 }
 
 // Fails if there's a plain reason why no number of moves could make room.
-fn rule_out_hopeless(board: Board, entries: [Entry], piece: Piece, area: Size) fails Refusal {
+fn rule_out_hopeless(board: Board, entries: [Entry], piece: Piece) fails Refusal {
   allowed = board.zones[piece.zone].allowed
   if first_fit(board, piece, board.cells, board.cells) is none { fail :too_big }
   if first_fit(board, piece, board.cells, allowed) is none { fail :pockets_in_the_way }
 
-  missing = area - board.free.count()
+  missing = piece.area - board.free.count()
   if missing > 0 { fail :full(missing) }
 
-  var needed = area, unpinned = copy board.free
+  var needed = piece.area, unpinned = copy board.free
   for index, entry in entries {
     placed = board.placed[index]
-    if placed.piece.zone == 0 or placed.piece.zone == piece.zone { needed += entry.item.shape.area }
+    if placed.piece.zone == 0 or placed.piece.zone == piece.zone { needed += placed.piece.area }
     if not entry.is_pinned { lift(edit unpinned, placed) }
   }
 

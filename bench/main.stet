@@ -1,6 +1,6 @@
 // Times `add` on crowded bags of several sizes, and counts how the calls end.
 
-import backpack { Bag, Item, Shape }
+import backpack { Bag, Item, Refusal, Shape }
 import random { Rng }
 
 const tetrominoes: List<Text> = [
@@ -41,8 +41,10 @@ fn measure(name: Str, width: Int, height: Int, pictures: [Text], bag_count: Int)
     for _ in 0..min(width * height / 10, 400) {
       item = any_item(edit rng, bag.entries.size, pictures)
       start = Clock.monotonic()
-      moves = some(bag.add(item).moves.size) catch _ {
-        outcomes.increment("refused")
+      moves = some(bag.add(item).moves.size) catch refusal {
+        outcomes.increment(
+          if refusal is Refusal(:out_of_steps) { "out of steps" } else { "refused" }
+        )
         none
       }
 
@@ -60,7 +62,13 @@ fn measure(name: Str, width: Int, height: Int, pictures: [Text], bag_count: Int)
 
 fn main() {
   mixed = tetrominoes + odd_shapes
-  for (width, height, bag_count) in [(10, 6, 500), (16, 16, 100), (10, 68, 20), (24, 24, 20)] {
+  for (width, height, bag_count) in [
+    (10, 6, 500),
+    (16, 16, 100),
+    (10, 68, 20),
+    (24, 24, 20),
+    (64, 64, 1),
+  ] {
     measure("tetrominoes", width, height, tetrominoes, bag_count)
     measure("mixed", width, height, mixed, bag_count)
   }

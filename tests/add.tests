@@ -1,4 +1,4 @@
-import backpack { Item, Limits, Move, Place, Plan }
+import backpack { Item, Limits, Move, Place, Plan, Refusal }
 import ./pictures { bag_of, drawn, id, item, pocket }
 
 test "an item takes the first place where it fits, and is only turned if it has to be" {
@@ -91,4 +91,35 @@ test "an item that needs three moves is refused" {
   var bag = bag_of("abc.X...")
   expect bag.add(item('n', "####")) fails :too_scattered
   expect drawn(bag) == "abc.X..."
+}
+
+test "a search that runs out of steps says so, and changes nothing" {
+  var bag = bag_of("aa.Xb.X.")
+  expect bag.add(item('n', "###"), Limits { max_steps: each(0, 100, 300) }) fails :out_of_steps
+  expect drawn(bag) == "aa.Xb.X."
+}
+
+test "a plain fit or a plain reason needs no steps" {
+  var bag = bag_of("a..")
+  _ = bag.add(item('n', "##"), Limits { max_steps: 0 })
+  expect bag.add(item('o', "#"), Limits { max_steps: 0 }) fails :full(1)
+}
+
+test "a lower limit gives the same plan or none, and never a worse one" {
+  bag = bag_of("aa.b./.c.bb/.cd.e")
+  new = item('n', "###/.#.")
+  best = bag.plan(new)
+  var outcomes = Set<Bool>()
+  for max_steps in 0..5000 by 25 {
+    plan = bag.plan(new, Limits { max_steps }) catch refusal {
+      expect refusal is Refusal(:out_of_steps) and not outcomes.has(true)
+      outcomes.add(false)
+      continue
+    }
+
+    expect plan == best
+    outcomes.add(true)
+  }
+
+  expect outcomes.size == 2
 }
