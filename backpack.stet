@@ -66,7 +66,7 @@ pub fn Bag.fits(self, item: Item) -> List<Place> {
   }
 
   piece = @board.piece_for(item)
-  @board.each_fit(piece, room, @board.zones[piece.zone].allowed, spot => {
+  _ = @board.each_fit(piece, room, @board.zones[piece.zone].allowed, spot => {
     places.push(@board.place_of(piece, spot))
     true
   })

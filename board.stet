@@ -129,22 +129,33 @@ pub fn lift(edit room: Mask, placed: Placed) {
 }
 
 // Visits each spot where a piece lies on cells that are both in the room and allowed, by rotation
-// and then in reading order. It stops if `visit` returns false.
-pub fn Board.each_fit(self, piece: Piece, room: Mask, allowed: Mask, visit: fn(Spot) -> Bool) {
-  var goes_on = true
+// and then in reading order. It stops if `visit` returns false. Returns how many corners it looked
+// at, which includes those that it turned down.
+pub fn Board.each_fit(
+  self,
+  piece: Piece,
+  room: Mask,
+  allowed: Mask,
+  visit: fn(Spot) -> Bool,
+) -> Size {
+  var goes_on = true, corners = 0
   for index, stamp in piece.stamps {
     last_column = @width - stamp.width
     room.scan(allowed, stamp.cells, @last_corner(stamp), at => {
+      corners += 1
+
       // A stamp that starts further right would wrap around into the next row.
       if at % @width <= last_column { goes_on = visit(Spot { stamp: index, at }) }
       goes_on
     })
 
-    if not goes_on { return }
+    if not goes_on { break }
   }
+
+  corners
 }
 
-// Returns the most work that `each_fit` can do, apart from its visits.
+// Returns the most work that `each_fit` can do, apart from the corners that it counts.
 pub fn Board.fit_steps(self, piece: Piece) -> Size {
   piece.stamps.sum(stamp => scan_steps(stamp.cells, piece.area, @last_corner(stamp)))
 }

@@ -19,7 +19,7 @@ pub data OutOfSteps {}
 // These are the costs, in steps, of the work that doesn't depend on the size of a mask.
 const pair_steps = 4
 const try_steps = 30
-const spot_steps = 8
+const corner_steps = 8
 
 // Each move has the index of a piece on the board, and where that goes.
 pub data Arrangement { spot: Spot, moves: List<(Size, Spot)> = [] }
@@ -140,15 +140,15 @@ fn Search.enlist(edit self, index: Size?) -> Bool {
   edit seeker = @seekers[@count]
   seeker.index = index
   seeker.spots.clear()
-  @board.each_fit(piece, @room, @board.zones[piece.zone].allowed, spot => {
+  corners = @board.each_fit(piece, @room, @board.zones[piece.zone].allowed, spot => {
     if home != spot { seeker.spots.push(spot) }
     true
   })
 
-  found = seeker.spots.size
+  has_spots = not seeker.spots.is_empty()
   @count += 1
-  @spend(spot_steps * found)
-  found > 0
+  @spend(corner_steps * corners)
+  has_spots
 }
 
 // Returns whether the pieces can all have a spot at once.

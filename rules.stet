@@ -171,8 +171,16 @@ fn intrudes(item: Item, place: Place, pocket: Pocket) -> Bool {
 fn collides(item: Item, place: Place, other: Entry) -> Bool {
   claim result or are_apart(item, place, other)
 
-  boxes_meet(item.shape, place, other.item.shape, other.place)
-    and covers_any(item.shape, place, (x, y) => covers(other.item.shape, other.place, x, y))
+  shape = other.item.shape
+  if not boxes_meet(item.shape, place, shape, other.place) { return false }
+
+  // Going over the smaller box keeps a large, hollow item from being read once for each one inside
+  // it.
+  if item.shape.width * item.shape.height <= shape.width * shape.height {
+    covers_any(item.shape, place, (x, y) => covers(shape, other.place, x, y))
+  } else {
+    covers_any(shape, other.place, (x, y) => covers(item.shape, place, x, y))
+  }
 }
 
 fn boxes_meet(a: Shape, at_a: Place, b: Shape, at_b: Place) -> Bool {

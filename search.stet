@@ -83,7 +83,7 @@ fn rule_out_hopeless(board: Board, entries: [Entry], piece: Piece) fails Refusal
 
 fn first_fit(board: Board, piece: Piece, room: Mask, allowed: Mask) -> Spot? {
   var first: Spot? = none
-  board.each_fit(piece, room, allowed, spot => {
+  _ = board.each_fit(piece, room, allowed, spot => {
     first = spot
     false
   })
