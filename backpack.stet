@@ -1,4 +1,5 @@
-// A grid inventory for items of any shape.
+// A grid inventory for items of any shape. It finds every fit for an item, and makes room for one
+// by moving as few others as it can. A call that fails changes nothing.
 
 pub module
 
@@ -7,8 +8,6 @@ import ./rearrange { Arrangement }
 import ./rules { carry_out, covers, find_obstacle, follows, is_packed }
 import ./search { find_room }
 import ./shape
-
-pub type MoveCount = rearrange.MoveCount
 
 pub type Shape = shape.Shape
 pub type Rotation = shape.Rotation
@@ -24,6 +23,7 @@ pub type Obstacle = rules.Obstacle
 pub type Plan = rules.Plan
 pub type Move = rules.Move
 pub type Limits = rearrange.Limits
+pub type MoveCount = rearrange.MoveCount
 pub type Refusal = search.Refusal
 
 // Each case has the id of the item.
@@ -42,8 +42,12 @@ ItemError is Shown {
 // The entries are in the order that their items came in.
 pub type Bag { pub readonly layout: Layout, pub readonly entries: List<Entry>, board: Board }
   claim is_packed(@layout, @entries)
+  claim every pub method { @layout == old @layout }
 
 pub fn Bag.new(take outline: Shape, take pockets: List<Pocket> = []) -> Bag {
+  claim result.layout == Layout { outline: old outline, pockets: old pockets }
+    and result.entries.is_empty()
+
   layout = Layout { outline, pockets }
   board = Board(layout)
   Bag { layout, entries: [], board }
@@ -126,6 +130,10 @@ pub fn Bag.move(edit self, id: Int, place: Place) fails ItemError | Obstacle {
       @entries[i]
         == if was.item.id == id and not was.is_pinned { Entry { ..was, place } } else { was }
     }
+  }
+
+  claim if succeeds {
+    (old @entries).any(was => was.item.id == id and not was.is_pinned)
   }
 
   index = @unpinned_index(id)

@@ -123,3 +123,18 @@ test "a lower limit gives the same plan or none, and never a worse one" {
 
   expect outcomes.size == 2
 }
+
+// The padding is one pinned item, which slides the puzzle across the ends of words and of vectors.
+test "a chain of moves is found wherever it lies in a large bag" {
+  before = "X".repeat(each(55, 60, 63, 64, 250, 254, 256, 510))
+  between = "X".repeat(each(1, 61, 300))
+  var bag = bag_of("{before}aa.{between}b.X.")
+  expect bag.add(item('n', "###")).moves.size == 2
+  expect drawn(bag) == "{before}nnn{between}aaXb"
+}
+
+test "two items may take each other's cells" {
+  var bag = bag_of("aaXb.", [pocket("a", "#", 4, 0)])
+  expect bag.add(item('n', "#")).moves.size == 2
+  expect drawn(bag) == "bnXaa"
+}
