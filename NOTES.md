@@ -16,3 +16,14 @@
 5. If I'm refused, my inventory is exactly as it was.
 6. The reason that I'm given is true. Above all, a bag with enough empty cells is never called full.
 7. Picking something up never stalls the game.
+
+## Other rules that a user would notice
+- `add` prefers a place wholly inside the item's own pockets. After that it takes the first rotation
+  that fits, clockwise from upright, and then the topmost and leftmost place.
+- Among rearrangements with equally few moves, it moves the items that came in earliest. They may be
+  turned, and may leave or enter their own pockets.
+- A cell in several pockets only takes a kind that all of them list. The part of a pocket that
+  overhangs the bag has no effect.
+- An item that can't rotate has to be upright, even if it would look the same turned.
+- A lower `max_steps` gives the same plan or `:out_of_steps`, and never a plan with more moves. Even
+  with 0, an item that fits as things stand goes in.
