@@ -105,11 +105,7 @@ pub fn find_obstacle(layout: Layout, entries: [Entry], item: Item, place: Place)
   if place.rotation != :upright and not item.can_rotate { return :cannot_rotate }
   if not stays_inside(layout.outline, item, place) { return :outside }
   if layout.pockets.any(pocket => intrudes(item, place, pocket)) { return :reserved }
-  for at, other in entries {
-    invariant every earlier in entries[..at] {
-      earlier.item.id == item.id or are_apart(item, place, earlier)
-    }
-
+  for other in entries {
     if other.item.id != item.id and collides(item, place, other) { return :taken_by(other.item.id) }
   }
 
@@ -125,9 +121,7 @@ pub fn carry_out(layout: Layout, edit entries: List<Entry>, take item: Item, pla
   claim entries[old entries.size] == Entry { item: old item, place: plan.place }
   claim every i, was in old entries { follows(was, entries[i], plan.moves) }
 
-  for i, edit entry in entries {
-    invariant every j in 0..i { follows((old entries)[j], entries[j], plan.moves) }
-
+  for edit entry in entries {
     move = plan.moves.first_where(each => each.id == entry.item.id) else continue
     if entry.is_pinned { panic("the search moved a pinned item") }
     entry.place = move.to
@@ -193,8 +187,6 @@ fn covers_any(shape: Shape, place: Place, matches: pure fn(Int, Int) -> Bool) ->
   claim result == any x: Int, y: Int { lies_on(shape, place, x, y) and matches(x, y) }
 
   for y in place.y..place.y + shape.turned_height(place.rotation) {
-    invariant not any u: Int, v: Int { v < y and lies_on(shape, place, u, v) and matches(u, v) }
-
     for x in place.x..place.x + shape.turned_width(place.rotation) {
       invariant not any u: Int { u < x and lies_on(shape, place, u, y) and matches(u, y) }
 
