@@ -2,6 +2,7 @@
 // shape's upright picture, and calls nothing else of the package.
 
 import backpack { Bag, Entry, Item, Layout, Place, Refusal, Rotation, Shape }
+import graph
 
 pub type Cell = (Int, Int)
 
@@ -78,7 +79,8 @@ pub fn fewest_moves(bag: Bag, item: Item) -> Int? {
   none
 }
 
-fn can_repack(bag: Bag, items: [Item]) -> Bool {
+// Whether these items could all have places, with the bag's others left where they are.
+pub fn can_repack(bag: Bag, items: [Item]) -> Bool {
   staying = bag.entries.filter(entry => not items.any(item => item.id == entry.item.id))
   choices = items.map(
     item => places_among(bag.layout, staying, item).map(place => cells_of(item.shape, place))
@@ -105,18 +107,37 @@ pub fn plain_refusal(bag: Bag, item: Item) -> Refusal {
   cells = Set.of(cells_of(layout.outline, Place { x: 0, y: 0 }))
   empty = cells.size - covered(bag.entries).size
   area = cells_of(item.shape, Place { x: 0, y: 0 }).size
-  confined = bag.entries.filter(entry => {
-    entry.item.kind == item.kind
-      or not layout.pockets.any(pocket => pocket.kinds.has(entry.item.kind))
-  })
+  pinned = bag.entries.filter(entry => entry.is_pinned)
 
   if places_within(layout, cells, item).is_empty() { return :too_big }
   if places_among(layout, [], item).is_empty() { return :pockets_in_the_way }
   if empty < area { return :full(area - empty) }
-  if covered(confined).size + area > open_to(layout, item).size { return :only_pockets_left }
-  if places_among(layout, bag.entries.filter(entry => entry.is_pinned), item).is_empty() {
+  if not fits_when_cut(bag, [], item) { return :only_pockets_left }
+  if not fits_when_cut(bag, pinned, item) or places_among(layout, pinned, item).is_empty() {
     return :pins_in_the_way
   }
 
   :too_scattered
+}
+
+// Cuts the new item, and all that aren't staying, into single cells. Returns whether each of those
+// can be matched with a cell of the bag that's open to it.
+fn fits_when_cut(bag: Bag, staying: [Entry], new: Item) -> Bool {
+  outline = bag.layout.outline
+  cell_count = outline.width * outline.height
+  items = bag.entries.filter(entry => not staying.has(entry)).map(entry => entry.item) + [new]
+  taken = Set.of(covered(staying))
+
+  // The bag's cells are the first nodes, and the cuttings come after them.
+  var edges = List<(Int, Int)>(), node_count = cell_count
+  for item in items {
+    open = open_to(bag.layout, item).difference(taken)
+    for _ in cells_of(item.shape, Place { x: 0, y: 0 }) {
+      for (x, y) in open { edges.push((node_count, y * outline.width + x)) }
+      node_count += 1
+    }
+  }
+
+  network = graph.Network.undirected(node_count, edges) else panic("each edge joins two nodes")
+  network.maximum_matching()[cell_count..].all(partner => partner is not none)
 }
