@@ -15,7 +15,11 @@
 4. If a new item fits as things stand, nothing else is moved. Otherwise as few items move as can.
 5. If I'm refused, my inventory is exactly as it was.
 6. The reason that I'm given is true. Above all, a bag with enough empty cells is never called full.
-7. Picking something up never stalls the game.
+7. I'm never told that the cells are too scattered, or that the search gave up, when the cells that
+   my items may use are too few.
+8. I'm only told that the room left is reserved when no rearrangement at all could make room.
+9. Picking something up never stalls the game, even with dozens of kinds of goods in overlapping
+   pockets.
 
 ## Other rules that a user would notice
 - `add` prefers a place wholly inside the item's own pockets. After that it takes the first rotation

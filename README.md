@@ -43,10 +43,12 @@ Ids are your own. A place is the top left corner of the box around the turned sh
 | `:too_big` | It wouldn't fit in the empty bag. |
 | `:pockets_in_the_way` | Every place touches a pocket for other goods. |
 | `:full(n)` | The bag is n cells short. |
-| `:only_pockets_left` | The cells that it may use are needed by other items, and the rest are reserved. |
-| `:pins_in_the_way` | Every place that's open to it touches a pinned item. |
+| `:only_pockets_left` | The room that's left is reserved. The items couldn't all have cells, even with nothing pinned. |
+| `:pins_in_the_way` | They could, but not while the pinned items stay put. Or every place that's open to it touches a pinned item. |
 | `:too_scattered` | No way of moving up to `max_moves` items (0 to 2, by default 2) makes room. |
 | `:out_of_steps` | The search reached `max_steps` first, so there may still be a way. |
+
+Whether the items could all have cells is judged by counting. Imagine every item, the new one included, cut into single cells, each of which needs a cell of the bag that its kind may cover. The count ignores shapes, so `:too_scattered` doesn't promise that tidying will help, or `:pins_in_the_way` that unpinning will. Only the last two reasons depend on the limits.
 
 ## Speed
 The search counts steps and not time, so every machine gives the same answer. The default `max_steps` is 4 million, which takes 2 to 7 ms. Looking for a plain fit and checking the answer come on top of that, and take longer with larger bags and items. These are bench/main.stet's times for `add` on crowded bags of tetrominoes, on one x86-64 core with AVX2:
@@ -73,5 +75,6 @@ These are compared with a brute-force version, on random bags:
 - `fits` finds every place, and a legal place isn't refused.
 - Nothing moves if the item fits as things stand. Otherwise the fewest items move, and a way with one or two moves is never missed unless the steps run out.
 - Each refusal's reason is true, and an item that can't rotate is never turned.
+- The count of cells is exact, with up to 24 kinds in overlapping pockets. In bags small enough to try every packing, the room is only called reserved if no rearrangement could help.
 
 test/large.stet times the costliest calls that we know of, on bags of up to 20,000 items or a million cells.

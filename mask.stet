@@ -16,8 +16,47 @@ pub fn Mask.add(edit self, cell: Size) { @words[cell / 64] |= u64(1) << (cell % 
 
 pub fn Mask.count(self) -> Size { @words.sum(word => word.count_ones()) }
 
-// Both masks have to be the same size.
+// Returns an empty mask of the same size.
+pub fn Mask.emptied(self) -> Mask { Mask.new(64 * @words.size) }
+
+// The masks in this call and the next four have to be the same size.
 pub fn Mask.copy_from(edit self, other: Mask) { @words.copy_from(other.words) }
+
+pub fn Mask.remove_all(edit self, other: Mask) {
+  for i, word in other.words { @words[i] &= ~word }
+}
+
+pub fn Mask.count_shared(self, other: Mask) -> Size {
+  var count = 0
+  for i, word in @words { count += (word & other.words[i]).count_ones() }
+  count
+}
+
+pub fn Mask.first_shared(self, other: Mask) -> Size? {
+  for i, word in @words {
+    both = word & other.words[i]
+    if both != 0 { return i * 64 + both.trailing_zeros() }
+  }
+
+  none
+}
+
+// Moves this many of its allowed cells to another mask. It has to have that many.
+pub fn Mask.give(edit self, edit taker: Mask, allowed: Mask, count: Size) {
+  var left = count, i = 0
+  while left > 0 {
+    offered = @words[i] & allowed.words[i]
+    var kept = offered
+    while kept != 0 and left > 0 {
+      kept &= kept - 1
+      left -= 1
+    }
+
+    @words[i] &= ~(offered ^ kept)
+    taker.words[i] |= offered ^ kept
+    i += 1
+  }
+}
 
 // The rest of this file lays a small mask, called a stamp, over a large one, with the stamp's cell
 // 0 at a given cell. It reads whole words past the stamp's end, so the large mask needs this many

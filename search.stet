@@ -1,6 +1,7 @@
 // Finds a place for a new item, or the reason that it has none.
 
 import ./board { Board, Piece, Spot, lift }
+import ./count { has_enough_cells }
 import ./mask { Mask }
 import ./rearrange { Arrangement, Limits, rearrange }
 import ./rules { Entry }
@@ -13,11 +14,12 @@ pub type Refusal =
   | pockets_in_the_way
   // The bag would need this many more empty cells.
   | full(Size)
-  // The cells that it may use are needed by items that can't leave them for another pocket.
+  // Even cut into single cells, and with nothing pinned, the items couldn't all have cells that
+  // their kinds may cover.
   | only_pockets_left
-  // Wherever else it went, it would lie on a pinned item.
+  // They could only if pinned items moved, or every place that's open to it touches a pinned item.
   | pins_in_the_way
-  // There are enough empty cells, but the moves that are allowed can't bring them together.
+  // There are enough cells that the items may use, but the moves that are allowed can't make room.
   | too_scattered
   // The search used up `max_steps` before it had tried everything, so there may yet be a way.
   | out_of_steps
@@ -39,13 +41,13 @@ Refusal is Shown {
 pub fn find_room(board: Board, entries: [Entry], piece: Piece, limits: Limits) -> Arrangement
     fails Refusal {
   if fit_as_things_stand(board, piece) is some(spot) { return Arrangement { spot } }
-  rule_out_hopeless(board, entries, piece)
 
   var movable = List<Size>()
   for index, entry in entries {
     if not entry.is_pinned { movable.push(index) }
   }
 
+  rule_out_hopeless(board, movable, piece)
   found = rearrange(board, movable, piece, limits) catch _ { fail :out_of_steps }
   found else fail :too_scattered
 }
@@ -62,7 +64,7 @@ fn fit_as_things_stand(board: Board, piece: Piece) -> Spot? {
 }
 
 // Fails if there's a plain reason why no number of moves could make room.
-fn rule_out_hopeless(board: Board, entries: [Entry], piece: Piece) fails Refusal {
+fn rule_out_hopeless(board: Board, movable: [Size], piece: Piece) fails Refusal {
   allowed = board.zones[piece.zone].allowed
   if first_fit(board, piece, board.cells, board.cells) is none { fail :too_big }
   if first_fit(board, piece, board.cells, allowed) is none { fail :pockets_in_the_way }
@@ -70,14 +72,14 @@ fn rule_out_hopeless(board: Board, entries: [Entry], piece: Piece) fails Refusal
   missing = piece.area - board.free.count()
   if missing > 0 { fail :full(missing) }
 
-  var needed = piece.area, unpinned = copy board.free
-  for index, entry in entries {
-    placed = board.placed[index]
-    if placed.piece.zone == 0 or placed.piece.zone == piece.zone { needed += placed.piece.area }
-    if not entry.is_pinned { lift(edit unpinned, placed) }
+  if not has_enough_cells(board, movable, piece) {
+    everything: List<Size> = List.filled_by(board.placed.size, index => index)
+    if has_enough_cells(board, everything, piece) { fail :pins_in_the_way }
+    fail :only_pockets_left
   }
 
-  if needed > allowed.count() { fail :only_pockets_left }
+  var unpinned = copy board.free
+  for index in movable { lift(edit unpinned, board.placed[index]) }
   if first_fit(board, piece, unpinned, allowed) is none { fail :pins_in_the_way }
 }
 
