@@ -1,13 +1,5 @@
 # Notes
 
-## Open questions about the spec
-- **What does a pocket reserve?** Taken to mean that other goods never cover its cells. Its own goods
-  may still lie anywhere else, or partly in it.
-- **May the player move a pinned item?** "Pinned items never move" is taken at its word: moving or
-  removing one is refused until it's unpinned.
-- **How long is a frame's work?** Taken as a count of steps, not a time, so that every machine gives
-  the same answer. The default uses a fraction of a frame at 60 Hz, and the caller can change it.
-
 ## Rules that must always hold
 1. My items never overlap, stick out of the bag, or lie in a pocket that's meant for other goods.
 2. Nothing that I own vanishes or is duplicated.
@@ -22,6 +14,11 @@
    pockets.
 
 ## Other rules that a user would notice
+- A pocket reserves its cells: other goods never cover them. Its own goods may still lie anywhere
+  else, or partly in it.
+- Not even the player can move or remove a pinned item until it's unpinned.
+- A frame's work is a count of steps, not a time, so that every machine gives the same answer. The
+  default uses a fraction of a frame at 60 Hz, and the caller can change it.
 - `add` prefers a place wholly inside the item's own pockets. After that it takes the first rotation
   that fits, clockwise from upright, and then the topmost and leftmost place.
 - Among rearrangements with equally few moves, it moves the items that came in earliest. They may be
