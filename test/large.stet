@@ -2,9 +2,11 @@
 // few milliseconds. The limit is far higher, since a script isn't optimized and the machine may be
 // busy.
 
-import backpack { Bag, Item, Place, Shape }
+import backpack { Bag, Item, Place, Pocket, Shape }
+import random
 
 const time_limit = 100ms
+const kinds = List.filled_by(60, kind => "{kind}")
 
 // Puts an item of one shape at each place that's asked for.
 fn tiled(width: Int, height: Int, picture: Str, is_wanted: fn(Int, Int) -> Bool) -> Bag {
@@ -14,6 +16,47 @@ fn tiled(width: Int, height: Int, picture: Str, is_wanted: fn(Int, Int) -> Bool)
     for x in 0..width {
       if is_wanted(x, y) {
         bag.put(Item { id: bag.entries.size, shape }, Place { x, y })
+      }
+    }
+  }
+
+  bag
+}
+
+// A bag of 64 by 64 with a pocket for each kind, which keeps just that kind out of some cells below
+// the top two rows. The bottom two rows take nothing, so the bag is never full.
+fn pocketed(is_closed: fn(Int, Int) -> Bool) -> Bag {
+  var pockets: List<Pocket> = [
+    Pocket { shape: Shape.rectangle(64, 2), place: Place { x: 0, y: 62 }, kinds: [] },
+  ]
+
+  for number, kind in kinds {
+    var picture = ""
+    for y in 2..63 {
+      for _ in 0..64 {
+        picture.push(if y == 62 or is_closed(number, y) { '#' } else { '.' })
+      }
+
+      picture.push('\n')
+    }
+
+    shape = Shape.parse(picture)
+    place = Place { x: 0, y: 63 - shape.height }
+    pockets.push(Pocket { shape, place, kinds: kinds.filter(other => other != kind) })
+  }
+
+  Bag(Shape.rectangle(64, 64), pockets)
+}
+
+// Puts an item of one cell wherever a kind is chosen. If it may not lie there, the next kind does.
+fn stocked(take bag: Bag, kind_at: fn(Int, Int) -> Int?) -> Bag {
+  shape = Shape.rectangle(1, 1)
+  for y in 0..62 {
+    for x in 0..64 {
+      number = kind_at(x, y) else continue
+      for kind in kinds[number..] + kinds[..number] {
+        bag.put(Item { id: bag.entries.size, shape, kind }, Place { x, y }) catch _ { continue }
+        break
       }
     }
   }
@@ -38,12 +81,33 @@ fn passes(name: Str, bag: Bag, take shape: Shape, expected: Str) -> Bool {
 
 fn main() -> u8 {
   gave_up = "the search for room reached max_steps"
+  reserved = "the room that's left is reserved for other goods"
   checkers = tiled(200, 200, "#", (x, y) => (x + y) % 2 == 0)
 
   // Each gap runs from the end of one row into the start of the next.
   striped = tiled(64, 100, "#", (x, _) => 30 <= x < 34)
   inner = tiled(128, 128, "#", (x, y) => 0 < x < 127 and 0 < y < 127 and (x + y) % 2 == 0)
   ring = Shape.parse("#".repeat(128) + "\n#{".".repeat(126)}#".repeat(126) + "\n" + "#".repeat(128))
+
+  // Each kind can only move down a row, and each row has one gap, so the count of cells needs a
+  // round for every kind.
+  stairs = stocked(pocketed((kind, y) => y > kind + 2), (x, y) => if x > 0 and y < 61 {
+    max(y - 1, 0)
+  } else {
+    none
+  })
+
+  // Nearly every cell takes a different set of kinds.
+  var rng = random.new(1)
+  tangled = stocked(
+    pocketed((_, _) => rng.below(4) > 0),
+    (_, y) => if y > 1 and rng.below(25) == 0 {
+      none
+    } else {
+      rng.below(if y > 1 { 60 } else { 2 })
+    },
+  )
+
   results = [
     passes("one move", checkers, Shape.rectangle(2, 1), "moved 1"),
     passes("many pairs", checkers, Shape.rectangle(3, 3), gave_up),
@@ -51,6 +115,8 @@ fn main() -> u8 {
     passes("gaps that wrap", striped, Shape.rectangle(34, 1), gave_up),
     passes("an item around the others", inner, ring, "moved 0"),
     passes("a million cells", Bag(Shape.rectangle(1000, 1000)), Shape.rectangle(9, 9), "moved 0"),
+    passes("a chain of pockets", stairs, Shape.rectangle(62, 2), reserved),
+    passes("tangled pockets", tangled, Shape.rectangle(64, 2), gave_up),
   ]
 
   if results.all(passed => passed) { 0 } else { 1 }
