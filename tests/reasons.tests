@@ -86,6 +86,45 @@ test "the reason is the one that counting cells gives, whatever the limits" {
   expect seen.has(:only_pockets_left) and seen.has(:pins_in_the_way) and seen.has(:too_scattered)
 }
 
+// Anything may lie on the first three cells. Each of the others takes two kinds with close numbers,
+// and most hold the higher one, so room is only made by a long chain of moves.
+fn chained_row(edit rng: Rng, width: Int) -> Bag {
+  pockets = List.filled_by(width - 3, i => Pocket {
+    shape: Shape.rectangle(1, 1),
+    place: Place { x: i + 3, y: 0 },
+    kinds: ["{i / 4}", "{i / 4 + 1 + rng.below(5) / 4}"],
+  })
+
+  var bag = Bag(Shape.rectangle(width, 1), pockets)
+  for x in 0..width {
+    if x >= 3 and rng.below(width * 8) < x { continue }
+    kind = if x < 3 {
+      "0"
+    } else {
+      pockets[x - 3].kinds[if rng.below(6) == 0 { 0 } else { 1 }]
+    }
+
+    bag.put(Item { id: x, shape: Shape.rectangle(1, 1), kind }, Place { x, y: 0 })
+    bag.set_pinned(x, rng.below(12) == 0)
+  }
+
+  bag
+}
+
+test "the count follows goods through long chains of pockets" {
+  set_time_limit(120s)
+  var rng = random.new(1), seen = List<Refusal>()
+  for _ in 0..200 {
+    bag = chained_row(edit rng, 20 + rng.below(70))
+    coin = Item { id: -1, shape: Shape.rectangle(1 + rng.below(3), 1) }
+    expected = plain_refusal(bag, coin)
+    seen.push_unique(expected)
+    expect reason(bag, coin, Limits { max_moves: 0 }) == expected
+  }
+
+  expect seen.has(:only_pockets_left) and seen.has(:pins_in_the_way) and seen.has(:too_scattered)
+}
+
 // This one counts nothing. It tries every way of packing the bag, with any number of moves.
 test "a reason never sends the player to tidy in vain, or hides a way to make room" {
   set_time_limit(120s)
