@@ -51,7 +51,7 @@ Ids are your own. A place is the top left corner of the box around the turned sh
 Whether the items could all have cells is judged by counting. Imagine every item, the new one included, cut into single cells, each of which needs a cell of the bag that its kind may cover. The count ignores shapes, so `:too_scattered` doesn't promise that tidying will help, or `:pins_in_the_way` that unpinning will. Only the last two reasons depend on the limits.
 
 ## Speed
-The search counts steps and not time, so every machine gives the same answer. The default `max_steps` is 4 million, which takes 2 to 7 ms. Looking for a plain fit and checking the answer come on top of that, and take longer with larger bags and items. These are bench/main.stet's times for `add` on crowded bags of tetrominoes, on one x86-64 core with AVX2:
+The search counts steps and not time, so every machine gives the same answer. The default `max_steps` is 4 million, which takes 2 to 7 ms. Looking for a plain fit, counting cells and checking the answer come on top of that, and take longer with larger bags and items. These are bench/main.stet's times for `add` on crowded bags of tetrominoes, on one x86-64 core with AVX2:
 
 | Bag | Median | 99th percentile | Ran out of steps |
 |-|-|-|-|
@@ -60,6 +60,8 @@ The search counts steps and not time, so every machine gives the same answer. Th
 | 24 x 24 | 0.9 ms | 1.8 ms | never |
 | 10 x 68 | 1.1 ms | 2.6 ms | never |
 | 64 x 64 | 3 ms | 6 ms | in three calls of four |
+
+Counting cells is quick unless the new item needs other goods to shift between pockets. The worst case that we know of is a large item and a chain of pockets through every kind. That takes about 1 ms with 60 kinds at 64 x 64, 15 ms with 96 kinds at 200 x 200, and 100 ms with 48 kinds at 1000 x 1000.
 
 ## What's proved
 - No two items share a cell or an id, and none sticks out of the bag or lies in a pocket for other goods. A bag's outline and pockets never change.
@@ -75,6 +77,6 @@ These are compared with a brute-force version, on random bags:
 - `fits` finds every place, and a legal place isn't refused.
 - Nothing moves if the item fits as things stand. Otherwise the fewest items move, and a way with one or two moves is never missed unless the steps run out.
 - Each refusal's reason is true, and an item that can't rotate is never turned.
-- The count of cells is exact, with up to 24 kinds in overlapping pockets. In bags small enough to try every packing, the room is only called reserved if no rearrangement could help.
+- The count of cells is exact, with up to 24 kinds in overlapping pockets or in long chains of them. In bags small enough to try every packing, the room is only called reserved if no rearrangement could help.
 
-test/large.stet times the costliest calls that we know of, on bags of up to 20,000 items or a million cells.
+test/large.stet times the costliest calls that we know of, on bags of up to 20,000 items or a million cells, and with 60 kinds in overlapping pockets.
