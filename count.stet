@@ -81,7 +81,7 @@ fn Count.start_round(edit self) -> Bool {
 
 // Gets a holder up to this many more cells from those one level deeper, who first replace what
 // they give up. Returns how many it got.
-// allow(deep-input): it goes one level deeper for each kind of goods at most.
+// allow(may-not-terminate): each call is for a deeper holder, so it meets each kind at most once.
 fn Count.gather(edit self, taker: Size, wanted: Size) -> Size {
   if taker == empty { return wanted }
   depth = @holders[taker].depth else return 0
