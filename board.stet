@@ -82,12 +82,7 @@ pub fn Board.piece_for(self, item: Item) -> Piece {
     if width > @width or height > @height { continue }
 
     var cells = Mask.new((height - 1) * @width + width)
-    for y in 0..height {
-      for x in 0..width {
-        if item.shape.has(x, y, rotation) { cells.add(y * @width + x) }
-      }
-    }
-
+    item.shape.each_cell(rotation, @width, cell => cells.add(cell))
     stamps.push(Stamp { cells, width, height, rotation })
   }
 

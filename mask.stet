@@ -8,6 +8,13 @@ Mask is Equal
 // Returns an empty mask with room for this many cells.
 pub fn Mask.new(size: Size) -> Mask { Mask { words: List.filled(size.ceil_div(64), u64(0)) } }
 
+// Returns a mask that has every cell below this size.
+pub fn Mask.full(size: Size) -> Mask {
+  var words = List.filled(size / 64, u64.max_value())
+  if size % 64 > 0 { words.push((u64(1) << (size % 64)) - 1) }
+  Mask { words }
+}
+
 pub fn Mask.has(self, cell: Int) -> Bool {
   0 <= cell and cell / 64 < @words.size and ((@words[cell / 64] >> (cell % 64)) & 1) == 1
 }
@@ -15,6 +22,16 @@ pub fn Mask.has(self, cell: Int) -> Bool {
 pub fn Mask.add(edit self, cell: Size) { @words[cell / 64] |= u64(1) << (cell % 64) }
 
 pub fn Mask.count(self) -> Size { @words.sum(word => word.count_ones()) }
+
+pub inline fn Mask.each_cell(self, visit: fn(Size)) {
+  for i, word in @words {
+    var rest = word
+    while rest != 0 {
+      visit(i * 64 + rest.trailing_zeros())
+      rest &= rest - 1
+    }
+  }
+}
 
 // Returns an empty mask of the same size.
 pub fn Mask.emptied(self) -> Mask { Mask.new(64 * @words.size) }

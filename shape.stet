@@ -22,7 +22,10 @@ pub type Shape {
   pub readonly area: Size,
   // This is 1, 2 or 4. After that many quarter turns, the shape looks the same again.
   pub readonly distinct_rotations: Size,
-  cells: Mask,
+  // Cell (x, y) is bit y * width + x. If the box has at most 64 cells, they're all in `word`, so an
+  // item is made and copied without allocating. Otherwise they're all in `large`.
+  word: u64,
+  large: Box<Mask>?,
 }
 
 Shape is Equal
@@ -42,39 +45,51 @@ PictureError is Shown {
 }
 
 pub fn Shape.rectangle(width: Length, height: Length) -> Shape {
-  Shape.drawn_by(width, height, (_, _) => true)
+  area = width * height
+  distinct_rotations = if width == height { 1 } else { 2 }
+  if area > 64 {
+    return Shape {
+      width,
+      height,
+      area,
+      distinct_rotations,
+      word: 0,
+      large: Box.of(Mask.full(area)),
+    }
+  }
+
+  Shape {
+    width,
+    height,
+    area,
+    distinct_rotations,
+    word: u64.max_value() >> (64 - area),
+    large: none,
+  }
 }
 
 // Reads a picture with a line for each row, where # is a cell, and a dot or a space is a gap. Blank
 // margins are dropped.
 pub fn Shape.parse(picture: Str) -> Shape fails PictureError {
-  rows = picture.lines()
-  var left = picture.size, right = 0, top = rows.size, bottom = 0
-  for y, row in rows {
-    for x, mark in row.bytes {
-      match mark {
-        '#' => (left, right, top, bottom) = (min(left, x), max(right, x + 1), min(top, y), y + 1)
-        '.' | ' ' => {}
-        else => fail :unknown_mark(Position { line: y + 1, column: x + 1 })
-      }
-    }
-  }
+  marks = picture.trim_prefix("\u{feff}")  // A file may begin with a byte order mark.
+  var left = Int(picture.size), right = 0, top = Int(picture.size), bottom = 0, area = 0
+  each_mark(marks, (x, y) => {
+    (left, right, top, bottom) = (min(left, x), max(right, x + 1), min(top, y), y + 1)
+    area += 1
+  })
 
-  if bottom == 0 { fail :no_cells }
+  if area == 0 { fail :no_cells }
   width = Length.of(right - left) else fail :too_large
   height = Length.of(bottom - top) else fail :too_large
-  Shape.drawn_by(width, height, (x, y) => rows[top + y].get(left + x) == '#')
-}
-
-fn Shape.drawn_by(width: Length, height: Length, is_cell: fn(Int, Int) -> Bool) -> Shape {
-  var cells = Mask.new(width * height)
-  for y in 0..height {
-    for x in 0..width {
-      if is_cell(x, y) { cells.add(y * width + x) }
-    }
+  var shape = Shape { width, height, area, distinct_rotations: 4, word: 0, large: none }
+  if width * height <= 64 {
+    each_mark(marks, (x, y) => { shape.word |= u64(1) << ((y - top) * width + x - left) })
+  } else {
+    var cells = Mask.new(width * height)
+    each_mark(marks, (x, y) => cells.add((y - top) * width + x - left))
+    shape.large = Box.of(cells)
   }
 
-  var shape = Shape { width, height, area: cells.count(), distinct_rotations: 4, cells }
   if shape.looks_the_same(:upside_down) {
     shape.distinct_rotations = if shape.looks_the_same(:right) { 1 } else { 2 }
   }
@@ -82,15 +97,61 @@ fn Shape.drawn_by(width: Length, height: Length, is_cell: fn(Int, Int) -> Bool) 
   shape
 }
 
-fn Shape.looks_the_same(self, rotation: Rotation) -> Bool {
-  if @turned_width(rotation) != @width { return false }
-  for y in 0..@height {
-    for x in 0..@width {
-      if @has(x, y, rotation) != @has(x, y) { return false }
+// Visits the column and the row of each #, counting from 0. A line ends with LF or CR LF.
+inline fn each_mark(picture: Str, visit: fn(Int, Int)) fails PictureError {
+  var line_start = 0, y = 0
+  for at, mark in picture.bytes {
+    if mark == '#' {
+      visit(at - line_start, y)
+    } else if mark == '\n' {
+      (line_start, y) = (at + 1, y + 1)
+    } else if mark is not '.' | ' ' and not (mark == '\r' and picture.get(at + 1) == '\n') {
+      fail :unknown_mark(Position { line: y + 1, column: at - line_start + 1 })
     }
   }
+}
 
-  true
+fn Shape.looks_the_same(self, rotation: Rotation) -> Bool {
+  if @turned_width(rotation) != @width { return false }
+  if @large is none and rotation == :upside_down {
+    return @word.reverse_bits() >> (64 - @width * @height) == @word
+  }
+
+  var is_same = true
+  @each_cell(rotation, @width, cell => { is_same = is_same and @has_cell(cell) })
+  is_same
+}
+
+fn Shape.has_cell(self, cell: Size) -> Bool {
+  if @large is some(cells) { cells.has(cell) } else { ((@word >> cell) & 1) == 1 }
+}
+
+// For a cell below 64, `(cell * reciprocals[width]) >> 12` is `cell / width`.
+const reciprocals = List.filled_by(65, width => u16(4096.ceil_div(max(width, 1))))
+
+// Visits the number of each cell of the turned shape, in a grid with rows of this length and with
+// the shape at its top left corner. The cells come in no particular order.
+internal inline fn Shape.each_cell(self, rotation: Rotation, row_size: Length, visit: fn(Int)) {
+  (origin, across, down): (Int, Int, Int) = match rotation {
+    :upright => (0, 1, row_size)
+    :right => (@height - 1, row_size, -1)
+    :upside_down => ((@height - 1) * row_size + @width - 1, -1, -row_size)
+    :left => ((@width - 1) * row_size, -row_size, 1)
+  }
+
+  next_row = down - @width * across
+  if @large is some(cells) {
+    cells.each_cell(cell => visit(origin + cell * across + cell / @width * next_row))
+    return
+  }
+
+  reciprocal = Int(reciprocals[@width])
+  var rest = @word
+  while rest != 0 {
+    cell = rest.trailing_zeros()
+    visit(origin + cell * across + ((cell * reciprocal) >> 12) * next_row)
+    rest &= rest - 1
+  }
 }
 
 pub fn Shape.turned_width(self, rotation: Rotation) -> Length {
@@ -111,7 +172,7 @@ pub fn Shape.has(self, x: Int, y: Int, rotation: Rotation = :upright) -> Bool {
     :left => (@width - 1 - y, x)
   }
 
-  @cells.has(row * @width + column)
+  @has_cell(row * @width + column)
 }
 
 // Draws the turned shape in the form that `parse` reads.

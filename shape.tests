@@ -37,3 +37,52 @@ test "each rotation is a quarter turn on from the one before" (rows: List<List<B
   expect turned == shape
   expect shape.distinct_rotations == Set.of(Rotation.all.map(turn => shape.picture(turn))).size
 }
+
+// Returns the cells that a picture has, or where its first bad mark is.
+fn plain_parse(picture: Str) -> (List<(Int, Int)>, Position?) {
+  var cells = List<(Int, Int)>()
+  for y, row in picture.lines() {
+    for x, mark in row.bytes {
+      if mark is not '#' | '.' | ' ' { return (cells, Position { line: y + 1, column: x + 1 }) }
+      if mark == '#' { cells.push((x, y)) }
+    }
+  }
+
+  (cells, none)
+}
+
+test "a picture is read as the plain version reads it" (choices: List<u8>) {
+  marks = ["#", "#", "#", "###", ".", ".", " ", "\n", "\n", "\r\n"]
+  picture =
+    choices.map(n => if n == 255 { "\r" } else { marks[n % 10] }).join("") + each("", "\r", "\n#")
+  (cells, bad_mark) = plain_parse(picture)
+  if bad_mark is some(position) {
+    expect Shape.parse(picture) fails :unknown_mark(found) and found == position
+    return
+  }
+
+  left = cells.map(cell => cell.0).min() else return
+  shape = Shape.parse(picture)
+  expect shape.area == cells.size
+  expect cells.all(((x, y)) => shape.has(x - left, y - cells[0].1))
+}
+
+test "the cells that are visited are those that a shape has, on both sides of a word's size" {
+  width = each(1..=66)
+  height = each(1, 64.ceil_div(width), max(64 / width, 1))
+  block = Shape.rectangle(width, height)
+  expect Shape.parse(block.picture()) == block
+
+  shape = if width * height > 3 { Shape.parse("#." + block.picture()[2..]) } else { block }
+  for rotation in Rotation.all {
+    var cells = Set<Int>()
+    shape.each_cell(rotation, 100, cell => { cells.add(cell) })
+    expect cells.size == shape.area
+    for cell in cells { expect shape.has(cell % 100, cell / 100, rotation) }
+  }
+}
+
+// Callers keep their shapes in constants.
+const large_and_small = [Shape.rectangle(9, 9), Shape.rectangle(2, 2)]
+
+expect large_and_small[0].has(8, 8) and large_and_small[1].area == 4
