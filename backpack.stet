@@ -3,7 +3,8 @@
 
 pub module
 
-import ./board { Board, Piece, lift }
+import ./board { Board, Newcomer, Piece }
+import ./form { Form }
 import ./rearrange { Arrangement }
 import ./rules { carry_out, covers, find_obstacle, follows, is_packed }
 import ./search { find_room }
@@ -66,12 +67,13 @@ pub fn Bag.at(self, x: Int, y: Int) -> read Entry? {
 pub fn Bag.fits(self, item: Item) -> List<Place> {
   var room = copy @board.free, places = List<Place>()
   if @entries.find_where(entry => entry.item.id == item.id) is some(index) {
-    lift(edit room, @board.placed[index])
+    @board.lift(edit room, index)
   }
 
   piece = @board.piece_for(item)
-  _ = @board.each_fit(piece, room, @board.zones[piece.zone].allowed, spot => {
-    places.push(@board.place_of(piece, spot))
+  form = @board.form_of(piece)
+  _ = @board.each_fit(form, room, @board.zones[piece.zone].allowed, spot => {
+    places.push(@board.place_of(form, spot))
     true
   })
 
@@ -86,7 +88,7 @@ pub fn Bag.obstacle(self, item: Item, place: Place) -> Obstacle? {
 // Works out what `add` would do, without doing it.
 pub fn Bag.plan(self, item: Item, limits: Limits = Limits {}) -> Plan fails ItemError | Refusal {
   piece = @board.piece_for(item)
-  @plan_for(piece, @arrange(item, piece, limits))
+  @plan_for(@board.form_of(piece), @arrange(item, piece, limits))
 }
 
 // Adds a new item, moving as few others as it can, and returns what it did.
@@ -101,10 +103,10 @@ pub fn Bag.add(edit self, take item: Item, limits: Limits = Limits {}) -> Plan
 
   piece = @board.piece_for(item)
   arrangement = @arrange(item, piece, limits)
-  plan = @plan_for(piece, arrangement)
-  carry_out(@layout, edit @entries, item, plan)
+  plan = @plan_for(@board.form_of(piece), arrangement)
   @board.relocate(arrangement.moves)
-  @board.push(piece, arrangement.spot)
+  @board.push(item, piece, arrangement.spot)
+  carry_out(@layout, edit @entries, item, plan)
   plan
 }
 
@@ -116,8 +118,8 @@ pub fn Bag.put(edit self, take item: Item, place: Place) fails ItemError | Obsta
   if @get(item.id) is not none { fail ItemError.already_in_bag(item.id) }
   if find_obstacle(@layout, @entries, item, place) is some(obstacle) { fail obstacle }
   piece = @board.piece_for(item)
-  spot = @board.spot_of(piece, item.shape, place)
-  @board.push(piece, spot)
+  spot = @board.spot_of(@board.form_of(piece), place)
+  @board.push(item, piece, spot)
   @entries.push(Entry { item, place })
 }
 
@@ -141,7 +143,7 @@ pub fn Bag.move(edit self, id: Int, place: Place) fails ItemError | Obstacle {
     fail obstacle
   }
 
-  spot = @board.spot_of(@board.placed[index].piece, @entries[index].item.shape, place)
+  spot = @board.spot_of(@board.forms[@board.placed[index].form], place)
   @board.relocate([(index, spot)])
   @entries[index].place = place
 }
@@ -172,22 +174,23 @@ pub fn Bag.set_pinned(edit self, id: Int, is_pinned: Bool) fails ItemError {
   }
 
   index = @index(id)
+  @board.set_pinned(index, is_pinned)
   @entries[index].is_pinned = is_pinned
 }
 
 fn Bag.arrange(self, item: Item, piece: Piece, limits: Limits) -> Arrangement {
   if @get(item.id) is not none { fail ItemError.already_in_bag(item.id) }
-  find_room(@board, @entries, piece, limits)
+  find_room(@board, Newcomer { form: @board.form_of(piece), zone: piece.zone }, limits)
 }
 
-fn Bag.plan_for(self, piece: Piece, arrangement: Arrangement) -> Plan {
+fn Bag.plan_for(self, form: Form, arrangement: Arrangement) -> Plan {
   moves = arrangement.moves.map(((index, spot)) => Move {
     id: @entries[index].item.id,
     from: @entries[index].place,
-    to: @board.place_of(@board.placed[index].piece, spot),
+    to: @board.place_of(@board.forms[@board.placed[index].form], spot),
   })
 
-  Plan { place: @board.place_of(piece, arrangement.spot), moves }
+  Plan { place: @board.place_of(form, arrangement.spot), moves }
 }
 
 fn Bag.index(self, id: Int) -> Size {

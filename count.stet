@@ -5,7 +5,7 @@
 // Dinic's algorithm. It hands over whole masks of cells, and needs at most a round for each kind in
 // the bag, however the pockets overlap.
 
-import ./board { Board, Piece, lift }
+import ./board { Board, Newcomer }
 import ./mask { Mask }
 
 // The new piece, the empty cells, or all the movable pieces of one zone.
@@ -24,27 +24,29 @@ type Count {
   in_play: Mask,
 }
 
+pub type Pins = pins_stay | pins_move
+
 // These are indexes of holders.
 const newcomer = 0
 const empty = 1
 
 // Returns whether the new piece and the movable ones, cut into single cells, could each have a cell
 // that's allowed to it, while the other pieces stay where they are.
-pub fn has_enough_cells(board: Board, movable: [Size], new: Piece) -> Bool {
-  if board.free.count_shared(board.zones[new.zone].allowed) >= new.area { return true }
+pub fn has_enough_cells(board: Board, new: Newcomer, pins: Pins) -> Bool {
+  area = new.form.shape.area
+  if board.free.count_shared(board.zones[new.zone].allowed) >= area { return true }
 
-  var count = Count(board, movable, new), missing = new.area
+  var count = Count(board, new, pins), missing = area
   while missing > 0 and count.start_round() { missing -= count.gather(newcomer, missing) }
   missing == 0
 }
 
-fn Count.new(board: Board, movable: [Size], new: Piece) -> Count {
-  var in_play = copy board.free, by_zone = Map<Size, Mask>()
-  for index in movable {
-    placed = board.placed[index]
-    edit cells = by_zone.get_or_insert_by(placed.piece.zone, () => board.cells.emptied())
-    lift(edit cells, placed)
-    lift(edit in_play, placed)
+fn Count.new(board: Board, new: Newcomer, pins: Pins) -> Count {
+  var by_zone = Map<Size, Mask>()
+  for index, placed in board.placed {
+    if placed.is_pinned and pins == :pins_stay { continue }
+    edit cells = by_zone.get_or_insert_by(placed.zone, () => board.cells.emptied())
+    board.lift(edit cells, index)
   }
 
   var holders: List<Holder> = [
@@ -53,7 +55,7 @@ fn Count.new(board: Board, movable: [Size], new: Piece) -> Count {
   ]
 
   for zone, cells in take by_zone { holders.push(Holder { zone, cells }) }
-  Count { board, holders, in_play }
+  Count { board, holders, in_play: if pins == :pins_stay { board.loose } else { board.cells } }
 }
 
 // Sets the depths by a breadth-first search, and returns whether it reached the empty cells.

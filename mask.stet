@@ -8,18 +8,17 @@ Mask is Equal
 // Returns an empty mask with room for this many cells.
 pub fn Mask.new(size: Size) -> Mask { Mask { words: List.filled(size.ceil_div(64), u64(0)) } }
 
-// Returns a mask that has every cell below this size.
-pub fn Mask.full(size: Size) -> Mask {
-  var words = List.filled(size / 64, u64.max_value())
-  if size % 64 > 0 { words.push((u64(1) << (size % 64)) - 1) }
-  Mask { words }
-}
-
 pub fn Mask.has(self, cell: Int) -> Bool {
   0 <= cell and cell / 64 < @words.size and ((@words[cell / 64] >> (cell % 64)) & 1) == 1
 }
 
 pub fn Mask.add(edit self, cell: Size) { @words[cell / 64] |= u64(1) << (cell % 64) }
+
+// Adds every cell below this one.
+pub fn Mask.add_first(edit self, count: Size) {
+  @words[..count / 64].fill(u64.max_value())
+  if count % 64 > 0 { @words[count / 64] |= (u64(1) << (count % 64)) - 1 }
+}
 
 pub fn Mask.count(self) -> Size { @words.sum(word => word.count_ones()) }
 
@@ -36,8 +35,16 @@ pub inline fn Mask.each_cell(self, visit: fn(Size)) {
 // Returns an empty mask of the same size.
 pub fn Mask.emptied(self) -> Mask { Mask.new(64 * @words.size) }
 
-// The masks in this call and the next four have to be the same size.
+// The masks in this call and the next six have to be the same size.
 pub fn Mask.copy_from(edit self, other: Mask) { @words.copy_from(other.words) }
+
+pub fn Mask.add_all(edit self, other: Mask) {
+  for i, word in other.words { @words[i] |= word }
+}
+
+pub fn Mask.keep_only(edit self, other: Mask) {
+  for i, word in other.words { @words[i] &= word }
+}
 
 pub fn Mask.remove_all(edit self, other: Mask) {
   for i, word in other.words { @words[i] &= ~word }
@@ -83,24 +90,24 @@ pub const margin = 64 * lanes
 // A scan tries this many words of cells together, which fills an AVX2 register.
 const lanes = 4
 
-pub fn Mask.add_stamp(edit self, stamp: Mask, at: Size) {
-  for i, word in stamp.words {
+pub fn Mask.add_stamp(edit self, stamp: [u64], at: Size) {
+  for i, word in stamp {
     (low, high) = shifted(word, at % 64)
     @words[at / 64 + i] |= low
     @words[at / 64 + i + 1] |= high
   }
 }
 
-pub fn Mask.remove_stamp(edit self, stamp: Mask, at: Size) {
-  for i, word in stamp.words {
+pub fn Mask.remove_stamp(edit self, stamp: [u64], at: Size) {
+  for i, word in stamp {
     (low, high) = shifted(word, at % 64)
     @words[at / 64 + i] &= ~low
     @words[at / 64 + i + 1] &= ~high
   }
 }
 
-pub fn Mask.has_stamp(self, stamp: Mask, at: Size) -> Bool {
-  for i, word in stamp.words {
+pub fn Mask.has_stamp(self, stamp: [u64], at: Size) -> Bool {
+  for i, word in stamp {
     (low, high) = shifted(word, at % 64)
     if ((low & ~@words[at / 64 + i]) | (high & ~@words[at / 64 + i + 1])) != 0 { return false }
   }
@@ -113,10 +120,12 @@ fn shifted(word: u64, bits: Int) -> (u64, u64) { (word <<% bits, (word >> 1) >> 
 
 // These say what the operations on stamps cost at most, in steps of about a nanosecond. A scan's
 // visits aren't included.
-pub fn Mask.steps(self) -> Size { 4 + 2 * @words.size }
+pub fn Mask.steps(self) -> Size { stamp_steps(@words) }
 
-pub fn scan_steps(stamp: Mask, area: Size, last: Size) -> Size {
-  8 + (last / (64 * lanes) + 1) * (3 * stamp.words.size + area)
+pub fn stamp_steps(stamp: [u64]) -> Size { 4 + 2 * stamp.size }
+
+pub fn scan_steps(word_count: Size, area: Size, last: Size) -> Size {
+  8 + (last / (64 * lanes) + 1) * (3 * word_count + area)
 }
 
 // Visits, in order, each cell up to `last` where the whole stamp lies on cells that are both in
@@ -124,10 +133,10 @@ pub fn scan_steps(stamp: Mask, area: Size, last: Size) -> Size {
 //
 // Shifting the mask down by the number of one of the stamp's cells gives the places where that cell
 // fits, so the intersection of those shifts gives the places where they all do.
-pub simd fn Mask.scan(self, allowed: Mask, stamp: Mask, last: Size, visit: fn(Size) -> Bool) {
+pub simd fn Mask.scan(self, allowed: Mask, stamp: [u64], last: Size, visit: fn(Size) -> Bool) {
   for start in 0..=last / 64 by lanes {
     var fits = [u64.max_value(); lanes], live_lanes: u32 = 0
-    for i, word in stamp.words {
+    for i, word in stamp {
       room = @words[start + i..start + i + lanes + 1]
       zone = allowed.words[start + i..start + i + lanes + 1]
       var low = [u64(0); lanes], high = [u64(0); lanes]

@@ -3,8 +3,9 @@
 // To try moving some pieces, it lifts them out, lists every spot that each of them and the new
 // piece has in the room that leaves, and looks for one spot from each list such that none overlap.
 
-import ./board { Board, Piece, Spot, lift }
-import ./mask { Mask }
+import ./board { Board, Newcomer }
+import ./form { Form, Spot }
+import ./mask { Mask, stamp_steps }
 
 pub type MoveCount = Int where 0 <= it <= 2
 
@@ -40,7 +41,7 @@ data Seeker { index: Size? = none, spots: List<Spot> = [], choice: Size = 0 }
 
 type Search {
   board: read Board,
-  new: read Piece,
+  new: Newcomer,
   // This is the board's free cells, plus those of the lifted pieces, less those that are chosen.
   room: Mask,
   // The first `count` are in use. The lists are reused from one try to the next.
@@ -50,8 +51,7 @@ type Search {
 }
 
 // The new piece must not fit as things stand.
-pub fn rearrange(board: Board, movable: [Size], new: Piece, limits: Limits) -> Arrangement?
-    fails OutOfSteps {
+pub fn rearrange(board: Board, new: Newcomer, limits: Limits) -> Arrangement? fails OutOfSteps {
   if limits.max_moves == 0 { return none }
   var search = Search {
     board,
@@ -61,7 +61,11 @@ pub fn rearrange(board: Board, movable: [Size], new: Piece, limits: Limits) -> A
     steps_left: limits.max_steps,
   }
 
-  var candidates = movable.map(index => candidate(board, index))
+  var candidates = List<Candidate>()
+  for index, placed in board.placed {
+    if not placed.is_pinned { candidates.push(candidate(board, index)) }
+  }
+
   if search.move_one(edit candidates) or (limits.max_moves == 2 and search.move_two(candidates)) {
     return search.arrangement()
   }
@@ -71,8 +75,8 @@ pub fn rearrange(board: Board, movable: [Size], new: Piece, limits: Limits) -> A
 
 fn candidate(board: Board, index: Size) -> Candidate {
   placed = board.placed[index]
-  place = board.place_of(placed.piece, placed.spot)
-  stamp = placed.piece.stamps[placed.spot.stamp]
+  place = board.place_of(board.forms[placed.form], placed.spot)
+  stamp = board.forms[placed.form].stamps()[placed.spot.stamp]
   Candidate {
     index,
     left: place.x,
@@ -103,7 +107,7 @@ fn Search.move_two(edit self, candidates: [Candidate]) -> Bool {
         [a.index, b.index, none]
       } else if b.opens_a_spot {
         [b.index, a.index, none]
-      } else if could_cover_both(@new, a, b) {
+      } else if could_cover_both(@new.form, a, b) {
         [none, a.index, b.index]
       } else {
         continue
@@ -117,30 +121,31 @@ fn Search.move_two(edit self, candidates: [Candidate]) -> Bool {
   false
 }
 
-fn could_cover_both(piece: Piece, a: Candidate, b: Candidate) -> Bool {
+fn could_cover_both(form: Form, a: Candidate, b: Candidate) -> Bool {
   across = max(a.left - b.right, b.left - a.right)
   down = max(a.top - b.bottom, b.top - a.bottom)
-  piece.stamps.any(stamp => across < stamp.width and down < stamp.height)
+  form.stamps().any(stamp => across < stamp.width and down < stamp.height)
 }
 
 fn Search.start(edit self, lifted: [Size]) {
   @spend(try_steps + @room.steps() / 4)
   @room.copy_from(@board.free)
-  for index in lifted { lift(edit @room, @board.placed[index]) }
+  for index in lifted { @board.lift(edit @room, index) }
   @count = 0
 }
 
 // Lists a piece's spots, and returns whether it has any. Where it lies now is left out, since if it
 // could stay, a try with fewer moves would have worked.
 fn Search.enlist(edit self, index: Size?) -> Bool {
-  piece = piece_at(@board, @new, index)
+  form = form_at(@board, @new.form, index)
+  zone = index.map(each => @board.placed[each].zone) else @new.zone
   home = index.map(each => @board.placed[each].spot)
-  @spend(@board.fit_steps(piece))
+  @spend(form.fit_steps)
 
   edit seeker = @seekers[@count]
   seeker.index = index
   seeker.spots.clear()
-  corners = @board.each_fit(piece, @room, @board.zones[piece.zone].allowed, spot => {
+  corners = @board.each_fit(form, @room, @board.zones[zone].allowed, spot => {
     if home != spot { seeker.spots.push(spot) }
     true
   })
@@ -164,11 +169,11 @@ fn Search.choose_from(edit self, first: Size) -> Bool {
   decreases @count - first
 
   if first == @count { return true }
-  piece = piece_at(@board, @new, @seekers[first].index)
+  form = form_at(@board, @new.form, @seekers[first].index)
   for choice in 0..@seekers[first].spots.size {
     spot = @seekers[first].spots[choice]
-    cells = piece.stamps[spot.stamp].cells
-    @spend(cells.steps())
+    cells = form.cells(spot.stamp)
+    @spend(stamp_steps(cells))
     if not @room.has_stamp(cells, spot.at) { continue }
 
     @seekers[first].choice = choice
@@ -195,6 +200,6 @@ fn Search.spend(edit self, steps: Size) {
   @steps_left -= steps
 }
 
-fn piece_at(board: Board, new: Piece, index: Size?) -> read Piece {
-  if index is some(placed) { board.placed[placed].piece } else { new }
+fn form_at(board: Board, new: Form, index: Size?) -> read Form {
+  if index is some(placed) { board.forms[board.placed[placed].form] } else { new }
 }

@@ -1,10 +1,10 @@
 // Finds a place for a new item, or the reason that it has none.
 
-import ./board { Board, Piece, Spot, lift }
+import ./board { Board, Newcomer }
 import ./count { has_enough_cells }
+import ./form { Form, Spot }
 import ./mask { Mask }
 import ./rearrange { Arrangement, Limits, rearrange }
-import ./rules { Entry }
 
 // If several reasons hold, the first of them is given.
 pub type Refusal =
@@ -38,54 +38,50 @@ Refusal is Shown {
   }
 }
 
-pub fn find_room(board: Board, entries: [Entry], piece: Piece, limits: Limits) -> Arrangement
-    fails Refusal {
-  if fit_as_things_stand(board, piece) is some(spot) { return Arrangement { spot } }
-
-  var movable = List<Size>()
-  for index, entry in entries {
-    if not entry.is_pinned { movable.push(index) }
-  }
-
-  rule_out_hopeless(board, movable, piece)
-  found = rearrange(board, movable, piece, limits) catch _ { fail :out_of_steps }
+pub fn find_room(board: Board, new: Newcomer, limits: Limits) -> Arrangement fails Refusal {
+  if fit_as_things_stand(board, new) is some(spot) { return Arrangement { spot } }
+  rule_out_hopeless(board, new)
+  found = rearrange(board, new, limits) catch _ { fail :out_of_steps }
   found else fail :too_scattered
 }
 
-fn fit_as_things_stand(board: Board, piece: Piece) -> Spot? {
-  zone = board.zones[piece.zone]
+fn fit_as_things_stand(board: Board, new: Newcomer) -> Spot? {
+  zone = board.zones[new.zone]
 
   // Filling its own pockets first saves the cells that anything can use.
-  if piece.zone > 0 and first_fit(board, piece, board.free, zone.pockets) is some(spot) {
+  if new.zone > 0 and first_fit(board, new.form, board.free, zone.pockets) is some(spot) {
     return spot
   }
 
-  first_fit(board, piece, board.free, zone.allowed)
+  first_fit(board, new.form, board.free, zone.allowed)
 }
 
 // Fails if there's a plain reason why no number of moves could make room.
-fn rule_out_hopeless(board: Board, movable: [Size], piece: Piece) fails Refusal {
-  allowed = board.zones[piece.zone].allowed
-  if first_fit(board, piece, board.cells, board.cells) is none { fail :too_big }
-  if first_fit(board, piece, board.cells, allowed) is none { fail :pockets_in_the_way }
-
-  missing = piece.area - board.free.count()
-  if missing > 0 { fail :full(missing) }
-
-  if not has_enough_cells(board, movable, piece) {
-    everything: List<Size> = List.filled_by(board.placed.size, index => index)
-    if has_enough_cells(board, everything, piece) { fail :pins_in_the_way }
-    fail :only_pockets_left
+fn rule_out_hopeless(board: Board, new: Newcomer) fails Refusal {
+  allowed = board.zones[new.zone].allowed
+  avoids_pins = first_fit(board, new.form, board.loose, allowed) is not none
+  if not avoids_pins {
+    if first_fit(board, new.form, board.cells, board.cells) is none { fail :too_big }
+    if first_fit(board, new.form, board.cells, allowed) is none { fail :pockets_in_the_way }
   }
 
-  var unpinned = copy board.free
-  for index in movable { lift(edit unpinned, board.placed[index]) }
-  if first_fit(board, piece, unpinned, allowed) is none { fail :pins_in_the_way }
+  missing = new.form.shape.area - board.free.count()
+  if missing > 0 { fail :full(missing) }
+
+  if not has_enough_cells(board, new, :pins_stay) {
+    fail if has_enough_cells(board, new, :pins_move) {
+      :pins_in_the_way
+    } else {
+      :only_pockets_left
+    }
+  }
+
+  if not avoids_pins { fail :pins_in_the_way }
 }
 
-fn first_fit(board: Board, piece: Piece, room: Mask, allowed: Mask) -> Spot? {
+fn first_fit(board: Board, form: Form, room: Mask, allowed: Mask) -> Spot? {
   var first: Spot? = none
-  _ = board.each_fit(piece, room, allowed, spot => {
+  _ = board.each_fit(form, room, allowed, spot => {
     first = spot
     false
   })

@@ -24,8 +24,8 @@ pub type Shape {
   pub readonly distinct_rotations: Size,
   // Cell (x, y) is bit y * width + x. If the box has at most 64 cells, they're all in `word`, so an
   // item is made and copied without allocating. Otherwise they're all in `large`.
-  word: u64,
-  large: Box<Mask>?,
+  word: u64 = 0,
+  large: Box<Mask>? = none,
 }
 
 Shape is Equal
@@ -46,26 +46,16 @@ PictureError is Shown {
 
 pub fn Shape.rectangle(width: Length, height: Length) -> Shape {
   area = width * height
-  distinct_rotations = if width == height { 1 } else { 2 }
-  if area > 64 {
-    return Shape {
-      width,
-      height,
-      area,
-      distinct_rotations,
-      word: 0,
-      large: Box.of(Mask.full(area)),
-    }
+  var shape = Shape { width, height, area, distinct_rotations: if width == height { 1 } else { 2 } }
+  if area <= 64 {
+    shape.word = u64.max_value() >> (64 - area)
+  } else {
+    var cells = Mask.new(area)
+    cells.add_first(area)
+    shape.large = Box.of(cells)
   }
 
-  Shape {
-    width,
-    height,
-    area,
-    distinct_rotations,
-    word: u64.max_value() >> (64 - area),
-    large: none,
-  }
+  shape
 }
 
 // Reads a picture with a line for each row, where # is a cell, and a dot or a space is a gap. Blank
@@ -81,7 +71,7 @@ pub fn Shape.parse(picture: Str) -> Shape fails PictureError {
   if area == 0 { fail :no_cells }
   width = Length.of(right - left) else fail :too_large
   height = Length.of(bottom - top) else fail :too_large
-  var shape = Shape { width, height, area, distinct_rotations: 4, word: 0, large: none }
+  var shape = Shape { width, height, area, distinct_rotations: 4 }
   if width * height <= 64 {
     each_mark(marks, (x, y) => { shape.word |= u64(1) << ((y - top) * width + x - left) })
   } else {
@@ -120,6 +110,11 @@ fn Shape.looks_the_same(self, rotation: Rotation) -> Bool {
   var is_same = true
   @each_cell(rotation, @width, cell => { is_same = is_same and @has_cell(cell) })
   is_same
+}
+
+// Equal shapes have the same one, and others seldom do.
+internal fn Shape.fingerprint(self) -> u64 {
+  (@word +% u64(@area)) *% 0x9e37_79b9_7f4a_7c15 +% u64(2 * @width)
 }
 
 fn Shape.has_cell(self, cell: Size) -> Bool {

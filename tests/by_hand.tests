@@ -1,4 +1,4 @@
-import backpack { Item, Place }
+import backpack { Item, Place, Pocket }
 import ./pictures { bag_of, drawn, id, item, pocket }
 
 test "an item goes where it's put, even in another's hollow" {
@@ -65,4 +65,11 @@ test "a pocket keeps other goods out, and doesn't keep its own in" {
 test "a cell in two pockets only takes what both do" {
   var bag = bag_of("...", [pocket("p", "##", 0, 0), pocket("q", "##", 1, 0)])
   expect bag.put(item(each('p', 'q'), "#"), Place { x: 1, y: 0 }) fails :reserved
+}
+
+test "a pocket far outside the bag has no effect" {
+  far = each(-2, 2, Int.min_value(), Int.max_value())
+  place = each(Place { x: far, y: 0 }, Place { x: 0, y: far })
+  bag = bag_of("../..", [Pocket { ..pocket("q", "##/##", 0, 0), place }])
+  expect bag.fits(item('b', "##/##")).size == 1
 }

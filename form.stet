@@ -1,0 +1,72 @@
+// A shape in one bag's terms. The items that look alike and turn alike share one.
+
+import ./mask { scan_steps }
+import ./rules { Item }
+import ./shape { Length, Rotation, Shape }
+
+// One rotation of a shape, with rows as long as the bag's, so that one shift moves it anywhere.
+pub data Stamp {
+  rotation: Rotation = :upright,
+  width: Length = 1,
+  height: Length = 1,
+  // How many of the bag's cells there are from its top left corner to its bottom right one.
+  span: Size = 1,
+  // Its bits are these of the form's words.
+  start: Size = 0,
+  end: Size = 0,
+}
+
+// A form's stamp, and the cell that's under its top left corner.
+pub data Spot { stamp: Size, at: Size }
+
+pub type Form {
+  pub readonly shape: Shape,
+  can_rotate: Bool,
+  // There's a stamp for each rotation that looks different and isn't larger than the bag.
+  slots: [Stamp; 4] = [Stamp {}; 4],
+  count: Int where 0 <= it <= 4 = 0,
+  words: List<u64> = [],
+  // What the search is charged for listing its spots, apart from the corners that it finds.
+  pub readonly fit_steps: Size = 0,
+}
+
+pub fn Form.new(item: Item, bag_width: Length, bag_height: Length) -> Form {
+  shape = item.shape
+  var form = Form { shape, can_rotate: item.can_rotate }, word_count = 0
+  for rotation in Rotation.all[..if item.can_rotate { shape.distinct_rotations } else { 1 }] {
+    (width, height) = (shape.turned_width(rotation), shape.turned_height(rotation))
+    if width > bag_width or height > bag_height { continue }
+
+    span = (height - 1) * bag_width + width
+    end = word_count + span.ceil_div(64)
+    form.slots[form.count] = Stamp { rotation, width, height, span, start: word_count, end }
+    form.count += 1
+    form.fit_steps += scan_steps(end - word_count, shape.area, bag_width * bag_height - span)
+    word_count = end
+  }
+
+  var words = List.filled(word_count, u64(0))
+  for stamp in form.stamps() {
+    shape.each_cell(stamp.rotation, bag_width, cell => {
+      words[stamp.start + cell / 64] |= u64(1) << (cell % 64)
+    })
+  }
+
+  form.words = words
+  form
+}
+
+pub fn Form.suits(self, item: Item) -> Bool {
+  @can_rotate == item.can_rotate and @shape == item.shape
+}
+
+pub fn Form.stamps(self) -> [Stamp] { @slots[..@count] }
+
+pub fn Form.cells(self, stamp: Size) -> [u64] { @words[@slots[stamp].start..@slots[stamp].end] }
+
+// The rotation has to fit in the bag.
+pub fn Form.stamp_for(self, rotation: Rotation) -> Size {
+  first_alike = Rotation.all[Int(rotation) & (@shape.distinct_rotations - 1)]
+  @stamps().find_where(stamp => stamp.rotation == first_alike)
+    else panic("a rotation that fits in the bag has a stamp")
+}
