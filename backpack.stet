@@ -6,7 +6,7 @@ pub module
 import ./board { Board, Newcomer, Piece }
 import ./form { Form }
 import ./rearrange { Arrangement }
-import ./rules { carry_out, covers, find_obstacle, follows, is_packed }
+import ./rules { follows, have_distinct_ids }
 import ./search { find_room }
 import ./shape
 
@@ -41,8 +41,15 @@ ItemError is Shown {
 }
 
 // The entries are in the order that their items came in.
-pub type Bag { pub readonly layout: Layout, pub readonly entries: List<Entry>, board: Board }
-  claim is_packed(@layout, @entries)
+pub type Bag {
+  pub readonly layout: Layout,
+  pub readonly entries: List<Entry>,
+  board: Board,
+  // Games tend to count their ids upward, so this usually tells a new one without a search.
+  highest_id: Int = Int.min_value(),
+}
+  claim have_distinct_ids(@entries)
+  claim every entry in @entries { entry.item.id <= @highest_id }
   claim every pub method { @layout == old @layout }
 
 pub fn Bag.new(take outline: Shape, take pockets: List<Pocket> = []) -> Bag {
@@ -57,18 +64,14 @@ pub fn Bag.new(take outline: Shape, take pockets: List<Pocket> = []) -> Bag {
 pub fn Bag.get(self, id: Int) -> read Entry? { @entries.first_where(entry => entry.item.id == id) }
 
 // Returns the entry of the item that covers a cell.
-pub fn Bag.at(self, x: Int, y: Int) -> read Entry? {
-  @entries.first_where(entry => covers(entry.item.shape, entry.place, x, y))
-}
+pub fn Bag.at(self, x: Int, y: Int) -> read Entry? { @entries[try @board.item_at(x, y)] }
 
 // Returns every place where an item fits as things stand, by rotation and then in reading order. Of
 // rotations that look the same, only the first is listed. If the item is already in the bag, its
 // own cells count as empty.
 pub fn Bag.fits(self, item: Item) -> List<Place> {
   var room = copy @board.free, places = List<Place>()
-  if @entries.find_where(entry => entry.item.id == item.id) is some(index) {
-    @board.lift(edit room, index)
-  }
+  if @find(item.id) is some(index) { @board.lift(edit room, index) }
 
   piece = @board.piece_for(item)
   form = @board.form_of(piece)
@@ -82,7 +85,7 @@ pub fn Bag.fits(self, item: Item) -> List<Place> {
 
 // Says what keeps an item from lying in one place, such as under the pointer while it's dragged.
 pub fn Bag.obstacle(self, item: Item, place: Place) -> Obstacle? {
-  find_obstacle(@layout, @entries, item, place)
+  @board.obstacle(@entries, item, place)
 }
 
 // Works out what `add` would do, without doing it.
@@ -104,9 +107,23 @@ pub fn Bag.add(edit self, take item: Item, limits: Limits = Limits {}) -> Plan
   piece = @board.piece_for(item)
   arrangement = @arrange(item, piece, limits)
   plan = @plan_for(@board.form_of(piece), arrangement)
-  @board.relocate(arrangement.moves)
+
+  // Nothing is proved about the search, so each part of its plan is checked as it's carried out.
+  for (index, _) in arrangement.moves {
+    if @entries[index].is_pinned { panic("the search moved a pinned item") }
+    @board.pick_up(index)
+  }
+
+  for i, (index, spot) in arrangement.moves {
+    @check(@entries[index].item, plan.moves[i].to)
+    @board.put_down(index, spot)
+    @entries[index].place = plan.moves[i].to
+  }
+
+  @check(item, plan.place)
   @board.push(item, piece, arrangement.spot)
-  carry_out(@layout, edit @entries, item, plan)
+  @highest_id = max(@highest_id, item.id)
+  @entries.push(Entry { item, place: plan.place })
   plan
 }
 
@@ -115,11 +132,12 @@ pub fn Bag.put(edit self, take item: Item, place: Place) fails ItemError | Obsta
   claim if fails { identical(self, old self) }
   claim if succeeds { @entries == old @entries + [Entry { item: old item, place }] }
 
-  if @get(item.id) is not none { fail ItemError.already_in_bag(item.id) }
-  if find_obstacle(@layout, @entries, item, place) is some(obstacle) { fail obstacle }
+  if @find(item.id) is not none { fail ItemError.already_in_bag(item.id) }
+  if @obstacle(item, place) is some(obstacle) { fail obstacle }
   piece = @board.piece_for(item)
   spot = @board.spot_of(@board.form_of(piece), place)
   @board.push(item, piece, spot)
+  @highest_id = max(@highest_id, item.id)
   @entries.push(Entry { item, place })
 }
 
@@ -139,12 +157,11 @@ pub fn Bag.move(edit self, id: Int, place: Place) fails ItemError | Obstacle {
   }
 
   index = @unpinned_index(id)
-  if find_obstacle(@layout, @entries, @entries[index].item, place) is some(obstacle) {
-    fail obstacle
-  }
+  if @obstacle(@entries[index].item, place) is some(obstacle) { fail obstacle }
 
   spot = @board.spot_of(@board.forms[@board.placed[index].form], place)
-  @board.relocate([(index, spot)])
+  @board.pick_up(index)
+  @board.put_down(index, spot)
   @entries[index].place = place
 }
 
@@ -179,7 +196,7 @@ pub fn Bag.set_pinned(edit self, id: Int, is_pinned: Bool) fails ItemError {
 }
 
 fn Bag.arrange(self, item: Item, piece: Piece, limits: Limits) -> Arrangement {
-  if @get(item.id) is not none { fail ItemError.already_in_bag(item.id) }
+  if @find(item.id) is not none { fail ItemError.already_in_bag(item.id) }
   find_room(@board, Newcomer { form: @board.form_of(piece), zone: piece.zone }, limits)
 }
 
@@ -193,9 +210,18 @@ fn Bag.plan_for(self, form: Form, arrangement: Arrangement) -> Plan {
   Plan { place: @board.place_of(form, arrangement.spot), moves }
 }
 
-fn Bag.index(self, id: Int) -> Size {
-  @entries.find_where(entry => entry.item.id == id) else fail ItemError.not_in_bag(id)
+fn Bag.check(self, item: Item, place: Place) {
+  if @obstacle(item, place) is some(obstacle) {
+    panic("the search chose a bad place for item {item.id}: {obstacle}")
+  }
 }
+
+// It starts from the end, where an item that was just added is, and which a removal moves anyway.
+fn Bag.find(self, id: Int) -> Size? {
+  if id > @highest_id { none } else { @entries.find_last_where(entry => entry.item.id == id) }
+}
+
+fn Bag.index(self, id: Int) -> Size { @find(id) else fail ItemError.not_in_bag(id) }
 
 fn Bag.unpinned_index(self, id: Int) -> Size {
   index = @index(id)

@@ -1,9 +1,10 @@
-// A bag's cells and items as bitmasks, for finding where things fit.
+// A bag's cells and items as bitmasks, for finding where things fit, and as a grid, for finding
+// what's on a cell.
 
 import ./form { Form, Spot }
 import ./mask { Mask, margin }
-import ./rules { Item, Layout, Place, Pocket, covers }
-import ./shape { Length }
+import ./rules { Entry, Item, Layout, Obstacle, Place, Pocket }
+import ./shape { Length, Rotation }
 
 // An item that's in the bag. Its form and its zone are indexes of the board's.
 pub data Placed { form: Size, zone: Size, spot: Spot, is_pinned: Bool = false }
@@ -22,6 +23,11 @@ pub data Newcomer { form: read Form, zone: Size }
 // A form that has no users stays until another needs its place.
 data Usage { fingerprint: u64, users: Size = 0 }
 
+// A cell's owner is one of the first two, or else `first_item` plus the index of the item on it.
+pub const nobody = 0
+pub const wall = 1
+pub const first_item = 2
+
 pub type Board {
   pub readonly width: Length,
   pub readonly height: Length,
@@ -29,6 +35,7 @@ pub type Board {
   pub readonly free: Mask,
   // The cells that are free, or under an item that isn't pinned.
   pub readonly loose: Mask,
+  pub readonly owners: List<u32>,
   // These are in the same order as the bag's entries.
   pub readonly placed: List<Placed> = [],
   pub readonly forms: List<Form> = [],
@@ -41,10 +48,15 @@ pub type Board {
 pub fn Board.new(layout: Layout) -> Board {
   (width, height) = (layout.outline.width, layout.outline.height)
   var cells = Mask.new(width * height + margin)
-  if layout.outline.area == width * height {
+  is_rectangle = layout.outline.area == width * height
+  var owners = List.filled(width * height, u32(if is_rectangle { nobody } else { wall }))
+  if is_rectangle {
     cells.add_first(layout.outline.area)
   } else {
-    layout.outline.each_cell(:upright, width, cell => cells.add(cell))
+    layout.outline.each_cell(:upright, width, cell => {
+      cells.add(cell)
+      owners[cell] = nobody
+    })
   }
 
   kinds = Set.of(layout.pockets.flat_map(pocket => pocket.kinds)).keys()
@@ -61,7 +73,7 @@ pub fn Board.new(layout: Layout) -> Board {
   }
 
   for edit zone in zones { zone.pockets.keep_only(zone.allowed) }
-  Board { width, height, cells, free: cells, loose: cells, zones, kinds }
+  Board { width, height, cells, free: cells, loose: cells, owners, zones, kinds }
 }
 
 // A pocket may overhang the bag, or lie far outside it.
@@ -71,7 +83,7 @@ fn cells_of(pocket: Pocket, width: Length, height: Length) -> Mask {
   if place.x >= width or place.y >= height { return cells }
   for y in max(place.y, 0)..min(place.y + shape.turned_height(place.rotation), height) {
     for x in max(place.x, 0)..min(place.x + shape.turned_width(place.rotation), width) {
-      if covers(shape, place, x, y) { cells.add(y * width + x) }
+      if shape.has(x - place.x, y - place.y, place.rotation) { cells.add(y * width + x) }
     }
   }
 
@@ -80,6 +92,57 @@ fn cells_of(pocket: Pocket, width: Length, height: Length) -> Mask {
 
 pub fn Board.zone_for(self, kind: Str) -> Size {
   if @kinds.find_where(each => each == kind) is some(index) { index + 1 } else { 0 }
+}
+
+// Returns the index of the item that covers a cell.
+pub fn Board.item_at(self, x: Int, y: Int) -> Size? {
+  if not (0 <= x < @width and 0 <= y < @height) { return none }
+  Size.of(Int(@owners[y * @width + x]) - first_item)
+}
+
+// Returns what keeps an item from lying in a place, if anything does. The item's own entry, if it
+// has one, isn't in its way. Of several that are, the earliest is named.
+pub fn Board.obstacle(self, entries: [Entry], item: Item, place: Place) -> Obstacle? {
+  Place { x, y, rotation } = place
+  shape = item.shape
+  if rotation != :upright and not item.can_rotate { return :cannot_rotate }
+  if not (0 <= x <= @width - shape.turned_width(rotation)) { return :outside }
+  if not (0 <= y <= @height - shape.turned_height(rotation)) { return :outside }
+
+  // Taking 1 from each owner wraps `nobody` around, to come after all the others.
+  corner = y * @width + x
+  var lowest = u32.max_value(), avoids_pockets = true
+  shape.each_cell(rotation, @width, cell => {
+    lowest = min(lowest, @owners[corner + cell] -% 1)
+    avoids_pockets &= @zones[0].allowed.has(corner + cell)
+  })
+
+  first = lowest +% 1
+  if first == wall { return :outside }
+  if not avoids_pockets and not @is_allowed(item, corner, rotation) { return :reserved }
+  if first == nobody { return none }
+
+  var index = Int(first) - first_item
+  if entries[index].item.id == item.id { index = try @next_under(item, corner, rotation, index) }
+  :taken_by(entries[index].item.id)
+}
+
+fn Board.is_allowed(self, item: Item, corner: Size, rotation: Rotation) -> Bool {
+  allowed = @zones[@zone_for(item.kind)].allowed
+  var is_allowed = true
+  item.shape.each_cell(rotation, @width, cell => { is_allowed &= allowed.has(corner + cell) })
+  is_allowed
+}
+
+// Returns the earliest item after a given one that this one would cover.
+fn Board.next_under(self, item: Item, corner: Size, rotation: Rotation, after: Size) -> Size? {
+  var next: Int = @placed.size
+  item.shape.each_cell(rotation, @width, cell => {
+    index = Int(@owners[corner + cell]) - first_item
+    if index > after { next = min(next, index) }
+  })
+
+  if next < @placed.size { next } else { none }
 }
 
 pub fn Board.piece_for(self, item: Item) -> Piece {
@@ -119,8 +182,8 @@ pub fn Board.push(edit self, item: Item, take piece: Piece, spot: Spot) {
   }
 
   @usages[form].users += 1
-  @free.remove_stamp(@forms[form].cells(spot.stamp), spot.at)
   @placed.push(Placed { form, zone: piece.zone, spot })
+  @put_down(@placed.size - 1, spot)
 }
 
 fn Board.keep(edit self, take form: Form, fingerprint: u64) -> Size {
@@ -137,22 +200,45 @@ fn Board.keep(edit self, take form: Form, fingerprint: u64) -> Size {
 
 // The item can't be pinned.
 pub fn Board.remove(edit self, index: Size) {
-  placed = @placed.remove(index)
-  @usages[placed.form].users -= 1
-  @free.add_stamp(@forms[placed.form].cells(placed.spot.stamp), placed.spot.at)
+  @pick_up(index)
+  @usages[@placed.remove(index).form].users -= 1
+
+  // Each later item's index drops by one. A large bag with few of them isn't worth a sweep.
+  if (@placed.size - index) * cells_swept_per_item < @owners.size {
+    for later in index..@placed.size { @set_owner(later, u32(first_item + later)) }
+  } else {
+    renumber(edit @owners, u32(first_item + index))
+  }
 }
 
-// Moves some unpinned items all at once, so that one can take another's cells.
-pub fn Board.relocate(edit self, moves: [(Size, Spot)]) {
-  for (index, _) in moves {
-    Placed { form, spot, .. } = @placed[index]
-    @free.add_stamp(@forms[form].cells(spot.stamp), spot.at)
-  }
+// Sweeping this many cells takes about as long as setting one small item's owner.
+const cells_swept_per_item = 128
 
-  for (index, spot) in moves {
-    @placed[index].spot = spot
-    @free.remove_stamp(@forms[@placed[index].form].cells(spot.stamp), spot.at)
+simd fn renumber(edit owners: [u32], removed: u32) {
+  for edit owner in owners {
+    owner = if owner > removed { owner - 1 } else { owner }
   }
+}
+
+// Takes an unpinned item off its cells. It has to be put down or removed before a search.
+pub fn Board.pick_up(edit self, index: Size) {
+  Placed { form, spot, .. } = @placed[index]
+  @free.add_stamp(@forms[form].cells(spot.stamp), spot.at)
+  @set_owner(index, nobody)
+}
+
+pub fn Board.put_down(edit self, index: Size, spot: Spot) {
+  @placed[index].spot = spot
+  @free.remove_stamp(@forms[@placed[index].form].cells(spot.stamp), spot.at)
+  @set_owner(index, u32(first_item + index))
+}
+
+fn Board.set_owner(edit self, index: Size, owner: u32) {
+  spot = @placed[index].spot
+  form = @forms[@placed[index].form]
+  form.shape.each_cell(form.stamps()[spot.stamp].rotation, @width, cell => {
+    @owners[spot.at + cell] = owner
+  })
 }
 
 pub fn Board.set_pinned(edit self, index: Size, is_pinned: Bool) {

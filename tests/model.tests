@@ -1,7 +1,7 @@
 // A slow and plain version of the rules, on lists of cells. It reads a bag's entries and each
 // shape's upright picture, and calls nothing else of the package.
 
-import backpack { Bag, Entry, Item, Layout, Place, Refusal, Rotation, Shape }
+import backpack { Bag, Entry, Item, Layout, Obstacle, Place, Refusal, Rotation, Shape }
 import graph
 
 pub type Cell = (Int, Int)
@@ -59,6 +59,23 @@ pub fn places_among(layout: Layout, entries: [Entry], item: Item) -> List<Place>
 
 pub fn plain_fits(bag: Bag, item: Item) -> List<Place> {
   places_among(bag.layout, bag.entries.filter(entry => entry.item.id != item.id), item)
+}
+
+pub fn plain_obstacle(bag: Bag, item: Item, place: Place) -> Obstacle? {
+  cells = Set.of(cells_of(item.shape, place))
+  if place.rotation != :upright and not item.can_rotate { return :cannot_rotate }
+  if not Set.of(cells_of(bag.layout.outline, Place { x: 0, y: 0 })).has_all(cells) {
+    return :outside
+  }
+
+  if not open_to(bag.layout, item).has_all(cells) { return :reserved }
+  for entry in bag.entries {
+    if entry.item.id != item.id and cells.has_any(Set.of(covered([entry]))) {
+      return :taken_by(entry.item.id)
+    }
+  }
+
+  none
 }
 
 // Whether every item is on cells that are open to it, and no cell is covered twice.
