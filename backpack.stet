@@ -3,9 +3,10 @@
 
 pub module
 
+import ./attempt { Arrangement }
 import ./board { Board, Newcomer, Piece }
 import ./form { Form }
-import ./rearrange { Arrangement }
+import ./rearrange
 import ./rules { follows, have_distinct_ids }
 import ./search { find_room }
 import ./shape
@@ -75,7 +76,7 @@ pub fn Bag.fits(self, item: Item) -> List<Place> {
 
   piece = @board.piece_for(item)
   form = @board.form_of(piece)
-  _ = @board.each_fit(form, room, @board.zones[piece.zone].allowed, spot => {
+  _ = @board.each_fit(form, room, @board.zones[piece.zone].allowed, [@board.whole()], spot => {
     places.push(@board.place_of(form, spot))
     true
   })

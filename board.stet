@@ -1,13 +1,16 @@
 // A bag's cells and items as bitmasks, for finding where things fit, and as a grid, for finding
 // what's on a cell.
 
-import ./form { Form, Spot }
-import ./mask { Mask, margin }
+import ./form { Bounds, Form, Spot, Stamp }
+import ./mask { Mask, block_size, margin }
 import ./rules { Entry, Item, Layout, Obstacle, Place, Pocket }
 import ./shape { Length, Rotation }
 
 // An item that's in the bag. Its form and its zone are indexes of the board's.
-pub data Placed { form: Size, zone: Size, spot: Spot, is_pinned: Bool = false }
+pub data Placed { form: Size, zone: Size, spot: Spot, bounds: Bounds, is_pinned: Bool = false }
+
+// The cells from one to another, in reading order.
+pub data Stretch { first: Size, last: Size }
 
 // The cells that one kind of item may cover, and those of them that are in pockets.
 pub data Zone { allowed: Mask, pockets: Mask }
@@ -175,6 +178,12 @@ pub fn Board.place_of(self, form: Form, spot: Spot) -> Place {
   Place { x: spot.at % @width, y: spot.at / @width, rotation: form.stamps()[spot.stamp].rotation }
 }
 
+fn Board.bounds_of(self, form: Form, spot: Spot) -> Bounds {
+  Place { x, y, .. } = @place_of(form, spot)
+  Stamp { width, height, .. } = form.stamps()[spot.stamp]
+  Bounds { left: i32(x), top: i32(y), right: i32(x + width - 1), bottom: i32(y + height - 1) }
+}
+
 pub fn Board.push(edit self, item: Item, take piece: Piece, spot: Spot) {
   form = match take piece.form {
     :known(index) => index
@@ -182,7 +191,7 @@ pub fn Board.push(edit self, item: Item, take piece: Piece, spot: Spot) {
   }
 
   @usages[form].users += 1
-  @placed.push(Placed { form, zone: piece.zone, spot })
+  @placed.push(Placed { form, zone: piece.zone, spot, bounds: @bounds_of(@forms[form], spot) })
   @put_down(@placed.size - 1, spot)
 }
 
@@ -229,6 +238,7 @@ pub fn Board.pick_up(edit self, index: Size) {
 
 pub fn Board.put_down(edit self, index: Size, spot: Spot) {
   @placed[index].spot = spot
+  @placed[index].bounds = @bounds_of(@forms[@placed[index].form], spot)
   @free.remove_stamp(@forms[@placed[index].form].cells(spot.stamp), spot.at)
   @set_owner(index, u32(first_item + index))
 }
@@ -254,28 +264,54 @@ pub fn Board.lift(self, edit room: Mask, index: Size) {
   room.add_stamp(@forms[form].cells(spot.stamp), spot.at)
 }
 
+// Takes an item's cells out of the room again.
+pub fn Board.lower(self, edit room: Mask, index: Size) {
+  Placed { form, spot, .. } = @placed[index]
+  room.remove_stamp(@forms[form].cells(spot.stamp), spot.at)
+}
+
+pub fn Board.stretch_of(self, index: Size) -> Stretch {
+  Placed { form, spot, .. } = @placed[index]
+  Stretch { first: spot.at, last: spot.at + @forms[form].stamps()[spot.stamp].span - 1 }
+}
+
+pub fn Board.whole(self) -> Stretch { Stretch { first: 0, last: @owners.size - 1 } }
+
+// Whether scanning all of it takes no longer than scanning any part.
+pub fn Board.is_one_block(self) -> Bool { @owners.size <= block_size }
+
 // Visits each spot where a form lies on cells that are both in the room and allowed, by rotation
-// and then in reading order. It stops if `visit` returns false. Returns how many corners it looked
-// at, which includes those that it turned down.
-pub fn Board.each_fit(
+// and then in reading order. It may leave out spots that don't reach into any of the stretches,
+// which have to be in order. It stops if `visit` returns false. Returns how many corners it found,
+// which includes those that it turned down.
+pub simd fn Board.each_fit(
   self,
   form: Form,
   room: Mask,
   allowed: Mask,
+  stretches: [Stretch],
   visit: fn(Spot) -> Bool,
 ) -> Size {
   var goes_on = true, corners = 0
   for index, stamp in form.stamps() {
-    last_column = @width - stamp.width
-    room.scan(allowed, form.cells(index), @width * @height - stamp.span, at => {
-      corners += 1
+    last = @owners.size - stamp.span
+    var block = 0
+    for stretch in stretches {
+      block = max(block, (stretch.first - stamp.span + 1) & -64)
+      while block <= min(stretch.last, last) {
+        room.scan(allowed, form.cells(index), block, at => {
+          if at > last { return false }
+          corners += 1
 
-      // A stamp that starts further right would wrap around into the next row.
-      if at % @width <= last_column { goes_on = visit(Spot { stamp: index, at }) }
-      goes_on
-    })
+          // A stamp that starts further right would wrap around into the next row.
+          if at % @width <= @width - stamp.width { goes_on = visit(Spot { stamp: index, at }) }
+          goes_on
+        })
 
-    if not goes_on { break }
+        if not goes_on { return corners }
+        block += block_size
+      }
+    }
   }
 
   corners

@@ -1,8 +1,8 @@
 // A shape in one bag's terms. The items that look alike and turn alike share one.
 
-import ./mask { scan_steps }
 import ./rules { Item }
 import ./shape { Length, Rotation, Shape }
+import ./steps { scan_steps }
 
 // One rotation of a shape, with rows as long as the bag's, so that one shift moves it anywhere.
 pub data Stamp {
@@ -18,6 +18,9 @@ pub data Stamp {
 
 // A form's stamp, and the cell that's under its top left corner.
 pub data Spot { stamp: Size, at: Size }
+
+// The outermost columns and rows that an item is in.
+pub data Bounds { left: i32, top: i32, right: i32, bottom: i32 }
 
 pub type Form {
   pub readonly shape: Shape,
@@ -69,4 +72,10 @@ pub fn Form.stamp_for(self, rotation: Rotation) -> Size {
   first_alike = Rotation.all[Int(rotation) & (@shape.distinct_rotations - 1)]
   @stamps().find_where(stamp => stamp.rotation == first_alike)
     else panic("a rotation that fits in the bag has a stamp")
+}
+
+pub fn Form.could_touch_both(self, a: Bounds, b: Bounds) -> Bool {
+  across = max(a.left - b.right, b.left - a.right)
+  down = max(a.top - b.bottom, b.top - a.bottom)
+  @stamps().any(stamp => across < stamp.width and down < stamp.height)
 }

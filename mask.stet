@@ -35,9 +35,7 @@ pub inline fn Mask.each_cell(self, visit: fn(Size)) {
 // Returns an empty mask of the same size.
 pub fn Mask.emptied(self) -> Mask { Mask.new(64 * @words.size) }
 
-// The masks in this call and the next six have to be the same size.
-pub fn Mask.copy_from(edit self, other: Mask) { @words.copy_from(other.words) }
-
+// The masks in this call and the next five have to be the same size.
 pub fn Mask.add_all(edit self, other: Mask) {
   for i, word in other.words { @words[i] |= word }
 }
@@ -85,10 +83,11 @@ pub fn Mask.give(edit self, edit taker: Mask, allowed: Mask, count: Size) {
 // The rest of this file lays a small mask, called a stamp, over a large one, with the stamp's cell
 // 0 at a given cell. It reads whole words past the stamp's end, so the large mask needs this many
 // spare cells, which stay empty.
-pub const margin = 64 * lanes
+pub const margin = block_size
 
 // A scan tries this many words of cells together, which fills an AVX2 register.
 const lanes = 4
+pub const block_size = 64 * lanes
 
 pub fn Mask.add_stamp(edit self, stamp: [u64], at: Size) {
   for i, word in stamp {
@@ -118,61 +117,47 @@ pub fn Mask.has_stamp(self, stamp: [u64], at: Size) -> Bool {
 // Shifts a word up across two. It takes two steps, since a word can't be shifted by 64.
 fn shifted(word: u64, bits: Int) -> (u64, u64) { (word <<% bits, (word >> 1) >> (63 - bits)) }
 
-// These say what the operations on stamps cost at most, in steps of about a nanosecond. A scan's
-// visits aren't included.
-pub fn Mask.steps(self) -> Size { stamp_steps(@words) }
-
-pub fn stamp_steps(stamp: [u64]) -> Size { 4 + 2 * stamp.size }
-
-pub fn scan_steps(word_count: Size, area: Size, last: Size) -> Size {
-  8 + (last / (64 * lanes) + 1) * (3 * word_count + area)
-}
-
-// Visits, in order, each cell up to `last` where the whole stamp lies on cells that are both in
-// this mask and allowed. It stops if `visit` returns false.
+// Visits, in order, each cell of one block where the whole stamp lies on cells that are both in
+// this mask and allowed. The block starts at a multiple of 64. It stops if `visit` returns false.
 //
 // Shifting the mask down by the number of one of the stamp's cells gives the places where that cell
 // fits, so the intersection of those shifts gives the places where they all do.
-pub simd fn Mask.scan(self, allowed: Mask, stamp: [u64], last: Size, visit: fn(Size) -> Bool) {
-  for start in 0..=last / 64 by lanes {
-    var fits = [u64.max_value(); lanes], live_lanes: u32 = 0
-    for i, word in stamp {
-      room = @words[start + i..start + i + lanes + 1]
-      zone = allowed.words[start + i..start + i + lanes + 1]
-      var low = [u64(0); lanes], high = [u64(0); lanes]
-      for k in 0..lanes { low[k] = room[k] & zone[k] }
-      for k in 0..lanes { high[k] = (room[k + 1] & zone[k + 1]) <<% 1 }
+pub inline fn Mask.scan(self, allowed: Mask, stamp: [u64], block: Size, visit: fn(Size) -> Bool) {
+  start = block / 64
+  var fits = [u64.max_value(); lanes], live_lanes: u32 = 0
+  for i, word in stamp {
+    room = @words[start + i..start + i + lanes + 1]
+    zone = allowed.words[start + i..start + i + lanes + 1]
+    var low = [u64(0); lanes], high = [u64(0); lanes]
+    for k in 0..lanes { low[k] = room[k] & zone[k] }
+    for k in 0..lanes { high[k] = (room[k + 1] & zone[k + 1]) <<% 1 }
 
-      var cells = word
-      while cells != 0 {
-        cell = cells.trailing_zeros()
-        for k in 0..lanes { fits[k] &= (low[k] >> cell) | (high[k] <<% (63 - cell)) }
-        cells &= cells - 1
-      }
-
-      live_lanes = 0
-      for k in 0..lanes {
-        live_lanes |= if fits[k] != 0 { u32(1) << k } else { 0 }
-      }
-
-      if live_lanes == 0 { break }
+    var cells = word
+    while cells != 0 {
+      cell = cells.trailing_zeros()
+      for k in 0..lanes { fits[k] &= (low[k] >> cell) | (high[k] <<% (63 - cell)) }
+      cells &= cells - 1
     }
 
-    if live_lanes == 0 { continue }
-
-    // Indexing `fits` itself by a variable would keep it out of a register in the loop above.
-    var words = [u64(0); lanes]
-    for k in 0..lanes { words[k] = fits[k] }
-    while live_lanes != 0 {
-      lane = live_lanes.trailing_zeros()
-      var found = words[lane]
-      while found != 0 {
-        at = (start + lane) * 64 + found.trailing_zeros()
-        if at > last or not visit(at) { return }
-        found &= found - 1
-      }
-
-      live_lanes &= live_lanes - 1
+    live_lanes = 0
+    for k in 0..lanes {
+      live_lanes |= if fits[k] != 0 { u32(1) << k } else { 0 }
     }
+
+    if live_lanes == 0 { return }
+  }
+
+  // Indexing `fits` itself by a variable would keep it out of a register in the loop above.
+  var words = [u64(0); lanes]
+  for k in 0..lanes { words[k] = fits[k] }
+  while live_lanes != 0 {
+    lane = live_lanes.trailing_zeros()
+    var found = words[lane]
+    while found != 0 {
+      if not visit((start + lane) * 64 + found.trailing_zeros()) { return }
+      found &= found - 1
+    }
+
+    live_lanes &= live_lanes - 1
   }
 }

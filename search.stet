@@ -1,10 +1,11 @@
 // Finds a place for a new item, or the reason that it has none.
 
+import ./attempt { Arrangement }
 import ./board { Board, Newcomer }
 import ./count { has_enough_cells }
 import ./form { Form, Spot }
 import ./mask { Mask }
-import ./rearrange { Arrangement, Limits, rearrange }
+import ./rearrange { Limits, rearrange }
 
 // If several reasons hold, the first of them is given.
 pub type Refusal =
@@ -81,7 +82,7 @@ fn rule_out_hopeless(board: Board, new: Newcomer) fails Refusal {
 
 fn first_fit(board: Board, form: Form, room: Mask, allowed: Mask) -> Spot? {
   var first: Spot? = none
-  _ = board.each_fit(form, room, allowed, spot => {
+  _ = board.each_fit(form, room, allowed, [board.whole()], spot => {
     first = spot
     false
   })
