@@ -7,6 +7,7 @@ import ./board { Board, Newcomer, Stretch }
 import ./form { Form, Spot }
 import ./mask { Mask }
 import ./steps { OutOfSteps, corner_steps, stamp_steps, start_steps }
+import ./vacancy { Vacancies }
 
 // Each move has the index of an item on the board, and where that goes.
 pub data Arrangement { spot: Spot, moves: List<(Size, Spot)> = [] }
@@ -24,9 +25,8 @@ pub type Attempts {
   pub readonly steps_left: Size,
   // This is the board's free cells, plus those of the lifted items, less those that are chosen.
   room: Mask,
-  // For the new item's form and then each of the board's, whether it has a corner in the free
-  // cells. Each is worked out when it's first needed.
-  fits_free: List<Bool?>,
+  pub vacancies: Vacancies,
+  new_has_free_corner: Bool? = none,
   spots: List<Spot> = [],
   // The first `count` are in use.
   seekers: [Seeker; 3] = [Seeker {}; 3],
@@ -34,8 +34,7 @@ pub type Attempts {
 }
 
 pub fn Attempts.new(board: Board, take newcomer: Newcomer, max_steps: Size) -> Attempts {
-  fits_free = List<Bool?>.filled(board.forms.size + 1, none)
-  Attempts { board, newcomer, steps_left: max_steps, room: board.free, fits_free }
+  Attempts { board, newcomer, steps_left: max_steps, room: board.free, vacancies: Vacancies(board) }
 }
 
 pub fn Attempts.spend(edit self, steps: Size) fails OutOfSteps {
@@ -47,11 +46,19 @@ pub fn Attempts.move_one(edit self, a: Size) -> Outcome fails OutOfSteps {
   @attempt([none, a], [@board.stretch_of(a)])
 }
 
-// The item that's likeliest to have no spot should be listed first. That's `a` if the new item
-// would fit with just `a` gone, and otherwise the new item.
-pub fn Attempts.move_two(edit self, a: Size, b: Size, a_opens: Bool) -> Outcome fails OutOfSteps {
+// `a` comes before `b`. An item opens a spot if the new one would fit with just it gone.
+pub fn Attempts.move_two(edit self, a: Size, a_opens: Bool, b: Size, b_opens: Bool) -> Outcome
+    fails OutOfSteps {
+  // The item that's likeliest to have no spot is listed first.
+  order: [Size?; 3] = if a_opens {
+    [a, b, none]
+  } else if b_opens {
+    [b, a, none]
+  } else {
+    [none, a, b]
+  }
+
   (of_a, of_b) = (@board.stretch_of(a), @board.stretch_of(b))
-  order: [Size?; 3] = if a_opens { [a, b, none] } else { [none, a, b] }
   @attempt(order, if of_a.first < of_b.first { [of_a, of_b] } else { [of_b, of_a] })
 }
 
@@ -98,11 +105,7 @@ fn Attempts.enlist(edit self, index: Size?, lifted: [Stretch]) -> Bool {
 
   // Unless it fits in the free cells, each of its corners puts it on something that was lifted.
   everywhere = [@board.whole()]
-  stretches = if @may_fit_free(form, placed.map(it => it.form + 1) else 0) {
-    everywhere[..]
-  } else {
-    lifted
-  }
+  stretches = if @board.is_one_block() or @has_free_corner(index) { everywhere[..] } else { lifted }
 
   start = @spots.size
   corners = @board.each_fit(form, @room, allowed, stretches, spot => {
@@ -116,12 +119,14 @@ fn Attempts.enlist(edit self, index: Size?, lifted: [Stretch]) -> Bool {
   @spots.size > start
 }
 
-fn Attempts.may_fit_free(edit self, form: Form, slot: Size) -> Bool {
-  if @board.is_one_block() { return true }
-  if @fits_free[slot] is some(known) { return known }
-  fits = @board.each_fit(form, @board.free, @board.cells, [@board.whole()], _ => false) > 0
-  @fits_free[slot] = fits
-  fits
+// The new item's corners there would all wrap around the bag's edge.
+fn Attempts.has_free_corner(edit self, index: Size?) -> Bool {
+  if index is some(placed) { return @vacancies.corners(placed) > 0 }
+  if @new_has_free_corner is some(known) { return known }
+  has_corner =
+    @board.count_corners(@newcomer.form, @board.free, @board.zones[@newcomer.zone].allowed) > 0
+  @new_has_free_corner = has_corner
+  has_corner
 }
 
 // Returns whether the items can all have a spot at once.

@@ -6,7 +6,7 @@ pub module
 import ./attempt { Arrangement }
 import ./board { Board, Newcomer, Piece }
 import ./form { Form }
-import ./rearrange
+import ./limits as search_limits
 import ./rules { follows, have_distinct_ids }
 import ./search { find_room }
 import ./shape
@@ -24,8 +24,8 @@ pub type Layout = rules.Layout
 pub type Obstacle = rules.Obstacle
 pub type Plan = rules.Plan
 pub type Move = rules.Move
-pub type Limits = rearrange.Limits
-pub type MoveCount = rearrange.MoveCount
+pub type Limits = search_limits.Limits
+pub type MoveCount = search_limits.MoveCount
 pub type Refusal = search.Refusal
 
 // Each case has the id of the item.

@@ -26,10 +26,27 @@ pub data Newcomer { form: read Form, zone: Size }
 // A form that has no users stays until another needs its place.
 data Usage { fingerprint: u64, users: Size = 0 }
 
-// A cell's owner is one of the first two, or else `first_item` plus the index of the item on it.
-pub const nobody = 0
-pub const wall = 1
-pub const first_item = 2
+// A cell's owner is one of these, or else is from `owner_for`. It's odd if no search can free it.
+const nobody = 0
+const wall = 1
+
+fn owner_for(index: Size, is_pinned: Bool) -> u32 { u32(2 * (index + 1) + Int(is_pinned)) }
+
+// Returns -1 for `nobody` and for a wall.
+fn index_of(owner: u32) -> Int { Int(owner >> 1) - 1 }
+
+// A rough set of zones. Zone 0 has no bit, and if there are more than seven others, some share one.
+pub type ZoneSet = u8
+
+pub const zones_told_apart = 8
+pub const every_zone: ZoneSet = 0xff
+
+pub fn zone_set(zone: Size) -> ZoneSet {
+  if zone == 0 { 0 } else { u8(2) << ((zone - 1) % (zones_told_apart - 1)) }
+}
+
+// This is in place of a set of zones for a cell that all of them may use.
+pub const outside_pockets: u8 = 1
 
 pub type Board {
   pub readonly width: Length,
@@ -39,6 +56,9 @@ pub type Board {
   // The cells that are free, or under an item that isn't pinned.
   pub readonly loose: Mask,
   pub readonly owners: List<u32>,
+  // For each cell, the zones that may use it.
+  pub readonly open_to: List<ZoneSet>,
+  pub readonly pinned_count: Size = 0,
   // These are in the same order as the bag's entries.
   pub readonly placed: List<Placed> = [],
   pub readonly forms: List<Form> = [],
@@ -75,8 +95,15 @@ pub fn Board.new(layout: Layout) -> Board {
     }
   }
 
-  for edit zone in zones { zone.pockets.keep_only(zone.allowed) }
-  Board { width, height, cells, free: cells, loose: cells, owners, zones, kinds }
+  var open_to = List.filled(width * height, outside_pockets), reserved = copy cells
+  reserved.remove_all(zones[0].allowed)
+  reserved.each_cell(cell => { open_to[cell] = 0 })
+  for i, edit zone in zones {
+    zone.pockets.keep_only(zone.allowed)
+    zone.pockets.each_cell(cell => { open_to[cell] |= zone_set(i) })
+  }
+
+  Board { width, height, cells, free: cells, loose: cells, owners, open_to, zones, kinds }
 }
 
 // A pocket may overhang the bag, or lie far outside it.
@@ -100,7 +127,7 @@ pub fn Board.zone_for(self, kind: Str) -> Size {
 // Returns the index of the item that covers a cell.
 pub fn Board.item_at(self, x: Int, y: Int) -> Size? {
   if not (0 <= x < @width and 0 <= y < @height) { return none }
-  Size.of(Int(@owners[y * @width + x]) - first_item)
+  Size.of(index_of(@owners[y * @width + x]))
 }
 
 // Returns what keeps an item from lying in a place, if anything does. The item's own entry, if it
@@ -114,18 +141,18 @@ pub fn Board.obstacle(self, entries: [Entry], item: Item, place: Place) -> Obsta
 
   // Taking 1 from each owner wraps `nobody` around, to come after all the others.
   corner = y * @width + x
-  var lowest = u32.max_value(), avoids_pockets = true
+  var lowest = u32.max_value(), open_to = outside_pockets
   shape.each_cell(rotation, @width, cell => {
     lowest = min(lowest, @owners[corner + cell] -% 1)
-    avoids_pockets &= @zones[0].allowed.has(corner + cell)
+    open_to &= @open_to[corner + cell]
   })
 
   first = lowest +% 1
   if first == wall { return :outside }
-  if not avoids_pockets and not @is_allowed(item, corner, rotation) { return :reserved }
+  if open_to != outside_pockets and not @is_allowed(item, corner, rotation) { return :reserved }
   if first == nobody { return none }
 
-  var index = Int(first) - first_item
+  var index = index_of(first)
   if entries[index].item.id == item.id { index = try @next_under(item, corner, rotation, index) }
   :taken_by(entries[index].item.id)
 }
@@ -141,7 +168,7 @@ fn Board.is_allowed(self, item: Item, corner: Size, rotation: Rotation) -> Bool 
 fn Board.next_under(self, item: Item, corner: Size, rotation: Rotation, after: Size) -> Size? {
   var next: Int = @placed.size
   item.shape.each_cell(rotation, @width, cell => {
-    index = Int(@owners[corner + cell]) - first_item
+    index = index_of(@owners[corner + cell])
     if index > after { next = min(next, index) }
   })
 
@@ -214,9 +241,11 @@ pub fn Board.remove(edit self, index: Size) {
 
   // Each later item's index drops by one. A large bag with few of them isn't worth a sweep.
   if (@placed.size - index) * cells_swept_per_item < @owners.size {
-    for later in index..@placed.size { @set_owner(later, u32(first_item + later)) }
+    for later in index..@placed.size {
+      @set_owner(later, owner_for(later, @placed[later].is_pinned))
+    }
   } else {
-    renumber(edit @owners, u32(first_item + index))
+    renumber(edit @owners, owner_for(index, false))
   }
 }
 
@@ -225,7 +254,7 @@ const cells_swept_per_item = 128
 
 simd fn renumber(edit owners: [u32], removed: u32) {
   for edit owner in owners {
-    owner = if owner > removed { owner - 1 } else { owner }
+    owner = if owner > removed { owner - 2 } else { owner }
   }
 }
 
@@ -240,7 +269,7 @@ pub fn Board.put_down(edit self, index: Size, spot: Spot) {
   @placed[index].spot = spot
   @placed[index].bounds = @bounds_of(@forms[@placed[index].form], spot)
   @free.remove_stamp(@forms[@placed[index].form].cells(spot.stamp), spot.at)
-  @set_owner(index, u32(first_item + index))
+  @set_owner(index, owner_for(index, false))
 }
 
 fn Board.set_owner(edit self, index: Size, owner: u32) {
@@ -252,7 +281,9 @@ fn Board.set_owner(edit self, index: Size, owner: u32) {
 }
 
 pub fn Board.set_pinned(edit self, index: Size, is_pinned: Bool) {
+  @pinned_count += Int(is_pinned) - Int(@placed[index].is_pinned)
   @placed[index].is_pinned = is_pinned
+  @set_owner(index, owner_for(index, is_pinned))
   Placed { form, spot, .. } = @placed[index]
   cells = @forms[form].cells(spot.stamp)
   if is_pinned { @loose.remove_stamp(cells, spot.at) } else { @loose.add_stamp(cells, spot.at) }
@@ -315,4 +346,18 @@ pub simd fn Board.each_fit(
   }
 
   corners
+}
+
+pub fn Board.first_fit(self, form: Form, room: Mask, allowed: Mask) -> Spot? {
+  var first: Spot? = none
+  _ = @each_fit(form, room, allowed, [@whole()], spot => {
+    first = spot
+    false
+  })
+
+  first
+}
+
+pub fn Board.count_corners(self, form: Form, room: Mask, allowed: Mask) -> Size {
+  @each_fit(form, room, allowed, [@whole()], _ => true)
 }

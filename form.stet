@@ -2,7 +2,7 @@
 
 import ./rules { Item }
 import ./shape { Length, Rotation, Shape }
-import ./steps { scan_steps }
+import ./steps { scan_steps, stamp_steps }
 
 // One rotation of a shape, with rows as long as the bag's, so that one shift moves it anywhere.
 pub data Stamp {
@@ -29,13 +29,20 @@ pub type Form {
   slots: [Stamp; 4] = [Stamp {}; 4],
   count: Int where 0 <= it <= 4 = 0,
   words: List<u64> = [],
+  // If it's small, these are the numbers of each stamp's cells.
+  cell_lists: List<u32> = [],
   // What the search is charged for listing its spots, apart from the corners that it finds.
   pub readonly fit_steps: Size = 0,
+  // The most that it's charged for trying one spot.
+  pub readonly try_steps: Size = 0,
+  // If this is true, its cells are all joined by their sides.
+  pub readonly is_joined: Bool,
 }
 
 pub fn Form.new(item: Item, bag_width: Length, bag_height: Length) -> Form {
   shape = item.shape
-  var form = Form { shape, can_rotate: item.can_rotate }, word_count = 0
+  var form = Form { shape, can_rotate: item.can_rotate, is_joined: shape.is_surely_joined() }
+  var word_count = 0
   for rotation in Rotation.all[..if item.can_rotate { shape.distinct_rotations } else { 1 }] {
     (width, height) = (shape.turned_width(rotation), shape.turned_height(rotation))
     if width > bag_width or height > bag_height { continue }
@@ -45,19 +52,34 @@ pub fn Form.new(item: Item, bag_width: Length, bag_height: Length) -> Form {
     form.slots[form.count] = Stamp { rotation, width, height, span, start: word_count, end }
     form.count += 1
     form.fit_steps += scan_steps(end - word_count, shape.area, bag_width * bag_height - span)
+    form.try_steps = max(form.try_steps, stamp_steps(end - word_count))
     word_count = end
   }
 
   var words = List.filled(word_count, u64(0))
+  is_small = form.is_small()
+  var cell_lists = List.filled(if is_small { form.count * shape.area } else { 0 }, u32(0))
+  var listed = 0
   for stamp in form.stamps() {
     shape.each_cell(stamp.rotation, bag_width, cell => {
       words[stamp.start + cell / 64] |= u64(1) << (cell % 64)
+      if is_small { cell_lists[listed] = u32(cell) }
+      listed += 1
     })
   }
 
   form.words = words
+  form.cell_lists = cell_lists
   form
 }
+
+// Most items are small, and a small form's cells are listed, for scans that take them one by one.
+pub fn Form.is_small(self) -> Bool {
+  @shape.area <= 64 and @stamps().all(stamp => stamp.span <= u32.max_value())
+}
+
+// Returns the numbers of a small form's cells, in no particular order.
+pub fn Form.offsets(self, stamp: Size) -> [u32] { @cell_lists.chunk(stamp, @shape.area) }
 
 pub fn Form.suits(self, item: Item) -> Bool {
   @can_rotate == item.can_rotate and @shape == item.shape

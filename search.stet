@@ -3,9 +3,9 @@
 import ./attempt { Arrangement }
 import ./board { Board, Newcomer }
 import ./count { has_enough_cells }
-import ./form { Form, Spot }
-import ./mask { Mask }
-import ./rearrange { Limits, rearrange }
+import ./form { Spot }
+import ./limits { Limits }
+import ./rearrange { rearrange }
 
 // If several reasons hold, the first of them is given.
 pub type Refusal =
@@ -50,20 +50,20 @@ fn fit_as_things_stand(board: Board, new: Newcomer) -> Spot? {
   zone = board.zones[new.zone]
 
   // Filling its own pockets first saves the cells that anything can use.
-  if new.zone > 0 and first_fit(board, new.form, board.free, zone.pockets) is some(spot) {
+  if new.zone > 0 and board.first_fit(new.form, board.free, zone.pockets) is some(spot) {
     return spot
   }
 
-  first_fit(board, new.form, board.free, zone.allowed)
+  board.first_fit(new.form, board.free, zone.allowed)
 }
 
 // Fails if there's a plain reason why no number of moves could make room.
 fn rule_out_hopeless(board: Board, new: Newcomer) fails Refusal {
   allowed = board.zones[new.zone].allowed
-  avoids_pins = first_fit(board, new.form, board.loose, allowed) is not none
+  avoids_pins = board.first_fit(new.form, board.loose, allowed) is not none
   if not avoids_pins {
-    if first_fit(board, new.form, board.cells, board.cells) is none { fail :too_big }
-    if first_fit(board, new.form, board.cells, allowed) is none { fail :pockets_in_the_way }
+    if board.first_fit(new.form, board.cells, board.cells) is none { fail :too_big }
+    if board.first_fit(new.form, board.cells, allowed) is none { fail :pockets_in_the_way }
   }
 
   missing = new.form.shape.area - board.free.count()
@@ -78,14 +78,4 @@ fn rule_out_hopeless(board: Board, new: Newcomer) fails Refusal {
   }
 
   if not avoids_pins { fail :pins_in_the_way }
-}
-
-fn first_fit(board: Board, form: Form, room: Mask, allowed: Mask) -> Spot? {
-  var first: Spot? = none
-  _ = board.each_fit(form, room, allowed, [board.whole()], spot => {
-    first = spot
-    false
-  })
-
-  first
 }

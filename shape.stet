@@ -112,6 +112,32 @@ fn Shape.looks_the_same(self, rotation: Rotation) -> Bool {
   is_same
 }
 
+// For each width, the cells of a small shape that start a row.
+const row_starts = List.filled_by(65, width => first_column(max(width, 1)))
+
+fn first_column(width: Int) -> u64 {
+  var cells: u64 = 0
+  for cell in 0..64 by width { cells |= u64(1) << cell }
+  cells
+}
+
+// Returns true only if its cells are all joined by their sides. That isn't worked out for a shape
+// that's large and has gaps.
+internal fn Shape.is_surely_joined(self) -> Bool {
+  if @area == @width * @height { return true }
+  if @large is not none or @height == 1 { return false }
+
+  later_columns = ~row_starts[@width]
+  var joined = @word & (0 -% @word), before: u64 = 0
+  while joined != before {
+    before = joined
+    sideways = ((joined <<% 1) & later_columns) | ((joined & later_columns) >> 1)
+    joined |= (sideways | (joined <<% @width) | (joined >> @width)) & @word
+  }
+
+  joined == @word
+}
+
 // Equal shapes have the same one, and others seldom do.
 internal fn Shape.fingerprint(self) -> u64 {
   (@word +% u64(@area)) *% 0x9e37_79b9_7f4a_7c15 +% u64(2 * @width)

@@ -1,5 +1,6 @@
 // Times a game's long run of looting. It prints a checksum of every answer, so that two builds can
-// be compared, and logs how long each size of bag took. The argument is the number of runs.
+// be compared, and logs how long each size of bag took. The arguments are the number of runs,
+// and a size such as 10x6 to loot only those bags.
 
 import backpack { Bag, Item, Limits, Obstacle, Place, Plan, Pocket, Refusal, Rotation, Shape }
 import random { Rng }
@@ -166,6 +167,7 @@ fn main() {
   shapes = (tetrominoes + odd_shapes).map(picture => Shape.parse(picture.replace("/", "\n")))
   var game = Game { rng: random.new(1), shapes }
   for (width, height, count) in bags {
+    if Env.args().get(1) is some(size) and size != "{width}x{height}" { continue }
     start = Clock.monotonic()
     var outcomes = List.filled(Outcome.all.size, 0)
     for _ in 0..runs * count {
