@@ -7,7 +7,6 @@ import ./board { Board, Newcomer, Stretch }
 import ./form { Form, Spot }
 import ./mask { Mask }
 import ./steps { OutOfSteps, corner_steps, stamp_steps, start_steps }
-import ./vacancy { Vacancies }
 
 // Each move has the index of an item on the board, and where that goes.
 pub data Arrangement { spot: Spot, moves: List<(Size, Spot)> = [] }
@@ -25,8 +24,9 @@ pub type Attempts {
   pub readonly steps_left: Size,
   // This is the board's free cells, plus those of the lifted items, less those that are chosen.
   room: Mask,
-  pub vacancies: Vacancies,
-  new_has_free_corner: Bool? = none,
+  // For the new item's form and then each of the board's, whether it has a corner in the free
+  // cells. Each is worked out when it's first needed.
+  fits_free: List<Bool?> = [],
   spots: List<Spot> = [],
   // The first `count` are in use.
   seekers: [Seeker; 3] = [Seeker {}; 3],
@@ -34,7 +34,7 @@ pub type Attempts {
 }
 
 pub fn Attempts.new(board: Board, take newcomer: Newcomer, max_steps: Size) -> Attempts {
-  Attempts { board, newcomer, steps_left: max_steps, room: board.free, vacancies: Vacancies(board) }
+  Attempts { board, newcomer, steps_left: max_steps, room: board.free }
 }
 
 pub fn Attempts.spend(edit self, steps: Size) fails OutOfSteps {
@@ -105,7 +105,12 @@ fn Attempts.enlist(edit self, index: Size?, lifted: [Stretch]) -> Bool {
 
   // Unless it fits in the free cells, each of its corners puts it on something that was lifted.
   everywhere = [@board.whole()]
-  stretches = if @board.is_one_block() or @has_free_corner(index) { everywhere[..] } else { lifted }
+  stretches = if @board.is_one_block()
+      or @has_free_corner(form, placed.map(it => it.form + 1) else 0) {
+    everywhere[..]
+  } else {
+    lifted
+  }
 
   start = @spots.size
   corners = @board.each_fit(form, @room, allowed, stretches, spot => {
@@ -119,13 +124,11 @@ fn Attempts.enlist(edit self, index: Size?, lifted: [Stretch]) -> Bool {
   @spots.size > start
 }
 
-// The new item's corners there would all wrap around the bag's edge.
-fn Attempts.has_free_corner(edit self, index: Size?) -> Bool {
-  if index is some(placed) { return @vacancies.corners(placed) > 0 }
-  if @new_has_free_corner is some(known) { return known }
-  has_corner =
-    @board.count_corners(@newcomer.form, @board.free, @board.zones[@newcomer.zone].allowed) > 0
-  @new_has_free_corner = has_corner
+fn Attempts.has_free_corner(edit self, form: Form, slot: Size) -> Bool {
+  @fits_free.grow_to(@board.forms.size + 1, none)
+  if @fits_free[slot] is some(known) { return known }
+  has_corner = @board.each_fit(form, @board.free, @board.cells, [@board.whole()], _ => false) > 0
+  @fits_free[slot] = has_corner
   has_corner
 }
 

@@ -35,18 +35,16 @@ fn owner_for(index: Size, is_pinned: Bool) -> u32 { u32(2 * (index + 1) + Int(is
 // Returns -1 for `nobody` and for a wall.
 fn index_of(owner: u32) -> Int { Int(owner >> 1) - 1 }
 
-// A rough set of zones. Zone 0 has no bit, and if there are more than seven others, some share one.
+// A rough set of zones. Zone 0 has the first bit, and if there are more than seven others, some
+// share one.
 pub type ZoneSet = u8
 
 pub const zones_told_apart = 8
 pub const every_zone: ZoneSet = 0xff
 
 pub fn zone_set(zone: Size) -> ZoneSet {
-  if zone == 0 { 0 } else { u8(2) << ((zone - 1) % (zones_told_apart - 1)) }
+  u8(1) << if zone < zones_told_apart { zone } else { 1 + zone % (zones_told_apart - 1) }
 }
-
-// This is in place of a set of zones for a cell that all of them may use.
-pub const outside_pockets: u8 = 1
 
 pub type Board {
   pub readonly width: Length,
@@ -56,8 +54,10 @@ pub type Board {
   // The cells that are free, or under an item that isn't pinned.
   pub readonly loose: Mask,
   pub readonly owners: List<u32>,
-  // For each cell, the zones that may use it.
+  // For each cell, the zones that may use it. It's `every_zone` outside the pockets.
   pub readonly open_to: List<ZoneSet>,
+  // These are for `columns_left`, and cover a row and the 64 cells after it.
+  columns: List<u8>,
   pub readonly pinned_count: Size = 0,
   // These are in the same order as the bag's entries.
   pub readonly placed: List<Placed> = [],
@@ -66,6 +66,8 @@ pub type Board {
   // Zone 0 is for the kinds that no pocket takes, and zone i + 1 is for kinds[i].
   pub readonly zones: List<Zone>,
   kinds: List<Text>,
+  // If a row fits in a word, these are each zone's allowed cells again, with a word for each row.
+  allowed_rows: List<u64>,
 }
 
 pub fn Board.new(layout: Layout) -> Board {
@@ -95,7 +97,8 @@ pub fn Board.new(layout: Layout) -> Board {
     }
   }
 
-  var open_to = List.filled(width * height, outside_pockets), reserved = copy cells
+  columns = List.filled_by(width + 64, cell => u8(min(width - cell % width, 254)))
+  var open_to = List.filled(width * height, every_zone), reserved = copy cells
   reserved.remove_all(zones[0].allowed)
   reserved.each_cell(cell => { open_to[cell] = 0 })
   for i, edit zone in zones {
@@ -103,8 +106,36 @@ pub fn Board.new(layout: Layout) -> Board {
     zone.pockets.each_cell(cell => { open_to[cell] |= zone_set(i) })
   }
 
-  Board { width, height, cells, free: cells, loose: cells, owners, open_to, zones, kinds }
+  allowed_rows = if width <= 64 { rows_of(zones, width, height) } else { [] }
+  Board {
+    width,
+    height,
+    cells,
+    free: cells,
+    loose: cells,
+    owners,
+    open_to,
+    columns,
+    zones,
+    kinds,
+    allowed_rows,
+  }
 }
+
+// A scan of rows reads up to this many past the last.
+pub const row_margin = 16
+
+fn rows_of(zones: [Zone], width: Length, height: Length) -> List<u64> {
+  var rows = List.filled(zones.size * height + row_margin, u64(0))
+  for i, zone in zones {
+    for y in 0..height { rows[i * height + y] = zone.allowed.run(y * width, width) }
+  }
+
+  rows
+}
+
+// What comes after the zone's last row means nothing.
+pub fn Board.zone_rows(self, zone: Size) -> [u64] { @allowed_rows[zone * @height..] }
 
 // A pocket may overhang the bag, or lie far outside it.
 fn cells_of(pocket: Pocket, width: Length, height: Length) -> Mask {
@@ -141,7 +172,7 @@ pub fn Board.obstacle(self, entries: [Entry], item: Item, place: Place) -> Obsta
 
   // Taking 1 from each owner wraps `nobody` around, to come after all the others.
   corner = y * @width + x
-  var lowest = u32.max_value(), open_to = outside_pockets
+  var lowest = u32.max_value(), open_to = every_zone
   shape.each_cell(rotation, @width, cell => {
     lowest = min(lowest, @owners[corner + cell] -% 1)
     open_to &= @open_to[corner + cell]
@@ -149,7 +180,7 @@ pub fn Board.obstacle(self, entries: [Entry], item: Item, place: Place) -> Obsta
 
   first = lowest +% 1
   if first == wall { return :outside }
-  if open_to != outside_pockets and not @is_allowed(item, corner, rotation) { return :reserved }
+  if open_to != every_zone and not @is_allowed(item, corner, rotation) { return :reserved }
   if first == nobody { return none }
 
   var index = index_of(first)
@@ -306,6 +337,12 @@ pub fn Board.stretch_of(self, index: Size) -> Stretch {
   Stretch { first: spot.at, last: spot.at + @forms[form].stamps()[spot.stamp].span - 1 }
 }
 
+// Returns, for each of 64 cells, how many columns there are from it to the right edge, up to 254. A
+// stamp that's any wider would wrap around from there.
+pub inline fn Board.columns_left(self, first: Size) -> [u8] {
+  @columns[u32(first) % u32(@width)..][..64]
+}
+
 pub fn Board.whole(self) -> Stretch { Stretch { first: 0, last: @owners.size - 1 } }
 
 // Whether scanning all of it takes no longer than scanning any part.
@@ -356,8 +393,4 @@ pub fn Board.first_fit(self, form: Form, room: Mask, allowed: Mask) -> Spot? {
   })
 
   first
-}
-
-pub fn Board.count_corners(self, form: Form, room: Mask, allowed: Mask) -> Size {
-  @each_fit(form, room, allowed, [@whole()], _ => true)
 }

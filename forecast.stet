@@ -185,7 +185,8 @@ simd fn Forecast.most_for_openers(self, groups: [Group], reach: Reach, rows: Siz
 simd fn Forecast.most_for_straddles(self, groups: [Group], reach: Reach, rows: Size) -> F64 {
   new_try_steps = i32(@form.try_steps)
   var total = 0.0
-  for (i, j) in @survey.straddles {
+  for straddle in @survey.straddles {
+    (i, j) = (Int(straddle.low) - 1, Int(straddle.high) - 1)
     if i >= rows { continue }
     (a, b) = (profile_at(groups, i), profile_at(groups, j))
     of_a = min(most_corners(a, b), F32(reach.most_spots(i, j)))

@@ -16,8 +16,30 @@ pub data Stamp {
   end: Size = 0,
 }
 
+pub const max_small_span = 1024
+
+// A tile is a square of cells, with a byte for each row.
+pub const tile_size = 8
+pub type Tile = [u8; tile_size]
+
+// The number of one of a small form's cells.
+pub type Offset = u16 where it < max_small_span
+
+pub type TileIndex = u8 where it < tile_size
+
+// One cell of each of a small form's stamps. Its column and row are only there if the form has
+// tiles.
+pub data Cell {
+  offsets: [Offset; 4] = [0; 4],
+  x: [TileIndex; 4] = [0; 4],
+  y: [TileIndex; 4] = [0; 4],
+}
+
+// Which of a form's stamps.
+pub type Turn = Int where 0 <= it < 4
+
 // A form's stamp, and the cell that's under its top left corner.
-pub data Spot { stamp: Size, at: Size }
+pub data Spot { stamp: Turn, at: Size }
 
 // The outermost columns and rows that an item is in.
 pub data Bounds { left: i32, top: i32, right: i32, bottom: i32 }
@@ -29,8 +51,15 @@ pub type Form {
   slots: [Stamp; 4] = [Stamp {}; 4],
   count: Int where 0 <= it <= 4 = 0,
   words: List<u64> = [],
-  // If it's small, these are the numbers of each stamp's cells.
-  cell_lists: List<u32> = [],
+  // If it's small, this has a row for each cell, with the cell's number in each stamp.
+  cell_rows: List<Cell> = [],
+  // If it's small, these are its stamps' widths, and 255 for any that it doesn't have.
+  pub readonly widths: [u8; 4] = [255; 4],
+  // If it fits in a tile, these are its stamps with a byte for each row.
+  pub readonly tiles: [Tile; 4] = [[0; tile_size]; 4],
+  pub readonly has_tiles: Bool = false,
+  pub readonly tallest: Size = 0,
+  pub readonly longest_span: Size = 0,
   // What the search is charged for listing its spots, apart from the corners that it finds.
   pub readonly fit_steps: Size = 0,
   // The most that it's charged for trying one spot.
@@ -53,33 +82,50 @@ pub fn Form.new(item: Item, bag_width: Length, bag_height: Length) -> Form {
     form.count += 1
     form.fit_steps += scan_steps(end - word_count, shape.area, bag_width * bag_height - span)
     form.try_steps = max(form.try_steps, stamp_steps(end - word_count))
+    form.longest_span = max(form.longest_span, span)
+    form.tallest = max(form.tallest, height)
     word_count = end
   }
 
   var words = List.filled(word_count, u64(0))
   is_small = form.is_small()
-  var cell_lists = List.filled(if is_small { form.count * shape.area } else { 0 }, u32(0))
-  var listed = 0
-  for stamp in form.stamps() {
+  var cell_rows = List.filled(if is_small { shape.area } else { 0 }, Cell {})
+  for index in 0..form.count {
+    stamp = form.slots[index]
+    if is_small { form.widths[index] = u8(stamp.width) }
+    var row = 0
     shape.each_cell(stamp.rotation, bag_width, cell => {
       words[stamp.start + cell / 64] |= u64(1) << (cell % 64)
-      if is_small { cell_lists[listed] = u32(cell) }
-      listed += 1
+      if is_small { cell_rows[row].offsets[index] = u16(cell) }
+      row += 1
     })
   }
 
+  form.has_tiles = is_small and form.count > 0 and max(shape.width, shape.height) <= tile_size
+  if form.has_tiles {
+    for index in 0..form.count {
+      var tile: u64 = 0, row = 0
+      shape.each_cell(form.slots[index].rotation, tile_size, cell => {
+        tile |= u64(1) << cell
+        (cell_rows[row].x[index], cell_rows[row].y[index]) = (u8(cell % 8), u8(cell / 8))
+        row += 1
+      })
+
+      form.tiles[index] = tile.le_bytes()
+    }
+  }
+
   form.words = words
-  form.cell_lists = cell_lists
+  form.cell_rows = cell_rows
   form
 }
 
 // Most items are small, and a small form's cells are listed, for scans that take them one by one.
 pub fn Form.is_small(self) -> Bool {
-  @shape.area <= 64 and @stamps().all(stamp => stamp.span <= u32.max_value())
+  @shape.area <= 64 and max(@shape.width, @shape.height) <= 64 and @longest_span <= max_small_span
 }
 
-// Returns the numbers of a small form's cells, in no particular order.
-pub fn Form.offsets(self, stamp: Size) -> [u32] { @cell_lists.chunk(stamp, @shape.area) }
+pub fn Form.cell_table(self) -> [Cell] { @cell_rows }
 
 pub fn Form.suits(self, item: Item) -> Bool {
   @can_rotate == item.can_rotate and @shape == item.shape

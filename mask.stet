@@ -12,6 +12,12 @@ pub fn Mask.has(self, cell: Int) -> Bool {
   0 <= cell and cell / 64 < @words.size and ((@words[cell / 64] >> (cell % 64)) & 1) == 1
 }
 
+// Returns from 1 to 64 cells, starting at this one. There has to be a word to spare after them.
+pub inline fn Mask.run(self, start: Size, count: Size) -> u64 {
+  (low, high) = (@words[start / 64], @words[start / 64 + 1])
+  ((low >> (start % 64)) | ((high <<% 1) <<% (63 - start % 64))) & (u64.max_value() >> (64 - count))
+}
+
 pub fn Mask.add(edit self, cell: Size) { @words[cell / 64] |= u64(1) << (cell % 64) }
 
 // Adds every cell below this one.

@@ -1,8 +1,8 @@
 // The facts about each item that say whether moving it could help, and what trying could cost.
 
 import ./board { Board, zone_set }
+import ./probe { Probe }
 import ./survey { Survey }
-import ./vacancy { Vacancies }
 
 // In a bag that can be surveyed, each fact is in this range, so a few can be added without
 // overflow.
@@ -42,30 +42,28 @@ pub type Profile = Facts<Fact>
 pub const group_size = 16
 pub type Group = Facts<[Fact; group_size]>
 
-pub inline fn profile_of(
-  board: Board,
-  survey: Survey,
-  edit vacancies: Vacancies,
-  index: Size,
-) -> Profile {
+pub inline fn profile_of(board: Board, survey: Survey, edit probe: Probe, index: Size) -> Profile {
   placed = board.placed[index]
   form = board.forms[placed.form]
   note = survey.note(index)
   zone = zone_set(placed.zone)
   (area, stamps) = (form.shape.area, form.stamps().size)
-  free_corners = if not form.is_joined {
-    stamps * survey.free_count
-  } else if area > survey.largest_hole(zone) {
-    0
+  (may_leave, free_corners) = if form.is_joined and area > survey.largest_hole(zone) {
+    (false, 0)
+  } else if form.is_joined and form.has_tiles {
+    // From a corner that wraps, two cells of a stamp lie on the end of a row and the start of the
+    // next.
+    spots = Int(probe.free_spots(placed))
+    (spots > 0, spots + stamps * min(area * probe.edge_links, survey.free_count))
   } else {
-    vacancies.corners(index)
+    (true, stamps * survey.free_count)
   }
 
   // A stamp has at most one more corner in a set of cells than the set has cells to spare.
   spare_cells = Int(note.holes.open) + note.holes.pocketed * Int((note.holes.zones & zone) != 0)
   Profile {
     area: i32(if placed.is_pinned { 0 } else { area }),
-    spared: i32(if free_corners > 0 { area } else { 0 }),
+    spared: i32(if may_leave { area } else { 0 }),
     zone,
     openings: i32(note.openings),
     open: note.holes.open,
@@ -83,10 +81,10 @@ pub inline fn profile_of(
   }
 }
 
-pub simd fn all_profiles(board: Board, survey: Survey, edit vacancies: Vacancies) -> List<Group> {
+pub simd fn all_profiles(board: Board, survey: Survey, edit probe: Probe) -> List<Group> {
   var groups = List.filled(board.placed.size.ceil_div(group_size), empty_group())
   for index in 0..board.placed.size {
-    item = profile_of(board, survey, edit vacancies, index)
+    item = profile_of(board, survey, edit probe, index)
     edit group = groups[index / group_size]
     k = index % group_size
     group.area[k] = item.area

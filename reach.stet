@@ -2,7 +2,7 @@
 //
 // The counts may be too high, since they go by rough sets of zones, but are never too low.
 
-import ./board { Board, outside_pockets, zone_set }
+import ./board { Board, zone_set }
 import ./profile { Fact, group_size }
 import ./survey { Survey }
 import ./tags { Tag, Tags }
@@ -38,7 +38,7 @@ pub simd fn Reach.scan<T: Tag + Ordered + Plain>(
   var zones_left: u8 = 0
   for index in survey.openers {
     if not board.forms[board.placed[index].form].is_small() { return }
-    zones_left |= zone_bit(board, index)
+    zones_left |= zone_set(board.placed[index].zone)
   }
 
   @is_scanned = true
@@ -49,7 +49,7 @@ pub simd fn Reach.scan<T: Tag + Ordered + Plain>(
     zones_left ^= zone
     tags.read(zone)
     for rank, index in survey.openers {
-      if zone_bit(board, index) != zone { continue }
+      if zone_set(board.placed[index].zone) != zone { continue }
       count = tags.list_reach(index, edit reached)
       start = (rank + 1) * @row_size
       @row_starts[index] = u32(start)
@@ -57,10 +57,6 @@ pub simd fn Reach.scan<T: Tag + Ordered + Plain>(
       for tag in reached[..count] { row[tag.number()] += 1 }
     }
   }
-}
-
-fn zone_bit(board: Board, index: Size) -> u8 {
-  max(zone_set(board.placed[index].zone), outside_pockets)
 }
 
 // Returns the corners that an item has with just itself lifted, including where it lies.

@@ -7,9 +7,10 @@ import ./attempt { Arrangement, Attempts }
 import ./board { Board, Newcomer }
 import ./forecast { Forecast }
 import ./limits { Limits }
-import ./profile { all_profiles, profile_of }
+import ./probe { Lifted, Probe }
+import ./profile { Group, all_profiles, profile_of }
 import ./reach { Reach }
-import ./sieve { could_move_one, items_of, likely_pairs, need_of }
+import ./sieve { could_move_one, find_leads, is_promising, items_of, need_of }
 import ./steps { OutOfSteps }
 import ./survey { Survey, max_cells }
 import ./tags { Tag, Tags }
@@ -20,78 +21,104 @@ pub type Verdict = found(Arrangement) | no_way | unsure
 // A survey takes about this long, so it isn't started with fewer steps.
 const survey_steps_per_cell = 16
 
-// This keeps the list of likely pairs to a few megabytes, however many steps are allowed.
+// This keeps the list of leads to a few megabytes, however many steps are allowed.
 const max_pairs = 1 << 20
+
+type Shortcut<T: Tag + Ordered + Plain> {
+  board: read Board,
+  newcomer: Newcomer,
+  tags: Tags<T>,
+  survey: Survey,
+  probe: Probe,
+  // These are some of the attempts that would have been made, so if they run out of steps, so would
+  // all of them.
+  attempts: Attempts,
+}
 
 // The new item must not fit as things stand, and at least one move has to be allowed.
 pub fn shortcut(board: Board, newcomer: Newcomer, limits: Limits) -> Verdict fails OutOfSteps {
-  cell_count = board.owners.size
-  if cell_count > min(max_cells, limits.max_steps / survey_steps_per_cell)
-      or not newcomer.form.is_small() {
+  most_cells = min(max_cells, limits.max_steps / survey_steps_per_cell)
+  if board.width > 64 or board.owners.size > most_cells or not newcomer.form.is_small() {
     :unsure
   } else if board.placed.size < u8.max_value() {
-    predict(board, newcomer, limits, Tags<u8>(board))
+    foresee(board, newcomer, limits, Tags<u8>(board))
   } else {
-    predict(board, newcomer, limits, Tags<u16>(board))
+    foresee(board, newcomer, limits, Tags<u16>(board))
   }
 }
 
-fn predict<T: Tag + Ordered + Plain>(
+fn foresee<T: Tag + Ordered + Plain>(
   board: Board,
   newcomer: Newcomer,
   limits: Limits,
   take tags: Tags<T>,
 ) -> Verdict fails OutOfSteps {
   survey = Survey(board, newcomer, edit tags)
-  forecast = Forecast(board, survey, newcomer.form)
-  need = need_of(newcomer)
+  attempts = Attempts(board, newcomer, limits.max_steps)
+  var search = Shortcut { board, newcomer, tags, survey, probe: Probe(board), attempts }
+  (found, most) = search.try_singles()
+  if take found is some(arrangement) {
+    return if most <= limits.max_steps { :found(arrangement) } else { :unsure }
+  }
 
-  // These attempts are some of those that would have been made, so if they run out of steps, so
-  // would all of them.
-  var attempts = Attempts(board, newcomer, limits.max_steps), most = 0
-  for index in survey.openers {
-    opener = profile_of(board, survey, edit attempts.vacancies, index)
+  least = Forecast(board, search.survey, newcomer.form).least_for_singles()
+  if least > limits.max_steps { fail OutOfSteps {} }
+  if limits.max_moves == 1 {
+    return if most <= limits.max_steps { :no_way } else { :unsure }
+  }
+
+  search.foresee_pairs(limits.max_steps - most, limits.max_steps - least)
+}
+
+// Also returns the most steps that trying each item in turn could take to get that far.
+simd fn Shortcut.try_singles(edit self) -> (Arrangement?, Int) fails OutOfSteps {
+  forecast = Forecast(@board, @survey, @newcomer.form)
+  need = need_of(@newcomer)
+  var most = 0
+  for index in @survey.openers {
+    opener = profile_of(@board, @survey, edit @probe, index)
     most += forecast.most_for_opener(opener)
-    if could_move_one(opener, need) and attempts.move_one(index) == :solved {
-      most += forecast.most_for_singles(Int(index) + 1)
-      return if most <= limits.max_steps { :found(attempts.arrangement()) } else { :unsure }
+    if not could_move_one(opener, need) { continue }
+
+    lifted = Lifted { first: index, second: index, second_stays: false }
+    could_work =
+      opener.spared > 0 or @probe.could_work(@newcomer.form, @survey.openings(index), lifted)
+    if could_work and @attempts.move_one(index) == :solved {
+      return (@attempts.arrangement(), most + forecast.most_for_singles(Int(index) + 1))
     }
   }
 
-  // These are the steps that are surely left for pairs, and those that might be.
-  surely_left = limits.max_steps - most - forecast.most_for_singles(board.placed.size)
-  at_most_left = limits.max_steps - forecast.least_for_singles()
-  if at_most_left < 0 { fail OutOfSteps {} }
-  if limits.max_moves == 1 {
-    return if surely_left >= 0 { :no_way } else { :unsure }
-  }
+  (none, most + forecast.most_for_singles(@board.placed.size))
+}
 
-  if survey.openers.size * board.placed.size > max_pairs { return :unsure }
+// The steps that are left for pairs are somewhere between these two counts.
+fn Shortcut.foresee_pairs(edit self, fewest_left: Int, most_left: Int) -> Verdict fails OutOfSteps {
+  board = @board
+  if @survey.openers.size * board.placed.size > max_pairs { return :unsure }
 
   // If the steps can't last, only the first rows matter, and the reach isn't worth a scan.
-  least = forecast.least_for_pairs()
+  least = Forecast(board, @survey, @newcomer.form).least_for_pairs()
+  may_last = least <= most_left
   var rows: Size = board.placed.size, reach = Reach(board)
-  if least > at_most_left {
-    rows = forecast.rows_within(at_most_left)
-  } else {
-    reach.scan(board, survey, edit tags)
+  if not may_last {
+    rows = Forecast(board, @survey, @newcomer.form).rows_within(most_left)
   }
 
-  groups = all_profiles(board, survey, edit attempts.vacancies)
+  @survey.find_straddles(@newcomer.form, @tags, rows)
+  if may_last { reach.scan(board, @survey, edit @tags) }
+
+  groups = all_profiles(board, @survey, edit @probe)
   var verdict = Verdict.no_way
-  for pair in likely_pairs(survey, groups, reach, need, rows) {
-    (a, b) = items_of(pair)
-    if attempts.move_two(a, survey.is_opener(a), b, survey.is_opener(b)) == :solved {
-      verdict = :found(attempts.arrangement())
-      rows = a + 1
-      break
-    }
+  if @try_leads(groups, reach, rows) is some(row) {
+    (verdict, rows) = (:found(@attempts.arrangement()), row + 1)
+    reach.scan(board, @survey, edit @tags)
+  } else if not may_last {
+    fail OutOfSteps {}
   }
 
-  if verdict is :no_way and least > at_most_left { fail OutOfSteps {} }
-  reach.scan(board, survey, edit tags)
+  forecast = Forecast(board, @survey, @newcomer.form)
   left_for_near = if reach.is_scanned {
-    F64(surely_left) - forecast.most_for_pairs(groups, reach, rows)
+    F64(fewest_left) - forecast.most_for_pairs(groups, reach, rows)
   } else {
     -1.0
   }
@@ -100,7 +127,23 @@ fn predict<T: Tag + Ordered + Plain>(
 
   near = forecast.steps_for_near_pairs(groups, rows)
   if F64(near) <= left_for_near { return verdict }
-  if verdict is :no_way and least + near > at_most_left { fail OutOfSteps {} }
-
+  if verdict is :no_way and least + near > most_left { fail OutOfSteps {} }
   :unsure
+}
+
+// Returns the row of the first pair that makes room.
+simd fn Shortcut.try_leads(edit self, groups: [Group], reach: Reach, rows: Size) -> Size?
+    fails OutOfSteps {
+  var tried = (0, 0)
+  for lead in find_leads(@survey, groups, reach, need_of(@newcomer), rows) {
+    (a, b) = items_of(lead)
+    if (a, b) == tried or not is_promising(lead, @newcomer.form, @survey, groups, edit @probe) {
+      continue
+    }
+
+    if @attempts.move_two(a, @survey.is_opener(a), b, @survey.is_opener(b)) == :solved { return a }
+    tried = (a, b)
+  }
+
+  none
 }

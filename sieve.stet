@@ -6,6 +6,8 @@
 
 import masks
 import ./board { Newcomer, zone_set }
+import ./form { Form }
+import ./probe { Lifted, Probe }
 import ./profile { Fact, Group, Profile, distance, gain, group_size, member, profile_at }
 import ./reach { Reach }
 import ./survey { Survey }
@@ -21,13 +23,18 @@ pub fn need_of(newcomer: Newcomer) -> Need {
   }
 }
 
-// The indexes of two items, with the lower in the high 16 bits, so that pairs sort in the order
-// that the search tries them.
-pub type Pair = u32
+// Two items that might make room, and how. Leads sort in the order that the search tries pairs.
+pub type Lead = u64
 
-fn pair_of(a: Size, b: Size) -> Pair { (u32(min(a, b)) << 16) | u32(max(a, b)) }
+// The way is the index of a straddle, or one of these, for which item the new one would lie on.
+const on_first = 0xffff_fffe
+const on_second = 0xffff_ffff
 
-pub fn items_of(pair: Pair) -> (Size, Size) { (pair >> 16, pair & 0xffff) }
+fn lead_of(first: Size, second: Size, way: Size) -> Lead {
+  (u64(first) << 48) | (u64(second) << 32) | u64(way)
+}
+
+pub fn items_of(lead: Lead) -> (Size, Size) { (Int(lead >> 48), Int((lead >> 32) & 0xffff)) }
 
 pub inline fn could_move_one(a: Profile, need: Need) -> Bool {
   a.spared + gain(a, need.zone | a.zone) >= need.cells
@@ -60,22 +67,22 @@ inline fn either_could_touch_both(a: Profile, b: Profile) -> Bool {
     & (min(across, down) <= max(min(a_wide, a_high), min(b_wide, b_high)))
 }
 
-// Returns, in order, the pairs that might make room, of those that have one of the first `rows`
-// items. It assumes that no one item can.
-pub simd fn likely_pairs(
+// Returns, in order, the leads that have one of the first `rows` items. It assumes that no one item
+// can make room, and that the survey's straddles are for those rows.
+pub simd fn find_leads(
   survey: Survey,
   groups: [Group],
   reach: Reach,
   need: Need,
   rows: Size,
-) -> List<Pair> {
-  var pairs = List<Pair>()
-  for (i, j) in survey.straddles {
-    if i < rows
-        and have_room(profile_at(groups, i), profile_at(groups, j), need)
+) -> List<Lead> {
+  var leads = List<Lead>()
+  for way, straddle in survey.straddles {
+    (i, j) = (Int(straddle.low) - 1, Int(straddle.high) - 1)
+    if have_room(profile_at(groups, i), profile_at(groups, j), need)
         and reach.most_spots(i, j) > 0
         and reach.most_spots(j, i) > 0 {
-      pairs.push(pair_of(i, j))
+      leads.push(lead_of(i, j, way))
     }
   }
 
@@ -86,13 +93,41 @@ pub simd fn likely_pairs(
       var found = masks.bitmask_x16(k => (corners[k] > 0) & could_chain(a, member(group, k), need))
       while found != 0 {
         j = number * group_size + found.trailing_zeros()
-        if j != i and min(i, j) < rows { pairs.push(pair_of(i, j)) }
+        if j != i and min(i, j) < rows {
+          leads.push(lead_of(min(i, j), max(i, j), if i < j { on_first } else { on_second }))
+        }
+
         found &= found - 1
       }
     }
   }
 
-  pairs.sort()
-  pairs.dedup()
-  pairs
+  leads.sort()
+  leads
+}
+
+// Takes a closer look at a lead, and returns false only if it can't work.
+pub inline fn is_promising(
+  lead: Lead,
+  new: Form,
+  survey: Survey,
+  groups: [Group],
+  edit probe: Probe,
+) -> Bool {
+  (i, j) = items_of(lead)
+  (a, b) = (profile_at(groups, i), profile_at(groups, j))
+  if a.spared > 0 and b.spared > 0 { return true }
+
+  // An opener is known to fit on its partner, so it's the partner that's likelier to have no spot.
+  way = Int(lead & 0xffff_ffff)
+  (landings, a_is_harder) = if way == on_first {
+    (survey.openings(i), false)
+  } else if way == on_second {
+    (survey.openings(j), true)
+  } else {
+    (survey.straddles[way..way + 1], a.area > b.area)
+  }
+
+  (first, second) = if b.spared > 0 or (a.spared == 0 and a_is_harder) { (i, j) } else { (j, i) }
+  probe.could_work(new, landings, Lifted { first, second, second_stays: a.spared + b.spared == 0 })
 }

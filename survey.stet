@@ -1,8 +1,9 @@
-// Finds, in two passes over the whole bag, which items the new one could displace, and how much
+// Finds, in a few passes over the whole bag, which items the new one could displace, and how much
 // free room is beside each.
 
 import ./board { Board, Newcomer, ZoneSet, every_zone, zone_set, zones_told_apart }
-import ./tags { Hole, Tag, Tags }
+import ./form { Form }
+import ./tags { Hole, Landing, Tag, Tags }
 
 // The largest bag that can be surveyed, so that counts of its cells and items fit in 15 bits.
 pub const max_cells = 32_000
@@ -12,6 +13,8 @@ pub data Note {
   // How many spots the new item would have if just this one were gone. If it has any, this item is
   // called an opener.
   openings: u32 = 0,
+  // Those spots end here in the survey's list.
+  openings_end: u32 = 0,
   // This is all the holes that are beside it, added together.
   holes: Hole = Hole {},
   last_hole: u16 = 0,
@@ -26,8 +29,10 @@ pub type Survey {
   notes: List<Note>,
   // These are indexes of items, in order.
   pub readonly openers: List<u16> = [],
-  // For each spot where the new item would cover just two items, their indexes, the lower first.
-  pub readonly straddles: List<(i16, i16)> = [],
+  // These are the spots where the new item would lie on just one other, grouped by that one.
+  landings: List<Landing> = [],
+  // These are those where it would lie on just two, once they've been looked for.
+  pub readonly straddles: List<Landing> = [],
   // How many of the new item's corners wrap around the bag's edge, and cover 0, 1 and 2 items.
   pub readonly wraps: [Size; 3] = [0; 3],
   // For each bit of a set of zones, the most cells that those zones may use in any one hole.
@@ -45,6 +50,9 @@ pub fn Survey.new<T: Tag + Ordered + Plain>(
   notes = List.filled(board.placed.size + 2, Note {})
   var survey = Survey { free_count: board.free.count(), notes }
 
+  tags.read(every_zone)
+  survey.measure_holes(edit tags)
+
   // Who's an opener decides what the search costs, so a rough set of zones won't do.
   tags.read(zone_set(newcomer.zone))
   if board.zones.size > zones_told_apart {
@@ -53,9 +61,7 @@ pub fn Survey.new<T: Tag + Ordered + Plain>(
     barred.each_cell(cell => tags.close(cell))
   }
 
-  survey.find_spots(board, newcomer, tags)
-  tags.read(every_zone)
-  survey.measure_holes(edit tags)
+  survey.find_openers(board, newcomer.form, tags)
   survey
 }
 
@@ -63,51 +69,61 @@ pub fn Survey.note(self, index: Size) -> Note { @notes[index + 1] }
 
 pub fn Survey.is_opener(self, index: Size) -> Bool { @note(index).openings > 0 }
 
-// The set has at most one zone's bit.
-pub fn Survey.largest_hole(self, zone: ZoneSet) -> Size {
-  @largest_holes[zone.trailing_zeros() % 8]
+pub fn Survey.openings(self, index: Size) -> [Landing] {
+  note = @note(index)
+  @landings[note.openings_end - note.openings..note.openings_end]
 }
 
-// Each thing is stored whether or not it's wanted, and only counted if it is, to save branches.
-simd fn Survey.find_spots<T: Tag + Ordered + Plain>(
+// The set has just one zone's bit.
+pub fn Survey.largest_hole(self, zone: ZoneSet) -> Size { @largest_holes[zone.trailing_zeros()] }
+
+simd fn Survey.find_openers<T: Tag + Ordered + Plain>(
   edit self,
   board: Board,
-  newcomer: Newcomer,
+  form: Form,
   tags: Tags<T>,
 ) {
-  width = u32(board.width)
-  var count = 0, wraps_all = 0, wraps_on_items = 0, wraps_on_two = 0
-  for index, stamp in newcomer.form.stamps() {
-    last_column = u32(board.width - stamp.width)
-    @straddles.grow_to(count + board.owners.size + 1, (0, 0))
-    edit straddles = @straddles[..]
-    edit notes = @notes[..]
-    tags.each_corner(newcomer.form, index, (at, low, high) => {
-      is_spot = u32(at) % width <= last_column
-      wraps = not is_spot
-      wraps_all += Int(wraps)
-      wraps_on_items += Int(wraps & (high != 0))
-      wraps_on_two += Int(wraps & (low != high))
-      notes[low].openings += u32(Int(is_spot & (low == high)))
-      straddles[count] = (i16(low - 1), i16(high - 1))
-      count += Int(is_spot & (low != high))
-    })
-  }
+  var found = List<Landing>()
+  (@wraps[1], @wraps[0]) = tags.list_landings(form, false, T.low_bits_of(0), edit found)
+  if found.is_empty() { return }
+  for landing in found { @notes[landing.low].openings += 1 }
 
-  @straddles.truncate(count)
-  @wraps = [wraps_all - wraps_on_items, wraps_on_items - wraps_on_two, wraps_on_two]
-
+  // Each index is stored whether or not it's an opener's, and only counted if it is, to save a
+  // branch.
   @openers.grow_to(board.placed.size, 0)
-  count = 0
+  var count = 0
   for index in 0..board.placed.size {
     @openers[count] = u16(index)
     count += Int(@is_opener(index))
   }
 
   @openers.truncate(count)
+  var start: u32 = 0
+  for index in @openers {
+    @notes[index + 1].openings_end = start
+    start += @notes[index + 1].openings
+  }
+
+  @landings.grow_to(found.size, Landing {})
+  for landing in found {
+    edit end = @notes[landing.low].openings_end
+    @landings[end] = landing
+    end += 1
+  }
 }
 
-const zone_bits: [ZoneSet; 8] = [0, 2, 4, 8, 16, 32, 64, 128]
+// Finds the straddles that are on any of the first few items. The tags have to be as `new` left
+// them.
+pub simd fn Survey.find_straddles<T: Tag + Ordered + Plain>(
+  edit self,
+  form: Form,
+  tags: Tags<T>,
+  rows: Size,
+) {
+  @wraps[2] = tags.list_landings(form, true, T.low_bits_of(u32(rows)), edit @straddles).0
+}
+
+const zone_bits: [ZoneSet; 8] = [1, 2, 4, 8, 16, 32, 64, 128]
 
 simd fn Survey.measure_holes<T: Tag + Ordered + Plain>(edit self, edit tags: Tags<T>) {
   var largest = [u16(0); 8]
