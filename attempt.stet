@@ -16,7 +16,13 @@ pub type Outcome = first_has_no_spot | no_way | solved
 
 // One item that needs a spot. Its index is none for the new item, and the rest are indexes of
 // spots.
-data Seeker { index: Size? = none, start: Size = 0, end: Size = 0, choice: Size = 0 }
+data Seeker {
+  index: Size? = none,
+  start: Size = 0,
+  end: Size = 0,
+  choice: Size = 0,
+  steps: Size = 0,
+}
 
 pub type Attempts {
   pub readonly board: read Board,
@@ -60,6 +66,12 @@ pub fn Attempts.move_two(edit self, a: Size, a_opens: Bool, b: Size, b_opens: Bo
 
   (of_a, of_b) = (@board.stretch_of(a), @board.stretch_of(b))
   @attempt(order, if of_a.first < of_b.first { [of_a, of_b] } else { [of_b, of_a] })
+}
+
+// Returns what the last attempt was charged for listing its last item's spots, if that had none.
+pub fn Attempts.steps_for_no_spots(self) -> Size? {
+  last = @seekers[@count - 1]
+  if last.start == last.end { last.steps } else { none }
 }
 
 // It's only valid right after an attempt that was solved.
@@ -118,7 +130,13 @@ fn Attempts.enlist(edit self, index: Size?, lifted: [Stretch]) -> Bool {
     true
   })
 
-  @seekers[@count] = Seeker { index, start, end: @spots.size }
+  @seekers[@count] = Seeker {
+    index,
+    start,
+    end: @spots.size,
+    steps: form.fit_steps + corner_steps * corners,
+  }
+
   @count += 1
   @spend(corner_steps * corners)
   @spots.size > start

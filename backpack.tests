@@ -3,8 +3,8 @@
 
 import random { Rng }
 import ./attempt { Attempts }
-import ./rearrange { try_in_turn }
 import ./shortcut { Verdict, shortcut }
+import ./turns { try_in_turn }
 
 // Grows a shape a cell at a time. A step of two leaves it in several parts.
 fn grown_shape(edit rng: Rng, steps: Int, stride: Int) -> Shape {

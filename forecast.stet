@@ -50,7 +50,7 @@ pub fn Forecast.most_for_singles(self, count: Size) -> Int {
 // Returns the most that an opener adds to that.
 pub inline fn Forecast.most_for_opener(self, a: Profile) -> Int {
   (openings, corners) = (Int(a.openings), Int(a.own_corners))
-  a.fit_steps
+  a.listing
     + corner_steps * (openings + corners)
     + max(@form.try_steps, a.try_steps) * openings * (1 + corners)
 }
@@ -154,7 +154,7 @@ simd fn Forecast.most_for_openers(self, groups: [Group], reach: Reach, rows: Siz
     a = profile_at(groups, i)
     alone = reach.alone(i)
     attempts = min(@loose_count - 1 - rank, if i < rows { @loose_count } else { rows })
-    total += F64(attempts * (@start + a.fit_steps + corner_steps * Int(alone)))
+    total += F64(attempts * (@start + a.listing + corner_steps * Int(alone)))
 
     // An attempt only goes further if the opener has a spot.
     listing = F32(@listing + corner_steps * Int(a.openings))
@@ -166,7 +166,7 @@ simd fn Forecast.most_for_openers(self, groups: [Group], reach: Reach, rows: Siz
         b = member(group, k)
         (of_a, of_b) = (alone - 1 + onto[k], most_corners(b, a))
         tries = F32(a.openings) * (1.0 + F32(of_a) * (1.0 + of_b))
-        steps = F32(b.fit_steps)
+        steps = F32(b.listing)
           + listing
           + F32(corner_steps) * (F32(onto[k]) + of_b)
           + F32(max(try_steps, b.try_steps)) * tries
@@ -193,7 +193,7 @@ simd fn Forecast.most_for_straddles(self, groups: [Group], reach: Reach, rows: S
     of_b = min(most_corners(b, a), F32(reach.most_spots(j, i)))
 
     // The three more corners are this spot, and where the two lie now.
-    listings = F32(a.fit_steps + b.fit_steps) + F32(corner_steps) * (3.0 + of_a + of_b)
+    listings = F32(a.listing + b.listing) + F32(corner_steps) * (3.0 + of_a + of_b)
     try_steps = max(new_try_steps, max(a.try_steps, b.try_steps))
     total += F64(listings + F32(try_steps) * (1.0 + of_a * (1.0 + of_b)))
   }

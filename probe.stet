@@ -100,14 +100,9 @@ pub simd fn Probe.could_work(edit self, new: Form, landings: [Landing], lifted: 
   if not (new.has_tiles & form_a.has_tiles & form_b.has_tiles) { return true }
 
   edit room = @room[..]
-  tile_b: Tile = if lifted.second == lifted.first {
-    [0; tile_size]
-  } else {
-    form_b.tiles[b.spot.stamp]
-  }
-
-  flip(edit room, form_a.tiles[a.spot.stamp], a.bounds.left, a.bounds.top)
-  flip(edit room, tile_b, b.bounds.left, b.bounds.top)
+  are_two = lifted.second != lifted.first
+  flip_item(edit room, form_a, a)
+  if are_two { flip_item(edit room, form_b, b) }
 
   near = if a.bounds.top < b.bounds.top { [a.bounds, b.bounds] } else { [b.bounds, a.bounds] }
   next: Size? = if lifted.second_stays { lifted.second } else { none }
@@ -121,9 +116,29 @@ pub simd fn Probe.could_work(edit self, new: Form, landings: [Landing], lifted: 
     if could_work { break }
   }
 
-  flip(edit room, form_a.tiles[a.spot.stamp], a.bounds.left, a.bounds.top)
-  flip(edit room, tile_b, b.bounds.left, b.bounds.top)
+  flip_item(edit room, form_a, a)
+  if are_two { flip_item(edit room, form_b, b) }
   could_work
+}
+
+// Returns false only if an item has no new spot in the rows of another, with both lifted.
+pub simd fn Probe.may_cover(edit self, index: Size, other: Size) -> Bool {
+  board = @board
+  (a, b) = (board.placed[index], board.placed[other])
+  (form_a, form_b) = (board.forms[a.form], board.forms[b.form])
+  if not (form_a.has_tiles & form_b.has_tiles) { return true }
+
+  edit room = @room[..]
+  flip_item(edit room, form_a, a)
+  flip_item(edit room, form_b, b)
+  has_spot = have_spots(board, edit room, index, none, [b.bounds, b.bounds])
+  flip_item(edit room, form_a, a)
+  flip_item(edit room, form_b, b)
+  has_spot
+}
+
+inline fn flip_item(edit room: [u64], form: Form, placed: Placed) {
+  flip(edit room, form.tiles[placed.spot.stamp], placed.bounds.left, placed.bounds.top)
 }
 
 // Adds a tile's cells to the room, or takes them out if they're there.

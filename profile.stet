@@ -2,6 +2,7 @@
 
 import ./board { Board, zone_set }
 import ./probe { Probe }
+import ./steps { corner_steps }
 import ./survey { Survey }
 
 // In a bag that can be surveyed, each fact is in this range, so a few can be added without
@@ -22,11 +23,13 @@ pub data Facts<F> {
   pocketed: F,
   hole_zones: F,
   main_hole: F,
-  // The most corners that it could have if just it were lifted.
+  // The most corners that it could have if just it were lifted, apart from those in `listing`.
   own_corners: F,
-  // These are its form's.
+  // The most that listing its spots could cost, with just its corners that wrap around in free
+  // cells.
+  listing: F,
+  // These two are its form's.
   stamps: F,
-  fit_steps: F,
   try_steps: F,
   // These are its bounds.
   left: F,
@@ -48,31 +51,30 @@ pub inline fn profile_of(board: Board, survey: Survey, edit probe: Probe, index:
   note = survey.note(index)
   zone = zone_set(placed.zone)
   (area, stamps) = (form.shape.area, form.stamps().size)
-  (may_leave, free_corners) = if form.is_joined and area > survey.largest_hole(zone) {
-    (false, 0)
+  (free_spots, wraps) = if form.is_joined and area > survey.largest_hole(zone) {
+    (0, 0)
   } else if form.is_joined and form.has_tiles {
     // From a corner that wraps, two cells of a stamp lie on the end of a row and the start of the
     // next.
-    spots = Int(probe.free_spots(placed))
-    (spots > 0, spots + stamps * min(area * probe.edge_links, survey.free_count))
+    (Int(probe.free_spots(placed)), stamps * min(area * probe.edge_links, survey.free_count))
   } else {
-    (true, stamps * survey.free_count)
+    (stamps * survey.free_count, 0)
   }
 
   // A stamp has at most one more corner in a set of cells than the set has cells to spare.
   spare_cells = Int(note.holes.open) + note.holes.pocketed * Int((note.holes.zones & zone) != 0)
   Profile {
     area: i32(if placed.is_pinned { 0 } else { area }),
-    spared: i32(if may_leave { area } else { 0 }),
+    spared: i32(if free_spots > 0 { area } else { 0 }),
     zone,
     openings: i32(note.openings),
     open: note.holes.open,
     pocketed: note.holes.pocketed,
     hole_zones: note.holes.zones,
     main_hole: i32(note.main_hole),
-    own_corners: i32(free_corners + stamps * (spare_cells + 1)),
+    own_corners: i32(free_spots + stamps * (spare_cells + 1)),
     stamps: i32(stamps),
-    fit_steps: i32(form.fit_steps),
+    listing: i32(form.fit_steps + corner_steps * wraps),
     try_steps: i32(form.try_steps),
     left: placed.bounds.left,
     top: placed.bounds.top,
@@ -97,7 +99,7 @@ pub simd fn all_profiles(board: Board, survey: Survey, edit probe: Probe) -> Lis
     group.main_hole[k] = item.main_hole
     group.own_corners[k] = item.own_corners
     group.stamps[k] = item.stamps
-    group.fit_steps[k] = item.fit_steps
+    group.listing[k] = item.listing
     group.try_steps[k] = item.try_steps
     group.left[k] = item.left
     group.top[k] = item.top
@@ -121,7 +123,7 @@ fn empty_group() -> Group {
     main_hole: zeros,
     own_corners: zeros,
     stamps: zeros,
-    fit_steps: zeros,
+    listing: zeros,
     try_steps: zeros,
     left: zeros,
     top: zeros,
@@ -142,7 +144,7 @@ pub inline fn member(group: Group, k: Size) -> Profile {
     main_hole: group.main_hole[k],
     own_corners: group.own_corners[k],
     stamps: group.stamps[k],
-    fit_steps: group.fit_steps[k],
+    listing: group.listing[k],
     try_steps: group.try_steps[k],
     left: group.left[k],
     top: group.top[k],

@@ -68,7 +68,11 @@ pub inline fn Reach.onto_group(self, index: Size, group: Size) -> [Fact] {
   @counts[start..start + group_size]
 }
 
+pub inline fn Reach.onto(self, index: Size, other: Size) -> Fact {
+  @counts[Int(@row_starts[index]) + 1 + other]
+}
+
 // Returns the most spots that it has with another lifted too, apart from where it lies.
 pub inline fn Reach.most_spots(self, index: Size, other: Size) -> i32 {
-  @alone(index) - 1 + @counts[Int(@row_starts[index]) + 1 + other]
+  @alone(index) - 1 + @onto(index, other)
 }

@@ -6,14 +6,16 @@
 import ./attempt { Arrangement, Attempts }
 import ./board { Board, Newcomer }
 import ./forecast { Forecast }
+import ./form { Form }
 import ./limits { Limits }
 import ./probe { Lifted, Probe }
 import ./profile { Group, all_profiles, profile_of }
 import ./reach { Reach }
 import ./sieve { could_move_one, find_leads, is_promising, items_of, need_of }
-import ./steps { OutOfSteps }
+import ./steps { OutOfSteps, corner_steps }
 import ./survey { Survey, max_cells }
 import ./tags { Tag, Tags }
+import ./turns { try_with_hints }
 
 // It's unsure if the steps might just have lasted, or if the bag or the item doesn't suit it.
 pub type Verdict = found(Arrangement) | no_way | unsure
@@ -67,7 +69,7 @@ fn foresee<T: Tag + Ordered + Plain>(
     return if most <= limits.max_steps { :no_way } else { :unsure }
   }
 
-  search.foresee_pairs(limits.max_steps - most, limits.max_steps - least)
+  search.foresee_pairs(limits.max_steps, least, most)
 }
 
 // Also returns the most steps that trying each item in turn could take to get that far.
@@ -91,9 +93,11 @@ simd fn Shortcut.try_singles(edit self) -> (Arrangement?, Int) fails OutOfSteps 
   (none, most + forecast.most_for_singles(@board.placed.size))
 }
 
-// The steps that are left for pairs are somewhere between these two counts.
-fn Shortcut.foresee_pairs(edit self, fewest_left: Int, most_left: Int) -> Verdict fails OutOfSteps {
+// What the single items took is somewhere between the last two counts.
+fn Shortcut.foresee_pairs(edit self, max_steps: Size, least_taken: Int, most_taken: Int) -> Verdict
+    fails OutOfSteps {
   board = @board
+  (fewest_left, most_left) = (max_steps - most_taken, max_steps - least_taken)
   if @survey.openers.size * board.placed.size > max_pairs { return :unsure }
 
   // If the steps can't last, only the first rows matter, and the reach isn't worth a scan.
@@ -128,7 +132,37 @@ fn Shortcut.foresee_pairs(edit self, fewest_left: Int, most_left: Int) -> Verdic
   near = forecast.steps_for_near_pairs(groups, rows)
   if F64(near) <= left_for_near { return verdict }
   if verdict is :no_way and least + near > most_left { fail OutOfSteps {} }
-  :unsure
+  @count_exactly(reach, max_steps)
+}
+
+// Tries everything in turn after all, but only makes the attempts whose cost isn't known.
+fn Shortcut.count_exactly(edit self, reach: Reach, max_steps: Size) -> Verdict fails OutOfSteps {
+  (board, form) = (@board, @newcomer.form)
+  listing = form.fit_steps + corner_steps * @survey.wraps[0]
+  var attempts = Attempts(board, @newcomer, max_steps)
+  found = try_with_hints(
+    edit attempts,
+    2,
+    index => {
+      has_corners =
+        @survey.is_opener(index) or (@survey.wraps[1] > 0 and could_wrap_onto(board, form, index))
+      if has_corners { none } else { listing }
+    },
+    (opener, other) => {
+      if reach.is_scanned { return reach.onto(opener, other) > 0 }
+      could_wrap_onto(board, board.forms[board.placed[opener].form], other)
+        or @probe.may_cover(opener, other)
+    },
+  )
+
+  if take found is some(arrangement) { :found(arrangement) } else { :no_way }
+}
+
+// Whether a form that wraps around the bag's edge could cover any of an item.
+fn could_wrap_onto(board: Board, form: Form, index: Size) -> Bool {
+  side = max(form.shape.width, form.shape.height)
+  bounds = board.placed[index].bounds
+  bounds.left < side - 1 or bounds.right > board.width - side
 }
 
 // Returns the row of the first pair that makes room.
