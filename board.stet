@@ -7,7 +7,14 @@ import ./rules { Entry, Item, Layout, Obstacle, Place, Pocket }
 import ./shape { Length, Rotation }
 
 // An item that's in the bag. Its form and its zone are indexes of the board's.
-pub data Placed { form: Size, zone: Size, spot: Spot, bounds: Bounds, is_pinned: Bool = false }
+pub data Placed {
+  form: Size,
+  zone: Size,
+  zone_set: ZoneSet,
+  spot: Spot,
+  bounds: Bounds,
+  is_pinned: Bool = false,
+}
 
 // The cells from one to another, in reading order.
 pub data Stretch { first: Size, last: Size }
@@ -249,7 +256,14 @@ pub fn Board.push(edit self, item: Item, take piece: Piece, spot: Spot) {
   }
 
   @usages[form].users += 1
-  @placed.push(Placed { form, zone: piece.zone, spot, bounds: @bounds_of(@forms[form], spot) })
+  @placed.push(Placed {
+    form,
+    zone: piece.zone,
+    zone_set: zone_set(piece.zone),
+    spot,
+    bounds: @bounds_of(@forms[form], spot),
+  })
+
   @put_down(@placed.size - 1, spot)
 }
 

@@ -42,7 +42,9 @@ pub type Turn = Int where 0 <= it < 4
 pub data Spot { stamp: Turn, at: Size }
 
 // The outermost columns and rows that an item is in.
-pub data Bounds { left: i32, top: i32, right: i32, bottom: i32 }
+pub data Bounds { left: Line, top: Line, right: Line, bottom: Line }
+
+pub type Line = i32 where 0 <= it < 1 << 24
 
 pub type Form {
   pub readonly shape: Shape,

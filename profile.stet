@@ -9,6 +9,12 @@ import ./survey { Survey }
 // overflow.
 pub type Fact = i32 where 0 <= it < 1 << 26
 
+inline fn fact(number: Int) -> Fact {
+  require 0 <= number < 1 << 26
+
+  i32(number)
+}
+
 pub data Facts<F> {
   // This is 0 for a pinned item, and for the spare places in the last group.
   area: F,
@@ -49,7 +55,7 @@ pub inline fn profile_of(board: Board, survey: Survey, edit probe: Probe, index:
   placed = board.placed[index]
   form = board.forms[placed.form]
   note = survey.note(index)
-  zone = zone_set(placed.zone)
+  zone = placed.zone_set
   (area, stamps) = (form.shape.area, form.stamps().size)
   (free_spots, wraps) = if form.is_joined and area > survey.largest_hole(zone) {
     (0, 0)
@@ -64,18 +70,18 @@ pub inline fn profile_of(board: Board, survey: Survey, edit probe: Probe, index:
   // A stamp has at most one more corner in a set of cells than the set has cells to spare.
   spare_cells = Int(note.holes.open) + note.holes.pocketed * Int((note.holes.zones & zone) != 0)
   Profile {
-    area: i32(if placed.is_pinned { 0 } else { area }),
-    spared: i32(if free_spots > 0 { area } else { 0 }),
+    area: fact(if placed.is_pinned { 0 } else { area }),
+    spared: fact(if free_spots > 0 { area } else { 0 }),
     zone,
-    openings: i32(note.openings),
+    openings: fact(note.openings),
     open: note.holes.open,
     pocketed: note.holes.pocketed,
     hole_zones: note.holes.zones,
-    main_hole: i32(note.main_hole),
-    own_corners: i32(free_spots + stamps * (spare_cells + 1)),
-    stamps: i32(stamps),
-    listing: i32(form.fit_steps + corner_steps * wraps),
-    try_steps: i32(form.try_steps),
+    main_hole: fact(note.main_hole),
+    own_corners: fact(free_spots + stamps * (spare_cells + 1)),
+    stamps: fact(stamps),
+    listing: fact(form.fit_steps + corner_steps * wraps),
+    try_steps: fact(form.try_steps),
     left: placed.bounds.left,
     top: placed.bounds.top,
     right: placed.bounds.right,

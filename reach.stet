@@ -38,7 +38,7 @@ pub simd fn Reach.scan<T: Tag + Ordered + Plain>(
   var zones_left: u8 = 0
   for index in survey.openers {
     if not board.forms[board.placed[index].form].is_small() { return }
-    zones_left |= zone_set(board.placed[index].zone)
+    zones_left |= board.placed[index].zone_set
   }
 
   @is_scanned = true
@@ -49,7 +49,7 @@ pub simd fn Reach.scan<T: Tag + Ordered + Plain>(
     zones_left ^= zone
     tags.read(zone)
     for rank, index in survey.openers {
-      if zone_set(board.placed[index].zone) != zone { continue }
+      if board.placed[index].zone_set != zone { continue }
       count = tags.list_reach(index, edit reached)
       start = (rank + 1) * @row_size
       @row_starts[index] = u32(start)

@@ -33,6 +33,9 @@ const lanes = 64
 // It reads this many cells for them.
 const window = lanes + max_small_span
 
+// The first two of a form's stamps, or the last two.
+type Pair = Int where 0 <= it < 2
+
 pub type Tags<T: Tag + Ordered + Plain> {
   board: read Board,
   // Cell 0 comes after a row of margin, and there's more at the end.
@@ -65,33 +68,38 @@ pub fn Tags.close(edit self, cell: Size) { @tags[@board.width + cell] = @closed 
 
 inline fn Tags.window_at(self, cell: Size) -> [T] { @tags[@board.width + cell..][..window] }
 
-// Returns the lowest and the highest tag that isn't 0 under a stamp, for each of a block of
-// corners.
-inline fn extremes<T: Tag + Ordered + Plain>(
-  tags: [T],
-  cells: [Cell],
-  stamp: Turn,
-) -> ([T; lanes], [T; lanes]) {
-  require tags.size == window
+// For two stamps and a block of corners, the lowest and the highest tag that isn't 0 under each.
+data Extremes<T> { low: [[T; lanes]; 2], high: [[T; lanes]; 2] }
 
+// Taking two stamps at a time halves the work of the loop around this. If the form only has the
+// first of them, the second seems to be on closed cells everywhere.
+inline fn Tags.extremes(self, form: Form, pair: Pair, block: Size) -> Extremes<T> {
   (zero, one) = (T.low_bits_of(0), T.low_bits_of(1))
   minus_one = zero.wrapping_sub(one)
+  tags = @window_at(block)
 
   // Taking 1 from each tag wraps 0 around, to come after all the others.
-  var low = [minus_one; lanes], high = [zero; lanes]
-  for cell in cells {
-    row = tags[cell.offsets[stamp]..Int(cell.offsets[stamp]) + lanes]
-    for k in 0..lanes { low[k] = min(low[k], row[k].wrapping_sub(one)) }
-    for k in 0..lanes { high[k] = max(high[k], row[k]) }
+  var low = [[minus_one; lanes]; 2], high = [[zero; lanes]; 2]
+  least_high = if 2 * pair + 1 < form.stamps().size { zero } else { @closed }
+  for k in 0..lanes { high[1][k] = least_high }
+  for cell in form.cell_table() {
+    for i in 0..2 {
+      row = tags[cell.offsets[2 * pair + i]..][..lanes]
+      for k in 0..lanes { low[i][k] = min(low[i][k], row[k].wrapping_sub(one)) }
+      for k in 0..lanes { high[i][k] = max(high[i][k], row[k]) }
+    }
   }
 
-  for k in 0..lanes { low[k] = low[k].wrapping_sub(minus_one) }
-  (low, high)
+  for i in 0..2 {
+    for k in 0..lanes { low[i][k] = low[i][k].wrapping_sub(minus_one) }
+  }
+
+  Extremes { low, high }
 }
 
 // Returns a bit for each corner of a block, up to the last.
 fn corners_up_to(block: Size, last: Size) -> u64 {
-  u64.max_value() >> max(block + lanes - 1 - last, 0)
+  if last < block { 0 } else { u64.max_value() >> max(block + lanes - 1 - last, 0) }
 }
 
 // Where a stamp lies on at most two items. `low` and `high` are their tags, which are the same if
@@ -108,57 +116,62 @@ pub inline fn Tags.list_landings(
   up_to: T,
   edit landings: List<Landing>,
 ) -> (Size, Size) {
-  (cells, closed, zero) = (form.cell_table(), @closed, T.low_bits_of(0))
+  (closed, zero) = (@closed, T.low_bits_of(0))
   var wraps_on_items = 0, wraps_on_none = 0
-  for turn, stamp in form.stamps() {
-    last = @board.owners.size - stamp.span
-    for block in 0..=last by lanes {
-      tags = @window_at(block)
-      (low, high) = extremes(tags, cells, turn)
-      var found = corners_up_to(block, last)
+  for pair in 0..form.stamps().size.ceil_div(2) {
+    for block in 0..@board.owners.size by lanes {
+      Extremes { low, high } = @extremes(form, pair, block)
+      var second = [[zero; lanes]; 2]
       if on_two {
         // Taking the highest from each tag wraps the others around, and leaves the next highest on
         // top.
-        var second = [zero; lanes]
-        for cell in cells {
-          row = tags[cell.offsets[turn]..Int(cell.offsets[turn]) + lanes]
-          for k in 0..lanes { second[k] = max(second[k], row[k].wrapping_sub(high[k])) }
+        tags = @window_at(block)
+        for cell in form.cell_table() {
+          for i in 0..2 {
+            row = tags[cell.offsets[2 * pair + i]..][..lanes]
+            for k in 0..lanes {
+              second[i][k] = max(second[i][k], row[k].wrapping_sub(high[i][k]))
+            }
+          }
         }
-
-        found &= masks.bitmask_x64(k => {
-          (second[k] == low[k].wrapping_sub(high[k]))
-            & (low[k] != high[k])
-            & (high[k] != closed)
-            & (low[k] <= up_to)
-        })
-      } else {
-        found &= masks.bitmask_x64(k => (low[k] == high[k]) & (high[k] != closed))
-        on_none = found & masks.bitmask_x64(k => high[k] == zero)
-        wraps_on_none += on_none.count_ones()
-        found ^= on_none
       }
 
-      if found == 0 { continue }
-      (columns, width) = (@board.columns_left(block), form.widths[turn])
-      spots = found & masks.bitmask_x64(k => columns[k] >= width)
-      wraps_on_items += (found ^ spots).count_ones()
-
-      // Indexing the rows themselves by a variable would keep them out of registers.
-      var lows = [closed; lanes], highs = [closed; lanes]
-      for k in 0..lanes { lows[k] = low[k] }
-      for k in 0..lanes { highs[k] = high[k] }
-      landings.reserve(lanes)
-      found = spots
-      while found != 0 {
-        lane = found.trailing_zeros()
-        landings.push(Landing {
-          low: u16(lows[lane].number()),
-          high: u16(highs[lane].number()),
-          at: u16(block + lane),
-          stamp: u8(turn),
+      for i in 0..2 {
+        found = masks.bitmask_x64(k => {
+          is_on_one = low[i][k] == high[i][k]
+          is_wanted = (second[i][k] == low[i][k].wrapping_sub(high[i][k])) & (low[i][k] <= up_to)
+          (high[i][k] != closed) & if on_two { is_wanted & (not is_on_one) } else { is_on_one }
         })
 
-        found &= found - 1
+        if found == 0 { continue }
+        turn = 2 * pair + i
+        (columns, width) = (@board.columns_left(block), form.widths[turn])
+        var spots = found & masks.bitmask_x64(k => columns[k] >= width)
+        if spots != found {
+          wraps =
+            (found ^ spots) & corners_up_to(block, @board.owners.size - form.stamps()[turn].span)
+          on_none = (wraps & masks.bitmask_x64(k => high[i][k] == zero)).count_ones()
+          wraps_on_none += on_none
+          wraps_on_items += wraps.count_ones() - on_none
+        }
+
+        // Indexing the rows themselves by a variable would keep them out of registers.
+        var lows = [closed; lanes], highs = [closed; lanes]
+        for k in 0..lanes { lows[k] = low[i][k] }
+        for k in 0..lanes { highs[k] = high[i][k] }
+        start = landings.size
+        landings.grow_by(spots.count_ones(), Landing {})
+        for edit landing in landings[start..] {
+          lane = spots.trailing_zeros()
+          landing = Landing {
+            low: u16(lows[lane].number()),
+            high: u16(highs[lane].number()),
+            at: u16(block + lane),
+            stamp: u8(turn),
+          }
+
+          spots = masks.clear_first_set_bit(spots)
+        }
       }
     }
   }
@@ -179,29 +192,30 @@ pub inline fn Tags.list_reach(edit self, index: Size, edit reached: List<T>) -> 
   }
 
   closed = @closed
+  reached.grow_to(4 * (board.owners.size + lanes), closed)
   var count = 0, highs = [closed; lanes + 1]
-  for stamp_index, stamp in form.stamps() {
-    last = board.owners.size - stamp.span
-    reached.grow_to(count + last + 1 + lanes, closed)
-    for block in 0..=last by lanes {
-      (low, high) = extremes(@window_at(block), cells, stamp_index)
-      var found = corners_up_to(block, last)
-        & masks.bitmask_x64(k => (low[k] == high[k]) & (high[k] != closed))
-      for k in 0..lanes { highs[k] = high[k] }
+  for pair in 0..form.stamps().size.ceil_div(2) {
+    for block in 0..board.owners.size by lanes {
+      Extremes { low, high } = @extremes(form, pair, block)
+      for i in 0..2 {
+        var found = masks.bitmask_x64(k => (low[i][k] == high[i][k]) & (high[i][k] != closed))
+        for k in 0..lanes { highs[k] = high[i][k] }
 
-      // A block has a few corners. Storing four whether or not they're there saves a branch that
-      // would go either way.
-      var at = count
-      count += found.count_ones()
-      loop {
-        edit slots = reached[at..at + 4]
+        // A block has a few corners. Storing four whether or not they're there saves a branch that
+        // would go either way.
+        edit slots = reached[count..][..lanes]
+        found_count = found.count_ones()
         for k in 0..4 {
           slots[k] = highs[found.trailing_zeros()]
           found = masks.clear_first_set_bit(found)
         }
 
-        at += 4
-        if found == 0 { break }
+        for k in 4..found_count {
+          slots[k] = highs[found.trailing_zeros()]
+          found = masks.clear_first_set_bit(found)
+        }
+
+        count += found_count
       }
     }
   }
