@@ -40,22 +40,27 @@ pub simd fn Probe.new(board: Board) -> Probe {
   Probe { board, room, edge_links, vacancies }
 }
 
-// Returns how many spots an item has in the free cells.
-pub inline fn Probe.free_spots(edit self, placed: Placed) -> u32 {
-  slot = placed.form * vacancy_slots + placed.zone % vacancy_slots
-  if @vacancies[slot].zone != placed.zone {
-    @vacancies[slot] = Vacancy { zone: u32(placed.zone), spots: u32(@count_spots(placed)) }
+// Returns how many spots one of the board's forms has in the free cells of a zone.
+pub inline fn Probe.free_spots(edit self, form: Size, zone: Size) -> u32 {
+  slot = form * vacancy_slots + zone % vacancy_slots
+  if @vacancies[slot].zone != zone {
+    spots = @count_spots(@board.forms[form], @board.zone_rows(zone))
+    @vacancies[slot] = Vacancy { zone: u32(zone), spots: u32(spots) }
   }
 
   @vacancies[slot].spots
 }
 
-simd fn Probe.count_spots(self, placed: Placed) -> Size {
-  form = @board.forms[placed.form]
-  allowed = @board.zone_rows(placed.zone)
+simd fn Probe.count_spots(self, form: Form, allowed: [u64]) -> Size {
   var counts = [0; lanes]
   for top in 0..@board.height by lanes {
     fits = corners_from(@room, allowed, form, top)
+    var live: u32 = 0
+    for k in 0..lanes {
+      live |= if (fits[0][k] | fits[1][k] | fits[2][k] | fits[3][k]) != 0 { u32(1) << k } else { 0 }
+    }
+
+    if live == 0 { continue }
     for turn in 0..4 {
       for k in 0..lanes { counts[k] += fits[turn][k].count_ones() }
     }

@@ -57,12 +57,16 @@ pub inline fn profile_of(board: Board, survey: Survey, edit probe: Probe, index:
   note = survey.note(index)
   zone = placed.zone_set
   (area, stamps) = (form.shape.area, form.stamps().size)
-  (free_spots, wraps) = if form.is_joined and area > survey.largest_hole(zone) {
+  hole_zone = survey.zone_for_holes(placed, area)
+  (free_spots, wraps) = if form.is_joined and hole_zone is none {
     (0, 0)
-  } else if form.is_joined and form.has_tiles {
+  } else if form.is_joined and form.has_tiles and hole_zone is some(alike) {
     // From a corner that wraps, two cells of a stamp lie on the end of a row and the start of the
     // next.
-    (Int(probe.free_spots(placed)), stamps * min(area * probe.edge_links, survey.free_count))
+    (
+      Int(probe.free_spots(placed.form, alike)),
+      stamps * min(area * probe.edge_links, survey.free_count),
+    )
   } else {
     (stamps * survey.free_count, 0)
   }

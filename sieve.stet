@@ -77,8 +77,23 @@ pub simd fn find_leads(
   rows: Size,
 ) -> List<Lead> {
   var leads = List<Lead>()
+
+  // Most straddles fail this rougher test. Each is stored, and only counted if it passes, to save a
+  // branch.
+  var worths = List.filled(1 + groups.size * group_size, i32(0))
+  for number, group in groups {
+    edit row = worths[1 + number * group_size..][..group_size]
+    for k in 0..group_size { row[k] = group.spared[k] + group.open[k] + group.pocketed[k] }
+  }
+
+  var ways = List.filled(survey.straddles.size, u32(0)), count = 0
   for way, straddle in survey.straddles {
-    (i, j) = (Int(straddle.low) - 1, Int(straddle.high) - 1)
+    ways[count] = u32(way)
+    count += Int(Int(worths[straddle.low]) + worths[straddle.high] >= need.cells)
+  }
+
+  for way in ways[..count] {
+    (i, j) = (Int(survey.straddles[way].low) - 1, Int(survey.straddles[way].high) - 1)
     if have_room(profile_at(groups, i), profile_at(groups, j), need)
         and reach.most_spots(i, j) > 0
         and reach.most_spots(j, i) > 0 {
@@ -88,9 +103,13 @@ pub simd fn find_leads(
 
   for i in survey.openers {
     a = profile_at(groups, i)
+    wanted = need.cells - worths[Int(i) + 1]
     for number, group in groups[..if i < rows { groups.size } else { rows.ceil_div(group_size) }] {
       corners = reach.onto_group(i, number)
-      var found = masks.bitmask_x16(k => (corners[k] > 0) & could_chain(a, member(group, k), need))
+      worth = worths[1 + number * group_size..][..group_size]
+      var found = masks.bitmask_x16(k => (corners[k] > 0) & (worth[k] >= wanted))
+      if found == 0 { continue }
+      found &= masks.bitmask_x16(k => could_chain(a, member(group, k), need))
       while found != 0 {
         j = number * group_size + found.trailing_zeros()
         if j != i and min(i, j) < rows {

@@ -1,7 +1,7 @@
 // Finds, in a few passes over the whole bag, which items the new one could displace, and how much
 // free room is beside each.
 
-import ./board { Board, Newcomer, ZoneSet, every_zone, zone_set, zones_told_apart }
+import ./board { Board, Newcomer, Placed, ZoneSet, every_zone, zone_set, zones_told_apart }
 import ./form { Form }
 import ./tags { Hole, Landing, Tag, Tags }
 
@@ -35,7 +35,8 @@ pub type Survey {
   pub readonly straddles: List<Landing> = [],
   // How many of the new item's corners wrap around the bag's edge, and cover 0, 1 and 2 items.
   pub readonly wraps: [Size; 3] = [0; 3],
-  // For each bit of a set of zones, the most cells that those zones may use in any one hole.
+  // For zone 0, the most cells outside pockets in any one hole. For each other bit of a set of
+  // zones, the size of the largest hole that has pocket cells for those zones.
   largest_holes: [u16; 8] = [0; 8],
 }
 
@@ -74,8 +75,12 @@ pub fn Survey.openings(self, index: Size) -> [Landing] {
   @landings[note.openings_end - note.openings..note.openings_end]
 }
 
-// The set has just one zone's bit.
-pub fn Survey.largest_hole(self, zone: ZoneSet) -> Size { @largest_holes[zone.trailing_zeros()] }
+// Returns the zone whose spots in the free cells are the same as an item's, if it's joined. That's
+// 0 if no hole that's large enough is in its pockets, and none if no hole is large enough at all.
+pub fn Survey.zone_for_holes(self, placed: Placed, area: Size) -> Size? {
+  if area <= @largest_holes[placed.zone_set.trailing_zeros()] { return placed.zone }
+  if area <= @largest_holes[0] { 0 } else { none }
+}
 
 simd fn Survey.find_openers<T: Tag + Ordered + Plain>(
   edit self,
@@ -132,8 +137,10 @@ simd fn Survey.measure_holes<T: Tag + Ordered + Plain>(edit self, edit tags: Tag
     hole => {
       size = hole.open + hole.pocketed
       for k in 0..8 {
-        largest[k] =
-          max(largest[k], if (hole.zones & zone_bits[k]) != 0 { size } else { hole.open })
+        largest[k] = max(
+          largest[k],
+          if (hole.zones & zone_bits[k]) != 0 { size } else if k == 0 { hole.open } else { 0 },
+        )
       }
     },
     (hole, number, tag) => {
