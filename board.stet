@@ -2,7 +2,7 @@
 // what's on a cell.
 
 import ./form { Bounds, Form, Spot, Stamp }
-import ./mask { Mask, block_size, margin }
+import ./mask { Mask, block_size, each_run, margin }
 import ./rules { Entry, Item, Layout, Obstacle, Place, Pocket }
 import ./shape { Length, Rotation }
 
@@ -53,6 +53,9 @@ pub fn zone_set(zone: Size) -> ZoneSet {
   u8(1) << if zone < zones_told_apart { zone } else { 1 + zone % (zones_told_apart - 1) }
 }
 
+// A row of a narrow bag fits in a word.
+pub const max_narrow_width = 64
+
 pub type Board {
   pub readonly width: Length,
   pub readonly height: Length,
@@ -63,7 +66,7 @@ pub type Board {
   pub readonly owners: List<u32>,
   // For each cell, the zones that may use it. It's `every_zone` outside the pockets.
   pub readonly open_to: List<ZoneSet>,
-  // These are for `columns_left`, and cover a row and the 64 cells after it.
+  // If the bag is narrow, these are for `columns_left`. They cover a row and 64 more cells.
   columns: List<u8>,
   pub readonly pinned_count: Size = 0,
   // These are in the same order as the bag's entries.
@@ -73,7 +76,7 @@ pub type Board {
   // Zone 0 is for the kinds that no pocket takes, and zone i + 1 is for kinds[i].
   pub readonly zones: List<Zone>,
   kinds: List<Text>,
-  // If a row fits in a word, these are each zone's allowed cells again, with a word for each row.
+  // If the bag is narrow, these are each zone's allowed cells again, with a word for each row.
   allowed_rows: List<u64>,
 }
 
@@ -104,7 +107,6 @@ pub fn Board.new(layout: Layout) -> Board {
     }
   }
 
-  columns = List.filled_by(width + 64, cell => u8(min(width - cell % width, 254)))
   var open_to = List.filled(width * height, every_zone), reserved = copy cells
   reserved.remove_all(zones[0].allowed)
   reserved.each_cell(cell => { open_to[cell] = 0 })
@@ -113,7 +115,9 @@ pub fn Board.new(layout: Layout) -> Board {
     zone.pockets.each_cell(cell => { open_to[cell] |= zone_set(i) })
   }
 
-  allowed_rows = if width <= 64 { rows_of(zones, width, height) } else { [] }
+  is_narrow = width <= max_narrow_width
+  columns = List.filled_by(if is_narrow { width + 64 } else { 0 }, at => u8(width - at % width))
+  allowed_rows = if is_narrow { rows_of(zones, width, height) } else { [] }
   Board {
     width,
     height,
@@ -320,9 +324,12 @@ pub fn Board.put_down(edit self, index: Size, spot: Spot) {
 fn Board.set_owner(edit self, index: Size, owner: u32) {
   spot = @placed[index].spot
   form = @forms[@placed[index].form]
-  form.shape.each_cell(form.stamps()[spot.stamp].rotation, @width, cell => {
-    @owners[spot.at + cell] = owner
-  })
+  edit owners = @owners[spot.at..]
+  if form.is_small() {
+    for cell in form.cell_table() { owners[cell.offsets[spot.stamp]] = owner }
+  } else {
+    each_run(form.cells(spot.stamp), (start, end) => owners[start..end].fill(owner))
+  }
 }
 
 pub fn Board.set_pinned(edit self, index: Size, is_pinned: Bool) {
@@ -351,8 +358,8 @@ pub fn Board.stretch_of(self, index: Size) -> Stretch {
   Stretch { first: spot.at, last: spot.at + @forms[form].stamps()[spot.stamp].span - 1 }
 }
 
-// Returns, for each of 64 cells, how many columns there are from it to the right edge, up to 254. A
-// stamp that's any wider would wrap around from there.
+// Returns, for each of 64 cells of a narrow bag, how many columns there are from it to the right
+// edge. A stamp that's any wider would wrap around from there.
 pub inline fn Board.columns_left(self, first: Size) -> [u8] {
   @columns[u32(first) % u32(@width)..][..64]
 }

@@ -120,6 +120,17 @@ pub fn Mask.has_stamp(self, stamp: [u64], at: Size) -> Bool {
   true
 }
 
+// Visits the start and the end of each run of a stamp's cells. A run stops at the end of a word.
+pub inline fn each_run(stamp: [u64], visit: fn(Size, Size)) {
+  for i, word in stamp {
+    var starts = word & ~(word <<% 1), lasts = word & ~(word >> 1)
+    while starts != 0 {
+      visit(i * 64 + starts.trailing_zeros(), i * 64 + lasts.trailing_zeros() + 1)
+      (starts, lasts) = (starts & (starts - 1), lasts & (lasts - 1))
+    }
+  }
+}
+
 // Shifts a word up across two. It takes two steps, since a word can't be shifted by 64.
 fn shifted(word: u64, bits: Int) -> (u64, u64) { (word <<% bits, (word >> 1) >> (63 - bits)) }
 

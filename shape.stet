@@ -162,7 +162,15 @@ internal inline fn Shape.each_cell(self, rotation: Rotation, row_size: Length, v
 
   next_row = down - @width * across
   if @large is some(cells) {
-    cells.each_cell(cell => visit(origin + cell * across + cell / @width * next_row))
+    var row_origin = origin, row_end: Int = @width
+    cells.each_cell(cell => {
+      while cell >= row_end {
+        (row_origin, row_end) = (row_origin + next_row, row_end + @width)
+      }
+
+      visit(row_origin + cell * across)
+    })
+
     return
   }
 

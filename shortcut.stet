@@ -4,7 +4,7 @@
 // is the same. The forecast then says whether the steps would have lasted that long.
 
 import ./attempt { Arrangement, Attempts }
-import ./board { Board, Newcomer }
+import ./board { Board, Newcomer, max_narrow_width }
 import ./forecast { Forecast }
 import ./form { Form }
 import ./limits { Limits }
@@ -40,7 +40,8 @@ type Shortcut<T: Tag + Ordered + Plain> {
 // The new item must not fit as things stand, and at least one move has to be allowed.
 pub fn shortcut(board: Board, newcomer: Newcomer, limits: Limits) -> Verdict fails OutOfSteps {
   most_cells = min(max_cells, limits.max_steps / survey_steps_per_cell)
-  if board.width > 64 or board.owners.size > most_cells or not newcomer.form.is_small() {
+  suits_bag = board.width <= max_narrow_width and board.owners.size <= most_cells
+  if not (suits_bag and newcomer.form.is_small()) {
     :unsure
   } else if board.placed.size < u8.max_value() {
     foresee(board, newcomer, limits, Tags<u8>(board))
