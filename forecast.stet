@@ -131,9 +131,10 @@ pub fn Forecast.most_for_near_pairs(self, rows: Size) -> Int {
 // thousand terms before it's widened, so this covers their rounding many times over.
 const rounding_margin = 1.01
 
-// Returns the most that the first few rows could take, apart from `steps_for_near_pairs`. The reach
-// has to have been scanned.
+// Returns the most that the first few rows could take, apart from `steps_for_near_pairs`. That's
+// only known if the reach has the openers.
 pub fn Forecast.most_for_pairs(self, groups: [Group], reach: Reach, rows: Size) -> F64 {
+  if not reach.has_openers { return F64.infinity() }
   wraps = @survey.wraps[1] * @loose_count + @survey.wraps[2]
   rounding_margin * (
     F64(pair_steps * @pair_count(rows) + corner_steps * wraps)
@@ -162,9 +163,16 @@ simd fn Forecast.most_for_openers(self, groups: [Group], reach: Reach, rows: Siz
     var further = [F32(0); group_size]
     for number, group in groups[..if i < rows { groups.size } else { rows.ceil_div(group_size) }] {
       onto = reach.onto_group(i, number)
+      var counted = [i32.max_value(); group_size]
+      if reach.has_all {
+        for k in 0..group_size {
+          counted[k] = reach.most_spots(number * group_size + k, i) + 1
+        }
+      }
+
       for k in 0..group_size {
         b = member(group, k)
-        (of_a, of_b) = (alone - 1 + onto[k], most_corners(b, a))
+        (of_a, of_b) = (alone - 1 + onto[k], min(most_corners(b, a), F32(counted[k])))
         tries = F32(a.openings) * (1.0 + F32(of_a) * (1.0 + of_b))
         steps = F32(b.listing)
           + listing

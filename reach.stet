@@ -1,4 +1,5 @@
-// Counts, for each opener and each other item, the corners that the opener has with both lifted.
+// Counts, for pairs of items, the corners that the first has with both lifted. That's done for the
+// openers, and only if need be for the rest.
 //
 // The counts may be too high, since they go by rough sets of zones, but are never too low.
 
@@ -15,48 +16,76 @@ pub type Reach {
   counts: List<Fact>,
   row_size: Size,
   row_starts: List<u32>,
-  pub readonly is_scanned: Bool = false,
+  pub readonly has_openers: Bool = false,
+  pub readonly has_all: Bool = false,
 }
 
 pub fn Reach.new(board: Board) -> Reach {
   row_size = board.placed.size.round_up(group_size) + 1
   counts = List<Fact>.filled(row_size, unknown)
-  Reach { counts, row_size, row_starts: List.filled(board.placed.size, u32(0)) }
+  Reach { counts, row_size, row_starts: List.filled(row_size, u32(0)) }
 }
 
-// A scan goes over the whole bag for each opener, so this keeps it to a fraction of a millisecond.
+// A scan goes over the whole bag for each item, so this keeps it to a fraction of a millisecond.
 const max_cells_scanned = 1 << 18
 
-// It does nothing if that would take too long, or has been done.
-pub simd fn Reach.scan<T: Tag + Ordered + Plain>(
+// This and the next do nothing if they'd take too long.
+pub fn Reach.add_openers<T: Tag + Ordered + Plain>(
   edit self,
   board: Board,
   survey: Survey,
   edit tags: Tags<T>,
 ) {
-  if @is_scanned or survey.openers.size * board.owners.size > max_cells_scanned { return }
+  if not @has_openers { @has_openers = @scan(board, survey.openers, edit tags) }
+}
+
+pub fn Reach.add_the_rest<T: Tag + Ordered + Plain>(
+  edit self,
+  board: Board,
+  survey: Survey,
+  edit tags: Tags<T>,
+) {
+  if not @has_openers { return }
+  var rest = List<u16>()
+  for index, placed in board.placed {
+    if not (placed.is_pinned or survey.is_opener(index)) { rest.push(u16(index)) }
+  }
+
+  @has_all = @scan(board, rest, edit tags)
+}
+
+// Returns whether it could.
+simd fn Reach.scan<T: Tag + Ordered + Plain>(
+  edit self,
+  board: Board,
+  items: [u16],
+  edit tags: Tags<T>,
+) -> Bool {
+  if items.size * board.owners.size > max_cells_scanned { return false }
   var zones_left: u8 = 0
-  for index in survey.openers {
-    if not board.forms[board.placed[index].form].is_small() { return }
+  for index in items {
+    if not board.forms[board.placed[index].form].is_small() { return false }
     zones_left |= board.placed[index].zone_set
   }
 
-  @is_scanned = true
-  @counts.grow_by(survey.openers.size * @row_size, 0)
+  first_row = @counts.size
+  @counts.grow_by(items.size * @row_size, 0)
   var reached = List<T>()
   while zones_left != 0 {
     zone = u8(1) << zones_left.trailing_zeros()
     zones_left ^= zone
     tags.read(zone)
-    for rank, index in survey.openers {
+    for rank, index in items {
       if board.placed[index].zone_set != zone { continue }
       count = tags.list_reach(index, edit reached)
-      start = (rank + 1) * @row_size
+      start = first_row + rank * @row_size
       @row_starts[index] = u32(start)
       edit row = @counts[start..start + @row_size]
       for tag in reached[..count] { row[tag.number()] += 1 }
     }
   }
+
+  true
 }
 
 // Returns the corners that an item has with just itself lifted, including where it lies.

@@ -110,29 +110,32 @@ fn Shortcut.foresee_pairs(edit self, max_steps: Size, least_taken: Int, most_tak
   }
 
   @survey.find_straddles(@newcomer.form, @tags, rows)
-  if may_last { reach.scan(board, @survey, edit @tags) }
+  if may_last { reach.add_openers(board, @survey, edit @tags) }
 
   groups = all_profiles(board, @survey, edit @probe)
   var verdict = Verdict.no_way
   if @try_leads(groups, reach, rows) is some(row) {
     (verdict, rows) = (:found(@attempts.arrangement()), row + 1)
-    reach.scan(board, @survey, edit @tags)
+    reach.add_openers(board, @survey, edit @tags)
   } else if not may_last {
     fail OutOfSteps {}
   }
 
+  // Each of these bounds is closer than the one before, and takes longer to work out.
   forecast = Forecast(board, @survey, @newcomer.form)
-  left_for_near = if reach.is_scanned {
-    F64(fewest_left) - forecast.most_for_pairs(groups, reach, rows)
-  } else {
-    -1.0
-  }
-
-  if F64(forecast.most_for_near_pairs(rows)) <= left_for_near { return verdict }
+  most = forecast.most_for_pairs(groups, reach, rows)
+  if most + F64(forecast.most_for_near_pairs(rows)) <= F64(fewest_left) { return verdict }
 
   near = forecast.steps_for_near_pairs(groups, rows)
-  if F64(near) <= left_for_near { return verdict }
+  if most + F64(near) <= F64(fewest_left) { return verdict }
   if verdict is :no_way and least + near > most_left { fail OutOfSteps {} }
+
+  reach.add_the_rest(board, @survey, edit @tags)
+  if reach.has_all
+      and forecast.most_for_pairs(groups, reach, rows) + F64(near) <= F64(fewest_left) {
+    return verdict
+  }
+
   @count_exactly(reach, max_steps)
 }
 
@@ -150,7 +153,7 @@ fn Shortcut.count_exactly(edit self, reach: Reach, max_steps: Size) -> Verdict f
       if has_corners { none } else { listing }
     },
     (opener, other) => {
-      if reach.is_scanned { return reach.onto(opener, other) > 0 }
+      if reach.has_openers { return reach.onto(opener, other) > 0 }
       could_wrap_onto(board, board.forms[board.placed[opener].form], other)
         or @probe.may_cover(opener, other)
     },
