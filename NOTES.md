@@ -18,7 +18,8 @@
   else, or partly in it.
 - Not even the player can move or remove a pinned item until it's unpinned.
 - A frame's work is a count of steps, not a time, so that every machine gives the same answer. The
-  default uses a fraction of a frame at 60 Hz, and the caller can change it.
+  default uses a fraction of a frame at 60 Hz, and the caller can change it. Work that the search
+  skips is still charged for, so making it faster doesn't change which pickups run out of steps.
 - `add` prefers a place wholly inside the item's own pockets. After that it takes the first rotation
   that fits, clockwise from upright, and then the topmost and leftmost place.
 - Among rearrangements with equally few moves, it moves the items that came in earliest. They may be

@@ -51,31 +51,37 @@ Ids are your own. A place is the top left corner of the box around the turned sh
 Whether the items could all have cells is judged by counting. Imagine every item, the new one included, cut into single cells, each of which needs a cell of the bag that its kind may cover. The count ignores shapes, so `:too_scattered` doesn't promise that tidying will help, or `:pins_in_the_way` that unpinning will. Only the last two reasons depend on the limits.
 
 ## Speed
-The search counts steps and not time, so every machine gives the same answer. The default `max_steps` is 4 million, which takes 2 to 7 ms. Looking for a plain fit, counting cells and checking the answer come on top of that, and take longer with larger bags and items. These are bench/main.stet's times for `add` on crowded bags of tetrominoes, on one x86-64 core with AVX2:
+The search counts steps and not time, so every machine gives the same answer. Steps are charged as if it tried each item and then each pair, at the prices in steps.stet. It seldom has to. It surveys the bag once, makes only the attempts that could work, and works out bounds on what the rest would have cost. It only counts them one by one if `max_steps` lies between those bounds.
+
+That shortcut is for bags of up to 64 columns and 32,000 cells, and for new items of up to 64 cells. Without it, the default `max_steps` of 4 million takes up to about 7 ms. Looking for a plain fit, counting cells and checking the answer come on top of that, and take longer with larger bags and items. These are bench/main.stet's times for `add` on crowded bags of tetrominoes, on one x86-64 core with AVX-512:
 
 | Bag | Median | 99th percentile | Ran out of steps |
 |-|-|-|-|
-| 10 x 6 | 0.02 ms | 0.05 ms | never |
-| 16 x 16 | 0.13 ms | 0.3 ms | never |
-| 24 x 24 | 0.9 ms | 1.8 ms | never |
-| 10 x 68 | 1.1 ms | 2.6 ms | never |
-| 64 x 64 | 3 ms | 6 ms | in three calls of four |
+| 10 x 6 | 0.004 ms | 0.02 ms | never |
+| 16 x 16 | 0.015 ms | 0.06 ms | never |
+| 24 x 24 | 0.04 ms | 0.16 ms | never |
+| 10 x 68 | 0.06 ms | 0.22 ms | never |
+| 64 x 64 | 0.1 ms | 1.3 ms | in three calls of four |
+
+bench/looting.stet plays a long run of 40,000 pickups, with previews, drops and reloads, in under half a second and about 1 MB. A bag keeps about 5.5 bytes for each cell of its box, so that `at` and `obstacle` take no longer as it fills.
 
 Counting cells is quick unless the new item needs other goods to shift between pockets. The worst case that we know of is a large item and a chain of pockets through every kind. That takes about 1 ms with 60 kinds at 64 x 64, 15 ms with 96 kinds at 200 x 200, and 100 ms with 48 kinds at 1000 x 1000.
 
 ## What's proved
-- No two items share a cell or an id, and none sticks out of the bag or lies in a pocket for other goods. A bag's outline and pockets never change.
+- No two items share an id. A bag's outline and pockets never change.
 - No item vanishes or is duplicated. `add` and `put` add just the new item, and `remove` takes out just the one that it returns.
 - A pinned item is never moved or removed.
 - An item only changes place if `move` names it, or `add` returns a move for it.
 - A call that fails leaves the bag exactly as it was.
 
-The search itself isn't proved. Its plan is checked against the rules on places and pins on every call of `add`, which would panic on a bad one. The proofs take a turned shape's cells from `Shape.has`, which is only tested.
+The search itself isn't proved. On every call, `add` checks that its plan moves no pinned item and that `obstacle` finds nothing wrong with any of its places, and would panic on a bad one. `obstacle` is only tested.
 
 ## What's only tested
 These are compared with a brute-force version, on random bags:
+- No two items share a cell, and none sticks out of the bag or lies in a pocket for other goods, whatever calls are made. `at` and `obstacle` agree with the entries.
 - `fits` finds every place, and a legal place isn't refused.
 - Nothing moves if the item fits as things stand. Otherwise the fewest items move, and a way with one or two moves is never missed unless the steps run out.
+- Each plan, and the exact number of steps that it needs, is that of a plain search that tries everything in turn. On bags too large for that, the shortcut is compared with the package's own walk through every pair.
 - Each refusal's reason is true, and an item that can't rotate is never turned.
 - The count of cells is exact, with up to 24 kinds in overlapping pockets or in long chains of them. In bags small enough to try every packing, the room is only called reserved if no rearrangement could help.
 
