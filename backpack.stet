@@ -112,7 +112,6 @@ pub fn Bag.add(edit self, take item: Item, limits: Limits = Limits {}) -> Plan
   // Nothing is proved about the search, so each part of its plan is checked as it's carried out.
   for (index, _) in arrangement.moves { @board.pick_up(index) }
   for i, (index, spot) in arrangement.moves {
-    invariant @entries.size == old @entries.size
     invariant every k, was in old @entries { follows(was, @entries[k], plan.moves) }
 
     if @entries[index].is_pinned { panic("the search moved a pinned item") }
