@@ -5,10 +5,27 @@ pub type Mask { words: List<u64> }
 
 Mask is Equal
 
+// Whether a cell's bit is set. No cell that's outside the words is.
+pub spec fn has_cell(words: [u64], cell: Int) -> Bool {
+  0 <= cell < 64 * words.size and has_bit(words[cell / 64], cell % 64)
+}
+
+pub spec fn Mask.holds(self, cell: Int) -> Bool { has_cell(@words, cell) }
+
+// How many cells it has room for.
+pub spec fn Mask.size(self) -> Int { 64 * @words.size }
+
 // Returns an empty mask with room for this many cells.
-pub fn Mask.new(size: Size) -> Mask { Mask { words: List.filled(size.ceil_div(64), u64(0)) } }
+pub fn Mask.new(size: Size) -> Mask {
+  claim result.size() == 64 * size.ceil_div(64)
+  claim every cell: Int { not result.holds(cell) }
+
+  Mask { words: List.filled(size.ceil_div(64), u64(0)) }
+}
 
 pub fn Mask.has(self, cell: Int) -> Bool {
+  claim result == @holds(cell)
+
   0 <= cell and cell / 64 < @words.size and ((@words[cell / 64] >> (cell % 64)) & 1) == 1
 }
 
@@ -18,39 +35,137 @@ pub inline fn Mask.run(self, start: Size, count: Size) -> u64 {
   ((low >> (start % 64)) | ((high <<% 1) <<% (63 - start % 64))) & (u64.max_value() >> (64 - count))
 }
 
-pub fn Mask.add(edit self, cell: Size) { @words[cell / 64] |= u64(1) << (cell % 64) }
+pub fn Mask.add(edit self, cell: Size) {
+  claim @size() == (old self).size() and cell < @size()
+  claim every each: Int { @holds(each) == ((old self).holds(each) or each == cell) }
+
+  @words[cell / 64] |= u64(1) << (cell % 64)
+}
 
 // Adds every cell below this one.
 pub fn Mask.add_first(edit self, count: Size) {
+  claim @size() == (old self).size()
+  claim every cell: Int {
+    @holds(cell) == ((old self).holds(cell) or 0 <= cell < count)
+  }
+
   @words[..count / 64].fill(u64.max_value())
   if count % 64 > 0 { @words[count / 64] |= (u64(1) << (count % 64)) - 1 }
 }
 
 pub fn Mask.count(self) -> Size { @words.sum(word => word.count_ones()) }
 
-pub inline fn Mask.each_cell(self, visit: fn(Size)) {
-  for i, word in @words {
-    var rest = word
-    while rest != 0 {
-      visit(i * 64 + rest.trailing_zeros())
-      rest &= rest - 1
-    }
+// Goes through the cells of some words, in order.
+pub type Cells {
+  words: [u64],
+  next_word: Size,
+  // What's left of the word before that one.
+  rest: u64,
+}
+  claim @next_word > 0 or @rest == 0
+
+pub spec fn Cells.is_left(self, cell: Int) -> Bool {
+  if cell < 64 * @next_word {
+    has_bit(@rest, cell - 64 * (@next_word - 1))
+  } else {
+    has_cell(@words, cell)
   }
 }
 
+pub inline fn cells_in(words: [u64]) -> Cells {
+  claim every cell: Int { result.is_left(cell) == has_cell(words, cell) }
+
+  Cells { words, next_word: 0, rest: 0 }
+}
+
+pub inline fn cells_in_word(word: u64) -> Cells {
+  claim every cell: Int { result.is_left(cell) == has_bit(word, cell) }
+
+  Cells { words: [], next_word: 1, rest: word }
+}
+
+pub inline fn Mask.cells(self) -> Cells {
+  claim every cell: Int { result.is_left(cell) == @holds(cell) }
+
+  cells_in(@words)
+}
+
+pub Cells is Iterator {
+  inline fn next(edit self) -> Int? {
+    claim if result is some(cell) {
+      cell >= 0 and (old self).is_left(cell) and every each: Int {
+        @is_left(each) == ((old self).is_left(each) and each != cell)
+          and (each > cell or not @is_left(each))
+      }
+    } else {
+      every cell: Int { not (old self).is_left(cell) and not @is_left(cell) }
+    }
+
+    while @rest == 0 {
+      invariant every cell: Int { @is_left(cell) == (old self).is_left(cell) }
+
+      if @next_word >= @words.size { return none }
+      @rest = @words[@next_word]
+      @next_word += 1
+    }
+
+    cell = 64 * (@next_word - 1) + @rest.trailing_zeros()
+    proof lowest_bit(@rest)
+    @rest &= @rest - 1
+    cell
+  }
+}
+
+proof fn lowest_bit(word: u64) {
+  require word != 0
+
+  spec lowest = word.trailing_zeros()
+  claim has_bit(word, lowest)
+  claim every k in 0..64 {
+    has_bit(word & (word - 1), k) == (has_bit(word, k) and k != lowest)
+      and (k >= lowest or not has_bit(word, k))
+  }
+}
+
+pub inline fn Mask.each_cell(self, visit: fn(Size)) {
+  for cell in @cells() { visit(cell) }
+}
+
 // Returns an empty mask of the same size.
-pub fn Mask.emptied(self) -> Mask { Mask.new(64 * @words.size) }
+pub fn Mask.emptied(self) -> Mask {
+  claim result.size() == @size()
+  claim every cell: Int { not result.holds(cell) }
+
+  Mask.new(64 * @words.size)
+}
 
 // The masks in this call and the next five have to be the same size.
 pub fn Mask.add_all(edit self, other: Mask) {
+  claim @size() == (old self).size()
+  claim every cell: Int {
+    @holds(cell) == ((old self).holds(cell) or other.holds(cell))
+  }
+
   for i, word in other.words { @words[i] |= word }
 }
 
 pub fn Mask.keep_only(edit self, other: Mask) {
+  claim @size() == (old self).size()
+  claim if @size() == other.size() {
+    every cell: Int {
+      @holds(cell) == ((old self).holds(cell) and other.holds(cell))
+    }
+  }
+
   for i, word in other.words { @words[i] &= word }
 }
 
 pub fn Mask.remove_all(edit self, other: Mask) {
+  claim @size() == (old self).size()
+  claim every cell: Int {
+    @holds(cell) == ((old self).holds(cell) and not other.holds(cell))
+  }
+
   for i, word in other.words { @words[i] &= ~word }
 }
 
@@ -96,7 +211,17 @@ const lanes = 4
 pub const block_size = 64 * lanes
 
 pub fn Mask.add_stamp(edit self, stamp: [u64], at: Size) {
+  claim @size() == (old self).size()
+  claim every cell: Size {
+    @holds(cell) == ((old self).holds(cell) or has_cell(stamp, cell - at))
+  }
+
   for i, word in stamp {
+    invariant every cell: Size {
+      @holds(cell)
+        == ((old self).holds(cell) or (cell - at < 64 * i and has_cell(stamp, cell - at)))
+    }
+
     (low, high) = shifted(word, at % 64)
     @words[at / 64 + i] |= low
     @words[at / 64 + i + 1] |= high
@@ -104,7 +229,17 @@ pub fn Mask.add_stamp(edit self, stamp: [u64], at: Size) {
 }
 
 pub fn Mask.remove_stamp(edit self, stamp: [u64], at: Size) {
+  claim @size() == (old self).size()
+  claim every cell: Size {
+    @holds(cell) == ((old self).holds(cell) and not has_cell(stamp, cell - at))
+  }
+
   for i, word in stamp {
+    invariant every cell: Size {
+      @holds(cell)
+        == ((old self).holds(cell) and not (cell - at < 64 * i and has_cell(stamp, cell - at)))
+    }
+
     (low, high) = shifted(word, at % 64)
     @words[at / 64 + i] &= ~low
     @words[at / 64 + i + 1] &= ~high
@@ -132,7 +267,13 @@ pub inline fn each_run(stamp: [u64], visit: fn(Size, Size)) {
 }
 
 // Shifts a word up across two. It takes two steps, since a word can't be shifted by 64.
-fn shifted(word: u64, bits: Int) -> (u64, u64) { (word <<% bits, (word >> 1) >> (63 - bits)) }
+fn shifted(word: u64, bits: Int) -> (u64, u64) {
+  proved require 0 <= bits < 64
+  claim every k in 0..64 { has_bit(result.0, k) == has_bit(word, k - bits) }
+  claim every k in 0..64 { has_bit(result.1, k) == has_bit(word, k + 64 - bits) }
+
+  (word <<% bits, (word >> 1) >> (63 - bits))
+}
 
 // Visits, in order, each cell of one block where the whole stamp lies on cells that are both in
 // this mask and allowed. The block starts at a multiple of 64. It stops if `visit` returns false.
