@@ -139,7 +139,7 @@ pub fn Form.cells(self, stamp: Size) -> [u64] { @words[@slots[stamp].start..@slo
 
 // The rotation has to fit in the bag.
 pub fn Form.stamp_for(self, rotation: Rotation) -> Size {
-  first_alike = Rotation.all[Int(rotation) & (@shape.distinct_rotations - 1)]
+  first_alike = @shape.first_alike(rotation)
   @stamps().find_where(stamp => stamp.rotation == first_alike)
     else panic("a rotation that fits in the bag has a stamp")
 }

@@ -1,6 +1,8 @@
 // The shapes of items, pockets and bags, and how they look when they're turned.
 
-import ./mask { Mask }
+import ./mask { Cells, Mask, cells_in_word }
+
+part proofs/shape
 
 // How far a shape is turned clockwise.
 pub table Rotation | is_sideways: Bool {
@@ -27,6 +29,53 @@ pub type Shape {
   word: u64 = 0,
   large: Box<Mask>? = none,
 }
+  claim (@large is none) == (@width * @height <= 64)
+  claim every cell: Int {
+    if @has_number(cell) { cell < @width * @height }
+  }
+  claim @distinct_rotations is 1 | 2 | 4
+  claim @distinct_rotations == 4 or @lands_on_itself(:upside_down)
+  claim @distinct_rotations > 1 or @lands_on_itself(:right)
+
+spec fn Shape.has_number(self, cell: Int) -> Bool {
+  if @large is some(cells) { cells.holds(cell) } else { has_bit(@word, cell) }
+}
+
+// Which of the upright shape's cells a turn brings to a column and a row.
+spec fn Shape.number_at(self, x: Int, y: Int, rotation: Rotation) -> Int {
+  match rotation {
+    :upright => y * @width + x
+    :right => (@height - 1 - x) * @width + y
+    :upside_down => (@height - 1 - y) * @width + (@width - 1 - x)
+    :left => x * @width + (@width - 1 - y)
+  }
+}
+
+// This is `has`, for proofs.
+pub spec fn Shape.holds(self, x: Int, y: Int, rotation: Rotation) -> Bool {
+  opaque
+
+  0 <= x < (if rotation.is_sideways { @height } else { @width })
+    and 0 <= y < (if rotation.is_sideways { @width } else { @height })
+    and @has_number(@number_at(x, y, rotation))
+}
+
+// The same, for a cell that's numbered in a grid with rows of this length.
+pub spec fn Shape.stamps(self, rotation: Rotation, row_size: Length, cell: Int) -> Bool {
+  cell >= 0 and @holds(cell % row_size, cell / row_size, rotation)
+}
+
+pub spec fn Shape.looks_alike(self, a: Rotation, b: Rotation) -> Bool {
+  @turned_width(a) == @turned_width(b)
+    and @turned_height(a) == @turned_height(b)
+    and every x: Int, y: Int { @holds(x, y, a) == @holds(x, y, b) }
+}
+
+spec fn Shape.lands_on_itself(self, rotation: Rotation) -> Bool {
+  (not rotation.is_sideways or @width == @height) and every x: Int, y: Int {
+    if @holds(x, y, rotation) { @holds(x, y, :upright) }
+  }
+}
 
 Shape is Equal
 
@@ -45,6 +94,11 @@ PictureError is Shown {
 }
 
 pub fn Shape.rectangle(width: Length, height: Length) -> Shape {
+  claim result.width == width and result.height == height
+  claim every x: Int, y: Int {
+    result.holds(x, y, :upright) == (0 <= x < width and 0 <= y < height)
+  }
+
   area = width * height
   var shape = Shape { width, height, area, distinct_rotations: if width == height { 1 } else { 2 } }
   if area <= 64 {
@@ -73,10 +127,26 @@ pub fn Shape.parse(picture: Str) -> Shape fails PictureError {
   height = Length.of(bottom - top) else fail :too_large
   var shape = Shape { width, height, area, distinct_rotations: 4 }
   if width * height <= 64 {
-    each_mark(marks, (x, y) => { shape.word |= u64(1) << ((y - top) * width + x - left) })
+    var word: u64 = 0
+    each_mark(marks, (x, y) => {
+      invariant every k: Int {
+        if has_bit(word, k) { k < width * height }
+      }
+
+      word |= u64(1) << number_in_box(x - left, y - top, width, height)
+    })
+
+    shape.word = word
   } else {
     var cells = Mask.new(width * height)
-    each_mark(marks, (x, y) => cells.add((y - top) * width + x - left))
+    each_mark(marks, (x, y) => {
+      invariant every k: Int {
+        if cells.holds(k) { k < width * height }
+      }
+
+      cells.add(number_in_box(x - left, y - top, width, height))
+    })
+
     shape.large = Box.of(cells)
   }
 
@@ -85,6 +155,13 @@ pub fn Shape.parse(picture: Str) -> Shape fails PictureError {
   }
 
   shape
+}
+
+inline fn number_in_box(x: Int, y: Int, width: Length, height: Length) -> Size {
+  require 0 <= x < width and 0 <= y < height
+  claim result < width * height
+
+  y * width + x
 }
 
 // Visits the column and the row of each #, counting from 0. A line ends with LF or CR LF.
@@ -102,14 +179,31 @@ inline fn each_mark(picture: Str, visit: fn(Int, Int)) fails PictureError {
 }
 
 fn Shape.looks_the_same(self, rotation: Rotation) -> Bool {
+  claim if result { @lands_on_itself(rotation) }
+
   if @turned_width(rotation) != @width { return false }
   if @large is none and rotation == :upside_down {
+    proof reversed_is_upside_down(self)
     return @word.reverse_bits() >> (64 - @width * @height) == @word
   }
 
-  var is_same = true
-  @each_cell(rotation, @width, cell => { is_same = is_same and @has_cell(cell) })
-  is_same
+  for cell in @cells(rotation, @width) {
+    invariant every n: Int {
+      if @stamps(rotation, @width, n) { _rest.is_left(n) or @has_number(n) }
+    }
+
+    if not @has_cell(cell) { return false }
+  }
+
+  prove every x: Int, y: Int {
+    if @holds(x, y, rotation) { @holds(x, y, :upright) }
+  } by {
+    unfold @holds(x, y, rotation)
+    numbering(x, y, @width)
+    prove @stamps(rotation, @width, y * @width + x)
+  }
+
+  true
 }
 
 // For each width, the cells of a small shape that start a row.
@@ -144,43 +238,120 @@ internal fn Shape.fingerprint(self) -> u64 {
 }
 
 fn Shape.has_cell(self, cell: Size) -> Bool {
+  claim result == @has_number(cell)
+
   if @large is some(cells) { cells.has(cell) } else { ((@word >> cell) & 1) == 1 }
 }
 
 // For a cell below 64, `(cell * reciprocals[width]) >> 12` is `cell / width`.
 const reciprocals = List.filled_by(65, width => u16(4096.ceil_div(max(width, 1))))
 
-// Visits the number of each cell of the turned shape, in a grid with rows of this length and with
-// the shape at its top left corner. The cells come in no particular order.
-internal inline fn Shape.each_cell(self, rotation: Rotation, row_size: Length, visit: fn(Int)) {
+// Goes through the numbers of a turned shape's cells, in no particular order.
+internal type TurnedCells {
+  shape: read Shape,
+  rotation: Rotation,
+  row_size: Length,
+  upright: Cells,
+  stride: Stride,
+  // If the shape is small, this finds a cell's row. Otherwise it's 0, and the rows are counted off.
+  reciprocal: Int,
+  row: Size = 0,
+  row_end: Size,
+}
+  claim @shape.turned_width(@rotation) <= @row_size
+  claim @stride == stride_of(@shape.width, @shape.height, @rotation, @row_size)
+  claim @reciprocal == if @shape.large is none { reciprocals[@shape.width] } else { 0 }
+  claim @row_end == (@row + 1) * @shape.width
+  claim every cell: Int {
+    if @upright.is_left(cell) { @shape.has_number(cell) and cell >= @row_end - @shape.width }
+  }
+
+// Where the upright shape's first cell lands, how far on each next one does, and how much further
+// at the start of a row.
+data Stride { origin: Int, across: Int, next_row: Int }
+
+inline fn stride_of(width: Length, height: Length, rotation: Rotation, row_size: Length) -> Stride {
   (origin, across, down): (Int, Int, Int) = match rotation {
     :upright => (0, 1, row_size)
-    :right => (@height - 1, row_size, -1)
-    :upside_down => ((@height - 1) * row_size + @width - 1, -1, -row_size)
-    :left => ((@width - 1) * row_size, -row_size, 1)
+    :right => (height - 1, row_size, -1)
+    :upside_down => ((height - 1) * row_size + width - 1, -1, -row_size)
+    :left => ((width - 1) * row_size, -row_size, 1)
   }
 
-  next_row = down - @width * across
-  if @large is some(cells) {
-    var row_origin = origin, row_end: Int = @width
-    cells.each_cell(cell => {
-      while cell >= row_end {
-        (row_origin, row_end) = (row_origin + next_row, row_end + @width)
+  Stride { origin, across, next_row: down - width * across }
+}
+
+// The cells are numbered in a grid with rows of this length, with the shape at its top left corner.
+internal inline fn Shape.cells(self, rotation: Rotation, row_size: Length) -> TurnedCells {
+  proved require @turned_width(rotation) <= row_size
+  claim every cell: Int { result.is_left(cell) == @stamps(rotation, row_size, cell) }
+
+  TurnedCells {
+    shape: self,
+    rotation,
+    row_size,
+    upright: if @large is some(cells) { cells.cells() } else { cells_in_word(@word) },
+    stride: stride_of(@width, @height, rotation, row_size),
+    reciprocal: if @large is none { reciprocals[@width] } else { 0 },
+    row_end: @width,
+  }
+}
+
+pub spec fn TurnedCells.is_left(self, cell: Int) -> Bool {
+  opaque
+
+  @shape.stamps(@rotation, @row_size, cell)
+    and @upright.is_left(@shape.source(@rotation, @row_size, cell))
+}
+
+spec fn Shape.source(self, rotation: Rotation, row_size: Length, cell: Int) -> Int {
+  @number_at(cell % row_size, cell / row_size, rotation)
+}
+
+pub TurnedCells is Iterator {
+  inline fn next(edit self) -> Int? {
+    claim if result is some(cell) {
+      (old self).is_left(cell) and every each: Int {
+        @is_left(each) == ((old self).is_left(each) and each != cell)
+      }
+    } else {
+      every cell: Int { not (old self).is_left(cell) and not @is_left(cell) }
+    }
+
+    cell = try @upright.next()
+    var row = (cell * @reciprocal) >> 12
+    if @reciprocal == 0 {
+      while cell >= @row_end {
+        invariant @row_end == (@row + 1) * @shape.width and cell >= @row_end - @shape.width
+
+        (@row, @row_end) = (@row + 1, @row_end + @shape.width)
       }
 
-      visit(row_origin + cell * across)
-    })
+      row = @row
+    }
 
-    return
-  }
+    prove row == cell / @shape.width by {
+      if @reciprocal == 0 {
+        numbering(cell - row * @shape.width, row, @shape.width)
+      } else {
+        reciprocal_divides(cell, @shape.width)
+      }
+    }
 
-  reciprocal = Int(reciprocals[@width])
-  var rest = @word
-  while rest != 0 {
-    cell = rest.trailing_zeros()
-    visit(origin + cell * across + ((cell * reciprocal) >> 12) * next_row)
-    rest &= rest - 1
+    proof lands(@shape, @rotation, @row_size, cell)
+    @stride.origin + cell * @stride.across + row * @stride.next_row
   }
+}
+
+internal inline fn Shape.each_cell(self, rotation: Rotation, row_size: Length, visit: fn(Int)) {
+  require @turned_width(rotation) <= row_size
+
+  for cell in @cells(rotation, row_size) { visit(cell) }
+}
+
+// Returns the first rotation that looks like this one.
+internal fn Shape.first_alike(self, rotation: Rotation) -> Rotation {
+  Rotation.all[Int(rotation) & (@distinct_rotations - 1)]
 }
 
 pub fn Shape.turned_width(self, rotation: Rotation) -> Length {
@@ -193,6 +364,8 @@ pub fn Shape.turned_height(self, rotation: Rotation) -> Length {
 
 // Whether the turned shape has a cell x to the right of its box's top left corner, and y below it.
 pub fn Shape.has(self, x: Int, y: Int, rotation: Rotation = :upright) -> Bool {
+  claim result == @holds(x, y, rotation)
+
   if not (0 <= x < @turned_width(rotation) and 0 <= y < @turned_height(rotation)) { return false }
   (column, row) = match rotation {
     :upright => (x, y)
