@@ -1,7 +1,8 @@
 // A shape in one bag's terms. The items that look alike and turn alike share one.
 
+import ./mask { has_cell }
 import ./rules { Item }
-import ./shape { Length, Rotation, Shape }
+import ./shape { Length, Rotation, Shape, first_alike_is_alike }
 import ./steps { scan_steps, stamp_steps }
 
 // One rotation of a shape, with rows as long as the bag's, so that one shift moves it anywhere.
@@ -48,7 +49,7 @@ pub type Line = i32 where 0 <= it < 1 << 24
 
 pub type Form {
   pub readonly shape: Shape,
-  can_rotate: Bool,
+  pub readonly can_rotate: Bool,
   // There's a stamp for each rotation that looks different and isn't larger than the bag.
   slots: [Stamp; 4] = [Stamp {}; 4],
   count: Int where 0 <= it <= 4 = 0,
@@ -70,11 +71,123 @@ pub type Form {
   pub readonly is_joined: Bool,
 }
 
+// Each stamp has just the cells of one of the item's rotations, and no rotation is missing.
+pub spec fn Form.is_for(self, bag_width: Length, bag_height: Length) -> Bool {
+  opaque
+
+  @lists_rotations(bag_width, bag_height) and every index in 0..@count {
+    stamp = @slots[index]
+    stamp.start <= stamp.end <= @words.size
+      and is_drawn(@words[stamp.start..stamp.end], @shape, stamp.rotation, bag_width)
+      and (not @is_small() or is_listed(@cell_rows, index, @shape, stamp.rotation, bag_width))
+  }
+}
+
+spec fn Form.lists_rotations(self, bag_width: Length, bag_height: Length) -> Bool {
+  (every index in 0..@count { @is_boxed(@slots[index], bag_width, bag_height) })
+    and every turn in 0..@shape.distinct_rotations {
+      rotation = Rotation.all[turn]
+      if @may_lie(rotation, bag_width, bag_height) {
+        any index in 0..@count { @slots[index].rotation == rotation }
+      }
+    }
+}
+
+pub spec fn Form.may_lie(self, rotation: Rotation, bag_width: Length, bag_height: Length) -> Bool {
+  (@can_rotate or rotation == :upright)
+    and @shape.turned_width(rotation) <= bag_width
+    and @shape.turned_height(rotation) <= bag_height
+}
+
+pub spec fn Form.is_boxed(self, stamp: Stamp, bag_width: Length, bag_height: Length) -> Bool {
+  @may_lie(stamp.rotation, bag_width, bag_height)
+    and stamp.width == @shape.turned_width(stamp.rotation)
+    and stamp.height == @shape.turned_height(stamp.rotation)
+    and stamp.span == (stamp.height - 1) * bag_width + stamp.width
+}
+
+pub spec fn is_drawn(words: [u64], shape: Shape, rotation: Rotation, bag_width: Length) -> Bool {
+  every cell: Int {
+    has_cell(words, cell) == shape.stamps(rotation, bag_width, cell)
+  }
+}
+
+pub spec fn is_listed(
+  rows: [Cell],
+  index: Turn,
+  shape: Shape,
+  rotation: Rotation,
+  bag_width: Length,
+) -> Bool {
+  every cell: Int {
+    shape.stamps(rotation, bag_width, cell) == any row in rows { row.offsets[index] == cell }
+  }
+}
+
 pub fn Form.new(item: Item, bag_width: Length, bag_height: Length) -> Form {
+  claim result.suits(item) and result.is_for(bag_width, bag_height)
+
+  var form = measured(item, bag_width, bag_height)
+  var words = List.filled(form.stamps().last()?.end else 0, u64(0))
+  is_small = form.is_small()
+  var cell_rows = List.filled(if is_small { item.shape.area } else { 0 }, Cell {})
+  for index in 0..form.count {
+    invariant every done in 0..index {
+      stamp = form.slots[done]
+      is_drawn(words[stamp.start..stamp.end], item.shape, stamp.rotation, bag_width)
+        and (not is_small or is_listed(cell_rows, done, item.shape, stamp.rotation, bag_width))
+    }
+
+    invariant index == form.count
+      or every i in form.slots[index].start..words.size { words[i] == 0 }
+
+    Stamp { rotation, start, end, .. } = form.slots[index]
+    spec before = words
+    draw(edit words[start..end], item.shape, rotation, bag_width)
+    prove every done in 0..index {
+      stamp = form.slots[done]
+      words[stamp.start..stamp.end] == before[stamp.start..stamp.end]
+    }
+
+    if is_small {
+      form.widths[index] = u8(form.slots[index].width)
+      list_cells(edit cell_rows, index, item.shape, rotation, bag_width)
+    }
+  }
+
+  form.has_tiles =
+    is_small and form.count > 0 and max(item.shape.width, item.shape.height) <= tile_size
+  if form.has_tiles {
+    form.tiles = tiles_of(item.shape, form.stamps(), edit cell_rows)
+  }
+
+  form.words = words
+  form.cell_rows = cell_rows
+  form
+}
+
+// Returns a form whose stamps have their sizes, but no cells yet.
+inline fn measured(item: Item, bag_width: Length, bag_height: Length) -> Form {
+  claim result.suits(item) and result.lists_rotations(bag_width, bag_height)
+  claim are_in_order(result.slots, result.count)
+
   shape = item.shape
   var form = Form { shape, can_rotate: item.can_rotate, is_joined: shape.is_surely_joined() }
   var word_count = 0
-  for rotation in Rotation.all[..if item.can_rotate { shape.distinct_rotations } else { 1 }] {
+  for turn in 0..if item.can_rotate { shape.distinct_rotations } else { 1 } {
+    invariant are_in_order(form.slots, form.count)
+    invariant every index in 0..form.count {
+      form.slots[index].end <= word_count
+        and form.is_boxed(form.slots[index], bag_width, bag_height)
+    }
+
+    invariant every done in 0..turn {
+      if form.may_lie(Rotation.all[done], bag_width, bag_height) {
+        any index in 0..form.count { form.slots[index].rotation == Rotation.all[done] }
+      }
+    }
+
+    rotation = Rotation.all[turn]
     (width, height) = (shape.turned_width(rotation), shape.turned_height(rotation))
     if width > bag_width or height > bag_height { continue }
 
@@ -89,37 +202,80 @@ pub fn Form.new(item: Item, bag_width: Length, bag_height: Length) -> Form {
     word_count = end
   }
 
-  var words = List.filled(word_count, u64(0))
-  is_small = form.is_small()
-  var cell_rows = List.filled(if is_small { shape.area } else { 0 }, Cell {})
-  for index in 0..form.count {
-    stamp = form.slots[index]
-    if is_small { form.widths[index] = u8(stamp.width) }
-    var row = 0
-    shape.each_cell(stamp.rotation, bag_width, cell => {
-      words[stamp.start + cell / 64] |= u64(1) << (cell % 64)
-      if is_small { cell_rows[row].offsets[index] = u16(cell) }
-      row += 1
-    })
+  form
+}
+
+spec fn are_in_order(slots: [Stamp; 4], count: Int) -> Bool {
+  0 <= count <= 4 and every i in 0..count {
+    slots[i].start <= slots[i].end and every j in 0..i { slots[j].end <= slots[i].start }
   }
+}
 
-  form.has_tiles = is_small and form.count > 0 and max(shape.width, shape.height) <= tile_size
-  if form.has_tiles {
-    for index in 0..form.count {
-      var tile: u64 = 0, row = 0
-      shape.each_cell(form.slots[index].rotation, tile_size, cell => {
-        tile |= u64(1) << cell
-        (cell_rows[row].x[index], cell_rows[row].y[index]) = (u8(cell % 8), u8(cell / 8))
-        row += 1
-      })
+fn draw(edit words: [u64], shape: Shape, rotation: Rotation, bag_width: Length) {
+  proved require shape.turned_width(rotation) <= bag_width and every word in words { word == 0 }
+  claim is_drawn(words, shape, rotation, bag_width)
 
-      form.tiles[index] = tile.le_bytes()
+  for cell in shape.cells(rotation, bag_width) {
+    invariant every n: Int {
+      if _rest.is_left(n) { shape.stamps(rotation, bag_width, n) }
+    }
+
+    invariant every n: Int {
+      has_cell(words, n) == (shape.stamps(rotation, bag_width, n) and not _rest.is_left(n))
+    }
+
+    words[cell / 64] |= u64(1) << (cell % 64)
+  }
+}
+
+fn list_cells(edit rows: [Cell], index: Turn, shape: Shape, rotation: Rotation, bag_width: Length) {
+  proved require shape.turned_width(rotation) <= bag_width
+  claim is_listed(rows, index, shape, rotation, bag_width)
+  claim every row in 0..rows.size {
+    every other in 0..4 {
+      other == index or rows[row].offsets[other] == (old rows)[row].offsets[other]
     }
   }
 
-  form.words = words
-  form.cell_rows = cell_rows
-  form
+  var count = 0
+  for cell in shape.cells(rotation, bag_width) {
+    invariant 0 <= count <= rows.size
+    invariant every n: Int {
+      if _rest.is_left(n) { shape.stamps(rotation, bag_width, n) }
+    }
+
+    invariant every row in 0..count { shape.stamps(rotation, bag_width, rows[row].offsets[index]) }
+    invariant every n: Int {
+      if shape.stamps(rotation, bag_width, n) {
+        _rest.is_left(n) or any row in 0..count { rows[row].offsets[index] == n }
+      }
+    }
+
+    rows[count].offsets[index] = u16(cell)
+    count += 1
+  }
+
+  if count != rows.size { panic("a shape's area is its number of cells") }
+}
+
+// Also fills in each cell's column and row.
+fn tiles_of(shape: Shape, stamps: [Stamp], edit rows: [Cell]) -> [Tile; 4] {
+  proved require max(shape.width, shape.height) <= tile_size
+  claim every row in 0..rows.size { rows[row].offsets == (old rows)[row].offsets }
+
+  var tiles = [[u8(0); tile_size]; 4]
+  for index, stamp in stamps {
+    var tile: u64 = 0, row = 0
+    for cell in shape.cells(stamp.rotation, tile_size) {
+      tile |= u64(1) << cell
+      (rows[row].x[index], rows[row].y[index]) = (u8(cell % 8), u8(cell / 8))
+      row += 1
+    }
+
+    tiles[index] = tile.le_bytes()
+  }
+
+  tiles
 }
 
 // Most items are small, and a small form's cells are listed, for scans that take them one by one.
@@ -139,6 +295,9 @@ pub fn Form.cells(self, stamp: Size) -> [u64] { @words[@slots[stamp].start..@slo
 
 // The rotation has to fit in the bag.
 pub fn Form.stamp_for(self, rotation: Rotation) -> Size {
+  claim result < @stamps().size and @shape.looks_alike(rotation, @stamps()[result].rotation)
+
+  proof first_alike_is_alike(@shape, rotation)
   first_alike = @shape.first_alike(rotation)
   @stamps().find_where(stamp => stamp.rotation == first_alike)
     else panic("a rotation that fits in the bag has a stamp")
