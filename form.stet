@@ -229,7 +229,7 @@ fn draw(edit words: [u64], shape: Shape, rotation: Rotation, bag_width: Length) 
 }
 
 fn list_cells(edit rows: [Cell], index: Turn, shape: Shape, rotation: Rotation, bag_width: Length) {
-  proved require shape.turned_width(rotation) <= bag_width
+  proved require shape.turned_width(rotation) <= bag_width and rows.size == shape.area
   claim is_listed(rows, index, shape, rotation, bag_width)
   claim every row in 0..rows.size {
     every other in 0..4 {
@@ -239,7 +239,7 @@ fn list_cells(edit rows: [Cell], index: Turn, shape: Shape, rotation: Rotation, 
 
   var count = 0
   for cell in shape.cells(rotation, bag_width) {
-    invariant 0 <= count <= rows.size
+    invariant 0 <= count <= rows.size and count + _rest.left() == rows.size
     invariant every n: Int {
       if _rest.is_left(n) { shape.stamps(rotation, bag_width, n) }
     }
@@ -254,8 +254,6 @@ fn list_cells(edit rows: [Cell], index: Turn, shape: Shape, rotation: Rotation, 
     rows[count].offsets[index] = u16(cell)
     count += 1
   }
-
-  if count != rows.size { panic("a shape's area is its number of cells") }
 }
 
 // Also fills in each cell's column and row.

@@ -53,7 +53,30 @@ pub fn Mask.add_first(edit self, count: Size) {
   if count % 64 > 0 { @words[count / 64] |= (u64(1) << (count % 64)) - 1 }
 }
 
-pub fn Mask.count(self) -> Size { @words.sum(word => word.count_ones()) }
+pub fn Mask.count(self) -> Size {
+  claim result == range_list(0, @size()).count(cell => @holds(cell))
+
+  var count = 0
+  for i, word in @words {
+    invariant count == range_list(0, 64 * i).count(cell => @holds(cell))
+
+    proof counts_word(word, 64 * i, 64, cell => @holds(cell))
+    count += word.count_ones()
+  }
+
+  count
+}
+
+pub proof fn counts_word(word: u64, start: Int, bits: Int, passes: fn(Int) -> Bool) {
+  require 0 <= start and 0 <= bits <= 64
+  require every cell in start..start + 64 { passes(cell) == has_bit(word, cell - start) }
+  decreases bits
+  claim range_list(0, start + bits).count(passes)
+    == range_list(0, start).count(passes) + count_ones(word, bits)
+  claim word.count_ones() == count_ones(word, 64)
+
+  if bits > 0 { counts_word(word, start, bits - 1, passes) }
+}
 
 // Goes through the cells of some words, in order.
 pub type Cells {

@@ -1,6 +1,6 @@
 // The shapes of items, pockets and bags, and how they look when they're turned.
 
-import ./mask { Cells, Mask, cells_in_word }
+import ./mask { Cells, Mask, cells_in_word, counts_word }
 
 part proofs/shape
 
@@ -33,6 +33,7 @@ pub type Shape {
   claim every cell: Int {
     if @has_number(cell) { cell < @width * @height }
   }
+  claim @area == range_list(0, @width * @height).count(cell => @has_number(cell))
   claim @distinct_rotations is 1 | 2 | 4
   claim @distinct_rotations == 4 or @lands_on_itself(:upside_down)
   claim @distinct_rotations > 1 or @lands_on_itself(:right)
@@ -116,16 +117,15 @@ pub fn Shape.rectangle(width: Length, height: Length) -> Shape {
 // margins are dropped.
 pub fn Shape.parse(picture: Str) -> Shape fails PictureError {
   marks = picture.trim_prefix("\u{feff}")  // A file may begin with a byte order mark.
-  var left = Int(picture.size), right = 0, top = Int(picture.size), bottom = 0, area = 0
+  var left = Int(picture.size), right = 0, top = Int(picture.size), bottom = 0
   each_mark(marks, (x, y) => {
     (left, right, top, bottom) = (min(left, x), max(right, x + 1), min(top, y), y + 1)
-    area += 1
   })
 
-  if area == 0 { fail :no_cells }
+  if bottom == 0 { fail :no_cells }
   width = Length.of(right - left) else fail :too_large
   height = Length.of(bottom - top) else fail :too_large
-  var shape = Shape { width, height, area, distinct_rotations: 4 }
+  var shape = Shape { width, height, area: 0, distinct_rotations: 4 }
   if width * height <= 64 {
     var word: u64 = 0
     each_mark(marks, (x, y) => {
@@ -136,10 +136,13 @@ pub fn Shape.parse(picture: Str) -> Shape fails PictureError {
       word |= u64(1) << number_in_box(x - left, y - top, width, height)
     })
 
-    shape.word = word
+    proof counts_word(word, 0, 64, cell => has_bit(word, cell))
+    proof counts_no_more(width * height, 64, cell => has_bit(word, cell))
+    (shape.area, shape.word) = (word.count_ones(), word)
   } else {
     var cells = Mask.new(width * height)
     each_mark(marks, (x, y) => {
+      invariant cells.size() >= width * height
       invariant every k: Int {
         if cells.holds(k) { k < width * height }
       }
@@ -147,11 +150,20 @@ pub fn Shape.parse(picture: Str) -> Shape fails PictureError {
       cells.add(number_in_box(x - left, y - top, width, height))
     })
 
+    proof counts_no_more(width * height, cells.size(), cell => cells.holds(cell))
+    shape.area = cells.count()
     shape.large = Box.of(cells)
   }
 
   if shape.looks_the_same(:upside_down) {
+    spec before = shape
     shape.distinct_rotations = if shape.looks_the_same(:right) { 1 } else { 2 }
+    prove every x: Int, y: Int, rotation: Rotation {
+      shape.holds(x, y, rotation) == before.holds(x, y, rotation)
+    } by {
+      unfold shape.holds(x, y, rotation)
+      unfold before.holds(x, y, rotation)
+    }
   }
 
   shape
@@ -285,6 +297,7 @@ inline fn stride_of(width: Length, height: Length, rotation: Rotation, row_size:
 internal inline fn Shape.cells(self, rotation: Rotation, row_size: Length) -> TurnedCells {
   proved require @turned_width(rotation) <= row_size
   claim every cell: Int { result.is_left(cell) == @stamps(rotation, row_size, cell) }
+  claim result.left() == @area
 
   TurnedCells {
     shape: self,
@@ -304,6 +317,12 @@ pub spec fn TurnedCells.is_left(self, cell: Int) -> Bool {
     and @upright.is_left(@shape.source(@rotation, @row_size, cell))
 }
 
+pub spec fn TurnedCells.left(self) -> Int {
+  opaque
+
+  range_list(0, @shape.width * @shape.height).count(cell => @upright.is_left(cell))
+}
+
 spec fn Shape.source(self, rotation: Rotation, row_size: Length, cell: Int) -> Int {
   @number_at(cell % row_size, cell / row_size, rotation)
 }
@@ -318,7 +337,16 @@ pub TurnedCells is Iterator {
       every cell: Int { not (old self).is_left(cell) and not @is_left(cell) }
     }
 
+    claim if result is none { (old self).left() == 0 } else { @left() == (old self).left() - 1 }
+
+    spec before = @upright
     cell = try @upright.next()
+    proof count_differs_at(
+      range_list(0, @shape.width * @shape.height),
+      cell,
+      each => before.is_left(each),
+      each => @upright.is_left(each),
+    )
     var row = (cell * @reciprocal) >> 12
     if @reciprocal == 0 {
       while cell >= @row_end {

@@ -136,3 +136,23 @@ proof fn quarter_turn(shape: Shape, x: Int, y: Int) {
   prove shape.holds(last - x, last - y, :upright) == shape.holds(y, last - x, :right)
   prove shape.holds(y, last - x, :upright) == shape.holds(x, y, :right)
 }
+
+pub proof fn counts_no_more(end: Int, later: Int, passes: fn(Int) -> Bool) {
+  require 0 <= end <= later and every cell in end..later { not passes(cell) }
+  claim range_list(0, later).count(passes) == range_list(0, end).count(passes)
+}
+
+// A shape whose area is its box's has no gaps.
+pub proof fn fills_its_box(shape: Shape) {
+  require shape.area == shape.width * shape.height
+  claim every cell: Int {
+    shape.stamps(:upright, shape.width, cell) == (0 <= cell < shape.area)
+  }
+
+  prove every cell in 0..shape.area { shape.has_number(cell) }
+  prove every cell: Int {
+    shape.stamps(:upright, shape.width, cell) == (0 <= cell < shape.area)
+  } by {
+    unfold shape.holds(cell % shape.width, cell / shape.width, :upright)
+  }
+}
