@@ -2,9 +2,13 @@
 // what's on a cell.
 
 import ./form { Bounds, Form, Spot, Stamp }
-import ./mask { Mask, block_size, each_run, margin }
-import ./rules { Entry, Item, Layout, Obstacle, Place, Pocket }
-import ./shape { Length, Rotation }
+import ./mask { Mask, block_size, each_run }
+import ./rules { Entry, Item, Layout, Obstacle, Place }
+import ./shape { Length, Rotation, Shape, fills_its_box }
+import ./zones {
+  Zone, ZoneSet, cells_in_outline, every_zone, is_outline, kinds_in, zone_set, zones_by_cell,
+  zones_of,
+}
 
 // An item that's in the bag. Its form and its zone are indexes of the board's.
 pub data Placed {
@@ -18,9 +22,6 @@ pub data Placed {
 
 // The cells from one to another, in reading order.
 pub data Stretch { first: Size, last: Size }
-
-// The cells that one kind of item may cover, and those of them that are in pockets.
-pub data Zone { allowed: Mask, pockets: Mask }
 
 // An item that may not be in the bag yet, in the board's terms.
 pub data Piece { form: Lookup, zone: Size }
@@ -41,17 +42,6 @@ fn owner_for(index: Size, is_pinned: Bool) -> u32 { u32(2 * (index + 1) + Int(is
 
 // Returns -1 for `nobody` and for a wall.
 fn index_of(owner: u32) -> Int { Int(owner >> 1) - 1 }
-
-// A rough set of zones. Zone 0 has the first bit, and if there are more than seven others, some
-// share one.
-pub type ZoneSet = u8
-
-pub const zones_told_apart = 8
-pub const every_zone: ZoneSet = 0xff
-
-pub fn zone_set(zone: Size) -> ZoneSet {
-  u8(1) << if zone < zones_told_apart { zone } else { 1 + zone % (zones_told_apart - 1) }
-}
 
 // A row of a narrow bag fits in a word.
 pub const max_narrow_width = 64
@@ -82,39 +72,11 @@ pub type Board {
 
 pub fn Board.new(layout: Layout) -> Board {
   (width, height) = (layout.outline.width, layout.outline.height)
-  var cells = Mask.new(width * height + margin)
-  is_rectangle = layout.outline.area == width * height
-  var owners = List.filled(width * height, u32(if is_rectangle { nobody } else { wall }))
-  if is_rectangle {
-    cells.add_first(layout.outline.area)
-  } else {
-    layout.outline.each_cell(:upright, width, cell => {
-      cells.add(cell)
-      owners[cell] = nobody
-    })
-  }
-
-  kinds = Set.of(layout.pockets.flat_map(pocket => pocket.kinds)).keys()
-  var zones = List.filled(kinds.size + 1, Zone { allowed: cells, pockets: cells.emptied() })
-  for pocket in layout.pockets {
-    reserved = cells_of(pocket, width, height)
-    for i, edit zone in zones {
-      if i > 0 and pocket.kinds.has(kinds[i - 1]) {
-        zone.pockets.add_all(reserved)
-      } else {
-        zone.allowed.remove_all(reserved)
-      }
-    }
-  }
-
-  var open_to = List.filled(width * height, every_zone), reserved = copy cells
-  reserved.remove_all(zones[0].allowed)
-  reserved.each_cell(cell => { open_to[cell] = 0 })
-  for i, edit zone in zones {
-    zone.pockets.keep_only(zone.allowed)
-    zone.pockets.each_cell(cell => { open_to[cell] |= zone_set(i) })
-  }
-
+  cells = cells_in_outline(layout.outline)
+  kinds = kinds_in(layout.pockets)
+  zones = zones_of(layout, cells, kinds)
+  owners = empty_grid(layout.outline, cells)
+  open_to = zones_by_cell(zones, cells, owners.size)
   is_narrow = width <= max_narrow_width
   columns = List.filled_by(if is_narrow { width + 64 } else { 0 }, at => u8(width - at % width))
   allowed_rows = if is_narrow { rows_of(zones, width, height) } else { [] }
@@ -133,6 +95,34 @@ pub fn Board.new(layout: Layout) -> Board {
   }
 }
 
+fn empty_grid(outline: Shape, cells: Mask) -> List<u32> {
+  proved require is_outline(cells, outline)
+  claim result.size == outline.width * outline.height
+  claim every cell, owner in result {
+    owner == if cells.holds(cell) { nobody } else { wall }
+  }
+
+  if outline.area == outline.width * outline.height {
+    proof fills_its_box(outline)
+    return List.filled(outline.area, u32(nobody))
+  }
+
+  var owners = List.filled(outline.width * outline.height, u32(wall))
+  for cell in cells.cells() {
+    invariant every n: Int {
+      if _rest.is_left(n) { cells.holds(n) }
+    }
+
+    invariant every n, owner in owners {
+      owner == if cells.holds(n) and not _rest.is_left(n) { nobody } else { wall }
+    }
+
+    owners[cell] = nobody
+  }
+
+  owners
+}
+
 // A scan of rows reads up to this many past the last.
 pub const row_margin = 16
 
@@ -147,20 +137,6 @@ fn rows_of(zones: [Zone], width: Length, height: Length) -> List<u64> {
 
 // What comes after the zone's last row means nothing.
 pub fn Board.zone_rows(self, zone: Size) -> [u64] { @allowed_rows[zone * @height..] }
-
-// A pocket may overhang the bag, or lie far outside it.
-fn cells_of(pocket: Pocket, width: Length, height: Length) -> Mask {
-  var cells = Mask.new(width * height + margin)
-  Pocket { shape, place, .. } = pocket
-  if place.x >= width or place.y >= height { return cells }
-  for y in max(place.y, 0)..min(place.y + shape.turned_height(place.rotation), height) {
-    for x in max(place.x, 0)..min(place.x + shape.turned_width(place.rotation), width) {
-      if shape.has(x - place.x, y - place.y, place.rotation) { cells.add(y * width + x) }
-    }
-  }
-
-  cells
-}
 
 pub fn Board.zone_for(self, kind: Str) -> Size {
   if @kinds.find_where(each => each == kind) is some(index) { index + 1 } else { 0 }

@@ -1,6 +1,6 @@
 // The facts about each item that say whether moving it could help, and what trying could cost.
 
-import ./board { Board, zone_set }
+import ./board { Board }
 import ./probe { Probe }
 import ./steps { corner_steps }
 import ./survey { Survey }

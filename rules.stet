@@ -38,6 +38,38 @@ Obstacle is Shown {
   }
 }
 
+// Whether a shape in this place has a cell at a column and a row of the bag.
+pub spec fn lies_on(shape: Shape, place: Place, x: Int, y: Int) -> Bool {
+  shape.holds(x - place.x, y - place.y, place.rotation)
+}
+
+pub spec fn is_in_box(shape: Shape, place: Place, width: Int, height: Int) -> Bool {
+  0 <= place.x <= width - shape.turned_width(place.rotation)
+    and 0 <= place.y <= height - shape.turned_height(place.rotation)
+}
+
+pub spec fn is_inside(outline: Shape, shape: Shape, place: Place) -> Bool {
+  opaque
+
+  is_in_box(shape, place, outline.width, outline.height) and every x: Int, y: Int {
+    if lies_on(shape, place, x, y) { outline.holds(x, y, :upright) }
+  }
+}
+
+pub spec fn are_apart(a: Shape, a_place: Place, b: Shape, b_place: Place) -> Bool {
+  opaque
+
+  every x: Int, y: Int {
+    not (lies_on(a, a_place, x, y) and lies_on(b, b_place, x, y))
+  }
+}
+
+pub spec fn respects_pockets(pockets: [Pocket], item: Item, place: Place) -> Bool {
+  every pocket in pockets {
+    pocket.kinds.has(item.kind) or are_apart(item.shape, place, pocket.shape, pocket.place)
+  }
+}
+
 pub spec fn have_distinct_ids(entries: [Entry]) -> Bool {
   every i, a in entries {
     every j, b in entries { i == j or a.item.id != b.item.id }

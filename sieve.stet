@@ -5,12 +5,13 @@
 // and each lifted one that can't go elsewhere.
 
 import masks
-import ./board { Newcomer, zone_set }
+import ./board { Newcomer }
 import ./form { Form }
 import ./probe { Lifted, Probe }
 import ./profile { Fact, Group, Profile, distance, gain, group_size, member, profile_at }
 import ./reach { Reach }
 import ./survey { Survey }
+import ./zones { zone_set }
 
 // What the new item needs. If it's in several parts, it may need none of a pit's cells.
 pub data Need { cells: Fact, zone: Fact }

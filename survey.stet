@@ -1,9 +1,10 @@
 // Finds, in a few passes over the whole bag, which items the new one could displace, and how much
 // free room is beside each.
 
-import ./board { Board, Newcomer, Placed, ZoneSet, every_zone, zone_set, zones_told_apart }
+import ./board { Board, Newcomer, Placed }
 import ./form { Form }
 import ./tags { Hole, Landing, Tag, Tags }
+import ./zones { ZoneSet, every_zone, zone_set, zones_told_apart }
 
 // The largest bag that can be surveyed, so that counts of its cells and items fit in 15 bits.
 pub const max_cells = 32_000

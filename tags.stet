@@ -4,8 +4,9 @@
 // taking those two for many corners at once tells which items each would displace.
 
 import masks
-import ./board { Board, ZoneSet, every_zone }
+import ./board { Board }
 import ./form { Cell, Form, Turn, max_small_span }
+import ./zones { ZoneSet, every_zone }
 
 // A cell's tag is 0 if it's free, or one more than the index of its item. The narrowest type that
 // has room for them is the fastest.

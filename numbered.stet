@@ -1,0 +1,174 @@
+// The rules again, for cells that are numbered in reading order, as masks and the grid number them.
+// The lemmas say that the two agree.
+
+import ./rules { Item, Place, Pocket, are_apart, is_in_box, is_inside, lies_on, respects_pockets }
+import ./shape { Length, Shape, numbering }
+
+pub spec fn covers(shape: Shape, place: Place, width: Length, cell: Int) -> Bool {
+  opaque
+
+  cell >= 0 and lies_on(shape, place, cell % width, cell / width)
+}
+
+pub spec fn corner_of(place: Place, width: Length) -> Int { place.y * width + place.x }
+
+pub spec fn is_in_bag(outline: Shape, cell: Int) -> Bool {
+  outline.stamps(:upright, outline.width, cell)
+}
+
+// A kind of none stands for those that no pocket takes.
+pub spec fn takes(pocket: Pocket, kind: Text?) -> Bool {
+  kind is some(name) and pocket.kinds.has(name)
+}
+
+pub spec fn is_unreserved(pockets: [Pocket], kind: Text?, width: Length, cell: Int) -> Bool {
+  every pocket in pockets {
+    takes(pocket, kind) or not covers(pocket.shape, pocket.place, width, cell)
+  }
+}
+
+// A shape that's inside the bag's box covers the cells of its stamp, shifted to its corner.
+pub proof fn shifts(shape: Shape, place: Place, width: Length, height: Length) {
+  require is_in_box(shape, place, width, height)
+
+  spec corner = corner_of(place, width)
+  claim 0 <= corner < width * height
+  claim every cell: Int {
+    covers(shape, place, width, cell) == shape.stamps(place.rotation, width, cell - corner)
+  } by {
+    shifts_cell(shape, place, width, height, cell)
+  }
+
+  claim every cell: Int {
+    if covers(shape, place, width, cell) { corner <= cell < width * height }
+  } by {
+    shifts_cell(shape, place, width, height, cell)
+  }
+
+  claim every n: Int {
+    if shape.stamps(place.rotation, width, n) {
+      corner + n < width * height and covers(shape, place, width, corner + n)
+    }
+  } by {
+    shifts_cell(shape, place, width, height, corner + n)
+  }
+}
+
+proof fn shifts_cell(shape: Shape, place: Place, width: Length, height: Length, cell: Int) {
+  require is_in_box(shape, place, width, height)
+
+  spec n = cell - corner_of(place, width)
+  claim covers(shape, place, width, cell) == shape.stamps(place.rotation, width, n)
+  claim if covers(shape, place, width, cell) { cell < width * height }
+
+  unfold covers(shape, place, width, cell)
+  if covers(shape, place, width, cell) {
+    (x, y) = (cell % width - place.x, cell / width - place.y)
+    unfold shape.holds(x, y, place.rotation)
+    numbering(x, y, width)
+    prove n == y * width + x
+    prove cell / width < height
+  }
+
+  if shape.stamps(place.rotation, width, n) {
+    (x, y) = (n % width + place.x, n / width + place.y)
+    unfold shape.holds(n % width, n / width, place.rotation)
+    numbering(x, y, width)
+    prove cell == y * width + x
+  }
+}
+
+proof fn numbers(shape: Shape, place: Place, width: Length, height: Length, x: Int, y: Int) {
+  require is_in_box(shape, place, width, height) and lies_on(shape, place, x, y)
+
+  spec cell = y * width + x
+  claim 0 <= cell < width * height and cell % width == x and cell / width == y
+  claim covers(shape, place, width, cell)
+
+  unfold shape.holds(x - place.x, y - place.y, place.rotation)
+  numbering(x, y, width)
+}
+
+pub proof fn apart_by_number(
+  a: Shape,
+  a_place: Place,
+  b: Shape,
+  b_place: Place,
+  width: Length,
+  height: Length,
+) {
+  require is_in_box(a, a_place, width, height)
+
+  spec is_apart = every cell: Int {
+    not (covers(a, a_place, width, cell) and covers(b, b_place, width, cell))
+  }
+
+  claim are_apart(a, a_place, b, b_place) == is_apart
+
+  unfold are_apart(a, a_place, b, b_place)
+  if is_apart {
+    prove every x: Int, y: Int {
+      not (lies_on(a, a_place, x, y) and lies_on(b, b_place, x, y))
+    } by {
+      numbers(a, a_place, width, height, x, y)
+      unfold covers(b, b_place, width, y * width + x)
+    }
+  }
+
+  if are_apart(a, a_place, b, b_place) {
+    prove every cell: Int {
+      not (covers(a, a_place, width, cell) and covers(b, b_place, width, cell))
+    } by {
+      unfold covers(a, a_place, width, cell)
+      unfold covers(b, b_place, width, cell)
+    }
+  }
+}
+
+pub proof fn inside_by_number(outline: Shape, shape: Shape, place: Place) {
+  spec is_boxed = is_in_box(shape, place, outline.width, outline.height)
+  spec is_on_bag = every cell: Int {
+    if covers(shape, place, outline.width, cell) { is_in_bag(outline, cell) }
+  }
+
+  claim is_inside(outline, shape, place) == (is_boxed and is_on_bag)
+
+  unfold is_inside(outline, shape, place)
+  if is_boxed and is_on_bag {
+    prove every x: Int, y: Int {
+      if lies_on(shape, place, x, y) { outline.holds(x, y, :upright) }
+    } by {
+      numbers(shape, place, outline.width, outline.height, x, y)
+    }
+  }
+
+  if is_inside(outline, shape, place) {
+    prove every cell: Int {
+      if covers(shape, place, outline.width, cell) { is_in_bag(outline, cell) }
+    } by {
+      unfold covers(shape, place, outline.width, cell)
+    }
+  }
+}
+
+pub proof fn pockets_by_number(
+  pockets: [Pocket],
+  item: Item,
+  place: Place,
+  width: Length,
+  height: Length,
+) {
+  require is_in_box(item.shape, place, width, height)
+  claim respects_pockets(pockets, item, place) == every cell: Int {
+    if covers(item.shape, place, width, cell) { is_unreserved(pockets, item.kind, width, cell) }
+  }
+
+  prove every pocket in pockets {
+    are_apart(item.shape, place, pocket.shape, pocket.place) == every cell: Int {
+      not (covers(item.shape, place, width, cell)
+        and covers(pocket.shape, pocket.place, width, cell))
+    }
+  } by {
+    apart_by_number(item.shape, place, pocket.shape, pocket.place, width, height)
+  }
+}
