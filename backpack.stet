@@ -7,7 +7,7 @@ import ./attempt { Arrangement }
 import ./board { Board, Newcomer, Piece }
 import ./form { Form }
 import ./limits as search_limits
-import ./rules { follows, have_distinct_ids }
+import ./rules { follows, have_distinct_ids, is_clear, is_packed, is_true_of, lies_on }
 import ./search { find_room }
 import ./shape
 
@@ -49,7 +49,8 @@ pub type Bag {
   // Games tend to count their ids upward, so this usually tells a new one without a search.
   highest_id: Int = Int.min_value(),
 }
-  claim have_distinct_ids(@entries)
+  claim is_packed(@layout, @entries) and have_distinct_ids(@entries)
+  claim @board.layout == @layout and @board.entries == @entries and @board.is_at_rest()
   claim every entry in @entries { entry.item.id <= @highest_id }
   claim every pub method { @layout == old @layout }
 
@@ -65,7 +66,15 @@ pub fn Bag.new(take outline: Shape, take pockets: List<Pocket> = []) -> Bag {
 pub fn Bag.get(self, id: Int) -> read Entry? { @entries.first_where(entry => entry.item.id == id) }
 
 // Returns the entry of the item that covers a cell.
-pub fn Bag.at(self, x: Int, y: Int) -> read Entry? { @entries[try @board.item_at(x, y)] }
+pub fn Bag.at(self, x: Int, y: Int) -> read Entry? {
+  claim if result is some(entry) {
+    @entries.has(entry) and lies_on(entry.item.shape, entry.place, x, y)
+  } else {
+    every entry in @entries { not lies_on(entry.item.shape, entry.place, x, y) }
+  }
+
+  @entries[try @board.item_at(x, y)]
+}
 
 // Returns every place where an item fits as things stand, by rotation and then in reading order. Of
 // rotations that look the same, only the first is listed. If the item is already in the bag, its
@@ -86,6 +95,9 @@ pub fn Bag.fits(self, item: Item) -> List<Place> {
 
 // Says what keeps an item from lying in one place, such as under the pointer while it's dragged.
 pub fn Bag.obstacle(self, item: Item, place: Place) -> Obstacle? {
+  claim (result is none) == is_clear(@layout, @entries, item, place)
+  claim if result is some(obstacle) { is_true_of(obstacle, @layout, @entries, item, place) }
+
   @board.obstacle(@entries, item, place)
 }
 
@@ -110,20 +122,34 @@ pub fn Bag.add(edit self, take item: Item, limits: Limits = Limits {}) -> Plan
   plan = @plan_for(@board.form_of(piece), arrangement)
 
   // Nothing is proved about the search, so each part of its plan is checked as it's carried out.
-  for (index, _) in arrangement.moves { @board.pick_up(index) }
-  for i, (index, spot) in arrangement.moves {
-    invariant every k, was in old @entries { follows(was, @entries[k], plan.moves) }
+  spec lifted = arrangement.moves.map(move => move.0)
+  for i, (index, _) in arrangement.moves {
+    invariant @board.placed.size == @entries.size
+    invariant every k, placed in @board.placed { placed.is_lifted == lifted[..i].has(k) }
+    invariant every k in 0..i {
+      lifted[k] < @entries.size and every j in 0..k { lifted[j] != lifted[k] }
+    }
 
     if @entries[index].is_pinned { panic("the search moved a pinned item") }
-    @check(@entries[index].item, plan.moves[i].to)
-    @board.put_down(index, spot)
+    if @board.placed[index].is_lifted { panic("the search moved an item twice") }
+    @board.pick_up(index)
+  }
+
+  for i, (index, _) in arrangement.moves {
+    invariant every k, was in old @entries { follows(was, @entries[k], plan.moves) }
+    invariant @board.entries == @entries
+    invariant every k, placed in @board.placed { placed.is_lifted == lifted[i..].has(k) }
+
+    check(@board, @entries, @entries[index].item, plan.moves[i].to)
+    @board.put_down(index, plan.moves[i].to)
     @entries[index].place = plan.moves[i].to
   }
 
-  @check(item, plan.place)
-  @board.push(item, piece, arrangement.spot)
+  check(@board, @entries, item, plan.place)
+  @board.push(item, piece, plan.place)
   @highest_id = max(@highest_id, item.id)
   @entries.push(Entry { item, place: plan.place })
+  proof @board.is_packed_at_rest()
   plan
 }
 
@@ -134,11 +160,10 @@ pub fn Bag.put(edit self, take item: Item, place: Place) fails ItemError | Obsta
 
   if @find(item.id) is not none { fail ItemError.already_in_bag(item.id) }
   if @obstacle(item, place) is some(obstacle) { fail obstacle }
-  piece = @board.piece_for(item)
-  spot = @board.spot_of(@board.form_of(piece), place)
-  @board.push(item, piece, spot)
+  @board.push(item, @board.piece_for(item), place)
   @highest_id = max(@highest_id, item.id)
   @entries.push(Entry { item, place })
+  proof @board.is_packed_at_rest()
 }
 
 // Moves or turns one item. The new place may overlap the old one.
@@ -159,10 +184,10 @@ pub fn Bag.move(edit self, id: Int, place: Place) fails ItemError | Obstacle {
   index = @unpinned_index(id)
   if @obstacle(@entries[index].item, place) is some(obstacle) { fail obstacle }
 
-  spot = @board.spot_of(@board.forms[@board.placed[index].form], place)
   @board.pick_up(index)
-  @board.put_down(index, spot)
+  @board.put_down(index, place)
   @entries[index].place = place
+  proof @board.is_packed_at_rest()
 }
 
 // Takes an item out, and returns it.
@@ -179,6 +204,7 @@ pub fn Bag.remove(edit self, id: Int) -> Item fails ItemError {
 
   index = @unpinned_index(id)
   @board.remove(index)
+  proof @board.is_packed_at_rest()
   @entries.remove(index).item
 }
 
@@ -193,6 +219,7 @@ pub fn Bag.set_pinned(edit self, id: Int, is_pinned: Bool) fails ItemError {
   index = @index(id)
   @board.set_pinned(index, is_pinned)
   @entries[index].is_pinned = is_pinned
+  proof @board.is_packed_at_rest()
 }
 
 fn Bag.arrange(self, item: Item, piece: Piece, limits: Limits) -> Arrangement {
@@ -210,8 +237,11 @@ fn Bag.plan_for(self, form: Form, arrangement: Arrangement) -> Plan {
   Plan { place: @board.place_of(form, arrangement.spot), moves }
 }
 
-fn Bag.check(self, item: Item, place: Place) {
-  if @obstacle(item, place) is some(obstacle) {
+fn check(board: Board, entries: [Entry], item: Item, place: Place) {
+  proved require entries == board.entries
+  claim board.is_clear(item, place)
+
+  if board.obstacle(entries, item, place) is some(obstacle) {
     panic("the search chose a bad place for item {item.id}: {obstacle}")
   }
 }

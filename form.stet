@@ -1,6 +1,6 @@
 // A shape in one bag's terms. The items that look alike and turn alike share one.
 
-import ./mask { has_cell }
+import ./mask { fill_stamp, has_cell }
 import ./rules { Item }
 import ./shape { Length, Rotation, Shape, first_alike_is_alike }
 import ./steps { scan_steps, stamp_steps }
@@ -289,7 +289,51 @@ pub fn Form.suits(self, item: Item) -> Bool {
 
 pub fn Form.stamps(self) -> [Stamp] { @slots[..@count] }
 
+// This is `cells`, for proofs.
+pub spec fn Form.words_of(self, stamp: Turn) -> [u64] {
+  Stamp { start, end, .. } = @slots[stamp]
+  if start <= end <= @words.size { @words[start..end] } else { [] }
+}
+
 pub fn Form.cells(self, stamp: Size) -> [u64] { @words[@slots[stamp].start..@slots[stamp].end] }
+
+// Sets each cell of a grid that one of its stamps has.
+pub inline fn Form.fill(self, edit grid: [u32], stamp: Turn, value: u32) {
+  proved require @is_stamp(stamp)
+  claim every cell in 0..grid.size {
+    grid[cell] == if has_cell(@words_of(stamp), cell) { value } else { (old grid)[cell] }
+  }
+
+  if not @is_small() { return fill_stamp(edit grid, @cells(stamp), value) }
+  for done, cell in @cell_rows {
+    invariant every n in 0..grid.size {
+      grid[n]
+        == if any row in 0..done { @cell_rows[row].offsets[stamp] == n } {
+          value
+        } else {
+          (old grid)[n]
+        }
+    }
+
+    grid[cell.offsets[stamp]] = value
+  }
+}
+
+pub spec fn Form.is_stamp(self, stamp: Turn) -> Bool {
+  opaque
+
+  stamp < @count
+    and @slots[stamp].start <= @slots[stamp].end <= @words.size
+    and (not @is_small() or every cell: Int {
+      has_cell(@words_of(stamp), cell) == any row in @cell_rows { row.offsets[stamp] == cell }
+    })
+}
+
+pub proof fn Form.has_stamp(self, stamp: Turn, bag_width: Length, bag_height: Length) {
+  require @is_for(bag_width, bag_height) and stamp < @stamps().size
+  claim @is_stamp(stamp) and @is_boxed(@stamps()[stamp], bag_width, bag_height)
+  claim is_drawn(@words_of(stamp), @shape, @stamps()[stamp].rotation, bag_width)
+}
 
 // The rotation has to fit in the bag.
 pub fn Form.stamp_for(self, rotation: Rotation) -> Size {

@@ -278,15 +278,46 @@ pub fn Mask.has_stamp(self, stamp: [u64], at: Size) -> Bool {
   true
 }
 
-// Visits the start and the end of each run of a stamp's cells. A run stops at the end of a word.
-pub inline fn each_run(stamp: [u64], visit: fn(Size, Size)) {
+// Sets each cell of a grid that a stamp has, a run of them at a time.
+pub fn fill_stamp(edit grid: [u32], stamp: [u64], value: u32) {
+  claim every cell in 0..grid.size {
+    grid[cell] == if has_cell(stamp, cell) { value } else { (old grid)[cell] }
+  }
+
   for i, word in stamp {
-    var starts = word & ~(word <<% 1), lasts = word & ~(word >> 1)
-    while starts != 0 {
-      visit(i * 64 + starts.trailing_zeros(), i * 64 + lasts.trailing_zeros() + 1)
-      (starts, lasts) = (starts & (starts - 1), lasts & (lasts - 1))
+    invariant every cell in 0..grid.size {
+      grid[cell] == if cell < 64 * i and has_cell(stamp, cell) { value } else { (old grid)[cell] }
+    }
+
+    var rest = word
+    while rest != 0 {
+      invariant every k in 0..64 { has_bit(word, k) or not has_bit(rest, k) }
+      invariant every cell in 0..grid.size {
+        is_done = cell < 64 * (i + 1) and not has_bit(rest, cell - 64 * i)
+        grid[cell] == if is_done and has_cell(stamp, cell) { value } else { (old grid)[cell] }
+      }
+
+      (start, end, later) = first_run(rest)
+      grid[64 * i + start..64 * i + end].fill(value)
+      rest = later
     }
   }
+}
+
+// Returns where a word's lowest run of bits starts and ends, and the word without it.
+inline fn first_run(word: u64) -> (Int, Int, u64) {
+  proved require word != 0
+  claim every k in 0..64 {
+    if result.0 <= k < result.1 {
+      has_bit(word, k) and not has_bit(result.2, k)
+    } else {
+      has_bit(result.2, k) == has_bit(word, k)
+    }
+  }
+
+  // Adding its lowest bit clears the run, and carries into the bit after it.
+  carried = word +% (word & (0 -% word))
+  (word.trailing_zeros(), carried.trailing_zeros(), word & carried)
 }
 
 // Shifts a word up across two. It takes two steps, since a word can't be shifted by 64.

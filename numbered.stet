@@ -172,3 +172,20 @@ pub proof fn pockets_by_number(
     apart_by_number(item.shape, place, pocket.shape, pocket.place, width, height)
   }
 }
+
+pub proof fn on_by_number(
+  shape: Shape,
+  place: Place,
+  width: Length,
+  height: Length,
+  x: Int,
+  y: Int,
+) {
+  require is_in_box(shape, place, width, height)
+  claim lies_on(shape, place, x, y)
+    == (0 <= x < width and 0 <= y < height and covers(shape, place, width, y * width + x))
+
+  unfold shape.holds(x - place.x, y - place.y, place.rotation)
+  unfold covers(shape, place, width, y * width + x)
+  if 0 <= x < width and 0 <= y { numbering(x, y, width) }
+}

@@ -70,6 +70,43 @@ pub spec fn respects_pockets(pockets: [Pocket], item: Item, place: Place) -> Boo
   }
 }
 
+// The item could lie there if the bag were empty.
+pub spec fn may_lie(layout: Layout, item: Item, place: Place) -> Bool {
+  (item.can_rotate or place.rotation == :upright)
+    and is_inside(layout.outline, item.shape, place)
+    and respects_pockets(layout.pockets, item, place)
+}
+
+// An item's own entry is never in its way.
+pub spec fn is_in_the_way(other: Entry, item: Item, place: Place) -> Bool {
+  other.item.id != item.id and not are_apart(item.shape, place, other.item.shape, other.place)
+}
+
+pub spec fn is_clear(layout: Layout, entries: [Entry], item: Item, place: Place) -> Bool {
+  may_lie(layout, item, place) and every other in entries { not is_in_the_way(other, item, place) }
+}
+
+pub spec fn is_true_of(
+  obstacle: Obstacle,
+  layout: Layout,
+  entries: [Entry],
+  item: Item,
+  place: Place,
+) -> Bool {
+  match obstacle {
+    :cannot_rotate => not item.can_rotate and place.rotation != :upright
+    :outside => not is_inside(layout.outline, item.shape, place)
+    :reserved => not respects_pockets(layout.pockets, item, place)
+    :taken_by(id) => any other in entries {
+      other.item.id == id and is_in_the_way(other, item, place)
+    }
+  }
+}
+
+pub spec fn is_packed(layout: Layout, entries: [Entry]) -> Bool {
+  every entry in entries { is_clear(layout, entries, entry.item, entry.place) }
+}
+
 pub spec fn have_distinct_ids(entries: [Entry]) -> Bool {
   every i, a in entries {
     every j, b in entries { i == j or a.item.id != b.item.id }

@@ -217,3 +217,54 @@ pub fn zones_by_cell(zones: [Zone], cells: Mask, cell_count: Size) -> List<ZoneS
 
   open_to
 }
+
+pub spec fn zone_of(kinds: [Text], kind: Text) -> Int {
+  (kinds.find_where(each => each == kind) else -1) + 1
+}
+
+pub spec fn are_zones(
+  zones: [Zone],
+  kinds: [Text],
+  open_to: [ZoneSet],
+  pockets: [Pocket],
+  cells: Mask,
+  width: Length,
+) -> Bool {
+  opaque
+
+  lists_kinds(kinds, pockets)
+    and zones.size == kinds.size + 1
+    and (every i, zone in zones {
+      is_zone(zone, kind_of(kinds, i), pockets, cells, width) and every cell: Int {
+        if zone.pockets.holds(cell) { zone.allowed.holds(cell) }
+      }
+    })
+    and every cell, set in open_to {
+      if set == every_zone and cells.holds(cell) { zones[0].allowed.holds(cell) }
+    }
+}
+
+pub proof fn finds_its_zone(
+  zones: [Zone],
+  kinds: [Text],
+  open_to: [ZoneSet],
+  pockets: [Pocket],
+  cells: Mask,
+  width: Length,
+  kind: Text,
+) {
+  require are_zones(zones, kinds, open_to, pockets, cells, width)
+
+  spec number = zone_of(kinds, kind)
+  claim 0 <= number < zones.size and is_zone(zones[number], kind, pockets, cells, width)
+  claim every cell: Int {
+    if zones[number].pockets.holds(cell) { zones[number].allowed.holds(cell) }
+  }
+
+  claim every cell, set in open_to {
+    if set == every_zone and cells.holds(cell) { is_unreserved(pockets, kind, width, cell) }
+  }
+
+  unfold are_zones(zones, kinds, open_to, pockets, cells, width)
+  prove every pocket in pockets { takes(pocket, kind) == takes(pocket, kind_of(kinds, number)) }
+}

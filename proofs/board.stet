@@ -1,0 +1,91 @@
+// What follows from a board's claims.
+
+part of board
+
+proof fn spot_is_place(form: Form, spot: Spot, place: Place, width: Length, height: Length) {
+  require form.is_for(width, height) and is_in_box(form.shape, place, width, height)
+  require spot.stamp < form.stamps().size and spot.at == corner_of(place, width)
+  require form.shape.looks_alike(place.rotation, form.stamps()[spot.stamp].rotation)
+  claim is_spot(form, spot, place, width)
+
+  form.has_stamp(spot.stamp, width, height)
+  shifts(form.shape, place, width, height)
+  unfold is_spot(form, spot, place, width)
+}
+
+// An item's stamp is on the cells of its entry, which are in the bag.
+pub proof fn Board.stamp_is_on(self, index: Size) {
+  require index < @placed.size
+
+  spec (placed, entry) = (@placed[index], @entries[index])
+  claim placed.form < @forms.size and @forms[placed.form].is_stamp(placed.spot.stamp)
+  claim every cell: Int {
+    covers(entry.item.shape, entry.place, @width, cell)
+      == has_cell(@forms[placed.form].words_of(placed.spot.stamp), cell - placed.spot.at)
+  }
+
+  claim every cell: Int {
+    if covers(entry.item.shape, entry.place, @width, cell) {
+      0 <= cell < @owners.size and @cells.holds(cell)
+    }
+  }
+
+  unfold is_spot(@forms[placed.form], placed.spot, entry.place, @width)
+  inside_by_number(@layout.outline, entry.item.shape, entry.place)
+}
+
+// A shape meets an item just if that owns one of its cells.
+proof fn Board.owns_what_it_meets(self, shape: Shape, place: Place) {
+  require is_in_box(shape, place, @width, @height)
+  claim every i, entry in @entries {
+    (@placed[i].is_lifted or are_apart(shape, place, entry.item.shape, entry.place))
+      == every cell, owner in @owners {
+        not (covers(shape, place, @width, cell) and index_of(owner) == i)
+      }
+  } by {
+    apart_by_number(shape, place, entry.item.shape, entry.place, @width, @height)
+  }
+}
+
+proof fn Board.clear_is_free(self, index: Size) {
+  require index < @placed.size and @placed[index].is_lifted
+
+  spec entry = @entries[index]
+
+  require @is_clear(entry.item, entry.place)
+
+  claim every cell, owner in @owners {
+    if covers(entry.item.shape, entry.place, @width, cell) { owner == nobody }
+  }
+
+  inside_by_number(@layout.outline, entry.item.shape, entry.place)
+  @owns_what_it_meets(entry.item.shape, entry.place)
+}
+
+proof fn closes_the_gap(board: Board, index: Size, owners: [u32]) {
+  require index < board.placed.size and board.placed[index].is_lifted
+  require is_renumbered(owners, board.owners, index, board.placed.size)
+
+  spec (placed, entries) = (
+    board.placed[..index] + board.placed[index + 1..],
+    board.entries[..index] + board.entries[index + 1..],
+  )
+  claim is_grid(owners, placed, entries, board.cells, board.width)
+  claim is_free(board.free, owners) and is_loose(board.loose, owners)
+
+  prove every i in 0..placed.size {
+    was = if i < index { i } else { i + 1 }
+    placed[i] == board.placed[was] and entries[i] == board.entries[was]
+  }
+}
+
+// A cell has only one owner, so no two items share one.
+pub proof fn Board.is_packed_at_rest(self) {
+  require @is_at_rest()
+  claim is_packed(@layout, @entries)
+
+  prove every entry in @entries { is_clear(@layout, @entries, entry.item, entry.place) } by {
+    inside_by_number(@layout.outline, entry.item.shape, entry.place)
+    @owns_what_it_meets(entry.item.shape, entry.place)
+  }
+}
