@@ -7,7 +7,9 @@ import ./attempt { Arrangement }
 import ./board { Board, Newcomer, Piece }
 import ./form { Form }
 import ./limits as search_limits
-import ./rules { follows, have_distinct_ids, is_clear, is_packed, is_true_of, lies_on }
+import ./rules {
+  follows, has_id, name_distinct_items, have_distinct_ids, is_clear, is_packed, is_true_of, lies_on,
+}
 import ./search { find_room }
 import ./shape
 
@@ -63,7 +65,15 @@ pub fn Bag.new(take outline: Shape, take pockets: List<Pocket> = []) -> Bag {
   Bag { layout, entries: [], board }
 }
 
-pub fn Bag.get(self, id: Int) -> read Entry? { @entries.first_where(entry => entry.item.id == id) }
+pub fn Bag.get(self, id: Int) -> read Entry? {
+  claim if result is some(entry) {
+    @entries.has(entry) and entry.item.id == id
+  } else {
+    not has_id(@entries, id)
+  }
+
+  @entries.first_where(entry => entry.item.id == id)
+}
 
 // Returns the entry of the item that covers a cell.
 pub fn Bag.at(self, x: Int, y: Int) -> read Entry? {
@@ -117,6 +127,9 @@ pub fn Bag.add(edit self, take item: Item, limits: Limits = Limits {}) -> Plan
       and every i, was in old @entries { follows(was, @entries[i], result.moves) }
   }
 
+  claim if succeeds { name_distinct_items(result.moves, old @entries) }
+  claim if (old self).plan(old item, limits) returns planned { succeeds and result == planned }
+
   piece = @board.piece_for(item)
   arrangement = @arrange(item, piece, limits)
   plan = @plan_for(@board.form_of(piece), arrangement)
@@ -136,7 +149,7 @@ pub fn Bag.add(edit self, take item: Item, limits: Limits = Limits {}) -> Plan
   }
 
   for i, (index, _) in arrangement.moves {
-    invariant every k, was in old @entries { follows(was, @entries[k], plan.moves) }
+    invariant every k, was in old @entries { follows(was, @entries[k], plan.moves[..i]) }
     invariant @board.entries == @entries
     invariant every k, placed in @board.placed { placed.is_lifted == lifted[i..].has(k) }
 
@@ -157,6 +170,9 @@ pub fn Bag.add(edit self, take item: Item, limits: Limits = Limits {}) -> Plan
 pub fn Bag.put(edit self, take item: Item, place: Place) fails ItemError | Obstacle {
   claim if fails { identical(self, old self) }
   claim if succeeds { @entries == old @entries + [Entry { item: old item, place }] }
+  claim succeeds
+    == (not has_id(old @entries, old item.id) and is_clear(@layout, old @entries, old item, place))
+  claim if fails Obstacle(obstacle) { is_true_of(obstacle, @layout, @entries, old item, place) }
 
   if @find(item.id) is not none { fail ItemError.already_in_bag(item.id) }
   if @obstacle(item, place) is some(obstacle) { fail obstacle }
@@ -177,8 +193,8 @@ pub fn Bag.move(edit self, id: Int, place: Place) fails ItemError | Obstacle {
     }
   }
 
-  claim if succeeds {
-    (old @entries).any(was => was.item.id == id and not was.is_pinned)
+  claim succeeds == any was in old @entries {
+    was.item.id == id and not was.is_pinned and is_clear(@layout, old @entries, was.item, place)
   }
 
   index = @unpinned_index(id)
@@ -210,6 +226,7 @@ pub fn Bag.remove(edit self, id: Int) -> Item fails ItemError {
 
 // Nothing can move or remove a pinned item until it's unpinned.
 pub fn Bag.set_pinned(edit self, id: Int, is_pinned: Bool) fails ItemError {
+  claim succeeds == has_id(old @entries, id)
   claim if fails { identical(self, old self) }
   claim @entries.size == old @entries.size
   claim every i, was in old @entries {
@@ -228,6 +245,14 @@ fn Bag.arrange(self, item: Item, piece: Piece, limits: Limits) -> Arrangement {
 }
 
 fn Bag.plan_for(self, form: Form, arrangement: Arrangement) -> Plan {
+  claim result.moves.size == arrangement.moves.size
+  claim every i, move in result.moves {
+    index = arrangement.moves[i].0
+    index < @entries.size
+      and move.id == @entries[index].item.id
+      and move.from == @entries[index].place
+  }
+
   moves = arrangement.moves.map(((index, spot)) => Move {
     id: @entries[index].item.id,
     from: @entries[index].place,

@@ -113,11 +113,25 @@ pub spec fn have_distinct_ids(entries: [Entry]) -> Bool {
   }
 }
 
-// An entry is just as it was, unless it's unpinned and one of the moves says where it went.
+// An entry is just as it was, unless a move names it. Then it wasn't pinned, and has gone from
+// where the move starts to where it ends.
 pub spec fn follows(was: Entry, now: Entry, moves: [Move]) -> Bool {
-  now.item == was.item
-    and now.is_pinned == was.is_pinned
-    and (now.place == was.place
-      or (not was.is_pinned
-        and any move in moves { move.id == was.item.id and move.to == now.place }))
+  now == Entry { ..was, place: now.place }
+    and (now == was or any move in moves { move.id == was.item.id })
+    and every move in moves {
+      if move.id == was.item.id {
+        not was.is_pinned and move.from == was.place and move.to == now.place
+      }
+    }
+}
+
+// Each move is of an item in the bag, and no two are of the same one.
+pub spec fn name_distinct_items(moves: [Move], entries: [Entry]) -> Bool {
+  every i, move in moves {
+    has_id(entries, move.id) and every j in 0..i { moves[j].id != move.id }
+  }
+}
+
+pub spec fn has_id(entries: [Entry], id: Int) -> Bool {
+  any entry in entries { entry.item.id == id }
 }
