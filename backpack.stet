@@ -8,7 +8,8 @@ import ./board { Board, Newcomer, Piece }
 import ./form { Form }
 import ./limits as search_limits
 import ./rules {
-  follows, has_id, name_distinct_items, have_distinct_ids, is_clear, is_packed, is_true_of, lies_on,
+  lists, follows, has_id, name_distinct_items, have_distinct_ids, is_clear, is_packed, is_true_of,
+  lies_on,
 }
 import ./search { find_room }
 import ./shape
@@ -90,17 +91,18 @@ pub fn Bag.at(self, x: Int, y: Int) -> read Entry? {
 // rotations that look the same, only the first is listed. If the item is already in the bag, its
 // own cells count as empty.
 pub fn Bag.fits(self, item: Item) -> List<Place> {
-  var room = copy @board.free, places = List<Place>()
+  claim every place in result { is_clear(@layout, @entries, item, place) }
+  claim every place: Place {
+    if is_clear(@layout, @entries, item, place) { lists(result, item.shape, place) }
+  }
+
+  var room = copy @board.free
   if @find(item.id) is some(index) { @board.lift(edit room, index) }
 
   piece = @board.piece_for(item)
   form = @board.form_of(piece)
-  _ = @board.each_fit(form, room, @board.zones[piece.zone].allowed, [@board.whole()], spot => {
-    places.push(@board.place_of(form, spot))
-    true
-  })
-
-  places
+  proof @board.fit_is_clear(form, item, room)
+  @board.all_fits(form, room, @board.zones[piece.zone].allowed)
 }
 
 // Says what keeps an item from lying in one place, such as under the pointer while it's dragged.
@@ -240,6 +242,8 @@ pub fn Bag.set_pinned(edit self, id: Int, is_pinned: Bool) fails ItemError {
 }
 
 fn Bag.arrange(self, item: Item, piece: Piece, limits: Limits) -> Arrangement {
+  proved require @board.is_piece(piece, item)
+
   if @find(item.id) is not none { fail ItemError.already_in_bag(item.id) }
   find_room(@board, Newcomer { form: @board.form_of(piece), zone: piece.zone }, limits)
 }

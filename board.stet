@@ -1,19 +1,19 @@
 // A bag's cells and items as bitmasks, for finding where things fit, and as a grid, for finding
 // what's on a cell.
 
-part proofs/board
+part fits, proofs/board
 
-import ./form { Bounds, Form, Spot, Stamp }
-import ./mask { Mask, block_size, has_cell }
+import ./form { Bounds, Form, Spot, Stamp, Turn }
+import ./mask { Mask, block_size, cells_in, has_cell }
 import ./numbered {
   apart_by_number, corner_of, covers, inside_by_number, is_unreserved, on_by_number,
   pockets_by_number, shifts,
 }
 import ./rules {
   Entry, Item, Layout, Obstacle, Place, are_apart, have_distinct_ids, is_clear, is_in_box,
-  is_in_the_way, is_inside, is_packed, is_true_of, lies_on, may_lie, respects_pockets,
+  is_in_the_way, is_inside, is_packed, is_true_of, lies_on, lists, may_lie, respects_pockets,
 }
-import ./shape { Length, Rotation, Shape, fills_its_box }
+import ./shape { Length, Rotation, Shape, fills_its_box, numbering }
 import ./zones {
   Zone, ZoneSet, cells_in_outline, every_zone, is_outline, kinds_in, zone_set, zones_by_cell,
   zones_of, are_zones, is_zone, zone_of, finds_its_zone,
@@ -637,7 +637,15 @@ pub fn Board.set_pinned(edit self, index: Size, is_pinned: Bool) {
 
 // Adds an item's cells to the room that there is.
 pub fn Board.lift(self, edit room: Mask, index: Size) {
+  claim room.size() == (old room).size() and index < @entries.size
+  claim every cell: Int {
+    room.holds(cell)
+      == ((old room).holds(cell)
+        or covers(@entries[index].item.shape, @entries[index].place, @width, cell))
+  }
+
   Placed { form, spot, .. } = @placed[index]
+  proof @stamp_is_on(index)
   room.add_stamp(@forms[form].cells(spot.stamp), spot.at)
 }
 
@@ -698,14 +706,4 @@ pub simd fn Board.each_fit(
   }
 
   corners
-}
-
-pub fn Board.first_fit(self, form: Form, room: Mask, allowed: Mask) -> Spot? {
-  var first: Spot? = none
-  _ = @each_fit(form, room, allowed, [@whole()], spot => {
-    first = spot
-    false
-  })
-
-  first
 }

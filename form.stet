@@ -335,6 +335,16 @@ pub proof fn Form.has_stamp(self, stamp: Turn, bag_width: Length, bag_height: Le
   claim is_drawn(@words_of(stamp), @shape, @stamps()[stamp].rotation, bag_width)
 }
 
+pub proof fn Form.has_rotation(self, rotation: Rotation, bag_width: Length, bag_height: Length) {
+  require @is_for(bag_width, bag_height) and @may_lie(rotation, bag_width, bag_height)
+  claim any stamp in @stamps() { @shape.looks_alike(rotation, stamp.rotation) }
+
+  unfold @is_for(bag_width, bag_height)
+  first_alike_is_alike(@shape, rotation)
+  turn = Int(rotation) & (@shape.distinct_rotations - 1)
+  prove 0 <= turn < @shape.distinct_rotations and Rotation.all[turn] == @shape.first_alike(rotation)
+}
+
 // The rotation has to fit in the bag.
 pub fn Form.stamp_for(self, rotation: Rotation) -> Size {
   claim result < @stamps().size and @shape.looks_alike(rotation, @stamps()[result].rotation)

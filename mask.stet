@@ -1,6 +1,8 @@
 // A set of a grid's cells, with one bit for each. The rows follow each other with no gaps, so cell
 // (x, y) is bit y * width + x, and shifting a mask moves all of its cells at once.
 
+part proofs/mask
+
 pub type Mask { words: List<u64> }
 
 Mask is Equal
@@ -67,17 +69,6 @@ pub fn Mask.count(self) -> Size {
   count
 }
 
-pub proof fn counts_word(word: u64, start: Int, bits: Int, passes: fn(Int) -> Bool) {
-  require 0 <= start and 0 <= bits <= 64
-  require every cell in start..start + 64 { passes(cell) == has_bit(word, cell - start) }
-  decreases bits
-  claim range_list(0, start + bits).count(passes)
-    == range_list(0, start).count(passes) + count_ones(word, bits)
-  claim word.count_ones() == count_ones(word, 64)
-
-  if bits > 0 { counts_word(word, start, bits - 1, passes) }
-}
-
 // Goes through the cells of some words, in order.
 pub type Cells {
   words: [u64],
@@ -136,17 +127,6 @@ pub Cells is Iterator {
     proof lowest_bit(@rest)
     @rest &= @rest - 1
     cell
-  }
-}
-
-proof fn lowest_bit(word: u64) {
-  require word != 0
-
-  spec lowest = word.trailing_zeros()
-  claim has_bit(word, lowest)
-  claim every k in 0..64 {
-    has_bit(word & (word - 1), k) == (has_bit(word, k) and k != lowest)
-      and (k >= lowest or not has_bit(word, k))
   }
 }
 
@@ -329,47 +309,131 @@ fn shifted(word: u64, bits: Int) -> (u64, u64) {
   (word <<% bits, (word >> 1) >> (63 - bits))
 }
 
-// Visits, in order, each cell of one block where the whole stamp lies on cells that are both in
-// this mask and allowed. The block starts at a multiple of 64. It stops if `visit` returns false.
+// Whether each cell of a stamp that's below `end` lies on one that's both in this mask and allowed.
+pub spec fn Mask.has_room(self, allowed: Mask, stamp: [u64], at: Int, end: Int) -> Bool {
+  every cell in 0..end {
+    if has_cell(stamp, cell) { @holds(at + cell) and allowed.holds(at + cell) }
+  }
+}
+
+// Returns a bit for each cell of one block where the whole stamp lies on cells that are both in
+// this mask and allowed. The block starts at a multiple of 64.
 //
 // Shifting the mask down by the number of one of the stamp's cells gives the places where that cell
 // fits, so the intersection of those shifts gives the places where they all do.
-pub inline fn Mask.scan(self, allowed: Mask, stamp: [u64], block: Size, visit: fn(Size) -> Bool) {
+pub inline fn Mask.corners(self, allowed: Mask, stamp: [u64], block: Size) -> [u64; lanes] {
+  claim if block % 64 == 0 { @are_corners(result, allowed, stamp, block, 64 * stamp.size) }
+
   start = block / 64
-  var fits = [u64.max_value(); lanes], live_lanes: u32 = 0
+  var fits = [u64.max_value(); lanes]
   for i, word in stamp {
+    invariant @are_corners(fits, allowed, stamp, 64 * start, 64 * i)
+
     room = @words[start + i..start + i + lanes + 1]
     zone = allowed.words[start + i..start + i + lanes + 1]
     var low = [u64(0); lanes], high = [u64(0); lanes]
     for k in 0..lanes { low[k] = room[k] & zone[k] }
     for k in 0..lanes { high[k] = (room[k + 1] & zone[k + 1]) <<% 1 }
+    prove every k in 0..lanes {
+      low[k] == room[k] & zone[k] and high[k] == (room[k + 1] & zone[k + 1]) <<% 1
+    }
 
     var cells = word
+    proof skips_to_lowest(word, 0)
+    proof @passes_gaps(fits, allowed, stamp, 64 * start, 64 * i, 64 * i + cells.trailing_zeros())
     while cells != 0 {
+      invariant every k in cells.trailing_zeros()..64 { has_bit(cells, k) == has_bit(word, k) }
+      invariant @are_corners(fits, allowed, stamp, 64 * start, 64 * i + cells.trailing_zeros())
+
       cell = cells.trailing_zeros()
+      spec before = fits
       for k in 0..lanes { fits[k] &= (low[k] >> cell) | (high[k] <<% (63 - cell)) }
+      proof lowest_bit(cells)
+      prove every n in 0..block_size {
+        has_cell(fits, n)
+          == (has_cell(before, n)
+            and @holds(64 * start + n + 64 * i + cell)
+            and allowed.holds(64 * start + n + 64 * i + cell))
+      } by {
+        shifts_down(
+          before[n / 64],
+          room[n / 64],
+          zone[n / 64],
+          room[n / 64 + 1],
+          zone[n / 64 + 1],
+          cell,
+          n % 64,
+        )
+      }
+
+      proof @passes_cell(before, fits, allowed, stamp, 64 * start, 64 * i + cell)
+
       cells &= cells - 1
+      proof skips_to_lowest(cells, cell + 1)
+      proof @passes_gaps(
+        fits,
+        allowed,
+        stamp,
+        64 * start,
+        64 * i + cell + 1,
+        64 * i + cells.trailing_zeros(),
+      )
     }
 
-    live_lanes = 0
-    for k in 0..lanes {
-      live_lanes |= if fits[k] != 0 { u32(1) << k } else { 0 }
+    if live_lanes(fits) == 0 {
+      prove every n in 0..block_size { not has_cell(fits, n) }
+      proof @stays_empty(fits, allowed, stamp, 64 * start, 64 * i + 64, 64 * stamp.size)
+      return fits
     }
-
-    if live_lanes == 0 { return }
   }
 
-  // Indexing `fits` itself by a variable would keep it out of a register in the loop above.
+  fits
+}
+
+pub spec fn Mask.are_corners(
+  self,
+  found: [u64],
+  allowed: Mask,
+  stamp: [u64],
+  block: Int,
+  end: Int,
+) -> Bool {
+  every n in 0..block_size {
+    has_cell(found, n) == @has_room(allowed, stamp, block + n, end)
+  }
+}
+
+// Returns a bit for each word that isn't 0.
+inline fn live_lanes(words: [u64; lanes]) -> u32 {
+  claim if result == 0 {
+    every word in words { word == 0 }
+  }
+
+  var live: u32 = 0
+  for k in 0..lanes {
+    live |= if words[k] != 0 { u32(1) << k } else { 0 }
+  }
+
+  live
+}
+
+// Visits those corners in order, and stops if `visit` returns false.
+pub inline fn Mask.scan(self, allowed: Mask, stamp: [u64], block: Size, visit: fn(Size) -> Bool) {
+  fits = @corners(allowed, stamp, block)
+  var live = live_lanes(fits)
+  if live == 0 { return }
+
+  // Indexing `fits` itself by a variable would keep it out of a register while it's worked out.
   var words = [u64(0); lanes]
   for k in 0..lanes { words[k] = fits[k] }
-  while live_lanes != 0 {
-    lane = live_lanes.trailing_zeros()
+  while live != 0 {
+    lane = live.trailing_zeros()
     var found = words[lane]
     while found != 0 {
-      if not visit((start + lane) * 64 + found.trailing_zeros()) { return }
+      if not visit(block + lane * 64 + found.trailing_zeros()) { return }
       found &= found - 1
     }
 
-    live_lanes &= live_lanes - 1
+    live &= live - 1
   }
 }

@@ -107,6 +107,15 @@ pub spec fn is_packed(layout: Layout, entries: [Entry]) -> Bool {
   every entry in entries { is_clear(layout, entries, entry.item, entry.place) }
 }
 
+// The list has this place, or one where the shape is turned another way and looks the same.
+pub spec fn lists(places: [Place], shape: Shape, place: Place) -> Bool {
+  any listed in places {
+    listed.x == place.x
+      and listed.y == place.y
+      and shape.looks_alike(place.rotation, listed.rotation)
+  }
+}
+
 pub spec fn have_distinct_ids(entries: [Entry]) -> Bool {
   every i, a in entries {
     every j, b in entries { i == j or a.item.id != b.item.id }

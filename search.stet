@@ -40,6 +40,8 @@ Refusal is Shown {
 }
 
 pub fn find_room(board: Board, new: Newcomer, limits: Limits) -> Arrangement fails Refusal {
+  proved require new.form.is_for(board.width, board.height)
+
   if fit_as_things_stand(board, new) is some(spot) { return Arrangement { spot } }
   rule_out_hopeless(board, new)
   found = rearrange(board, new, limits) catch _ { fail :out_of_steps }
@@ -47,6 +49,8 @@ pub fn find_room(board: Board, new: Newcomer, limits: Limits) -> Arrangement fai
 }
 
 fn fit_as_things_stand(board: Board, new: Newcomer) -> Spot? {
+  proved require new.form.is_for(board.width, board.height)
+
   zone = board.zones[new.zone]
 
   // Filling its own pockets first saves the cells that anything can use.
@@ -59,6 +63,8 @@ fn fit_as_things_stand(board: Board, new: Newcomer) -> Spot? {
 
 // Fails if there's a plain reason why no number of moves could make room.
 fn rule_out_hopeless(board: Board, new: Newcomer) fails Refusal {
+  proved require new.form.is_for(board.width, board.height)
+
   allowed = board.zones[new.zone].allowed
   avoids_pins = board.first_fit(new.form, board.loose, allowed) is not none
   if not avoids_pins {

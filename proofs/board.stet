@@ -89,3 +89,78 @@ pub proof fn Board.is_packed_at_rest(self) {
     @owns_what_it_meets(entry.item.shape, entry.place)
   }
 }
+
+proof fn Board.stamp_fit_is_fit(
+  self,
+  form: Form,
+  stamp: Turn,
+  at: Size,
+  room: Mask,
+  allowed: Mask,
+) {
+  require form.is_for(@width, @height) and @is_stamp_fit(form, stamp, at, room, allowed)
+  claim @is_fit(form, @place_of(form, Spot { stamp, at }), room, allowed)
+
+  place = @place_of(form, Spot { stamp, at })
+  form.has_stamp(stamp, @width, @height)
+  prove at == corner_of(place, @width)
+  prove place.y + form.stamps()[stamp].height <= @height
+  shifts(form.shape, place, @width, @height)
+  unfold @is_fit(form, place, room, allowed)
+}
+
+proof fn Board.fit_is_stamp_fit(self, form: Form, place: Place, room: Mask, allowed: Mask) {
+  require form.is_for(@width, @height) and @is_fit(form, place, room, allowed)
+
+  spec at = corner_of(place, @width)
+  claim 0 <= at < @owners.size and at % @width == place.x and at / @width == place.y
+  claim any index, stamp in form.stamps() {
+    form.shape.looks_alike(place.rotation, stamp.rotation)
+      and @is_stamp_fit(form, index, at, room, allowed)
+  }
+
+  unfold @is_fit(form, place, room, allowed)
+  shifts(form.shape, place, @width, @height)
+  numbering(place.x, place.y, @width)
+  form.has_rotation(place.rotation, @width, @height)
+  if form.stamps().find_where(stamp => form.shape.looks_alike(place.rotation, stamp.rotation))
+      is some(index) {
+    form.has_stamp(index, @width, @height)
+    prove @keeps_inside(form.stamps()[index], at)
+    prove @is_stamp_fit(form, index, at, room, allowed)
+  }
+}
+
+// A place is clear just if its cells are allowed, and are each free or the item's own.
+pub proof fn Board.fit_is_clear(self, form: Form, item: Item, room: Mask) {
+  require @is_at_rest() and form.suits(item)
+  require every cell: Int {
+    room.holds(cell)
+      == (@free.holds(cell) or any entry in @entries {
+        entry.item.id == item.id and covers(entry.item.shape, entry.place, @width, cell)
+      })
+  }
+
+  spec zone = zone_of(@kinds, item.kind)
+  claim 0 <= zone < @zones.size
+  claim every place: Place {
+    @is_fit(form, place, room, @zones[zone].allowed) == is_clear(@layout, @entries, item, place)
+  }
+
+  finds_its_zone(@zones, @kinds, @open_to, @layout.pockets, @cells, @width, item.kind)
+  prove every cell, owner in @owners {
+    room.holds(cell)
+      == (owner == nobody or (owner != wall and @entries[index_of(owner)].item.id == item.id))
+  }
+
+  prove every place: Place {
+    @is_fit(form, place, room, @zones[zone].allowed) == is_clear(@layout, @entries, item, place)
+  } by {
+    unfold @is_fit(form, place, room, @zones[zone].allowed)
+    inside_by_number(@layout.outline, item.shape, place)
+    if is_in_box(item.shape, place, @width, @height) {
+      pockets_by_number(@layout.pockets, item, place, @width, @height)
+      @owns_what_it_meets(item.shape, place)
+    }
+  }
+}

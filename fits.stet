@@ -1,0 +1,152 @@
+// Finds the first place where a form fits, or all of them.
+
+part of board
+
+// The form may be turned that way, and is then on cells that are both in the room and allowed.
+pub spec fn Board.is_fit(self, form: Form, place: Place, room: Mask, allowed: Mask) -> Bool {
+  opaque
+
+  (form.can_rotate or place.rotation == :upright)
+    and is_in_box(form.shape, place, @width, @height)
+    and every cell: Int {
+      if covers(form.shape, place, @width, cell) { room.holds(cell) and allowed.holds(cell) }
+    }
+}
+
+// The same, for one of its stamps.
+spec fn Board.is_stamp_fit(
+  self,
+  form: Form,
+  stamp: Turn,
+  at: Int,
+  room: Mask,
+  allowed: Mask,
+) -> Bool {
+  words = form.words_of(stamp)
+  stamp < form.stamps().size
+    and @keeps_inside(form.stamps()[stamp], at)
+    and room.has_room(allowed, words, at, 64 * words.size)
+}
+
+// A stamp that starts further right would wrap around into the next row.
+spec fn Board.keeps_inside(self, stamp: Stamp, at: Int) -> Bool {
+  0 <= at <= @owners.size - stamp.span and at % @width <= @width - stamp.width
+}
+
+inline fn Board.is_inside(self, stamp: Stamp, at: Size) -> Bool {
+  claim result == @keeps_inside(stamp, at)
+
+  at <= @owners.size - stamp.span and at % @width <= @width - stamp.width
+}
+
+// The spots are tried by rotation, and then in reading order.
+pub simd fn Board.first_fit(self, form: Form, room: Mask, allowed: Mask) -> Spot? {
+  proved require form.is_for(@width, @height)
+  claim (result is not none) == any place: Place { @is_fit(form, place, room, allowed) }
+
+  for index, stamp in form.stamps() {
+    invariant every done in 0..index {
+      every at in 0..@owners.size { not @is_stamp_fit(form, done, at, room, allowed) }
+    }
+
+    var block = 0
+    while block <= @owners.size - stamp.span {
+      invariant block % 64 == 0
+      invariant every at in 0..block { not @is_stamp_fit(form, index, at, room, allowed) }
+
+      corners = room.corners(allowed, form.cells(index), block)
+      for corner in cells_in(corners) {
+        invariant every n: Int {
+          if _rest.is_left(n) { has_cell(corners, n) }
+        }
+
+        invariant every at in block..block + block_size {
+          _rest.is_left(at - block) or not @is_stamp_fit(form, index, at, room, allowed)
+        }
+
+        if @is_inside(stamp, block + corner) {
+          proof @stamp_fit_is_fit(form, index, block + corner, room, allowed)
+          return Spot { stamp: index, at: block + corner }
+        }
+      }
+
+      block += block_size
+    }
+  }
+
+  prove every place: Place { not @is_fit(form, place, room, allowed) } by {
+    @fit_is_stamp_fit(form, place, room, allowed)
+  }
+
+  none
+}
+
+pub simd fn Board.all_fits(self, form: Form, room: Mask, allowed: Mask) -> List<Place> {
+  proved require form.is_for(@width, @height)
+  claim every place in result { @is_fit(form, place, room, allowed) }
+  claim every place: Place {
+    if @is_fit(form, place, room, allowed) { lists(result, form.shape, place) }
+  }
+
+  var places = List<Place>()
+  for index, stamp in form.stamps() {
+    invariant every place in places { @is_fit(form, place, room, allowed) }
+    invariant every done in 0..index {
+      every at in 0..@owners.size { @is_accounted_for(places, form, done, at, room, allowed) }
+    }
+
+    var block = 0
+    while block <= @owners.size - stamp.span {
+      invariant block % 64 == 0
+      invariant every place in places { @is_fit(form, place, room, allowed) }
+      invariant every done in 0..index + 1 {
+        every at in 0..if done < index { @owners.size } else { block } {
+          @is_accounted_for(places, form, done, at, room, allowed)
+        }
+      }
+
+      corners = room.corners(allowed, form.cells(index), block)
+      spec before = places
+      for corner in cells_in(corners) {
+        invariant before.is_prefix_of(places)
+        invariant every n: Int {
+          if _rest.is_left(n) { has_cell(corners, n) }
+        }
+
+        invariant every place in places { @is_fit(form, place, room, allowed) }
+        invariant every at in block..block + block_size {
+          _rest.is_left(at - block) or @is_accounted_for(places, form, index, at, room, allowed)
+        }
+
+        if @is_inside(stamp, block + corner) {
+          proof @stamp_fit_is_fit(form, index, block + corner, room, allowed)
+          places.push(@place_of(form, Spot { stamp: index, at: block + corner }))
+        }
+      }
+
+      prove every place in before { places.has(place) }
+      block += block_size
+    }
+  }
+
+  prove every place: Place {
+    if @is_fit(form, place, room, allowed) { lists(places, form.shape, place) }
+  } by {
+    @fit_is_stamp_fit(form, place, room, allowed)
+  }
+
+  places
+}
+
+spec fn Board.is_accounted_for(
+  self,
+  places: [Place],
+  form: Form,
+  stamp: Turn,
+  at: Size,
+  room: Mask,
+  allowed: Mask,
+) -> Bool {
+  not @is_stamp_fit(form, stamp, at, room, allowed)
+    or places.has(@place_of(form, Spot { stamp, at }))
+}
