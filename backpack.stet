@@ -8,8 +8,8 @@ import ./board { Board, Newcomer, Piece }
 import ./form { Form }
 import ./limits as search_limits
 import ./rules {
-  lists, follows, has_id, name_distinct_items, have_distinct_ids, is_clear, is_packed, is_true_of,
-  lies_on,
+  lists, follows, goes_straight_in, has_id, name_distinct_items, have_distinct_ids, is_clear,
+  is_packed, is_true_of, lies_on,
 }
 import ./search { find_room }
 import ./shape
@@ -115,6 +115,8 @@ pub fn Bag.obstacle(self, item: Item, place: Place) -> Obstacle? {
 
 // Works out what `add` would do, without doing it.
 pub fn Bag.plan(self, item: Item, limits: Limits = Limits {}) -> Plan fails ItemError | Refusal {
+  claim if goes_straight_in(@layout, @entries, item) { succeeds and result.moves.is_empty() }
+
   piece = @board.piece_for(item)
   @plan_for(@board.form_of(piece), @arrange(item, piece, limits))
 }
@@ -130,36 +132,17 @@ pub fn Bag.add(edit self, take item: Item, limits: Limits = Limits {}) -> Plan
   }
 
   claim if succeeds { name_distinct_items(result.moves, old @entries) }
+  claim if goes_straight_in(@layout, old @entries, old item) {
+    succeeds and result.moves.is_empty()
+  }
+
   claim if (old self).plan(old item, limits) returns planned { succeeds and result == planned }
 
   piece = @board.piece_for(item)
   arrangement = @arrange(item, piece, limits)
   plan = @plan_for(@board.form_of(piece), arrangement)
 
-  // Nothing is proved about the search, so each part of its plan is checked as it's carried out.
-  spec lifted = arrangement.moves.map(move => move.0)
-  for i, (index, _) in arrangement.moves {
-    invariant @board.placed.size == @entries.size
-    invariant every k, placed in @board.placed { placed.is_lifted == lifted[..i].has(k) }
-    invariant every k in 0..i {
-      lifted[k] < @entries.size and every j in 0..k { lifted[j] != lifted[k] }
-    }
-
-    if @entries[index].is_pinned { panic("the search moved a pinned item") }
-    if @board.placed[index].is_lifted { panic("the search moved an item twice") }
-    @board.pick_up(index)
-  }
-
-  for i, (index, _) in arrangement.moves {
-    invariant every k, was in old @entries { follows(was, @entries[k], plan.moves[..i]) }
-    invariant @board.entries == @entries
-    invariant every k, placed in @board.placed { placed.is_lifted == lifted[i..].has(k) }
-
-    check(@board, @entries, @entries[index].item, plan.moves[i].to)
-    @board.put_down(index, plan.moves[i].to)
-    @entries[index].place = plan.moves[i].to
-  }
-
+  make_way(edit @board, edit @entries, arrangement, plan.moves)
   check(@board, @entries, item, plan.place)
   @board.push(item, piece, plan.place)
   @highest_id = max(@highest_id, item.id)
@@ -243,19 +226,18 @@ pub fn Bag.set_pinned(edit self, id: Int, is_pinned: Bool) fails ItemError {
 
 fn Bag.arrange(self, item: Item, piece: Piece, limits: Limits) -> Arrangement {
   proved require @board.is_piece(piece, item)
+  claim if goes_straight_in(@layout, @entries, item) { succeeds and result.moves.is_empty() }
+  claim if succeeds { not has_id(@entries, item.id) }
 
+  proof unfold goes_straight_in(@layout, @entries, item)
   if @find(item.id) is not none { fail ItemError.already_in_bag(item.id) }
-  find_room(@board, Newcomer { form: @board.form_of(piece), zone: piece.zone }, limits)
+  form = @board.form_of(piece)
+  proof @board.fit_is_clear(form, item, @board.free)
+  find_room(@board, Newcomer { form, zone: piece.zone }, limits)
 }
 
 fn Bag.plan_for(self, form: Form, arrangement: Arrangement) -> Plan {
-  claim result.moves.size == arrangement.moves.size
-  claim every i, move in result.moves {
-    index = arrangement.moves[i].0
-    index < @entries.size
-      and move.id == @entries[index].item.id
-      and move.from == @entries[index].place
-  }
+  claim describes(result.moves, arrangement, @entries)
 
   moves = arrangement.moves.map(((index, spot)) => Move {
     id: @entries[index].item.id,
@@ -264,6 +246,50 @@ fn Bag.plan_for(self, form: Form, arrangement: Arrangement) -> Plan {
   })
 
   Plan { place: @board.place_of(form, arrangement.spot), moves }
+}
+
+// Each move names the item that the arrangement moves, and where that lies now.
+spec fn describes(moves: [Move], arrangement: Arrangement, entries: [Entry]) -> Bool {
+  moves.size == arrangement.moves.size and every i, move in moves {
+    index = arrangement.moves[i].0
+    index < entries.size and move.id == entries[index].item.id and move.from == entries[index].place
+  }
+}
+
+// Nothing is proved about the search, so each of its moves is checked as it's carried out.
+fn make_way(edit board: Board, edit entries: List<Entry>, arrangement: Arrangement, moves: [Move]) {
+  proved require board.entries == entries
+    and board.is_at_rest()
+    and describes(moves, arrangement, entries)
+  claim board.entries == entries and board.is_at_rest() and entries.size == old entries.size
+  claim every i, was in old entries { follows(was, entries[i], moves) }
+  claim name_distinct_items(moves, old entries)
+
+  spec lifted = arrangement.moves.map(move => move.0)
+  for i, (index, _) in arrangement.moves {
+    invariant board.placed.size == entries.size
+    invariant every k, placed in board.placed { placed.is_lifted == lifted[..i].has(k) }
+    invariant every k in 0..i {
+      not entries[lifted[k]].is_pinned and every j in 0..k { lifted[j] != lifted[k] }
+    }
+
+    if entries[index].is_pinned { panic("the search moved a pinned item") }
+    if board.placed[index].is_lifted { panic("the search moved an item twice") }
+    board.pick_up(index)
+  }
+
+  for i, (index, _) in arrangement.moves {
+    invariant board.entries == entries
+    invariant every k, placed in board.placed { placed.is_lifted == lifted[i..].has(k) }
+    invariant every k, was in old entries { lifted[..i].has(k) or entries[k] == was }
+    invariant every j in 0..i {
+      entries[lifted[j]] == Entry { ..(old entries)[lifted[j]], place: moves[j].to }
+    }
+
+    check(board, entries, entries[index].item, moves[i].to)
+    board.put_down(index, moves[i].to)
+    entries[index].place = moves[i].to
+  }
 }
 
 fn check(board: Board, entries: [Entry], item: Item, place: Place) {

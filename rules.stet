@@ -104,6 +104,8 @@ pub spec fn is_true_of(
 }
 
 pub spec fn is_packed(layout: Layout, entries: [Entry]) -> Bool {
+  opaque
+
   every entry in entries { is_clear(layout, entries, entry.item, entry.place) }
 }
 
@@ -114,6 +116,13 @@ pub spec fn lists(places: [Place], shape: Shape, place: Place) -> Bool {
       and listed.y == place.y
       and shape.looks_alike(place.rotation, listed.rotation)
   }
+}
+
+// The item is new, and has a clear place as things stand.
+pub spec fn goes_straight_in(layout: Layout, entries: [Entry], item: Item) -> Bool {
+  opaque
+
+  not has_id(entries, item.id) and any place: Place { is_clear(layout, entries, item, place) }
 }
 
 pub spec fn have_distinct_ids(entries: [Entry]) -> Bool {

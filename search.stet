@@ -5,7 +5,9 @@ import ./board { Board, Newcomer }
 import ./count { has_enough_cells }
 import ./form { Spot }
 import ./limits { Limits }
+import ./mask { Mask }
 import ./rearrange { rearrange }
+import ./rules { Place }
 
 // If several reasons hold, the first of them is given.
 pub type Refusal =
@@ -39,8 +41,15 @@ Refusal is Shown {
   }
 }
 
+pub spec fn has_place(board: Board, new: Newcomer, room: Mask) -> Bool {
+  new.zone < board.zones.size and any place: Place {
+    board.is_fit(new.form, place, room, board.zones[new.zone].allowed)
+  }
+}
+
 pub fn find_room(board: Board, new: Newcomer, limits: Limits) -> Arrangement fails Refusal {
   proved require new.form.is_for(board.width, board.height)
+  claim if has_place(board, new, board.free) { succeeds and result.moves.is_empty() }
 
   if fit_as_things_stand(board, new) is some(spot) { return Arrangement { spot } }
   rule_out_hopeless(board, new)
@@ -50,6 +59,7 @@ pub fn find_room(board: Board, new: Newcomer, limits: Limits) -> Arrangement fai
 
 fn fit_as_things_stand(board: Board, new: Newcomer) -> Spot? {
   proved require new.form.is_for(board.width, board.height)
+  claim if has_place(board, new, board.free) { result is not none }
 
   zone = board.zones[new.zone]
 
