@@ -127,10 +127,6 @@ pub spec fn is_spot(form: Form, spot: Spot, place: Place, width: Length) -> Bool
   }
 }
 
-pub spec fn Board.is_on(self, index: Int, cell: Int) -> Bool {
-  0 <= index < @placed.size and is_on(@placed[index], @entries[index], @width, cell)
-}
-
 spec fn is_on(placed: Placed, entry: Entry, width: Length, cell: Int) -> Bool {
   not placed.is_lifted and covers(entry.item.shape, entry.place, width, cell)
 }
@@ -178,6 +174,11 @@ pub spec fn Board.is_clear(self, item: Item, place: Place) -> Bool {
   may_lie(@layout, item, place) and every i, other in @entries {
     @placed[i].is_lifted or not is_in_the_way(other, item, place)
   }
+}
+
+// Returns the index of the item that's on a cell, or -1.
+pub spec fn Board.item_on(self, cell: Int) -> Int {
+  if 0 <= cell < @owners.size { index_of(@owners[cell]) } else { -1 }
 }
 
 pub spec fn Board.is_at_rest(self) -> Bool {

@@ -55,8 +55,15 @@ pub fn Mask.add_first(edit self, count: Size) {
   if count % 64 > 0 { @words[count / 64] |= (u64(1) << (count % 64)) - 1 }
 }
 
+// This is `count`, for proofs.
+pub spec fn Mask.total(self) -> Int {
+  opaque
+
+  range_list(0, @size()).count(cell => @holds(cell))
+}
+
 pub fn Mask.count(self) -> Size {
-  claim result == range_list(0, @size()).count(cell => @holds(cell))
+  claim result == @total()
 
   var count = 0
   for i, word in @words {
@@ -172,14 +179,32 @@ pub fn Mask.remove_all(edit self, other: Mask) {
   for i, word in other.words { @words[i] &= ~word }
 }
 
+pub spec fn Mask.meets(self, other: Mask) -> Bool {
+  any cell in 0..@size() { @holds(cell) and other.holds(cell) }
+}
+
 pub fn Mask.count_shared(self, other: Mask) -> Size {
+  claim result == range_list(0, @size()).count(cell => @holds(cell) and other.holds(cell))
+  claim (result > 0) == @meets(other)
+
   var count = 0
-  for i, word in @words { count += (word & other.words[i]).count_ones() }
+  for i, word in @words {
+    invariant count == range_list(0, 64 * i).count(cell => @holds(cell) and other.holds(cell))
+
+    both = word & other.words[i]
+    proof counts_word(both, 64 * i, 64, cell => @holds(cell) and other.holds(cell))
+    count += both.count_ones()
+  }
+
   count
 }
 
 pub fn Mask.first_shared(self, other: Mask) -> Size? {
+  claim if result is some(cell) { @holds(cell) and other.holds(cell) } else { not @meets(other) }
+
   for i, word in @words {
+    invariant every cell in 0..64 * i { not (@holds(cell) and other.holds(cell)) }
+
     both = word & other.words[i]
     if both != 0 { return i * 64 + both.trailing_zeros() }
   }
@@ -189,19 +214,71 @@ pub fn Mask.first_shared(self, other: Mask) -> Size? {
 
 // Moves this many of its allowed cells to another mask. It has to have that many.
 pub fn Mask.give(edit self, edit taker: Mask, allowed: Mask, count: Size) {
+  proved require not @meets(taker)
+  claim is_handover(old self, old taker, self, taker, allowed, count)
+  claim count > 0 or (self == old self and taker == old taker)
+
   var left = count, i = 0
   while left > 0 {
-    offered = @words[i] & allowed.words[i]
-    var kept = offered
-    while kept != 0 and left > 0 {
-      kept &= kept - 1
-      left -= 1
+    invariant 0 <= i <= @words.size
+      and 0 <= left
+      and is_handover(old self, old taker, self, taker, allowed, count - left)
+    invariant count > 0 or (self == old self and taker == old taker)
+    decreases @words.size - i
+
+    (given, given_count) = lowest_bits(@words[i] & allowed.words[i], left)
+    spec (was_giver, was_taker) = (self, taker)
+    @words[i] &= ~given
+    taker.words[i] |= given
+    prove every cell: Int {
+      is_given = has_bit(given, cell - 64 * i)
+      @holds(cell) == (was_giver.holds(cell) and not is_given)
+        and taker.holds(cell) == (was_taker.holds(cell) or is_given)
+        and (not is_given or (was_giver.holds(cell) and allowed.holds(cell)))
     }
 
-    @words[i] &= ~(offered ^ kept)
-    taker.words[i] |= offered ^ kept
+    proof gains_word(self, was_giver, given, i)
+    proof gains_word(was_taker, taker, given, i)
+    left -= given_count
     i += 1
   }
+}
+
+// Some allowed cells have gone from one mask to the other, and nothing else has changed.
+pub spec fn is_handover(
+  was_giver: Mask,
+  was_taker: Mask,
+  giver: Mask,
+  taker: Mask,
+  allowed: Mask,
+  count: Int,
+) -> Bool {
+  giver.size() == was_giver.size()
+    and taker.size() == was_taker.size()
+    and giver.total() == was_giver.total() - count
+    and taker.total() == was_taker.total() + count
+    and every cell: Int {
+      if giver.holds(cell) == was_giver.holds(cell) {
+        taker.holds(cell) == was_taker.holds(cell)
+      } else {
+        was_giver.holds(cell) and allowed.holds(cell) and taker.holds(cell)
+      }
+    }
+}
+
+// Returns up to this many of a word's bits, and how many that is.
+inline fn lowest_bits(word: u64, most: Size) -> (u64, Size) {
+  claim result.0 & ~word == 0 and result.1 == result.0.count_ones() and result.1 <= most
+
+  var kept = word, count = 0
+  while kept != 0 and count < most {
+    invariant kept & ~word == 0 and count == (word ^ kept).count_ones()
+
+    kept &= kept - 1
+    count += 1
+  }
+
+  (word ^ kept, count)
 }
 
 // The rest of this file lays a small mask, called a stamp, over a large one, with the stamp's cell

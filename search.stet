@@ -48,7 +48,7 @@ pub spec fn has_place(board: Board, new: Newcomer, room: Mask) -> Bool {
 }
 
 pub fn find_room(board: Board, new: Newcomer, limits: Limits) -> Arrangement fails Refusal {
-  proved require new.form.is_for(board.width, board.height)
+  proved require new.form.is_for(board.width, board.height) and board.is_at_rest()
   claim if has_place(board, new, board.free) { succeeds and result.moves.is_empty() }
 
   if fit_as_things_stand(board, new) is some(spot) { return Arrangement { spot } }
@@ -73,7 +73,7 @@ fn fit_as_things_stand(board: Board, new: Newcomer) -> Spot? {
 
 // Fails if there's a plain reason why no number of moves could make room.
 fn rule_out_hopeless(board: Board, new: Newcomer) fails Refusal {
-  proved require new.form.is_for(board.width, board.height)
+  proved require new.form.is_for(board.width, board.height) and board.is_at_rest()
 
   allowed = board.zones[new.zone].allowed
   avoids_pins = board.first_fit(new.form, board.loose, allowed) is not none

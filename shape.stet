@@ -1,6 +1,6 @@
 // The shapes of items, pockets and bags, and how they look when they're turned.
 
-import ./mask { Cells, Mask, cells_in_word, counts_word }
+import ./mask { Cells, Mask, cells_in_word, counts_no_more, counts_word }
 
 part proofs/shape
 

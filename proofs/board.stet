@@ -164,3 +164,28 @@ pub proof fn Board.fit_is_clear(self, form: Form, item: Item, room: Mask) {
     }
   }
 }
+
+pub proof fn Board.owns_its_cells(self, index: Size) {
+  require @is_at_rest() and index < @entries.size
+  claim every cell: Int {
+    covers(@entries[index].item.shape, @entries[index].place, @width, cell)
+      == (@item_on(cell) == index)
+  }
+}
+
+pub proof fn Board.items_are_allowed(self) {
+  claim @zones.size > 0 and every placed in @placed { placed.zone < @zones.size } by {
+    unfold are_zones(@zones, @kinds, @open_to, @layout.pockets, @cells, @width)
+  }
+
+  claim every cell: Int {
+    if @item_on(cell) >= 0 {
+      @item_on(cell) < @placed.size and @zones[@placed[@item_on(cell)].zone].allowed.holds(cell)
+    }
+  } by {
+    entry = @entries[@item_on(cell)]
+    finds_its_zone(@zones, @kinds, @open_to, @layout.pockets, @cells, @width, entry.item.kind)
+    inside_by_number(@layout.outline, entry.item.shape, entry.place)
+    pockets_by_number(@layout.pockets, entry.item, entry.place, @width, @height)
+  }
+}

@@ -137,11 +137,6 @@ proof fn quarter_turn(shape: Shape, x: Int, y: Int) {
   prove shape.holds(y, last - x, :upright) == shape.holds(x, y, :right)
 }
 
-pub proof fn counts_no_more(end: Int, later: Int, passes: fn(Int) -> Bool) {
-  require 0 <= end <= later and every cell in end..later { not passes(cell) }
-  claim range_list(0, later).count(passes) == range_list(0, end).count(passes)
-}
-
 // A shape whose area is its box's has no gaps.
 pub proof fn fills_its_box(shape: Shape) {
   require shape.area == shape.width * shape.height
