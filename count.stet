@@ -8,7 +8,8 @@
 part proofs/count
 
 import ./board { Board, Newcomer }
-import ./mask { Mask, counts_add_up }
+import ./mask { Mask }
+import ./tally { counts_by_index, counts_no_fewer, outnumbers }
 
 // The new piece, the empty cells, or all the movable pieces of one zone.
 data Holder { zone: Size, cells: Mask }
@@ -50,12 +51,17 @@ const empty = 1
 pub fn has_enough_cells(board: Board, new: Newcomer, pins: Pins) -> Bool {
   proved require board.is_at_rest()
   claim terminates
+  claim result == could_share(board, new, pins)
 
   area = new.form.shape.area
-  if board.free.count_shared(board.zones[new.zone].allowed) >= area { return true }
+  if board.free.count_shared(board.zones[new.zone].allowed) >= area {
+    proof free_cells_do(board, new, pins)
+    return true
+  }
 
   var count = Count(board, new, pins), missing = area
   while missing > 0 and count.start_round() {
+    invariant 0 <= missing and count.board == board and count.is_for(new, pins, area - missing)
     decreases missing
 
     missing -= count.gather(newcomer, missing)
@@ -64,11 +70,18 @@ pub fn has_enough_cells(board: Board, new: Newcomer, pins: Pins) -> Bool {
     }
   }
 
+  proof if missing == 0 {
+    count.gives_a_sharing(new, pins)
+  } else {
+    count.rules_out_sharing(new, pins, area - missing)
+  }
+
   missing == 0
 }
 
 fn Count.new(board: Board, new: Newcomer, pins: Pins) -> Count {
   proved require board.is_at_rest() and new.zone < board.zones.size
+  claim result.board == board and result.is_for(new, pins, 0)
 
   var holders: List<Holder> = [
     Holder { zone: new.zone, cells: board.cells.emptied() },
@@ -115,6 +128,18 @@ fn Count.new(board: Board, new: Newcomer, pins: Pins) -> Count {
   }
 
   proof board.items_are_allowed()
+  prove every i in 2..holders.size {
+    holders[i].cells.total() == need_of(board, pins, holders[i].zone)
+  } by {
+    unfold holders[i].cells.total()
+    unfold need_of(board, pins, holders[i].zone)
+  }
+
+  prove every zone, found in holder_of { found is not none or need_of(board, pins, zone) == 0 } by {
+    unfold need_of(board, pins, zone)
+  }
+
+  proof unfold holders[newcomer].cells.total()
   Count {
     board,
     depths: List<Size?>.filled(holders.size, none),
@@ -134,6 +159,54 @@ pub const unused = -2
 pub spec fn share_now(board: Board, pins: Pins, cell: Int) -> Int {
   placed = board.placed.get(board.item_on(cell)) else return unused
   if placed.is_pinned and pins == :pins_stay { unused } else { placed.zone }
+}
+
+// How many cells a zone's movable pieces have.
+pub spec fn need_of(board: Board, pins: Pins, zone: Int) -> Int {
+  opaque
+
+  range_list(0, board.cells.size()).count(cell => share_now(board, pins, cell) == zone)
+}
+
+// This has a share for each cell.
+pub spec data Sharing { shares: List<Int> }
+
+// Each cell that's given out is in play, and goes to goods that may cover it. The new piece gets as
+// many as it has, and so do each zone's movable pieces.
+pub spec fn is_enough(sharing: Sharing, board: Board, new: Newcomer, pins: Pins) -> Bool {
+  shares = sharing.shares
+  shares.size == board.cells.size()
+    and (every cell, share in shares {
+      zone = if share == for_newcomer { new.zone } else { share }
+      share == unused
+        or (0 <= zone < board.zones.size
+          and board.zones[zone].allowed.holds(cell)
+          and cells_in_play(board, pins).holds(cell))
+    })
+    and shares.count(share => share == for_newcomer) >= new.form.shape.area
+    and every zone in 0..board.zones.size {
+      shares.count(share => share == zone) >= need_of(board, pins, zone)
+    }
+}
+
+pub spec fn could_share(board: Board, new: Newcomer, pins: Pins) -> Bool {
+  opaque
+
+  any sharing: Sharing { is_enough(sharing, board, new, pins) }
+}
+
+// The new piece has got this many cells so far, and each zone has as many as it started with.
+spec fn Count.is_for(self, new: Newcomer, pins: Pins, got: Int) -> Bool {
+  @in_play == cells_in_play(@board, pins)
+    and @holders[newcomer].zone == new.zone
+    and @holders[newcomer].cells.total() == got
+    and (every i in 2..@holders.size {
+      @holders[i].cells.total() == need_of(@board, pins, @holders[i].zone)
+        and every j in 2..i { @holders[j].zone != @holders[i].zone }
+    })
+    and every zone in 0..@board.zones.size {
+      need_of(@board, pins, zone) == 0 or any i in 2..@holders.size { @holders[i].zone == zone }
+    }
 }
 
 // Whether one holder may cover any cell of another's.

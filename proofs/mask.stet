@@ -100,7 +100,7 @@ proof fn Mask.stays_empty(
 }
 
 // Where each item passes `both` just if it passes one of the other two tests, their counts add up.
-pub proof fn counts_add_up(
+proof fn counts_add_up(
   items: [Int],
   both: fn(Int) -> Bool,
   a: fn(Int) -> Bool,
