@@ -11,7 +11,7 @@ import ./rules {
   lists, follows, goes_straight_in, has_id, name_distinct_items, have_distinct_ids, is_clear,
   is_packed, is_true_of, lies_on,
 }
-import ./search { find_room }
+import ./search { find_room, is_true_reason }
 import ./shape
 
 pub type Shape = shape.Shape
@@ -116,6 +116,8 @@ pub fn Bag.obstacle(self, item: Item, place: Place) -> Obstacle? {
 // Works out what `add` would do, without doing it.
 pub fn Bag.plan(self, item: Item, limits: Limits = Limits {}) -> Plan fails ItemError | Refusal {
   claim if goes_straight_in(@layout, @entries, item) { succeeds and result.moves.is_empty() }
+  claim (fails ItemError(_)) == has_id(@entries, item.id)
+  claim if fails Refusal(reason) { is_true_reason(reason, @layout, @entries, item) }
 
   piece = @board.piece_for(item)
   @plan_for(@board.form_of(piece), @arrange(item, piece, limits))
@@ -136,6 +138,8 @@ pub fn Bag.add(edit self, take item: Item, limits: Limits = Limits {}) -> Plan
     succeeds and result.moves.is_empty()
   }
 
+  claim (fails ItemError(_)) == has_id(old @entries, old item.id)
+  claim if fails Refusal(reason) { is_true_reason(reason, @layout, @entries, old item) }
   claim if (old self).plan(old item, limits) returns planned { succeeds and result == planned }
 
   piece = @board.piece_for(item)
@@ -227,13 +231,14 @@ pub fn Bag.set_pinned(edit self, id: Int, is_pinned: Bool) fails ItemError {
 fn Bag.arrange(self, item: Item, piece: Piece, limits: Limits) -> Arrangement {
   proved require @board.is_piece(piece, item)
   claim if goes_straight_in(@layout, @entries, item) { succeeds and result.moves.is_empty() }
-  claim if succeeds { not has_id(@entries, item.id) }
+  claim (fails ItemError(_)) == has_id(@entries, item.id)
+  claim if fails Refusal(reason) { is_true_reason(reason, @layout, @entries, item) }
 
   proof unfold goes_straight_in(@layout, @entries, item)
   if @find(item.id) is not none { fail ItemError.already_in_bag(item.id) }
   form = @board.form_of(piece)
   proof @board.fit_is_clear(form, item, @board.free)
-  find_room(@board, Newcomer { form, zone: piece.zone }, limits)
+  find_room(@board, Newcomer { form, zone: piece.zone }, limits, proof_only(item))
 }
 
 fn Bag.plan_for(self, form: Form, arrangement: Arrangement) -> Plan {

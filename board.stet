@@ -76,7 +76,7 @@ pub type Board {
   usages: List<Usage> = [],
   // Zone 0 is for the kinds that no pocket takes, and zone i + 1 is for kinds[i].
   pub readonly zones: List<Zone>,
-  kinds: List<Text>,
+  pub readonly kinds: List<Text>,
   // If the bag is narrow, these are each zone's allowed cells again, with a word for each row.
   allowed_rows: List<u64>,
   // These are the bag's. The claims say that all the rest agrees with them.
@@ -85,7 +85,7 @@ pub type Board {
 }
   claim @width == @layout.outline.width and @height == @layout.outline.height
   claim @owners.size == @width * @height and @open_to.size == @owners.size
-  claim is_outline(@cells, @layout.outline)
+  claim is_outline(@cells, @layout.outline) and @owners.size <= @cells.size() <= 1 << 60
   claim are_zones(@zones, @kinds, @open_to, @layout.pockets, @cells, @width)
   claim every form in @forms { form.is_for(@width, @height) }
   claim are_counted(@usages, @forms.size, @placed)

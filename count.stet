@@ -9,6 +9,7 @@ part proofs/count
 
 import ./board { Board, Newcomer }
 import ./mask { Mask }
+import ./rules { Pins }
 import ./tally { counts_by_index, counts_no_fewer, outnumbers }
 
 // The new piece, the empty cells, or all the movable pieces of one zone.
@@ -39,8 +40,6 @@ spec fn are_holders(holders: [Holder], board: Board, in_play: Mask) -> Bool {
       }
   }
 }
-
-pub type Pins = pins_stay | pins_move
 
 // These are indexes of holders.
 const newcomer = 0
@@ -148,7 +147,7 @@ fn Count.new(board: Board, new: Newcomer, pins: Pins) -> Count {
   }
 }
 
-fn cells_in_play(board: Board, pins: Pins) -> read Mask {
+pub fn cells_in_play(board: Board, pins: Pins) -> read Mask {
   if pins == :pins_stay { board.loose } else { board.cells }
 }
 

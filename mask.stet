@@ -3,6 +3,8 @@
 
 part proofs/mask
 
+import ./tally { counts_add_up, counts_no_more }
+
 pub type Mask { words: List<u64> }
 
 Mask is Equal

@@ -1,8 +1,12 @@
 // The rules again, for cells that are numbered in reading order, as masks and the grid number them.
 // The lemmas say that the two agree.
 
-import ./rules { Item, Place, Pocket, are_apart, is_in_box, is_inside, lies_on, respects_pockets }
-import ./shape { Length, Shape, numbering }
+import ./rules {
+  Entry, Item, Layout, have_distinct_ids, is_packed, Place, Pocket, are_apart, is_in_box, is_inside,
+  lies_on, respects_pockets,
+}
+import ./shape { Length, Shape, numbering, stamps_its_area }
+import ./tally { counts_by_index }
 
 pub spec fn covers(shape: Shape, place: Place, width: Length, cell: Int) -> Bool {
   opaque
@@ -188,4 +192,82 @@ pub proof fn on_by_number(
   unfold shape.holds(x - place.x, y - place.y, place.rotation)
   unfold covers(shape, place, width, y * width + x)
   if 0 <= x < width and 0 <= y { numbering(x, y, width) }
+}
+
+pub proof fn covers_its_area(shape: Shape, place: Place, width: Length, height: Length, end: Int) {
+  require is_in_box(shape, place, width, height) and width * height <= end <= 1 << 60
+  claim range_list(0, end).count(cell => covers(shape, place, width, cell)) == shape.area
+
+  shifts(shape, place, width, height)
+  stamps_its_area(shape, place.rotation, width, corner_of(place, width), end)
+}
+
+// Returns, for each of the first cells, the index of an entry that covers it, or -1.
+pub spec fn indexes_by_cell(entries: [Entry], width: Length, end: Int) -> [Int] {
+  range_list(0, end).map(
+    cell => entries.find_where(entry => covers(entry.item.shape, entry.place, width, cell)) else -1
+  )
+}
+
+// In any packing, each item has its area in cells to itself, all of which it may cover.
+pub proof fn reads_packing(layout: Layout, entries: [Entry], end: Int) {
+  require is_packed(layout, entries) and have_distinct_ids(entries)
+  require layout.outline.width * layout.outline.height <= end <= 1 << 60
+
+  spec width = layout.outline.width
+  spec indexes = indexes_by_cell(entries, width, end)
+  claim indexes.size == end and every index in indexes { -1 <= index < entries.size }
+  claim every i, entry in entries {
+    every cell, index in indexes {
+      (index == i) == covers(entry.item.shape, entry.place, width, cell)
+        and (index != i
+          or (is_in_bag(layout.outline, cell)
+            and is_unreserved(layout.pockets, entry.item.kind, width, cell)))
+    }
+  } by {
+    reads_entry(layout, entries, end, i)
+  }
+
+  claim every i, entry in entries {
+    indexes.count(index => index == i) == entry.item.shape.area
+  } by {
+    reads_entry(layout, entries, end, i)
+  }
+}
+
+proof fn reads_entry(layout: Layout, entries: [Entry], end: Int, i: Int) {
+  require is_packed(layout, entries) and have_distinct_ids(entries) and 0 <= i < entries.size
+  require layout.outline.width * layout.outline.height <= end <= 1 << 60
+
+  spec (width, height) = (layout.outline.width, layout.outline.height)
+  spec (item, place) = (entries[i].item, entries[i].place)
+  spec indexes = indexes_by_cell(entries, width, end)
+  claim every cell, index in indexes {
+    (index == i) == covers(item.shape, place, width, cell)
+      and (index != i
+        or (is_in_bag(layout.outline, cell)
+          and is_unreserved(layout.pockets, item.kind, width, cell)))
+  }
+
+  claim indexes.count(index => index == i) == item.shape.area
+
+  unfold is_packed(layout, entries)
+  inside_by_number(layout.outline, item.shape, place)
+  pockets_by_number(layout.pockets, item, place, width, height)
+  prove every j, other in entries {
+    j == i or every cell: Int {
+      not (covers(item.shape, place, width, cell)
+        and covers(other.item.shape, other.place, width, cell))
+    }
+  } by {
+    apart_by_number(item.shape, place, other.item.shape, other.place, width, height)
+  }
+
+  entry = entries[i]
+  counts_by_index(
+    indexes,
+    index => index == i,
+    cell => covers(entry.item.shape, entry.place, width, cell),
+  )
+  covers_its_area(item.shape, place, width, height, end)
 }

@@ -125,6 +125,35 @@ pub spec fn goes_straight_in(layout: Layout, entries: [Entry], item: Item) -> Bo
   not has_id(entries, item.id) and any place: Place { is_clear(layout, entries, item, place) }
 }
 
+pub type Pins = pins_stay | pins_move
+
+// The bag's items and a new one can all have places, if any number of them may move.
+pub spec fn could_repack(layout: Layout, entries: [Entry], item: Item, pins: Pins) -> Bool {
+  opaque
+
+  any after: List<Entry> { is_repacking(after, layout, entries, item, pins) }
+}
+
+pub spec fn is_repacking(
+  after: [Entry],
+  layout: Layout,
+  entries: [Entry],
+  item: Item,
+  pins: Pins,
+) -> Bool {
+  is_packed(layout, after)
+    and after.size == entries.size + 1
+    and after[entries.size].item == item
+    and every i, was in entries {
+      after[i].item == was.item
+        and (after[i].place == was.place or not (was.is_pinned and pins == :pins_stay))
+    }
+}
+
+pub spec fn empty_cells(layout: Layout, entries: [Entry]) -> Int {
+  layout.outline.area - entries.sum(entry => entry.item.shape.area)
+}
+
 pub spec fn have_distinct_ids(entries: [Entry]) -> Bool {
   every i, a in entries {
     every j, b in entries { i == j or a.item.id != b.item.id }

@@ -2,12 +2,13 @@
 
 import ./attempt { Arrangement }
 import ./board { Board, Newcomer }
-import ./count { has_enough_cells }
+import ./count { could_share, has_enough_cells }
 import ./form { Spot }
 import ./limits { Limits }
 import ./mask { Mask }
 import ./rearrange { rearrange }
-import ./rules { Place }
+import ./reasons { counts_empty_cells, legal_places_fit, repacking_needs_cells, stands_for }
+import ./rules { Entry, Item, Layout, Place, could_repack, empty_cells, is_inside, may_lie }
 
 // If several reasons hold, the first of them is given.
 pub type Refusal =
@@ -47,12 +48,48 @@ pub spec fn has_place(board: Board, new: Newcomer, room: Mask) -> Bool {
   }
 }
 
-pub fn find_room(board: Board, new: Newcomer, limits: Limits) -> Arrangement fails Refusal {
+// A reason for refusing an item that's new to the bag is true. The last two only say that the
+// search found no way, which isn't proved.
+pub spec fn is_true_reason(reason: Refusal, layout: Layout, entries: [Entry], item: Item) -> Bool {
+  opaque
+
+  missing = item.shape.area - empty_cells(layout, entries)
+  match reason {
+    :too_big => every place: Place {
+      not ((item.can_rotate or place.rotation == :upright)
+        and is_inside(layout.outline, item.shape, place))
+    }
+    :pockets_in_the_way => every place: Place { not may_lie(layout, item, place) }
+    :full(count) => count == missing > 0
+    :only_pockets_left => missing <= 0 and not could_repack(layout, entries, item, :pins_move)
+    :pins_in_the_way => missing <= 0 and not could_repack(layout, entries, item, :pins_stay)
+    :too_scattered | :out_of_steps => missing <= 0
+  }
+}
+
+// The reasons that come after the count of cells agree with it.
+pub spec fn agrees_with_count(reason: Refusal, board: Board, new: Newcomer) -> Bool {
+  match reason {
+    :only_pockets_left => not could_share(board, new, :pins_move)
+    :pins_in_the_way => could_share(board, new, :pins_move) or could_share(board, new, :pins_stay)
+    :too_scattered | :out_of_steps =>
+      could_share(board, new, :pins_stay) and has_place(board, new, board.loose)
+    else => true
+  }
+}
+
+pub fn find_room(board: Board, new: Newcomer, limits: Limits, item: ProofOnly<Item>) -> Arrangement
+    fails Refusal {
   proved require new.form.is_for(board.width, board.height) and board.is_at_rest()
+  proved require stands_for(new, item, board)
   claim if has_place(board, new, board.free) { succeeds and result.moves.is_empty() }
+  claim if fails Refusal(reason) {
+    is_true_reason(reason, board.layout, board.entries, item)
+      and agrees_with_count(reason, board, new)
+  }
 
   if fit_as_things_stand(board, new) is some(spot) { return Arrangement { spot } }
-  rule_out_hopeless(board, new)
+  rule_out_hopeless(board, new, item)
   found = rearrange(board, new, limits) catch _ { fail :out_of_steps }
   found else fail :too_scattered
 }
@@ -72,8 +109,26 @@ fn fit_as_things_stand(board: Board, new: Newcomer) -> Spot? {
 }
 
 // Fails if there's a plain reason why no number of moves could make room.
-fn rule_out_hopeless(board: Board, new: Newcomer) fails Refusal {
+fn rule_out_hopeless(board: Board, new: Newcomer, item: ProofOnly<Item>) fails Refusal {
   proved require new.form.is_for(board.width, board.height) and board.is_at_rest()
+  proved require stands_for(new, item, board)
+  claim if fails Refusal(reason) {
+    is_true_reason(reason, board.layout, board.entries, item)
+      and agrees_with_count(reason, board, new)
+  }
+
+  claim if succeeds {
+    item.shape.area <= empty_cells(board.layout, board.entries)
+      and could_share(board, new, :pins_stay)
+      and has_place(board, new, board.loose)
+  }
+
+  proof {
+    legal_places_fit(board, new, item)
+    counts_empty_cells(board)
+    repacking_needs_cells(board, new, item, :pins_stay)
+    repacking_needs_cells(board, new, item, :pins_move)
+  }
 
   allowed = board.zones[new.zone].allowed
   avoids_pins = board.first_fit(new.form, board.loose, allowed) is not none

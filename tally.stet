@@ -1,4 +1,4 @@
-// Lemmas about counting, for lists that give each cell a label.
+// Lemmas about counting cells, and lists that give each cell a label.
 
 pub proof fn counts_by_index(labels: [Int], is_chosen: fn(Int) -> Bool, is_on: fn(Int) -> Bool) {
   require every cell, label in labels { is_chosen(label) == is_on(cell) }
@@ -53,4 +53,20 @@ pub proof fn counts_no_fewer(a: [Int], b: [Int], is_chosen: fn(Int) -> Bool) {
   claim a.count(is_chosen) <= b.count(is_chosen)
 
   if a.size > 0 { counts_no_fewer(a[..a.size - 1], b[..b.size - 1], is_chosen) }
+}
+
+// Where each item passes `both` just if it passes one of the other two tests, their counts add up.
+pub proof fn counts_add_up(
+  items: [Int],
+  both: fn(Int) -> Bool,
+  a: fn(Int) -> Bool,
+  b: fn(Int) -> Bool,
+) {
+  require every item in items { Int(both(item)) == Int(a(item)) + Int(b(item)) }
+  claim items.count(both) == items.count(a) + items.count(b)
+}
+
+pub proof fn counts_no_more(end: Int, later: Int, passes: fn(Int) -> Bool) {
+  require 0 <= end <= later and every cell in end..later { not passes(cell) }
+  claim range_list(0, later).count(passes) == range_list(0, end).count(passes)
 }

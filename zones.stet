@@ -29,7 +29,7 @@ pub spec fn is_outline(cells: Mask, outline: Shape) -> Bool {
 }
 
 pub fn cells_in_outline(outline: Shape) -> Mask {
-  claim is_outline(result, outline)
+  claim is_outline(result, outline) and outline.width * outline.height <= result.size() <= 1 << 60
 
   var cells = Mask.new(outline.width * outline.height + margin)
   if outline.area == outline.width * outline.height {
@@ -49,6 +49,7 @@ pub fn cells_in_outline(outline: Shape) -> Mask {
       if _rest.is_left(n) { is_in_bag(outline, n) }
     }
 
+    invariant outline.width * outline.height <= cells.size() <= 1 << 60
     invariant every n: Int {
       cells.holds(n) == (is_in_bag(outline, n) and not _rest.is_left(n))
     }

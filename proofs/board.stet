@@ -189,3 +189,20 @@ pub proof fn Board.items_are_allowed(self) {
     pockets_by_number(@layout.pockets, entry.item, entry.place, @width, @height)
   }
 }
+
+pub proof fn Board.knows_zone(self, kind: Text) {
+  spec zone = zone_of(@kinds, kind)
+  claim 0 <= zone < @zones.size and is_zone(@zones[zone], kind, @layout.pockets, @cells, @width)
+
+  finds_its_zone(@zones, @kinds, @open_to, @layout.pockets, @cells, @width, kind)
+}
+
+pub proof fn Board.loose_unless_pinned(self, cell: Int) {
+  require @cells.holds(cell) and 0 <= cell < @cells.size()
+
+  spec index = @item_on(cell)
+  claim index < @placed.size and @loose.holds(cell) == (index < 0 or not @placed[index].is_pinned)
+  claim index < 0
+    or (covers(@entries[index].item.shape, @entries[index].place, @width, cell)
+      and @placed[index].is_pinned == @entries[index].is_pinned)
+}

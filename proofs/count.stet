@@ -19,7 +19,7 @@ proof fn fewer_are_deeper(before: [Size?], depths: [Size?], taker: Int, depth: S
   claim count_from(depths, depth + 1) < count_from(before, depth)
 }
 
-proof fn is_a_sharing(sharing: Sharing, board: Board, new: Newcomer, pins: Pins) {
+pub proof fn is_a_sharing(sharing: Sharing, board: Board, new: Newcomer, pins: Pins) {
   require is_enough(sharing, board, new, pins)
   claim could_share(board, new, pins)
 }

@@ -1,4 +1,4 @@
-// Facts about the bits of words, and about counting them.
+// Facts about the bits of words.
 
 part of mask
 
@@ -99,17 +99,6 @@ proof fn Mask.stays_empty(
   claim @are_corners(found, allowed, stamp, block, to)
 }
 
-// Where each item passes `both` just if it passes one of the other two tests, their counts add up.
-proof fn counts_add_up(
-  items: [Int],
-  both: fn(Int) -> Bool,
-  a: fn(Int) -> Bool,
-  b: fn(Int) -> Bool,
-) {
-  require every item in items { Int(both(item)) == Int(a(item)) + Int(b(item)) }
-  claim items.count(both) == items.count(a) + items.count(b)
-}
-
 proof fn gains_word(less: Mask, more: Mask, word: u64, index: Int) {
   require less.size() == more.size() and 0 <= index < less.words.size
   require every cell in 0..less.size() {
@@ -129,9 +118,4 @@ proof fn gains_word(less: Mask, more: Mask, word: u64, index: Int) {
   counts_no_more(0, 64 * index, cell => has_bit(word, cell - 64 * index))
   counts_word(word, 64 * index, 64, cell => has_bit(word, cell - 64 * index))
   counts_no_more(64 * index + 64, less.size(), cell => has_bit(word, cell - 64 * index))
-}
-
-pub proof fn counts_no_more(end: Int, later: Int, passes: fn(Int) -> Bool) {
-  require 0 <= end <= later and every cell in end..later { not passes(cell) }
-  claim range_list(0, later).count(passes) == range_list(0, end).count(passes)
 }

@@ -151,3 +151,81 @@ pub proof fn fills_its_box(shape: Shape) {
     unfold shape.holds(cell % shape.width, cell / shape.width, :upright)
   }
 }
+
+// However a shape is turned and shifted, it's on as many cells as its area.
+pub proof fn stamps_its_area(
+  shape: Shape,
+  rotation: Rotation,
+  row_size: Length,
+  corner: Int,
+  end: Int,
+) {
+  require shape.turned_width(rotation) <= row_size and 0 <= corner <= 1 << 60 and end <= 1 << 60
+  require every n: Int {
+    if shape.stamps(rotation, row_size, n) { corner + n < end }
+  }
+
+  claim range_list(0, end).count(cell => shape.stamps(rotation, row_size, cell - corner))
+    == shape.area
+
+  stamps_its_first(shape, rotation, row_size, corner, end, shape.width * shape.height)
+  prove every cell in 0..end {
+    shape.stamps(rotation, row_size, cell - corner)
+      == shape.stamps_below(rotation, row_size, cell - corner, shape.width * shape.height)
+  } by {
+    unfold shape.holds((cell - corner) % row_size, (cell - corner) / row_size, rotation)
+  }
+}
+
+spec fn Shape.stamps_below(
+  self,
+  rotation: Rotation,
+  row_size: Length,
+  cell: Int,
+  end: Int,
+) -> Bool {
+  @stamps(rotation, row_size, cell) and 0 <= @source(rotation, row_size, cell) < end
+}
+
+proof fn stamps_its_first(
+  shape: Shape,
+  rotation: Rotation,
+  row_size: Length,
+  corner: Int,
+  end: Int,
+  count: Int,
+) {
+  require shape.turned_width(rotation) <= row_size
+    and 0 <= corner <= 1 << 60
+    and end <= 1 << 60
+    and 0 <= count <= shape.width * shape.height
+  require every n: Int {
+    if shape.stamps(rotation, row_size, n) { corner + n < end }
+  }
+
+  decreases count
+  claim range_list(0, end)
+      .count(cell => shape.stamps_below(rotation, row_size, cell - corner, count))
+    == range_list(0, count).count(cell => shape.has_number(cell))
+
+  if count == 0 { return }
+  last = count - 1
+  stamps_its_first(shape, rotation, row_size, corner, end, last)
+  if shape.has_number(last) {
+    lands(shape, rotation, row_size, last)
+    stride = stride_of(shape.width, shape.height, rotation, row_size)
+    count_differs_at(
+      range_list(0, end),
+      corner + stride.origin + last * stride.across + (last / shape.width) * stride.next_row,
+      cell => shape.stamps_below(rotation, row_size, cell - corner, last),
+      cell => shape.stamps_below(rotation, row_size, cell - corner, count),
+    )
+  } else {
+    prove every cell in 0..end {
+      shape.stamps_below(rotation, row_size, cell - corner, last)
+        == shape.stamps_below(rotation, row_size, cell - corner, count)
+    } by {
+      unfold shape.holds((cell - corner) % row_size, (cell - corner) / row_size, rotation)
+    }
+  }
+}
