@@ -1,6 +1,5 @@
 // Compares what the shortcut finds out about a bag with a plain list of corners.
 
-import ./form { Spot }
 import ./probe { Probe }
 import ./profile { profile_of }
 import ./reach { Reach }
