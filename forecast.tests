@@ -53,6 +53,18 @@ test "trying each item alone costs what's forecast" {
       new = listing_of(scene.form, new_corners, [index], false)
       own = listing_of(scene.form_at(index), scene.corners_of(index), [index], true)
       worst += worst_case(scene, new, [own], true)
+
+      // A profile's slack could hide a slip, so the bound is also tried on exact counts.
+      exact = Profile {
+        ..profile_at(groups, index),
+        own_corners: i32(own.spots),
+        listing: i32(own.steps),
+      }
+
+      expect new.spots == 0
+        or worst_case(scene, new, [own], true)
+          <= forecast.most_for_opener(exact) + forecast.most_for_singles(1)
+
       if new.spots > 0 {
         for_openers += forecast.most_for_opener(profile_at(groups, index))
       }

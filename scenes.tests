@@ -5,6 +5,7 @@ import random { Rng }
 import ./backpack { Bag, Item, Place, Pocket, Shape }
 import ./board { Board, Newcomer }
 import ./form { Form, Spot }
+import ./tests/pictures { bag_of, item }
 import ./tests/samples { any_shape }
 
 pub data Scene { board: Board, form: Form, zone: Size }
@@ -26,7 +27,8 @@ pub fn scene_of(bag: Bag, item: Item) -> Scene? {
 }
 
 // The bags to draw. Their items' boxes are mostly up to `longest` cells each way.
-pub data Style { width: Int, height: Int, kind_count: Int, longest: Int }
+// Below those rows there may be more, which one pinned item fills.
+pub data Style { width: Int, height: Int, kind_count: Int, longest: Int, pinned_rows: Int = 0 }
 
 // A few are sticks that are too long for a tile.
 fn any_goods(edit rng: Rng, id: Int, style: Style) -> Item {
@@ -50,9 +52,20 @@ fn any_pocket(edit rng: Rng, style: Style) -> Pocket {
 
 // Some bags are left half empty, and some are nearly full.
 pub fn any_scenes(edit rng: Rng, style: Style) -> List<Scene> {
-  outline = any_shape(edit rng, style.width, style.height, if rng.below(3) == 0 { 90 } else { 100 })
+  outline = if style.pinned_rows > 0 {
+    Shape.rectangle(style.width, style.height + style.pinned_rows)
+  } else {
+    any_shape(edit rng, style.width, style.height, if rng.below(3) == 0 { 90 } else { 100 })
+  }
+
   pockets = List.filled_by(rng.below(2 * style.kind_count - 1), _ => any_pocket(edit rng, style))
   var bag = Bag(outline, pockets), misses_left = 1 + rng.below(8)
+  if style.pinned_rows > 0 {
+    block = Item { id: 0, shape: Shape.rectangle(style.width, style.pinned_rows), kind: "0" }
+    bag.put(block, Place { x: 0, y: style.height }) catch _ { return [] }
+    bag.set_pinned(0, true) catch _ { panic("it's in the bag") }
+  }
+
   while misses_left > 0 {
     item = any_goods(edit rng, bag.entries.size, style)
     place = rng.choice(bag.fits(item)) else {
@@ -79,10 +92,44 @@ const styles = [
   (Style { width: 64, height: 3, kind_count: 2, longest: 3 }, 6),
 ]
 
+// Each letter is a kind that it takes.
+fn strip(letters: Str, x: Int, width: Int) -> Pocket {
+  kinds = letters.bytes.map(letter => "{Char(letter)}")
+  Pocket { shape: Shape.rectangle(width, 1), place: Place { x, y: 0 }, kinds }
+}
+
+fn drawn_scene(picture: Str, new: Str, pockets: [Pocket] = []) -> Scene {
+  scene_of(bag_of(picture, pockets), item('n', new)) else panic("it doesn't fit as things stand")
+}
+
+// In each, one pair makes room, and only just gets through the sieve. Chance seldom draws these.
+pub fn close_calls() -> List<Scene> {
+  [
+    // b only shifts, and a needs its own pocket beside b.
+    drawn_scene("aa.XXX.bb.", "###", [strip("ab", 7, 2), strip("a", 9, 1)]),
+    // They change places, and the new item needs its own pocket beside a.
+    drawn_scene("aaa.XXXXbb.", "##", [strip("n", 3, 1), strip("ab", 8, 3)]),
+    // Only b is long enough to touch both.
+    drawn_scene("aa.bbbb", "#", [strip("b", 2, 1), strip("ab", 3, 4)]),
+    // They change places, and a is too long for a tile.
+    drawn_scene("aaaaaaaaa.X.bbbbbbbb", "##", [strip("ab", 11, 9)]),
+  ]
+}
+
+// In each, every rotation of an item has nearly as many corners as there are free cells.
+fn roomy_scenes() -> List<Scene> {
+  [
+    // These wrap around the bag's edge.
+    drawn_scene("aaX/aXX/XXX" + "/.X.".repeat(12), "##/#."),
+    // It's in two parts, and far from the free cells.
+    drawn_scene("aXaXXXX/XXXXXXX" + "/.......".repeat(7), "########"),
+  ]
+}
+
 // A test that calls this runs once for each style.
 pub fn sample_scenes() -> List<Scene> {
   (style, bag_count) = each(styles)
-  var rng = random.new(1), scenes = List<Scene>()
+  var rng = random.new(1), scenes = close_calls() + roomy_scenes()
   for _ in 0..bag_count { scenes.append(any_scenes(edit rng, style)) }
   scenes
 }

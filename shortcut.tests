@@ -2,7 +2,7 @@
 
 import random { Rng }
 import ./backpack { Bag, Item, Place, Shape }
-import ./scenes { Scene, sample_scenes, scene_of }
+import ./scenes { Scene, Style, any_scenes, sample_scenes, scene_of }
 import ./tests/pictures { shape }
 import ./turns { try_in_turn }
 
@@ -142,4 +142,30 @@ test "a bag may have 32,000 cells" {
     crowd_out(edit rng, bag, Item { id: -1, shape: Shape.rectangle(16, 3) }, 12),
     height == 500,
   )
+}
+
+test "in a bag that's too large to scan for each opener, the steps are still counted exactly" {
+  set_time_limit(120s)
+  style = Style { width: each(5, 12), height: 12, kind_count: 2, longest: 3, pinned_rows: 2600 }
+  var rng = random.new(1), endings = List<Text>()
+  for _ in 0..30 {
+    endings.append(any_scenes(edit rng, style).map(scene => expect_foreseen(scene)))
+  }
+
+  expect_range(endings, true)
+}
+
+// Each of 1,344 dominoes is an opener, and it takes two of them to make room.
+test "with too many pairs to list, the walk takes over" {
+  var bag = Bag(Shape.rectangle(63, 64))
+  for id in 0..21 * 64 {
+    bag.put(
+      Item { id, shape: shape("##"), can_rotate: false },
+      Place { x: id % 21 * 3, y: id / 21 },
+    )
+  }
+
+  item = Item { id: -1, shape: shape("###"), can_rotate: false }
+  expect scene_of(bag, item).map(scene => expect_foreseen(scene)) == "unsure"
+  expect bag.plan(item).moves.size == 2
 }

@@ -3,7 +3,7 @@
 
 import ./attempt { Attempts }
 import ./profile { all_profiles }
-import ./scenes { Scene, sample_scenes }
+import ./scenes { Scene, close_calls, sample_scenes }
 import ./tags { Tags }
 
 // Returns how many single items, and how many pairs, make room.
@@ -57,4 +57,8 @@ test "every item and every pair that makes room gets through the filters" {
   set_time_limit(120s)
   counts = sample_scenes().map(scene => expect_none_missed(scene))
   expect counts.sum(count => count.0) >= 20 and counts.sum(count => count.1) >= 20
+}
+
+test "so does a pair that only one of a filter's clauses allows" {
+  for scene in close_calls() { expect expect_none_missed(scene) == (0, 1) }
 }
