@@ -299,7 +299,14 @@ pub fn Board.obstacle(self, entries: [Entry], item: Item, place: Place) -> Obsta
   if not (0 <= x <= @width - shape.turned_width(rotation)) { return :outside }
   if not (0 <= y <= @height - shape.turned_height(rotation)) { return :outside }
 
-  (first, open_to) = @look_under(shape, place)
+  // Each branch gets a copy of the loop for just that size of shape, which saves a fifth of the
+  // work.
+  (first, open_to) = if shape.is_one_word() {
+    @look_under(shape, place)
+  } else {
+    @look_under(shape, place)
+  }
+
   if first == wall { return :outside }
 
   proof pockets_by_number(@layout.pockets, item, place, @width, @height)

@@ -266,15 +266,19 @@ internal type TurnedCells {
   row_size: Length,
   upright: Cells,
   stride: Stride,
-  // If the shape is small, this finds a cell's row. Otherwise it's 0, and the rows are counted off.
-  reciprocal: Int,
-  row: Size = 0,
-  row_end: Size,
+  is_one_word: Bool,
+  // If it's one word, this finds a cell's row. Otherwise the rows are counted off.
+  reciprocal: u16,
+  row: ProofOnly<Int> = proof_only(0),
+  row_origin: Int,
+  row_end: Int,
 }
   claim @shape.turned_width(@rotation) <= @row_size
   claim @stride == stride_of(@shape.width, @shape.height, @rotation, @row_size)
-  claim @reciprocal == if @shape.large is none { reciprocals[@shape.width] } else { 0 }
-  claim @row_end == (@row + 1) * @shape.width
+  claim @is_one_word == (@shape.large is none)
+    and (not @is_one_word or @reciprocal == reciprocals[@shape.width])
+  claim 0 <= @row < @shape.height and @row_end == (@row + 1) * @shape.width
+  claim @row_origin == @stride.origin + @row * @stride.next_row
   claim every cell: Int {
     if @upright.is_left(cell) { @shape.has_number(cell) and cell >= @row_end - @shape.width }
   }
@@ -300,13 +304,16 @@ internal inline fn Shape.cells(self, rotation: Rotation, row_size: Length) -> Tu
   claim every cell: Int { result.is_left(cell) == @stamps(rotation, row_size, cell) }
   claim result.left() == @area
 
+  stride = stride_of(@width, @height, rotation, row_size)
   TurnedCells {
     shape: self,
     rotation,
     row_size,
     upright: if @large is some(cells) { cells.cells() } else { cells_in_word(@word) },
-    stride: stride_of(@width, @height, rotation, row_size),
+    stride,
+    is_one_word: @is_one_word(),
     reciprocal: if @large is none { reciprocals[@width] } else { 0 },
+    row_origin: stride.origin,
     row_end: @width,
   }
 }
@@ -348,35 +355,30 @@ pub TurnedCells is Iterator {
       each => before.is_left(each),
       each => @upright.is_left(each),
     )
-    var row = (cell * @reciprocal) >> 12
-    if @reciprocal == 0 {
-      while cell >= @row_end {
-        invariant @row_end == (@row + 1) * @shape.width and cell >= @row_end - @shape.width
-
-        (@row, @row_end) = (@row + 1, @row_end + @shape.width)
-      }
-
-      row = @row
-    }
-
-    prove row == cell / @shape.width by {
-      if @reciprocal == 0 {
-        numbering(cell - row * @shape.width, row, @shape.width)
-      } else {
-        reciprocal_divides(cell, @shape.width)
-      }
-    }
-
     proof lands(@shape, @rotation, @row_size, cell)
-    @stride.origin + cell * @stride.across + row * @stride.next_row
+    if @is_one_word {
+      proof reciprocal_divides(cell, @shape.width)
+      return @stride.origin
+        + cell * @stride.across
+        + ((cell * @reciprocal) >> 12) * @stride.next_row
+    }
+
+    while cell >= @row_end {
+      invariant 0 <= @row < @shape.height
+        and @row_end == (@row + 1) * @shape.width
+        and cell >= @row_end - @shape.width
+      invariant @row_origin == @stride.origin + @row * @stride.next_row
+
+      (@row_origin, @row_end) = (@row_origin + @stride.next_row, @row_end + @shape.width)
+      @row = proof_only(@row + 1)
+    }
+
+    proof numbering(cell - @row * @shape.width, @row, @shape.width)
+    @row_origin + cell * @stride.across
   }
 }
 
-internal inline fn Shape.each_cell(self, rotation: Rotation, row_size: Length, visit: fn(Int)) {
-  require @turned_width(rotation) <= row_size
-
-  for cell in @cells(rotation, row_size) { visit(cell) }
-}
+internal inline fn Shape.is_one_word(self) -> Bool { @large is none }
 
 // Returns the first rotation that looks like this one.
 internal fn Shape.first_alike(self, rotation: Rotation) -> Rotation {

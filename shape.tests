@@ -76,7 +76,7 @@ test "the cells that are visited are those that a shape has, on both sides of a 
   shape = if width * height > 3 { Shape.parse("#." + block.picture()[2..]) } else { block }
   for rotation in Rotation.all {
     var cells = Set<Int>()
-    shape.each_cell(rotation, 100, cell => { cells.add(cell) })
+    for cell in shape.cells(rotation, 100) { cells.add(cell) }
     expect cells.size == shape.area
     for cell in cells { expect shape.has(cell % 100, cell / 100, rotation) }
   }
