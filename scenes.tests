@@ -112,7 +112,7 @@ pub fn close_calls() -> List<Scene> {
     // Only b is long enough to touch both.
     drawn_scene("aa.bbbb", "#", [strip("b", 2, 1), strip("ab", 3, 4)]),
     // They change places, and a is too long for a tile.
-    drawn_scene("aaaaaaaaa.X.bbbbbbbb", "##", [strip("ab", 11, 9)]),
+    drawn_scene("aaaaaaaaa.X.bbbbbbbb", "##", [strip("a", 11, 1), strip("ab", 12, 8)]),
   ]
 }
 

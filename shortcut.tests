@@ -155,6 +155,19 @@ test "in a bag that's too large to scan for each opener, the steps are still cou
   expect_range(endings, true)
 }
 
+// Each square is an opener with nowhere to go, but for wrapping around onto a domino. The one cell
+// far below makes the bag's box large.
+test "there, a corner that only wraps around onto another item is still charged for" {
+  var bag = Bag(shape("###./##../...#/#..#/#.../..../".repeat(30) + "/".repeat(7700) + "#"))
+  for i in 0..30 {
+    bag.put(Item { id: 2 * i, shape: shape("##/##") }, Place { x: 0, y: 6 * i })
+    bag.put(Item { id: 2 * i + 1, shape: shape("#/#") }, Place { x: 0, y: 6 * i + 3 })
+  }
+
+  item = Item { id: -1, shape: shape("###") }
+  expect scene_of(bag, item).map(scene => expect_foreseen(scene)) == "0 moved"
+}
+
 // Each of 1,344 dominoes is an opener, and it takes two of them to make room.
 test "with too many pairs to list, the walk takes over" {
   var bag = Bag(Shape.rectangle(63, 64))
