@@ -8,8 +8,8 @@ import ./board { Board, Newcomer, Piece }
 import ./form { Form }
 import ./limits as search_limits
 import ./rules {
-  lists, follows, goes_straight_in, has_id, name_distinct_items, have_distinct_ids, is_clear,
-  is_packed, is_true_of, lies_on,
+  follows, goes_straight_in, has_id, have_distinct_ids, is_clear, is_packed, is_true_of, lies_on,
+  lists, name_distinct_items,
 }
 import ./search { find_room, is_true_reason }
 import ./shape

@@ -11,12 +11,12 @@ import ./numbered {
 }
 import ./rules {
   Entry, Item, Layout, Obstacle, Place, are_apart, have_distinct_ids, is_clear, is_in_box,
-  is_in_the_way, is_inside, is_packed, is_true_of, lies_on, lists, may_lie, respects_pockets,
+  is_in_the_way, is_inside, is_packed, is_true_of, lies_on, lists, may_lie,
 }
-import ./shape { Length, Rotation, Shape, fills_its_box, numbering }
+import ./shape { Length, Shape, fills_its_box, numbering }
 import ./zones {
-  Zone, ZoneSet, cells_in_outline, every_zone, is_outline, kinds_in, zone_set, zones_by_cell,
-  zones_of, are_zones, is_zone, zone_of, finds_its_zone,
+  Zone, ZoneSet, are_zones, cells_in_outline, every_zone, finds_its_zone, is_outline, is_zone,
+  kinds_in, zone_of, zone_set, zones_by_cell, zones_of,
 }
 
 // An item that's in the bag. Its form and its zone are indexes of the board's.

@@ -139,10 +139,6 @@ pub Cells is Iterator {
   }
 }
 
-pub inline fn Mask.each_cell(self, visit: fn(Size)) {
-  for cell in @cells() { visit(cell) }
-}
-
 // Returns an empty mask of the same size.
 pub fn Mask.emptied(self) -> Mask {
   claim result.size() == @size()

@@ -2,7 +2,7 @@
 // The lemmas say that the two agree.
 
 import ./rules {
-  Entry, Item, Layout, have_distinct_ids, is_packed, Place, Pocket, are_apart, is_in_box, is_inside,
+  Entry, Item, Layout, Place, Pocket, are_apart, have_distinct_ids, is_in_box, is_inside, is_packed,
   lies_on, respects_pockets,
 }
 import ./shape { Length, Shape, numbering, stamps_its_area }

@@ -5,7 +5,7 @@ import ./count {
   Sharing, cells_in_play, could_share, for_newcomer, is_a_sharing, need_of, share_now, unused,
 }
 import ./numbered {
-  covers, covers_its_area, indexes_by_cell, is_in_bag, inside_by_number, pockets_by_number,
+  covers, covers_its_area, indexes_by_cell, inside_by_number, is_in_bag, pockets_by_number,
   reads_packing,
 }
 import ./rules {

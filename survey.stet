@@ -60,7 +60,7 @@ pub fn Survey.new<T: Tag + Ordered + Plain>(
   if board.zones.size > zones_told_apart {
     var barred = copy board.cells
     barred.remove_all(board.zones[newcomer.zone].allowed)
-    barred.each_cell(cell => tags.close(cell))
+    for cell in barred.cells() { tags.close(cell) }
   }
 
   survey.find_openers(board, newcomer.form, tags)

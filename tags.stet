@@ -246,8 +246,8 @@ pub inline fn Tags.each_hole(edit self, visit: fn(Hole), visit_side: fn(Hole, u1
   // A cell is closed as it joins the queue, which has room for one more store that isn't kept.
   var queue = List.filled(board.free.count() + 1, 0), number: u16 = 0
   edit tags = @tags[..]
-  board.free.each_cell(seed => {
-    if tags[width + seed] == closed { return }
+  for seed in board.free.cells() {
+    if tags[width + seed] == closed { continue }
     queue[0] = width + seed
     tags[width + seed] = closed
     var open = 0, zones: ZoneSet = 0, next = 0, size = 1
@@ -271,7 +271,7 @@ pub inline fn Tags.each_hole(edit self, visit: fn(Hole), visit_side: fn(Hole, u1
     for at in queue[..size] {
       each_side(at, width, side => visit_side(hole, number, tags[side].number()))
     }
-  })
+  }
 }
 
 inline fn each_side(cell: Int, width: Int, visit: fn(Int)) {

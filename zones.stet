@@ -2,7 +2,7 @@
 
 import ./mask { Mask, margin }
 import ./numbered { covers, is_in_bag, is_unreserved, takes }
-import ./rules { Layout, Pocket, lies_on }
+import ./rules { Layout, Pocket }
 import ./shape { Length, Shape, fills_its_box, numbering }
 
 // The cells that one kind of item may cover, and those of them that are in pockets.
