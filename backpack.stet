@@ -11,8 +11,9 @@ import ./rules {
   follows, goes_straight_in, has_id, have_distinct_ids, is_clear, is_packed, is_true_of, lies_on,
   lists, name_distinct_items,
 }
-import ./search { find_room, is_true_reason }
+import ./search { agrees_with_count, find_room, is_true_reason }
 import ./shape
+import ./zones { zone_of }
 
 pub type Shape = shape.Shape
 pub type Rotation = shape.Rotation
@@ -117,7 +118,9 @@ pub fn Bag.obstacle(self, item: Item, place: Place) -> Obstacle? {
 pub fn Bag.plan(self, item: Item, limits: Limits = Limits {}) -> Plan fails ItemError | Refusal {
   claim if goes_straight_in(@layout, @entries, item) { succeeds and result.moves.is_empty() }
   claim (fails ItemError(_)) == has_id(@entries, item.id)
-  claim if fails Refusal(reason) { is_true_reason(reason, @layout, @entries, item) }
+  claim if fails Refusal(reason) {
+    is_true_reason(reason, @layout, @entries, item) and @count_agrees(reason, item)
+  }
 
   piece = @board.piece_for(item)
   @plan_for(@board.form_of(piece), @arrange(item, piece, limits))
@@ -139,7 +142,10 @@ pub fn Bag.add(edit self, take item: Item, limits: Limits = Limits {}) -> Plan
   }
 
   claim (fails ItemError(_)) == has_id(old @entries, old item.id)
-  claim if fails Refusal(reason) { is_true_reason(reason, @layout, @entries, old item) }
+  claim if fails Refusal(reason) {
+    is_true_reason(reason, @layout, @entries, old item) and @count_agrees(reason, old item)
+  }
+
   claim if (old self).plan(old item, limits) returns planned { succeeds and result == planned }
 
   piece = @board.piece_for(item)
@@ -228,11 +234,24 @@ pub fn Bag.set_pinned(edit self, id: Int, is_pinned: Bool) fails ItemError {
   proof @board.is_packed_at_rest()
 }
 
+spec fn Bag.count_agrees(self, reason: Refusal, item: Item) -> Bool {
+  opaque
+
+  any form: Form {
+    form.suits(item) and agrees_with_count(reason, @board, Newcomer {
+      form,
+      zone: zone_of(@board.kinds, item.kind),
+    })
+  }
+}
+
 fn Bag.arrange(self, item: Item, piece: Piece, limits: Limits) -> Arrangement {
   proved require @board.is_piece(piece, item)
   claim if goes_straight_in(@layout, @entries, item) { succeeds and result.moves.is_empty() }
   claim (fails ItemError(_)) == has_id(@entries, item.id)
-  claim if fails Refusal(reason) { is_true_reason(reason, @layout, @entries, item) }
+  claim if fails Refusal(reason) {
+    is_true_reason(reason, @layout, @entries, item) and @count_agrees(reason, item)
+  }
 
   proof unfold goes_straight_in(@layout, @entries, item)
   if @find(item.id) is not none { fail ItemError.already_in_bag(item.id) }
