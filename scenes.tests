@@ -116,13 +116,19 @@ pub fn close_calls() -> List<Scene> {
   ]
 }
 
-// In each, every rotation of an item has nearly as many corners as there are free cells.
+// In each, an item has so many corners that a bound has little slack.
 fn roomy_scenes() -> List<Scene> {
+  (squares, slots) = ("bbXccXddXeeXffXggXhhXiiXjjXkkXllXmmX", ".a." + "X.".repeat(12))
   [
-    // These wrap around the bag's edge.
+    // Those of every rotation wrap around the bag's edge.
     drawn_scene("aaX/aXX/XXX" + "/.X.".repeat(12), "##/#."),
     // It's in two parts, and far from the free cells.
     drawn_scene("aXaXXXX/XXXXXXX" + "/.......".repeat(7), "########"),
+    // Its stamp has more words than any of a dozen squares', so its spots cost more to try.
+    drawn_scene(
+      "{squares}{slots}/".repeat(2) + List.filled(4, "X".repeat(36) + slots).join("/"),
+      "###/###",
+    ),
   ]
 }
 
