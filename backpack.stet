@@ -253,7 +253,6 @@ fn Bag.arrange(self, item: Item, piece: Piece, limits: Limits) -> Arrangement {
     is_true_reason(reason, @layout, @entries, item) and @count_agrees(reason, item)
   }
 
-  proof unfold goes_straight_in(@layout, @entries, item)
   if @find(item.id) is not none { fail ItemError.already_in_bag(item.id) }
   form = @board.form_of(piece)
   proof @board.fit_is_clear(form, item, @board.free)
@@ -291,7 +290,6 @@ fn make_way(edit board: Board, edit entries: List<Entry>, arrangement: Arrangeme
 
   spec lifted = arrangement.moves.map(move => move.0)
   for i, (index, _) in arrangement.moves {
-    invariant board.placed.size == entries.size
     invariant every k, placed in board.placed { placed.is_lifted == lifted[..i].has(k) }
     invariant every k in 0..i {
       not entries[lifted[k]].is_pinned and every j in 0..k { lifted[j] != lifted[k] }
@@ -303,7 +301,6 @@ fn make_way(edit board: Board, edit entries: List<Entry>, arrangement: Arrangeme
   }
 
   for i, (index, _) in arrangement.moves {
-    invariant board.entries == entries
     invariant every k, placed in board.placed { placed.is_lifted == lifted[i..].has(k) }
     invariant every k, was in old entries { lifted[..i].has(k) or entries[k] == was }
     invariant every j in 0..i {

@@ -6,8 +6,7 @@ part fits, proofs/board
 import ./form { Bounds, Form, Spot, Stamp, Turn }
 import ./mask { Mask, block_size, cells_in, has_cell }
 import ./numbered {
-  apart_by_number, corner_of, covers, inside_by_number, is_unreserved, on_by_number,
-  pockets_by_number, shifts,
+  apart_by_number, corner_of, covers, inside_by_number, is_unreserved, pockets_by_number, shifts,
 }
 import ./rules {
   Entry, Item, Layout, Obstacle, Place, are_apart, have_distinct_ids, is_clear, is_in_box,
@@ -278,7 +277,6 @@ pub fn Board.item_at(self, x: Int, y: Int) -> Size? {
         and covers(entry.item.shape, entry.place, @width, y * @width + x))
   } by {
     unfold is_inside(@layout.outline, entry.item.shape, entry.place)
-    on_by_number(entry.item.shape, entry.place, @width, @height, x, y)
   }
 
   if not (0 <= x < @width and 0 <= y < @height) { return none }
@@ -312,7 +310,6 @@ pub fn Board.obstacle(self, entries: [Entry], item: Item, place: Place) -> Obsta
   proof pockets_by_number(@layout.pockets, item, place, @width, @height)
   proof finds_its_zone(@zones, @kinds, @open_to, @layout.pockets, @cells, @width, item.kind)
   if open_to != every_zone and not @is_allowed(item, place) { return :reserved }
-  prove may_lie(@layout, item, place)
 
   proof @owns_what_it_meets(shape, place)
   if first == nobody { return none }
@@ -351,9 +348,6 @@ inline fn Board.look_under(self, shape: Shape, place: Place) -> (u32, ZoneSet) {
           and (open_to != every_zone or @open_to[cell] == every_zone)
       }
     }
-
-    invariant lowest == u32.max_value()
-      or any cell, owner in @owners { covers(shape, place, @width, cell) and owner == lowest + 1 }
 
     lowest = min(lowest, @owners[corner + offset] -% 1)
     open_to &= @open_to[corner + offset]
@@ -410,11 +404,6 @@ fn Board.next_under(self, shape: Shape, place: Place, after: Size) -> Size? {
     invariant every n: Int {
       if _rest.is_left(n) { shape.stamps(place.rotation, @width, n) }
     }
-
-    invariant next == @placed.size
-      or (after < next < @placed.size and any cell, owner in @owners {
-        covers(shape, place, @width, cell) and index_of(owner) == next
-      })
 
     invariant next < @placed.size or every cell, owner in @owners {
       if covers(shape, place, @width, cell) {
@@ -509,13 +498,13 @@ fn Board.keep(edit self, take form: Form, fingerprint: u64) -> Size {
   claim result < @forms.size and @forms[result] == old form
 
   if @usages.find_where(usage => usage.users == 0) is some(index) {
+    // No item's stamps change, since none has this form.
     prove every placed in @placed { placed.form != index }
     @forms[index] = form
     @usages[index].fingerprint = fingerprint
     return index
   }
 
-  prove @placed.count(placed => placed.form == @forms.size) == 0
   @forms.push(form)
   @usages.push(Usage { fingerprint })
   @forms.size - 1
@@ -591,7 +580,6 @@ pub fn Board.put_down(edit self, index: Size, place: Place) {
   }
 
   form = @forms[@placed[index].form]
-  proof unfold is_inside(@layout.outline, form.shape, place)
   @placed[index].spot = spot_of(form, place, @width, @height)
   @placed[index].bounds = bounds_of(form.shape, place)
   @entries = proof_only(@entries.with_item_at(index, Entry { ..@entries[index], place }))

@@ -122,23 +122,16 @@ fn Count.new(board: Board, new: Newcomer, pins: Pins) -> Count {
       holders.push(Holder { zone: placed.zone, cells: board.cells.emptied() })
     }
 
-    proof board.owns_its_cells(index)
     board.lift(edit holders[holder].cells, index)
   }
 
   proof board.items_are_allowed()
   prove every i in 2..holders.size {
     holders[i].cells.total() == need_of(board, pins, holders[i].zone)
-  } by {
-    unfold holders[i].cells.total()
-    unfold need_of(board, pins, holders[i].zone)
   }
 
-  prove every zone, found in holder_of { found is not none or need_of(board, pins, zone) == 0 } by {
-    unfold need_of(board, pins, zone)
-  }
+  prove every zone, found in holder_of { found is not none or need_of(board, pins, zone) == 0 }
 
-  proof unfold holders[newcomer].cells.total()
   Count {
     board,
     depths: List<Size?>.filled(holders.size, none),
@@ -343,7 +336,6 @@ fn Count.gather(edit self, taker: Size, wanted: Size) -> Size {
     proof unfold can_take(@holders, @board, taker, giver)
     if usable == 0 { continue }
 
-    proof fewer_are_deeper(old @depths, @depths, taker, depth)
     spared = @gather(giver, min(usable, wanted - got))
     @hand_over(giver, taker, spared)
     got += spared

@@ -90,15 +90,9 @@ pub simd fn Board.all_fits(self, form: Form, room: Mask, allowed: Mask) -> List<
 
   var places = List<Place>()
   for index, stamp in form.stamps() {
-    invariant every place in places { @is_fit(form, place, room, allowed) }
-    invariant every done in 0..index {
-      every at in 0..@owners.size { @is_accounted_for(places, form, done, at, room, allowed) }
-    }
-
     var block = 0
     while block <= @owners.size - stamp.span {
       invariant block % 64 == 0
-      invariant every place in places { @is_fit(form, place, room, allowed) }
       invariant every done in 0..index + 1 {
         every at in 0..if done < index { @owners.size } else { block } {
           @is_accounted_for(places, form, done, at, room, allowed)
@@ -113,7 +107,6 @@ pub simd fn Board.all_fits(self, form: Form, room: Mask, allowed: Mask) -> List<
           if _rest.is_left(n) { has_cell(corners, n) }
         }
 
-        invariant every place in places { @is_fit(form, place, room, allowed) }
         invariant every at in block..block + block_size {
           _rest.is_left(at - block) or @is_accounted_for(places, form, index, at, room, allowed)
         }
@@ -124,7 +117,6 @@ pub simd fn Board.all_fits(self, form: Form, room: Mask, allowed: Mask) -> List<
         }
       }
 
-      prove every place in before { places.has(place) }
       block += block_size
     }
   }

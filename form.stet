@@ -142,12 +142,7 @@ pub fn Form.new(item: Item, bag_width: Length, bag_height: Length) -> Form {
       or every i in form.slots[index].start..words.size { words[i] == 0 }
 
     Stamp { rotation, start, end, .. } = form.slots[index]
-    spec before = words
     draw(edit words[start..end], item.shape, rotation, bag_width)
-    prove every done in 0..index {
-      stamp = form.slots[done]
-      words[stamp.start..stamp.end] == before[stamp.start..stamp.end]
-    }
 
     if is_small {
       form.widths[index] = u8(form.slots[index].width)
@@ -175,16 +170,9 @@ inline fn measured(item: Item, bag_width: Length, bag_height: Length) -> Form {
   var form = Form { shape, can_rotate: item.can_rotate, is_joined: shape.is_surely_joined() }
   var word_count = 0
   for turn in 0..if item.can_rotate { shape.distinct_rotations } else { 1 } {
-    invariant are_in_order(form.slots, form.count)
     invariant every index in 0..form.count {
       form.slots[index].end <= word_count
         and form.is_boxed(form.slots[index], bag_width, bag_height)
-    }
-
-    invariant every done in 0..turn {
-      if form.may_lie(Rotation.all[done], bag_width, bag_height) {
-        any index in 0..form.count { form.slots[index].rotation == Rotation.all[done] }
-      }
     }
 
     rotation = Rotation.all[turn]
@@ -339,10 +327,7 @@ pub proof fn Form.has_rotation(self, rotation: Rotation, bag_width: Length, bag_
   require @is_for(bag_width, bag_height) and @may_lie(rotation, bag_width, bag_height)
   claim any stamp in @stamps() { @shape.looks_alike(rotation, stamp.rotation) }
 
-  unfold @is_for(bag_width, bag_height)
   first_alike_is_alike(@shape, rotation)
-  turn = Int(rotation) & (@shape.distinct_rotations - 1)
-  prove 0 <= turn < @shape.distinct_rotations and Rotation.all[turn] == @shape.first_alike(rotation)
 }
 
 // The rotation has to fit in the bag.

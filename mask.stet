@@ -69,8 +69,6 @@ pub fn Mask.count(self) -> Size {
 
   var count = 0
   for i, word in @words {
-    invariant count == range_list(0, 64 * i).count(cell => @holds(cell))
-
     proof counts_word(word, 64 * i, 64, cell => @holds(cell))
     count += word.count_ones()
   }
@@ -201,8 +199,6 @@ pub fn Mask.first_shared(self, other: Mask) -> Size? {
   claim if result is some(cell) { @holds(cell) and other.holds(cell) } else { not @meets(other) }
 
   for i, word in @words {
-    invariant every cell in 0..64 * i { not (@holds(cell) and other.holds(cell)) }
-
     both = word & other.words[i]
     if both != 0 { return i * 64 + both.trailing_zeros() }
   }
@@ -221,7 +217,6 @@ pub fn Mask.give(edit self, edit taker: Mask, allowed: Mask, count: Size) {
     invariant 0 <= i <= @words.size
       and 0 <= left
       and is_handover(old self, old taker, self, taker, allowed, count - left)
-    invariant count > 0 or (self == old self and taker == old taker)
     decreases @words.size - i
 
     (given, given_count) = lowest_bits(@words[i] & allowed.words[i], left)
@@ -295,11 +290,6 @@ pub fn Mask.add_stamp(edit self, stamp: [u64], at: Size) {
   }
 
   for i, word in stamp {
-    invariant every cell: Size {
-      @holds(cell)
-        == ((old self).holds(cell) or (cell - at < 64 * i and has_cell(stamp, cell - at)))
-    }
-
     (low, high) = shifted(word, at % 64)
     @words[at / 64 + i] |= low
     @words[at / 64 + i + 1] |= high
@@ -313,11 +303,6 @@ pub fn Mask.remove_stamp(edit self, stamp: [u64], at: Size) {
   }
 
   for i, word in stamp {
-    invariant every cell: Size {
-      @holds(cell)
-        == ((old self).holds(cell) and not (cell - at < 64 * i and has_cell(stamp, cell - at)))
-    }
-
     (low, high) = shifted(word, at % 64)
     @words[at / 64 + i] &= ~low
     @words[at / 64 + i + 1] &= ~high
@@ -340,10 +325,6 @@ pub fn fill_stamp(edit grid: [u32], stamp: [u64], value: u32) {
   }
 
   for i, word in stamp {
-    invariant every cell in 0..grid.size {
-      grid[cell] == if cell < 64 * i and has_cell(stamp, cell) { value } else { (old grid)[cell] }
-    }
-
     var rest = word
     while rest != 0 {
       invariant every k in 0..64 { has_bit(word, k) or not has_bit(rest, k) }
@@ -409,13 +390,8 @@ pub inline fn Mask.corners(self, allowed: Mask, stamp: [u64], block: Size) -> [u
     var low = [u64(0); lanes], high = [u64(0); lanes]
     for k in 0..lanes { low[k] = room[k] & zone[k] }
     for k in 0..lanes { high[k] = (room[k + 1] & zone[k + 1]) <<% 1 }
-    prove every k in 0..lanes {
-      low[k] == room[k] & zone[k] and high[k] == (room[k + 1] & zone[k + 1]) <<% 1
-    }
 
     var cells = word
-    proof skips_to_lowest(word, 0)
-    proof @passes_gaps(fits, allowed, stamp, 64 * start, 64 * i, 64 * i + cells.trailing_zeros())
     while cells != 0 {
       invariant every k in cells.trailing_zeros()..64 { has_bit(cells, k) == has_bit(word, k) }
       invariant @are_corners(fits, allowed, stamp, 64 * start, 64 * i + cells.trailing_zeros())
@@ -445,21 +421,9 @@ pub inline fn Mask.corners(self, allowed: Mask, stamp: [u64], block: Size) -> [u
 
       cells &= cells - 1
       proof skips_to_lowest(cells, cell + 1)
-      proof @passes_gaps(
-        fits,
-        allowed,
-        stamp,
-        64 * start,
-        64 * i + cell + 1,
-        64 * i + cells.trailing_zeros(),
-      )
     }
 
-    if live_lanes(fits) == 0 {
-      prove every n in 0..block_size { not has_cell(fits, n) }
-      proof @stays_empty(fits, allowed, stamp, 64 * start, 64 * i + 64, 64 * stamp.size)
-      return fits
-    }
+    if live_lanes(fits) == 0 { return fits }
   }
 
   fits

@@ -39,46 +39,16 @@ pub proof fn shifts(shape: Shape, place: Place, width: Length, height: Length) {
   claim 0 <= corner < width * height
   claim every cell: Int {
     covers(shape, place, width, cell) == shape.stamps(place.rotation, width, cell - corner)
-  } by {
-    shifts_cell(shape, place, width, height, cell)
   }
 
   claim every cell: Int {
     if covers(shape, place, width, cell) { corner <= cell < width * height }
-  } by {
-    shifts_cell(shape, place, width, height, cell)
   }
 
   claim every n: Int {
     if shape.stamps(place.rotation, width, n) {
       corner + n < width * height and covers(shape, place, width, corner + n)
     }
-  } by {
-    shifts_cell(shape, place, width, height, corner + n)
-  }
-}
-
-proof fn shifts_cell(shape: Shape, place: Place, width: Length, height: Length, cell: Int) {
-  require is_in_box(shape, place, width, height)
-
-  spec n = cell - corner_of(place, width)
-  claim covers(shape, place, width, cell) == shape.stamps(place.rotation, width, n)
-  claim if covers(shape, place, width, cell) { cell < width * height }
-
-  unfold covers(shape, place, width, cell)
-  if covers(shape, place, width, cell) {
-    (x, y) = (cell % width - place.x, cell / width - place.y)
-    unfold shape.holds(x, y, place.rotation)
-    numbering(x, y, width)
-    prove n == y * width + x
-    prove cell / width < height
-  }
-
-  if shape.stamps(place.rotation, width, n) {
-    (x, y) = (n % width + place.x, n / width + place.y)
-    unfold shape.holds(n % width, n / width, place.rotation)
-    numbering(x, y, width)
-    prove cell == y * width + x
   }
 }
 
@@ -88,9 +58,6 @@ proof fn numbers(shape: Shape, place: Place, width: Length, height: Length, x: I
   spec cell = y * width + x
   claim 0 <= cell < width * height and cell % width == x and cell / width == y
   claim covers(shape, place, width, cell)
-
-  unfold shape.holds(x - place.x, y - place.y, place.rotation)
-  numbering(x, y, width)
 }
 
 pub proof fn apart_by_number(
@@ -109,22 +76,11 @@ pub proof fn apart_by_number(
 
   claim are_apart(a, a_place, b, b_place) == is_apart
 
-  unfold are_apart(a, a_place, b, b_place)
   if is_apart {
     prove every x: Int, y: Int {
       not (lies_on(a, a_place, x, y) and lies_on(b, b_place, x, y))
     } by {
       numbers(a, a_place, width, height, x, y)
-      unfold covers(b, b_place, width, y * width + x)
-    }
-  }
-
-  if are_apart(a, a_place, b, b_place) {
-    prove every cell: Int {
-      not (covers(a, a_place, width, cell) and covers(b, b_place, width, cell))
-    } by {
-      unfold covers(a, a_place, width, cell)
-      unfold covers(b, b_place, width, cell)
     }
   }
 }
@@ -137,20 +93,11 @@ pub proof fn inside_by_number(outline: Shape, shape: Shape, place: Place) {
 
   claim is_inside(outline, shape, place) == (is_boxed and is_on_bag)
 
-  unfold is_inside(outline, shape, place)
   if is_boxed and is_on_bag {
     prove every x: Int, y: Int {
       if lies_on(shape, place, x, y) { outline.holds(x, y, :upright) }
     } by {
       numbers(shape, place, outline.width, outline.height, x, y)
-    }
-  }
-
-  if is_inside(outline, shape, place) {
-    prove every cell: Int {
-      if covers(shape, place, outline.width, cell) { is_in_bag(outline, cell) }
-    } by {
-      unfold covers(shape, place, outline.width, cell)
     }
   }
 }
@@ -175,23 +122,6 @@ pub proof fn pockets_by_number(
   } by {
     apart_by_number(item.shape, place, pocket.shape, pocket.place, width, height)
   }
-}
-
-pub proof fn on_by_number(
-  shape: Shape,
-  place: Place,
-  width: Length,
-  height: Length,
-  x: Int,
-  y: Int,
-) {
-  require is_in_box(shape, place, width, height)
-  claim lies_on(shape, place, x, y)
-    == (0 <= x < width and 0 <= y < height and covers(shape, place, width, y * width + x))
-
-  unfold shape.holds(x - place.x, y - place.y, place.rotation)
-  unfold covers(shape, place, width, y * width + x)
-  if 0 <= x < width and 0 <= y { numbering(x, y, width) }
 }
 
 pub proof fn covers_its_area(shape: Shape, place: Place, width: Length, height: Length, end: Int) {

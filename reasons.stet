@@ -31,8 +31,6 @@ pub proof fn legal_places_fit(board: Board, new: Newcomer, item: Item) {
       and board.is_fit(new.form, place, board.cells, board.zones[new.zone].allowed)
         == may_lie(board.layout, item, place)
   } by {
-    unfold board.is_fit(new.form, place, board.cells, board.cells)
-    unfold board.is_fit(new.form, place, board.cells, board.zones[new.zone].allowed)
     inside_by_number(board.layout.outline, item.shape, place)
     if is_inside(board.layout.outline, item.shape, place) {
       pockets_by_number(board.layout.pockets, item, place, board.width, board.height)
@@ -71,11 +69,8 @@ pub proof fn counts_empty_cells(board: Board) {
   covers_its_area(outline, corner, board.width, board.height, end)
   prove every cell in 0..end {
     covers(outline, corner, board.width, cell) == board.cells.holds(cell)
-  } by {
-    unfold covers(outline, corner, board.width, cell)
   }
 
-  unfold board.free.total()
   counts_add_up(
     range_list(0, end),
     cell => covers(outline, corner, board.width, cell),
@@ -91,15 +86,7 @@ proof fn adds_up_areas(entries: [Entry], indexes: [Int], count: Int) {
   claim indexes.count(index => 0 <= index < count)
     == entries[..count].sum(entry => entry.item.shape.area)
 
-  if count > 0 {
-    adds_up_areas(entries, indexes, count - 1)
-    counts_add_up(
-      indexes,
-      index => 0 <= index < count,
-      index => 0 <= index < count - 1,
-      index => index == count - 1,
-    )
-  }
+  if count > 0 { adds_up_areas(entries, indexes, count - 1) }
 }
 
 // Any rearrangement shares the cells out, and leaves the new item a place among those in play.
@@ -112,8 +99,6 @@ pub proof fn repacking_needs_cells(board: Board, new: Newcomer, item: Item, pins
     }
   }
 
-  board.knows_zone(item.kind)
-  unfold could_repack(board.layout, board.entries, item, pins)
   prove every after: List<Entry> {
     if is_repacking(after, board.layout, board.entries, item, pins) {
       could_share(board, new, pins)
@@ -204,7 +189,4 @@ proof fn meets_need(board: Board, pins: Pins, then: [Int], zone: Int) {
     index => 0 <= index < count and share_of(board, pins, index) == zone,
     cell => share_now(board, pins, cell) == zone,
   )
-  unfold need_of(board, pins, zone)
-  prove then.map(index => share_of(board, pins, index)).count(share => share == zone)
-    == then.count(index => 0 <= index < count and share_of(board, pins, index) == zone)
 }

@@ -211,7 +211,6 @@ fn Shape.looks_the_same(self, rotation: Rotation) -> Bool {
   prove every x: Int, y: Int {
     if @holds(x, y, rotation) { @holds(x, y, :upright) }
   } by {
-    unfold @holds(x, y, rotation)
     numbering(x, y, @width)
     prove @stamps(rotation, @width, y * @width + x)
   }
@@ -364,9 +363,6 @@ pub TurnedCells is Iterator {
     }
 
     while cell >= @row_end {
-      invariant 0 <= @row < @shape.height
-        and @row_end == (@row + 1) * @shape.width
-        and cell >= @row_end - @shape.width
       invariant @row_origin == @stride.origin + @row * @stride.next_row
 
       (@row_origin, @row_end) = (@row_origin + @stride.next_row, @row_end + @shape.width)

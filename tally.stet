@@ -35,6 +35,8 @@ pub proof fn outnumbers(
 
   if low < high {
     outnumbers(a, b, is_chosen, low, high - 1, one)
+
+    // Each count is that of the lower labels, plus that of the last.
     takes_off_the_last(a, is_chosen, low, high - 1)
     takes_off_the_last(b, is_chosen, low, high - 1)
   }

@@ -40,8 +40,6 @@ pub fn cells_in_outline(outline: Shape) -> Mask {
 
   prove every n: Int {
     if is_in_bag(outline, n) { n < outline.width * outline.height }
-  } by {
-    unfold outline.holds(n % outline.width, n / outline.width, :upright)
   }
 
   for cell in outline.cells(:upright, outline.width) {
@@ -49,7 +47,6 @@ pub fn cells_in_outline(outline: Shape) -> Mask {
       if _rest.is_left(n) { is_in_bag(outline, n) }
     }
 
-    invariant outline.width * outline.height <= cells.size() <= 1 << 60
     invariant every n: Int {
       cells.holds(n) == (is_in_bag(outline, n) and not _rest.is_left(n))
     }
@@ -154,16 +151,11 @@ fn cells_of(pocket: Pocket, width: Length, height: Length) -> Mask {
         and 0 <= cell / width - place.y < shape.turned_height(place.rotation)
     }
   } by {
-    unfold covers(shape, place, width, cell)
     unfold shape.holds(cell % width - place.x, cell / width - place.y, place.rotation)
   }
 
   if place.x >= width or place.y >= height { return cells }
   for y in max(place.y, 0)..min(place.y + shape.turned_height(place.rotation), height) {
-    invariant every cell in 0..width * height {
-      cells.holds(cell) == (cell / width < y and covers(shape, place, width, cell))
-    }
-
     for x in max(place.x, 0)..min(place.x + shape.turned_width(place.rotation), width) {
       invariant every cell in 0..width * height {
         cells.holds(cell)
@@ -171,8 +163,6 @@ fn cells_of(pocket: Pocket, width: Length, height: Length) -> Mask {
             and covers(shape, place, width, cell))
       }
 
-      proof numbering(x, y, width)
-      proof unfold covers(shape, place, width, y * width + x)
       if shape.has(x - place.x, y - place.y, place.rotation) { cells.add(y * width + x) }
     }
   }
@@ -206,10 +196,6 @@ pub fn zones_by_cell(zones: [Zone], cells: Mask, cell_count: Size) -> List<ZoneS
     for cell in zone.pockets.cells() {
       invariant every n: Int {
         if _rest.is_left(n) { i > 0 }
-      }
-
-      invariant every n, set in open_to {
-        if reserved.holds(n) { (set & 1) == 0 }
       }
 
       open_to[cell] |= zone_set(i)

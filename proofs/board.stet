@@ -8,9 +8,7 @@ proof fn spot_is_place(form: Form, spot: Spot, place: Place, width: Length, heig
   require form.shape.looks_alike(place.rotation, form.stamps()[spot.stamp].rotation)
   claim is_spot(form, spot, place, width)
 
-  form.has_stamp(spot.stamp, width, height)
   shifts(form.shape, place, width, height)
-  unfold is_spot(form, spot, place, width)
 }
 
 // An item's stamp is on the cells of its entry, which are in the bag.
@@ -29,9 +27,6 @@ pub proof fn Board.stamp_is_on(self, index: Size) {
       0 <= cell < @owners.size and @cells.holds(cell)
     }
   }
-
-  unfold is_spot(@forms[placed.form], placed.spot, entry.place, @width)
-  inside_by_number(@layout.outline, entry.item.shape, entry.place)
 }
 
 // A shape meets an item just if that owns one of its cells.
@@ -72,11 +67,6 @@ proof fn closes_the_gap(board: Board, index: Size, owners: [u32]) {
   )
   claim is_grid(owners, placed, entries, board.cells, board.width)
   claim is_free(board.free, owners) and is_loose(board.loose, owners)
-
-  prove every i in 0..placed.size {
-    was = if i < index { i } else { i + 1 }
-    placed[i] == board.placed[was] and entries[i] == board.entries[was]
-  }
 }
 
 // A cell has only one owner, so no two items share one.
@@ -85,7 +75,6 @@ pub proof fn Board.is_packed_at_rest(self) {
   claim is_packed(@layout, @entries)
 
   prove every entry in @entries { is_clear(@layout, @entries, entry.item, entry.place) } by {
-    inside_by_number(@layout.outline, entry.item.shape, entry.place)
     @owns_what_it_meets(entry.item.shape, entry.place)
   }
 }
@@ -103,10 +92,7 @@ proof fn Board.stamp_fit_is_fit(
 
   place = @place_of(form, Spot { stamp, at })
   form.has_stamp(stamp, @width, @height)
-  prove at == corner_of(place, @width)
-  prove place.y + form.stamps()[stamp].height <= @height
   shifts(form.shape, place, @width, @height)
-  unfold @is_fit(form, place, room, allowed)
 }
 
 proof fn Board.fit_is_stamp_fit(self, form: Form, place: Place, room: Mask, allowed: Mask) {
@@ -119,7 +105,6 @@ proof fn Board.fit_is_stamp_fit(self, form: Form, place: Place, room: Mask, allo
       and @is_stamp_fit(form, index, at, room, allowed)
   }
 
-  unfold @is_fit(form, place, room, allowed)
   shifts(form.shape, place, @width, @height)
   numbering(place.x, place.y, @width)
   form.has_rotation(place.rotation, @width, @height)
@@ -127,7 +112,6 @@ proof fn Board.fit_is_stamp_fit(self, form: Form, place: Place, room: Mask, allo
       is some(index) {
     form.has_stamp(index, @width, @height)
     prove @keeps_inside(form.stamps()[index], at)
-    prove @is_stamp_fit(form, index, at, room, allowed)
   }
 }
 
@@ -156,7 +140,6 @@ pub proof fn Board.fit_is_clear(self, form: Form, item: Item, room: Mask) {
   prove every place: Place {
     @is_fit(form, place, room, @zones[zone].allowed) == is_clear(@layout, @entries, item, place)
   } by {
-    unfold @is_fit(form, place, room, @zones[zone].allowed)
     inside_by_number(@layout.outline, item.shape, place)
     if is_in_box(item.shape, place, @width, @height) {
       pockets_by_number(@layout.pockets, item, place, @width, @height)
@@ -165,18 +148,8 @@ pub proof fn Board.fit_is_clear(self, form: Form, item: Item, room: Mask) {
   }
 }
 
-pub proof fn Board.owns_its_cells(self, index: Size) {
-  require @is_at_rest() and index < @entries.size
-  claim every cell: Int {
-    covers(@entries[index].item.shape, @entries[index].place, @width, cell)
-      == (@item_on(cell) == index)
-  }
-}
-
 pub proof fn Board.items_are_allowed(self) {
-  claim @zones.size > 0 and every placed in @placed { placed.zone < @zones.size } by {
-    unfold are_zones(@zones, @kinds, @open_to, @layout.pockets, @cells, @width)
-  }
+  claim @zones.size > 0 and every placed in @placed { placed.zone < @zones.size }
 
   claim every cell: Int {
     if @item_on(cell) >= 0 {
@@ -185,7 +158,6 @@ pub proof fn Board.items_are_allowed(self) {
   } by {
     entry = @entries[@item_on(cell)]
     finds_its_zone(@zones, @kinds, @open_to, @layout.pockets, @cells, @width, entry.item.kind)
-    inside_by_number(@layout.outline, entry.item.shape, entry.place)
     pockets_by_number(@layout.pockets, entry.item, entry.place, @width, @height)
   }
 }

@@ -12,13 +12,6 @@ proof fn Count.leads_back(self, holder: Int, depth: Size) {
   }
 }
 
-proof fn fewer_are_deeper(before: [Size?], depths: [Size?], taker: Int, depth: Size) {
-  require depths.size == before.size
-    and every i, was in before { depths[i] == was or depths[i] is none }
-  require 0 <= taker < before.size and before[taker] == depth
-  claim count_from(depths, depth + 1) < count_from(before, depth)
-}
-
 pub proof fn is_a_sharing(sharing: Sharing, board: Board, new: Newcomer, pins: Pins) {
   require is_enough(sharing, board, new, pins)
   claim could_share(board, new, pins)
@@ -46,11 +39,6 @@ proof fn free_cells_do(board: Board, new: Newcomer, pins: Pins) {
     })
 
   board.items_are_allowed()
-  counts_by_index(
-    shares,
-    share => share == for_newcomer,
-    cell => board.free.holds(cell) and open.holds(cell),
-  )
   prove every zone in 0..board.zones.size {
     shares.count(share => share == zone) == need_of(board, pins, zone)
   } by {
@@ -89,7 +77,6 @@ proof fn Count.counts_its_share(self, holder: Int, new: Newcomer, pins: Pins, go
   claim @shares().count(share => share == @share_of(holder)) == @holders[holder].cells.total()
 
   cells = @holders[holder].cells
-  unfold cells.total()
   counts_by_index(@shares(), share => share == @share_of(holder), cell => cells.holds(cell))
 }
 

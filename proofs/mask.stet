@@ -28,8 +28,6 @@ proof fn skips_to_lowest(word: u64, from: Int) {
   require 0 <= from <= 64 and every k in 0..from { not has_bit(word, k) }
   claim from <= word.trailing_zeros() <= 64 and (word == 0) == (word.trailing_zeros() == 64)
   claim every k in 0..word.trailing_zeros() { not has_bit(word, k) }
-
-  if word != 0 { lowest_bit(word) }
 }
 
 proof fn shifts_down(
@@ -53,20 +51,6 @@ proof fn shifts_down(
       })
 }
 
-proof fn Mask.passes_gaps(
-  self,
-  found: [u64],
-  allowed: Mask,
-  stamp: [u64],
-  block: Int,
-  from: Int,
-  to: Int,
-) {
-  require 0 <= from <= to and @are_corners(found, allowed, stamp, block, from)
-  require every cell in from..to { not has_cell(stamp, cell) }
-  claim @are_corners(found, allowed, stamp, block, to)
-}
-
 proof fn Mask.passes_cell(
   self,
   before: [u64],
@@ -85,20 +69,6 @@ proof fn Mask.passes_cell(
   claim @are_corners(found, allowed, stamp, block, cell + 1)
 }
 
-proof fn Mask.stays_empty(
-  self,
-  found: [u64],
-  allowed: Mask,
-  stamp: [u64],
-  block: Int,
-  from: Int,
-  to: Int,
-) {
-  require from <= to and @are_corners(found, allowed, stamp, block, from)
-  require every n in 0..block_size { not has_cell(found, n) }
-  claim @are_corners(found, allowed, stamp, block, to)
-}
-
 proof fn gains_word(less: Mask, more: Mask, word: u64, index: Int) {
   require less.size() == more.size() and 0 <= index < less.words.size
   require every cell in 0..less.size() {
@@ -107,8 +77,6 @@ proof fn gains_word(less: Mask, more: Mask, word: u64, index: Int) {
 
   claim more.total() == less.total() + word.count_ones()
 
-  unfold more.total()
-  unfold less.total()
   counts_add_up(
     range_list(0, less.size()),
     cell => more.holds(cell),

@@ -11,8 +11,6 @@ pub proof fn numbering(x: Int, y: Int, width: Int) {
 proof fn reciprocal_divides(cell: Int, width: Int) {
   require 0 <= cell < 64 and 1 <= width <= 64
   claim reciprocals[width] > 0 and (cell * reciprocals[width]) >> 12 == cell / width
-
-  cases width
 }
 
 // The stride takes each cell to the one number that it's the source of.
@@ -32,10 +30,8 @@ proof fn lands(shape: Shape, rotation: Rotation, row_size: Length, cell: Int) {
   (column, row) = (cell % shape.width, cell / shape.width)
   prove 0 <= row < shape.height
   (x, y) = turned(shape, column, row, rotation)
-  prove number == y * row_size + x by { cases rotation }
-  prove shape.number_at(x, y, rotation) == cell by { cases rotation }
-  prove shape.holds(x, y, rotation)
-  numbering(x, y, row_size)
+  prove number == y * row_size + x
+  prove shape.number_at(x, y, rotation) == cell
   prove every other: Int {
     if shape.stamps(rotation, row_size, other) and shape.source(rotation, row_size, other) == cell {
       other == number
@@ -60,14 +56,10 @@ proof fn turns_back(shape: Shape, x: Int, y: Int, rotation: Rotation) {
   spec cell = shape.number_at(x, y, rotation)
   claim turned(shape, cell % shape.width, cell / shape.width, rotation) == (x, y)
 
-  unfold shape.holds(x, y, rotation)
-  if rotation == :upright { numbering(x, y, shape.width) }
-  if rotation == :right { numbering(y, shape.height - 1 - x, shape.width) }
+  // The prover finds the other rotations' columns and rows by itself.
   if rotation == :upside_down {
     numbering(shape.width - 1 - x, shape.height - 1 - y, shape.width)
   }
-
-  if rotation == :left { numbering(shape.width - 1 - y, x, shape.width) }
 }
 
 proof fn reversed_is_upside_down(shape: Shape) {
@@ -82,9 +74,6 @@ proof fn reversed_is_upside_down(shape: Shape) {
     prove every x: Int, y: Int {
       if shape.holds(x, y, :upside_down) { shape.holds(x, y, :upright) }
     } by {
-      unfold shape.holds(x, y, :upside_down)
-      unfold shape.holds(x, y, :upright)
-      prove shape.number_at(x, y, :upside_down) == size - 1 - shape.number_at(x, y, :upright)
       reversed_bit(shape.word, size, shape.number_at(x, y, :upright))
     }
   }
@@ -103,10 +92,7 @@ pub proof fn first_alike_is_alike(shape: Shape, rotation: Rotation) {
     shape.holds(x, y, rotation) == shape.holds(x, y, shape.first_alike(rotation))
   } by {
     if 0 <= x < shape.turned_width(rotation) and 0 <= y < shape.turned_height(rotation) {
-      if shape.distinct_rotations < 4 {
-        half_turn(shape, x, y)
-        half_turn(shape, y, bottom - x)
-      }
+      if shape.distinct_rotations < 4 { half_turn(shape, y, bottom - x) }
 
       if shape.distinct_rotations == 1 { quarter_turn(shape, x, y) }
     }
@@ -145,11 +131,6 @@ pub proof fn fills_its_box(shape: Shape) {
   }
 
   prove every cell in 0..shape.area { shape.has_number(cell) }
-  prove every cell: Int {
-    shape.stamps(:upright, shape.width, cell) == (0 <= cell < shape.area)
-  } by {
-    unfold shape.holds(cell % shape.width, cell / shape.width, :upright)
-  }
 }
 
 // However a shape is turned and shifted, it's on as many cells as its area.
@@ -172,8 +153,6 @@ pub proof fn stamps_its_area(
   prove every cell in 0..end {
     shape.stamps(rotation, row_size, cell - corner)
       == shape.stamps_below(rotation, row_size, cell - corner, shape.width * shape.height)
-  } by {
-    unfold shape.holds((cell - corner) % row_size, (cell - corner) / row_size, rotation)
   }
 }
 
@@ -224,8 +203,6 @@ proof fn stamps_its_first(
     prove every cell in 0..end {
       shape.stamps_below(rotation, row_size, cell - corner, last)
         == shape.stamps_below(rotation, row_size, cell - corner, count)
-    } by {
-      unfold shape.holds((cell - corner) % row_size, (cell - corner) / row_size, rotation)
     }
   }
 }
