@@ -2,6 +2,7 @@
 
 ## Rules that must always hold
 1. My items never overlap, stick out of the bag, or lie in a pocket that's meant for other goods.
+   One that can't rotate stays upright.
 2. Nothing that I own vanishes or is duplicated.
 3. What I've pinned stays where it is.
 4. If a new item fits as things stand, nothing else is moved. Otherwise as few items move as can.
@@ -12,6 +13,8 @@
 8. I'm only told that the room left is reserved when no rearrangement at all could make room.
 9. Picking something up never stalls the game, even with dozens of kinds of goods in overlapping
    pockets.
+10. A legal `put` or `move` is accepted, and `fits` lists every place where one would be.
+11. Every move in a plan happens, from where the item lay, and nothing else moves.
 
 ## Other rules that a user would notice
 - A pocket reserves its cells: other goods never cover them. Its own goods may still lie anywhere

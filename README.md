@@ -53,7 +53,7 @@ Whether the items could all have cells is judged by counting. Imagine every item
 ## Speed
 The search counts steps and not time, so every machine gives the same answer. Steps are charged as if it tried each item and then each pair, at the prices in steps.stet. It seldom has to. It surveys the bag once, makes only the attempts that could work, and works out bounds on what the rest would have cost. It only counts them one by one if `max_steps` lies between those bounds.
 
-That shortcut is for bags of up to 64 columns and 32,000 cells, and for new items of up to 64 cells. Without it, the default `max_steps` of 4 million takes up to about 7 ms. Looking for a plain fit, counting cells and checking the answer come on top of that, and take longer with larger bags and items. These are bench/main.stet's times for `add` on crowded bags of tetrominoes, on one x86-64 core with AVX-512:
+That shortcut is for bags of up to 64 columns and 32,000 cells, and for new items of up to 64 cells that span at most 1,024 of the bag's in reading order. Without it, the default `max_steps` of 4 million takes up to about 7 ms. Looking for a plain fit, counting cells and checking the answer come on top of that, and take longer with larger bags and items. These are bench/main.stet's times for `add` on crowded bags of tetrominoes, on one x86-64 core with AVX-512:
 
 | Bag | Median | 99th percentile | Ran out of steps |
 |-|-|-|-|
@@ -68,21 +68,41 @@ bench/looting.stet plays a long run of 40,000 pickups, with previews, drops and 
 Counting cells is quick unless the new item needs other goods to shift between pockets. The worst case that we know of is a large item and a chain of pockets through every kind. That takes about 1 ms with 60 kinds at 64 x 64, 15 ms with 96 kinds at 200 x 200, and 100 ms with 48 kinds at 1000 x 1000.
 
 ## What's proved
-- No two items share an id. A bag's outline and pockets never change.
-- No item vanishes or is duplicated. `add` and `put` add just the new item, and `remove` takes out just the one that it returns.
-- A pinned item is never moved or removed.
-- An item only changes place if `move` names it, or `add` returns a move for it.
-- A call that fails leaves the bag exactly as it was.
+A place is *clear* for an item if the item would be inside the bag, in no pocket for other goods, on no other item, and upright if it can't rotate. rules.stet defines that, and the other terms, by column and row.
 
-The search itself isn't proved. On every call, `add` checks that its plan moves no pinned item and that `obstacle` finds nothing wrong with any of its places, and would panic on a bad one. `obstacle` is only tested.
+After every call:
+- Each item is in a clear place, so no two share a cell. No two share an id either, and a bag's outline and pockets never change.
+- No item vanishes or is duplicated. `add` and `put` add just the new item, and `remove` takes out just the one that it returns.
+- A pinned item is never moved or removed, and a call that fails leaves the bag exactly as it was.
+- The grid of owners, and the masks of free, unpinned and allowed cells, agree with the entries and the pockets.
+
+Of each call:
+- `obstacle` finds nothing just if the place is clear, and what it names is really in the way. `at` and `get` agree with the entries.
+- `fits` lists only clear places, and every one of them, or one that looks the same.
+- `put` succeeds just if the id is new and the place is clear, and `move` just if the item is there, isn't pinned and the place is clear.
+- If a new item has a clear place, `add` succeeds and moves nothing, whatever the limits.
+- Each move that `add` returns has happened, from where the item lay to where it lies now. No item is listed twice, and no other has moved. If `plan` returns a plan, `add` carries out that one.
+
+Of a refusal:
+- `:too_big` and `:pockets_in_the_way` are true, and `:full(n)` has the exact number. A bag that's short of cells is never given a later reason.
+- After `:only_pockets_left`, no rearrangement of any number of items could make room. After `:pins_in_the_way`, none could that leaves the pinned items where they are.
+- The count of cells ends, and is exact. `:too_scattered` and `:out_of_steps` are only given if it finds enough cells with the pins staying put, and `:pins_in_the_way` never if it finds too few both ways.
+
+The proofs stop in three places:
+- **The search for moves isn't proved.** `add` checks its plan on every call, and would panic if it moved a pinned item, listed one twice or used a place that isn't clear. That the check is enough is proved. `plan` doesn't make that check.
+- **They're about calls that return or fail.** That no call panics is only tested, and so is the time that one takes.
+- **They start from a shape's cells and its box.** That `parse` reads a picture rightly, and makes the box no larger than it has to be, is only tested. A place where the box sticks out of the bag's isn't clear.
 
 ## What's only tested
 These are compared with a brute-force version, on random bags:
-- No two items share a cell, and none sticks out of the bag or lies in a pocket for other goods, whatever calls are made. `at` and `obstacle` agree with the entries.
-- `fits` finds every place, and a legal place isn't refused.
-- Nothing moves if the item fits as things stand. Otherwise the fewest items move, and a way with one or two moves is never missed unless the steps run out.
+- If the item doesn't fit as things stand, the fewest items move, and a way with one or two moves is never missed unless the steps run out. So `:too_scattered` is true.
+- Which place `add` chooses, the order of `fits`, and which obstacle or reason is named if there are several.
 - Each plan, and the exact number of steps that it needs, is that of a plain search that tries everything in turn. On bags too large for that, the shortcut is compared with the package's own walk through every pair.
-- Each refusal's reason is true, and an item that can't rotate is never turned.
-- The count of cells is exact, with up to 24 kinds in overlapping pockets or in long chains of them. In bags small enough to try every packing, the room is only called reserved if no rearrangement could help.
+
+The shortcut's parts are also tested one at a time, since the slack in one can hide a slip in another:
+- What it finds out about a bag is compared with a plain list of corners (survey.tests).
+- Every item and pair that makes room has to get through each filter, and not just the first (sieve.tests).
+- Each bound on steps is compared with what the attempts cost, and with the most that they could (forecast.tests).
+- shortcut.tests tries both sides of the edges of its range: 64 columns, 254 items for narrow tags, 32,000 cells, and new items of 64 cells or that span 1,024.
 
 test/large.stet times the costliest calls that we know of, on bags of up to 20,000 items or a million cells, and with 60 kinds in overlapping pockets.
