@@ -23,6 +23,19 @@ fn tiled(width: Int, height: Int, picture: Str, is_wanted: fn(Int, Int) -> Bool)
   bag
 }
 
+// Crates of 8 by 8, with aisles of one cell between them, and a cross wherever two aisles meet.
+fn warehouse() -> Bag {
+  var bag = tiled(62, 62, Shape.rectangle(8, 8).picture(), (x, y) => x % 9 == 0 and y % 9 == 0)
+  cross = Shape.parse(".#.\n###\n.#.")
+  for y in 7..60 by 9 {
+    for x in 7..60 by 9 {
+      bag.put(Item { id: bag.entries.size, shape: cross }, Place { x, y })
+    }
+  }
+
+  bag
+}
+
 // A bag of 64 by 64 with a pocket for each kind, which keeps just that kind out of some cells below
 // the top two rows. The bottom two rows take nothing, so the bag is never full.
 fn pocketed(is_closed: fn(Int, Int) -> Bool) -> Bag {
@@ -114,6 +127,7 @@ fn main() -> u8 {
     passes("a large item", checkers, Shape.rectangle(100, 100), gave_up),
     passes("gaps that wrap", striped, Shape.rectangle(34, 1), gave_up),
     passes("an item around the others", inner, ring, "moved 0"),
+    passes("small items between large ones", warehouse(), Shape.parse("##\n##\n#."), gave_up),
     passes("a million cells", Bag(Shape.rectangle(1000, 1000)), Shape.rectangle(9, 9), "moved 0"),
     passes("a chain of pockets", stairs, Shape.rectangle(62, 2), reserved),
     passes("tangled pockets", tangled, Shape.rectangle(64, 2), gave_up),
