@@ -1,0 +1,129 @@
+// Times pickups in crowded bags of many designs, and fails if any takes much longer than its
+// `max_steps` allow. test/frames.sh runs it.
+//
+// Each bag repeats one random patch of items. Whatever makes a search slow in that patch then does
+// so all over the bag, which chance alone would seldom draw.
+
+import backpack { Bag, Item, Limits, Place, Pocket, Shape }
+import random { Rng }
+
+const default_bag_count = 1500
+
+// With the default steps, this is two frames at 60 Hz, which leaves room for a slower machine.
+fn time_limit(limits: Limits) -> Duration { 5ms + 7us * (limits.max_steps / 1000) }
+
+const small_shapes: List<Text> = [
+  "#", "##", "#.#", "###", "##/#.", "####", "##/##", "###/.#.", "###/#..", ".##/##.", "##/##/#.",
+  ".#./###/.#.", "###/###",
+]
+
+fn any_small_shape(edit rng: Rng) -> Shape {
+  Shape.parse(small_shapes[rng.below(small_shapes.size)].replace("/", "\n"))
+}
+
+// It has one item that's nearly its own size, and then small ones until a few find no place.
+fn any_patch(edit rng: Rng) -> Bag {
+  (width, height) = (1 + rng.below(10), 1 + rng.below(10))
+  var patch = Bag(Shape.rectangle(width + rng.below(4), height + rng.below(4)))
+  fillers = List.filled_by(1 + rng.below(3), _ => any_small_shape(edit rng))
+  var shape = Shape.rectangle(width, height), misses_left = 1 + rng.below(4)
+  while misses_left > 0 {
+    item = Item { id: patch.entries.size, shape }
+    if rng.choice(patch.fits(item)) is some(place) {
+      patch.put(item, place)
+    } else {
+      misses_left -= 1
+    }
+
+    shape = fillers[rng.below(fillers.size)]
+  }
+
+  patch
+}
+
+// In some bags the empty cells are reserved for loot, so that the other items can't use them.
+fn any_bag(edit rng: Rng) -> Bag {
+  patch = any_patch(edit rng)
+  (width, height) = (patch.layout.outline.width, patch.layout.outline.height)
+  (columns, rows) = (1 + rng.below(70 / width), 1 + rng.below(70 / height))
+  var pockets = List<Pocket>()
+  if rng.below(4) == 0 {
+    for y in 0..rows * height {
+      for x in 0..columns * width {
+        if patch.at(x % width, y % height) is not none { continue }
+        pockets.push(Pocket {
+          shape: Shape.rectangle(1, 1),
+          place: Place { x, y },
+          kinds: ["loot"],
+        })
+      }
+    }
+  }
+
+  var bag = Bag(Shape.rectangle(columns * width, rows * height), pockets)
+  (can_rotate, percent_pinned) = (rng.below(4) > 0, [0, 0, 10, 80][rng.below(4)])
+  for i in 0..columns * rows {
+    for entry in patch.entries {
+      Place { x, y, rotation } = entry.place
+      shape = Shape.parse(entry.item.shape.picture(rotation))
+      id = bag.entries.size
+      bag.put(
+        Item { id, shape, can_rotate },
+        Place { x: i % columns * width + x, y: i / columns * height + y },
+      )
+      bag.set_pinned(id, rng.below(100) < percent_pinned)
+    }
+  }
+
+  bag
+}
+
+// The machine may be busy, so a call that's slower than `enough` gets more tries.
+fn best_time(bag: Bag, item: Item, limits: Limits, enough: Duration) -> Duration {
+  var best = 1h
+  for _ in 0..10 {
+    var scratch = copy bag
+    start = Clock.monotonic()
+    _ = scratch.add(item, limits) catch _ {}
+    best = min(best, Clock.monotonic() - start)
+    if best <= enough { break }
+  }
+
+  best
+}
+
+fn any_loot(edit rng: Rng) -> Item {
+  block = Shape.rectangle(1 + rng.below(8), 1 + rng.below(8))
+  Item {
+    id: -1,
+    shape: if rng.below(3) == 0 { block } else { any_small_shape(edit rng) },
+    kind: "loot",
+  }
+}
+
+fn count_stalls(bag_count: Int, limits: Limits) -> Int {
+  limit = time_limit(limits)
+  var stalls = 0, slowest = 0ms
+  for seed in 0..bag_count {
+    var rng = random.new(u64(seed))
+    bag = any_bag(edit rng)
+    for _ in 0..4 {
+      time = best_time(bag, any_loot(edit rng), limits, min(slowest, limit))
+      slowest = max(slowest, time)
+      if time > limit {
+        stalls += 1
+        Console.print("A pickup in bag {seed} took {time}.")
+      }
+    }
+  }
+
+  Console.print("{limits.max_steps} steps: {stalls} took over {limit}, and the slowest {slowest}.")
+  stalls
+}
+
+fn main() -> u8 {
+  bag_count = Env.args().first()?.to_int() else default_bag_count
+  stalls =
+    count_stalls(bag_count, Limits {}) + count_stalls(bag_count, Limits { max_steps: 400_000 })
+  if stalls == 0 { 0 } else { 1 }
+}
