@@ -4,7 +4,7 @@
 import ./attempt { Attempts }
 import ./probe { Probe }
 import ./profile { all_profiles }
-import ./scenes { Corner, Scene, sample_scenes }
+import ./scenes { Corner, Scene, sample_scenes, thorough }
 import ./tags { Tags }
 
 const plenty = 1 << 56
@@ -43,7 +43,7 @@ test "trying each item alone costs what's forecast" {
   set_time_limit(120s)
   for scene in sample_scenes() {
     (board, new_corners) = (scene.board, scene.new_corners())
-    var tags = Tags<u8>(board), probe = Probe(board)
+    var tags = Tags<u8>(board), probe = Probe(board, thorough)
     survey = Survey(board, scene.newcomer(), edit tags)
     forecast = Forecast(board, survey, scene.form)
     groups = all_profiles(board, survey, edit probe)
@@ -115,7 +115,7 @@ test "trying the first rows of pairs costs what's forecast, however much of the 
   set_time_limit(120s)
   for n, scene in sample_scenes() {
     board = scene.board
-    var tags = Tags<u8>(board), probe = Probe(board), reach = Reach(board)
+    var tags = Tags<u8>(board), probe = Probe(board, thorough), reach = Reach(board)
     var survey = Survey(board, scene.newcomer(), edit tags)
     all_rows = plain_rows(scene, survey)
     rows = all_rows[..if n % 2 == 0 { all_rows.size } else { n / 2 % (all_rows.size + 1) }]
@@ -147,7 +147,7 @@ test "trying the first rows of pairs costs what's forecast, however much of the 
 test "an item has no more corners with another lifted than the two profiles allow" {
   set_time_limit(120s)
   for scene in sample_scenes() {
-    var tags = Tags<u8>(scene.board), probe = Probe(scene.board)
+    var tags = Tags<u8>(scene.board), probe = Probe(scene.board, thorough)
     groups = all_profiles(scene.board, Survey(scene.board, scene.newcomer(), edit tags), edit probe)
     for a in scene.loose() {
       // Those that wrap around in free cells are charged with the item's listing.

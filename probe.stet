@@ -2,6 +2,9 @@
 //
 // Shifting that takes one instruction for eight rows, and nothing wraps around the bag's edge. It's
 // only for a bag that's at most 64 cells wide, and for forms that have tiles.
+//
+// A thorough look can cost far more than the attempt that it might save. So each has only so many
+// steps, and if those run out, it says that the attempt could work.
 
 import ./board { Board, Placed, row_margin }
 import ./form { Bounds, Form, Tile, tile_size }
@@ -12,6 +15,15 @@ const lanes = 8
 
 // It reads this many rows for them.
 const window = lanes + tile_size
+
+pub data Budget {
+  // This is for all the calls of `could_work` together.
+  steps: Size,
+  // One look may cost this many times what the attempt would be charged for its scans.
+  patience: Size = 4,
+}
+
+fn steps_to_scan(form: Form) -> Size { 16 + 4 * form.shape.area }
 
 // How many spots a form has in the free cells of one zone.
 data Vacancy { zone: u32 = u32.max_value(), spots: u32 = 0 }
@@ -26,9 +38,10 @@ pub type Probe {
   // How many rows end with a free cell while the next starts with one.
   pub readonly edge_links: Size,
   vacancies: List<Vacancy>,
+  budget: Budget,
 }
 
-pub simd fn Probe.new(board: Board) -> Probe {
+pub simd fn Probe.new(board: Board, budget: Budget) -> Probe {
   var room = List.filled(board.height + row_margin, u64(0)), edge_links = 0, ends_free: u64 = 0
   for y in 0..board.height {
     room[y] = board.free.run(y * board.width, board.width)
@@ -37,7 +50,7 @@ pub simd fn Probe.new(board: Board) -> Probe {
   }
 
   vacancies = List.filled(board.forms.size * vacancy_slots, Vacancy {})
-  Probe { board, room, edge_links, vacancies }
+  Probe { board, room, edge_links, vacancies, budget }
 }
 
 // Returns how many spots one of the board's forms has in the free cells of a zone.
@@ -104,6 +117,9 @@ pub simd fn Probe.could_work(edit self, new: Form, landings: [Landing], lifted: 
   (form_a, form_b) = (board.forms[a.form], board.forms[b.form])
   if not (new.has_tiles & form_a.has_tiles & form_b.has_tiles) { return true }
 
+  fit_steps = new.fit_steps + form_a.fit_steps + form_b.fit_steps
+  allowance = min(@budget.steps, @budget.patience * fit_steps)
+  var steps_left: Size = allowance
   edit room = @room[..]
   are_two = lifted.second != lifted.first
   flip_item(edit room, form_a, a)
@@ -116,13 +132,14 @@ pub simd fn Probe.could_work(edit self, new: Form, landings: [Landing], lifted: 
     tile = new.tiles[landing.stamp]
     (x, y) = (landing.at % u16(board.width), landing.at / u16(board.width))
     flip(edit room, tile, x, y)
-    could_work = have_spots(board, edit room, lifted.first, next, near)
+    could_work = have_spots(board, edit room, lifted.first, next, near, edit steps_left)
     flip(edit room, tile, x, y)
     if could_work { break }
   }
 
   flip_item(edit room, form_a, a)
   if are_two { flip_item(edit room, form_b, b) }
+  @budget.steps -= allowance - steps_left
   could_work
 }
 
@@ -136,7 +153,8 @@ pub simd fn Probe.may_cover(edit self, index: Size, other: Size) -> Bool {
   edit room = @room[..]
   flip_item(edit room, form_a, a)
   flip_item(edit room, form_b, b)
-  has_spot = have_spots(board, edit room, index, none, [b.bounds, b.bounds])
+  var steps_left: Size = @budget.patience * form_a.fit_steps
+  has_spot = have_spots(board, edit room, index, none, [b.bounds, b.bounds], edit steps_left)
   flip_item(edit room, form_a, a)
   flip_item(edit room, form_b, b)
   has_spot
@@ -155,7 +173,8 @@ inline fn flip(edit room: [u64], tile: Tile, x: Int, y: Int) {
 }
 
 // Whether an item has a new spot that reaches into the rows of either of two others, and that
-// leaves one there for the next item, if there is one. The higher of the two comes first.
+// leaves one there for the next item, if there is one. The higher of the two comes first. It also
+// returns true if the steps run out.
 // allow(deep-input): it calls itself with no next item, and that call goes no deeper.
 simd fn have_spots(
   board: Board,
@@ -163,16 +182,20 @@ simd fn have_spots(
   index: Size,
   next: Size?,
   near: [Bounds; 2],
+  edit steps_left: Size,
 ) -> Bool {
   decreases Int(next is not none)
 
   placed = board.placed[index]
   form = board.forms[placed.form]
   allowed = board.zone_rows(placed.zone)
+  scan_steps = steps_to_scan(form)
   var top = 0
   for bounds in near {
     top = max(top, bounds.top - form.tallest + 1)
     while top <= bounds.bottom {
+      if steps_left < scan_steps { return true }
+      steps_left -= scan_steps
       fits = corners_from(room, allowed, form, top)
       var rows = [u64(0); 4 * lanes], live: u32 = 0
       for turn in 0..4 {
@@ -195,7 +218,7 @@ simd fn have_spots(
 
         other = next else return true
         flip(edit room, form.tiles[turn], x, y)
-        has_spot = have_spots(board, edit room, other, none, near)
+        has_spot = have_spots(board, edit room, other, none, near, edit steps_left)
         flip(edit room, form.tiles[turn], x, y)
         if has_spot { return true }
       }

@@ -5,8 +5,12 @@ import random { Rng }
 import ./backpack { Bag, Item, Place, Pocket, Shape }
 import ./board { Board, Newcomer }
 import ./form { Form, Spot }
+import ./probe { Budget }
 import ./tests/pictures { bag_of, item }
 import ./tests/samples { any_shape }
+
+// A probe that gave up would hide its own slips.
+pub const thorough = Budget { steps: 1 << 56, patience: 1 << 30 }
 
 pub data Scene { board: Board, form: Form, zone: Size }
 

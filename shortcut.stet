@@ -8,7 +8,7 @@ import ./board { Board, Newcomer, max_narrow_width }
 import ./forecast { Forecast }
 import ./form { Form }
 import ./limits { Limits }
-import ./probe { Lifted, Probe }
+import ./probe { Budget, Lifted, Probe }
 import ./profile { Group, all_profiles, profile_of }
 import ./reach { Reach }
 import ./sieve { could_move_one, find_leads, is_promising, items_of, need_of }
@@ -25,6 +25,10 @@ const survey_steps_per_cell = 16
 
 // This keeps the list of leads to a few megabytes, however many steps are allowed.
 const max_pairs = 1 << 20
+
+// The search isn't charged for the probe, and everything may have to be tried in turn afterward, so
+// the probe only gets this many steps.
+fn spare_steps(limits: Limits) -> Size { limits.max_steps / 8 }
 
 type Shortcut<T: Tag + Ordered + Plain> {
   board: read Board,
@@ -58,7 +62,8 @@ fn foresee<T: Tag + Ordered + Plain>(
 ) -> Verdict fails OutOfSteps {
   survey = Survey(board, newcomer, edit tags)
   attempts = Attempts(board, newcomer, limits.max_steps)
-  var search = Shortcut { board, newcomer, tags, survey, probe: Probe(board), attempts }
+  probe = Probe(board, Budget { steps: spare_steps(limits) })
+  var search = Shortcut { board, newcomer, tags, survey, probe, attempts }
   (found, most) = search.try_singles()
   if take found is some(arrangement) {
     return if most <= limits.max_steps { :found(arrangement) } else { :unsure }

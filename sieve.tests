@@ -2,14 +2,15 @@
 // out one that does.
 
 import ./attempt { Attempts }
+import ./probe { Budget }
 import ./profile { all_profiles }
-import ./scenes { Scene, close_calls, sample_scenes }
+import ./scenes { Scene, close_calls, sample_scenes, thorough }
 import ./tags { Tags }
 
 // Returns how many single items, and how many pairs, make room.
-fn expect_none_missed(scene: Scene) -> (Int, Int) {
+fn expect_none_missed(scene: Scene, budget: Budget = thorough) -> (Int, Int) {
   (board, need) = (scene.board, need_of(scene.newcomer()))
-  var tags = Tags<u8>(board), probe = Probe(board)
+  var tags = Tags<u8>(board), probe = Probe(board, budget)
   var survey = Survey(board, scene.newcomer(), edit tags)
   groups = all_profiles(board, survey, edit probe)
   var attempts = Attempts(board, scene.newcomer(), 1 << 56), singles = List<Size>()
@@ -61,4 +62,11 @@ test "every item and every pair that makes room gets through the filters" {
 
 test "so does a pair that only one of a filter's clauses allows" {
   for scene in close_calls() { expect expect_none_missed(scene) == (0, 1) }
+}
+
+test "so do they all if the probe runs out of steps, at once or partway" {
+  set_time_limit(120s)
+  for i, scene in sample_scenes() {
+    _ = expect_none_missed(scene, Budget { steps: [0, 50, 200, 1000][i % 4] })
+  }
 }

@@ -1,9 +1,9 @@
 // Compares what the shortcut finds out about a bag with a plain list of corners.
 
-import ./probe { Probe }
+import ./probe { Budget, Probe }
 import ./profile { profile_of }
 import ./reach { Reach }
-import ./scenes { Corner, Scene, sample_scenes }
+import ./scenes { Corner, Scene, sample_scenes, thorough }
 import ./steps { corner_steps }
 import ./tags { Tags }
 
@@ -43,7 +43,7 @@ test "a survey finds just the spots where the new item would lie on one other, o
 test "an item's profile never counts too few of its corners" {
   set_time_limit(120s)
   for scene in sample_scenes() {
-    var tags = Tags<u8>(scene.board), probe = Probe(scene.board)
+    var tags = Tags<u8>(scene.board), probe = Probe(scene.board, thorough)
     survey = Survey(scene.board, scene.newcomer(), edit tags)
     for index in scene.loose() {
       (profile, form) = (profile_of(scene.board, survey, edit probe, index), scene.form_at(index))
@@ -86,11 +86,14 @@ test "an item's reach never counts too few of its corners" {
 test "a probe never misses a spot that puts one item on another" {
   set_time_limit(120s)
   for scene in sample_scenes() {
-    var probe = Probe(scene.board)
+    var probe = Probe(scene.board, thorough)
+    var hasty = Probe(scene.board, Budget { steps: 0, patience: 1 })
     for index in scene.loose() {
       for corner in scene.corners_of(index) {
         others = corner.items.filter(other => other != index)
-        if others.size == 1 and not corner.wraps { expect probe.may_cover(index, others[0]) }
+        if others.size == 1 and not corner.wraps {
+          expect probe.may_cover(index, others[0]) and hasty.may_cover(index, others[0])
+        }
       }
     }
   }
