@@ -17,7 +17,8 @@ import ./survey { Survey, max_cells }
 import ./tags { Tag, Tags }
 import ./turns { try_with_hints }
 
-// It's unsure if the steps might just have lasted, or if the bag or the item doesn't suit it.
+// It's unsure if the steps might just have lasted, if it has too many attempts to make, or if the
+// bag or the item doesn't suit it.
 pub type Verdict = found(Arrangement) | no_way | unsure
 
 // A survey takes about this long, so it isn't started with fewer steps.
@@ -26,8 +27,8 @@ const survey_steps_per_cell = 16
 // This keeps the list of leads to a few megabytes, however many steps are allowed.
 const max_pairs = 1 << 20
 
-// The search isn't charged for the probe, and everything may have to be tried in turn afterward, so
-// the probe only gets this many steps.
+// Everything may still have to be tried in turn afterward, so the shortcut's probe and its own
+// attempts each get just this many steps.
 fn spare_steps(limits: Limits) -> Size { limits.max_steps / 8 }
 
 type Shortcut<T: Tag + Ordered + Plain> {
@@ -36,8 +37,7 @@ type Shortcut<T: Tag + Ordered + Plain> {
   tags: Tags<T>,
   survey: Survey,
   probe: Probe,
-  // These are some of the attempts that would have been made, so if they run out of steps, so would
-  // all of them.
+  // These are some of the attempts that would have been made.
   attempts: Attempts,
 }
 
@@ -61,10 +61,10 @@ fn foresee<T: Tag + Ordered + Plain>(
   take tags: Tags<T>,
 ) -> Verdict fails OutOfSteps {
   survey = Survey(board, newcomer, edit tags)
-  attempts = Attempts(board, newcomer, limits.max_steps)
+  attempts = Attempts(board, newcomer, spare_steps(limits))
   probe = Probe(board, Budget { steps: spare_steps(limits) })
   var search = Shortcut { board, newcomer, tags, survey, probe, attempts }
-  (found, most) = search.try_singles()
+  (found, most) = search.try_singles() catch _ { return :unsure }
   if take found is some(arrangement) {
     return if most <= limits.max_steps { :found(arrangement) } else { :unsure }
   }
@@ -119,7 +119,8 @@ fn Shortcut.foresee_pairs(edit self, max_steps: Size, least_taken: Int, most_tak
 
   groups = all_profiles(board, @survey, edit @probe)
   var verdict = Verdict.no_way
-  if @try_leads(groups, reach, rows) is some(row) {
+  found_row = @try_leads(groups, reach, rows) catch _ { return :unsure }
+  if found_row is some(row) {
     (verdict, rows) = (:found(@attempts.arrangement()), row + 1)
     reach.add_openers(board, @survey, edit @tags)
   } else if not may_last {

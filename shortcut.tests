@@ -1,7 +1,7 @@
 // Compares the shortcut with trying everything in turn, on both sides of each edge of its range.
 
 import random { Rng }
-import ./backpack { Bag, Item, Place, Shape }
+import ./backpack { Bag, Item, Place, Pocket, Shape }
 import ./scenes { Scene, Style, any_scenes, sample_scenes, scene_of }
 import ./tests/pictures { shape }
 import ./turns { try_in_turn }
@@ -181,4 +181,29 @@ test "with too many pairs to list, the walk takes over" {
   item = Item { id: -1, shape: shape("###"), can_rotate: false }
   expect scene_of(bag, item).map(scene => expect_foreseen(scene)) == "unsure"
   expect bag.plan(item).moves.size == 2
+}
+
+// Each single cell is an opener, and could only change places with another, since the rest of the
+// bag is reserved. So every pair is a lead, and none makes room.
+test "the walk takes over before the shortcut's own attempts use up much of the steps" {
+  reserved = Pocket {
+    shape: shape(("##".repeat(8) + "/" + "#.".repeat(8) + "/").repeat(8)),
+    place: Place { x: 0, y: 0 },
+    kinds: ["cargo"],
+  }
+
+  var bag = Bag(Shape.rectangle(16, 16), [reserved])
+  for id in 0..64 {
+    bag.put(Item { id, shape: shape("#") }, Place { x: id % 8 * 2 + 1, y: id / 8 * 2 + 1 })
+  }
+
+  item = Item { id: -1, shape: shape("##/##"), kind: "cargo" }
+  scene = scene_of(bag, item) else panic("it doesn't fit as things stand")
+  var attempts = Attempts(scene.board, scene.newcomer(), plenty)
+  expect try_in_turn(edit attempts, 2) is none
+
+  limits = Limits { max_steps: plenty - attempts.steps_left }
+  expect shortcut(scene.board, scene.newcomer(), limits) == :unsure
+  expect bag.plan(item, limits) fails :too_scattered
+  expect bag.plan(item, Limits { max_steps: limits.max_steps - 1 }) fails :out_of_steps
 }
