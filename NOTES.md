@@ -1,5 +1,21 @@
 # Notes
 
+## Questions for the owner
+1. Does "a single frame's work" have to hold for huge bags? Looking for a plain fit and counting
+   cells aren't limited by `max_steps`, and can take over a frame beyond about 200 x 200 (README.md
+   has the times). A limit would mean refusing some items that fit, so there is none.
+2. Should a refusal promise a remedy? A 3 x 3 bag that holds one 2 x 2 item refuses a second as
+   `:too_scattered`, or as `:pins_in_the_way` if the first is pinned, though neither tidying nor
+   unpinning can help. Knowing that takes a full repacking, so vaguer messages are the cheap way out.
+3. Should `add` prefer the item's own pocket when it makes room, too? It doesn't. In a 4 x 1 bag
+   whose left half is for ammo, with a 2 x 1 of ammo in the middle, a second goes in the right half.
+4. Should `fits` and `obstacle` refuse a pinned item? They ignore its pin, so a preview can show
+   places to which `move` then won't take it.
+5. Should a pocket's picture keep its blank margins? They're dropped, as for any shape, so `...#`
+   at column 0 reserves column 0 and not column 3.
+6. Should `plan` check its answer, as `add` does? It doesn't, so a slip in the search would show as
+   a wrong preview, and only panic on `add`. None is known, and checking would slow each preview.
+
 ## Rules that must always hold
 1. My items never overlap, stick out of the bag, or lie in a pocket that's meant for other goods.
    One that can't rotate stays upright.
@@ -12,8 +28,9 @@
    my items may use are too few.
 8. I'm only told that the room left is reserved when no rearrangement at all could make room.
 9. Picking something up never stalls the game, even with dozens of kinds of goods in overlapping
-   pockets.
-10. A legal `put` or `move` is accepted, and `fits` lists every place where one would be.
+   pockets. All of the search's work is bounded by its steps, a shortcut's included.
+10. A legal `put` or `move` is accepted, and `fits` lists every place where one would be, once the
+    item is unpinned.
 11. Every move in a plan happens, from where the item lay, and nothing else moves.
 
 ## Other rules that a user would notice
@@ -23,8 +40,9 @@
 - A frame's work is a count of steps, not a time, so that every machine gives the same answer. The
   default uses a fraction of a frame at 60 Hz, and the caller can change it. Work that the search
   skips is still charged for, so making it faster doesn't change which pickups run out of steps.
-- `add` prefers a place wholly inside the item's own pockets. After that it takes the first rotation
-  that fits, clockwise from upright, and then the topmost and leftmost place.
+- If the item fits as things stand, `add` prefers a place wholly inside its own pockets. After that
+  it takes the first rotation that fits, clockwise from upright, and then the topmost and leftmost
+  place. If others have to move, it takes the first way that it finds.
 - Among rearrangements with equally few moves, it moves the items that came in earliest. They may be
   turned, and may leave or enter their own pockets.
 - A cell in several pockets only takes a kind that all of them list. The part of a pocket that

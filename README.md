@@ -51,9 +51,9 @@ Ids are your own. A place is the top left corner of the box around the turned sh
 Whether the items could all have cells is judged by counting. Imagine every item, the new one included, cut into single cells, each of which needs a cell of the bag that its kind may cover. The count ignores shapes, so `:too_scattered` doesn't promise that tidying will help, or `:pins_in_the_way` that unpinning will. Only the last two reasons depend on the limits.
 
 ## Speed
-The search counts steps and not time, so every machine gives the same answer. Steps are charged as if it tried each item and then each pair, at the prices in steps.stet. It seldom has to. It surveys the bag once, makes only the attempts that could work, and works out bounds on what the rest would have cost. It only counts them one by one if `max_steps` lies between those bounds.
+The search counts steps and not time, so every machine gives the same answer. Steps are charged as if it tried each item and then each pair, at the prices in steps.stet. It seldom has to. It surveys the bag once, makes only the attempts that could work, and works out bounds on what the rest would have cost. It only counts them one by one if `max_steps` lies between those bounds, or if too many attempts could work. Its own attempts get an eighth of `max_steps`, and so do its checks of which could work.
 
-That shortcut is for bags of up to 64 columns and 32,000 cells, and for new items of up to 64 cells that span at most 1,024 of the bag's in reading order. Without it, the default `max_steps` of 4 million takes up to about 7 ms. Looking for a plain fit, counting cells and checking the answer come on top of that, and take longer with larger bags and items. These are bench/main.stet's times for `add` on crowded bags of tetrominoes, on one x86-64 core with AVX-512:
+That shortcut is for bags of up to 64 columns and 32,000 cells, and for new items of up to 64 cells that span at most 1,024 of the bag's in reading order. With it or without, the default `max_steps` of 4 million takes up to about 10 ms. Looking for a plain fit, counting cells and checking the answer come on top of that, and take longer with larger bags and items. These are bench/main.stet's times for `add` on crowded bags of tetrominoes, on one x86-64 core with AVX-512:
 
 | Bag | Median | 99th percentile | Ran out of steps |
 |-|-|-|-|
@@ -64,6 +64,8 @@ That shortcut is for bags of up to 64 columns and 32,000 cells, and for new item
 | 64 x 64 | 0.1 ms | 1.3 ms | in three calls of four |
 
 bench/looting.stet plays a long run of 40,000 pickups, with previews, drops and reloads, in under half a second and about 1 MB. A bag keeps about 5.5 bytes for each cell of its box, so that `at` and `obstacle` take no longer as it fills.
+
+Looking for a plain fit has no limit. The worst case that we know of is an item of a quarter of the bag that just fails to fit anywhere. That takes about 0.1 ms at 64 x 64, 8 ms at 200 x 200, and 1.4 s at 1000 x 1000.
 
 Counting cells is quick unless the new item needs other goods to shift between pockets. The worst case that we know of is a large item and a chain of pockets through every kind. That takes about 1 ms with 60 kinds at 64 x 64, 15 ms with 96 kinds at 200 x 200, and 100 ms with 48 kinds at 1000 x 1000.
 
@@ -96,6 +98,7 @@ The proofs stop in three places:
 ## What's only tested
 These are compared with a brute-force version, on random bags:
 - If the item doesn't fit as things stand, the fewest items move, and a way with one or two moves is never missed unless the steps run out. So `:too_scattered` is true.
+- `:pins_in_the_way` is only said if a pinned item takes cells or places that are needed.
 - Which place `add` chooses, the order of `fits`, and which obstacle or reason is named if there are several.
 - Each plan, and the exact number of steps that it needs, is that of a plain search that tries everything in turn. On bags too large for that, the shortcut is compared with the package's own walk through every pair.
 
@@ -105,4 +108,4 @@ The shortcut's parts are also tested one at a time, since the slack in one can h
 - Each bound on steps is compared with what the attempts cost, and with the most that they could (forecast.tests).
 - shortcut.tests tries both sides of the edges of its range: 64 columns, 254 items for narrow tags, 32,000 cells, and new items of 64 cells or that span 1,024.
 
-test/large.stet times the costliest calls that we know of, on bags of up to 20,000 items or a million cells, and with 60 kinds in overlapping pockets.
+test/frames.sh times pickups in 1,500 random bags of large and small items, against what their `max_steps` allow. test/large.stet times costly calls on bags of up to 20,000 items or a million cells, and with 60 kinds in overlapping pockets.

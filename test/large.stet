@@ -1,6 +1,5 @@
-// Times the costliest calls that we know of, on bags far larger than a game's. Each should take a
-// few milliseconds. The limit is far higher, since a script isn't optimized and the machine may be
-// busy.
+// Times costly calls on bags far larger than a game's. Each should take a few milliseconds. The
+// limit is far higher, since a script isn't optimized and the machine may be busy.
 
 import backpack { Bag, Item, Place, Pocket, Shape }
 import random
