@@ -1,27 +1,15 @@
 # Notes
 
 ## Questions for the owner
-1. Does "a single frame's work" have to hold for huge bags? Looking for a plain fit and counting
-   cells aren't limited by `max_steps`, and can take over a frame beyond about 200 x 200 (README.md
-   has the times). A limit would mean refusing some items that fit, so there is none.
-2. Should a refusal promise a remedy? A 3 x 3 bag that holds one 2 x 2 item refuses a second as
-   `:too_scattered`, or as `:pins_in_the_way` if the first is pinned, though neither tidying nor
-   unpinning can help. Knowing that takes a full repacking, so vaguer messages are the cheap way out.
-3. Should `add` prefer the item's own pocket when it makes room, too? It doesn't. In a 4 x 1 bag
-   whose left half is for ammo, with a 2 x 1 of ammo in the middle, a second goes in the right half.
-4. Should `fits` and `obstacle` refuse a pinned item? They ignore its pin, so a preview can show
-   places to which `move` then won't take it.
-5. Should a pocket's picture keep its blank margins? They're dropped, as for any shape, so `...#`
-   at column 0 reserves column 0 and not column 3.
-6. Should `plan` check its answer, as `add` does? It doesn't, so a slip in the search would show as
-   a wrong preview, and only panic on `add`. None is known, and checking would slow each preview.
+None are open.
 
 ## Rules that must always hold
 1. My items never overlap, stick out of the bag, or lie in a pocket that's meant for other goods.
    One that can't rotate stays upright.
 2. Nothing that I own vanishes or is duplicated.
 3. What I've pinned stays where it is.
-4. If a new item fits as things stand, nothing else is moved. Otherwise as few items move as can.
+4. If a new item fits as things stand, nothing else is moved. Otherwise an ordinary pickup moves as
+   few items as it can.
 5. If I'm refused, my inventory is exactly as it was.
 6. The reason that I'm given is true. Above all, a bag with enough empty cells is never called full.
 7. I'm never told that the cells are too scattered, or that the search gave up, when the cells that
@@ -32,6 +20,10 @@
 10. A legal `put` or `move` is accepted, and `fits` lists every place where one would be, once the
     item is unpinned.
 11. Every move in a plan happens, from where the item lay, and nothing else moves.
+12. A repack is as safe as a pickup: rules 1, 2, 3, 5 and 11 hold for it too.
+13. I'm only told "no arrangement" when no way of laying out my unpinned items makes room.
+14. A repack makes no needless move. No moved item could be put back where it lay, and none lands
+    on exactly the cells left by a twin: an item with the same picture, kind and freedom to turn.
 
 ## Other rules that a user would notice
 - A pocket reserves its cells: other goods never cover them. Its own goods may still lie anywhere
@@ -48,5 +40,16 @@
 - A cell in several pockets only takes a kind that all of them list. The part of a pocket that
   overhangs the bag has no effect.
 - An item that can't rotate has to be upright, even if it would look the same turned.
-- A lower `max_steps` gives the same plan or `:out_of_steps`, and never a plan with more moves. Even
-  with 0, an item that fits as things stand goes in.
+- In an ordinary pickup, a lower `max_steps` gives the same plan or `:out_of_steps`, and never a
+  plan with more moves. Even with 0, an item that fits as things stand goes in.
+- Finding a plain fit and counting cells have no limit on their steps.
+- `:too_scattered` and `:pins_in_the_way` promise no remedy.
+- `fits` and `obstacle` ignore the item's own pin, though `move` refuses a pinned item.
+- A preview doesn't check its own answer.
+- A repack gives an ordinary pickup's plan or refusal, unless that's `:too_scattered` or
+  `:out_of_steps`. Then it searches further, with a limit of its own and no cap on moves. It never
+  says `:too_scattered`, and an ordinary pickup never says `:no_arrangement`.
+- The further search needn't find the fewest moves, but should come close.
+- Raising its limit never turns a success or `:no_arrangement` into giving up, and with enough steps
+  it never gives up.
+- At the default limits, a whole repack stays within a frame at 60 Hz on a bag of up to 64 x 64.

@@ -34,6 +34,8 @@ That prints `Item 1 moves to 0, 2`. demo/main.stet is a longer example that draw
 | `set_pinned(id, is_pinned)` | Pins or unpins an item. A pinned one can't be moved or removed. |
 | `entries`, `get(id)`, `at(x, y)` | Read the contents. To load a saved bag, `put` each entry and pin it again. |
 
+A pocket's picture loses its blank margins, like any other. So `...#` at column 0 reserves column 0, and not column 3. Say where a pocket is by its `place`.
+
 Ids are your own. A place is the top left corner of the box around the turned shape, with y growing downward. Items turn by quarters unless they have `can_rotate: false`, and are never mirrored. A plan's moves happen all at once, so lift all of its items before you put any down.
 
 `add` and `plan` fail with `:already_in_bag(id)`, or with the first `Refusal` that applies:
