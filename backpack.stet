@@ -7,6 +7,7 @@ import ./attempt { Arrangement }
 import ./board { Board, Newcomer, Piece }
 import ./form { Form }
 import ./limits as search_limits
+import ./repack { search_further }
 import ./rules {
   follows, goes_straight_in, has_id, have_distinct_ids, is_clear, is_packed, is_true_of, lies_on,
   lists, name_distinct_items,
@@ -29,6 +30,7 @@ pub type Obstacle = rules.Obstacle
 pub type Plan = rules.Plan
 pub type Move = rules.Move
 pub type Limits = search_limits.Limits
+pub type RepackLimits = search_limits.RepackLimits
 pub type MoveCount = search_limits.MoveCount
 pub type Refusal = search.Refusal
 
@@ -151,13 +153,24 @@ pub fn Bag.add(edit self, take item: Item, limits: Limits = Limits {}) -> Plan
   piece = @board.piece_for(item)
   arrangement = @arrange(item, piece, limits)
   plan = @plan_for(@board.form_of(piece), arrangement)
+  @carry_out(item, piece, arrangement, plan)
+  plan
+}
 
-  make_way(edit @board, edit @entries, arrangement, plan.moves)
-  check(@board, @entries, item, plan.place)
-  @board.push(item, piece, plan.place)
-  @highest_id = max(@highest_id, item.id)
-  @entries.push(Entry { item, place: plan.place })
-  proof @board.is_packed_at_rest()
+// Works out what `repack` would do, without doing it.
+pub fn Bag.plan_repack(self, item: Item, limits: RepackLimits = RepackLimits {}) -> Plan
+    fails ItemError | Refusal {
+  piece = @board.piece_for(item)
+  @plan_for(@board.form_of(piece), @arrange_freely(item, piece, limits))
+}
+
+// Adds a new item as `add` does. If two moves aren't enough, it moves any number of others.
+pub fn Bag.repack(edit self, take item: Item, limits: RepackLimits = RepackLimits {}) -> Plan
+    fails ItemError | Refusal {
+  piece = @board.piece_for(item)
+  arrangement = @arrange_freely(item, piece, limits)
+  plan = @plan_for(@board.form_of(piece), arrangement)
+  @carry_out(item, piece, arrangement, plan)
   plan
 }
 
@@ -259,6 +272,20 @@ fn Bag.arrange(self, item: Item, piece: Piece, limits: Limits) -> Arrangement {
   find_room(@board, Newcomer { form, zone: piece.zone }, limits, proof_only(item))
 }
 
+fn Bag.arrange_freely(self, item: Item, piece: Piece, limits: RepackLimits) -> Arrangement {
+  proved require @board.is_piece(piece, item)
+
+  @arrange(item, piece, Limits { max_steps: limits.max_steps }) catch Refusal(:too_scattered
+      | :out_of_steps) {
+    new = Newcomer { form: @board.form_of(piece), zone: piece.zone }
+    found = search_further(@board, new, limits.max_repack_steps) catch _ {
+      fail Refusal.out_of_steps
+    }
+
+    found else fail Refusal.no_arrangement
+  }
+}
+
 fn Bag.plan_for(self, form: Form, arrangement: Arrangement) -> Plan {
   claim describes(result.moves, arrangement, @entries)
 
@@ -277,6 +304,28 @@ spec fn describes(moves: [Move], arrangement: Arrangement, entries: [Entry]) -> 
     index = arrangement.moves[i].0
     index < entries.size and move.id == entries[index].item.id and move.from == entries[index].place
   }
+}
+
+inline fn Bag.carry_out(
+  edit self,
+  take item: Item,
+  take piece: Piece,
+  arrangement: Arrangement,
+  plan: Plan,
+) {
+  proved require @board.is_piece(piece, item) and not has_id(@entries, item.id)
+  proved require describes(plan.moves, arrangement, @entries)
+  claim @layout == old @layout and @entries.size == old @entries.size + 1
+  claim @entries[old @entries.size] == Entry { item: old item, place: plan.place }
+  claim every i, was in old @entries { follows(was, @entries[i], plan.moves) }
+  claim name_distinct_items(plan.moves, old @entries)
+
+  make_way(edit @board, edit @entries, arrangement, plan.moves)
+  check(@board, @entries, item, plan.place)
+  @board.push(item, piece, plan.place)
+  @highest_id = max(@highest_id, item.id)
+  @entries.push(Entry { item, place: plan.place })
+  proof @board.is_packed_at_rest()
 }
 
 // Nothing is proved about the search, so each of its moves is checked as it's carried out.

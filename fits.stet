@@ -81,6 +81,29 @@ pub simd fn Board.first_fit(self, form: Form, room: Mask, allowed: Mask) -> Spot
   none
 }
 
+// Looks for a stamp's first fit from one cell on, but only as far as `end_of_block`. Also returns
+// how many corners it looked at.
+pub simd fn Board.next_fit(
+  self,
+  form: Form,
+  from: Spot,
+  room: Mask,
+  allowed: Mask,
+) -> (Size?, Size) {
+  block = from.at / 64 * 64
+  corners = room.corners(allowed, form.cells(from.stamp), block)
+  var count = 0
+  for corner in cells_in(corners) {
+    count += 1
+    at = block + corner
+    if at >= from.at and @is_inside(form.stamps()[from.stamp], at) { return (at, count) }
+  }
+
+  (none, count)
+}
+
+pub fn end_of_block(at: Size) -> Size { at / 64 * 64 + block_size }
+
 pub simd fn Board.all_fits(self, form: Form, room: Mask, allowed: Mask) -> List<Place> {
   proved require form.is_for(@width, @height)
   claim every place in result { @is_fit(form, place, room, allowed) }

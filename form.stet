@@ -275,6 +275,11 @@ pub fn Form.suits(self, item: Item) -> Bool {
   @can_rotate == item.can_rotate and @shape == item.shape
 }
 
+// Whether it has the same stamps as another, so that their items could trade spots.
+pub fn Form.is_like(self, other: Form) -> Bool {
+  @stamps() == other.stamps() and @words == other.words
+}
+
 pub fn Form.stamps(self) -> [Stamp] { @slots[..@count] }
 
 // This is `cells`, for proofs.

@@ -2,8 +2,14 @@
 
 pub type MoveCount = Int where 0 <= it <= 2
 
-pub data Limits {
-  max_moves: MoveCount = 2,
-  // A step is at most about 2 ns of work, so the default is at most about half a frame at 60 Hz.
-  max_steps: Size = 4_000_000,
+// A step is at most about 2 ns of work, so this is at most about half a frame at 60 Hz.
+const default_max_steps = 4_000_000
+
+pub data Limits { max_moves: MoveCount = 2, max_steps: Size = default_max_steps }
+
+pub data RepackLimits {
+  // This is for trying up to two moves, as in an ordinary pickup.
+  max_steps: Size = default_max_steps,
+  // This is for the further search. The default is at most about a quarter of a frame.
+  max_repack_steps: Size = 3_000_000,
 }

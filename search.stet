@@ -25,8 +25,11 @@ pub type Refusal =
   | pins_in_the_way
   // There are enough cells that the items may use, but the moves that are allowed can't make room.
   | too_scattered
-  // The search used up `max_steps` before it had tried everything, so there may yet be a way.
+  // The search used up its steps before it had tried everything, so there may yet be a way.
   | out_of_steps
+  // No way of laying out the unpinned items makes room. Only a repack says this, and it never says
+  // `too_scattered`.
+  | no_arrangement
 
 Refusal is Shown {
   fn text(self) -> Text {
@@ -38,6 +41,7 @@ Refusal is Shown {
       :pins_in_the_way => "pinned items are in the way"
       :too_scattered => "the empty cells are too scattered"
       :out_of_steps => "the search for room reached max_steps"
+      :no_arrangement => "no arrangement of the unpinned items makes room"
     }
   }
 }
@@ -48,8 +52,8 @@ pub spec fn has_place(board: Board, new: Newcomer, room: Mask) -> Bool {
   }
 }
 
-// A reason for refusing an item that's new to the bag is true. The last two only say that the
-// search found no way, which isn't proved.
+// A reason for refusing an item that's new to the bag is true. `too_scattered` and `out_of_steps`
+// only say that the search found no way, which isn't proved.
 pub spec fn is_true_reason(reason: Refusal, layout: Layout, entries: [Entry], item: Item) -> Bool {
   opaque
 
@@ -62,7 +66,8 @@ pub spec fn is_true_reason(reason: Refusal, layout: Layout, entries: [Entry], it
     :pockets_in_the_way => every place: Place { not may_lie(layout, item, place) }
     :full(count) => count == missing > 0
     :only_pockets_left => missing <= 0 and not could_repack(layout, entries, item, :pins_move)
-    :pins_in_the_way => missing <= 0 and not could_repack(layout, entries, item, :pins_stay)
+    :pins_in_the_way | :no_arrangement =>
+      missing <= 0 and not could_repack(layout, entries, item, :pins_stay)
     :too_scattered | :out_of_steps => missing <= 0
   }
 }
@@ -72,7 +77,7 @@ pub spec fn agrees_with_count(reason: Refusal, board: Board, new: Newcomer) -> B
   match reason {
     :only_pockets_left => not could_share(board, new, :pins_move)
     :pins_in_the_way => could_share(board, new, :pins_move) or could_share(board, new, :pins_stay)
-    :too_scattered | :out_of_steps =>
+    :too_scattered | :out_of_steps | :no_arrangement =>
       could_share(board, new, :pins_stay) and has_place(board, new, board.loose)
     else => true
   }

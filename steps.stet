@@ -22,3 +22,14 @@ pub fn stamp_steps(word_count: Size) -> Size { 4 + 2 * word_count }
 pub fn scan_steps(word_count: Size, area: Size, last: Size) -> Size {
   8 + (last / 256 + 1) * (3 * word_count + area)
 }
+
+// Counts the steps of a repack's further search. The limit is private, so that the search can only
+// be cut short by it, and never takes another course.
+pub type Meter { limit: Size, pub readonly spent: Size = 0 }
+
+pub fn Meter.new(limit: Size) -> Meter { Meter { limit } }
+
+pub fn Meter.spend(edit self, steps: Size) fails OutOfSteps {
+  if steps > @limit - @spent { fail OutOfSteps {} }
+  @spent += steps
+}

@@ -158,3 +158,9 @@ fn fits_when_cut(bag: Bag, staying: [Entry], new: Item) -> Bool {
   network = graph.Network.undirected(node_count, edges) else panic("each edge joins two nodes")
   network.maximum_matching()[cell_count..].all(partner => partner is not none)
 }
+
+// Whether any way of laying out the unpinned items makes room for a new one.
+pub fn has_arrangement(bag: Bag, item: Item) -> Bool {
+  items = bag.entries.filter(entry => not entry.is_pinned).map(entry => entry.item) + [item]
+  can_repack(bag, items.sorted_by(each => -each.shape.area))
+}

@@ -147,6 +147,7 @@ test "a reason never sends the player to tidy in vain, or hides a way to make ro
         :pins_in_the_way =>
           expect not tidying_helps and (unpinning_helps or not is_all_single_cells)
         :too_scattered | :out_of_steps => expect tidying_helps or not is_all_single_cells
+        :no_arrangement => panic("only a repack gives this reason")
       }
     }
   }

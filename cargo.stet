@@ -1,0 +1,45 @@
+// All that a repack has to find room for: the board's items by their indexes, and then the new one.
+
+import ./attempt { Arrangement }
+import ./board { Board, Newcomer }
+import ./form { Form, Spot }
+import ./mask { Mask }
+
+pub data Cargo { board: read Board, new: Newcomer }
+
+pub fn Cargo.new_index(self) -> Size { @board.placed.size }
+
+pub fn Cargo.form(self, index: Size) -> read Form {
+  if index == @new_index() { @new.form } else { @board.forms[@board.placed[index].form] }
+}
+
+pub fn Cargo.zone(self, index: Size) -> Size {
+  if index == @new_index() { @new.zone } else { @board.placed[index].zone }
+}
+
+pub fn Cargo.allowed(self, index: Size) -> read Mask { @board.zones[@zone(index)].allowed }
+
+pub fn Cargo.is_movable(self, index: Size) -> Bool {
+  index == @new_index() or not @board.placed[index].is_pinned
+}
+
+// Whether two items could trade spots. Twins always can.
+pub fn Cargo.are_alike(self, a: Size, b: Size) -> Bool {
+  @zone(a) == @zone(b) and @form(a).is_like(@form(b))
+}
+
+// Returns a spot for each item, which is where it lies now. The new item's means nothing.
+pub fn Cargo.homes(self) -> List<Spot> {
+  var spots = @board.placed.map(placed => placed.spot)
+  spots.push(Spot { stamp: 0, at: 0 })
+  spots
+}
+
+pub fn Cargo.arrangement(self, spots: [Spot]) -> Arrangement {
+  var moves = List<(Size, Spot)>()
+  for index, placed in @board.placed {
+    if spots[index] != placed.spot { moves.push((index, spots[index])) }
+  }
+
+  Arrangement { spot: spots[@new_index()], moves }
+}

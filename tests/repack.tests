@@ -1,0 +1,75 @@
+// Repacks bags that are drawn as pictures.
+
+import backpack { Bag, Item, Move, Place, Plan, Pocket, RepackLimits }
+import ./pictures { bag_of, drawn, id, item, pocket, shape }
+import ./repacked { checked_repack }
+
+const checkers = "a.b./.c.d/e.f./.g.h"
+const no_steps = RepackLimits { max_steps: 0, max_repack_steps: 0 }
+
+fn upright_slab() -> Item { Item { ..item('n', "####/####"), can_rotate: false } }
+
+// Each item's kind is its letter.
+fn potion_row(potions: [Text]) -> Pocket { Pocket { ..pocket("", "####", 0, 0), kinds: potions } }
+
+test "potions go back to their pocket to make room" {
+  var bag = bag_of(checkers, [potion_row(["a", "b", "c", "d"])])
+  expect checked_repack(edit bag, upright_slab()) is :packed(_)
+  expect drawn(bag).bytes[..4].sorted() == copy "abcd".bytes
+}
+
+test "a repack gives today's reasons, whatever the limits" {
+  limits = each(RepackLimits {}, no_steps)
+  var reserved = bag_of(checkers, [potion_row(["a", "b", "c"])])
+  expect checked_repack(edit reserved, upright_slab(), limits) == :refused(:only_pockets_left)
+
+  var pinned = bag_of("A.b./.C.d/e.f./.g.H")
+  expect checked_repack(edit pinned, upright_slab(), limits) == :refused(:pins_in_the_way)
+
+  var bag = bag_of(checkers, [potion_row(["a", "b"])])
+  expect checked_repack(edit bag, item('n', "#####"), limits) == :refused(:too_big)
+  expect checked_repack(edit bag, item('n', "###/###/###"), limits) == :refused(:full(1))
+  ring = item('n', "#..#/..../..../#..#")
+  expect checked_repack(edit bag, ring, limits) == :refused(:pockets_in_the_way)
+  expect bag.plan_repack(item('a', "#"), limits) fails :already_in_bag(97)
+  expect bag.repack(item('a', "#"), limits) fails :already_in_bag(97)
+  expect drawn(bag) == checkers
+}
+
+test "every item moves if it has to, but not without steps for the further search" {
+  var bag = bag_of("..a./aaac/bbcc/.bbc")
+  tee = item('n', "###/.#.")
+  expect checked_repack(edit bag, tee, RepackLimits { max_repack_steps: 0 })
+    == :refused(:out_of_steps)
+  expect checked_repack(edit bag, tee) is :packed(plan) and plan.moves.size == 3
+}
+
+test "a bag that no tidying would help has no arrangement" {
+  (picture, new) = each(("aa./aa./...", "##/##"), ("aaaa./bbddd/bbccd/.cc..", "###/.#."))
+  var bag = bag_of(picture)
+  expect bag.plan(item('n', new)) fails :too_scattered
+  expect checked_repack(edit bag, item('n', new)) == :refused(:no_arrangement)
+}
+
+test "if an ordinary pickup works, a repack carries out its plan" {
+  var bag = bag_of("..../.a../....", [pocket("ammo", "#/#/#", 3, 0)])
+  limits = each(RepackLimits {}, RepackLimits { max_repack_steps: 0 })
+  expect checked_repack(edit bag, item('n', "###/###/.#."), limits) == :packed(Plan {
+    place: Place { x: 0, y: 0 },
+    moves: [Move { id: id('a'), from: Place { x: 1, y: 1 }, to: Place { x: 0, y: 2 } }],
+  })
+}
+
+test "it searches further if the ordinary pickup gives up" {
+  var bag = bag_of(".a.")
+  expect checked_repack(edit bag, item('n', "##"), no_steps) == :refused(:out_of_steps)
+  expect checked_repack(edit bag, item('n', "##"), RepackLimits { max_steps: 0 }) is :packed(_)
+}
+
+test "an item that can't turn doesn't, even if that would make room" {
+  can_rotate = each(true, false)
+  var bag = bag_of("../../..")
+  bag.put(Item { id: 1, shape: shape("##"), can_rotate }, Place { x: 0, y: 0 })
+  answer = checked_repack(edit bag, item('n', "###"), RepackLimits { max_steps: 0 })
+  expect if can_rotate { answer is :packed(_) } else { answer == :refused(:no_arrangement) }
+}

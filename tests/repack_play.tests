@@ -1,0 +1,99 @@
+// Repacks random bags, and compares the answers with the plain version's.
+
+import backpack { Bag, Item, RepackLimits }
+import random { Rng }
+import ./model { has_arrangement }
+import ./pictures { shape }
+import ./repacked { Answer, checked_repack, preview }
+import ./samples { any_empty_bag, any_item }
+
+const common_shapes: List<Text> = ["#", "##", "#/#", "##/#.", "##/##", "###/.#."]
+const endless = 1 << 56
+
+// Half have a common shape, so that there are twins, and items that are nearly twins.
+fn any_loot(edit rng: Rng, id: Int) -> Item {
+  item = any_item(edit rng, id, 4)
+  if rng.below(2) == 0 { return item }
+  Item { ..item, shape: shape(common_shapes[rng.below(common_shapes.size)]) }
+}
+
+// Scatters items about, and pins and drops some. It calls `pick_up` for each that doesn't fit.
+fn play(seed: u64, width: Int, height: Int, turns: Int, pick_up: fn(edit Bag, Item)) {
+  var rng = random.new(seed)
+  var bag = any_empty_bag(edit rng, width, height)
+  for id in 0..turns {
+    item = any_loot(edit rng, id)
+    if rng.choice(bag.fits(item)) is some(place) {
+      bag.put(item, place)
+      bag.set_pinned(id, rng.below(10) == 0)
+      continue
+    }
+
+    pick_up(edit bag, item)
+    if rng.below(4) == 0 and rng.choice(bag.entries) is some(entry) {
+      dropped = entry.item.id
+      bag.set_pinned(dropped, false)
+      _ = bag.remove(dropped)
+    }
+  }
+}
+
+// Every other item skips the search for two moves, so that the further search gets easy bags too.
+fn repack_and_compare(edit bag: Bag, item: Item) -> Answer {
+  before = copy bag
+  max_steps = if item.id % 2 == 0 { 0 } else { RepackLimits {}.max_steps }
+  answer = checked_repack(edit bag, item, RepackLimits { max_steps, max_repack_steps: endless })
+  expect answer != :refused(:out_of_steps)
+  if answer == :refused(:no_arrangement) { expect not has_arrangement(before, item) }
+  answer
+}
+
+test "with enough steps, a repack finds an arrangement unless there is none" {
+  set_time_limit(120s)
+  var deep = 0, hopeless = 0
+  for seed in 0..300 {
+    play(u64(seed), 2 + seed % 4, 2 + seed % 3, 24, (edit bag, item) => {
+      answer = repack_and_compare(edit bag, item)
+      deep += Int(answer is :packed(plan) and plan.moves.size > 2)
+      hopeless += Int(answer == :refused(:no_arrangement))
+    })
+  }
+
+  expect deep >= 50 and hopeless >= 50
+}
+
+test "so it does in any other small bag" (seed: u64, width: u8, height: u8) {
+  play(seed, 1 + width % 5, 1 + height % 4, 16, (edit bag, item) => {
+    _ = repack_and_compare(edit bag, item)
+  })
+}
+
+test "bags of more than one word or block are repacked safely" {
+  set_time_limit(120s)
+  (width, height) = each((9, 8), (70, 4), (3, 90), (17, 16))
+  var moved = 0
+  play(1, width, height, width * height / 2, (edit bag, item) => {
+    limits = RepackLimits { max_steps: 0, max_repack_steps: 300_000 }
+    if checked_repack(edit bag, item, limits) is :packed(plan) { moved += plan.moves.size }
+  })
+
+  expect moved > 0
+}
+
+test "more steps never turn an answer into giving up" {
+  set_time_limit(120s)
+  for seed in 0..30 {
+    play(u64(seed), 4 + seed % 4, 3 + seed % 3, 24, (edit bag, item) => {
+      var earlier: Answer = :refused(:out_of_steps), max_repack_steps = 0
+      while max_repack_steps < 500_000 {
+        answer = preview(bag, item, RepackLimits { max_steps: 0, max_repack_steps })
+        match earlier {
+          :packed(was) => expect answer is :packed(plan) and plan.moves.size <= was.moves.size
+          :refused(reason) => expect reason == :out_of_steps or answer == earlier
+        }
+
+        (earlier, max_repack_steps) = (answer, 2 * max_repack_steps + 300)
+      }
+    })
+  }
+}
