@@ -7,6 +7,7 @@ import ./attempt { Arrangement }
 import ./board { Board, Newcomer, Piece }
 import ./form { Form }
 import ./limits as search_limits
+import ./needless { is_on_a_twin }
 import ./repack { search_further }
 import ./rules {
   follows, goes_straight_in, has_id, have_distinct_ids, is_clear, is_packed, is_true_of, lies_on,
@@ -170,7 +171,9 @@ pub fn Bag.repack(edit self, take item: Item, limits: RepackLimits = RepackLimit
   piece = @board.piece_for(item)
   arrangement = @arrange_freely(item, piece, limits)
   plan = @plan_for(@board.form_of(piece), arrangement)
+  @check_none_replaces_a_twin(arrangement, plan.moves)
   @carry_out(item, piece, arrangement, plan)
+  @check_none_could_go_back(arrangement, plan.moves)
   plan
 }
 
@@ -368,6 +371,24 @@ fn check(board: Board, entries: [Entry], item: Item, place: Place) {
 
   if board.obstacle(entries, item, place) is some(obstacle) {
     panic("the search chose a bad place for item {item.id}: {obstacle}")
+  }
+}
+
+// This is for before the moves are made.
+fn Bag.check_none_replaces_a_twin(self, arrangement: Arrangement, moves: [Move]) {
+  for i, move in moves {
+    if is_on_a_twin(@board, @entries, @entries[arrangement.moves[i].0].item, move.to) {
+      panic("the search moved item {move.id} to where its twin lay")
+    }
+  }
+}
+
+// This is for after they're made.
+fn Bag.check_none_could_go_back(self, arrangement: Arrangement, moves: [Move]) {
+  for i, move in moves {
+    if @obstacle(@entries[arrangement.moves[i].0].item, move.from) is none {
+      panic("the search moved item {move.id}, which could have stayed")
+    }
   }
 }
 

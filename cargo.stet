@@ -23,6 +23,11 @@ pub fn Cargo.is_movable(self, index: Size) -> Bool {
   index == @new_index() or not @board.placed[index].is_pinned
 }
 
+// Whether a spot isn't where the item lies now.
+pub fn Cargo.is_away(self, index: Size, spot: Spot) -> Bool {
+  index == @new_index() or spot != @board.placed[index].spot
+}
+
 // Whether two items could trade spots. Twins always can.
 pub fn Cargo.are_alike(self, a: Size, b: Size) -> Bool {
   @zone(a) == @zone(b) and @form(a).is_like(@form(b))

@@ -4,6 +4,7 @@ import ./attempt { Arrangement }
 import ./backtrack { Backtracker }
 import ./board { Board, Newcomer }
 import ./cargo { Cargo }
+import ./needless { drop_needless_moves }
 import ./steps { Meter, OutOfSteps }
 
 // Returns none if there's no way at all.
@@ -13,8 +14,12 @@ pub fn search_further(board: Board, new: Newcomer, max_steps: Size) -> Arrangeme
   var meter = Meter(max_steps)
   var backtracker = Backtracker(cargo, edit meter)
   loop {
-    match backtracker.advance(edit meter) {
-      :found(spots) => return cargo.arrangement(spots)
+    match take backtracker.advance(edit meter) {
+      :found(found) => {
+        var spots = found
+        drop_needless_moves(cargo, edit spots, edit meter)
+        return cargo.arrangement(spots)
+      }
       :no_way => return none
       :unfinished => {}
     }

@@ -6,6 +6,10 @@ import ./shape { Rotation, Shape }
 // pockets take it.
 pub data Item { id: Int, shape: Shape, kind: Text = "", can_rotate: Bool = true }
 
+pub fn are_twins(a: Item, b: Item) -> Bool {
+  a.shape == b.shape and a.kind == b.kind and a.can_rotate == b.can_rotate
+}
+
 // Gives the top left corner of the box around the turned shape. Cells count from 0, and y grows
 // downward.
 pub data Place { x: Int, y: Int, rotation: Rotation = :upright }

@@ -1,6 +1,7 @@
 // Repacks bags that are drawn as pictures.
 
 import backpack { Bag, Item, Move, Place, Plan, Pocket, RepackLimits }
+import ./model { cells_of }
 import ./pictures { bag_of, drawn, id, item, pocket, shape }
 import ./repacked { checked_repack }
 
@@ -11,6 +12,25 @@ fn upright_slab() -> Item { Item { ..item('n', "####/####"), can_rotate: false }
 
 // Each item's kind is its letter.
 fn potion_row(potions: [Text]) -> Pocket { Pocket { ..pocket("", "####", 0, 0), kinds: potions } }
+
+fn moved_letters(plan: Plan) -> Text { plan.moves.map(move => "{Char(u8(move.id))}").join("") }
+
+test "a repack moves just the items that lay under the new one" {
+  before = bag_of(checkers)
+  slab = item('n', "####/####")
+  expect before.plan(slab) fails :too_scattered
+
+  var bag = copy before
+  :packed(plan) = checked_repack(edit bag, slab) else panic("it was refused")
+  under = cells_of(slab.shape, plan.place).filter_map(((x, y)) => before.at(x, y)?.item.id)
+  expect under.size == 4 and plan.moves.map(move => move.id).sorted() == under.sorted()
+}
+
+test "it works around pinned items" {
+  var bag = bag_of("A.b./.c.d/e.f./.g.H")
+  :packed(plan) = checked_repack(edit bag, upright_slab()) else panic("it was refused")
+  expect plan.place == Place { x: 0, y: 1 } and moved_letters(plan) == "cdef"
+}
 
 test "potions go back to their pocket to make room" {
   var bag = bag_of(checkers, [potion_row(["a", "b", "c", "d"])])

@@ -1,7 +1,7 @@
 // Checks what has to be true of every repack, by the plain version of the rules.
 
 import backpack { Bag, Entry, Item, Limits, Plan, Refusal, RepackLimits }
-import ./model { is_sound }
+import ./model { cells_of, is_sound, plain_obstacle }
 
 pub type Answer = packed(Plan) | refused(Refusal)
 
@@ -43,4 +43,20 @@ fn expect_carried_out(before: Bag, after: Bag, item: Item, plan: Plan) {
   }
 
   expect after.entries == expected + [Entry { item, place: plan.place }] and is_sound(after)
+  expect_no_needless_move(before, after, plan)
+}
+
+fn expect_no_needless_move(before: Bag, after: Bag, plan: Plan) {
+  items = plan.moves.map(move => (before.get(move.id) else panic("an unknown id")).item)
+  for i, move in plan.moves {
+    item = items[i]
+    expect plain_obstacle(after, item, move.from) is some(:taken_by(_))
+    for j, other in items {
+      is_twin = other.shape.picture() == item.shape.picture()
+        and (other.kind, other.can_rotate) == (item.kind, item.can_rotate)
+      if is_twin {
+        expect cells_of(item.shape, move.to) != cells_of(other.shape, plan.moves[j].from)
+      }
+    }
+  }
 }

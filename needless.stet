@@ -1,0 +1,72 @@
+// Takes the needless moves out of a repack's plan, and checks that none is left.
+
+import ./attempt { Arrangement }
+import ./board { Board }
+import ./cargo { Cargo }
+import ./form { Spot }
+import ./mask { cells_in }
+import ./rules { Entry, Item, Place, are_twins }
+import ./steps { Meter, OutOfSteps, stamp_steps }
+
+// `spots` has to be a legal layout, and it stays one.
+pub fn drop_needless_moves(cargo: Cargo, edit spots: [Spot], edit meter: Meter) fails OutOfSteps {
+  meter.spend(100 + 6 * spots.size + cargo.board.owners.size / 64)
+  leave_twins_at_home(cargo, edit spots, edit meter)
+  put_back(cargo, edit spots, edit meter)
+}
+
+// An item that takes a twin's spot can go where the twin was going instead.
+fn leave_twins_at_home(cargo: Cargo, edit spots: [Spot], edit meter: Meter) fails OutOfSteps {
+  for index in 0..spots.size {
+    while cargo.is_away(index, spots[index]) {
+      meter.spend(30 + stamp_steps(cargo.form(index).cells(spots[index].stamp).size))
+      spots.swap(index, twin_at(cargo, index, spots[index]) else break)
+    }
+  }
+}
+
+// Returns the item that lies in just this spot now, if it's like the given one.
+fn twin_at(cargo: Cargo, index: Size, spot: Spot) -> Size? {
+  board = cargo.board
+  first = cells_in(cargo.form(index).cells(spot.stamp)).first() else panic("a stamp has a cell")
+  other = try board.item_at((spot.at + first) % board.width, (spot.at + first) / board.width)
+  if board.placed[other].spot == spot and cargo.are_alike(index, other) { other } else { none }
+}
+
+// Putting one item back may clear the home of another, so this goes on until none can go back.
+fn put_back(cargo: Cargo, edit spots: [Spot], edit meter: Meter) fails OutOfSteps {
+  Arrangement { spot: new_spot, moves } = cargo.arrangement(spots)
+  var room = copy cargo.board.free, away = moves.map(move => move.0)
+  for index in away { cargo.board.lift(edit room, index) }
+  room.remove_stamp(cargo.new.form.cells(new_spot.stamp), new_spot.at)
+  for (index, spot) in moves {
+    room.remove_stamp(cargo.form(index).cells(spot.stamp), spot.at)
+  }
+
+  loop {
+    for index in away {
+      (form, home) = (cargo.form(index), cargo.board.placed[index].spot)
+      meter.spend(20 + 4 * form.try_steps)
+      room.add_stamp(form.cells(spots[index].stamp), spots[index].at)
+      if room.has_stamp(form.cells(home.stamp), home.at) { spots[index] = home }
+      room.remove_stamp(form.cells(spots[index].stamp), spots[index].at)
+    }
+
+    count = away.size
+    away.retain(index => cargo.is_away(index, spots[index]))
+    if away.size == count { return }
+  }
+}
+
+// Whether an item in this place would be wholly on a twin, and so on just the twin's cells.
+pub fn is_on_a_twin(board: Board, entries: [Entry], item: Item, place: Place) -> Bool {
+  width = item.shape.turned_width(place.rotation)
+  var under: Size? = none
+  for cell in item.shape.cells(place.rotation, width) {
+    index = board.item_at(place.x + cell % width, place.y + cell / width) else return false
+    if under is some(earlier) and earlier != index { return false }
+    under = index
+  }
+
+  are_twins(item, entries[under else panic("a shape has a cell")].item)
+}
