@@ -51,7 +51,7 @@ const wall = 1
 fn owner_for(index: Size, is_pinned: Bool) -> u32 { u32(2 * (index + 1) + Int(is_pinned)) }
 
 // Returns -1 for `nobody` and for a wall.
-fn index_of(owner: u32) -> Int { Int(owner >> 1) - 1 }
+pub fn index_of(owner: u32) -> Int { Int(owner >> 1) - 1 }
 
 // A row of a narrow bag fits in a word.
 pub const max_narrow_width = 64

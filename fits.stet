@@ -29,11 +29,11 @@ spec fn Board.is_stamp_fit(
 }
 
 // A stamp that starts further right would wrap around into the next row.
-spec fn Board.keeps_inside(self, stamp: Stamp, at: Int) -> Bool {
+pub spec fn Board.keeps_inside(self, stamp: Stamp, at: Int) -> Bool {
   0 <= at <= @owners.size - stamp.span and at % @width <= @width - stamp.width
 }
 
-inline fn Board.is_inside(self, stamp: Stamp, at: Size) -> Bool {
+pub inline fn Board.is_inside(self, stamp: Stamp, at: Size) -> Bool {
   claim result == @keeps_inside(stamp, at)
 
   at <= @owners.size - stamp.span and at % @width <= @width - stamp.width

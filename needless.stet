@@ -8,11 +8,13 @@ import ./mask { cells_in }
 import ./rules { Entry, Item, Place, are_twins }
 import ./steps { Meter, OutOfSteps, stamp_steps }
 
-// `spots` has to be a legal layout, and it stays one.
-pub fn drop_needless_moves(cargo: Cargo, edit spots: [Spot], edit meter: Meter) fails OutOfSteps {
+// `spots` has to be a legal layout.
+pub fn drop_needless_moves(cargo: Cargo, take spots: List<Spot>, edit meter: Meter) -> Arrangement
+    fails OutOfSteps {
   meter.spend(100 + 6 * spots.size + cargo.board.owners.size / 64)
   leave_twins_at_home(cargo, edit spots, edit meter)
   put_back(cargo, edit spots, edit meter)
+  cargo.arrangement(spots)
 }
 
 // An item that takes a twin's spot can go where the twin was going instead.

@@ -15,9 +15,10 @@ fn tidied(entries: [(Text, Int)], planned: [Int]) -> List<Int> {
 
   piece = board.piece_for(Item { id: -1, shape: Shape.parse(entries[entries.size - 1].0) })
   cargo = Cargo { board, new: Newcomer { form: board.form_of(piece), zone: 0 } }
-  var spots = planned.map(at => Spot { stamp: 0, at }), meter = Meter(1_000_000)
-  drop_needless_moves(cargo, edit spots, edit meter)
-  spots.map(spot => spot.at)
+  var meter = Meter(1_000_000), columns = entries.map(entry => entry.1)
+  left = drop_needless_moves(cargo, planned.map(at => Spot { stamp: 0, at }), edit meter)
+  for (index, spot) in left.moves + [(cargo.new_index(), left.spot)] { columns[index] = spot.at }
+  columns
 }
 
 test "of twins that shuffle along, only the one that's in the way moves" {

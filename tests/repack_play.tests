@@ -51,7 +51,7 @@ fn repack_and_compare(edit bag: Bag, item: Item) -> Answer {
 test "with enough steps, a repack finds an arrangement unless there is none" {
   set_time_limit(120s)
   var deep = 0, hopeless = 0
-  for seed in 0..300 {
+  for seed in 0..800 {
     play(u64(seed), 2 + seed % 4, 2 + seed % 3, 24, (edit bag, item) => {
       answer = repack_and_compare(edit bag, item)
       deep += Int(answer is :packed(plan) and plan.moves.size > 2)

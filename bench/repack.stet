@@ -1,0 +1,61 @@
+// Times `repack` where an ordinary pickup is refused, and counts how the calls end.
+
+import backpack { Bag, Item, Refusal, Shape }
+import random
+import ./crowds { each_stuck_pickup, half_full, loot, pocketed, small_things, tetrominoes }
+
+type Tally { times: List<Duration> = [], moves: List<Int> = [], gave_up: Int = 0 }
+
+// The machine may be busy, so this takes the best of three tries.
+fn Tally.measure(edit self, bag: Bag, item: Item) {
+  var best = 1h
+  for _ in 0..3 {
+    var scratch = copy bag
+    start = Clock.monotonic()
+    _ = scratch.repack(item) catch _ {}
+    best = min(best, Clock.monotonic() - start)
+  }
+
+  @times.push(best)
+  @moves.push(bag.plan_repack(item).moves.size) catch refusal {
+    @gave_up += Int(refusal is Refusal(:out_of_steps))
+  }
+}
+
+fn Tally.print(self, name: Str) {
+  times = @times.sorted()
+  mean = F64(@moves.sum()) / F64(@moves.size)
+  Console.print(
+    "{name}: median {times[times.size / 2]}, worst {times[times.size - 1]}, "
+      + "{@moves.size} of {times.size} packed by {mean.to_fixed(1)} moves, {@gave_up} gave up"
+  )
+}
+
+fn main() {
+  for (side, sizes, count) in [
+    (10, [(5, 5), (4, 6), (3, 8), (2, 10)], 400),
+    (64, [(10, 10), (20, 20), (32, 32), (8, 60)], 20),
+  ] {
+    var rng = random.new(1), tally = Tally {}
+    for i in 0..count {
+      bag = half_full(edit rng, side, small_things)
+      item = Item { id: -1, shape: Shape.rectangle(sizes[i % 4].0, sizes[i % 4].1) }
+      _ = bag.plan(item) catch _ { tally.measure(bag, item) }
+    }
+
+    tally.print("{side}x{side} half full")
+  }
+
+  for (name, bag, goods, runs) in [
+    ("10x6 loot", pocketed(10, 6, 1, 6), loot, 100),
+    ("12x12 loot", pocketed(12, 12, 2, 12), loot, 100),
+    ("24x24 loot", pocketed(24, 24, 2, 12), loot, 10),
+    ("64x64 loot", pocketed(64, 64, 2, 12), loot, 1),
+    ("10x6 tetrominoes", Bag(Shape.rectangle(10, 6)), tetrominoes, 20),
+    ("16x16 tetrominoes", Bag(Shape.rectangle(16, 16)), tetrominoes, 5),
+  ] {
+    var tally = Tally {}
+    each_stuck_pickup(bag, goods, runs, (crowded, item) => tally.measure(crowded, item))
+    tally.print(name)
+  }
+}
