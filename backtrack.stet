@@ -55,17 +55,15 @@ pub fn Backtracker.advance(edit self, edit meter: Meter) -> Progress fails OutOf
     return :unfinished
   }
 
+  if @at > board.owners.size - form.stamps()[@stamp].span {
+    (@stamp, @at) = (@stamp + 1, 0)
+    return :unfinished
+  }
+
   from = Spot { stamp: @stamp, at: @at }
   (found, corners) = board.next_fit(form, from, @room, @cargo.allowed(index))
   meter.spend(30 + 6 * form.cells(@stamp).size + form.shape.area + 3 * corners)
-  if found is some(at) {
-    @lay(Spot { ..from, at })
-  } else if end_of_block(@at) <= board.owners.size - form.stamps()[@stamp].span {
-    @at = end_of_block(@at)
-  } else {
-    (@stamp, @at) = (@stamp + 1, 0)
-  }
-
+  if found is some(at) { @lay(Spot { ..from, at }) } else { @at = end_of_block(@at) }
   :unfinished
 }
 

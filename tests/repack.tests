@@ -93,3 +93,11 @@ test "an item that can't turn doesn't, even if that would make room" {
   answer = checked_repack(edit bag, item('n', "###"), RepackLimits { max_steps: 0 })
   expect if can_rotate { answer is :packed(_) } else { answer == :refused(:no_arrangement) }
 }
+
+test "it backtracks from the very last spot in a word of cells" {
+  var bag = bag_of(".{"W".repeat(9)}..{"W".repeat(51)}./.{"W".repeat(62)}.")
+  bag.put(Item { id: 1, shape: shape("#/#"), can_rotate: false }, Place { x: 0, y: 0 })
+  bar = Item { id: 2, shape: shape("##"), can_rotate: false }
+  bag.put(bar, Place { x: 10, y: 0 })
+  expect checked_repack(edit bag, Item { ..bar, id: 3 }) == :refused(:no_arrangement)
+}
