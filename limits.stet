@@ -11,5 +11,5 @@ pub data RepackLimits {
   // This is for trying up to two moves, as in an ordinary pickup.
   max_steps: Size = default_max_steps,
   // This is for the further search. The default is at most about a quarter of a frame.
-  max_repack_steps: Size = 3_000_000,
+  max_repack_steps: Size = 2_500_000,
 }

@@ -42,7 +42,7 @@ fn any_patch(edit rng: Rng) -> Bag {
 }
 
 // In some bags the empty cells are reserved for loot, so that the other items can't use them.
-fn any_bag(edit rng: Rng) -> Bag {
+pub fn any_bag(edit rng: Rng) -> Bag {
   patch = any_patch(edit rng)
   (width, height) = (patch.layout.outline.width, patch.layout.outline.height)
   (columns, rows) = (1 + rng.below(70 / width), 1 + rng.below(70 / height))
@@ -92,7 +92,7 @@ fn best_time(bag: Bag, item: Item, limits: Limits, enough: Duration) -> Duration
   best
 }
 
-fn any_loot(edit rng: Rng) -> Item {
+pub fn any_loot(edit rng: Rng) -> Item {
   block = Shape.rectangle(1 + rng.below(8), 1 + rng.below(8))
   Item {
     id: -1,
