@@ -11,7 +11,7 @@ import ./needless { is_on_a_twin }
 import ./repack { search_further }
 import ./rules {
   follows, goes_straight_in, has_id, have_distinct_ids, is_clear, is_packed, is_true_of, lies_on,
-  lists, name_distinct_items,
+  lists, name_distinct_items, is_carried_out, none_could_go_back, none_replaces_a_twin,
 }
 import ./search { agrees_with_count, find_room, is_true_reason }
 import ./shape
@@ -121,6 +121,7 @@ pub fn Bag.obstacle(self, item: Item, place: Place) -> Obstacle? {
 pub fn Bag.plan(self, item: Item, limits: Limits = Limits {}) -> Plan fails ItemError | Refusal {
   claim if goes_straight_in(@layout, @entries, item) { succeeds and result.moves.is_empty() }
   claim (fails ItemError(_)) == has_id(@entries, item.id)
+  claim never fails Refusal(:no_arrangement)
   claim if fails Refusal(reason) {
     is_true_reason(reason, @layout, @entries, item) and @count_agrees(reason, item)
   }
@@ -133,18 +134,13 @@ pub fn Bag.plan(self, item: Item, limits: Limits = Limits {}) -> Plan fails Item
 pub fn Bag.add(edit self, take item: Item, limits: Limits = Limits {}) -> Plan
     fails ItemError | Refusal {
   claim if fails { identical(self, old self) }
-  claim if succeeds {
-    @entries.size == old @entries.size + 1
-      and @entries[old @entries.size] == Entry { item: old item, place: result.place }
-      and every i, was in old @entries { follows(was, @entries[i], result.moves) }
-  }
-
-  claim if succeeds { name_distinct_items(result.moves, old @entries) }
+  claim if succeeds { is_carried_out(result, old item, old @entries, @entries) }
   claim if goes_straight_in(@layout, old @entries, old item) {
     succeeds and result.moves.is_empty()
   }
 
   claim (fails ItemError(_)) == has_id(old @entries, old item.id)
+  claim never fails Refusal(:no_arrangement)
   claim if fails Refusal(reason) {
     is_true_reason(reason, @layout, @entries, old item) and @count_agrees(reason, old item)
   }
@@ -161,6 +157,10 @@ pub fn Bag.add(edit self, take item: Item, limits: Limits = Limits {}) -> Plan
 // Works out what `repack` would do, without doing it.
 pub fn Bag.plan_repack(self, item: Item, limits: RepackLimits = RepackLimits {}) -> Plan
     fails ItemError | Refusal {
+  claim (fails ItemError(_)) == has_id(@entries, item.id)
+  claim never fails Refusal(:too_scattered)
+  claim if @plan(item, limits.for_two_moves()) returns planned { succeeds and result == planned }
+
   piece = @board.piece_for(item)
   @plan_for(@board.form_of(piece), @arrange_freely(item, piece, limits))
 }
@@ -168,6 +168,19 @@ pub fn Bag.plan_repack(self, item: Item, limits: RepackLimits = RepackLimits {})
 // Adds a new item as `add` does. If two moves aren't enough, it moves any number of others.
 pub fn Bag.repack(edit self, take item: Item, limits: RepackLimits = RepackLimits {}) -> Plan
     fails ItemError | Refusal {
+  claim if fails { identical(self, old self) }
+  claim if succeeds { is_carried_out(result, old item, old @entries, @entries) }
+  claim if succeeds {
+    none_replaces_a_twin(result.moves, old @entries)
+      and none_could_go_back(result.moves, @layout, @entries)
+  }
+
+  claim (fails ItemError(_)) == has_id(old @entries, old item.id)
+  claim never fails Refusal(:too_scattered)
+  claim if (old self).plan_repack(old item, limits) returns planned {
+    succeeds and result == planned
+  }
+
   piece = @board.piece_for(item)
   arrangement = @arrange_freely(item, piece, limits)
   plan = @plan_for(@board.form_of(piece), arrangement)
@@ -265,6 +278,7 @@ fn Bag.arrange(self, item: Item, piece: Piece, limits: Limits) -> Arrangement {
   proved require @board.is_piece(piece, item)
   claim if goes_straight_in(@layout, @entries, item) { succeeds and result.moves.is_empty() }
   claim (fails ItemError(_)) == has_id(@entries, item.id)
+  claim never fails Refusal(:no_arrangement)
   claim if fails Refusal(reason) {
     is_true_reason(reason, @layout, @entries, item) and @count_agrees(reason, item)
   }
@@ -277,9 +291,10 @@ fn Bag.arrange(self, item: Item, piece: Piece, limits: Limits) -> Arrangement {
 
 fn Bag.arrange_freely(self, item: Item, piece: Piece, limits: RepackLimits) -> Arrangement {
   proved require @board.is_piece(piece, item)
+  claim (fails ItemError(_)) == has_id(@entries, item.id)
+  claim never fails Refusal(:too_scattered)
 
-  @arrange(item, piece, Limits { max_steps: limits.max_steps }) catch Refusal(:too_scattered
-      | :out_of_steps) {
+  @arrange(item, piece, limits.for_two_moves()) catch Refusal(:too_scattered | :out_of_steps) {
     new = Newcomer { form: @board.form_of(piece), zone: piece.zone }
     found = search_further(@board, new, limits.max_repack_steps) catch _ {
       fail Refusal.out_of_steps
@@ -318,10 +333,7 @@ inline fn Bag.carry_out(
 ) {
   proved require @board.is_piece(piece, item) and not has_id(@entries, item.id)
   proved require describes(plan.moves, arrangement, @entries)
-  claim @layout == old @layout and @entries.size == old @entries.size + 1
-  claim @entries[old @entries.size] == Entry { item: old item, place: plan.place }
-  claim every i, was in old @entries { follows(was, @entries[i], plan.moves) }
-  claim name_distinct_items(plan.moves, old @entries)
+  claim @layout == old @layout and is_carried_out(plan, old item, old @entries, @entries)
 
   make_way(edit @board, edit @entries, arrangement, plan.moves)
   check(@board, @entries, item, plan.place)
@@ -376,6 +388,9 @@ fn check(board: Board, entries: [Entry], item: Item, place: Place) {
 
 // This is for before the moves are made.
 fn Bag.check_none_replaces_a_twin(self, arrangement: Arrangement, moves: [Move]) {
+  proved require describes(moves, arrangement, @entries)
+  claim none_replaces_a_twin(moves, @entries)
+
   for i, move in moves {
     if is_on_a_twin(@board, @entries, @entries[arrangement.moves[i].0].item, move.to) {
       panic("the search moved item {move.id} to where its twin lay")
@@ -385,6 +400,11 @@ fn Bag.check_none_replaces_a_twin(self, arrangement: Arrangement, moves: [Move])
 
 // This is for after they're made.
 fn Bag.check_none_could_go_back(self, arrangement: Arrangement, moves: [Move]) {
+  proved require moves.size == arrangement.moves.size
+    and every i, move in moves { @entries.get(arrangement.moves[i].0)?.item.id == move.id }
+
+  claim none_could_go_back(moves, @layout, @entries)
+
   for i, move in moves {
     if @obstacle(@entries[arrangement.moves[i].0].item, move.from) is none {
       panic("the search moved item {move.id}, which could have stayed")

@@ -13,3 +13,5 @@ pub data RepackLimits {
   // This is for the further search. The default is at most about a quarter of a frame.
   max_repack_steps: Size = 2_500_000,
 }
+
+internal fn RepackLimits.for_two_moves(self) -> Limits { Limits { max_steps: @max_steps } }

@@ -5,7 +5,7 @@ import ./board { Board }
 import ./cargo { Cargo }
 import ./form { Spot }
 import ./mask { cells_in }
-import ./rules { Entry, Item, Place, are_twins }
+import ./rules { Entry, Item, Place, are_on_same_cells, lies_on, replaces_a_twin }
 import ./steps { Meter, OutOfSteps, stamp_steps }
 
 // `spots` has to be a legal layout.
@@ -62,13 +62,28 @@ fn put_back(cargo: Cargo, edit spots: [Spot], edit meter: Meter) fails OutOfStep
 
 // Whether an item in this place would be wholly on a twin, and so on just the twin's cells.
 pub fn is_on_a_twin(board: Board, entries: [Entry], item: Item, place: Place) -> Bool {
+  proved require entries == board.entries and board.is_at_rest()
+  claim if replaces_a_twin(item, place, entries) { result }
+
   width = item.shape.turned_width(place.rotation)
   var under: Size? = none
   for cell in item.shape.cells(place.rotation, width) {
+    invariant every n: Int {
+      if _rest.is_left(n) { item.shape.stamps(place.rotation, width, n) }
+    }
+
+    invariant if under is some(earlier) {
+      earlier < entries.size and every i, other in entries {
+        if are_on_same_cells(item.shape, place, other.item.shape, other.place) { i == earlier }
+      }
+    }
+
+    prove lies_on(item.shape, place, place.x + cell % width, place.y + cell / width)
     index = board.item_at(place.x + cell % width, place.y + cell / width) else return false
     if under is some(earlier) and earlier != index { return false }
     under = index
   }
 
-  are_twins(item, entries[under else panic("a shape has a cell")].item)
+  other = entries[under else panic("a shape has a cell")].item
+  other.shape == item.shape and other.kind == item.kind and other.can_rotate == item.can_rotate
 }

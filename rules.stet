@@ -6,10 +6,6 @@ import ./shape { Rotation, Shape }
 // pockets take it.
 pub data Item { id: Int, shape: Shape, kind: Text = "", can_rotate: Bool = true }
 
-pub fn are_twins(a: Item, b: Item) -> Bool {
-  a.shape == b.shape and a.kind == b.kind and a.can_rotate == b.can_rotate
-}
-
 // Gives the top left corner of the box around the turned shape. Cells count from 0, and y grows
 // downward.
 pub data Place { x: Int, y: Int, rotation: Rotation = :upright }
@@ -66,6 +62,10 @@ pub spec fn are_apart(a: Shape, a_place: Place, b: Shape, b_place: Place) -> Boo
   every x: Int, y: Int {
     not (lies_on(a, a_place, x, y) and lies_on(b, b_place, x, y))
   }
+}
+
+pub spec fn are_on_same_cells(a: Shape, a_place: Place, b: Shape, b_place: Place) -> Bool {
+  every x: Int, y: Int { lies_on(a, a_place, x, y) == lies_on(b, b_place, x, y) }
 }
 
 pub spec fn respects_pockets(pockets: [Pocket], item: Item, place: Place) -> Bool {
@@ -180,6 +180,41 @@ pub spec fn follows(was: Entry, now: Entry, moves: [Move]) -> Bool {
 pub spec fn name_distinct_items(moves: [Move], entries: [Entry]) -> Bool {
   every i, move in moves {
     has_id(entries, move.id) and every j in 0..i { moves[j].id != move.id }
+  }
+}
+
+// The new item is last, in the plan's place, and the others have made just the plan's moves.
+pub spec fn is_carried_out(plan: Plan, item: Item, before: [Entry], after: [Entry]) -> Bool {
+  after.size == before.size + 1
+    and after[before.size] == Entry { item, place: plan.place }
+    and (every i, was in before { follows(was, after[i], plan.moves) })
+    and name_distinct_items(plan.moves, before)
+}
+
+// With the moves made, the place that each item left isn't clear for it.
+pub spec fn none_could_go_back(moves: [Move], layout: Layout, after: [Entry]) -> Bool {
+  every move in moves {
+    every entry in after {
+      if entry.item.id == move.id { not is_clear(layout, after, entry.item, move.from) }
+    }
+  }
+}
+
+pub spec fn none_replaces_a_twin(moves: [Move], before: [Entry]) -> Bool {
+  every move in moves {
+    every entry in before {
+      if entry.item.id == move.id { not replaces_a_twin(entry.item, move.to, before) }
+    }
+  }
+}
+
+// In this place, the item would be on exactly the cells of a twin, or on its own.
+pub spec fn replaces_a_twin(item: Item, place: Place, entries: [Entry]) -> Bool {
+  opaque
+
+  any other in entries {
+    other.item == Item { ..item, id: other.item.id }
+      and are_on_same_cells(item.shape, place, other.item.shape, other.place)
   }
 }
 

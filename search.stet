@@ -88,6 +88,7 @@ pub fn find_room(board: Board, new: Newcomer, limits: Limits, item: ProofOnly<It
   proved require new.form.is_for(board.width, board.height) and board.is_at_rest()
   proved require stands_for(new, item, board)
   claim if has_place(board, new, board.free) { succeeds and result.moves.is_empty() }
+  claim never fails :no_arrangement
   claim if fails Refusal(reason) {
     is_true_reason(reason, board.layout, board.entries, item)
       and agrees_with_count(reason, board, new)
@@ -117,6 +118,7 @@ fn fit_as_things_stand(board: Board, new: Newcomer) -> Spot? {
 fn rule_out_hopeless(board: Board, new: Newcomer, item: ProofOnly<Item>) fails Refusal {
   proved require new.form.is_for(board.width, board.height) and board.is_at_rest()
   proved require stands_for(new, item, board)
+  claim never fails :no_arrangement
   claim if fails Refusal(reason) {
     is_true_reason(reason, board.layout, board.entries, item)
       and agrees_with_count(reason, board, new)
