@@ -159,7 +159,14 @@ pub fn Bag.plan_repack(self, item: Item, limits: RepackLimits = RepackLimits {})
     fails ItemError | Refusal {
   claim (fails ItemError(_)) == has_id(@entries, item.id)
   claim never fails Refusal(:too_scattered)
+  claim if fails Refusal(reason) {
+    is_true_reason(reason, @layout, @entries, item) and @count_agrees(reason, item)
+  }
+
   claim if @plan(item, limits.for_two_moves()) returns planned { succeeds and result == planned }
+  claim if @plan(item, limits.for_two_moves()) fails Refusal(reason) {
+    reason is :too_scattered | :out_of_steps or (fails Refusal(given) and given == reason)
+  }
 
   piece = @board.piece_for(item)
   @plan_for(@board.form_of(piece), @arrange_freely(item, piece, limits))
@@ -177,8 +184,16 @@ pub fn Bag.repack(edit self, take item: Item, limits: RepackLimits = RepackLimit
 
   claim (fails ItemError(_)) == has_id(old @entries, old item.id)
   claim never fails Refusal(:too_scattered)
+  claim if fails Refusal(reason) {
+    is_true_reason(reason, @layout, @entries, old item) and @count_agrees(reason, old item)
+  }
+
   claim if (old self).plan_repack(old item, limits) returns planned {
     succeeds and result == planned
+  }
+
+  claim if (old self).plan_repack(old item, limits) fails Refusal(reason) {
+    fails Refusal(given) and given == reason
   }
 
   piece = @board.piece_for(item)
@@ -293,6 +308,9 @@ fn Bag.arrange_freely(self, item: Item, piece: Piece, limits: RepackLimits) -> A
   proved require @board.is_piece(piece, item)
   claim (fails ItemError(_)) == has_id(@entries, item.id)
   claim never fails Refusal(:too_scattered)
+  claim if fails Refusal(reason) {
+    is_true_reason(reason, @layout, @entries, item) and @count_agrees(reason, item)
+  }
 
   @arrange(item, piece, limits.for_two_moves()) catch Refusal(:too_scattered | :out_of_steps) {
     new = Newcomer { form: @board.form_of(piece), zone: piece.zone }

@@ -10,16 +10,26 @@ pub data Cargo { board: read Board, new: Newcomer }
 pub fn Cargo.new_index(self) -> Size { @board.placed.size }
 
 pub fn Cargo.form(self, index: Size) -> read Form {
+  require index <= @new_index()
+
   if index == @new_index() { @new.form } else { @board.forms[@board.placed[index].form] }
 }
 
 pub fn Cargo.zone(self, index: Size) -> Size {
+  require index <= @new_index()
+
   if index == @new_index() { @new.zone } else { @board.placed[index].zone }
 }
 
-pub fn Cargo.allowed(self, index: Size) -> read Mask { @board.zones[@zone(index)].allowed }
+pub fn Cargo.allowed(self, index: Size) -> read Mask {
+  require index <= @new_index() and @zone(index) < @board.zones.size
+
+  @board.zones[@zone(index)].allowed
+}
 
 pub fn Cargo.is_movable(self, index: Size) -> Bool {
+  require index <= @new_index()
+
   index == @new_index() or not @board.placed[index].is_pinned
 }
 

@@ -14,7 +14,7 @@ pub spec fn Board.is_fit(self, form: Form, place: Place, room: Mask, allowed: Ma
 }
 
 // The same, for one of its stamps.
-spec fn Board.is_stamp_fit(
+pub spec fn Board.is_stamp_fit(
   self,
   form: Form,
   stamp: Turn,
@@ -90,10 +90,22 @@ pub simd fn Board.next_fit(
   room: Mask,
   allowed: Mask,
 ) -> (Size?, Size) {
+  claim every at in from.at..(result.0 else end_of_block(from.at)) {
+    not @is_stamp_fit(form, from.stamp, at, room, allowed)
+  }
+
   block = from.at / 64 * 64
   corners = room.corners(allowed, form.cells(from.stamp), block)
   var count = 0
   for corner in cells_in(corners) {
+    invariant every n: Int {
+      if _rest.is_left(n) { has_cell(corners, n) }
+    }
+
+    invariant every at in from.at..block + block_size {
+      _rest.is_left(at - block) or not @is_stamp_fit(form, from.stamp, at, room, allowed)
+    }
+
     count += 1
     at = block + corner
     if at >= from.at and @is_inside(form.stamps()[from.stamp], at) { return (at, count) }
@@ -102,7 +114,7 @@ pub simd fn Board.next_fit(
   (none, count)
 }
 
-pub fn end_of_block(at: Size) -> Size { at / 64 * 64 + block_size }
+pub fn end_of_block(at: Size) -> Int { at / 64 * 64 + block_size }
 
 pub simd fn Board.all_fits(self, form: Form, room: Mask, allowed: Mask) -> List<Place> {
   proved require form.is_for(@width, @height)

@@ -277,6 +277,11 @@ pub fn Form.suits(self, item: Item) -> Bool {
 
 // Whether it has the same stamps as another, so that their items could trade spots.
 pub fn Form.is_like(self, other: Form) -> Bool {
+  claim if result {
+    @stamps() == other.stamps()
+      and every stamp in 0..@stamps().size { @words_of(stamp) == other.words_of(stamp) }
+  }
+
   @stamps() == other.stamps() and @words == other.words
 }
 

@@ -4,7 +4,7 @@
 // They take turns until one has a plan, and then shoving looks for a better one for a while.
 
 import ./attempt { Arrangement }
-import ./backtrack { Backtracker }
+import ./backtrack { Backtracker, is_hopeless }
 import ./board { Board, Newcomer }
 import ./cargo { Cargo }
 import ./form { Spot }
@@ -21,6 +21,8 @@ const spare_moves = 1
 // Returns none if there's no way at all.
 pub fn search_further(board: Board, new: Newcomer, max_steps: Size) -> Arrangement?
     fails OutOfSteps {
+  claim if succeeds and result is none { is_hopeless(Cargo { board, new }) }
+
   cargo = Cargo { board, new }
   var meter = Meter(max_steps), shover = Shover(cargo)
   spots = try find_any(cargo, edit shover, edit meter)
@@ -30,10 +32,14 @@ pub fn search_further(board: Board, new: Newcomer, max_steps: Size) -> Arrangeme
 }
 
 fn find_any(cargo: Cargo, edit shover: Shover, edit meter: Meter) -> List<Spot>? fails OutOfSteps {
+  claim if succeeds and result is none { is_hopeless(cargo) }
+
   if shover.attempt(cargo.new_index(), edit meter) is some(spots) { return spots }
 
   var backtracker = Backtracker(cargo, edit meter), backtracked = 0
   loop {
+    invariant backtracker.cargo == cargo
+
     // Backtracking gets a third of the steps.
     if 3 * backtracked < meter.spent {
       before = meter.spent

@@ -178,3 +178,62 @@ pub proof fn Board.loose_unless_pinned(self, cell: Int) {
     or (covers(@entries[index].item.shape, @entries[index].place, @width, cell)
       and @placed[index].is_pinned == @entries[index].is_pinned)
 }
+
+// A place that the pinned items leave clear is on loose cells.
+pub proof fn Board.fits_around_pins(self, form: Form, item: Item, place: Place) {
+  require form.suits(item) and may_lie(@layout, item, place)
+  require every entry in @entries {
+    not entry.is_pinned or are_apart(item.shape, place, entry.item.shape, entry.place)
+  }
+
+  spec zone = zone_of(@kinds, item.kind)
+  claim 0 <= zone < @zones.size and @is_fit(form, place, @loose, @zones[zone].allowed)
+
+  @knows_zone(item.kind)
+  inside_by_number(@layout.outline, item.shape, place)
+  pockets_by_number(@layout.pockets, item, place, @width, @height)
+  prove every cell: Int {
+    if covers(item.shape, place, @width, cell) { @loose.holds(cell) }
+  } by {
+    @loose_unless_pinned(cell)
+    if @item_on(cell) >= 0 {
+      entry = @entries[@item_on(cell)]
+      apart_by_number(item.shape, place, entry.item.shape, entry.place, @width, @height)
+    }
+  }
+
+  unfold @is_fit(form, place, @loose, @zones[zone].allowed)
+}
+
+// Returns the spot that looks like a place.
+pub spec fn Board.spot_for(self, form: Form, place: Place) -> Spot {
+  opaque
+
+  turn = form.stamps().find_where(stamp => form.shape.looks_alike(place.rotation, stamp.rotation))
+  at = corner_of(place, @width)
+  if turn is some(stamp) and stamp < 4 and 0 <= at < @owners.size {
+    Spot { stamp, at }
+  } else {
+    Spot { stamp: 0, at: 0 }
+  }
+}
+
+pub proof fn Board.fit_has_a_spot(self, form: Form, place: Place, room: Mask, allowed: Mask) {
+  require form.is_for(@width, @height) and @is_fit(form, place, room, allowed)
+
+  spec spot = @spot_for(form, place)
+  claim @is_stamp_fit(form, spot.stamp, spot.at, room, allowed)
+  claim every cell: Int {
+    covers(form.shape, place, @width, cell) == has_cell(form.words_of(spot.stamp), cell - spot.at)
+  }
+
+  unfold @spot_for(form, place)
+  unfold @is_fit(form, place, room, allowed)
+  @fit_is_stamp_fit(form, place, room, allowed)
+  prove spot.at == corner_of(place, @width) and spot.stamp < form.stamps().size
+  prove form.shape.looks_alike(place.rotation, form.stamps()[spot.stamp].rotation)
+  form.has_stamp(spot.stamp, @width, @height)
+  spot_is_place(form, spot, place, @width, @height)
+  unfold is_spot(form, spot, place, @width)
+  prove @keeps_inside(form.stamps()[spot.stamp], spot.at)
+}
