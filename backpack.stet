@@ -10,8 +10,8 @@ import ./limits as search_limits
 import ./needless { is_on_a_twin }
 import ./repack { search_further }
 import ./rules {
-  follows, goes_straight_in, has_id, have_distinct_ids, is_clear, is_packed, is_true_of, lies_on,
-  lists, name_distinct_items, is_carried_out, none_could_go_back, none_replaces_a_twin,
+  follows, goes_straight_in, has_id, have_distinct_ids, is_carried_out, is_clear, is_packed,
+  is_true_of, lies_on, lists, name_distinct_items, none_could_go_back, none_replaces_a_twin,
 }
 import ./search { agrees_with_count, find_room, is_true_reason }
 import ./shape

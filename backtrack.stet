@@ -8,15 +8,9 @@ import ./board { end_of_block }
 import ./cargo { Cargo }
 import ./form { Spot }
 import ./mask { Mask, has_cell }
-import ./numbered {
-  apart_by_number, covers, indexes_by_cell, inside_by_number, is_in_bag, pockets_by_number,
-  reads_packing,
-}
-import ./reasons { legal_places_fit, stands_for }
-import ./rules {
-  Entry, Item, are_apart, could_repack, have_distinct_ids, is_clear, is_inside, is_packed,
-  is_repacking, may_lie,
-}
+import ./numbered { apart_by_number, covers }
+import ./reasons { stands_for }
+import ./rules { Entry, Item, are_apart, could_repack, is_clear, is_packed, is_repacking }
 import ./steps { Meter, OutOfSteps }
 
 pub type Progress = found(List<Spot>) | no_way | unfinished
@@ -64,7 +58,6 @@ pub fn Backtracker.new(take cargo: Cargo, edit meter: Meter) -> Backtracker fail
 
   meter.spend(sort_steps_per_item * (cargo.new_index() + 1))
   order = awkward_first(cargo)
-  proof starts_at_the_first(cargo, order, [])
   Backtracker { order, room: cargo.board.loose, cargo }
 }
 
@@ -75,24 +68,16 @@ fn awkward_first(cargo: Cargo) -> List<Size> {
   var order = List<Size>()
   for index in 0..cargo.new_index() + 1 {
     invariant every each in order { each < index and cargo.is_movable(each) }
-    invariant order.all_distinct(each => each)
     invariant index <= cargo.new_index() or order.size > 0
 
     if cargo.is_movable(index) { order.push(index) }
   }
 
-  spec unsorted = order
   order.sort_by(index => {
     form = cargo.form(index)
     (-form.shape.area, form.stamps().size, cargo.zone(index), form.shape.fingerprint())
   })
 
-  proof permutation_distinct(order, unsorted, each => each)
-  proof permutation_all(
-    order,
-    unsorted,
-    each => each <= cargo.new_index() and cargo.is_movable(each),
-  )
   order
 }
 
@@ -134,7 +119,6 @@ fn Backtracker.lay(edit self, spot: Spot) {
   claim @cargo == old @cargo
 
   index = @order[@path.size]
-  proof starts_at_the_first(@cargo, @order, @path + [spot])
   proof starts_at_its_twin(@cargo, @order, @path, spot)
   @room.remove_stamp(@cargo.form(index).cells(spot.stamp), spot.at)
   @path.push(spot)
@@ -149,7 +133,6 @@ fn Backtracker.take_back(edit self) {
   claim @cargo == old @cargo
 
   spot = @path.remove(@path.size - 1)
-  prove old @path == @path + [spot] and (old @path)[..@path.size] == @path
   proof passes_a_spot(@cargo, @order, @path, spot)
   @room.add_stamp(@cargo.form(@order[@path.size]).cells(spot.stamp), spot.at)
   (@stamp, @at) = (spot.stamp, spot.at + 1)

@@ -38,8 +38,6 @@ fn find_any(cargo: Cargo, edit shover: Shover, edit meter: Meter) -> List<Spot>?
 
   var backtracker = Backtracker(cargo, edit meter), backtracked = 0
   loop {
-    invariant backtracker.cargo == cargo
-
     // Backtracking gets a third of the steps.
     if 3 * backtracked < meter.spent {
       before = meter.spent

@@ -73,10 +73,6 @@ spec fn none_after(cargo: Cargo, order: [Size], path: [Spot]) -> Bool {
   every spots: Spots { not goes_on_from(spots, cargo, order, path) }
 }
 
-proof fn starts_at_the_first(cargo: Cargo, order: [Size], path: [Spot]) {
-  claim none_before(cargo, order, path, 0, 0)
-}
-
 proof fn skips_no_layout(
   cargo: Cargo,
   order: [Size],
@@ -102,7 +98,6 @@ proof fn skips_no_layout(
       not is_before(spots.list[path.size], from.stamp, end)
     }
   } by {
-    unfold none_before(cargo, order, path, from.stamp, from.at)
     next_has_room(spots, cargo, order, path, room)
   }
 }
@@ -116,11 +111,6 @@ proof fn next_has_room(spots: Spots, cargo: Cargo, order: [Size], path: [Spot], 
   (index, spot) = (order[path.size], spots.list[path.size])
   prove every cell: Int {
     if is_on(cargo, index, spot, cell) { room.holds(cell) }
-  } by {
-    prove cargo.board.loose.holds(cell)
-    prove every depth, laid in path { not is_on(cargo, order[depth], laid, cell) } by {
-      unfold overlap(cargo, index, spot, order[depth], laid)
-    }
   }
 }
 
@@ -133,15 +123,6 @@ proof fn runs_out_of_cells(cargo: Cargo, order: [Size], path: [Spot], stamp: Siz
   require none_before(cargo, order, path, stamp, at)
 
   claim none_before(cargo, order, path, stamp + 1, 0)
-
-  prove every spots: Spots {
-    if goes_on_from(spots, cargo, order, path) {
-      not is_before(spots.list[path.size], stamp + 1, 0)
-    }
-  } by {
-    unfold none_before(cargo, order, path, stamp, at)
-    unfold is_layout(spots, cargo, order)
-  }
 }
 
 proof fn runs_out_of_stamps(cargo: Cargo, order: [Size], path: [Spot], stamp: Size, at: Size) {
@@ -149,28 +130,12 @@ proof fn runs_out_of_stamps(cargo: Cargo, order: [Size], path: [Spot], stamp: Si
   require stamp >= cargo.form(order[path.size]).stamps().size
   require none_before(cargo, order, path, stamp, at)
   claim none_after(cargo, order, path)
-
-  prove every spots: Spots { not goes_on_from(spots, cargo, order, path) } by {
-    unfold none_before(cargo, order, path, stamp, at)
-    unfold is_layout(spots, cargo, order)
-  }
 }
 
 proof fn passes_a_spot(cargo: Cargo, order: [Size], path: [Spot], spot: Spot) {
   require path.size + 1 < order.size and none_after(cargo, order, path + [spot])
   require none_before(cargo, order, path, spot.stamp, spot.at)
   claim none_before(cargo, order, path, spot.stamp, spot.at + 1)
-
-  prove every spots: Spots {
-    if goes_on_from(spots, cargo, order, path) {
-      not is_before(spots.list[path.size], spot.stamp, spot.at + 1)
-    }
-  } by {
-    unfold none_before(cargo, order, path, spot.stamp, spot.at)
-    unfold none_after(cargo, order, path + [spot])
-    prove spots.list.size == order.size by { unfold is_layout(spots, cargo, order) }
-    prove not goes_on_from(spots, cargo, order, path + [spot])
-  }
 }
 
 // If the second of two like items were in an earlier spot, trading them would give a layout that
@@ -188,9 +153,6 @@ proof fn starts_at_its_twin(cargo: Cargo, order: [Size], path: [Spot], spot: Spo
       }
     } by {
       trades_spots(spots, cargo, order, path.size)
-      unfold none_before(cargo, order, path, spot.stamp, spot.at)
-      prove every depth, laid in path { (path + [spot])[depth] == laid }
-      prove goes_on_from(traded(spots, path.size), cargo, order, path)
     }
   }
 }
@@ -215,8 +177,6 @@ proof fn trades_spots(spots: Spots, cargo: Cargo, order: [Size], first: Int) {
       and every cell: Int {
         is_on(cargo, order[i], spot, cell) == is_on(cargo, order[was], spot, cell)
       }
-  } by {
-    prove fits_in(cargo, order[source(i, first)], spot, cargo.board.loose)
   }
 
   prove every i, spot in list {
@@ -224,11 +184,8 @@ proof fn trades_spots(spots: Spots, cargo: Cargo, order: [Size], first: Int) {
       i == j or not overlap(cargo, order[i], spot, order[j], other)
     }
   } by {
-    unfold overlap(cargo, order[i], spot, order[j], other)
     unfold overlap(cargo, order[source(i, first)], spot, order[source(j, first)], other)
   }
-
-  unfold is_layout(traded(spots, first), cargo, order)
 }
 
 spec fn source(i: Int, first: Int) -> Int {
@@ -250,8 +207,6 @@ proof fn rules_out_repacking(cargo: Cargo, order: [Size]) {
     } by {
       if is_repacking(after, board.layout, board.entries, item, :pins_stay) {
         repacking_is_layout(cargo, order, item, after)
-        unfold none_after(cargo, order, [])
-        prove goes_on_from(spots_in(after, cargo, order), cargo, order, [])
       }
     }
   }
@@ -323,12 +278,8 @@ proof fn spots_are_apart(cargo: Cargo, item: Item, after: [Entry], a: Size, b: S
   board = cargo.board
   place_is_spot(cargo, item, after, a)
   place_is_spot(cargo, item, after, b)
-  prove have_distinct_ids(after)
-  prove is_clear(board.layout, after, after[a].item, after[a].place) by {
-    unfold is_packed(board.layout, after)
-  }
+  prove is_clear(board.layout, after, after[a].item, after[a].place)
 
-  inside_by_number(board.layout.outline, after[a].item.shape, after[a].place)
   apart_by_number(
     after[a].item.shape,
     after[a].place,
@@ -337,5 +288,4 @@ proof fn spots_are_apart(cargo: Cargo, item: Item, after: [Entry], a: Size, b: S
     board.width,
     board.height,
   )
-  unfold overlap(cargo, a, spot_in(after, cargo, a), b, spot_in(after, cargo, b))
 }

@@ -196,13 +196,7 @@ pub proof fn Board.fits_around_pins(self, form: Form, item: Item, place: Place) 
     if covers(item.shape, place, @width, cell) { @loose.holds(cell) }
   } by {
     @loose_unless_pinned(cell)
-    if @item_on(cell) >= 0 {
-      entry = @entries[@item_on(cell)]
-      apart_by_number(item.shape, place, entry.item.shape, entry.place, @width, @height)
-    }
   }
-
-  unfold @is_fit(form, place, @loose, @zones[zone].allowed)
 }
 
 // Returns the spot that looks like a place.
@@ -227,13 +221,8 @@ pub proof fn Board.fit_has_a_spot(self, form: Form, place: Place, room: Mask, al
     covers(form.shape, place, @width, cell) == has_cell(form.words_of(spot.stamp), cell - spot.at)
   }
 
-  unfold @spot_for(form, place)
-  unfold @is_fit(form, place, room, allowed)
   @fit_is_stamp_fit(form, place, room, allowed)
-  prove spot.at == corner_of(place, @width) and spot.stamp < form.stamps().size
-  prove form.shape.looks_alike(place.rotation, form.stamps()[spot.stamp].rotation)
   form.has_stamp(spot.stamp, @width, @height)
   spot_is_place(form, spot, place, @width, @height)
-  unfold is_spot(form, spot, place, @width)
   prove @keeps_inside(form.stamps()[spot.stamp], spot.at)
 }
