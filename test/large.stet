@@ -76,14 +76,22 @@ fn stocked(take bag: Bag, kind_at: fn(Int, Int) -> Int?) -> Bag {
   bag
 }
 
-// Returns whether adding the item ended as expected, and in time.
-fn passes(name: Str, bag: Bag, take shape: Shape, expected: Str) -> Bool {
+type Call = add | repack
+
+// Returns whether picking up the item ended as expected, and in time.
+fn passes(name: Str, bag: Bag, take shape: Shape, expected: Str, call: Call = :add) -> Bool {
   item = Item { id: -1, shape, can_rotate: false }
   var best = 1h, outcome = ""
   for _ in 0..7 {
     var scratch = copy bag
     start = Clock.monotonic()
-    outcome = "moved {scratch.add(item).moves.size}" catch refusal { "{refusal}" }
+    outcome = {
+      plan = if call == :add { scratch.add(item) } else { scratch.repack(item) }
+      "moved {plan.moves.size}"
+    } catch refusal {
+      "{refusal}"
+    }
+
     best = min(best, Clock.monotonic() - start)
   }
 
@@ -120,6 +128,8 @@ fn main() -> u8 {
     },
   )
 
+  vast = tiled(1000, 1000, "#", (x, y) => x % 10 == 0 and y % 10 == 0)
+
   results = [
     passes("one move", checkers, Shape.rectangle(2, 1), "moved 1"),
     passes("many pairs", checkers, Shape.rectangle(3, 3), gave_up),
@@ -130,6 +140,10 @@ fn main() -> u8 {
     passes("a million cells", Bag(Shape.rectangle(1000, 1000)), Shape.rectangle(9, 9), "moved 0"),
     passes("a chain of pockets", stairs, Shape.rectangle(62, 2), reserved),
     passes("tangled pockets", tangled, Shape.rectangle(64, 2), gave_up),
+    passes("a repack of many", checkers, Shape.rectangle(3, 3), "moved 4", :repack),
+    passes("a repack for a large item", checkers, Shape.rectangle(100, 100), gave_up, :repack),
+    passes("a repack of gaps that wrap", striped, Shape.rectangle(34, 1), "moved 4", :repack),
+    passes("a repack of a million cells", vast, Shape.rectangle(20, 20), gave_up, :repack),
   ]
 
   if results.all(passed => passed) { 0 } else { 1 }
