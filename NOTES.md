@@ -1,7 +1,12 @@
 # Notes
 
 ## Questions for the owner
-None are open.
+1. Does a repack have to stay within a frame with many hundreds of kinds of goods? It starts with the
+   count of cells, which has no limit, as you settled. With chains of pockets through 500 kinds a
+   whole repack takes 9 ms, and through 1,000 it takes 46. I kept the count as it is, since the old
+   reasons have to be given whatever the limits.
+2. May the message for `:out_of_steps` change? It says "reached max_steps", though for a repack the
+   limit to raise is `max_repack_steps`. I left it, so that ordinary pickups answer as they did.
 
 ## Rules that must always hold
 1. My items never overlap, stick out of the bag, or lie in a pocket that's meant for other goods.
@@ -46,10 +51,6 @@ None are open.
 - `:too_scattered` and `:pins_in_the_way` promise no remedy.
 - `fits` and `obstacle` ignore the item's own pin, though `move` refuses a pinned item.
 - A preview doesn't check its own answer.
-- A repack gives an ordinary pickup's plan or refusal, unless that's `:too_scattered` or
-  `:out_of_steps`. Then it searches further, with a limit of its own and no cap on moves. It never
-  says `:too_scattered`, and an ordinary pickup never says `:no_arrangement`.
-- The further search needn't find the fewest moves, but should come close.
-- Raising its limit never turns a success or `:no_arrangement` into giving up, and with enough steps
-  it never gives up.
 - At the default limits, a whole repack stays within a frame at 60 Hz on a bag of up to 64 x 64.
+- A repack would rather move most of the bag than give up, if that's the only plan that it found.
+- Once it has a plan, it looks for one with fewer moves for a while, but not for all of a high limit.

@@ -1,5 +1,5 @@
 # backpack
-A grid inventory for items of any shape. It finds every fit for an item at once, by shifting and intersecting bitmasks. If there's none, it makes room by moving one other item, or else two, around pinned items and reserved pockets. If it can't, it says why.
+A grid inventory for items of any shape. It finds every fit for an item at once, by shifting and intersecting bitmasks. If there's none, it makes room by moving one other item, or else two, around pinned items and reserved pockets. If it can't, it says why. When two moves aren't enough, a [repack](#repacking) can move any number of items.
 
 Add it with `stet add DIR games/backpack`, where DIR is this folder.
 
@@ -28,6 +28,8 @@ That prints `Item 1 moves to 0, 2`. demo/main.stet is a longer example that draw
 | `Bag(outline, pockets)` | Makes an empty bag. A pocket's cells only take items whose `kind` it lists. |
 | `add(item, limits)` | Adds an item, and returns its place and the moves that made room. |
 | `plan(item, limits)` | Returns what `add` would do, for a preview. |
+| `repack(item, limits)` | Adds an item as `add` does, but moves more than two others if it has to. |
+| `plan_repack(item, limits)` | Returns what `repack` would do, for a preview. |
 | `fits(item)` | Lists every place where it fits now. Rotations that look the same are listed once. |
 | `obstacle(item, place)` | Says what keeps it from one place, if anything does. |
 | `put(item, place)`, `move(id, place)`, `remove(id)` | Do what the player did by hand. |
@@ -52,6 +54,47 @@ Ids are your own. A place is the top left corner of the box around the turned sh
 
 Whether the items could all have cells is judged by counting. Imagine every item, the new one included, cut into single cells, each of which needs a cell of the bag that its kind may cover. The count ignores shapes, so `:too_scattered` doesn't promise that tidying will help, or `:pins_in_the_way` that unpinning will. Only the last two reasons depend on the limits.
 
+## Repacking
+```stet
+var bag = Bag(Shape.rectangle(4, 4))
+for id in 0..8 {
+  bag.put(Item { id, shape: Shape.parse("#") }, Place { x: id % 2 * 2 + id / 2 % 2, y: id / 2 })
+}
+
+// The gems lie like a checkerboard, so `add` would say :too_scattered.
+tent = Item { id: 8, shape: Shape.rectangle(4, 2) }
+preview = bag.plan_repack(tent)
+Console.print("The tent goes in if {preview.moves.size} items move.")
+_ = bag.repack(tent)
+```
+That prints `The tent goes in if 4 items move.`
+
+A repack gives `add`'s own plan or refusal, unless that's `:too_scattered` or `:out_of_steps`. Then it searches further, with no cap on moves, and either finds a plan or fails with one of these:
+
+| Refusal | Meaning |
+|-|-|
+| `:no_arrangement` | No way of laying out the unpinned items makes room, so tidying by hand is pointless. `add` never says this. |
+| `:out_of_steps` | It gave up, so there may still be a way. The message is `add`'s and names `max_steps`, but the limit to raise is `max_repack_steps`. |
+
+Its limits are a `RepackLimits`: `max_steps` for trying up to two moves (4 million by default, as for `add`), and `max_repack_steps` for the further search (2.5 million). Raising the second never turns an answer into giving up, though it may give a plan with fewer moves. With enough steps it never gives up, but showing that a large bag has no arrangement can take longer than anyone would wait.
+
+No move is needless. No moved item could be put back where it lay, and none lands on just the cells of a twin, which is an item with the same picture, kind and freedom to turn. The moves are usually few, but needn't be the fewest. In a very tight bag, the only plan that it finds may move most of the items, so let the player see the preview.
+
+These are bench/repack.stet's results for whole repacks at the default limits, on the pickups that `add` refused as too scattered or gave up on. In the last six rows, the player loots until refused and then drops two items. Loot is of one to eight cells, in a bag with two pockets.
+
+| Bag | Repacks | Gave up | Mean moves | Median | Slowest |
+|-|-|-|-|-|-|
+| 10 x 10, half full, for 20 to 25 cells | 376 | 0 | 3.9 | 0.15 ms | 0.4 ms |
+| 64 x 64, half full, for 100 to 1,024 cells | 20 | 0 | 95 | 1.6 ms | 1.8 ms |
+| 10 x 6 of loot | 230 | 1 | 4.1 | 0.16 ms | 1.8 ms |
+| 12 x 12 of loot | 629 | 1 | 4.6 | 0.18 ms | 3.1 ms |
+| 24 x 24 of loot | 254 | 0 | 4.0 | 0.2 ms | 2.3 ms |
+| 64 x 64 of loot | 804 | 0 | 3.9 | 0.24 ms | 2.0 ms |
+| 10 x 6 of tetrominoes | 320 | 155 | 6.7 | 1.4 ms | 3.1 ms |
+| 16 x 16 of tetrominoes | 326 | 247 | 26 | 1.6 ms | 3.1 ms |
+
+It gives up often in a nearly full bag that has no small items to fill the gaps, as in the last two rows. The further search adds up to about 4 ms to `add`'s time. bench/repack_frames.stet draws hard bags of about 64 x 64, with large and odd items and up to 250 kinds in pockets. Of 50,000 repacks there, the slowest took 8 ms, and one in 13 gave up. The one known way to take over a frame is to have about 700 kinds or more in chains of pockets, since counting cells has no limit.
+
 ## Speed
 The search counts steps and not time, so every machine gives the same answer. Steps are charged as if it tried each item and then each pair, at the prices in steps.stet. It seldom has to. It surveys the bag once, makes only the attempts that could work, and works out bounds on what the rest would have cost. It only counts them one by one if `max_steps` lies between those bounds, or if too many attempts could work. Its own attempts get an eighth of `max_steps`, and so do its checks of which could work.
 
@@ -69,14 +112,14 @@ bench/looting.stet plays a long run of 40,000 pickups, with previews, drops and 
 
 Looking for a plain fit has no limit. The worst case that we know of is an item of a quarter of the bag that just fails to fit anywhere. That takes about 0.1 ms at 64 x 64, 8 ms at 200 x 200, and 1.4 s at 1000 x 1000.
 
-Counting cells is quick unless the new item needs other goods to shift between pockets. The worst case that we know of is a large item and a chain of pockets through every kind. That takes about 1 ms with 60 kinds at 64 x 64, 15 ms with 96 kinds at 200 x 200, and 100 ms with 48 kinds at 1000 x 1000.
+Counting cells is quick unless the new item needs other goods to shift between pockets. The worst case that we know of is a large item and a chain of pockets through every kind. That takes about 1 ms with 60 kinds at 64 x 64, 15 ms with 96 kinds at 200 x 200, and 100 ms with 48 kinds at 1000 x 1000. Several chains of different lengths at 64 x 64 take 7 ms with 500 kinds, and 45 ms with 1,000.
 
 ## What's proved
 A place is *clear* for an item if the item would be inside the bag, in no pocket for other goods, on no other item, and upright if it can't rotate. rules.stet defines that, and the other terms, by column and row.
 
 After every call:
 - Each item is in a clear place, so no two share a cell. No two share an id either, and a bag's outline and pockets never change.
-- No item vanishes or is duplicated. `add` and `put` add just the new item, and `remove` takes out just the one that it returns.
+- No item vanishes or is duplicated. `add`, `repack` and `put` add just the new item, and `remove` takes out just the one that it returns.
 - A pinned item is never moved or removed, and a call that fails leaves the bag exactly as it was.
 - The grid of owners, and the masks of free, unpinned and allowed cells, agree with the entries and the pockets.
 
@@ -87,13 +130,20 @@ Of each call:
 - If a new item has a clear place, `add` succeeds and moves nothing, whatever the limits.
 - Each move that `add` returns has happened, from where the item lay to where it lies now. No item is listed twice, and no other has moved. If `plan` returns a plan, `add` carries out that one.
 
+Of a repack:
+- If `plan` returns a plan with the same `max_steps` and two moves, `plan_repack` returns that one. If it gives any refusal but `:too_scattered` or `:out_of_steps`, `plan_repack` gives that one. `repack` carries out its preview's plan, or gives its refusal.
+- Its moves have happened, and no others, just as for `add`.
+- `:no_arrangement` is only said if there's no way of giving every item a clear place with the pinned ones left where they are.
+- It never says `:too_scattered`, and `add` and `plan` never say `:no_arrangement`.
+- That no move is needless is checked on every call of `repack`, which would panic otherwise. That the check is enough is proved.
+
 Of a refusal:
 - `:too_big` and `:pockets_in_the_way` are true, and `:full(n)` has the exact number. A bag that's short of cells is never given a later reason.
 - After `:only_pockets_left`, no rearrangement of any number of items could make room. After `:pins_in_the_way`, none could that leaves the pinned items where they are.
 - The count of cells ends, and is exact. `:too_scattered` and `:out_of_steps` are only given if it finds enough cells with the pins staying put, and `:pins_in_the_way` never if it finds too few both ways.
 
 The proofs stop in three places:
-- **The search for moves isn't proved.** `add` checks its plan on every call, and would panic if it moved a pinned item, listed one twice or used a place that isn't clear. That the check is enough is proved. `plan` doesn't make that check.
+- **The plans that the searches find aren't proved.** `add` and `repack` check their plans on every call, and would panic if one moved a pinned item, listed one twice or used a place that isn't clear. That the check is enough is proved. The previews make no checks.
 - **They're about calls that return or fail.** That no call panics is only tested, and so is the time that one takes.
 - **They start from a shape's cells and its box.** That `parse` reads a picture rightly, and makes the box no larger than it has to be, is only tested. A place where the box sticks out of the bag's isn't clear.
 
@@ -104,10 +154,15 @@ These are compared with a brute-force version, on random bags:
 - Which place `add` chooses, the order of `fits`, and which obstacle or reason is named if there are several.
 - Each plan, and the exact number of steps that it needs, is that of a plain search that tries everything in turn. On bags too large for that, the shortcut is compared with the package's own walk through every pair.
 
+So is this, of a repack's further search:
+- With enough steps it never gives up, so it finds an arrangement whenever there is one. The claims would let it give up every time.
+
+Tests also cover that raising `max_repack_steps` never loses an answer, and how often a repack succeeds and how many items it moves (tests/repack_crowds.tests).
+
 The shortcut's parts are also tested one at a time, since the slack in one can hide a slip in another:
 - What it finds out about a bag is compared with a plain list of corners (survey.tests).
 - Every item and pair that makes room has to get through each filter, and not just the first (sieve.tests).
 - Each bound on steps is compared with what the attempts cost, and with the most that they could (forecast.tests).
 - shortcut.tests tries both sides of the edges of its range: 64 columns, 254 items for narrow tags, 32,000 cells, and new items of 64 cells or that span 1,024.
 
-test/frames.sh times pickups in 1,500 random bags of large and small items, against what their `max_steps` allow. test/large.stet times costly calls on bags of up to 20,000 items or a million cells, and with 60 kinds in overlapping pockets.
+test/frames.sh times pickups in 1,500 random bags of large and small items, against what their `max_steps` allow, and test/repack_frames.sh times 3,000 repacks against two frames. test/large.stet times costly calls on bags of up to 20,000 items or a million cells, and with 60 kinds in overlapping pockets.

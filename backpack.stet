@@ -361,7 +361,8 @@ inline fn Bag.carry_out(
   proof @board.is_packed_at_rest()
 }
 
-// Nothing is proved about the search, so each of its moves is checked as it's carried out.
+// Nothing is proved about the plans that a search finds, so each of its moves is checked as it's
+// carried out.
 fn make_way(edit board: Board, edit entries: List<Entry>, arrangement: Arrangement, moves: [Move]) {
   proved require board.entries == entries
     and board.is_at_rest()
