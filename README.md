@@ -93,7 +93,7 @@ These are bench/repack.stet's results for whole repacks at the default limits, o
 | 10 x 6 of tetrominoes | 320 | 155 | 6.7 | 1.4 ms | 3.1 ms |
 | 16 x 16 of tetrominoes | 326 | 247 | 26 | 1.6 ms | 3.1 ms |
 
-It gives up often in a nearly full bag that has no small items to fill the gaps, as in the last two rows. The further search adds up to about 4 ms to `add`'s time. bench/repack_frames.stet draws hard bags of about 64 x 64, with large and odd items and up to 250 kinds in pockets. Of 50,000 repacks there, the slowest took 8 ms, and one in 13 gave up. The one known way to take over a frame is to have about 700 kinds or more in chains of pockets, since counting cells has no limit.
+It gives up often in a nearly full bag that has no small items to fill the gaps, as in the last two rows. The further search adds up to about 4 ms to `add`'s time. bench/repack_frames.stet draws hard bags of up to 70 x 70, with large and odd items and up to 250 kinds in pockets. Of 50,000 repacks there, the slowest took 8 ms, and one in 13 gave up. The one known way to take over a frame is to have about 700 kinds or more in chains of pockets, since counting cells has no limit.
 
 ## Speed
 The search counts steps and not time, so every machine gives the same answer. Steps are charged as if it tried each item and then each pair, at the prices in steps.stet. It seldom has to. It surveys the bag once, makes only the attempts that could work, and works out bounds on what the rest would have cost. It only counts them one by one if `max_steps` lies between those bounds, or if too many attempts could work. Its own attempts get an eighth of `max_steps`, and so do its checks of which could work.
