@@ -1,12 +1,11 @@
 # Notes
 
 ## Questions for the owner
-1. Does a repack have to stay within a frame with many hundreds of kinds of goods? It starts with the
-   count of cells, which has no limit, as you settled. With chains of pockets through 500 kinds a
-   whole repack takes 9 ms, and through 1,000 it takes 46. I kept the count as it is, since the old
-   reasons have to be given whatever the limits.
-2. May the message for `:out_of_steps` change? It says "reached max_steps", though for a repack the
-   limit to raise is `max_repack_steps`. I left it, so that ordinary pickups answer as they did.
+1. Should an undo still put the others back once the player has dropped the new item? I refuse it,
+   since it has no item to take out or return. It works again if the item is put back by hand.
+2. Should an undo do what it can when a moved item is pinned, or its old place is taken? I refuse
+   all of it and name the item, so that the player can clear the way and try again. But a moved item
+   that has left the bag is just skipped, or drinking one potion would use up the undo.
 
 ## Rules that must always hold
 1. My items never overlap, stick out of the bag, or lie in a pocket that's meant for other goods.
@@ -29,6 +28,10 @@
 13. I'm only told "no arrangement" when no way of laying out my unpinned items makes room.
 14. A repack makes no needless move. No moved item could be put back where it lay, and none lands
     on exactly the cells left by a twin: an item with the same picture, kind and freedom to turn.
+15. Straight after a pickup or a repack, an undo succeeds, and leaves the contents exactly as they
+    were before it.
+16. An undo moves nothing that the pickup didn't move.
+17. An undo is as safe as a pickup: rules 1, 2, 3, 5, 6 and 11 hold for it too.
 
 ## Other rules that a user would notice
 - A pocket reserves its cells: other goods never cover them. Its own goods may still lie anywhere
@@ -52,5 +55,13 @@
 - `fits` and `obstacle` ignore the item's own pin, though `move` refuses a pinned item.
 - A preview doesn't check its own answer.
 - At the default limits, a whole repack stays within a frame at 60 Hz on a bag of up to 64 x 64.
+  It needn't with many hundreds of kinds of goods.
 - A repack would rather move most of the bag than give up, if that's the only plan that it found.
 - Once it has a plan, it looks for one with fewer moves for a while, but not for all of a high limit.
+- The message for giving up names no limit, and is the same for pickups and repacks.
+- Only the latest successful pickup or repack can be undone, and only once. Previews, refused calls
+  (an undo's included) and whatever is done by hand neither count as pickups nor use up the undo.
+- An undo knows an item by its id, picture, kind and freedom to turn together. One that was taken
+  out and put back by hand is the same item, and a different one with its id isn't.
+- An item that's already back where it lay, turned as it was, gets no move and may be pinned.
+- An undo lists its moves in the order of the contents.
