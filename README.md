@@ -74,7 +74,7 @@ A repack gives `add`'s own plan or refusal, unless that's `:too_scattered` or `:
 | Refusal | Meaning |
 |-|-|
 | `:no_arrangement` | No way of laying out the unpinned items makes room, so tidying by hand is pointless. `add` never says this. |
-| `:out_of_steps` | It gave up, so there may still be a way. The message is `add`'s and names `max_steps`, but the limit to raise is `max_repack_steps`. |
+| `:out_of_steps` | It gave up, so there may still be a way. The limit to raise is `max_repack_steps`. |
 
 Its limits are a `RepackLimits`: `max_steps` for trying up to two moves (4 million by default, as for `add`), and `max_repack_steps` for the further search (2.5 million). Raising the second never turns an answer into giving up, though it may give a plan with fewer moves. With enough steps it never gives up, but showing that a large bag has no arrangement can take longer than anyone would wait.
 

@@ -40,7 +40,7 @@ Refusal is Shown {
       :only_pockets_left => "the room that's left is reserved for other goods"
       :pins_in_the_way => "pinned items are in the way"
       :too_scattered => "the empty cells are too scattered"
-      :out_of_steps => "the search for room reached max_steps"
+      :out_of_steps => "the search for room ran out of steps"
       :no_arrangement => "no arrangement of the unpinned items makes room"
     }
   }

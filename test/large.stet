@@ -100,7 +100,7 @@ fn passes(name: Str, bag: Bag, take shape: Shape, expected: Str, call: Call = :a
 }
 
 fn main() -> u8 {
-  gave_up = "the search for room reached max_steps"
+  gave_up = "the search for room ran out of steps"
   reserved = "the room that's left is reserved for other goods"
   checkers = tiled(200, 200, "#", (x, y) => (x + y) % 2 == 0)
 

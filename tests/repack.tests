@@ -1,6 +1,6 @@
 // Repacks bags that are drawn as pictures.
 
-import backpack { Bag, Item, Move, Place, Plan, Pocket, RepackLimits }
+import backpack { Bag, Item, Limits, Move, Place, Plan, Pocket, Refusal, RepackLimits }
 import ./model { cells_of }
 import ./pictures { bag_of, drawn, id, item, pocket, shape }
 import ./repacked { checked_repack }
@@ -84,6 +84,14 @@ test "it searches further if the ordinary pickup gives up" {
   var bag = bag_of(".a.")
   expect checked_repack(edit bag, item('n', "##"), no_steps) == :refused(:out_of_steps)
   expect checked_repack(edit bag, item('n', "##"), RepackLimits { max_steps: 0 }) is :packed(_)
+}
+
+test "the message for giving up names no limit" {
+  var bag = bag_of(".a.")
+  bar = item('n', "##")
+  message = "the search for room ran out of steps"
+  expect bag.add(bar, Limits { max_steps: 0 }) fails Refusal(reason) and "{reason}" == message
+  expect bag.repack(bar, no_steps) fails Refusal(reason) and "{reason}" == message
 }
 
 test "an item that can't turn doesn't, even if that would make room" {
