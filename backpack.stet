@@ -15,6 +15,7 @@ import ./rules {
 }
 import ./search { agrees_with_count, find_room, is_true_reason }
 import ./shape
+import ./undo { Pickup, remember }
 import ./zones { zone_of }
 
 pub type Shape = shape.Shape
@@ -30,10 +31,12 @@ pub type Layout = rules.Layout
 pub type Obstacle = rules.Obstacle
 pub type Plan = rules.Plan
 pub type Move = rules.Move
+pub type Undo = rules.Undo
 pub type Limits = search_limits.Limits
 pub type RepackLimits = search_limits.RepackLimits
 pub type MoveCount = search_limits.MoveCount
 pub type Refusal = search.Refusal
+pub type UndoRefusal = undo.UndoRefusal
 
 // Each case has the id of the item.
 pub type ItemError = not_in_bag(Int) | already_in_bag(Int) | is_pinned(Int)
@@ -55,6 +58,8 @@ pub type Bag {
   board: Board,
   // Games tend to count their ids upward, so this usually tells a new one without a search.
   highest_id: Int = Int.min_value(),
+  // The latest pickup or repack, until it's undone.
+  last_pickup: Pickup? = none,
 }
   claim is_packed(@layout, @entries) and have_distinct_ids(@entries)
   claim @board.layout == @layout and @board.entries == @entries and @board.is_at_rest()
@@ -205,6 +210,28 @@ pub fn Bag.repack(edit self, take item: Item, limits: RepackLimits = RepackLimit
   plan
 }
 
+// Takes out the item that the latest pickup or repack brought in, and puts back those that were
+// moved for it, from wherever they lie now. One that has left the bag since is skipped.
+pub fn Bag.undo(edit self) -> Undo fails UndoRefusal {
+  pickup = @last_pickup else fail :nothing_to_undo
+  leaving = pickup.check_undo(@board, @entries)
+  @board.remove(leaving)
+  item = @entries.remove(leaving).item
+
+  var away = List<Size>(), moves = List<Move>()
+  for index, entry in @entries {
+    home = pickup.home_of(entry)
+    if home == entry.place { continue }
+    away.push(index)
+    moves.push(Move { id: entry.item.id, from: entry.place, to: home })
+  }
+
+  make_way(edit @board, edit @entries, away, moves)
+  @last_pickup = none
+  proof @board.is_packed_at_rest()
+  Undo { item, moves }
+}
+
 // Puts a new item exactly where the caller says.
 pub fn Bag.put(edit self, take item: Item, place: Place) fails ItemError | Obstacle {
   claim if fails { identical(self, old self) }
@@ -258,6 +285,7 @@ pub fn Bag.remove(edit self, id: Int) -> Item fails ItemError {
   }
 
   index = @unpinned_index(id)
+  if edit @last_pickup is some(pickup) { pickup.note_removal(@entries[index].item) }
   @board.remove(index)
   proof @board.is_packed_at_rest()
   @entries.remove(index).item
@@ -336,10 +364,12 @@ fn Bag.plan_for(self, form: Form, arrangement: Arrangement) -> Plan {
 
 // Each move names the item that the arrangement moves, and where that lies now.
 spec fn describes(moves: [Move], arrangement: Arrangement, entries: [Entry]) -> Bool {
-  moves.size == arrangement.moves.size and every i, move in moves {
-    index = arrangement.moves[i].0
-    index < entries.size and move.id == entries[index].item.id and move.from == entries[index].place
-  }
+  moves.size == arrangement.moves.size
+    and every i, move in moves { starts_from(move, entries, arrangement.moves[i].0) }
+}
+
+spec fn starts_from(move: Move, entries: [Entry], index: Size) -> Bool {
+  index < entries.size and move.id == entries[index].item.id and move.from == entries[index].place
 }
 
 inline fn Bag.carry_out(
@@ -353,7 +383,9 @@ inline fn Bag.carry_out(
   proved require describes(plan.moves, arrangement, @entries)
   claim @layout == old @layout and is_carried_out(plan, old item, old @entries, @entries)
 
-  make_way(edit @board, edit @entries, arrangement, plan.moves)
+  lifted = arrangement.moves.map(move => move.0)
+  remember(edit @last_pickup, item, @entries, lifted)
+  make_way(edit @board, edit @entries, lifted, plan.moves)
   check(@board, @entries, item, plan.place)
   @board.push(item, piece, plan.place)
   @highest_id = max(@highest_id, item.id)
@@ -361,29 +393,27 @@ inline fn Bag.carry_out(
   proof @board.is_packed_at_rest()
 }
 
-// Nothing is proved about the plans that a search finds, so each of its moves is checked as it's
-// carried out.
-fn make_way(edit board: Board, edit entries: List<Entry>, arrangement: Arrangement, moves: [Move]) {
-  proved require board.entries == entries
-    and board.is_at_rest()
-    and describes(moves, arrangement, entries)
+// Nothing is proved about the plans that a search finds, so each move is checked as it's carried
+// out. `lifted` has the index of each move's item.
+fn make_way(edit board: Board, edit entries: List<Entry>, lifted: [Size], moves: [Move]) {
+  proved require board.entries == entries and board.is_at_rest() and lifted.size == moves.size
+  proved require every i, index in lifted { starts_from(moves[i], entries, index) }
   claim board.entries == entries and board.is_at_rest() and entries.size == old entries.size
   claim every i, was in old entries { follows(was, entries[i], moves) }
   claim name_distinct_items(moves, old entries)
 
-  spec lifted = arrangement.moves.map(move => move.0)
-  for i, (index, _) in arrangement.moves {
+  for i, index in lifted {
     invariant every k, placed in board.placed { placed.is_lifted == lifted[..i].has(k) }
     invariant every k in 0..i {
       not entries[lifted[k]].is_pinned and every j in 0..k { lifted[j] != lifted[k] }
     }
 
-    if entries[index].is_pinned { panic("the search moved a pinned item") }
-    if board.placed[index].is_lifted { panic("the search moved an item twice") }
+    if entries[index].is_pinned { panic("the plan moves a pinned item") }
+    if board.placed[index].is_lifted { panic("the plan moves an item twice") }
     board.pick_up(index)
   }
 
-  for i, (index, _) in arrangement.moves {
+  for i, index in lifted {
     invariant every k, placed in board.placed { placed.is_lifted == lifted[i..].has(k) }
     invariant every k, was in old entries { lifted[..i].has(k) or entries[k] == was }
     invariant every j in 0..i {
@@ -401,7 +431,7 @@ fn check(board: Board, entries: [Entry], item: Item, place: Place) {
   claim board.is_clear(item, place)
 
   if board.obstacle(entries, item, place) is some(obstacle) {
-    panic("the search chose a bad place for item {item.id}: {obstacle}")
+    panic("the plan has a bad place for item {item.id}: {obstacle}")
   }
 }
 

@@ -24,6 +24,9 @@ pub data Plan { place: Place, moves: List<Move> = [] }
 
 pub data Move { id: Int, from: Place, to: Place }
 
+// The item that an undo took out, and the moves that put the others back. They happen all at once.
+pub data Undo { item: Item, moves: List<Move> = [] }
+
 // Why an item can't lie in a place. `taken_by` has the id of an item that's in the way.
 pub type Obstacle = cannot_rotate | outside | reserved | taken_by(Int)
 
