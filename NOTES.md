@@ -64,4 +64,5 @@
 - An undo knows an item by its id, picture, kind and freedom to turn together. One that was taken
   out and put back by hand is the same item, and a different one with its id isn't.
 - An item that's already back where it lay, turned as it was, gets no move and may be pinned.
-- An undo lists its moves in the order of the contents.
+- An undo lists its moves in the order of the contents. If several items stop it, it names the new
+  one, or else the earliest that can't go back, or the earliest in that one's way.

@@ -84,13 +84,14 @@ pub fn Pickup.check_undo(self, board: Board, entries: [Entry]) -> Size fails Und
   leaving
 }
 
-// Returns the index of an item that stays, and that one in this place would lie on.
+// Returns the earliest of the items that stay, and that one in this place would lie on.
 fn staying_under(board: Board, stays: [Bool], item: Item, place: Place) -> Size? {
   width = item.shape.turned_width(place.rotation)
+  var earliest: Size? = none
   for cell in item.shape.cells(place.rotation, width) {
     index = board.item_at(place.x + cell % width, place.y + cell / width) else continue
-    if stays[index] { return index }
+    if stays[index] { earliest = min(index, earliest else index) }
   }
 
-  none
+  earliest
 }

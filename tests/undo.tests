@@ -145,6 +145,17 @@ test "an item that lies where another has to go back refuses the undo until it's
   expect bag.undo().moves.size == 1 and bag.at(1, 0)?.item.id == id('a')
 }
 
+test "of several items in one's way, the earliest is named" {
+  var bag = bag_of(".aa.X..Ybbb")
+  _ = bag.add(item('n', "###"))
+  _ = bag.remove(id('b'))
+  bag.move(id('n'), Place { x: 8, y: 0 })
+  x = each(1, 2)
+  bag.put(item('c', "#"), Place { x, y: 0 })
+  bag.put(item('d', "#"), Place { x: 3 - x, y: 0 })
+  expect_refused(edit bag, :place_taken_by(id('c')))
+}
+
 test "a new item that was dropped refuses the undo until it's put back" {
   var bag = after_shield()
   _ = bag.remove(id('n'))
