@@ -1,7 +1,7 @@
 // Times costly calls on bags far larger than a game's. Each should take a few milliseconds. The
 // limit is far higher, since a script isn't optimized and the machine may be busy.
 
-import backpack { Bag, Item, Place, Pocket, Shape }
+import backpack { Bag, Item, Place, Pocket, RepackLimits, Shape }
 import random
 
 const time_limit = 100ms
@@ -99,6 +99,25 @@ fn passes(name: Str, bag: Bag, take shape: Shape, expected: Str, call: Call = :a
   outcome == expected and best <= time_limit
 }
 
+// Returns whether undoing a repack restored the bag in time, and had enough moves to make.
+fn undoes(name: Str, bag: Bag, take shape: Shape, least_moves: Int) -> Bool {
+  var repacked = copy bag
+  limits = RepackLimits { max_repack_steps: 1_000_000_000 }
+  _ = repacked.repack(Item { id: -1, shape, can_rotate: false }, limits)
+
+  var best = 1h, moved = 0, is_restored = true
+  for _ in 0..7 {
+    var scratch = copy repacked
+    start = Clock.monotonic()
+    moved = scratch.undo().moves.size
+    best = min(best, Clock.monotonic() - start)
+    is_restored = is_restored and scratch.entries == bag.entries
+  }
+
+  Console.print("{name}, {bag.entries.size} items: moved {moved}, in {best}")
+  is_restored and moved >= least_moves and best <= time_limit
+}
+
 fn main() -> u8 {
   gave_up = "the search for room ran out of steps"
   reserved = "the room that's left is reserved for other goods"
@@ -144,6 +163,8 @@ fn main() -> u8 {
     passes("a repack for a large item", checkers, Shape.rectangle(100, 100), gave_up, :repack),
     passes("a repack of gaps that wrap", striped, Shape.rectangle(34, 1), "moved 4", :repack),
     passes("a repack of a million cells", vast, Shape.rectangle(20, 20), gave_up, :repack),
+    undoes("an undo of many", checkers, Shape.rectangle(100, 100), 5000),
+    undoes("an undo in a million cells", vast, Shape.rectangle(200, 200), 400),
   ]
 
   if results.all(passed => passed) { 0 } else { 1 }
