@@ -15,7 +15,7 @@ import ./rules {
 }
 import ./search { agrees_with_count, find_room, is_true_reason }
 import ./shape
-import ./undo { Pickup, remember }
+import ./undo { Pickup, are_same_pickup, is_true_of_undo, remember }
 import ./zones { zone_of }
 
 pub type Shape = shape.Shape
@@ -64,11 +64,16 @@ pub type Bag {
   claim is_packed(@layout, @entries) and have_distinct_ids(@entries)
   claim @board.layout == @layout and @board.entries == @entries and @board.is_at_rest()
   claim every entry in @entries { entry.item.id <= @highest_id }
+  claim if @last_pickup is some(pickup) { pickup.knows_its_item(@entries) }
   claim every pub method { @layout == old @layout }
+  claim every pub method except [add, repack, undo] {
+    are_same_pickup(@last_pickup, old @last_pickup)
+  }
 
 pub fn Bag.new(take outline: Shape, take pockets: List<Pocket> = []) -> Bag {
   claim result.layout == Layout { outline: old outline, pockets: old pockets }
     and result.entries.is_empty()
+    and result.last_pickup is none
 
   layout = Layout { outline, pockets }
   board = Board(layout)
@@ -140,6 +145,7 @@ pub fn Bag.add(edit self, take item: Item, limits: Limits = Limits {}) -> Plan
     fails ItemError | Refusal {
   claim if fails { identical(self, old self) }
   claim if succeeds { is_carried_out(result, old item, old @entries, @entries) }
+  claim if succeeds { @remembers(result, old item, old @entries) }
   claim if goes_straight_in(@layout, old @entries, old item) {
     succeeds and result.moves.is_empty()
   }
@@ -182,6 +188,7 @@ pub fn Bag.repack(edit self, take item: Item, limits: RepackLimits = RepackLimit
     fails ItemError | Refusal {
   claim if fails { identical(self, old self) }
   claim if succeeds { is_carried_out(result, old item, old @entries, @entries) }
+  claim if succeeds { @remembers(result, old item, old @entries) }
   claim if succeeds {
     none_replaces_a_twin(result.moves, old @entries)
       and none_could_go_back(result.moves, @layout, @entries)
@@ -213,20 +220,19 @@ pub fn Bag.repack(edit self, take item: Item, limits: RepackLimits = RepackLimit
 // Takes out the item that the latest pickup or repack brought in, and puts back those that were
 // moved for it, from wherever they lie now. One that has left the bag since is skipped.
 pub fn Bag.undo(edit self) -> Undo fails UndoRefusal {
+  claim if fails { identical(self, old self) }
+  claim if fails UndoRefusal(reason) { is_true_of_undo(reason, @last_pickup, @entries) }
+  claim if succeeds {
+    @last_pickup is none
+      and old @last_pickup is some(pickup)
+      and pickup.is_undone(result, old @entries, @entries)
+  }
+
   pickup = @last_pickup else fail :nothing_to_undo
   leaving = pickup.check_undo(@board, @entries)
   @board.remove(leaving)
   item = @entries.remove(leaving).item
-
-  var away = List<Size>(), moves = List<Move>()
-  for index, entry in @entries {
-    home = pickup.home_of(entry)
-    if home == entry.place { continue }
-    away.push(index)
-    moves.push(Move { id: entry.item.id, from: entry.place, to: home })
-  }
-
-  make_way(edit @board, edit @entries, away, moves)
+  moves = move_back(edit @board, edit @entries, pickup)
   @last_pickup = none
   proof @board.is_packed_at_rest()
   Undo { item, moves }
@@ -306,6 +312,10 @@ pub fn Bag.set_pinned(edit self, id: Int, is_pinned: Bool) fails ItemError {
   proof @board.is_packed_at_rest()
 }
 
+spec fn Bag.remembers(self, plan: Plan, item: Item, before: [Entry]) -> Bool {
+  @last_pickup is some(pickup) and pickup.is_of(item, plan.moves, before)
+}
+
 spec fn Bag.count_agrees(self, reason: Refusal, item: Item) -> Bool {
   opaque
 
@@ -382,6 +392,7 @@ inline fn Bag.carry_out(
   proved require @board.is_piece(piece, item) and not has_id(@entries, item.id)
   proved require describes(plan.moves, arrangement, @entries)
   claim @layout == old @layout and is_carried_out(plan, old item, old @entries, @entries)
+  claim @remembers(plan, old item, old @entries)
 
   lifted = arrangement.moves.map(move => move.0)
   remember(edit @last_pickup, item, @entries, lifted)
@@ -391,6 +402,35 @@ inline fn Bag.carry_out(
   @highest_id = max(@highest_id, item.id)
   @entries.push(Entry { item, place: plan.place })
   proof @board.is_packed_at_rest()
+}
+
+fn move_back(edit board: Board, edit entries: List<Entry>, pickup: Pickup) -> List<Move> {
+  proved require board.entries == entries and board.is_at_rest()
+  claim board.entries == entries and board.is_at_rest()
+  claim pickup.is_put_back(result, old entries, entries)
+
+  var away = List<Size>(), moves = List<Move>()
+  for index, entry in entries {
+    invariant away.size == moves.size and every k, move in moves {
+      away[k] < index
+        and starts_from(move, entries, away[k])
+        and move.to == pickup.restored(entries[away[k]]).place
+        and move.to != move.from
+    }
+
+    invariant every i in 0..index {
+      pickup.restored(entries[i]) == entries[i]
+        or any move in moves { move.id == entries[i].item.id }
+    }
+
+    home = pickup.home_of(entry)
+    if home == entry.place { continue }
+    away.push(index)
+    moves.push(Move { id: entry.item.id, from: entry.place, to: home })
+  }
+
+  make_way(edit board, edit entries, away, moves)
+  moves
 }
 
 // Nothing is proved about the plans that a search finds, so each move is checked as it's carried
