@@ -455,6 +455,8 @@ fn make_way(edit board: Board, edit entries: List<Entry>, lifted: [Size], moves:
 
   for i, index in lifted {
     invariant every k, placed in board.placed { placed.is_lifted == lifted[i..].has(k) }
+
+    // The entries that have been put down are in their new places, and no other has changed.
     invariant every k, was in old entries { lifted[..i].has(k) or entries[k] == was }
     invariant every j in 0..i {
       entries[lifted[j]] == Entry { ..(old entries)[lifted[j]], place: moves[j].to }

@@ -42,7 +42,6 @@ proof fn free_cells_do(board: Board, new: Newcomer, pins: Pins) {
   prove every zone in 0..board.zones.size {
     shares.count(share => share == zone) == need_of(board, pins, zone)
   } by {
-    unfold need_of(board, pins, zone)
     counts_by_index(shares, share => share == zone, cell => share_now(board, pins, cell) == zone)
   }
 
