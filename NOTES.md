@@ -59,10 +59,7 @@
 - A repack would rather move most of the bag than give up, if that's the only plan that it found.
 - Once it has a plan, it looks for one with fewer moves for a while, but not for all of a high limit.
 - The message for giving up names no limit, and is the same for pickups and repacks.
-- Only the latest successful pickup or repack can be undone, and only once. Previews, refused calls
-  (an undo's included) and whatever is done by hand neither count as pickups nor use up the undo.
-- An undo knows an item by its id, picture, kind and freedom to turn together. One that was taken
-  out and put back by hand is the same item, and a different one with its id isn't.
-- An item that's already back where it lay, turned as it was, gets no move and may be pinned.
+- An undo knows an item by its id, picture, kind and freedom to turn together.
+- An item that's already back where it lay, turned as it was, doesn't stop an undo by being pinned.
 - An undo lists its moves in the order of the contents. If several items stop it, it names the new
   one, or else the earliest that can't go back, or the earliest in that one's way.

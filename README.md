@@ -1,5 +1,5 @@
 # backpack
-A grid inventory for items of any shape. It finds every fit for an item at once, by shifting and intersecting bitmasks. If there's none, it makes room by moving one other item, or else two, around pinned items and reserved pockets. If it can't, it says why. When two moves aren't enough, a [repack](#repacking) can move any number of items.
+A grid inventory for items of any shape. It finds every fit for an item at once, by shifting and intersecting bitmasks. If there's none, it makes room by moving one other item, or else two, around pinned items and reserved pockets. If it can't, it says why. When two moves aren't enough, a [repack](#repacking) can move any number of items. If the player thinks better of it, an [undo](#undoing) puts them back.
 
 Add it with `stet add DIR games/backpack`, where DIR is this folder.
 
@@ -30,11 +30,12 @@ That prints `Item 1 moves to 0, 2`. demo/main.stet is a longer example that draw
 | `plan(item, limits)` | Returns what `add` would do, for a preview. |
 | `repack(item, limits)` | Adds an item as `add` does, but moves more than two others if it has to. |
 | `plan_repack(item, limits)` | Returns what `repack` would do, for a preview. |
+| `undo()` | Takes out the item of the latest `add` or `repack`, and puts back those that were moved for it. |
 | `fits(item)` | Lists every place where it fits now. Rotations that look the same are listed once. |
 | `obstacle(item, place)` | Says what keeps it from one place, if anything does. |
 | `put(item, place)`, `move(id, place)`, `remove(id)` | Do what the player did by hand. |
 | `set_pinned(id, is_pinned)` | Pins or unpins an item. A pinned one can't be moved or removed. |
-| `entries`, `get(id)`, `at(x, y)` | Read the contents. To load a saved bag, `put` each entry and pin it again. |
+| `entries`, `get(id)`, `at(x, y)` | Read the contents. To load a saved bag, `put` each entry and pin it again. It then has nothing to undo. |
 
 A pocket's picture loses its blank margins, like any other. So `...#` at column 0 reserves column 0, and not column 3. Say where a pocket is by its `place`.
 
@@ -95,6 +96,33 @@ These are bench/repack.stet's results for whole repacks at the default limits, o
 
 It gives up often in a nearly full bag that has no small items to fill the gaps, as in the last two rows. The further search adds up to about 4 ms to `add`'s time. bench/repack_frames.stet draws hard bags of up to 70 x 70, with large and odd items and up to 250 kinds in pockets. Of 50,000 repacks there, the slowest took 8 ms, and one in 13 gave up. The one known way to take over a frame is to have about 700 kinds or more in chains of pockets, since counting cells has no limit.
 
+## Undoing
+```stet
+// The player decides against the tent that was repacked above.
+undone = bag.undo() catch refusal {
+  Console.print("Can't undo: {refusal}")
+  return
+}
+
+Console.print("Item {undone.item.id} comes out, and {undone.moves.size} items go back.")
+```
+That prints `Item 8 comes out, and 4 items go back.`
+
+An undo takes out the item that the latest successful `add` or `repack` brought in, and puts each item that was moved for it back where it lay, turned as it was. It returns an `Undo`, with the `item` and its own `moves`, which happen all at once as a plan's do. The other contents keep their order. It works once, and there's no redo.
+
+Previews, refused calls and what the player does by hand don't use it up. An item goes back from wherever it has been dragged, and gets no move if it's already there. A moved item that has left the bag is skipped. One that was taken out and put in again is still the same item, but a different one with its id isn't.
+
+It fails with the first `UndoRefusal` that applies. That changes nothing, so the player can clear the way and try again.
+
+| Refusal | Meaning |
+|-|-|
+| `:nothing_to_undo` | There has been no pickup, or the latest has been undone. |
+| `:item_gone(id)` | The item that came in is no longer in the bag. So call `undo` in place of `remove`, and not after it. |
+| `:item_pinned(id)` | That item would have to come out or go back, and is pinned. |
+| `:place_taken_by(id)` | That item would stay, and lies where another has to go back. |
+
+An undo doesn't search, so it has no limits. Putting back 5,000 of 20,000 items takes about 1 ms.
+
 ## Speed
 The search counts steps and not time, so every machine gives the same answer. Steps are charged as if it tried each item and then each pair, at the prices in steps.stet. It seldom has to. It surveys the bag once, makes only the attempts that could work, and works out bounds on what the rest would have cost. It only counts them one by one if `max_steps` lies between those bounds, or if too many attempts could work. Its own attempts get an eighth of `max_steps`, and so do its checks of which could work.
 
@@ -119,7 +147,7 @@ A place is *clear* for an item if the item would be inside the bag, in no pocket
 
 After every call:
 - Each item is in a clear place, so no two share a cell. No two share an id either, and a bag's outline and pockets never change.
-- No item vanishes or is duplicated. `add`, `repack` and `put` add just the new item, and `remove` takes out just the one that it returns.
+- No item vanishes or is duplicated. `add`, `repack` and `put` add just the new item, and `remove` and `undo` take out just the one that they return.
 - A pinned item is never moved or removed, and a call that fails leaves the bag exactly as it was.
 - The grid of owners, and the masks of free, unpinned and allowed cells, agree with the entries and the pockets.
 
@@ -137,13 +165,19 @@ Of a repack:
 - It never says `:too_scattered`, and `add` and `plan` never say `:no_arrangement`.
 - That no move is needless is checked on every call of `repack`, which would panic otherwise. That the check is enough is proved.
 
+Of an undo:
+- Straight after `add` or `repack`, it isn't refused, returns the new item, and leaves the entries exactly as they were before (proved.stet).
+- Later too, it takes out that item, and puts each item that was moved for it, and is still in the bag, where it lay. It moves no other, and keeps their order. Its moves have happened, just as for `add`, and none ends where it starts.
+- A new bag has nothing to undo, and nor does one that has just been undone. Only a successful `add`, `repack` or `undo` changes which pickup there is to undo.
+- It's only refused for a reason that's true.
+
 Of a refusal:
 - `:too_big` and `:pockets_in_the_way` are true, and `:full(n)` has the exact number. A bag that's short of cells is never given a later reason.
 - After `:only_pockets_left`, no rearrangement of any number of items could make room. After `:pins_in_the_way`, none could that leaves the pinned items where they are.
 - The count of cells ends, and is exact. `:too_scattered` and `:out_of_steps` are only given if it finds enough cells with the pins staying put, and `:pins_in_the_way` never if it finds too few both ways.
 
 The proofs stop in three places:
-- **The plans that the searches find aren't proved.** `add` and `repack` check their plans on every call, and would panic if one moved a pinned item, listed one twice or used a place that isn't clear. That the check is enough is proved. The previews make no checks.
+- **The plans that the searches find aren't proved.** `add` and `repack` check their plans on every call, and would panic if one moved a pinned item, listed one twice or used a place that isn't clear. `undo` checks its moves in the same way. That the check is enough is proved. The previews make no checks.
 - **They're about calls that return or fail.** That no call panics is only tested, and so is the time that one takes.
 - **They start from a shape's cells and its box.** That `parse` reads a picture rightly, and makes the box no larger than it has to be, is only tested. A place where the box sticks out of the bag's isn't clear.
 
@@ -153,6 +187,8 @@ These are compared with a brute-force version, on random bags:
 - `:pins_in_the_way` is only said if a pinned item takes cells or places that are needed.
 - Which place `add` chooses, the order of `fits`, and which obstacle or reason is named if there are several.
 - Each plan, and the exact number of steps that it needs, is that of a plain search that tries everything in turn. On bags too large for that, the shortcut is compared with the package's own walk through every pair.
+
+So are undos after random drags, pins and drops, with the order of their moves and which reason is named if there are several (tests/undo_play.tests).
 
 So is this, of a repack's further search:
 - With enough steps it never gives up, so it finds an arrangement whenever there is one. The claims would let it give up every time.
