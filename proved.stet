@@ -2,7 +2,7 @@
 
 import ./backpack { Bag }
 import ./limits { Limits, RepackLimits }
-import ./rules { Entry, Item, Plan, Undo, have_distinct_ids, is_carried_out, is_clear, is_packed }
+import ./rules { Entry, Item, Plan, Undo, is_carried_out, is_packed }
 import ./undo { Pickup, UndoRefusal, is_true_of_undo }
 
 pub fn undo_reverses_add(take bag: Bag, item: Item, limits: Limits) -> Bool {

@@ -1,10 +1,7 @@
 // Remembers a pickup, and says whether it can be undone after what the player has done since.
 
 import ./board { Board }
-import ./rules {
-  Entry, Item, Move, Place, Undo, are_apart, follows, have_distinct_ids, lies_on,
-  name_distinct_items,
-}
+import ./rules { Entry, Item, Move, Place, Undo, are_apart, follows, name_distinct_items }
 
 // If several reasons hold, the first of them is given.
 pub type UndoRefusal =
