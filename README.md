@@ -143,41 +143,43 @@ Looking for a plain fit has no limit. The worst case that we know of is an item 
 Counting cells is quick unless the new item needs other goods to shift between pockets. The worst case that we know of is a large item and a chain of pockets through every kind. That takes about 1 ms with 60 kinds at 64 x 64, 15 ms with 96 kinds at 200 x 200, and 100 ms with 48 kinds at 1000 x 1000. Several chains of different lengths at 64 x 64 take 7 ms with 500 kinds, and 45 ms with 1,000.
 
 ## What's proved
-A place is *clear* for an item if the item would be inside the bag, in no pocket for other goods, on no other item, and upright if it can't rotate. rules.stet defines that, and the other terms, by column and row.
+A place is *clear* for an item if the item would be inside the bag, in no pocket for other goods, on no other item, and upright if it can't rotate. An entry with the item's own id is never in its way. rules.stet defines the terms of the claims by column and row.
 
 After every call:
 - Each item is in a clear place, so no two share a cell. No two share an id either, and a bag's outline and pockets never change.
 - No item vanishes or is duplicated. `add`, `repack` and `put` add just the new item, and `remove` and `undo` take out just the one that they return.
 - A pinned item is never moved or removed, and a call that fails leaves the bag exactly as it was.
-- The grid of owners, and the masks of free, unpinned and allowed cells, agree with the entries and the pockets.
+- The bag's own records of which cells are free, taken, pinned or reserved agree with its entries and pockets.
 
 Of each call:
 - `obstacle` finds nothing just if the place is clear, and what it names is really in the way. `at` and `get` agree with the entries.
-- `fits` lists only clear places, and every one of them, or one that looks the same.
+- `fits` lists every clear place and no other, though one rotation may stand for those that look the same.
 - `put` succeeds just if the id is new and the place is clear, and `move` just if the item is there, isn't pinned and the place is clear.
 - If a new item has a clear place, `add` succeeds and moves nothing, whatever the limits.
 - Each move that `add` returns has happened, from where the item lay to where it lies now. No item is listed twice, and no other has moved. If `plan` returns a plan, `add` carries out that one.
 
 Of a repack:
-- If `plan` returns a plan with the same `max_steps` and two moves, `plan_repack` returns that one. If it gives any refusal but `:too_scattered` or `:out_of_steps`, `plan_repack` gives that one. `repack` carries out its preview's plan, or gives its refusal.
+- `plan_repack` gives the same plan or refusal as `plan`, unless that's `:too_scattered` or `:out_of_steps`. That's with the same `max_steps`, and `max_moves` left at 2.
+- `repack` carries out its preview's plan, or gives its refusal.
 - Its moves have happened, and no others, just as for `add`.
 - `:no_arrangement` is only said if there's no way of giving every item a clear place with the pinned ones left where they are.
 - It never says `:too_scattered`, and `add` and `plan` never say `:no_arrangement`.
-- That no move is needless is checked on every call of `repack`, which would panic otherwise. That the check is enough is proved.
+- No move is needless. `repack` checks that on every call and would panic otherwise, so what's proved is that the check misses nothing.
 
 Of an undo:
 - Straight after `add` or `repack`, it isn't refused, returns the new item, and leaves the entries exactly as they were before (proved.stet).
-- Later too, it takes out that item, and puts each item that was moved for it, and is still in the bag, where it lay. It moves no other, and keeps their order. Its moves have happened, just as for `add`, and none ends where it starts.
+- Whenever it succeeds, it takes out the item that the pickup brought in. Each item that was moved for it goes back where it lay, if it's still in the bag. No other moves, and the entries keep their order. Its moves have happened, just as for `add`, and none ends where it starts.
 - A new bag has nothing to undo, and nor does one that has just been undone. Only a successful `add`, `repack` or `undo` changes which pickup there is to undo.
 - It's only refused for a reason that's true.
 
 Of a refusal:
 - `:too_big` and `:pockets_in_the_way` are true, and `:full(n)` has the exact number. A bag that's short of cells is never given a later reason.
 - After `:only_pockets_left`, no rearrangement of any number of items could make room. After `:pins_in_the_way`, none could that leaves the pinned items where they are.
-- The count of cells ends, and is exact. `:too_scattered` and `:out_of_steps` are only given if it finds enough cells with the pins staying put, and `:pins_in_the_way` never if it finds too few both ways.
+- `:too_scattered` and `:out_of_steps` are only given if every item could have cells, by counting, with the pinned ones staying put. If they couldn't, whether or not those moved, the reason is never `:pins_in_the_way`. The count always ends, and is exact.
 
-The proofs stop in three places:
-- **The plans that the searches find aren't proved.** `add` and `repack` check their plans on every call, and would panic if one moved a pinned item, listed one twice or used a place that isn't clear. `undo` checks its moves in the same way. That the check is enough is proved. The previews make no checks.
+The proofs stop in four places:
+- **They don't say that a search finds anything.** They'd let `add` and `repack` give up on every item that doesn't fit as things stand. That `add` moves as few items as it can and no more than `max_moves`, and that `:too_scattered` is true, are only tested.
+- **The plans that the searches find aren't proved.** `add` and `repack` check their plans on every call, and would panic if one moved a pinned item, listed one twice or used a place that isn't clear. `undo` checks its moves in the same way. What's proved is that a plan which passes the check keeps the rules above. The previews make no checks.
 - **They're about calls that return or fail.** That no call panics is only tested, and so is the time that one takes.
 - **They start from a shape's cells and its box.** That `parse` reads a picture rightly, and makes the box no larger than it has to be, is only tested. A place where the box sticks out of the bag's isn't clear.
 
@@ -191,7 +193,7 @@ These are compared with a brute-force version, on random bags:
 So are undos after random drags, pins and drops, with the order of their moves and which reason is named if there are several (tests/undo_play.tests).
 
 So is this, of a repack's further search:
-- With enough steps it never gives up, so it finds an arrangement whenever there is one. The claims would let it give up every time.
+- With enough steps it never gives up, so it finds an arrangement whenever there is one.
 
 Tests also cover that raising `max_repack_steps` never loses an answer, and how often a repack succeeds and how many items it moves (tests/repack_crowds.tests).
 
