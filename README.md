@@ -203,4 +203,4 @@ The shortcut's parts are also tested one at a time, since the slack in one can h
 - Each bound on steps is compared with what the attempts cost, and with the most that they could (forecast.tests).
 - shortcut.tests tries both sides of the edges of its range: 64 columns, 254 items for narrow tags, 32,000 cells, and new items of 64 cells or that span 1,024.
 
-test/frames.sh times pickups in 1,500 random bags of large and small items, against what their `max_steps` allow, and test/repack_frames.sh times 3,000 repacks against two frames. test/large.stet times costly calls on bags of up to 20,000 items or a million cells, and with 60 kinds in overlapping pockets.
+test/frames.sh times pickups in 1,500 random bags of large and small items, against what their `max_steps` allow, and test/repack_frames.sh times 3,000 repacks against two frames. test/large.sh times costly calls against one frame, on bags of up to 20,000 items or a million cells, and with 60 kinds in overlapping pockets.

@@ -1,10 +1,13 @@
-// Times costly calls on bags far larger than a game's. Each should take a few milliseconds. The
-// limit is far higher, since a script isn't optimized and the machine may be busy.
+// Times costly calls on bags far larger than a game's, and fails if any takes over a frame.
+// test/large.sh runs it.
 
 import backpack { Bag, Item, Place, Pocket, RepackLimits, Shape }
 import random
 
-const time_limit = 100ms
+// This is one frame at 60 Hz. Each call should take a few milliseconds, and gets seven tries, since
+// the machine may be busy.
+const time_limit = 16ms
+
 const kinds = List.filled_by(60, kind => "{kind}")
 
 // Puts an item of one shape at each place that's asked for.

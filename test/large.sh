@@ -1,0 +1,6 @@
+#!/bin/sh
+# Times mean little without optimization, so this builds its own program.
+set -e
+mkdir -p tmp
+stet build bench/large.stet -o tmp/large
+tmp/large
