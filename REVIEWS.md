@@ -64,3 +64,50 @@ each row but every tenth, of kinds "k0" and "k8" in turn. Adding a 4 x 4 of "k0"
 - From another project, through `stet add`: undoing twice, and after dropping, pinning, putting back
   or replacing an item. Also ids, places and pockets at the ends of Int, an item 2^24 cells wide, and
   pictures with a byte order mark, CR LF, tabs, blank rows or no cells.
+
+## 2027-01-07, of commit 88e0eb3
+This second review looked where the one above didn't. I found no new bug: no wrong answer, lost item
+or panic. The library's code hasn't changed since, so the bug and the gaps above are still open.
+
+### More gaps, for the owner to decide
+- **Built as JavaScript, an ordinary repack can miss a frame or two.** In a release build,
+  bench/repack.stet's slowest took 19 ms at 10 x 6 of loot, and 43 ms at 24 x 24. The median at
+  16 x 16 of tetrominoes was 17 ms. As Wasm, none took over 6 ms. README.md's times are for x86-64,
+  but NOTES.md promises a frame on any bag of up to 64 x 64. Is that meant for native code and
+  Wasm alone?
+- **A repack can give up on a small, half-empty bag where there's plainly no way.** In these two,
+  a is a staff that can't rotate. The new item is a spear as long as the bag, which has to cross it.
+  ```
+  abbbbccc..    abbbbcccdddeee..
+  abbbbccc..    abbbbcccdddeee..
+  addd..c...    afff..c.dddee...
+  addd......    afffgggg........
+  addd......    a...gggg........
+  a.........    a...............
+  ```
+  Both get `:out_of_steps` at the default limits. With a limit high enough, `:no_arrangement` takes
+  6 ms for the first, and 22 s for the second, which has just seven items. README.md only warns of
+  this for large bags and nearly full ones.
+- **Counting cells can take over a frame with 400 kinds,** where README.md says about 700. Split
+  64 x 64 into eight bands of eight rows, and fill the first seven with items of one cell, of 57 kinds
+  to a band. Below the first, each cell takes only its own item's kind, and about two random kinds
+  of the band above. Refusing a 64 x 8 takes 21 ms. With 250 kinds, the slowest such bag took 11 ms.
+- **Loading a bag takes quadratic time unless its ids rise.** With shuffled ids, putting in 4,096
+  items takes 4 ms, 20,000 take 120 ms, and 100,000 take 16 s. In order, 100,000 take 14 ms.
+- **README.md's 5.5 bytes for each cell leaves out the kinds.** An empty bag of 1000 x 1000, with
+  one pocket of 2 x 2 that lists 250 kinds, takes about 65 MB.
+
+### What I tried
+- Random play in 12,000 bags of up to 1,600 cells, with turned and overhanging pockets, and kinds
+  that differ only by case, spaces or accents. All of these agreed:
+  - 360,000 undos, against a model of my own, among drags, pins, drops and ids that were used again.
+  - 330,000 repacks, against the same bag saved as pictures and loaded again.
+  - 270,000 pickups with no limit, against the same bag padded until it's too wide for the shortcut,
+    with its pockets and their kinds listed in another order.
+- 40 of those games with AVX-512, without it, as Wasm and as JavaScript. The answers were the same.
+- 40,000 repacks that `add` couldn't do but that were known to have a way, in bags of 5 x 4 to
+  64 x 64, up to 90% full, with pockets, pins, rings, combs and long poles. Each found a plan.
+- A hill-climbing search through 170,000 bags of up to 64 x 64 for the slowest repack, which took
+  13 ms. I also timed bars as tall as the bag, hundreds of different shapes, and 30,000 pinned items.
+  The slowest `add` took 13.5 ms, at 10 x 3200: over README.md's 10 ms, but within a frame.
+- `stet release`, which passes.
