@@ -1,12 +1,5 @@
 # Notes
 
-## Questions for the owner
-1. Should an undo still put the others back once the player has dropped the new item? I refuse it,
-   since it has no item to take out or return. It works again if the item is put back by hand.
-2. Should an undo do what it can when a moved item is pinned, or its old place is taken? I refuse
-   all of it and name the item, so that the player can clear the way and try again. But a moved item
-   that has left the bag is just skipped, or drinking one potion would use up the undo.
-
 ## Rules that must always hold
 1. My items never overlap, stick out of the bag, or lie in a pocket that's meant for other goods.
    One that can't rotate stays upright.
@@ -59,6 +52,9 @@
 - A repack would rather move most of the bag than give up, if that's the only plan that it found.
 - Once it has a plan, it looks for one with fewer moves for a while, but not for all of a high limit.
 - The message for giving up names no limit, and is the same for pickups and repacks.
+- A repack has no cap on its moves, since the game can look at the preview.
+- An undo is refused once the new item has been dropped, and works again if it's put back by hand.
+- A pin or a taken place refuses all of an undo, but a moved item that has left the bag is skipped.
 - An undo knows an item by its id, picture, kind and freedom to turn together.
 - An item that's already back where it lay, turned as it was, doesn't stop an undo by being pinned.
 - An undo lists its moves in the order of the contents. If several items stop it, it names the new
