@@ -79,11 +79,40 @@ fn stocked(take bag: Bag, kind_at: fn(Int, Int) -> Int?) -> Bag {
   bag
 }
 
+// A bag of 32,000 cells that's all one pocket for nine kinds. It's nearly full of single cells of
+// the first kind and the last in turn, which are pinned from row 10 on.
+fn long_stash(width: Int) -> Bag {
+  outline = Shape.rectangle(width, 32_000 / width)
+  var bag =
+    Bag(outline, [Pocket { shape: outline, place: Place { x: 0, y: 0 }, kinds: kinds[..9] }])
+  for y in 0..outline.height {
+    for x in 0..width {
+      if y % 2 == 0 and (x + 3 * y) % 10 == 0 { continue }
+      id = bag.entries.size
+      bag.put(Item { id, shape: Shape.rectangle(1, 1), kind: kinds[id % 2 * 8] }, Place { x, y })
+      bag.set_pinned(id, y >= 10)
+    }
+  }
+
+  bag
+}
+
 type Call = add | repack
 
-// Returns whether picking up the item ended as expected, and in time.
 fn passes(name: Str, bag: Bag, take shape: Shape, expected: Str, call: Call = :add) -> Bool {
-  item = Item { id: -1, shape, can_rotate: false }
+  ends_in_time(name, bag, Item { id: -1, shape, can_rotate: false }, expected, call)
+}
+
+// Returns whether a pickup in a long stash, and then a repack, ended as expected and in time.
+fn stash_passes(width: Int, refusal: Str, moves: Int) -> Bool {
+  bag = long_stash(width)
+  item = Item { id: -1, shape: Shape.rectangle(min(width, 2), 5), kind: kinds[0] }
+  ends_in_time("a stash {width} wide", bag, item, refusal, :add)
+    & ends_in_time("a repack of that", bag, item, "moved {moves}", :repack)
+}
+
+// Returns whether picking up the item ended as expected, and in time.
+fn ends_in_time(name: Str, bag: Bag, item: Item, expected: Str, call: Call) -> Bool {
   var best = 1h, outcome = ""
   for _ in 0..7 {
     var scratch = copy bag
@@ -162,6 +191,9 @@ fn main() -> u8 {
     passes("a million cells", Bag(Shape.rectangle(1000, 1000)), Shape.rectangle(9, 9), "moved 0"),
     passes("a chain of pockets", stairs, Shape.rectangle(62, 2), reserved),
     passes("tangled pockets", tangled, Shape.rectangle(64, 2), gave_up),
+    stash_passes(10, gave_up, 9),
+    stash_passes(64, gave_up, 9),
+    stash_passes(1, "the empty cells are too scattered", 4),
     passes("a repack of many", checkers, Shape.rectangle(3, 3), "moved 4", :repack),
     passes("a repack for a large item", checkers, Shape.rectangle(100, 100), gave_up, :repack),
     passes("a repack of gaps that wrap", striped, Shape.rectangle(34, 1), "moved 4", :repack),
