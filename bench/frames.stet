@@ -10,7 +10,7 @@ import random { Rng }
 const default_bag_count = 1500
 
 // With the default steps, this is two frames at 60 Hz, which leaves room for a slower machine.
-fn time_limit(limits: Limits) -> Duration { 5ms + 7us * (limits.max_steps / 1000) }
+pub fn time_limit(limits: Limits) -> Duration { 5ms + 7us * (limits.max_steps / 1000) }
 
 const small_shapes: List<Text> = [
   "#", "##", "#.#", "###", "##/#.", "####", "##/##", "###/.#.", "###/#..", ".##/##.", "##/##/#.",
@@ -79,7 +79,7 @@ pub fn any_bag(edit rng: Rng) -> Bag {
 }
 
 // The machine may be busy, so a call that's slower than `enough` gets more tries.
-fn best_time(bag: Bag, item: Item, limits: Limits, enough: Duration) -> Duration {
+pub fn best_time(bag: Bag, item: Item, limits: Limits, enough: Duration) -> Duration {
   var best = 1h
   for _ in 0..10 {
     var scratch = copy bag
