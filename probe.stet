@@ -17,7 +17,7 @@ const lanes = 8
 const window = lanes + tile_size
 
 pub data Budget {
-  // This is for all the calls of `could_work` together.
+  // This is for all the calls of `could_work` and `free_spots` together.
   steps: Size,
   // One look may cost this many times what the attempt would be charged for its scans.
   patience: Size = 4,
@@ -53,10 +53,13 @@ pub simd fn Probe.new(board: Board, budget: Budget) -> Probe {
   Probe { board, room, edge_links, vacancies, budget }
 }
 
-// Returns how many spots one of the board's forms has in the free cells of a zone.
-pub inline fn Probe.free_spots(edit self, form: Size, zone: Size) -> u32 {
+// Returns how many spots one of the board's forms has in the free cells of a zone, or none if there
+// aren't the steps left to count them.
+pub inline fn Probe.free_spots(edit self, form: Size, zone: Size) -> u32? {
   slot = form * vacancy_slots + zone % vacancy_slots
   if @vacancies[slot].zone != zone {
+    steps = @board.height.ceil_div(lanes) * steps_to_scan(@board.forms[form])
+    @budget.steps = try Size.of(@budget.steps - steps)
     spots = @count_spots(@board.forms[form], @board.zone_rows(zone))
     @vacancies[slot] = Vacancy { zone: u32(zone), spots: u32(spots) }
   }

@@ -16,7 +16,7 @@ inline fn fact(number: Int) -> Fact {
 }
 
 pub data Facts<F> {
-  // This is 0 for a pinned item, and for the spare places in the last group.
+  // Every fact is 0 for a pinned item, and for the spare places in the last group.
   area: F,
   // This is its area if it might fit in the free cells elsewhere, or is in several parts, and
   // otherwise 0. That many more cells might be left for the others.
@@ -51,6 +51,7 @@ pub type Profile = Facts<Fact>
 pub const group_size = 16
 pub type Group = Facts<[Fact; group_size]>
 
+// The item must not be pinned.
 pub inline fn profile_of(board: Board, survey: Survey, edit probe: Probe, index: Size) -> Profile {
   placed = board.placed[index]
   form = board.forms[placed.form]
@@ -60,13 +61,13 @@ pub inline fn profile_of(board: Board, survey: Survey, edit probe: Probe, index:
   hole_zone = survey.zone_for_holes(placed, area)
   (free_spots, wraps) = if form.is_joined and hole_zone is none {
     (0, 0)
-  } else if form.is_joined and form.has_tiles and hole_zone is some(alike) {
+  } else if form.is_joined
+      and form.has_tiles
+      and hole_zone is some(alike)
+      and probe.free_spots(placed.form, alike) is some(spots) {
     // From a corner that wraps, two cells of a stamp lie on the end of a row and the start of the
     // next.
-    (
-      Int(probe.free_spots(placed.form, alike)),
-      stamps * min(area * probe.edge_links, survey.free_count),
-    )
+    (Int(spots), stamps * min(area * probe.edge_links, survey.free_count))
   } else {
     (stamps * survey.free_count, 0)
   }
@@ -74,7 +75,7 @@ pub inline fn profile_of(board: Board, survey: Survey, edit probe: Probe, index:
   // A stamp has at most one more corner in a set of cells than the set has cells to spare.
   spare_cells = Int(note.holes.open) + note.holes.pocketed * Int((note.holes.zones & zone) != 0)
   Profile {
-    area: fact(if placed.is_pinned { 0 } else { area }),
+    area: fact(area),
     spared: fact(if free_spots > 0 { area } else { 0 }),
     zone,
     openings: fact(note.openings),
@@ -95,7 +96,8 @@ pub inline fn profile_of(board: Board, survey: Survey, edit probe: Probe, index:
 
 pub simd fn all_profiles(board: Board, survey: Survey, edit probe: Probe) -> List<Group> {
   var groups = List.filled(board.placed.size.ceil_div(group_size), empty_group())
-  for index in 0..board.placed.size {
+  for index, placed in board.placed {
+    if placed.is_pinned { continue }
     item = profile_of(board, survey, edit probe, index)
     edit group = groups[index / group_size]
     k = index % group_size

@@ -40,10 +40,11 @@ test "a survey finds just the spots where the new item would lie on one other, o
   }
 }
 
-test "an item's profile never counts too few of its corners" {
+test "an item's profile never counts too few of its corners, even if the probe has no steps" {
   set_time_limit(120s)
+  budget = each(thorough, Budget { steps: 0 })
   for scene in sample_scenes() {
-    var tags = Tags<u8>(scene.board), probe = Probe(scene.board, thorough)
+    var tags = Tags<u8>(scene.board), probe = Probe(scene.board, budget)
     survey = Survey(scene.board, scene.newcomer(), edit tags)
     for index in scene.loose() {
       (profile, form) = (profile_of(scene.board, survey, edit probe, index), scene.form_at(index))
@@ -54,7 +55,7 @@ test "an item's profile never counts too few of its corners" {
       expect profile.own_corners >= corners.size - free_wraps
       expect profile.own_corners + listed >= corners.size
       expect profile.spared == form.shape.area or free_spots == 0
-      if form.is_joined and form.has_tiles {
+      if form.is_joined and form.has_tiles and budget == thorough {
         expect listed >= free_wraps and (profile.spared > 0) == (free_spots > 0)
         expect probe.free_spots(scene.board.placed[index].form, scene.board.placed[index].zone)
           == free_spots
