@@ -125,10 +125,17 @@ fn Attempts.enlist(edit self, index: Size?, lifted: [Stretch]) -> Bool {
   }
 
   start = @spots.size
-  corners = @board.each_fit(form, @room, allowed, stretches, spot => {
-    if home != spot { @spots.push(spot) }
-    true
-  })
+  corners = @board.each_fit(
+    form,
+    @room,
+    allowed,
+    stretches,
+    spot => {
+      if home != spot { @spots.push(spot) }
+      true
+    },
+    most_corners: @steps_left / corner_steps,
+  )
 
   @seekers[@count] = Seeker {
     index,
@@ -145,9 +152,10 @@ fn Attempts.enlist(edit self, index: Size?, lifted: [Stretch]) -> Bool {
 fn Attempts.has_free_corner(edit self, form: Form, slot: Size) -> Bool {
   @fits_free.grow_to(@board.forms.size + 1, none)
   if @fits_free[slot] is some(known) { return known }
-  has_corner = @board.each_fit(form, @board.free, @board.cells, [@board.whole()], _ => false) > 0
-  @fits_free[slot] = has_corner
-  has_corner
+  corners =
+    @board.each_fit(form, @board.free, @board.cells, [@board.whole()], _ => true, most_corners: 0)
+  @fits_free[slot] = corners > 0
+  corners > 0
 }
 
 // Returns whether the items can all have a spot at once.

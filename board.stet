@@ -669,8 +669,8 @@ pub fn Board.is_one_block(self) -> Bool { @owners.size <= block_size }
 
 // Visits each spot where a form lies on cells that are both in the room and allowed, by rotation
 // and then in reading order. It may leave out spots that don't reach into any of the stretches,
-// which have to be in order. It stops if `visit` returns false. Returns how many corners it found,
-// which includes those that it turned down.
+// which have to be in order. Returns how many corners it found, which includes those that it turned
+// down. It stops if `visit` returns false, or once it has found more than `most_corners`.
 pub simd fn Board.each_fit(
   self,
   form: Form,
@@ -678,6 +678,7 @@ pub simd fn Board.each_fit(
   allowed: Mask,
   stretches: [Stretch],
   visit: fn(Spot) -> Bool,
+  most_corners: Size = 1 << 56,
 ) -> Size {
   var goes_on = true, corners = 0
   for index, stamp in form.stamps() {
@@ -695,7 +696,7 @@ pub simd fn Board.each_fit(
           goes_on
         })
 
-        if not goes_on { return corners }
+        if not goes_on or corners > most_corners { return corners }
         block += block_size
       }
     }
