@@ -99,12 +99,20 @@ pub simd fn Forecast.steps_for_near_pairs(self, groups: [Group], rows: Size) -> 
   (width, height) = (i32(first.width), i32(first.height))
   (other_width, other_height) = (i32(second.width), i32(second.height))
 
-  var count = 0
+  // The walk isn't charged for pinned items, so groups that have no others mustn't take any time.
+  var numbers = List<Size>()
+  for number, group in groups {
+    if masks.bitmask_x16(k => group.area[k] > 0) != 0 { numbers.push(number) }
+  }
+
+  var count = 0, first_group = 0
   for i in 0..rows {
     a = profile_at(groups, i)
     if a.area == 0 or a.openings > 0 { continue }
     var later = ~((u32(2) << (i % group_size)) - 1)
-    for group in groups[i / group_size..] {
+    while numbers[first_group] < i / group_size { first_group += 1 }
+    for number in numbers[first_group..] {
+      group = groups[number]
       near = masks.bitmask_x16(k => {
         b = member(group, k)
         (across, down) = distance(a, b)
