@@ -60,6 +60,65 @@ pub fn pocketed(width: Int, height: Int, ammo_width: Int, potion_width: Int) -> 
   ])
 }
 
+// These are the rectangles of 2 to 8 cells that have no side over 4.
+const boxes = [
+  (1, 2),
+  (2, 1),
+  (1, 3),
+  (3, 1),
+  (1, 4),
+  (4, 1),
+  (2, 2),
+  (2, 3),
+  (3, 2),
+  (2, 4),
+  (4, 2),
+]
+
+// Puts each box at its first place in reading order, until 30 in a row don't fit.
+fn full_of_boxes(edit rng: Rng, width: Int, height: Int) -> Bag {
+  var bag = Bag(Shape.rectangle(width, height)), misses = 0
+  while misses < 30 {
+    size = boxes[rng.below(boxes.size)]
+    item = Item { id: bag.entries.size, shape: Shape.rectangle(size.0, size.1) }
+    misses += 1
+    bag.put(item, bag.fits(item).min_by(place => (place.y, place.x)) else continue)
+    misses = 0
+  }
+
+  bag
+}
+
+// Takes out one of the largest unpinned items and returns it, and drags up to three others to
+// random places. So three moves are enough to make room for it again.
+pub fn disturb(edit rng: Rng, edit bag: Bag) -> Item? {
+  var items = bag.entries.filter(entry => not entry.is_pinned).map(entry => entry.item)
+  rng.shuffle(edit items)
+  items.sort_by(item => item.shape.area)
+  taken = bag.remove((try items.pop()).id)
+
+  rng.shuffle(edit items)
+  var drags = 0
+  for item in items {
+    home = bag.get(item.id)?.place
+    bag.move(item.id, rng.choice(bag.fits(item).filter(place => place != home)) else continue)
+    drags += 1
+    if drags == 3 { break }
+  }
+
+  taken
+}
+
+// Disturbs bags that are full of boxes, and visits those where an ordinary pickup is refused.
+pub fn each_disturbed_bag(width: Int, height: Int, count: Int, visit: fn(Bag, Item)) {
+  var rng = random.new(1)
+  for _ in 0..count {
+    var bag = full_of_boxes(edit rng, width, height)
+    item = disturb(edit rng, edit bag) else panic("a box fits in the bag")
+    _ = bag.plan(item) catch _ { visit(bag, item) }
+  }
+}
+
 // Each run makes an ordinary pickup for each of the bag's cells, pins one item in twenty, and drops
 // two after each refusal. This visits the pickups that a repack would search further for.
 pub fn each_stuck_pickup(empty: Bag, goods: [Goods], runs: Int, visit: fn(Bag, Item)) {

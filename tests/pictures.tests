@@ -21,22 +21,39 @@ pub fn pocket(kind: Str, picture: Str, x: Int, y: Int) -> Pocket {
 // An item's kind is its letter.
 pub fn bag_of(picture: Str, pockets: [Pocket] = []) -> Bag {
   var bag = Bag(shape_where(picture, mark => mark != ' '), pockets)
-  rows = picture.split('/').list()
-  for letter in Set.of(picture.bytes.filter(mark => mark.is_letter())) {
-    x = rows.filter_map(row => row.find(letter)).min() else panic("the letter is in a row")
-    y = rows.find_where(row => row.has(letter)) else panic("the letter is in a row")
-    bag.put(
-      Item {
-        id: id(letter),
-        shape: shape_where(picture, mark => mark == letter),
-        kind: kind(letter),
-      },
-      Place { x, y },
-    )
+  for letter in letters_in(picture) {
+    bag.put(Item { ..item_in(picture, letter), kind: kind(letter) }, place_in(picture, letter))
     bag.set_pinned(id(letter), letter is 'A'..='Z')
   }
 
   bag
+}
+
+// Here the items are plain goods, and none is pinned. They come in alphabetically, small letters
+// first. Those in `upright` can't turn.
+pub fn plain_bag_of(picture: Str, upright: Str = "") -> Bag {
+  var bag = Bag(shape_where(picture, mark => mark != ' '))
+  for letter in letters_in(picture).sorted_by(letter => (letter < 'a', letter)) {
+    can_rotate = not upright.has(letter)
+    bag.put(Item { ..item_in(picture, letter), can_rotate }, place_in(picture, letter))
+  }
+
+  bag
+}
+
+fn letters_in(picture: Str) -> List<u8> {
+  Set.of(picture.bytes.filter(mark => mark.is_letter())).keys()
+}
+
+fn item_in(picture: Str, letter: u8) -> Item {
+  Item { id: id(letter), shape: shape_where(picture, mark => mark == letter) }
+}
+
+fn place_in(picture: Str, letter: u8) -> Place {
+  rows = picture.split('/').list()
+  x = rows.filter_map(row => row.find(letter)).min() else panic("the letter is in a row")
+  y = rows.find_where(row => row.has(letter)) else panic("the letter is in a row")
+  Place { x, y }
 }
 
 fn shape_where(picture: Str, is_cell: fn(u8) -> Bool) -> Shape {

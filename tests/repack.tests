@@ -1,8 +1,8 @@
 // Repacks bags that are drawn as pictures.
 
-import backpack { Bag, Item, Limits, Move, Place, Plan, Pocket, Refusal, RepackLimits }
+import backpack { Bag, Item, Limits, Move, Place, Plan, Pocket, Refusal, RepackLimits, Shape }
 import ./model { cells_of }
-import ./pictures { bag_of, drawn, id, item, pocket, shape }
+import ./pictures { bag_of, drawn, id, item, plain_bag_of, pocket, shape }
 import ./repacked { checked_repack }
 
 const checkers = "a.b./.c.d/e.f./.g.h"
@@ -62,6 +62,30 @@ test "every item moves if it has to, but not without steps for the further searc
   expect checked_repack(edit bag, tee, RepackLimits { max_repack_steps: 0 })
     == :refused(:out_of_steps)
   expect checked_repack(edit bag, tee) is :packed(plan) and plan.moves.size == 3
+}
+
+// Each has a tight bag, and the width and height of an item that three moves make room for.
+const tight_bags = [
+  ("aaaiibbcdd/..gggbbce./.ffffbbce./hhh.kbbce./jjl.kmnnpp/qqlrrmoooo", 4, 2),
+  (
+    "aaaabbb...th/aaaaeewcccth/ddddeewcccth/ddddeeff..th/ggjjeeff.nnn/ggjjrrff.nnn/"
+      + "ggjjyyffkkkk/llllmmmmkkkk/ooppmmmmqq.u/ooppssssqqiu/ooppvvvxqqiu/zzppvvvxqqiu",
+    2,
+    4,
+  ),
+  (
+    "aabbccd.Ceeg/aabbccduCeeg/ffbbcc.uCeex/ffllcc.u.eex/ffhhhhiikkmm/ffhhhhiikkmm/"
+      + "nnnoooppqrrr/sttjj.yyqvvv/swwwzzyyqvvv/swwwzzABBB.D/EEFFFFABBB.D/EEFFFFAGGG.D",
+    2,
+    4,
+  ),
+]
+
+test "a tight bag isn't upended where three moves would do" {
+  (picture, width, height) = each(tight_bags)
+  var bag = plain_bag_of(picture)
+  new = Item { id: -1, shape: Shape.rectangle(width, height) }
+  expect checked_repack(edit bag, new) is :packed(plan) and plan.moves.size == 3
 }
 
 test "a bag that no tidying would help has no arrangement" {

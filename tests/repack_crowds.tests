@@ -2,7 +2,9 @@
 
 import backpack { Item, Shape }
 import random
-import /bench/crowds { each_stuck_pickup, half_full, loot, pocketed, small_things, tetrominoes }
+import /bench/crowds {
+  each_disturbed_bag, each_stuck_pickup, half_full, loot, pocketed, small_things, tetrominoes,
+}
 import ./model { cells_of }
 import ./repacked { checked_repack, preview }
 
@@ -56,4 +58,28 @@ test "an item of hundreds of cells moves no more than what lay under it" {
   under =
     cells_of(Shape.rectangle(15, 15), plan.place).filter_map(((x, y)) => before.at(x, y)?.item.id)
   expect Set.of(plan.moves.map(move => move.id)) == Set.of(under)
+}
+
+// Returns how many items each repack moved. None may be refused.
+fn moves_in_disturbed_bags(width: Int, height: Int, count: Int) -> List<Int> {
+  var moves = List<Int>()
+  each_disturbed_bag(width, height, count, (bag, item) => {
+    :packed(plan) = preview(bag, item) else panic("bag {moves.size} refused it")
+    moves.push(plan.moves.size)
+  })
+
+  moves
+}
+
+test "a backpack full of boxes that three drags have disturbed takes just three moves" {
+  set_time_limit(120s)
+  (width, height) = each((10, 6), (12, 12))
+  moves = moves_in_disturbed_bags(width, height, 3000)
+  expect moves.size > 500 and moves.count(count => count != 3) == 0
+}
+
+test "a chest full of boxes takes more than eight at most once in 300" {
+  set_time_limit(120s)
+  moves = moves_in_disturbed_bags(24, 24, 2000)
+  expect moves.size > 300 and 300 * moves.count(count => count > 8) <= moves.size
 }
