@@ -96,6 +96,18 @@ pub fn fewest_moves(bag: Bag, item: Item) -> Int? {
   none
 }
 
+// Whether lifting out some three items, and packing them back in any way, makes room.
+pub fn three_would_do(bag: Bag, item: Item) -> Bool {
+  loose = bag.entries.filter(entry => not entry.is_pinned).map(entry => entry.item)
+  for i, a in loose {
+    for j, b in loose[..i] {
+      if loose[..j].any(c => can_repack(bag, [item, a, b, c])) { return true }
+    }
+  }
+
+  false
+}
+
 // Whether these items could all have places, with the bag's others left where they are.
 pub fn can_repack(bag: Bag, items: [Item]) -> Bool {
   staying = bag.entries.filter(entry => not items.any(item => item.id == entry.item.id))

@@ -2,7 +2,8 @@
 
 import backpack { Bag, Item, RepackLimits }
 import random { Rng }
-import ./model { has_arrangement }
+import /bench/crowds { disturb }
+import ./model { has_arrangement, three_would_do }
 import ./pictures { shape }
 import ./repacked { Answer, checked_repack, preview }
 import ./samples { any_empty_bag, any_item }
@@ -45,6 +46,7 @@ fn repack_and_compare(edit bag: Bag, item: Item) -> Answer {
   answer = checked_repack(edit bag, item, RepackLimits { max_steps, max_repack_steps: endless })
   expect answer != :refused(:out_of_steps)
   if answer == :refused(:no_arrangement) { expect not has_arrangement(before, item) }
+  if answer is :packed(plan) and plan.moves.size > 3 { expect not three_would_do(before, item) }
   answer
 }
 
@@ -66,6 +68,34 @@ test "so it does in any other small bag" (seed: u64, width: u8, height: u8) {
   play(seed, 1 + width % 5, 1 + height % 4, 16, (edit bag, item) => {
     _ = repack_and_compare(edit bag, item)
   })
+}
+
+// Fills a bag with loot, each at its first place, and pins some. Single cells would make it easy.
+fn tight_bag(edit rng: Rng, width: Int, height: Int) -> Bag {
+  var bag = any_empty_bag(edit rng, width, height)
+  loot = List.filled_by(width * height / 2, id => any_loot(edit rng, id))
+  for item in loot.filter(each => each.shape.area > 1) {
+    bag.put(item, bag.fits(item).first() else continue)
+    bag.set_pinned(item.id, rng.below(10) == 0)
+  }
+
+  bag
+}
+
+test "with enough steps, three moves undo any three drags, among pockets, pins and odd shapes" {
+  set_time_limit(120s)
+  (width, height, count) = each((6, 5, 1500), (9, 8, 600), (70, 4, 60), (3, 90, 60), (17, 16, 60))
+  var rng = random.new(1), deep = 0
+  for i in 0..count {
+    var bag = tight_bag(edit rng, width, height)
+    item = disturb(edit rng, edit bag) else continue
+    max_steps = if i % 2 == 0 { 0 } else { RepackLimits {}.max_steps }
+    answer = checked_repack(edit bag, item, RepackLimits { max_steps, max_repack_steps: endless })
+    expect answer is :packed(plan) and plan.moves.size <= 3
+    deep += Int(answer is :packed(plan) and plan.moves.size == 3)
+  }
+
+  expect deep > 0
 }
 
 test "bags of more than one word or block are repacked safely" {
