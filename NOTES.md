@@ -12,8 +12,9 @@
 7. I'm never told that the cells are too scattered, or that the search gave up, when the cells that
    my items may use are too few.
 8. I'm only told that the room left is reserved when no rearrangement at all could make room.
-9. Picking something up never stalls the game, even with dozens of kinds of goods in overlapping
-   pockets. All of the search's work is bounded by its steps, a shortcut's included.
+9. Picking something up never stalls the game, whatever the bag's proportions, and even with dozens
+   of kinds of goods in overlapping pockets. The search never takes much longer than its steps
+   allow, a shortcut's work included.
 10. A legal `put` or `move` is accepted, and `fits` lists every place where one would be, once the
     item is unpinned.
 11. Every move in a plan happens, from where the item lay, and nothing else moves.
@@ -25,6 +26,7 @@
     were before it.
 16. An undo moves nothing that the pickup didn't move.
 17. An undo is as safe as a pickup: rules 1, 2, 3, 5, 6 and 11 hold for it too.
+18. Given enough steps, a repack never moves more than three items where three would do.
 
 ## Other rules that a user would notice
 - A pocket reserves its cells: other goods never cover them. Its own goods may still lie anywhere
@@ -50,7 +52,8 @@
 - At the default limits, a whole repack stays within a frame at 60 Hz on a bag of up to 64 x 64.
   It needn't with many hundreds of kinds of goods.
 - A repack would rather move most of the bag than give up, if that's the only plan that it found.
-- Once it has a plan, it looks for one with fewer moves for a while, but not for all of a high limit.
+- Once it has a plan, it looks for one with fewer moves for a while. If the plan has more than three,
+  it goes on until it has found three that work, ruled that out, or reached its limit.
 - The message for giving up names no limit, and is the same for pickups and repacks.
 - A repack has no cap on its moves, since the game can look at the preview.
 - An undo is refused once the new item has been dropped, and works again if it's put back by hand.

@@ -4,6 +4,7 @@ import ./attempt { Arrangement }
 import ./board { Board, Newcomer }
 import ./form { Form, Spot }
 import ./mask { Mask }
+import ./steps { Meter, OutOfSteps, corner_steps }
 
 pub data Cargo { board: read Board, new: Newcomer }
 
@@ -41,6 +42,20 @@ pub fn Cargo.is_away(self, index: Size, spot: Spot) -> Bool {
 // Whether two items could trade spots. Twins always can.
 pub fn Cargo.are_alike(self, a: Size, b: Size) -> Bool {
   @zone(a) == @zone(b) and @form(a).is_like(@form(b))
+}
+
+pub fn Cargo.first_spot(self, index: Size, room: Mask, allowed: Mask, edit meter: Meter) -> Spot?
+    fails OutOfSteps {
+  (board, form) = (@board, @form(index))
+  meter.spend(20 + form.fit_steps)
+  var found: Spot? = none
+  corners = board.each_fit(form, room, allowed, [board.whole()], spot => {
+    found = spot
+    false
+  })
+
+  meter.spend(corner_steps * corners)
+  found
 }
 
 // Returns a spot for each item, which is where it lies now. The new item's means nothing.

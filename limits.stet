@@ -10,8 +10,8 @@ pub data Limits { max_moves: MoveCount = 2, max_steps: Size = default_max_steps 
 pub data RepackLimits {
   // This is for trying up to two moves, as in an ordinary pickup.
   max_steps: Size = default_max_steps,
-  // This is for the further search. The default is at most about a quarter of a frame.
-  max_repack_steps: Size = 2_500_000,
+  // This is for the further search. The default is at most about a third of a frame.
+  max_repack_steps: Size = 3_500_000,
 }
 
 internal fn RepackLimits.for_two_moves(self) -> Limits { Limits { max_steps: @max_steps } }

@@ -1,16 +1,20 @@
 // A repack's further search, which may move any number of unpinned items.
 //
-// Shoving finds most plans, and those with few moves. Backtracking is sure to end with an answer.
-// They take turns until one has a plan, and then shoving looks for a better one for a while.
+// Shoving finds most plans, and those with few moves. The trio search finds one of three moves if
+// there is one. Backtracking is sure to end with an answer. They take turns until one has a plan.
+// Then shoving looks for a better one for a while, and the trio search goes on for as long as it
+// could find one.
 
 import ./attempt { Arrangement }
 import ./backtrack { Backtracker, is_hopeless }
 import ./board { Board, Newcomer }
 import ./cargo { Cargo }
 import ./form { Spot }
+import ./landings { trio_size }
 import ./needless { drop_needless_moves }
 import ./shove { Shover }
 import ./steps { Meter, OutOfSteps }
+import ./trio { TrioSearch }
 
 // The more moves a plan has, the longer it's worth looking for a better one.
 const steps_per_move_to_improve = 60_000
@@ -24,22 +28,29 @@ pub fn search_further(board: Board, new: Newcomer, max_steps: Size) -> Arrangeme
   claim if succeeds and result is none { is_hopeless(Cargo { board, new }) }
 
   cargo = Cargo { board, new }
-  var meter = Meter(max_steps), shover = Shover(cargo)
-  spots = try find_any(cargo, edit shover, edit meter)
+  var meter = Meter(max_steps), shover = Shover(cargo), trio = TrioSearch(cargo)
+  spots = try find_any(cargo, edit shover, edit trio, edit meter)
   var best = drop_needless_moves(cargo, spots, edit meter)
-  improve(edit best, cargo, edit shover, edit meter) catch OutOfSteps(_) {}
+  improve(edit best, cargo, edit shover, edit trio, edit meter) catch OutOfSteps(_) {}
   best
 }
 
-fn find_any(cargo: Cargo, edit shover: Shover, edit meter: Meter) -> List<Spot>? fails OutOfSteps {
+fn find_any(
+  cargo: Cargo,
+  edit shover: Shover,
+  edit trio: TrioSearch,
+  edit meter: Meter,
+) -> List<Spot>? fails OutOfSteps {
   claim if succeeds and result is none { is_hopeless(cargo) }
 
   if shover.attempt(cargo.new_index(), edit meter) is some(spots) { return spots }
 
   var backtracker = Backtracker(cargo, edit meter), backtracked = 0
   loop {
-    // Backtracking gets a third of the steps.
-    if 3 * backtracked < meter.spent {
+    // Backtracking gets a third of the steps that the trio search leaves.
+    if is_due(trio, meter) {
+      if trio.advance(edit meter) is some(spots) { return spots }
+    } else if 3 * backtracked < meter.spent - trio.spent {
       before = meter.spent
       match take backtracker.advance(edit meter) {
         :found(spots) => return spots
@@ -52,12 +63,31 @@ fn find_any(cargo: Cargo, edit shover: Shover, edit meter: Meter) -> List<Spot>?
   }
 }
 
-fn improve(edit best: Arrangement, cargo: Cargo, edit shover: Shover, edit meter: Meter)
-    fails OutOfSteps {
-  start = meter.spent
-  while meter.spent - start < steps_per_move_to_improve * best.moves.size {
-    spots = shover.attempt(best.moves.size + spare_moves, edit meter) else continue
-    found = drop_needless_moves(cargo, spots, edit meter)
+fn improve(
+  edit best: Arrangement,
+  cargo: Cargo,
+  edit shover: Shover,
+  edit trio: TrioSearch,
+  edit meter: Meter,
+) fails OutOfSteps {
+  start = meter.spent - trio.spent
+  loop {
+    keeps_shoving = meter.spent - trio.spent - start < steps_per_move_to_improve * best.moves.size
+    three_may_do = best.moves.size > trio_size and not trio.has_ended()
+    spots = if three_may_do and (is_due(trio, meter) or not keeps_shoving) {
+      trio.advance(edit meter)
+    } else if keeps_shoving {
+      shover.attempt(best.moves.size + spare_moves, edit meter)
+    } else {
+      return
+    }
+
+    found = drop_needless_moves(cargo, spots else continue, edit meter)
     if found.moves.size < best.moves.size { best = found }
   }
+}
+
+// The trio search gets half of the steps, until it ends.
+fn is_due(trio: TrioSearch, meter: Meter) -> Bool {
+  not trio.has_ended() and 2 * trio.spent < meter.spent
 }

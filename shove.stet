@@ -112,25 +112,13 @@ fn Shover.note_stuck(edit self, index: Size, edit meter: Meter) fails OutOfSteps
 // As in a plain fit, an item's own pockets come first.
 fn Shover.free_spot(self, index: Size, edit meter: Meter) -> Spot? fails OutOfSteps {
   zone = @cargo.zone(index)
-  if zone > 0 and @first_spot(index, @cargo.board.zones[zone].pockets, edit meter) is some(spot) {
+  if zone > 0
+      and @cargo.first_spot(index, @room, @cargo.board.zones[zone].pockets, edit meter)
+        is some(spot) {
     return spot
   }
 
-  @first_spot(index, @cargo.allowed(index), edit meter)
-}
-
-fn Shover.first_spot(self, index: Size, allowed: Mask, edit meter: Meter) -> Spot?
-    fails OutOfSteps {
-  (board, form) = (@cargo.board, @cargo.form(index))
-  meter.spend(20 + form.fit_steps)
-  var found: Spot? = none
-  corners = board.each_fit(form, @room, allowed, [board.whole()], spot => {
-    found = spot
-    false
-  })
-
-  meter.spend(corner_steps * corners)
-  found
+  @cargo.first_spot(index, @room, @cargo.allowed(index), edit meter)
 }
 
 // In a large bag, each stamp is only tried in one block of cells, which is chosen at random.

@@ -33,3 +33,16 @@ pub fn Meter.spend(edit self, steps: Size) fails OutOfSteps {
   if steps > @limit - @spent { fail OutOfSteps {} }
   @spent += steps
 }
+
+// Gives some work a meter of its own, and returns none if it needs more than this many steps.
+pub fn Meter.within(edit self, steps: Size, work: fn(edit Meter) -> Bool fails OutOfSteps) -> Bool?
+    fails OutOfSteps {
+  var share = Meter(min(steps, @limit - @spent))
+  answer = work(edit share) catch _ {
+    @spend(steps)
+    return none
+  }
+
+  @spend(share.spent)
+  answer
+}
