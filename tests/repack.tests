@@ -95,6 +95,26 @@ test "a bag that no tidying would help has no arrangement" {
   expect checked_repack(edit bag, item('n', new)) == :refused(:no_arrangement)
 }
 
+// In each, a is a staff as tall as the bag. The number is the length of a spear as wide as the bag.
+const staffed_bags = [
+  ("abbbbccc../abbbbccc../addd..c.../addd....../addd....../a.........", 10),
+  (
+    "abbbbcccdddeee../abbbbcccdddeee../afff..c.dddee.../afffgggg......../a...gggg......../"
+      + "a...............",
+    16,
+  ),
+]
+
+test "a spear that would have to cross a staff has no arrangement, unless the staff can turn" {
+  (picture, length) = each(staffed_bags)
+  spear = Item { id: -1, shape: Shape.rectangle(length, 1) }
+  var bag = plain_bag_of(picture, upright: "a")
+  expect checked_repack(edit bag, spear) == :refused(:no_arrangement)
+
+  bag = plain_bag_of(picture)
+  expect checked_repack(edit bag, spear) is :packed(plan) and moved_letters(plan) == "a"
+}
+
 test "if an ordinary pickup works, a repack carries out its plan" {
   var bag = bag_of("..../.a../....", [pocket("ammo", "#/#/#", 3, 0)])
   limits = each(RepackLimits {}, RepackLimits { max_repack_steps: 0 })
