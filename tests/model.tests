@@ -111,10 +111,11 @@ pub fn three_would_do(bag: Bag, item: Item) -> Bool {
 // Whether these items could all have places, with the bag's others left where they are.
 pub fn can_repack(bag: Bag, items: [Item]) -> Bool {
   staying = bag.entries.filter(entry => not items.any(item => item.id == entry.item.id))
-  choices = items.map(
-    item => places_among(bag.layout, staying, item).map(place => cells_of(item.shape, place))
-  )
-  can_choose(choices, [])
+  can_choose(items.map(item => choices_among(bag.layout, staying, item)), [])
+}
+
+fn choices_among(layout: Layout, entries: [Entry], item: Item) -> List<List<Cell>> {
+  places_among(layout, entries, item).map(place => cells_of(item.shape, place))
 }
 
 fn can_choose(choices: [List<List<Cell>>], taken: [Cell]) -> Bool {
@@ -169,6 +170,15 @@ fn fits_when_cut(bag: Bag, staying: [Entry], new: Item) -> Bool {
 
   network = graph.Network.undirected(node_count, edges) else panic("each edge joins two nodes")
   network.maximum_matching()[cell_count..].all(partner => partner is not none)
+}
+
+// Whether a new item and some one unpinned item can't both be in the bag, with only the pinned ones.
+pub fn clashes_with_one(bag: Bag, item: Item) -> Bool {
+  pinned = bag.entries.filter(entry => entry.is_pinned)
+  for_new = choices_among(bag.layout, pinned, item)
+  bag.entries.any(entry => {
+    not entry.is_pinned and not can_choose([for_new, choices_among(bag.layout, pinned, entry.item)], [])
+  })
 }
 
 // Whether any way of laying out the unpinned items makes room for a new one.

@@ -1,12 +1,12 @@
 // Repacks random bags, and compares the answers with the plain version's.
 
-import backpack { Bag, Item, RepackLimits }
+import backpack { Bag, Item, Refusal, RepackLimits, Shape }
 import random { Rng }
 import /bench/crowds { disturb }
-import ./model { has_arrangement, three_would_do }
+import ./model { clashes_with_one, has_arrangement, three_would_do }
 import ./pictures { shape }
 import ./repacked { Answer, checked_repack, preview }
-import ./samples { any_empty_bag, any_item }
+import ./samples { any_empty_bag, any_item, any_shape }
 
 const common_shapes: List<Text> = ["#", "##", "#/#", "##/#.", "##/##", "###/.#."]
 const endless = 1 << 56
@@ -96,6 +96,42 @@ test "with enough steps, three moves undo any three drags, among pockets, pins a
   }
 
   expect deep > 0
+}
+
+// It reaches most of the way across the bag or down it, and may have gaps.
+fn any_pole(edit rng: Rng, width: Int, height: Int) -> Shape {
+  if rng.below(2) == 0 { return any_shape(edit rng, width - rng.below(2), 1, 95) }
+  any_shape(edit rng, 1 + rng.below(2), height - rng.below(2), 95)
+}
+
+test "the default steps tell that there's no arrangement if the new item clashes with any one" {
+  set_time_limit(120s)
+  (width, height) = each((10, 6), (16, 6), (12, 10))
+  var rng = random.new(1), clashes = 0
+  for _ in 0..600 {
+    var bag = any_empty_bag(edit rng, width, height)
+    for id in 0..2 + width * height / 16 {
+      outline = if id < 2 {
+        any_pole(edit rng, width, height)
+      } else {
+        any_shape(edit rng, 3 + rng.below(2), 3, 90)
+      }
+
+      item = Item { ..any_item(edit rng, id, 1), shape: outline, can_rotate: rng.below(2) == 0 }
+      bag.put(item, rng.choice(bag.fits(item)) else continue)
+      bag.set_pinned(id, rng.below(15) == 0)
+    }
+
+    new = Item { ..any_item(edit rng, -1, 1), shape: any_pole(edit rng, width, height) }
+    _ = bag.plan(new) catch refusal {
+      if refusal is Refusal(:too_scattered) and clashes_with_one(bag, new) {
+        expect preview(bag, new) == :refused(:no_arrangement)
+        clashes += 1
+      }
+    }
+  }
+
+  expect clashes >= 10
 }
 
 test "bags of more than one word or block are repacked safely" {
