@@ -27,6 +27,8 @@
 16. An undo moves nothing that the pickup didn't move.
 17. An undo is as safe as a pickup: rules 1, 2, 3, 5, 6 and 11 hold for it too.
 18. Given enough steps, a repack never moves more than three items where three would do.
+19. If the new item and some one unpinned item can't both be in the bag, even with the other unpinned
+    ones taken out, a repack says "no arrangement", as long as its steps allow.
 
 ## Other rules that a user would notice
 - A pocket reserves its cells: other goods never cover them. Its own goods may still lie anywhere

@@ -13,7 +13,7 @@ import ./reasons { stands_for }
 import ./rules { Entry, Item, are_apart, could_repack, is_clear, is_packed, is_repacking }
 import ./steps { Meter, OutOfSteps }
 
-pub type Progress = found(List<Spot>) | no_way | unfinished
+pub type Progress = found | no_way | unfinished
 
 pub type Backtracker {
   pub readonly cargo: Cargo,
@@ -61,6 +61,19 @@ pub fn Backtracker.new(take cargo: Cargo, edit meter: Meter) -> Backtracker fail
   Backtracker { order, room: cargo.board.loose, cargo }
 }
 
+// This leaves out all but one item and the new one. If those two have no layout, nor do they all.
+pub fn Backtracker.of_pair(take cargo: Cargo, index: Size, edit meter: Meter) -> Backtracker
+    fails OutOfSteps {
+  proved require index < cargo.new_index() and cargo.is_movable(index)
+  claim if succeeds { result.cargo == old cargo }
+
+  meter.spend(100 + cargo.board.owners.size / 128)
+  new = cargo.new_index()
+  is_larger = cargo.form(index).shape.area > cargo.form(new).shape.area
+  order: List<Size> = if is_larger { [index, new] } else { [new, index] }
+  Backtracker { order, room: cargo.board.loose, cargo }
+}
+
 // Starting with the items that have few spots finds a dead end soonest. Twins end up side by side.
 fn awkward_first(cargo: Cargo) -> List<Size> {
   claim is_an_order(result, cargo)
@@ -86,7 +99,7 @@ pub fn Backtracker.advance(edit self, edit meter: Meter) -> Progress fails OutOf
   claim @cargo == old @cargo
   claim if succeeds and result is :no_way { is_hopeless(@cargo) }
 
-  index = @order.get(@path.size) else return :found(@spots())
+  index = @order.get(@path.size) else return :found
   (board, form) = (@cargo.board, @cargo.form(index))
   if @stamp >= form.stamps().size {
     proof runs_out_of_stamps(@cargo, @order, @path, @stamp, @at)
@@ -138,7 +151,8 @@ fn Backtracker.take_back(edit self) {
   (@stamp, @at) = (spot.stamp, spot.at + 1)
 }
 
-fn Backtracker.spots(self) -> List<Spot> {
+// It's only valid once a layout has been found.
+pub fn Backtracker.spots(self) -> List<Spot> {
   var spots = @cargo.homes()
   for depth, spot in @path { spots[@order[depth]] = spot }
   spots

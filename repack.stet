@@ -1,14 +1,15 @@
 // A repack's further search, which may move any number of unpinned items.
 //
 // Shoving finds most plans, and those with few moves. The trio search finds one of three moves if
-// there is one. Backtracking is sure to end with an answer. They take turns until one has a plan.
-// Then shoving looks for a better one for a while, and the trio search goes on for as long as it
-// could find one.
+// there is one. The clash search tells when one item rules out any plan, and backtracking is sure
+// to end with an answer. They take turns until one has a plan. Then shoving looks for a better one
+// for a while, and the trio search goes on for as long as it could find one.
 
 import ./attempt { Arrangement }
 import ./backtrack { Backtracker, is_hopeless }
 import ./board { Board, Newcomer }
 import ./cargo { Cargo }
+import ./clash { ClashSearch }
 import ./form { Spot }
 import ./landings { trio_size }
 import ./needless { drop_needless_moves }
@@ -21,6 +22,10 @@ const steps_per_move_to_improve = 60_000
 
 // Some of an attempt's moves may turn out to be needless, so it may have this many too many.
 const spare_moves = 1
+
+// The clash search usually ends at once, and goes first for up to this many steps. Shoving can
+// spend millions on one attempt in a large bag that has no way.
+const clash_head_start = 250_000
 
 // Returns none if there's no way at all.
 pub fn search_further(board: Board, new: Newcomer, max_steps: Size) -> Arrangement?
@@ -43,20 +48,31 @@ fn find_any(
 ) -> List<Spot>? fails OutOfSteps {
   claim if succeeds and result is none { is_hopeless(cargo) }
 
+  var clashes = ClashSearch(cargo)
+  while not clashes.has_ended() and meter.spent < clash_head_start {
+    if clashes.advance(edit meter) { return none }
+  }
+
   if shover.attempt(cargo.new_index(), edit meter) is some(spots) { return spots }
 
   var backtracker = Backtracker(cargo, edit meter), backtracked = 0
   loop {
-    // Backtracking gets a third of the steps that the trio search leaves.
     if is_due(trio, meter) {
       if trio.advance(edit meter) is some(spots) { return spots }
     } else if 3 * backtracked < meter.spent - trio.spent {
+      // A third of the other steps go to the clash search until it ends, and then to backtracking.
       before = meter.spent
-      match take backtracker.advance(edit meter) {
-        :found(spots) => return spots
-        :no_way => return none
-        :unfinished => backtracked += meter.spent - before
+      if clashes.has_ended() {
+        match backtracker.advance(edit meter) {
+          :found => return backtracker.spots()
+          :no_way => return none
+          :unfinished => {}
+        }
+      } else if clashes.advance(edit meter) {
+        return none
       }
+
+      backtracked += meter.spent - before
     } else if shover.attempt(cargo.new_index(), edit meter) is some(spots) {
       return spots
     }

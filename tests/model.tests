@@ -172,12 +172,14 @@ fn fits_when_cut(bag: Bag, staying: [Entry], new: Item) -> Bool {
   network.maximum_matching()[cell_count..].all(partner => partner is not none)
 }
 
-// Whether a new item and some one unpinned item can't both be in the bag, with only the pinned ones.
+// Whether a new item and some one unpinned item can't both be in the bag, with only the pinned
+// ones.
 pub fn clashes_with_one(bag: Bag, item: Item) -> Bool {
   pinned = bag.entries.filter(entry => entry.is_pinned)
   for_new = choices_among(bag.layout, pinned, item)
   bag.entries.any(entry => {
-    not entry.is_pinned and not can_choose([for_new, choices_among(bag.layout, pinned, entry.item)], [])
+    not entry.is_pinned
+      and not can_choose([for_new, choices_among(bag.layout, pinned, entry.item)], [])
   })
 }
 

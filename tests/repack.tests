@@ -115,6 +115,20 @@ test "a spear that would have to cross a staff has no arrangement, unless the st
   expect checked_repack(edit bag, spear) is :packed(plan) and moved_letters(plan) == "a"
 }
 
+test "nor has one in a chest full of gems, with the staff put in last" {
+  var bag = Bag(Shape.rectangle(64, each(20, 63)))
+  height = bag.layout.outline.height
+  for id in 0..30 * height {
+    bag.put(Item { id, shape: shape("#") }, Place { x: 2 + id % 30 * 2, y: id / 30 })
+  }
+
+  bag.put(
+    Item { id: -1, shape: Shape.rectangle(1, height), can_rotate: false },
+    Place { x: 0, y: 0 },
+  )
+  expect bag.repack(Item { id: -2, shape: Shape.rectangle(64, 1) }) fails :no_arrangement
+}
+
 test "if an ordinary pickup works, a repack carries out its plan" {
   var bag = bag_of("..../.a../....", [pocket("ammo", "#/#/#", 3, 0)])
   limits = each(RepackLimits {}, RepackLimits { max_repack_steps: 0 })
