@@ -1,0 +1,54 @@
+// Times loading a saved bag of 100,000 items, and fails if that's slow. test/loading.sh runs it.
+
+import backpack { Bag, Item, ItemError, Place, Shape }
+import random
+
+const width = 400
+const count = 100_000
+
+// It should take a few dozen milliseconds, and takes many seconds if each item is compared with the
+// others.
+const time_limit = 1s
+
+fn gem(id: Int) -> Item { Item { id, shape: Shape.rectangle(1, 1) } }
+
+fn place_of(index: Int) -> Place { Place { x: index % width, y: index / width } }
+
+fn loaded(ids: [Int]) -> Bag {
+  var bag = Bag(Shape.rectangle(width, count / width))
+  for i, id in ids { bag.put(gem(id), place_of(i)) }
+  bag
+}
+
+// Returns whether an id is refused just while its item is in the bag.
+fn knows_its_ids(edit bag: Bag, ids: [Int]) -> Bool {
+  _ = bag.remove(ids[0])
+  var is_refused = false
+  bag.put(gem(ids[1]), place_of(0)) catch ItemError(:already_in_bag(id)) {
+    is_refused = id == ids[1]
+  }
+
+  bag.put(gem(ids[0]), place_of(0))
+  is_refused
+}
+
+fn passes(name: Str, ids: [Int]) -> Bool {
+  start = Clock.monotonic()
+  var bag = loaded(ids)
+  time = Clock.monotonic() - start
+  Console.print("{name} ids: {time}")
+  bag.entries.map(entry => entry.item.id) == ids
+    and knows_its_ids(edit bag, ids)
+    and time <= time_limit
+}
+
+fn main() -> u8 {
+  var rng = random.new(1), shuffled = List.filled_by(count, i => i)
+  rng.shuffle(edit shuffled)
+  results = [
+    passes("shuffled", shuffled),
+    passes("falling", List.filled_by(count, i => count - 1 - i)),
+  ]
+
+  if results.all(passed => passed) { 0 } else { 1 }
+}

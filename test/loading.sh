@@ -1,0 +1,6 @@
+#!/bin/sh
+# Times mean little without optimization, so this builds its own program.
+set -e
+mkdir -p tmp
+stet build bench/loading.stet -o tmp/loading
+tmp/loading
