@@ -56,14 +56,16 @@ pub type Bag {
   pub readonly layout: Layout,
   pub readonly entries: List<Entry>,
   board: Board,
-  // Games tend to count their ids upward, so this usually tells a new one without a search.
-  highest_id: Int = Int.min_value(),
+  // For each id, the index that its entry had when it came in. Removals can only have lowered that.
+  first_indexes: Map<Int, Size> = Map(),
   // The latest pickup or repack, until it's undone.
   last_pickup: Pickup? = none,
 }
   claim is_packed(@layout, @entries) and have_distinct_ids(@entries)
   claim @board.layout == @layout and @board.entries == @entries and @board.is_at_rest()
-  claim every entry in @entries { entry.item.id <= @highest_id }
+  claim every i, entry in @entries {
+    @first_indexes.get(entry.item.id) is some(first) and i <= first
+  }
   claim if @last_pickup is some(pickup) { pickup.knows_its_item(@entries) }
   claim every pub method { @layout == old @layout }
   claim every pub method except [add, repack, undo] {
@@ -87,7 +89,7 @@ pub fn Bag.get(self, id: Int) -> read Entry? {
     not has_id(@entries, id)
   }
 
-  @entries.first_where(entry => entry.item.id == id)
+  @entries[try @find(id)]
 }
 
 // Returns the entry of the item that covers a cell.
@@ -232,6 +234,7 @@ pub fn Bag.undo(edit self) -> Undo fails UndoRefusal {
   leaving = pickup.check_undo(@board, @entries)
   @board.remove(leaving)
   item = @entries.remove(leaving).item
+  @first_indexes.swap_remove(item.id)
   moves = move_back(edit @board, edit @entries, pickup)
   @last_pickup = none
   proof @board.is_packed_at_rest()
@@ -249,7 +252,7 @@ pub fn Bag.put(edit self, take item: Item, place: Place) fails ItemError | Obsta
   if @find(item.id) is not none { fail ItemError.already_in_bag(item.id) }
   if @obstacle(item, place) is some(obstacle) { fail obstacle }
   @board.push(item, @board.piece_for(item), place)
-  @highest_id = max(@highest_id, item.id)
+  @first_indexes[item.id] = @entries.size
   @entries.push(Entry { item, place })
   proof @board.is_packed_at_rest()
 }
@@ -293,6 +296,7 @@ pub fn Bag.remove(edit self, id: Int) -> Item fails ItemError {
   index = @unpinned_index(id)
   if edit @last_pickup is some(pickup) { pickup.note_removal(@entries[index].item) }
   @board.remove(index)
+  @first_indexes.swap_remove(id)
   proof @board.is_packed_at_rest()
   @entries.remove(index).item
 }
@@ -399,7 +403,7 @@ inline fn Bag.carry_out(
   make_way(edit @board, edit @entries, lifted, plan.moves)
   check(@board, @entries, item, plan.place)
   @board.push(item, piece, plan.place)
-  @highest_id = max(@highest_id, item.id)
+  @first_indexes[item.id] = @entries.size
   @entries.push(Entry { item, place: plan.place })
   proof @board.is_packed_at_rest()
 }
@@ -503,9 +507,10 @@ fn Bag.check_none_could_go_back(self, arrangement: Arrangement, moves: [Move]) {
   }
 }
 
-// It starts from the end, where an item that was just added is, and which a removal moves anyway.
+// It steps back once for each earlier entry that has been removed since this one came in.
 fn Bag.find(self, id: Int) -> Size? {
-  if id > @highest_id { none } else { @entries.find_last_where(entry => entry.item.id == id) }
+  first = try @first_indexes.get(id)
+  @entries.first_items(first + 1).find_last_where(entry => entry.item.id == id)
 }
 
 fn Bag.index(self, id: Int) -> Size { @find(id) else fail ItemError.not_in_bag(id) }
