@@ -1,6 +1,6 @@
 // Random pickups that two moves aren't enough for. The tests and bench/repack.stet share them.
 
-import backpack { Bag, Item, Place, Pocket, Refusal, Shape }
+import backpack { Bag, Item, Place, Pocket, Refusal, RepackLimits, Shape }
 import random { Rng }
 
 pub data Goods { picture: Text, weight: Int = 1, kind: Text = "" }
@@ -140,4 +140,11 @@ pub fn each_stuck_pickup(empty: Bag, goods: [Goods], runs: Int, visit: fn(Bag, I
       bag.set_pinned(id, rng.below(20) == 0)
     }
   }
+}
+
+// Two numbers are `max_steps` and `max_repack_steps`. With none, the limits are the defaults.
+pub fn limits_from(numbers: [Int]) -> RepackLimits {
+  if numbers.is_empty() { return RepackLimits {} }
+  [max_steps, max_repack_steps] = numbers else panic("give both limits or neither")
+  RepackLimits { max_steps, max_repack_steps }
 }

@@ -1,10 +1,18 @@
-// Times `repack` where an ordinary pickup is refused, and counts how the calls end.
+// Times `repack` where an ordinary pickup is refused, and counts how the calls end. The
+// arguments are `max_steps` and `max_repack_steps`, if they aren't to be the defaults.
 
-import backpack { Bag, Item, Refusal, Shape }
+import backpack { Bag, Item, Refusal, RepackLimits, Shape }
 import random
-import ./crowds { each_stuck_pickup, half_full, loot, pocketed, small_things, tetrominoes }
+import ./crowds {
+  each_stuck_pickup, half_full, limits_from, loot, pocketed, small_things, tetrominoes,
+}
 
-type Tally { times: List<Duration> = [], moves: List<Int> = [], gave_up: Int = 0 }
+type Tally {
+  limits: RepackLimits,
+  times: List<Duration> = [],
+  moves: List<Int> = [],
+  gave_up: Int = 0,
+}
 
 // The machine may be busy, so this takes the best of three tries.
 fn Tally.measure(edit self, bag: Bag, item: Item) {
@@ -12,12 +20,12 @@ fn Tally.measure(edit self, bag: Bag, item: Item) {
   for _ in 0..3 {
     var scratch = copy bag
     start = Clock.monotonic()
-    _ = scratch.repack(item) catch _ {}
+    _ = scratch.repack(item, @limits) catch _ {}
     best = min(best, Clock.monotonic() - start)
   }
 
   @times.push(best)
-  @moves.push(bag.plan_repack(item).moves.size) catch refusal {
+  @moves.push(bag.plan_repack(item, @limits).moves.size) catch refusal {
     @gave_up += Int(refusal is Refusal(:out_of_steps))
   }
 }
@@ -32,11 +40,12 @@ fn Tally.print(self, name: Str) {
 }
 
 fn main() {
+  limits = limits_from(Env.args().filter_map(arg => arg.to_int()))
   for (side, sizes, count) in [
     (10, [(5, 5), (4, 6), (3, 8), (2, 10)], 400),
     (64, [(10, 10), (20, 20), (32, 32), (8, 60)], 20),
   ] {
-    var rng = random.new(1), tally = Tally {}
+    var rng = random.new(1), tally = Tally { limits }
     for i in 0..count {
       bag = half_full(edit rng, side, small_things)
       item = Item { id: -1, shape: Shape.rectangle(sizes[i % 4].0, sizes[i % 4].1) }
@@ -54,7 +63,7 @@ fn main() {
     ("10x6 tetrominoes", Bag(Shape.rectangle(10, 6)), tetrominoes, 20),
     ("16x16 tetrominoes", Bag(Shape.rectangle(16, 16)), tetrominoes, 5),
   ] {
-    var tally = Tally {}
+    var tally = Tally { limits }
     each_stuck_pickup(bag, goods, runs, (crowded, item) => tally.measure(crowded, item))
     tally.print(name)
   }

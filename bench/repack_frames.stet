@@ -1,8 +1,10 @@
-// Times whole repacks at the default limits, on large bags that are made to be hard, and
-// fails if any takes far more than a frame. test/repack_frames.sh runs it.
+// Times whole repacks on large bags that are made to be hard, and fails if any takes far more than
+// a frame. test/repack_frames.sh runs it at the default limits. The arguments are the number of
+// bags, and then `max_steps` and `max_repack_steps`.
 
-import backpack { Bag, Item, Place, Pocket, Refusal, Shape }
+import backpack { Bag, Item, Place, Pocket, Refusal, RepackLimits, Shape }
 import random { Rng }
+import ./crowds { limits_from }
 import ./frames
 
 const side = 64
@@ -75,12 +77,12 @@ fn any_bag(edit rng: Rng, kinds: [Text]) -> Bag {
 }
 
 // The machine may be busy, so a call that's slower than `enough` gets more tries.
-fn best_time(bag: Bag, item: Item, enough: Duration) -> (Duration, Text) {
+fn best_time(bag: Bag, item: Item, limits: RepackLimits, enough: Duration) -> (Duration, Text) {
   var best = 1h, outcome = ""
   for _ in 0..10 {
     var scratch = copy bag
     start = Clock.monotonic()
-    outcome = (if scratch.repack(item).moves.size > 2 {
+    outcome = (if scratch.repack(item, limits).moves.size > 2 {
       "many moves"
     } else {
       "few moves"
@@ -95,18 +97,19 @@ fn best_time(bag: Bag, item: Item, enough: Duration) -> (Duration, Text) {
   (best, outcome)
 }
 
-type Tally { slowest: Duration = 0ms, outcomes: Map<Text, Int> = Map() }
+type Tally { limits: RepackLimits, slowest: Duration = 0ms, outcomes: Map<Text, Int> = Map() }
 
 fn Tally.measure(edit self, name: Str, bag: Bag, item: Item) {
-  (time, outcome) = best_time(bag, item, min(@slowest, time_limit))
+  (time, outcome) = best_time(bag, item, @limits, min(@slowest, time_limit))
   @outcomes.increment(outcome)
   @slowest = max(@slowest, time)
   if time > time_limit { Console.print("A repack of {name} took {time}.") }
 }
 
 fn main() -> u8 {
-  var tally = Tally {}
-  bag_count = Env.args().first()?.to_int() else default_bag_count
+  numbers = Env.args().filter_map(arg => arg.to_int())
+  bag_count = numbers.first() else default_bag_count
+  var tally = Tally { limits: limits_from(numbers[min(1, numbers.size)..]) }
   for seed in 0..bag_count {
     var rng = random.new(u64(seed))
     kinds = List.filled_by([1, 1, 4, 60, 250][rng.below(5)], kind => "{kind}")
