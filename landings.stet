@@ -17,6 +17,18 @@ pub type Landing {
 
 pub fn Landing.items(self) -> [u32] { @indexes[..@count] }
 
+// Counts its items that aren't any of these. It's asked of every landing, so it has no branches.
+pub inline fn Landing.count_others(self, indexes: [u32; trio_size]) -> Size {
+  var count = 0
+  for k in 0..trio_size {
+    var is_other = k < @count
+    for index in indexes { is_other = is_other & (@indexes[k] != index) }
+    count += Int(is_other)
+  }
+
+  count
+}
+
 // Returns the spots that are on at most three items, of which none is pinned. They're the same for
 // all items of one form and zone.
 pub fn landings_of(cargo: Cargo, index: Size, edit meter: Meter) -> List<Landing> fails OutOfSteps {

@@ -129,9 +129,12 @@ fn TrioSearch.lay_the_rest(edit self, edit meter: Meter) -> Bool fails OutOfStep
   mover = next else return true
   landings = @landings_for(@movers[mover].index, edit meter)
   meter.spend(20 + 4 * landings.size)
+
+  // The new item lies under nothing, so its index fills the spare places.
+  var lifted = [u32(@cargo.new_index()); trio_size]
+  for i, each in @movers[1..] { lifted[i] = u32(each.index) }
   for landing in landings {
-    if landing.items().count(index => not @is_lifted(index)) <= spare_moves
-        and @try_landing(mover, landing, edit meter) {
+    if landing.count_others(lifted) <= spare_moves and @try_landing(mover, landing, edit meter) {
       return true
     }
   }
