@@ -4,7 +4,8 @@
 import backpack { Bag, Item, Refusal, RepackLimits, Shape }
 import random
 import ./crowds {
-  each_stuck_pickup, half_full, limits_from, loot, pocketed, small_things, tetrominoes,
+  each_disturbed_bag, each_stuck_pickup, half_full, limits_from, loot, pocketed, small_things,
+  tetrominoes,
 }
 
 type Tally {
@@ -35,7 +36,8 @@ fn Tally.print(self, name: Str) {
   mean = F64(@moves.sum()) / F64(@moves.size)
   Console.print(
     "{name}: median {times[times.size / 2]}, worst {times[times.size - 1]}, "
-      + "{@moves.size} of {times.size} packed by {mean.to_fixed(1)} moves, {@gave_up} gave up"
+      + "{@moves.size} of {times.size} packed by {mean.to_fixed(1)} moves, "
+      + "{@moves.count(count => count > 3)} by over three, {@gave_up} gave up"
   )
 }
 
@@ -66,5 +68,18 @@ fn main() {
     var tally = Tally { limits }
     each_stuck_pickup(bag, goods, runs, (crowded, item) => tally.measure(crowded, item))
     tally.print(name)
+  }
+
+  // Three moves would do in each of these.
+  for (width, height, count) in [
+    (10, 6, 3000),
+    (12, 12, 3000),
+    (24, 24, 3000),
+    (32, 32, 1500),
+    (64, 64, 200),
+  ] {
+    var tally = Tally { limits }
+    each_disturbed_bag(width, height, count, (bag, item) => tally.measure(bag, item))
+    tally.print("{width}x{height} disturbed boxes")
   }
 }
