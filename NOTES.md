@@ -52,7 +52,11 @@
 - `fits` and `obstacle` ignore the item's own pin, though `move` refuses a pinned item.
 - A preview doesn't check its own answer.
 - At the default limits, a whole repack stays within a frame at 60 Hz on a bag of up to 64 x 64.
-  It needn't with many hundreds of kinds of goods.
+  That's for optimized native code and Wasm. It needn't with hundreds of kinds of goods.
+- Built as a script, a pickup or a repack needs lower limits to stay within a frame: `max_steps`
+  of 20,000 and `max_repack_steps` of 300,000. Even then its first calls needn't, while it warms up.
+- Loading a bag takes time in proportion to its items, in any order of ids. It needn't with many
+  thousands of different shapes or kinds.
 - A repack would rather move most of the bag than give up, if that's the only plan that it found.
 - Once it has a plan, it looks for one with fewer moves for a while. If the plan has more than three,
   it goes on until it has found three that work, ruled that out, or reached its limit.

@@ -35,7 +35,7 @@ That prints `Item 1 moves to 0, 2`. demo/main.stet is a longer example that draw
 | `obstacle(item, place)` | Says what keeps it from one place, if anything does. |
 | `put(item, place)`, `move(id, place)`, `remove(id)` | Do what the player did by hand. |
 | `set_pinned(id, is_pinned)` | Pins or unpins an item. A pinned one can't be moved or removed. |
-| `entries`, `get(id)`, `at(x, y)` | Read the contents. To load a saved bag, `put` each entry and pin it again. It then has nothing to undo. |
+| `entries`, `get(id)`, `at(x, y)` | Read the contents. To load a saved bag, `put` each entry and pin it again. It then has nothing to undo. Ids may come in any order, and 100,000 items take about 10 ms. |
 
 A pocket's picture loses its blank margins, like any other. So `...#` at column 0 reserves column 0, and not column 3. Say where a pocket is by its `place`.
 
@@ -77,24 +77,40 @@ A repack gives `add`'s own plan or refusal, unless that's `:too_scattered` or `:
 | `:no_arrangement` | No way of laying out the unpinned items makes room, so tidying by hand is pointless. `add` never says this. |
 | `:out_of_steps` | It gave up, so there may still be a way. The limit to raise is `max_repack_steps`. |
 
-Its limits are a `RepackLimits`: `max_steps` for trying up to two moves (4 million by default, as for `add`), and `max_repack_steps` for the further search (2.5 million). Raising the second never turns an answer into giving up, though it may give a plan with fewer moves. With enough steps it never gives up, but showing that a large bag has no arrangement can take longer than anyone would wait.
+Its limits are a `RepackLimits`: `max_steps` for trying up to two moves (4 million by default, as for `add`), and `max_repack_steps` for the further search (3.5 million). Raising the second never turns an answer into giving up, though it may give a plan with fewer moves. With enough steps it never gives up, but showing that a large bag has no arrangement can take longer than anyone would wait.
 
-No move is needless. No moved item could be put back where it lay, and none lands on just the cells of a twin, which is an item with the same picture, kind and freedom to turn. The moves are usually few, but needn't be the fewest. In a very tight bag, the only plan that it finds may move most of the items, so let the player see the preview.
+If the new item and some one unpinned item can't both be in the bag, even with the other unpinned ones taken out, it soon says `:no_arrangement`. That's so of a spear that would have to cross a staff. Where it takes several items to rule out a way, it may still give up, **even in a small bag that's half empty.** It does at 10 x 6, with a staff of 1 x 5 that can't turn, a spear of 10 x 1 and three boxes of 2 x 3, when it's asked for a second spear.
+
+No move is needless. No moved item could be put back where it lay, and none lands on just the cells of a twin, which is an item with the same picture, kind and freedom to turn.
+
+Where three moves can make room, it moves no more than three, as long as its steps allow. If four or more are needed, the moves are usually few, but needn't be the fewest. In a very tight bag, the only plan that it finds may move most of the items, so let the player see the preview.
 
 These are bench/repack.stet's results for whole repacks at the default limits, on the pickups that `add` refused as too scattered or gave up on. In the last six rows, the player loots until refused and then drops two items. Loot is of one to eight cells, in a bag with two pockets.
 
 | Bag | Repacks | Gave up | Mean moves | Median | Slowest |
 |-|-|-|-|-|-|
-| 10 x 10, half full, for 20 to 25 cells | 376 | 0 | 3.9 | 0.15 ms | 0.4 ms |
-| 64 x 64, half full, for 100 to 1,024 cells | 20 | 0 | 95 | 1.6 ms | 1.8 ms |
-| 10 x 6 of loot | 230 | 1 | 4.1 | 0.16 ms | 1.8 ms |
-| 12 x 12 of loot | 629 | 1 | 4.6 | 0.18 ms | 3.1 ms |
-| 24 x 24 of loot | 254 | 0 | 4.0 | 0.2 ms | 2.3 ms |
-| 64 x 64 of loot | 804 | 0 | 3.9 | 0.24 ms | 2.0 ms |
-| 10 x 6 of tetrominoes | 320 | 155 | 6.7 | 1.4 ms | 3.1 ms |
-| 16 x 16 of tetrominoes | 326 | 247 | 26 | 1.6 ms | 3.1 ms |
+| 10 x 10, half full, for 20 to 25 cells | 376 | 0 | 3.9 | 0.14 ms | 0.2 ms |
+| 64 x 64, half full, for 100 to 1,024 cells | 20 | 0 | 95 | 2.0 ms | 2.2 ms |
+| 10 x 6 of loot | 230 | 0 | 3.8 | 0.17 ms | 2.4 ms |
+| 12 x 12 of loot | 629 | 1 | 4.1 | 0.2 ms | 2.8 ms |
+| 24 x 24 of loot | 254 | 0 | 3.9 | 0.4 ms | 4.0 ms |
+| 64 x 64 of loot | 804 | 0 | 3.8 | 1.0 ms | 3.7 ms |
+| 10 x 6 of tetrominoes | 320 | 152 | 4.5 | 1.4 ms | 3.1 ms |
+| 16 x 16 of tetrominoes | 326 | 200 | 13 | 2.9 ms | 3.4 ms |
 
-It gives up often in a nearly full bag that has no small items to fill the gaps, as in the last two rows. The further search adds up to about 4 ms to `add`'s time. bench/repack_frames.stet draws hard bags of up to 70 x 70, with large and odd items and up to 250 kinds in pockets. Of 50,000 repacks there, the slowest took 8 ms, and one in 13 gave up. The one known way to take over a frame is to have about 700 kinds or more in chains of pockets, since counting cells has no limit.
+It gives up often in a nearly full bag that has no small items to fill the gaps, as in the last two rows. The further search adds up to about 7 ms to `add`'s time. bench/repack_frames.stet draws hard bags of up to 70 x 70, with large and odd items and up to 250 kinds in pockets. Of 50,000 repacks there, the slowest took 9 ms, and one in 14 gave up. In native code, the one known way to take over a frame is to have about 400 kinds or more in chains of pockets, since counting cells has no limit. A [script](#which-builds-keep-within-a-frame) needs lower limits.
+
+The next table shows where the default steps stop being enough to find three moves. Each bag was filled with rectangles of 2 to 8 cells. Then one of the largest was taken out and up to three others were dragged, so three moves would always make room for it again.
+
+| Bag | Repacks | Moved more than three | Gave up |
+|-|-|-|-|
+| 10 x 6 | 910 | 0 | 0 |
+| 12 x 12 | 1,077 | 0 | 0 |
+| 24 x 24 | 1,058 | 0 | 0 |
+| 32 x 32 | 542 | 4 | 4 |
+| 64 x 64 | 176 | 22 | 28 |
+
+So for such boxes they're enough up to about 24 x 24, where a longer run missed 4 in 14,000. With odd shapes they run out sooner. Of the earlier table's repacks where three moves would do, they missed 1 in 406 at 12 x 12 of loot, 6 in 161 at 24 x 24 of loot, and 20 in 103 at 16 x 16 of tetrominoes. Ruling out three moves typically takes 2 million steps at 24 x 24 of loot, and over 100 million at 64 x 64. A repack that needs more moves does that if its limit lets it, so with a high limit it takes longer, and more memory.
 
 ## Undoing
 ```stet
@@ -124,9 +140,9 @@ It fails with the first `UndoRefusal` that applies. That changes nothing, so the
 An undo doesn't search, so it has no limits. Putting back 5,000 of 20,000 items takes about 1 ms.
 
 ## Speed
-The search counts steps and not time, so every machine gives the same answer. Steps are charged as if it tried each item and then each pair, at the prices in steps.stet. It seldom has to. It surveys the bag once, makes only the attempts that could work, and works out bounds on what the rest would have cost. It only counts them one by one if `max_steps` lies between those bounds, or if too many attempts could work. Its own attempts get an eighth of `max_steps`, and so do its checks of which could work.
+The search counts steps and not time, so every machine gives the same answer. Steps are charged as if it tried each item and then each pair, at the prices in steps.stet. It seldom has to. It surveys the bag once, makes only the attempts that could work, and works out bounds on what the rest would have cost. It only counts them one by one if `max_steps` lies between those bounds, or if too many attempts could work. Its own attempts get an eighth of `max_steps`, and so do its counts of free spots and its checks of which could work.
 
-That shortcut is for bags of up to 64 columns and 32,000 cells, and for new items of up to 64 cells that span at most 1,024 of the bag's in reading order. With it or without, the default `max_steps` of 4 million takes up to about 10 ms. Looking for a plain fit, counting cells and checking the answer come on top of that, and take longer with larger bags and items. These are bench/main.stet's times for `add` on crowded bags of tetrominoes, on one x86-64 core with AVX-512:
+That shortcut is for bags of up to 64 columns and 32,000 cells, and for new items of up to 64 cells that span at most 1,024 of the bag's in reading order. With it or without, the default `max_steps` of 4 million takes up to about 10 ms, whatever the bag's proportions, pockets and kinds. Looking for a plain fit, counting cells and checking the answer come on top of that, and take longer with larger bags and items. These are bench/main.stet's times for `add` on crowded bags of tetrominoes, on one x86-64 core with AVX-512:
 
 | Bag | Median | 99th percentile | Ran out of steps |
 |-|-|-|-|
@@ -141,6 +157,17 @@ bench/looting.stet plays a long run of 40,000 pickups, with previews, drops and 
 Looking for a plain fit has no limit. The worst case that we know of is an item of a quarter of the bag that just fails to fit anywhere. That takes about 0.1 ms at 64 x 64, 8 ms at 200 x 200, and 1.4 s at 1000 x 1000.
 
 Counting cells is quick unless the new item needs other goods to shift between pockets. The worst case that we know of is a large item and a chain of pockets through every kind. That takes about 1 ms with 60 kinds at 64 x 64, 15 ms with 96 kinds at 200 x 200, and 100 ms with 48 kinds at 1000 x 1000. Several chains of different lengths at 64 x 64 take 7 ms with 500 kinds, and 45 ms with 1,000.
+
+### Which builds keep within a frame
+**The promise of a frame at the default limits is for optimized native code and for Wasm.** The times above are native. As Wasm, the slowest of 15,000 hard repacks took 14 ms.
+
+**Built as a script (`--js`), the defaults take several frames.** Repacks of loot took up to 16 ms at 10 x 6 and 66 ms at 24 x 24, and hard bags took 126 ms. So build for browsers as Wasm, or lower the limits:
+
+```stet
+plan = bag.add(item, Limits { max_steps: 20_000 })
+plan = bag.repack(item, RepackLimits { max_steps: 20_000, max_repack_steps: 300_000 })
+```
+With those, a script's repacks of loot took up to 7 ms, and the slowest of 10,000 in hard bags took 12 ms. That's a release build on Node 20, once it has warmed up. Its first calls can take several frames at any limits, so make some previews while the game loads. It also gives up more often, as in one repack of loot in 15 at 12 x 12, and can't be relied on to find three moves. To time other limits, pass them to bench/repack.stet or bench/repack_frames.stet.
 
 ## What's proved
 A place is *clear* for an item if the item would be inside the bag, in no pocket for other goods, on no other item, and upright if it can't rotate. An entry with the item's own id is never in its way. rules.stet defines the terms of the claims by column and row.
@@ -178,7 +205,7 @@ Of a refusal:
 - `:too_scattered` and `:out_of_steps` are only given if every item could have cells, by counting, with the pinned ones staying put. If they couldn't, whether or not those moved, the reason is never `:pins_in_the_way`. The count always ends, and is exact.
 
 The proofs stop in four places:
-- **They don't say that a search finds anything.** They'd let `add` and `repack` give up on every item that doesn't fit as things stand. That `add` moves as few items as it can and no more than `max_moves`, and that `:too_scattered` is true, are only tested.
+- **They don't say that a search finds anything.** They'd let `add` and `repack` give up on every item that doesn't fit as things stand. That `add` moves as few items as it can and no more than `max_moves`, and that `:too_scattered` is true, are only tested. So is that `repack` finds three moves where three would do, and finds an item that rules out any way.
 - **The plans that the searches find aren't proved.** `add` and `repack` check their plans on every call, and would panic if one moved a pinned item, listed one twice or used a place that isn't clear. `undo` checks its moves in the same way. What's proved is that a plan which passes the check keeps the rules above. The previews make no checks.
 - **They're about calls that return or fail.** That no call panics is only tested, and so is the time that one takes.
 - **They start from a shape's cells and its box.** That `parse` reads a picture rightly, and makes the box no larger than it has to be, is only tested. A place where the box sticks out of the bag's isn't clear.
@@ -192,8 +219,10 @@ These are compared with a brute-force version, on random bags:
 
 So are undos after random drags, pins and drops, with the order of their moves and which reason is named if there are several (tests/undo_play.tests).
 
-So is this, of a repack's further search:
+So are these, of a repack's further search:
 - With enough steps it never gives up, so it finds an arrangement whenever there is one.
+- With enough steps it moves no more than three items where three would do. The search for those is also compared by itself (trio.tests).
+- In small bags, the default steps are enough to say `:no_arrangement` if the new item and one other can't both be in.
 
 Tests also cover that raising `max_repack_steps` never loses an answer, and how often a repack succeeds and how many items it moves (tests/repack_crowds.tests).
 
@@ -203,4 +232,4 @@ The shortcut's parts are also tested one at a time, since the slack in one can h
 - Each bound on steps is compared with what the attempts cost, and with the most that they could (forecast.tests).
 - shortcut.tests tries both sides of the edges of its range: 64 columns, 254 items for narrow tags, 32,000 cells, and new items of 64 cells or that span 1,024.
 
-test/frames.sh times pickups in 1,500 random bags of large and small items, against what their `max_steps` allow, and test/repack_frames.sh times 3,000 repacks against two frames. test/large.sh times costly calls against one frame, on bags of up to 20,000 items or a million cells, and with 60 kinds in overlapping pockets.
+test/frames.sh times pickups in 1,500 random bags of large and small items, against what their `max_steps` allow. test/stashes.sh does so in 400 large ones of any proportions, with up to 200 kinds. test/repack_frames.sh times 3,000 repacks against two frames. test/large.sh times costly calls against one frame, on bags of up to 30,000 items or a million cells, and with 60 kinds in overlapping pockets. test/loading.sh times loading 100,000 items with ids in six orders. They all time native code, and no test times a script or Wasm.
