@@ -16,6 +16,20 @@ test "a bad picture is refused" {
   expect Shape.parse("##\n#é") fails :unknown_mark(Position { line: 2, column: 2 })
 }
 
+test "a picture may start with a byte order mark, and end its rows with CR LF" {
+  expect Shape.parse("\u{feff}#.\r\n##\r\n").picture() == "#.\n##"
+}
+
+test "a refusal of a picture says what's wrong" {
+  (picture, message) = each(
+    ("#\n.\t#", "line 2, column 2 isn't a #, a dot or a space"),
+    ("#\n\u{feff}#", "line 2, column 1 isn't a #, a dot or a space"),
+    (". .\n ..", "the picture has no # in it"),
+  )
+
+  expect Shape.parse(picture) fails PictureError(error) and "{error}" == message
+}
+
 test "a shape has no cells outside its box" {
   block = Shape.rectangle(70, 3)
   expect block.area == 210 and block.has(69, 2) and block.has(2, 69, :left)

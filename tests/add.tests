@@ -1,4 +1,4 @@
-import backpack { Item, Limits, Move, Place, Plan, Refusal }
+import backpack { Item, Limits, Move, Place, Plan, Pocket, Refusal }
 import ./pictures { bag_of, drawn, id, item, pocket }
 
 test "an item takes the first place where it fits, and is only turned if it has to be" {
@@ -14,6 +14,17 @@ test "goods fill their own pocket first, and then spill out of it" {
   _ = bag.add(item('q', "##"))
   _ = bag.add(Item { ..item('r', "#"), kind: "q" })
   expect drawn(bag) == "r.qq"
+}
+
+test "they do so in a pocket that's turned" {
+  place = Place { x: 0, y: 0, rotation: :right }
+  var bag = bag_of(".../...", [Pocket { ..pocket("ammo", "#./#./##", 0, 0), place }])
+  expect bag.fits(item('n', "##")) == [Place { x: 1, y: 1 }]
+
+  ammo = Item { ..item('a', "##"), kind: "ammo" }
+  expect bag.add(Item { ..ammo, id: 1 }) == Plan { place: Place { x: 0, y: 0 } }
+  expect bag.add(Item { ..ammo, id: 2 }) == Plan { place: Place { x: 0, y: 1 } }
+  expect bag.add(Item { ..ammo, id: 3 }) == Plan { place: Place { x: 2, y: 0, rotation: :right } }
 }
 
 test "an item that no empty bag would hold is too big" {

@@ -1,4 +1,4 @@
-import backpack { Bag, Item, Place, Shape }
+import backpack { Bag, Item, Place, Pocket, Shape }
 import random
 import ./model { cells_of, covered, open_to, plain_fits }
 import ./pictures { bag_of, item, pocket }
@@ -27,6 +27,13 @@ test "fits leave out other goods' pockets, and include the item's own cells" {
   bag = bag_of("aa..", [pocket("q", "#", 3, 0)])
   expect bag.fits(item('a', "##")) == [Place { x: 0, y: 0 }, Place { x: 1, y: 0 }]
   expect bag.fits(item('q', "##")) == [Place { x: 2, y: 0 }]
+}
+
+test "a pocket loses its blank margins, and only takes kinds that are spelled as it lists them" {
+  closed = Pocket { ..pocket("", "#", 2, 0), kinds: [] }
+  bag = bag_of("....", [pocket("ammo", "...#", 0, 0), closed])
+  (kind, columns) = each(("ammo", "0 1 3"), ("Ammo", "1 3"), ("", "1 3"))
+  expect bag.fits(Item { ..item('n', "#"), kind }).map(place => "{place.x}").join(" ") == columns
 }
 
 test "an item may be wider than a word" {

@@ -12,6 +12,12 @@ pub fn item(letter: u8, picture: Str) -> Item {
   Item { id: id(letter), shape: shape(picture), kind: kind(letter) }
 }
 
+// These are plain goods, with a number for an id.
+pub fn goods(number: Int, picture: Str = "#") -> Item { Item { id: number, shape: shape(picture) } }
+
+// A place in the top row.
+pub fn column(x: Int) -> Place { Place { x, y: 0 } }
+
 fn kind(letter: u8) -> Text { "{Char(letter)}" }
 
 pub fn pocket(kind: Str, picture: Str, x: Int, y: Int) -> Pocket {

@@ -38,7 +38,7 @@ test "potions go back to their pocket to make room" {
   expect drawn(bag).bytes[..4].sorted() == copy "abcd".bytes
 }
 
-test "a repack gives today's reasons, whatever the limits" {
+test "a repack gives the plain reasons that a pickup does, whatever the limits" {
   limits = each(RepackLimits {}, no_steps)
   var reserved = bag_of(checkers, [potion_row(["a", "b", "c"])])
   expect checked_repack(edit reserved, upright_slab(), limits) == :refused(:only_pockets_left)

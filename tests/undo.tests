@@ -1,7 +1,7 @@
 // Undoes pickups in bags that are drawn as pictures.
 
-import backpack { Bag, Item, Move, Place, Refusal, RepackLimits, Undo, UndoRefusal }
-import ./pictures { bag_of, drawn, id, item, pocket }
+import backpack { Bag, Entry, Item, Move, Place, Plan, Refusal, RepackLimits, Undo, UndoRefusal }
+import ./pictures { bag_of, column, drawn, goods, id, item, pocket }
 
 fn shield() -> Item { item('n', "###/###/.#.") }
 
@@ -198,6 +198,43 @@ test "a different item with a moved one's id isn't moved" {
   _ = bag.remove(id('a'))
   bag.put(Item { ..item('a', "#"), kind: "z" }, Place { x: 0, y: 2 })
   expect bag.undo() == Undo { item: shield() } and drawn(bag) == "..../..../a..."
+}
+
+fn columns_by_id(bag: Bag) -> List<(Int, Int)> {
+  bag.entries.map(entry => (entry.item.id, entry.place.x))
+}
+
+test "ids of any size and order are still found after removals, a pickup and its undo" {
+  (highest, lowest) = (Int.max_value(), Int.min_value())
+  var bag = bag_of(".....")
+  for x, number in [highest, 5, lowest, 0, -3] { bag.put(goods(number), column(x)) }
+  _ = bag.remove(highest)
+  _ = bag.remove(5)
+  _ = bag.add(goods(5, "##"))
+  _ = bag.remove(0)
+  bag.move(-3, column(3))
+  bag.set_pinned(lowest, true)
+  expect columns_by_id(bag) == [(lowest, 2), (-3, 3), (5, 0)]
+
+  expect bag.undo() == Undo { item: goods(5, "##") }
+  expect bag.get(5) is none and bag.get(highest) is none and bag.get(-3)?.place == column(3)
+}
+
+test "a copy of a bag has its own undo, and one that's loaded from its entries has none" {
+  var bag = bag_of("...")
+  bag.put(goods(1), column(1))
+  expect bag.add(goods(2, "##"))
+    == Plan { place: column(0), moves: [Move { id: 1, from: column(1), to: column(2) }] }
+
+  var copied = copy bag
+  undone = copied.undo()
+  expect copied.entries == [Entry { item: goods(1), place: column(1) }]
+  expect columns_by_id(bag) == [(1, 2), (2, 0)]
+
+  var loaded = bag_of("...")
+  for entry in bag.entries { loaded.put(entry.item, entry.place) }
+  expect_refused(edit loaded, :nothing_to_undo)
+  expect bag.undo() == undone and bag.entries == copied.entries
 }
 
 test "each refusal says what's wrong" {
