@@ -3,20 +3,20 @@
 
 pub module
 
-import ./attempt { Arrangement }
-import ./board { Board, Newcomer, Piece }
-import ./form { Form }
+import ./board/board { Board, Newcomer, Piece }
+import ./board/form { Form }
+import ./board/zones { zone_of }
 import ./limits as search_limits
-import ./needless { is_on_a_twin }
-import ./repack { search_further }
 import ./rules {
   follows, goes_straight_in, has_id, have_distinct_ids, is_carried_out, is_clear, is_packed,
   is_true_of, lies_on, lists, name_distinct_items, none_could_go_back, none_replaces_a_twin,
 }
-import ./search { agrees_with_count, find_room, is_true_reason }
+import ./search/pickup/attempt { Arrangement }
+import ./search/repack/needless { is_on_a_twin }
+import ./search/repack/repack { search_further }
+import ./search/search { agrees_with_count, find_room, is_true_reason }
 import ./shape
 import ./undo { Pickup, are_same_pickup, is_true_of_undo, remember }
-import ./zones { zone_of }
 
 pub type Shape = shape.Shape
 pub type Rotation = shape.Rotation

@@ -2,9 +2,9 @@
 // search in tests/steps.tests.
 
 import random { Rng }
-import ./attempt { Attempts }
-import ./shortcut { Verdict, shortcut }
-import ./turns { try_in_turn }
+import ./search/pickup/attempt { Attempts }
+import ./search/pickup/turns { try_in_turn }
+import ./search/shortcut/shortcut { Verdict, shortcut }
 
 // Grows a shape a cell at a time. A step of two leaves it in several parts.
 fn grown_shape(edit rng: Rng, steps: Int, stride: Int) -> Shape {

@@ -1,7 +1,7 @@
 // The shapes of items, pockets and bags, and how they look when they're turned.
 
-import ./mask { Cells, Mask, cells_in_word, counts_word }
-import ./tally { counts_no_more }
+import ./board/mask { Cells, Mask, cells_in_word, counts_word }
+import ./proofs/tally { counts_no_more }
 
 part proofs/shape
 
