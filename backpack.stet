@@ -11,7 +11,8 @@ import ./rules {
   follows, goes_straight_in, has_id, have_distinct_ids, is_carried_out, is_clear, is_packed,
   is_true_of, lies_on, lists, name_distinct_items, none_could_go_back, none_replaces_a_twin,
 }
-import ./search/pickup/attempt { Arrangement }
+import ./search/arrangement
+import ./search/pickup/attempt
 import ./search/repack/needless { is_on_a_twin }
 import ./search/repack/repack { search_further }
 import ./search/search { agrees_with_count, find_room, is_true_reason }
@@ -331,7 +332,7 @@ spec fn Bag.count_agrees(self, reason: Refusal, item: Item) -> Bool {
   }
 }
 
-fn Bag.arrange(self, item: Item, piece: Piece, limits: Limits) -> Arrangement {
+fn Bag.arrange(self, item: Item, piece: Piece, limits: Limits) -> arrangement.Arrangement {
   proved require @board.is_piece(piece, item)
   claim if goes_straight_in(@layout, @entries, item) { succeeds and result.moves.is_empty() }
   claim (fails ItemError(_)) == has_id(@entries, item.id)
@@ -346,7 +347,12 @@ fn Bag.arrange(self, item: Item, piece: Piece, limits: Limits) -> Arrangement {
   find_room(@board, Newcomer { form, zone: piece.zone }, limits, proof_only(item))
 }
 
-fn Bag.arrange_freely(self, item: Item, piece: Piece, limits: RepackLimits) -> Arrangement {
+fn Bag.arrange_freely(
+  self,
+  item: Item,
+  piece: Piece,
+  limits: RepackLimits,
+) -> arrangement.Arrangement {
   proved require @board.is_piece(piece, item)
   claim (fails ItemError(_)) == has_id(@entries, item.id)
   claim never fails Refusal(:too_scattered)
@@ -364,7 +370,7 @@ fn Bag.arrange_freely(self, item: Item, piece: Piece, limits: RepackLimits) -> A
   }
 }
 
-fn Bag.plan_for(self, form: Form, arrangement: Arrangement) -> Plan {
+fn Bag.plan_for(self, form: Form, arrangement: arrangement.Arrangement) -> Plan {
   claim describes(result.moves, arrangement, @entries)
 
   moves = arrangement.moves.map(((index, spot)) => Move {
@@ -377,7 +383,7 @@ fn Bag.plan_for(self, form: Form, arrangement: Arrangement) -> Plan {
 }
 
 // Each move names the item that the arrangement moves, and where that lies now.
-spec fn describes(moves: [Move], arrangement: Arrangement, entries: [Entry]) -> Bool {
+spec fn describes(moves: [Move], arrangement: arrangement.Arrangement, entries: [Entry]) -> Bool {
   moves.size == arrangement.moves.size
     and every i, move in moves { starts_from(move, entries, arrangement.moves[i].0) }
 }
@@ -390,7 +396,7 @@ inline fn Bag.carry_out(
   edit self,
   take item: Item,
   take piece: Piece,
-  arrangement: Arrangement,
+  arrangement: arrangement.Arrangement,
   plan: Plan,
 ) {
   proved require @board.is_piece(piece, item) and not has_id(@entries, item.id)
@@ -482,7 +488,7 @@ fn check(board: Board, entries: [Entry], item: Item, place: Place) {
 }
 
 // This is for before the moves are made.
-fn Bag.check_none_replaces_a_twin(self, arrangement: Arrangement, moves: [Move]) {
+fn Bag.check_none_replaces_a_twin(self, arrangement: arrangement.Arrangement, moves: [Move]) {
   proved require describes(moves, arrangement, @entries)
   claim none_replaces_a_twin(moves, @entries)
 
@@ -494,7 +500,7 @@ fn Bag.check_none_replaces_a_twin(self, arrangement: Arrangement, moves: [Move])
 }
 
 // This is for after they're made.
-fn Bag.check_none_could_go_back(self, arrangement: Arrangement, moves: [Move]) {
+fn Bag.check_none_could_go_back(self, arrangement: arrangement.Arrangement, moves: [Move]) {
   proved require moves.size == arrangement.moves.size
     and every i, move in moves { @entries.get(arrangement.moves[i].0)?.item.id == move.id }
 

@@ -3,7 +3,7 @@
 
 import random { Rng }
 import ./search/pickup/attempt { Attempts }
-import ./search/pickup/turns { try_in_turn }
+import ./search/pickup/walk { walk_through }
 import ./search/shortcut/shortcut { Verdict, shortcut }
 
 // Grows a shape a cell at a time. A step of two leaves it in several parts.
@@ -40,7 +40,7 @@ fn compare(edit rng: Rng, bag: Bag, item: Item) -> Text? {
   new = Newcomer { form: bag.board.form_of(piece), zone: piece.zone }
   most = Limits {}.max_steps
   var attempts = Attempts(bag.board, new, most)
-  expected: Verdict? = (try_in_turn(edit attempts, 2).map(found => Verdict.found(found))
+  expected: Verdict? = (walk_through(edit attempts, 2).map(found => Verdict.found(found))
       else :no_way) catch _ {
     none
   }

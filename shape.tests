@@ -49,7 +49,7 @@ test "each rotation is a quarter turn on from the one before" (rows: List<List<B
   }
 
   expect turned == shape
-  expect shape.distinct_rotations == Set.of(Rotation.all.map(turn => shape.picture(turn))).size
+  expect shape.distinct_rotations == Set.of(Rotation.all.map(each => shape.picture(each))).size
 }
 
 // Returns the cells that a picture has, or where its first bad mark is.

@@ -11,7 +11,7 @@ import /rules {
   is_in_the_way, is_inside, is_packed, is_true_of, lies_on, lists, may_lie,
 }
 import /shape { Length, Shape, fills_its_box, numbering }
-import ./form { Bounds, Form, Spot, Stamp, Turn }
+import ./form { Bounds, Form, Spot, Stamp, StampIndex }
 import ./mask { Mask, block_size, cells_in, has_cell }
 import ./zones {
   Zone, ZoneSet, are_zones, cells_in_outline, every_zone, finds_its_zone, is_outline, is_zone,

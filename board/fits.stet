@@ -17,7 +17,7 @@ pub spec fn Board.is_fit(self, form: Form, place: Place, room: Mask, allowed: Ma
 pub spec fn Board.is_stamp_fit(
   self,
   form: Form,
-  stamp: Turn,
+  stamp: StampIndex,
   at: Int,
   room: Mask,
   allowed: Mask,
@@ -169,7 +169,7 @@ spec fn Board.is_accounted_for(
   self,
   places: [Place],
   form: Form,
-  stamp: Turn,
+  stamp: StampIndex,
   at: Size,
   room: Mask,
   allowed: Mask,

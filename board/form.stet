@@ -37,10 +37,10 @@ pub data Cell {
 }
 
 // Which of a form's stamps.
-pub type Turn = Int where 0 <= it < 4
+pub type StampIndex = Int where 0 <= it < 4
 
 // A form's stamp, and the cell that's under its top left corner.
-pub data Spot { stamp: Turn, at: Size }
+pub data Spot { stamp: StampIndex, at: Size }
 
 // The outermost columns and rows that an item is in.
 pub data Bounds { left: Line, top: Line, right: Line, bottom: Line }
@@ -85,8 +85,8 @@ pub spec fn Form.is_for(self, bag_width: Length, bag_height: Length) -> Bool {
 
 spec fn Form.lists_rotations(self, bag_width: Length, bag_height: Length) -> Bool {
   (every index in 0..@count { @is_boxed(@slots[index], bag_width, bag_height) })
-    and every turn in 0..@shape.distinct_rotations {
-      rotation = Rotation.all[turn]
+    and every quarters in 0..@shape.distinct_rotations {
+      rotation = Rotation.all[quarters]
       if @may_lie(rotation, bag_width, bag_height) {
         any index in 0..@count { @slots[index].rotation == rotation }
       }
@@ -114,7 +114,7 @@ pub spec fn is_drawn(words: [u64], shape: Shape, rotation: Rotation, bag_width: 
 
 pub spec fn is_listed(
   rows: [Cell],
-  index: Turn,
+  index: StampIndex,
   shape: Shape,
   rotation: Rotation,
   bag_width: Length,
@@ -169,13 +169,13 @@ inline fn measured(item: Item, bag_width: Length, bag_height: Length) -> Form {
   shape = item.shape
   var form = Form { shape, can_rotate: item.can_rotate, is_joined: shape.is_surely_joined() }
   var word_count = 0
-  for turn in 0..if item.can_rotate { shape.distinct_rotations } else { 1 } {
+  for quarters in 0..if item.can_rotate { shape.distinct_rotations } else { 1 } {
     invariant every index in 0..form.count {
       form.slots[index].end <= word_count
         and form.is_boxed(form.slots[index], bag_width, bag_height)
     }
 
-    rotation = Rotation.all[turn]
+    rotation = Rotation.all[quarters]
     (width, height) = (shape.turned_width(rotation), shape.turned_height(rotation))
     if width > bag_width or height > bag_height { continue }
 
@@ -216,7 +216,13 @@ fn draw(edit words: [u64], shape: Shape, rotation: Rotation, bag_width: Length) 
   }
 }
 
-fn list_cells(edit rows: [Cell], index: Turn, shape: Shape, rotation: Rotation, bag_width: Length) {
+fn list_cells(
+  edit rows: [Cell],
+  index: StampIndex,
+  shape: Shape,
+  rotation: Rotation,
+  bag_width: Length,
+) {
   proved require shape.turned_width(rotation) <= bag_width and rows.size == shape.area
   claim is_listed(rows, index, shape, rotation, bag_width)
   claim every row in 0..rows.size {
@@ -288,7 +294,7 @@ pub fn Form.is_like(self, other: Form) -> Bool {
 pub fn Form.stamps(self) -> [Stamp] { @slots[..@count] }
 
 // This is `cells`, for proofs.
-pub spec fn Form.words_of(self, stamp: Turn) -> [u64] {
+pub spec fn Form.words_of(self, stamp: StampIndex) -> [u64] {
   Stamp { start, end, .. } = @slots[stamp]
   if start <= end <= @words.size { @words[start..end] } else { [] }
 }
@@ -296,7 +302,7 @@ pub spec fn Form.words_of(self, stamp: Turn) -> [u64] {
 pub fn Form.cells(self, stamp: Size) -> [u64] { @words[@slots[stamp].start..@slots[stamp].end] }
 
 // Sets each cell of a grid that one of its stamps has.
-pub inline fn Form.fill(self, edit grid: [u32], stamp: Turn, value: u32) {
+pub inline fn Form.fill(self, edit grid: [u32], stamp: StampIndex, value: u32) {
   proved require @is_stamp(stamp)
   claim every cell in 0..grid.size {
     grid[cell] == if has_cell(@words_of(stamp), cell) { value } else { (old grid)[cell] }
@@ -317,7 +323,7 @@ pub inline fn Form.fill(self, edit grid: [u32], stamp: Turn, value: u32) {
   }
 }
 
-pub spec fn Form.is_stamp(self, stamp: Turn) -> Bool {
+pub spec fn Form.is_stamp(self, stamp: StampIndex) -> Bool {
   opaque
 
   stamp < @count
@@ -327,7 +333,7 @@ pub spec fn Form.is_stamp(self, stamp: Turn) -> Bool {
     })
 }
 
-pub proof fn Form.has_stamp(self, stamp: Turn, bag_width: Length, bag_height: Length) {
+pub proof fn Form.has_stamp(self, stamp: StampIndex, bag_width: Length, bag_height: Length) {
   require @is_for(bag_width, bag_height) and stamp < @stamps().size
   claim @is_stamp(stamp) and @is_boxed(@stamps()[stamp], bag_width, bag_height)
   claim is_drawn(@words_of(stamp), @shape, @stamps()[stamp].rotation, bag_width)

@@ -1,6 +1,6 @@
-// Counts whether there are cells enough for a new piece, if shapes are ignored.
+// Counts whether there are cells enough for a new item, if shapes are ignored.
 //
-// Each kind of goods starts with the cells that it lies on. The new piece takes empty cells, or
+// Each kind of goods starts with the cells that it lies on. The new item takes empty cells, or
 // takes another kind's, which then has to replace them in the same way. This is a maximum flow, by
 // Dinic's algorithm. It hands over whole masks of cells, and needs at most a round for each kind in
 // the bag, however the pockets overlap.
@@ -12,13 +12,13 @@ import /board/mask { Mask }
 import /proofs/tally { counts_by_index, counts_no_fewer, outnumbers }
 import /rules { Pins }
 
-// The new piece, the empty cells, or all the movable pieces of one zone.
+// The new item, the empty cells, or all the movable items of one zone.
 data Holder { zone: Size, cells: Mask }
 
 type Count {
   board: read Board,
   holders: List<Holder>,
-  // For each holder, the fewest handovers that lead to it from the new piece. It's none if this
+  // For each holder, the fewest handovers that lead to it from the new item. It's none if this
   // round has no way from there to the empty cells.
   depths: List<Size?>,
   // These are all the holders' cells together.
@@ -45,8 +45,8 @@ spec fn are_holders(holders: [Holder], board: Board, in_play: Mask) -> Bool {
 const newcomer = 0
 const empty = 1
 
-// Returns whether the new piece and the movable ones, cut into single cells, could each have a cell
-// that's allowed to it, while the other pieces stay where they are.
+// Returns whether the new item and the movable ones, cut into single cells, could each have a cell
+// that's allowed to it, while the other items stay where they are.
 pub fn has_enough_cells(board: Board, new: Newcomer, pins: Pins) -> Bool {
   proved require board.is_at_rest()
   claim terminates
@@ -144,7 +144,7 @@ pub fn cells_in_play(board: Board, pins: Pins) -> read Mask {
   if pins == :pins_stay { board.loose } else { board.cells }
 }
 
-// A share is the zone of the pieces that get a cell, or else one of these.
+// A share is the zone of the items that get a cell, or else one of these.
 pub const for_newcomer = -1
 pub const unused = -2
 
@@ -153,7 +153,7 @@ pub spec fn share_now(board: Board, pins: Pins, cell: Int) -> Int {
   if placed.is_pinned and pins == :pins_stay { unused } else { placed.zone }
 }
 
-// How many cells a zone's movable pieces have.
+// How many cells a zone's movable items have.
 pub spec fn need_of(board: Board, pins: Pins, zone: Int) -> Int {
   opaque
 
@@ -163,8 +163,8 @@ pub spec fn need_of(board: Board, pins: Pins, zone: Int) -> Int {
 // This has a share for each cell.
 pub spec data Sharing { shares: List<Int> }
 
-// Each cell that's given out is in play, and goes to goods that may cover it. The new piece gets as
-// many as it has, and so do each zone's movable pieces.
+// Each cell that's given out is in play, and goes to goods that may cover it. The new item gets as
+// many as it has, and so do each zone's movable items.
 pub spec fn is_enough(sharing: Sharing, board: Board, new: Newcomer, pins: Pins) -> Bool {
   shares = sharing.shares
   shares.size == board.cells.size()
@@ -187,7 +187,7 @@ pub spec fn could_share(board: Board, new: Newcomer, pins: Pins) -> Bool {
   any sharing: Sharing { is_enough(sharing, board, new, pins) }
 }
 
-// The new piece has got this many cells so far, and each zone has as many as it started with.
+// The new item has got this many cells so far, and each zone has as many as it started with.
 spec fn Count.is_for(self, new: Newcomer, pins: Pins, got: Int) -> Bool {
   @in_play == cells_in_play(@board, pins)
     and @holders[newcomer].zone == new.zone
@@ -215,7 +215,7 @@ spec fn can_take(holders: [Holder], board: Board, taker: Int, giver: Int) -> Boo
     and holders[giver].cells.meets(board.zones[holders[taker].zone].allowed)
 }
 
-// Each holder that has a depth, but the new piece, can give to one that's a level less deep.
+// Each holder that has a depth, but the new item, can give to one that's a level less deep.
 spec fn Count.is_rooted(self) -> Bool {
   every giver, found in @depths {
     if found is some(depth) {

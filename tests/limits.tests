@@ -43,12 +43,12 @@ fn compare(edit rng: Rng, bag: Bag, item: Item) -> Int? {
 
 // Fills a bag, and then goes on picking things up and dropping one after each refusal. Returns the
 // outcomes that were compared.
-fn loot(seed: u64, width: Int, height: Int, turns: Int) -> Set<Int?> {
+fn loot(seed: u64, width: Int, height: Int, rounds: Int) -> Set<Int?> {
   var rng = random.new(seed), outcomes = Set<Int?>()
   var bag = any_empty_bag(edit rng, width, height)
   percent_random = [0, 10, 100][rng.below(3)]
   filling = width * height / 2
-  for id in 0..filling + turns {
+  for id in 0..filling + rounds {
     item = any_loot(edit rng, id, percent_random)
     if id >= filling { outcomes.add(compare(edit rng, bag, item)) }
     _ = bag.add(item, Limits { max_moves: if id < filling { 0 } else { 2 } }) catch _ {

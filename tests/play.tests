@@ -28,10 +28,10 @@ fn add_and_compare(edit bag: Bag, item: Item) -> Text {
 }
 
 // Scatters items about, pins and drops some, and adds the rest. It counts each kind of outcome.
-fn play(seed: u64, width: Int, height: Int, turns: Int, edit outcomes: Map<Text, Int>) {
+fn play(seed: u64, width: Int, height: Int, rounds: Int, edit outcomes: Map<Text, Int>) {
   var rng = random.new(seed)
   var bag = any_empty_bag(edit rng, width, height)
-  for id in 0..turns {
+  for id in 0..rounds {
     item = any_item(edit rng, id, 4)
     if rng.choice(bag.fits(item)) is some(place) and rng.below(4) > 0 {
       bag.put(item, place)

@@ -19,10 +19,10 @@ fn any_loot(edit rng: Rng, id: Int) -> Item {
 }
 
 // Scatters items about, and pins and drops some. It calls `pick_up` for each that doesn't fit.
-fn play(seed: u64, width: Int, height: Int, turns: Int, pick_up: fn(edit Bag, Item)) {
+fn play(seed: u64, width: Int, height: Int, rounds: Int, pick_up: fn(edit Bag, Item)) {
   var rng = random.new(seed)
   var bag = any_empty_bag(edit rng, width, height)
-  for id in 0..turns {
+  for id in 0..rounds {
     item = any_loot(edit rng, id)
     if rng.choice(bag.fits(item)) is some(place) {
       bag.put(item, place)

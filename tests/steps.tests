@@ -5,10 +5,10 @@ import backpack { Bag, Entry, Item, Move, Place, Plan, Rotation }
 import ./model { cells_of, open_to }
 
 // One rotation of an item. Its cells are numbered as the bag's are, from its top left corner.
-data Turn { rotation: Rotation, cells: List<Int>, width: Int, height: Int }
+data Pose { rotation: Rotation, cells: List<Int>, width: Int, height: Int }
 
 // An item, with its place and its cells if it's in the bag.
-data Thing { id: Int, turns: List<Turn>, allowed: List<Bool>, home: Place?, cells: List<Int> }
+data Thing { id: Int, poses: List<Pose>, allowed: List<Bool>, home: Place?, cells: List<Int> }
 
 data Choice { place: Place, cells: List<Int>, steps: Int }
 data Listing { id: Int, home: Place?, choices: List<Choice> }
@@ -34,20 +34,20 @@ pub fn plain_search(bag: Bag, item: Item, max_moves: Int) -> (Plan?, Int) {
 
 fn thing(bag: Bag, item: Item, home: Place?) -> Thing {
   outline = bag.layout.outline
-  var turns = List<Turn>()
+  var poses = List<Pose>()
   for rotation in Rotation.all[..if item.can_rotate { 4 } else { 1 }] {
     width = item.shape.turned_width(rotation)
     height = item.shape.turned_height(rotation)
     cells = numbered(cells_of(item.shape, Place { x: 0, y: 0, rotation }), outline.width)
     if width > outline.width or height > outline.height { continue }
-    if turns.any(turn => turn.cells == cells) { continue }
-    turns.push(Turn { rotation, cells, width, height })
+    if poses.any(pose => pose.cells == cells) { continue }
+    poses.push(Pose { rotation, cells, width, height })
   }
 
   var allowed = List.filled(outline.width * outline.height, false)
   for (x, y) in open_to(bag.layout, item) { allowed[y * outline.width + x] = true }
   cells = home.map(place => numbered(cells_of(item.shape, place), outline.width)) else []
-  Thing { id: item.id, turns, allowed, home, cells }
+  Thing { id: item.id, poses, allowed, home, cells }
 }
 
 fn numbered(cells: [(Int, Int)], width: Int) -> List<Int> {
@@ -82,7 +82,7 @@ fn PlainSearch.run(edit self, new: Thing, loose: [Thing], max_moves: Int) -> Pla
 fn PlainSearch.are_near(self, new: Thing, a: Thing, b: Thing) -> Bool {
   across = gap(a.cells.map(cell => cell % @width), b.cells.map(cell => cell % @width))
   down = gap(a.cells.map(cell => cell / @width), b.cells.map(cell => cell / @width))
-  new.turns.any(turn => across < turn.width and down < turn.height)
+  new.poses.any(pose => across < pose.width and down < pose.height)
 }
 
 fn gap(a: [Int], b: [Int]) -> Int {
@@ -116,16 +116,16 @@ fn PlainSearch.attempt(edit self, things: [Thing]) -> (Plan?, Bool) {
 // A corner costs steps even if the thing would wrap around the bag's edge, or lies there already.
 fn PlainSearch.choices(edit self, thing: Thing, room: [Bool]) -> List<Choice> {
   var choices = List<Choice>()
-  for turn in thing.turns {
-    span = (turn.height - 1) * @width + turn.width
+  for pose in thing.poses {
+    span = (pose.height - 1) * @width + pose.width
     last = room.size - span
-    @steps += 8 + (last / 256 + 1) * (3 * span.ceil_div(64) + turn.cells.size)
+    @steps += 8 + (last / 256 + 1) * (3 * span.ceil_div(64) + pose.cells.size)
     for at in 0..=last {
-      if not turn.cells.all(cell => room[at + cell] and thing.allowed[at + cell]) { continue }
+      if not pose.cells.all(cell => room[at + cell] and thing.allowed[at + cell]) { continue }
       @steps += 8
-      cells = turn.cells.map(cell => at + cell)
-      if at % @width + turn.width > @width or cells == thing.cells { continue }
-      place = Place { x: at % @width, y: at / @width, rotation: turn.rotation }
+      cells = pose.cells.map(cell => at + cell)
+      if at % @width + pose.width > @width or cells == thing.cells { continue }
+      place = Place { x: at % @width, y: at / @width, rotation: pose.rotation }
       choices.push(Choice { place, cells, steps: word_steps(span) })
     }
   }

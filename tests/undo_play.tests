@@ -101,10 +101,10 @@ fn put_anywhere(edit rng: Rng, edit bag: Bag, item: Item) {
 }
 
 // The ids are few, so a new item often has that of one that was dropped.
-fn play(seed: u64, width: Int, height: Int, turns: Int, edit outcomes: Map<Text, Int>) {
+fn play(seed: u64, width: Int, height: Int, rounds: Int, edit outcomes: Map<Text, Int>) {
   var rng = random.new(seed), last: Snapshots? = none, dropped = List<Item>()
   var bag = any_empty_bag(edit rng, width, height)
-  for _ in 0..turns {
+  for _ in 0..rounds {
     item = any_item(edit rng, rng.below(1 + width * height / 2), 4)
     match rng.below(10) {
       0 | 1 => outcomes.increment(undo_and_compare(edit bag, edit last))

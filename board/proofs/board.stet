@@ -82,7 +82,7 @@ pub proof fn Board.is_packed_at_rest(self) {
 proof fn Board.stamp_fit_is_fit(
   self,
   form: Form,
-  stamp: Turn,
+  stamp: StampIndex,
   at: Size,
   room: Mask,
   allowed: Mask,
@@ -203,9 +203,9 @@ pub proof fn Board.fits_around_pins(self, form: Form, item: Item, place: Place) 
 pub spec fn Board.spot_for(self, form: Form, place: Place) -> Spot {
   opaque
 
-  turn = form.stamps().find_where(stamp => form.shape.looks_alike(place.rotation, stamp.rotation))
+  alike = form.stamps().find_where(stamp => form.shape.looks_alike(place.rotation, stamp.rotation))
   at = corner_of(place, @width)
-  if turn is some(stamp) and stamp < 4 and 0 <= at < @owners.size {
+  if alike is some(stamp) and stamp < 4 and 0 <= at < @owners.size {
     Spot { stamp, at }
   } else {
     Spot { stamp: 0, at: 0 }

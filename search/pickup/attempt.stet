@@ -6,10 +6,8 @@
 import /board/board { Board, Newcomer, Stretch }
 import /board/form { Form, Spot }
 import /board/mask { Mask }
+import /search/arrangement
 import /search/steps { OutOfSteps, corner_steps, stamp_steps, start_steps }
-
-// Each move has the index of an item on the board, and where that goes.
-pub data Arrangement { spot: Spot, moves: List<(Size, Spot)> = [] }
 
 // An attempt fails at once if the first item that it lists has no spot.
 pub type Outcome = first_has_no_spot | no_way | solved
@@ -75,14 +73,14 @@ pub fn Attempts.steps_for_no_spots(self) -> Size? {
 }
 
 // It's only valid right after an attempt that was solved.
-pub fn Attempts.arrangement(self) -> Arrangement {
+pub fn Attempts.arrangement(self) -> arrangement.Arrangement {
   var new_spot: Spot? = none, moves = List<(Size, Spot)>()
   for seeker in @seekers[..@count] {
     spot = @spots[seeker.choice]
     if seeker.index is some(index) { moves.push((index, spot)) } else { new_spot = spot }
   }
 
-  Arrangement { spot: new_spot else panic("every attempt lists the new item"), moves }
+  arrangement.Arrangement { spot: new_spot else panic("every attempt lists the new item"), moves }
 }
 
 fn Attempts.attempt(edit self, order: [Size?], lifted: [Stretch]) -> Outcome {

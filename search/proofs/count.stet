@@ -17,7 +17,7 @@ pub proof fn is_a_sharing(sharing: Sharing, board: Board, new: Newcomer, pins: P
   claim could_share(board, new, pins)
 }
 
-// Every piece stays, and the new one takes the empty cells that it may.
+// Every item stays, and the new one takes the empty cells that it may.
 proof fn free_cells_do(board: Board, new: Newcomer, pins: Pins) {
   require board.is_at_rest() and new.zone < board.zones.size
 
@@ -97,7 +97,7 @@ spec fn Count.has_reached(self, share: Int) -> Bool {
   any i, depth in @depths { depth is not none and @share_of(i) == share }
 }
 
-// The goods that were reached have every cell that they could use, and the new piece is still
+// The goods that were reached have every cell that they could use, and the new item is still
 // short.
 proof fn Count.rules_out_sharing(self, new: Newcomer, pins: Pins, got: Int) {
   require @is_for(new, pins, got) and got < new.form.shape.area

@@ -3,7 +3,8 @@
 import /board/board { Board, Newcomer }
 import /board/form { Form, Spot }
 import /board/mask { Mask }
-import /search/pickup/attempt { Arrangement }
+import /search/arrangement
+import /search/pickup/attempt
 import /search/steps { Meter, OutOfSteps, corner_steps }
 
 pub data Cargo { board: read Board, new: Newcomer }
@@ -65,11 +66,11 @@ pub fn Cargo.homes(self) -> List<Spot> {
   spots
 }
 
-pub fn Cargo.arrangement(self, spots: [Spot]) -> Arrangement {
+pub fn Cargo.arrangement(self, spots: [Spot]) -> arrangement.Arrangement {
   var moves = List<(Size, Spot)>()
   for index, placed in @board.placed {
     if spots[index] != placed.spot { moves.push((index, spots[index])) }
   }
 
-  Arrangement { spot: spots[@new_index()], moves }
+  arrangement.Arrangement { spot: spots[@new_index()], moves }
 }

@@ -24,7 +24,7 @@ pub fn ClashSearch.new(take cargo: Cargo) -> ClashSearch {
 
 pub fn ClashSearch.has_ended(self) -> Bool { @pair is none and @next >= @cargo.new_index() }
 
-// Takes one turn, and returns whether it has found such an item.
+// Goes a little further, and returns whether it has found such an item.
 pub fn ClashSearch.advance(edit self, edit meter: Meter) -> Bool fails OutOfSteps {
   require not @has_ended()
   claim @cargo == old @cargo

@@ -4,13 +4,17 @@ import /board/board { Board }
 import /board/form { Spot }
 import /board/mask { cells_in }
 import /rules { Entry, Item, Place, are_on_same_cells, lies_on, replaces_a_twin }
-import /search/pickup/attempt { Arrangement }
+import /search/arrangement
+import /search/pickup/attempt
 import /search/steps { Meter, OutOfSteps, stamp_steps }
 import ./cargo { Cargo }
 
 // `spots` has to be a legal layout.
-pub fn drop_needless_moves(cargo: Cargo, take spots: List<Spot>, edit meter: Meter) -> Arrangement
-    fails OutOfSteps {
+pub fn drop_needless_moves(
+  cargo: Cargo,
+  take spots: List<Spot>,
+  edit meter: Meter,
+) -> arrangement.Arrangement fails OutOfSteps {
   meter.spend(100 + 6 * spots.size + cargo.board.owners.size / 64)
   leave_twins_at_home(cargo, edit spots, edit meter)
   put_back(cargo, edit spots, edit meter)
@@ -37,7 +41,7 @@ fn twin_at(cargo: Cargo, index: Size, spot: Spot) -> Size? {
 
 // Putting one item back may clear the home of another, so this goes on until none can go back.
 fn put_back(cargo: Cargo, edit spots: [Spot], edit meter: Meter) fails OutOfSteps {
-  Arrangement { spot: new_spot, moves } = cargo.arrangement(spots)
+  arrangement.Arrangement { spot: new_spot, moves } = cargo.arrangement(spots)
   var room = copy cargo.board.free, away = moves.map(move => move.0)
   for index in away { cargo.board.lift(edit room, index) }
   room.remove_stamp(cargo.new.form.cells(new_spot.stamp), new_spot.at)

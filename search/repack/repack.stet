@@ -2,12 +2,13 @@
 //
 // Shoving finds most plans, and those with few moves. The trio search finds one of three moves if
 // there is one. The clash search tells when one item rules out any plan, and backtracking is sure
-// to end with an answer. They take turns until one has a plan. Then shoving looks for a better one
+// to end with an answer. They alternate until one has a plan. Then shoving looks for a better one
 // for a while, and the trio search goes on for as long as it could find one.
 
 import /board/board { Board, Newcomer }
 import /board/form { Spot }
-import /search/pickup/attempt { Arrangement }
+import /search/arrangement
+import /search/pickup/attempt
 import /search/steps { Meter, OutOfSteps }
 import ./backtrack { Backtracker, is_hopeless }
 import ./cargo { Cargo }
@@ -28,7 +29,7 @@ const spare_moves = 1
 const clash_head_start = 250_000
 
 // Returns none if there's no way at all.
-pub fn search_further(board: Board, new: Newcomer, max_steps: Size) -> Arrangement?
+pub fn search_further(board: Board, new: Newcomer, max_steps: Size) -> arrangement.Arrangement?
     fails OutOfSteps {
   claim if succeeds and result is none { is_hopeless(Cargo { board, new }) }
 
@@ -80,7 +81,7 @@ fn find_any(
 }
 
 fn improve(
-  edit best: Arrangement,
+  edit best: arrangement.Arrangement,
   cargo: Cargo,
   edit shover: Shover,
   edit trio: TrioSearch,

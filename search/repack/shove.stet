@@ -125,18 +125,18 @@ fn Shover.free_spot(self, index: Size, edit meter: Meter) -> Spot? fails OutOfSt
 fn Shover.cheapest_spot(edit self, index: Size, edit meter: Meter) -> Spot fails OutOfSteps {
   (board, form) = (@cargo.board, @cargo.form(index))
   var best: Spot? = none, least = Int.max_value()
-  for turn, stamp in form.stamps() {
-    meter.spend(30 + 2 * form.shape.area + form.cells(turn).size)
-    @window.set_stamp(form.cells(turn))
+  for stamp_index, stamp in form.stamps() {
+    meter.spend(30 + 2 * form.shape.area + form.cells(stamp_index).size)
+    @window.set_stamp(form.cells(stamp_index))
     block_count = (board.owners.size - stamp.span) / block_size + 1
     first = @rng.below(block_count)
     for i in 0..block_count {
-      @list_corners(index, turn, (first + i) % block_count * block_size, edit meter)
+      @list_corners(index, stamp_index, (first + i) % block_count * block_size, edit meter)
       distance = (@corners.last() else continue) - @corners[0]
       meter.spend(3 * form.shape.area + 4 * distance * @window.run_count())
       @window.slide(@grid, @costs, @corners, (at, cost) => {
         total = cost + Int(@rng.next() >> (64 - random_cost_bits))
-        if total < least { (best, least) = (Spot { stamp: turn, at }, total) }
+        if total < least { (best, least) = (Spot { stamp: stamp_index, at }, total) }
       })
 
       break
@@ -147,18 +147,23 @@ fn Shover.cheapest_spot(edit self, index: Size, edit meter: Meter) -> Spot fails
 }
 
 // Lists the corners in one block where only unpinned items are in a stamp's way.
-simd fn Shover.list_corners(edit self, index: Size, turn: Size, block: Size, edit meter: Meter)
-    fails OutOfSteps {
+simd fn Shover.list_corners(
+  edit self,
+  index: Size,
+  stamp_index: Size,
+  block: Size,
+  edit meter: Meter,
+) fails OutOfSteps {
   (board, form) = (@cargo.board, @cargo.form(index))
   @corners.clear()
   var count = 0
-  board.loose.scan(@cargo.allowed(index), form.cells(turn), block, at => {
+  board.loose.scan(@cargo.allowed(index), form.cells(stamp_index), block, at => {
     count += 1
-    if board.is_inside(form.stamps()[turn], at) { @corners.push(at) }
+    if board.is_inside(form.stamps()[stamp_index], at) { @corners.push(at) }
     true
   })
 
-  meter.spend(20 + 6 * form.cells(turn).size + form.shape.area + corner_steps * count)
+  meter.spend(20 + 6 * form.cells(stamp_index).size + form.shape.area + corner_steps * count)
 }
 
 fn Shover.lay(edit self, index: Size, spot: Spot, edit meter: Meter) fails OutOfSteps {

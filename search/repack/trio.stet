@@ -15,10 +15,10 @@ data Mover { index: Size, spot: Spot? = none }
 pub type TrioSearch {
   cargo: Cargo,
   pub readonly spent: Size = 0,
-  // A turn that needs more steps than this is dropped, so that it can't hold up the other searches
-  // in a large bag. It's then taken again with twice as many.
+  // A stage that needs more steps than this is dropped, so that it can't hold up the other searches
+  // in a large bag. It's then run again with twice as many.
   allowance: Size = 400_000,
-  // The new item's landings that are still to try, with the likeliest last. The first turn lists
+  // The new item's landings that are still to try, with the likeliest last. The first stage lists
   // them, and each later one tries one.
   starts: List<Landing>? = none,
   // These are by form and zone, and are listed when they're first needed.
@@ -34,12 +34,12 @@ pub fn TrioSearch.new(take cargo: Cargo) -> TrioSearch {
 
 pub fn TrioSearch.has_ended(self) -> Bool { @starts is some(starts) and starts.is_empty() }
 
-// Takes one turn, and returns a spot for each item if it has found them.
+// Runs one stage, and returns a spot for each item if it has found them.
 pub fn TrioSearch.advance(edit self, edit meter: Meter) -> List<Spot>? fails OutOfSteps {
   require not @has_ended()
 
   before = meter.spent
-  is_found = meter.within(@allowance, (edit share) => @take_turn(edit share))
+  is_found = meter.within(@allowance, (edit share) => @run_stage(edit share))
   @spent += meter.spent - before
   if is_found is none { @allowance *= 2 }
   if is_found != true { return none }
@@ -52,7 +52,7 @@ pub fn TrioSearch.advance(edit self, edit meter: Meter) -> List<Spot>? fails Out
   spots
 }
 
-fn TrioSearch.take_turn(edit self, edit meter: Meter) -> Bool fails OutOfSteps {
+fn TrioSearch.run_stage(edit self, edit meter: Meter) -> Bool fails OutOfSteps {
   start = @starts?.last() else {
     @starts = list_starts(@cargo, edit meter)
     return false

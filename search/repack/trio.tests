@@ -56,7 +56,7 @@ test "it finds a plan just if one of at most three moves makes room" {
   expect needed_three >= 50 and needed_more >= 50
 }
 
-test "a turn that's dropped in a large bag is taken again" {
+test "a stage that's dropped in a large bag is run again" {
   // With 30,000 more items below it, listing any landings takes more than the first allowance.
   small = plain_bag_of("aaaiibbcdd/..gggbbce./.ffffbbce./hhh.kbbce./jjl.kmnnpp/qqlrrmoooo")
   var bag = Bag(Shape.rectangle(10, 3006))

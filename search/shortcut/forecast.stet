@@ -1,4 +1,4 @@
-// Works out the least and the most steps that trying everything in turn could take, without trying.
+// Works out the least and the most steps that the walk could take, without walking.
 //
 // A row is an item's pairs with each later one. Solving for items with x, y and z spots tries at
 // most x + x * y + x * y * z of them, whichever order they're taken in. That's in proportion to x,

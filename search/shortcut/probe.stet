@@ -8,7 +8,7 @@
 
 import /board/board { Board, Placed, row_margin }
 import /board/form { Bounds, Form, Tile, tile_size }
-import ./tags { Landing }
+import ./tags { TaggedSpot }
 
 // A scan tries this many rows of corners together.
 const lanes = 8
@@ -28,7 +28,7 @@ fn steps_to_scan(form: Form) -> Size { 16 + 4 * form.shape.area }
 // How many spots a form has in the free cells of one zone.
 data Vacancy { zone: u32 = u32.max_value(), spots: u32 = 0 }
 
-// Each form has this many vacancies remembered, and zones beyond that many take turns.
+// Each form has this many vacancies remembered, and zones beyond that many share the slots.
 const vacancy_slots = 8
 
 pub type Probe {
@@ -77,8 +77,8 @@ simd fn Probe.count_spots(self, form: Form, allowed: [u64]) -> Size {
     }
 
     if live == 0 { continue }
-    for turn in 0..4 {
-      for k in 0..lanes { counts[k] += fits[turn][k].count_ones() }
+    for stamp in 0..4 {
+      for k in 0..lanes { counts[k] += fits[stamp][k].count_ones() }
     }
   }
 
@@ -92,15 +92,15 @@ inline fn corners_from(room: [u64], allowed: [u64], form: Form, top: Size) -> [[
   for k in 0..window { rows[k] = in_room[k] & in_zone[k] }
 
   var fits = [[u64(0); lanes]; 4]
-  for turn in 0..4 {
-    everywhere = if turn < form.stamps().size { u64.max_value() } else { 0 }
-    for k in 0..lanes { fits[turn][k] = everywhere }
+  for stamp in 0..4 {
+    everywhere = if stamp < form.stamps().size { u64.max_value() } else { 0 }
+    for k in 0..lanes { fits[stamp][k] = everywhere }
   }
 
   for cell in form.cell_table() {
-    for turn in 0..4 {
-      (x, y) = (cell.x[turn], Int(cell.y[turn]))
-      for k in 0..lanes { fits[turn][k] &= rows[y + k] >> x }
+    for stamp in 0..4 {
+      (x, y) = (cell.x[stamp], Int(cell.y[stamp]))
+      for k in 0..lanes { fits[stamp][k] &= rows[y + k] >> x }
     }
   }
 
@@ -114,7 +114,7 @@ pub data Lifted { first: Size, second: Size, second_stays: Bool }
 
 // Returns false only if the new item can't have any of these spots while the lifted items get new
 // ones.
-pub simd fn Probe.could_work(edit self, new: Form, landings: [Landing], lifted: Lifted) -> Bool {
+pub simd fn Probe.could_work(edit self, new: Form, spots: [TaggedSpot], lifted: Lifted) -> Bool {
   board = @board
   (a, b) = (board.placed[lifted.first], board.placed[lifted.second])
   (form_a, form_b) = (board.forms[a.form], board.forms[b.form])
@@ -131,9 +131,9 @@ pub simd fn Probe.could_work(edit self, new: Form, landings: [Landing], lifted: 
   near = if a.bounds.top < b.bounds.top { [a.bounds, b.bounds] } else { [b.bounds, a.bounds] }
   next: Size? = if lifted.second_stays { lifted.second } else { none }
   var could_work = false
-  for landing in landings {
-    tile = new.tiles[landing.stamp]
-    (x, y) = (landing.at % u16(board.width), landing.at / u16(board.width))
+  for spot in spots {
+    tile = new.tiles[spot.stamp]
+    (x, y) = (spot.at % u16(board.width), spot.at / u16(board.width))
     flip(edit room, tile, x, y)
     could_work = have_spots(board, edit room, lifted.first, next, near, edit steps_left)
     flip(edit room, tile, x, y)
@@ -201,28 +201,29 @@ simd fn have_spots(
       steps_left -= scan_steps
       fits = corners_from(room, allowed, form, top)
       var rows = [u64(0); 4 * lanes], live: u32 = 0
-      for turn in 0..4 {
+      for stamp in 0..4 {
         var live_lanes: u32 = 0
         for k in 0..lanes {
-          live_lanes |= if fits[turn][k] != 0 { u32(1) << k } else { 0 }
+          live_lanes |= if fits[stamp][k] != 0 { u32(1) << k } else { 0 }
         }
 
-        live |= live_lanes << (turn * lanes)
-        for k in 0..lanes { rows[turn * lanes + k] = fits[turn][k] }
+        live |= live_lanes << (stamp * lanes)
+        for k in 0..lanes { rows[stamp * lanes + k] = fits[stamp][k] }
       }
 
       while live != 0 {
         lane = live.trailing_zeros()
-        (turn, x, y) = (lane / lanes, rows[lane].trailing_zeros(), top + lane % lanes)
+        (stamp, x, y) = (lane / lanes, rows[lane].trailing_zeros(), top + lane % lanes)
         rows[lane] &= rows[lane] - 1
         live ^= u32(Int(rows[lane] == 0)) << lane
-        is_home = (turn == placed.spot.stamp) & (x == placed.bounds.left) & (y == placed.bounds.top)
+        is_home =
+          (stamp == placed.spot.stamp) & (x == placed.bounds.left) & (y == placed.bounds.top)
         if is_home { continue }
 
         other = next else return true
-        flip(edit room, form.tiles[turn], x, y)
+        flip(edit room, form.tiles[stamp], x, y)
         has_spot = have_spots(board, edit room, other, none, near, edit steps_left)
-        flip(edit room, form.tiles[turn], x, y)
+        flip(edit room, form.tiles[stamp], x, y)
         if has_spot { return true }
       }
 

@@ -150,7 +150,7 @@ pub data Corner { spot: Spot, items: List<Size>, wraps: Bool }
 
 pub fn plain_corners(board: Board, form: Form, zone: Size) -> List<Corner> {
   var corners = List<Corner>()
-  for turn, stamp in form.stamps() {
+  for stamp_index, stamp in form.stamps() {
     var offsets = List<Int>()
     for n in 0..stamp.span {
       if form.shape.has(n % board.width, n / board.width, stamp.rotation) { offsets.push(n) }
@@ -167,7 +167,7 @@ pub fn plain_corners(board: Board, form: Form, zone: Size) -> List<Corner> {
 
       if items.size > 2 or items.any(index => board.placed[index].is_pinned) { continue }
       wraps = at % board.width + stamp.width > board.width
-      corners.push(Corner { spot: Spot { stamp: turn, at }, items: items.sorted(), wraps })
+      corners.push(Corner { spot: Spot { stamp: stamp_index, at }, items: items.sorted(), wraps })
     }
   }
 

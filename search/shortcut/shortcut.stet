@@ -1,4 +1,4 @@
-// Tells how trying every item and pair in turn would end, while making few of those attempts.
+// Tells how the walk through every item and pair would end, while making few of its attempts.
 //
 // It only makes the attempts that the sieve lets through, in the same order, so the first to work
 // is the same. The forecast then says whether the steps would have lasted that long.
@@ -6,8 +6,9 @@
 import /board/board { Board, Newcomer, max_narrow_width }
 import /board/form { Form }
 import /limits { Limits }
-import /search/pickup/attempt { Arrangement, Attempts }
-import /search/pickup/turns { try_with_hints }
+import /search/arrangement
+import /search/pickup/attempt { Attempts }
+import /search/pickup/walk { walk_with_hints }
 import /search/steps { OutOfSteps, corner_steps }
 import ./forecast { Forecast }
 import ./probe { Budget, Lifted, Probe }
@@ -19,7 +20,7 @@ import ./tags { Tag, Tags }
 
 // It's unsure if the steps might just have lasted, if it has too many attempts to make, or if the
 // bag or the item doesn't suit it.
-pub type Verdict = found(Arrangement) | no_way | unsure
+pub type Verdict = found(arrangement.Arrangement) | no_way | unsure
 
 // A survey takes about this long, so it isn't started with fewer steps.
 const survey_steps_per_cell = 16
@@ -27,8 +28,8 @@ const survey_steps_per_cell = 16
 // This keeps the list of leads to a few megabytes, however many steps are allowed.
 const max_pairs = 1 << 20
 
-// Everything may still have to be tried in turn afterward, so the shortcut's probe and its own
-// attempts each get just this many steps.
+// The walk may still be needed afterward, so the shortcut's probe and its own attempts each get
+// just this many steps.
 fn spare_steps(limits: Limits) -> Size { limits.max_steps / 8 }
 
 type Shortcut<T: Tag + Ordered + Plain> {
@@ -78,8 +79,8 @@ fn foresee<T: Tag + Ordered + Plain>(
   search.foresee_pairs(limits.max_steps, least, most)
 }
 
-// Also returns the most steps that trying each item in turn could take to get that far.
-simd fn Shortcut.try_singles(edit self) -> (Arrangement?, Int) fails OutOfSteps {
+// Also returns the most steps that the walk could take to get that far.
+simd fn Shortcut.try_singles(edit self) -> (arrangement.Arrangement?, Int) fails OutOfSteps {
   forecast = Forecast(@board, @survey, @newcomer.form)
   need = need_of(@newcomer)
   var most = 0
@@ -145,12 +146,12 @@ fn Shortcut.foresee_pairs(edit self, max_steps: Size, least_taken: Int, most_tak
   @count_exactly(reach, max_steps)
 }
 
-// Tries everything in turn after all, but only makes the attempts whose cost isn't known.
+// Walks after all, but only makes the attempts whose cost isn't known.
 fn Shortcut.count_exactly(edit self, reach: Reach, max_steps: Size) -> Verdict fails OutOfSteps {
   (board, form) = (@board, @newcomer.form)
   listing = form.fit_steps + corner_steps * @survey.wraps[0]
   var attempts = Attempts(board, @newcomer, max_steps)
-  found = try_with_hints(
+  found = walk_with_hints(
     edit attempts,
     2,
     index => {

@@ -1,8 +1,8 @@
-// Compares the shortcut with trying everything in turn, on both sides of each edge of its range.
+// Compares the shortcut with the walk, on both sides of each edge of its range.
 
 import random { Rng }
 import /backpack { Bag, Item, Place, Pocket, Shape }
-import /search/pickup/turns { try_in_turn }
+import /search/pickup/walk { walk_through }
 import /tests/pictures { shape }
 import ./scenes { Scene, Style, any_scenes, sample_scenes, scene_of }
 
@@ -13,7 +13,7 @@ fn expect_foreseen(scene: Scene) -> Text {
   var ending = ""
   for max_moves in 1..=2 {
     var attempts = Attempts(scene.board, scene.newcomer(), plenty)
-    found = try_in_turn(edit attempts, max_moves)
+    found = walk_through(edit attempts, max_moves)
     expected = found.map(arrangement => Verdict.found(arrangement)) else :no_way
     steps = plenty - attempts.steps_left
     for max_steps in [max(steps - 1, 0), steps, 2 * steps, plenty] {
@@ -200,7 +200,7 @@ test "the walk takes over before the shortcut's own attempts use up much of the 
   item = Item { id: -1, shape: shape("##/##"), kind: "cargo" }
   scene = scene_of(bag, item) else panic("it doesn't fit as things stand")
   var attempts = Attempts(scene.board, scene.newcomer(), plenty)
-  expect try_in_turn(edit attempts, 2) is none
+  expect walk_through(edit attempts, 2) is none
 
   limits = Limits { max_steps: plenty - attempts.steps_left }
   expect shortcut(scene.board, scene.newcomer(), limits) == :unsure

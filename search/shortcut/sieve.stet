@@ -140,7 +140,7 @@ pub inline fn is_promising(
 
   // An opener is known to fit on its partner, so it's the partner that's likelier to have no spot.
   way = Int(lead & 0xffff_ffff)
-  (landings, a_is_harder) = if way == on_first {
+  (spots, a_is_harder) = if way == on_first {
     (survey.openings(i), false)
   } else if way == on_second {
     (survey.openings(j), true)
@@ -149,5 +149,5 @@ pub inline fn is_promising(
   }
 
   (first, second) = if b.spared > 0 or (a.spared == 0 and a_is_harder) { (i, j) } else { (j, i) }
-  probe.could_work(new, landings, Lifted { first, second, second_stays: a.spared + b.spared == 0 })
+  probe.could_work(new, spots, Lifted { first, second, second_stays: a.spared + b.spared == 0 })
 }

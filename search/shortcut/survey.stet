@@ -4,7 +4,7 @@
 import /board/board { Board, Newcomer, Placed }
 import /board/form { Form }
 import /board/zones { ZoneSet, every_zone, zone_set, zones_told_apart }
-import ./tags { Hole, Landing, Tag, Tags }
+import ./tags { Hole, Tag, TaggedSpot, Tags }
 
 // The largest bag that can be surveyed, so that counts of its cells and items fit in 15 bits.
 pub const max_cells = 32_000
@@ -31,9 +31,9 @@ pub type Survey {
   // These are indexes of items, in order.
   pub readonly openers: List<u16> = [],
   // These are the spots where the new item would lie on just one other, grouped by that one.
-  landings: List<Landing> = [],
+  all_openings: List<TaggedSpot> = [],
   // These are those where it would lie on just two, once they've been looked for.
-  pub readonly straddles: List<Landing> = [],
+  pub readonly straddles: List<TaggedSpot> = [],
   // How many of the new item's corners wrap around the bag's edge, and cover 0, 1 and 2 items.
   pub readonly wraps: [Size; 3] = [0; 3],
   // For zone 0, the most cells outside pockets in any one hole. For each other bit of a set of
@@ -71,9 +71,9 @@ pub fn Survey.note(self, index: Size) -> Note { @notes[index + 1] }
 
 pub fn Survey.is_opener(self, index: Size) -> Bool { @note(index).openings > 0 }
 
-pub fn Survey.openings(self, index: Size) -> [Landing] {
+pub fn Survey.openings(self, index: Size) -> [TaggedSpot] {
   note = @note(index)
-  @landings[note.openings_end - note.openings..note.openings_end]
+  @all_openings[note.openings_end - note.openings..note.openings_end]
 }
 
 // Returns the zone whose spots in the free cells are the same as an item's, if it's joined. That's
@@ -89,10 +89,10 @@ simd fn Survey.find_openers<T: Tag + Ordered + Plain>(
   form: Form,
   tags: Tags<T>,
 ) {
-  var found = List<Landing>()
-  (@wraps[1], @wraps[0]) = tags.list_landings(form, false, T.low_bits_of(0), edit found)
+  var found = List<TaggedSpot>()
+  (@wraps[1], @wraps[0]) = tags.list_spots(form, false, T.low_bits_of(0), edit found)
   if found.is_empty() { return }
-  for landing in found { @notes[landing.low].openings += 1 }
+  for spot in found { @notes[spot.low].openings += 1 }
 
   // Each index is stored whether or not it's an opener's, and only counted if it is, to save a
   // branch.
@@ -110,10 +110,10 @@ simd fn Survey.find_openers<T: Tag + Ordered + Plain>(
     start += @notes[index + 1].openings
   }
 
-  @landings.grow_to(found.size, Landing {})
-  for landing in found {
-    edit end = @notes[landing.low].openings_end
-    @landings[end] = landing
+  @all_openings.grow_to(found.size, TaggedSpot {})
+  for spot in found {
+    edit end = @notes[spot.low].openings_end
+    @all_openings[end] = spot
     end += 1
   }
 }
@@ -126,7 +126,7 @@ pub simd fn Survey.find_straddles<T: Tag + Ordered + Plain>(
   tags: Tags<T>,
   rows: Size,
 ) {
-  @wraps[2] = tags.list_landings(form, true, T.low_bits_of(u32(rows)), edit @straddles).0
+  @wraps[2] = tags.list_spots(form, true, T.low_bits_of(u32(rows)), edit @straddles).0
 }
 
 const zone_bits: [ZoneSet; 8] = [1, 2, 4, 8, 16, 32, 64, 128]

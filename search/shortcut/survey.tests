@@ -7,8 +7,8 @@ import ./reach { Reach }
 import ./scenes { Corner, Scene, sample_scenes, thorough }
 import ./tags { Tags }
 
-fn spots_of(landings: [Landing]) -> List<(Int, Int)> {
-  landings.map(landing => (Int(landing.stamp), Int(landing.at))).sorted()
+fn spots_of(spots: [TaggedSpot]) -> List<(Int, Int)> {
+  spots.map(spot => (Int(spot.stamp), Int(spot.at))).sorted()
 }
 
 fn spots_in(corners: [Corner]) -> List<(Int, Int)> {

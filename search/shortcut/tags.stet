@@ -5,7 +5,7 @@
 
 import masks
 import /board/board { Board }
-import /board/form { Cell, Form, Turn, max_small_span }
+import /board/form { Cell, Form, StampIndex, max_small_span }
 import /board/zones { ZoneSet, every_zone }
 
 // A cell's tag is 0 if it's free, or one more than the index of its item. The narrowest type that
@@ -105,17 +105,17 @@ fn corners_up_to(block: Size, last: Size) -> u64 {
 
 // Where a stamp lies on at most two items. `low` and `high` are their tags, which are the same if
 // there's just one.
-pub data Landing { low: u16 = 0, high: u16 = 0, at: u16 = 0, stamp: u8 = 0 }
+pub data TaggedSpot { low: u16 = 0, high: u16 = 0, at: u16 = 0, stamp: u8 = 0 }
 
 // Lists the spots where a small form would lie on just one item, or if `on_two` is true, on just
 // two, of which one's tag is at most `up_to`. Returns how many such corners wrap around the bag's
 // edge instead, and how many that are on no item do.
-pub inline fn Tags.list_landings(
+pub inline fn Tags.list_spots(
   self,
   form: Form,
   on_two: Bool,
   up_to: T,
-  edit landings: List<Landing>,
+  edit listed: List<TaggedSpot>,
 ) -> (Size, Size) {
   (closed, zero) = (@closed, T.low_bits_of(0))
   var wraps_on_items = 0, wraps_on_none = 0
@@ -145,12 +145,12 @@ pub inline fn Tags.list_landings(
         })
 
         if found == 0 { continue }
-        turn = 2 * pair + i
-        (columns, width) = (@board.columns_left(block), form.widths[turn])
+        stamp = 2 * pair + i
+        (columns, width) = (@board.columns_left(block), form.widths[stamp])
         var spots = found & masks.bitmask_x64(k => columns[k] >= width)
         if spots != found {
           wraps =
-            (found ^ spots) & corners_up_to(block, @board.owners.size - form.stamps()[turn].span)
+            (found ^ spots) & corners_up_to(block, @board.owners.size - form.stamps()[stamp].span)
           on_none = (wraps & masks.bitmask_x64(k => high[i][k] == zero)).count_ones()
           wraps_on_none += on_none
           wraps_on_items += wraps.count_ones() - on_none
@@ -160,15 +160,15 @@ pub inline fn Tags.list_landings(
         var lows = [closed; lanes], highs = [closed; lanes]
         for k in 0..lanes { lows[k] = low[i][k] }
         for k in 0..lanes { highs[k] = high[i][k] }
-        start = landings.size
-        landings.grow_by(spots.count_ones(), Landing {})
-        for edit landing in landings[start..] {
+        start = listed.size
+        listed.grow_by(spots.count_ones(), TaggedSpot {})
+        for edit spot in listed[start..] {
           lane = spots.trailing_zeros()
-          landing = Landing {
+          spot = TaggedSpot {
             low: u16(lows[lane].number()),
             high: u16(highs[lane].number()),
             at: u16(block + lane),
-            stamp: u8(turn),
+            stamp: u8(stamp),
           }
 
           spots = masks.clear_first_set_bit(spots)

@@ -1,17 +1,20 @@
-// Makes room for a new item by moving as few others as it can.
+// A pickup's search, which makes room by moving one item, or else two. It asks the shortcut first,
+// and walks through every item and pair if that's unsure.
 
 import /board/board { Board, Newcomer }
 import /limits { Limits }
+import /search/arrangement
 import /search/shortcut/shortcut { Verdict, shortcut }
 import /search/steps { OutOfSteps }
-import ./attempt { Arrangement, Attempts }
-import ./turns { try_in_turn }
+import ./attempt { Attempts }
+import ./walk { walk_through }
 
 // With fewer items than this to move, trying them all is quicker than surveying the bag.
 const fewest_to_survey = 7
 
 // The new item must not fit as things stand.
-pub fn rearrange(board: Board, new: Newcomer, limits: Limits) -> Arrangement? fails OutOfSteps {
+pub fn search_few_moves(board: Board, new: Newcomer, limits: Limits) -> arrangement.Arrangement?
+    fails OutOfSteps {
   if limits.max_moves == 0 { return none }
   has_few = board.placed.size - board.pinned_count < fewest_to_survey
   verdict: Verdict = if has_few { :unsure } else { shortcut(board, new, limits) }
@@ -20,7 +23,7 @@ pub fn rearrange(board: Board, new: Newcomer, limits: Limits) -> Arrangement? fa
     :no_way => none
     :unsure => {
       var attempts = Attempts(board, new, limits.max_steps)
-      try_in_turn(edit attempts, limits.max_moves)
+      walk_through(edit attempts, limits.max_moves)
     }
   }
 }

@@ -1,9 +1,10 @@
-// Tries each item and then each pair, until an attempt works or the steps run out. This is what
-// defines the search's answer.
+// The walk tries each item and then each pair, until an attempt works or the steps run out. This is
+// what defines a pickup's answer.
 
 import /limits { MoveCount }
+import /search/arrangement
 import /search/steps { OutOfSteps, pair_steps, start_steps }
-import ./attempt { Arrangement, Attempts }
+import ./attempt { Attempts }
 
 // An item that may be moved.
 data Candidate {
@@ -14,8 +15,9 @@ data Candidate {
   stuck_steps: Size? = none,
 }
 
-pub fn try_in_turn(edit attempts: Attempts, max_moves: MoveCount) -> Arrangement? fails OutOfSteps {
-  try_with_hints(edit attempts, max_moves, _ => none, (_, _) => true)
+pub fn walk_through(edit attempts: Attempts, max_moves: MoveCount) -> arrangement.Arrangement?
+    fails OutOfSteps {
+  walk_with_hints(edit attempts, max_moves, _ => none, (_, _) => true)
 }
 
 // An attempt that's known to fail at its first listing is charged for without being made.
@@ -23,12 +25,12 @@ pub fn try_in_turn(edit attempts: Attempts, max_moves: MoveCount) -> Arrangement
 // `listing_for` may return what listing the new item's spots costs, for an item that isn't an
 // opener. `may_cover` may return false if an opener has no corner on another item, with both
 // lifted.
-pub inline fn try_with_hints(
+pub inline fn walk_with_hints(
   edit attempts: Attempts,
   max_moves: MoveCount,
   listing_for: fn(Size) -> Size?,
   may_cover: fn(Size, Size) -> Bool,
-) -> Arrangement? fails OutOfSteps {
+) -> arrangement.Arrangement? fails OutOfSteps {
   (board, form) = (attempts.board, attempts.newcomer.form)
   start = start_steps(board.owners.size)
   var candidates = List<Candidate>()
