@@ -1,7 +1,8 @@
 // A bag's cells and items as bitmasks, for finding where things fit, and as a grid, for finding
-// what's on a cell.
+// what's on a cell. This file keeps those in step as items come, go and move. Its parts have the
+// store of forms, what's in the way of one place, and the scans for where a form fits.
 
-part fits, proofs/board
+part form_store, obstacles, fits, proofs/board
 
 import /proofs/numbered {
   apart_by_number, corner_of, covers, inside_by_number, is_unreserved, pockets_by_number, shifts,
@@ -30,19 +31,8 @@ pub data Placed {
   is_lifted: Bool = false,
 }
 
-// The cells from one to another, in reading order.
-pub data Stretch { first: Size, last: Size }
-
-// An item that may not be in the bag yet, in the board's terms.
-pub data Piece { form: Lookup, zone: Size }
-
-pub type Lookup = known(Size) | new(Form)
-
 // The item that a search is making room for.
 pub data Newcomer { form: read Form, zone: Size }
-
-// A form that has no users stays until another needs its place.
-data Usage { fingerprint: u64, users: Size = 0 }
 
 // A cell's owner is one of these, or else is from `owner_for`. It's odd if no search can free it.
 const nobody = 0
@@ -94,11 +84,6 @@ pub type Board {
   claim is_grid(@owners, @placed, @entries, @cells, @width)
   claim is_free(@free, @owners) and @free.size() == @cells.size()
   claim is_loose(@loose, @owners) and @loose.size() == @cells.size()
-
-spec fn are_counted(usages: [Usage], form_count: Int, placed: [Placed]) -> Bool {
-  usages.size == form_count
-    and every form, usage in usages { usage.users == placed.count(each => each.form == form) }
-}
 
 spec fn is_record(
   placed: Placed,
@@ -283,171 +268,6 @@ pub fn Board.item_at(self, x: Int, y: Int) -> Size? {
   Size.of(index_of(@owners[y * @width + x]))
 }
 
-// Returns what keeps an item from lying in a place, if anything does. The item's own entry, if it
-// has one, isn't in its way. Of several that are, the earliest is named.
-pub fn Board.obstacle(self, entries: [Entry], item: Item, place: Place) -> Obstacle? {
-  proved require entries == @entries
-  claim (result is none) == @is_clear(item, place)
-  claim if result is some(obstacle) { is_true_of(obstacle, @layout, entries, item, place) }
-
-  Place { x, y, rotation } = place
-  shape = item.shape
-  proof inside_by_number(@layout.outline, shape, place)
-  if rotation != :upright and not item.can_rotate { return :cannot_rotate }
-  if not (0 <= x <= @width - shape.turned_width(rotation)) { return :outside }
-  if not (0 <= y <= @height - shape.turned_height(rotation)) { return :outside }
-
-  // Each branch gets a copy of the loop for just that size of shape, which saves a fifth of the
-  // work.
-  (first, open_to) = if shape.is_one_word() {
-    @look_under(shape, place)
-  } else {
-    @look_under(shape, place)
-  }
-
-  if first == wall { return :outside }
-
-  proof pockets_by_number(@layout.pockets, item, place, @width, @height)
-  proof finds_its_zone(@zones, @kinds, @open_to, @layout.pockets, @cells, @width, item.kind)
-  if open_to != every_zone and not @is_allowed(item, place) { return :reserved }
-
-  proof @owns_what_it_meets(shape, place)
-  if first == nobody { return none }
-  var index = index_of(first)
-  if entries[index].item.id == item.id { index = try @next_under(shape, place, index) }
-  :taken_by(entries[index].item.id)
-}
-
-// Returns the lowest owner under a shape, apart from `nobody`, and the zones that may use all of
-// those cells.
-inline fn Board.look_under(self, shape: Shape, place: Place) -> (u32, ZoneSet) {
-  proved require is_in_box(shape, place, @width, @height)
-  claim every cell: Int {
-    if covers(shape, place, @width, cell) {
-      0 <= cell < @owners.size
-        and (@owners[cell] == nobody or nobody < result.0 <= @owners[cell])
-        and (result.1 != every_zone or @open_to[cell] == every_zone)
-    }
-  }
-
-  claim result.0 == nobody
-    or any cell, owner in @owners { covers(shape, place, @width, cell) and owner == result.0 }
-
-  // Taking 1 from each owner wraps `nobody` around, to come after all the others.
-  corner = place.y * @width + place.x
-  proof shifts(shape, place, @width, @height)
-  var lowest = u32.max_value(), open_to = every_zone
-  for offset in shape.cells(place.rotation, @width) {
-    invariant every n: Int {
-      if _rest.is_left(n) { shape.stamps(place.rotation, @width, n) }
-    }
-
-    invariant every cell, owner in @owners {
-      if covers(shape, place, @width, cell) and not _rest.is_left(cell - corner) {
-        (owner == nobody or lowest < owner)
-          and (open_to != every_zone or @open_to[cell] == every_zone)
-      }
-    }
-
-    lowest = min(lowest, @owners[corner + offset] -% 1)
-    open_to &= @open_to[corner + offset]
-  }
-
-  (lowest +% 1, open_to)
-}
-
-fn Board.is_allowed(self, item: Item, place: Place) -> Bool {
-  proved require is_in_box(item.shape, place, @width, @height)
-  claim result == every cell: Int {
-    if covers(item.shape, place, @width, cell) {
-      @cells.holds(cell) and is_unreserved(@layout.pockets, item.kind, @width, cell)
-    }
-  }
-
-  allowed = @zones[@zone_for(item.kind)].allowed
-  corner = place.y * @width + place.x
-  proof shifts(item.shape, place, @width, @height)
-  for offset in item.shape.cells(place.rotation, @width) {
-    invariant every n: Int {
-      if _rest.is_left(n) { item.shape.stamps(place.rotation, @width, n) }
-    }
-
-    invariant every cell: Int {
-      if covers(item.shape, place, @width, cell) {
-        _rest.is_left(cell - corner) or allowed.holds(cell)
-      }
-    }
-
-    if not allowed.has(corner + offset) { return false }
-  }
-
-  true
-}
-
-// Returns the earliest item after a given one that a shape would cover.
-fn Board.next_under(self, shape: Shape, place: Place, after: Size) -> Size? {
-  proved require is_in_box(shape, place, @width, @height)
-  claim if result is some(next) {
-    next > after and any cell, owner in @owners {
-      covers(shape, place, @width, cell) and index_of(owner) == next
-    }
-  } else {
-    every cell, owner in @owners {
-      if covers(shape, place, @width, cell) { index_of(owner) <= after }
-    }
-  }
-
-  corner = place.y * @width + place.x
-  proof shifts(shape, place, @width, @height)
-  var next: Int = @placed.size
-  for offset in shape.cells(place.rotation, @width) {
-    invariant every n: Int {
-      if _rest.is_left(n) { shape.stamps(place.rotation, @width, n) }
-    }
-
-    invariant next < @placed.size or every cell, owner in @owners {
-      if covers(shape, place, @width, cell) {
-        _rest.is_left(cell - corner) or index_of(owner) <= after
-      }
-    }
-
-    index = index_of(@owners[corner + offset])
-    if index > after { next = min(next, index) }
-  }
-
-  if next < @placed.size { next } else { none }
-}
-
-pub spec fn Board.is_piece(self, piece: Piece, item: Item) -> Bool {
-  piece.zone == zone_of(@kinds, item.kind) and match piece.form {
-    :known(index) => index < @forms.size and @forms[index].suits(item)
-    :new(form) => form.suits(item) and form.is_for(@width, @height)
-  }
-}
-
-pub fn Board.piece_for(self, item: Item) -> Piece {
-  claim @is_piece(result, item)
-
-  zone = @zone_for(item.kind)
-  wanted = fingerprint(item)
-  for i, usage in @usages {
-    if usage.fingerprint == wanted and @forms[i].suits(item) {
-      return Piece { form: :known(i), zone }
-    }
-  }
-
-  Piece { form: :new(Form(item, @width, @height)), zone }
-}
-
-fn fingerprint(item: Item) -> u64 { item.shape.fingerprint() +% u64(Int(item.can_rotate)) }
-
-pub fn Board.form_of(self, piece: Piece) -> read Form {
-  match piece.form {
-    :known(index) => @forms[index]
-    :new(form) => form
-  }
-}
-
 fn spot_of(form: Form, place: Place, width: Length, height: Length) -> Spot {
   proved require form.is_for(width, height) and is_in_box(form.shape, place, width, height)
   claim is_spot(form, result, place, width)
@@ -491,23 +311,6 @@ pub fn Board.push(edit self, item: Item, take piece: Piece, place: Place) {
 
   @entries = proof_only(@entries + [Entry { item, place }])
   @lay(@placed.size - 1)
-}
-
-fn Board.keep(edit self, take form: Form, fingerprint: u64) -> Size {
-  proved require form.is_for(@width, @height)
-  claim result < @forms.size and @forms[result] == old form
-
-  if @usages.find_where(usage => usage.users == 0) is some(index) {
-    // No item's stamps change, since none has this form.
-    prove every placed in @placed { placed.form != index }
-    @forms[index] = form
-    @usages[index].fingerprint = fingerprint
-    return index
-  }
-
-  @forms.push(form)
-  @usages.push(Usage { fingerprint })
-  @forms.size - 1
 }
 
 pub fn Board.remove(edit self, index: Size) {
@@ -651,56 +454,8 @@ pub fn Board.lower(self, edit room: Mask, index: Size) {
   room.remove_stamp(@forms[form].cells(spot.stamp), spot.at)
 }
 
-pub fn Board.stretch_of(self, index: Size) -> Stretch {
-  Placed { form, spot, .. } = @placed[index]
-  Stretch { first: spot.at, last: spot.at + @forms[form].stamps()[spot.stamp].span - 1 }
-}
-
 // Returns, for each of 64 cells of a narrow bag, how many columns there are from it to the right
 // edge. A stamp that's any wider would wrap around from there.
 pub inline fn Board.columns_left(self, first: Size) -> [u8] {
   @columns[u32(first) % u32(@width)..][..64]
-}
-
-pub fn Board.whole(self) -> Stretch { Stretch { first: 0, last: @owners.size - 1 } }
-
-// Whether scanning all of it takes no longer than scanning any part.
-pub fn Board.is_one_block(self) -> Bool { @owners.size <= block_size }
-
-// Visits each spot where a form lies on cells that are both in the room and allowed, by rotation
-// and then in reading order. It may leave out spots that don't reach into any of the stretches,
-// which have to be in order. Returns how many corners it found, which includes those that it turned
-// down. It stops if `visit` returns false, or once it has found more than `most_corners`.
-pub simd fn Board.each_fit(
-  self,
-  form: Form,
-  room: Mask,
-  allowed: Mask,
-  stretches: [Stretch],
-  visit: fn(Spot) -> Bool,
-  most_corners: Size = 1 << 56,
-) -> Size {
-  var goes_on = true, corners = 0
-  for index, stamp in form.stamps() {
-    last = @owners.size - stamp.span
-    var block = 0
-    for stretch in stretches {
-      block = max(block, (stretch.first - stamp.span + 1) & -64)
-      while block <= min(stretch.last, last) {
-        room.scan(allowed, form.cells(index), block, at => {
-          if at > last { return false }
-          corners += 1
-
-          // A stamp that starts further right would wrap around into the next row.
-          if at % @width <= @width - stamp.width { goes_on = visit(Spot { stamp: index, at }) }
-          goes_on
-        })
-
-        if not goes_on or corners > most_corners { return corners }
-        block += block_size
-      }
-    }
-  }
-
-  corners
 }

@@ -1,4 +1,4 @@
-// Finds the first place where a form fits, or all of them.
+// Scans the masks for where a form fits.
 
 part of board
 
@@ -176,4 +176,55 @@ spec fn Board.is_accounted_for(
 ) -> Bool {
   not @is_stamp_fit(form, stamp, at, room, allowed)
     or places.has(@place_of(form, Spot { stamp, at }))
+}
+
+// The cells from one to another, in reading order.
+pub data Stretch { first: Size, last: Size }
+
+pub fn Board.stretch_of(self, index: Size) -> Stretch {
+  Placed { form, spot, .. } = @placed[index]
+  Stretch { first: spot.at, last: spot.at + @forms[form].stamps()[spot.stamp].span - 1 }
+}
+
+pub fn Board.whole(self) -> Stretch { Stretch { first: 0, last: @owners.size - 1 } }
+
+// Whether scanning all of it takes no longer than scanning any part.
+pub fn Board.is_one_block(self) -> Bool { @owners.size <= block_size }
+
+// Visits each spot where a form lies on cells that are both in the room and allowed, by rotation
+// and then in reading order. It may leave out spots that don't reach into any of the stretches,
+// which have to be in order. Returns how many corners it found, which includes those that it turned
+// down. It stops if `visit` returns false, or once it has found more than `most_corners`.
+pub simd fn Board.each_fit(
+  self,
+  form: Form,
+  room: Mask,
+  allowed: Mask,
+  stretches: [Stretch],
+  visit: fn(Spot) -> Bool,
+  most_corners: Size = 1 << 56,
+) -> Size {
+  var goes_on = true, corners = 0
+  for index, stamp in form.stamps() {
+    last = @owners.size - stamp.span
+    var block = 0
+    for stretch in stretches {
+      block = max(block, (stretch.first - stamp.span + 1) & -64)
+      while block <= min(stretch.last, last) {
+        room.scan(allowed, form.cells(index), block, at => {
+          if at > last { return false }
+          corners += 1
+
+          // A stamp that starts further right would wrap around into the next row.
+          if at % @width <= @width - stamp.width { goes_on = visit(Spot { stamp: index, at }) }
+          goes_on
+        })
+
+        if not goes_on or corners > most_corners { return corners }
+        block += block_size
+      }
+    }
+  }
+
+  corners
 }
