@@ -114,7 +114,7 @@ pub fn Bag.fits(self, item: Item) -> List<Place> {
   }
 
   var room = copy @board.free
-  if @find(item.id) is some(index) { @board.lift(edit room, index) }
+  if @find(item.id) is some(index) { @board.add_cells_to(edit room, index) }
 
   piece = @board.piece_for(item)
   form = @board.form_of(piece)
@@ -276,7 +276,7 @@ pub fn Bag.move(edit self, id: Int, place: Place) fails ItemError | Obstacle {
   index = @unpinned_index(id)
   if @obstacle(@entries[index].item, place) is some(obstacle) { fail obstacle }
 
-  @board.pick_up(index)
+  @board.lift(index)
   @board.put_down(index, place)
   @entries[index].place = place
   proof @board.is_packed_at_rest()
@@ -460,7 +460,7 @@ fn make_way(edit board: Board, edit entries: List<Entry>, lifted: [Size], moves:
 
     if entries[index].is_pinned { panic("the plan moves a pinned item") }
     if board.placed[index].is_lifted { panic("the plan moves an item twice") }
-    board.pick_up(index)
+    board.lift(index)
   }
 
   for i, index in lifted {

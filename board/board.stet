@@ -27,7 +27,7 @@ pub data Placed {
   spot: Spot,
   bounds: Bounds,
   is_pinned: Bool = false,
-  // It has been picked up, and is on no cell until it's put down.
+  // It's on no cell from `lift` until `put_down`.
   is_lifted: Bool = false,
 }
 
@@ -317,7 +317,7 @@ pub fn Board.remove(edit self, index: Size) {
   proved require index < @entries.size and not @entries[index].is_pinned and @is_at_rest()
   claim @entries == old @entries[..index] + old @entries[index + 1..] and @is_at_rest()
 
-  @pick_up(index)
+  @lift(index)
   spec before = self
   @usages[@placed.remove(index).form].users -= 1
   @entries = proof_only(@entries[..index] + @entries[index + 1..])
@@ -361,7 +361,7 @@ simd fn renumber(edit owners: [u32], removed: u32) {
 }
 
 // Takes an item off its cells. It has to be put down or removed before a search.
-pub fn Board.pick_up(edit self, index: Size) {
+pub fn Board.lift(edit self, index: Size) {
   proved require index < @placed.size and not (@placed[index].is_pinned or @placed[index].is_lifted)
   claim @placed
     == (old @placed).with_item_at(index, Placed { ..(old @placed)[index], is_lifted: true })
@@ -434,8 +434,8 @@ pub fn Board.set_pinned(edit self, index: Size, is_pinned: Bool) {
   if is_pinned { @loose.remove_stamp(cells, spot.at) } else { @loose.add_stamp(cells, spot.at) }
 }
 
-// Adds an item's cells to the room that there is.
-pub fn Board.lift(self, edit room: Mask, index: Size) {
+// Adds an item's cells to a mask of the caller's, as if it had been lifted. The board is unchanged.
+pub fn Board.add_cells_to(self, edit room: Mask, index: Size) {
   claim room.size() == (old room).size() and index < @entries.size
   claim every cell: Int {
     room.holds(cell)
@@ -448,8 +448,8 @@ pub fn Board.lift(self, edit room: Mask, index: Size) {
   room.add_stamp(@forms[form].cells(spot.stamp), spot.at)
 }
 
-// Takes an item's cells out of the room again.
-pub fn Board.lower(self, edit room: Mask, index: Size) {
+// Takes them out of that mask again.
+pub fn Board.remove_cells_from(self, edit room: Mask, index: Size) {
   Placed { form, spot, .. } = @placed[index]
   room.remove_stamp(@forms[form].cells(spot.stamp), spot.at)
 }

@@ -33,7 +33,8 @@ pub spec fn Board.keeps_inside(self, stamp: Stamp, at: Int) -> Bool {
   0 <= at <= @owners.size - stamp.span and at % @width <= @width - stamp.width
 }
 
-pub inline fn Board.is_inside(self, stamp: Stamp, at: Size) -> Bool {
+// Whether a stamp keeps inside the bag's box. It may still be on cells that aren't the bag's.
+pub inline fn Board.is_within_edges(self, stamp: Stamp, at: Size) -> Bool {
   claim result == @keeps_inside(stamp, at)
 
   at <= @owners.size - stamp.span and at % @width <= @width - stamp.width
@@ -64,7 +65,7 @@ pub simd fn Board.first_fit(self, form: Form, room: Mask, allowed: Mask) -> Spot
           _rest.is_left(at - block) or not @is_stamp_fit(form, index, at, room, allowed)
         }
 
-        if @is_inside(stamp, block + corner) {
+        if @is_within_edges(stamp, block + corner) {
           proof @stamp_fit_is_fit(form, index, block + corner, room, allowed)
           return Spot { stamp: index, at: block + corner }
         }
@@ -108,7 +109,7 @@ pub simd fn Board.next_fit(
 
     count += 1
     at = block + corner
-    if at >= from.at and @is_inside(form.stamps()[from.stamp], at) { return (at, count) }
+    if at >= from.at and @is_within_edges(form.stamps()[from.stamp], at) { return (at, count) }
   }
 
   (none, count)
@@ -146,7 +147,7 @@ pub simd fn Board.all_fits(self, form: Form, room: Mask, allowed: Mask) -> List<
           _rest.is_left(at - block) or @is_accounted_for(places, form, index, at, room, allowed)
         }
 
-        if @is_inside(stamp, block + corner) {
+        if @is_within_edges(stamp, block + corner) {
           proof @stamp_fit_is_fit(form, index, block + corner, room, allowed)
           places.push(@place_of(form, Spot { stamp: index, at: block + corner }))
         }
@@ -194,7 +195,8 @@ pub fn Board.is_one_block(self) -> Bool { @owners.size <= block_size }
 // Visits each spot where a form lies on cells that are both in the room and allowed, by rotation
 // and then in reading order. It may leave out spots that don't reach into any of the stretches,
 // which have to be in order. Returns how many corners it found, which includes those that it turned
-// down. It stops if `visit` returns false, or once it has found more than `most_corners`.
+// down. It stops if `visit` returns false, or once it has found more than `most_corners`, if that's
+// given.
 pub simd fn Board.each_fit(
   self,
   form: Form,
@@ -202,7 +204,7 @@ pub simd fn Board.each_fit(
   allowed: Mask,
   stretches: [Stretch],
   visit: fn(Spot) -> Bool,
-  most_corners: Size = 1 << 56,
+  most_corners: Size? = none,
 ) -> Size {
   var goes_on = true, corners = 0
   for index, stamp in form.stamps() {
@@ -214,13 +216,11 @@ pub simd fn Board.each_fit(
         room.scan(allowed, form.cells(index), block, at => {
           if at > last { return false }
           corners += 1
-
-          // A stamp that starts further right would wrap around into the next row.
-          if at % @width <= @width - stamp.width { goes_on = visit(Spot { stamp: index, at }) }
+          if @is_within_edges(stamp, at) { goes_on = visit(Spot { stamp: index, at }) }
           goes_on
         })
 
-        if not goes_on or corners > most_corners { return corners }
+        if not goes_on or (most_corners is some(most) and corners > most) { return corners }
         block += block_size
       }
     }

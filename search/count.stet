@@ -122,7 +122,7 @@ fn Count.new(board: Board, new: Newcomer, pins: Pins) -> Count {
       holders.push(Holder { zone: placed.zone, cells: board.cells.emptied() })
     }
 
-    board.lift(edit holders[holder].cells, index)
+    board.add_cells_to(edit holders[holder].cells, index)
   }
 
   proof board.items_are_allowed()

@@ -85,7 +85,7 @@ pub fn Attempts.arrangement(self) -> arrangement.Arrangement {
 
 fn Attempts.attempt(edit self, order: [Size?], lifted: [Stretch]) -> Outcome {
   @spend(start_steps(@board.owners.size))
-  for each in order { @board.lift(edit @room, each else continue) }
+  for each in order { @board.add_cells_to(edit @room, each else continue) }
 
   @count = 0
   @spots.clear()
@@ -99,7 +99,7 @@ fn Attempts.attempt(edit self, order: [Size?], lifted: [Stretch]) -> Outcome {
     :no_way
   }
 
-  for each in order { @board.lower(edit @room, each else continue) }
+  for each in order { @board.remove_cells_from(edit @room, each else continue) }
   outcome
 }
 

@@ -43,7 +43,7 @@ fn twin_at(cargo: Cargo, index: Size, spot: Spot) -> Size? {
 fn put_back(cargo: Cargo, edit spots: [Spot], edit meter: Meter) fails OutOfSteps {
   arrangement.Arrangement { spot: new_spot, moves } = cargo.arrangement(spots)
   var room = copy cargo.board.free, away = moves.map(move => move.0)
-  for index in away { cargo.board.lift(edit room, index) }
+  for index in away { cargo.board.add_cells_to(edit room, index) }
   room.remove_stamp(cargo.new.form.cells(new_spot.stamp), new_spot.at)
   for (index, spot) in moves {
     room.remove_stamp(cargo.form(index).cells(spot.stamp), spot.at)

@@ -159,7 +159,7 @@ simd fn Shover.list_corners(
   var count = 0
   board.loose.scan(@cargo.allowed(index), form.cells(stamp_index), block, at => {
     count += 1
-    if board.is_inside(form.stamps()[stamp_index], at) { @corners.push(at) }
+    if board.is_within_edges(form.stamps()[stamp_index], at) { @corners.push(at) }
     true
   })
 

@@ -90,7 +90,7 @@ fn TrioSearch.try_landing(edit self, mover: Size, landing: Landing, edit meter: 
   for index in landing.items() {
     if @is_lifted(index) { continue }
     meter.spend(10 + 2 * @cargo.form(index).try_steps)
-    board.lift(edit @room, index)
+    board.add_cells_to(edit @room, index)
     @movers.push(Mover { index })
   }
 
@@ -104,7 +104,7 @@ fn TrioSearch.try_landing(edit self, mover: Size, landing: Landing, edit meter: 
     @room.add_stamp(cells, at)
   }
 
-  for lifted in @movers[before..] { board.lower(edit @room, lifted.index) }
+  for lifted in @movers[before..] { board.remove_cells_from(edit @room, lifted.index) }
   @movers.truncate(before)
   false
 }
