@@ -4,8 +4,6 @@
 // about a nanosecond of a search that tries every item and pair and scans the whole bag each time,
 // and they stay the same however much of that work is skipped.
 
-pub data OutOfSteps {}
-
 // Looking at a pair of items, even if no attempt is made with them.
 pub const pair_steps = 4
 
@@ -21,28 +19,4 @@ pub fn stamp_steps(word_count: Size) -> Size { 4 + 2 * word_count }
 // Scanning for the corners of a stamp, up to the last that keeps it in the bag.
 pub fn scan_steps(word_count: Size, area: Size, last: Size) -> Size {
   8 + (last / 256 + 1) * (3 * word_count + area)
-}
-
-// Counts the steps of a repack's further search. The limit is private, so that the search can only
-// be cut short by it, and never takes another course.
-pub type Meter { limit: Size, pub readonly spent: Size = 0 }
-
-pub fn Meter.new(limit: Size) -> Meter { Meter { limit } }
-
-pub fn Meter.spend(edit self, steps: Size) fails OutOfSteps {
-  if steps > @limit - @spent { fail OutOfSteps {} }
-  @spent += steps
-}
-
-// Gives some work a meter of its own, and returns none if it needs more than this many steps.
-pub fn Meter.within(edit self, steps: Size, work: fn(edit Meter) -> Bool fails OutOfSteps) -> Bool?
-    fails OutOfSteps {
-  var share = Meter(min(steps, @limit - @spent))
-  answer = work(edit share) catch _ {
-    @spend(steps)
-    return none
-  }
-
-  @spend(share.spent)
-  answer
 }

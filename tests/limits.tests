@@ -4,7 +4,7 @@
 import backpack { Bag, Item, Limits, Place, Plan, Pocket, Refusal, Shape }
 import random { Rng }
 import ./pictures { shape }
-import ./samples { any_empty_bag, any_item, any_shape }
+import ./samples { any_empty_bag, any_item, any_shape, no_limit }
 import ./steps { plain_search }
 
 const common_shapes: List<Text> = [
@@ -29,7 +29,7 @@ fn compare(edit rng: Rng, bag: Bag, item: Item) -> Int? {
   max_moves = if rng.below(8) == 0 { 1 } else { 2 }
   (plan, steps) = plain_search(bag, item, max_moves)
   refusal: Refusal? = if plan is none { :too_scattered } else { none }
-  for max_steps in [steps, steps + rng.below(4 * steps + 1), 1 << 56] {
+  for max_steps in [steps, steps + rng.below(4 * steps + 1), no_limit] {
     expect answer(bag, item, Limits { max_moves, max_steps }) == (plan, refusal)
   }
 

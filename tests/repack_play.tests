@@ -6,10 +6,9 @@ import /bench/crowds { disturb }
 import ./model { clashes_with_one, has_arrangement, three_would_do }
 import ./pictures { shape }
 import ./repacked { Answer, checked_repack, preview }
-import ./samples { any_empty_bag, any_item, any_shape }
+import ./samples { any_empty_bag, any_item, any_shape, no_limit }
 
 const common_shapes: List<Text> = ["#", "##", "#/#", "##/#.", "##/##", "###/.#."]
-const endless = 1 << 56
 
 // Half have a common shape, so that there are twins, and items that are nearly twins.
 fn any_loot(edit rng: Rng, id: Int) -> Item {
@@ -43,7 +42,7 @@ fn play(seed: u64, width: Int, height: Int, rounds: Int, pick_up: fn(edit Bag, I
 fn repack_and_compare(edit bag: Bag, item: Item) -> Answer {
   before = copy bag
   max_steps = if item.id % 2 == 0 { 0 } else { RepackLimits {}.max_steps }
-  answer = checked_repack(edit bag, item, RepackLimits { max_steps, max_repack_steps: endless })
+  answer = checked_repack(edit bag, item, RepackLimits { max_steps, max_repack_steps: no_limit })
   expect answer != :refused(:out_of_steps)
   if answer == :refused(:no_arrangement) { expect not has_arrangement(before, item) }
   if answer is :packed(plan) and plan.moves.size > 3 { expect not three_would_do(before, item) }
@@ -90,7 +89,7 @@ test "with enough steps, three moves undo any three drags, among pockets, pins a
     var bag = tight_bag(edit rng, width, height)
     item = disturb(edit rng, edit bag) else continue
     max_steps = if i % 2 == 0 { 0 } else { RepackLimits {}.max_steps }
-    answer = checked_repack(edit bag, item, RepackLimits { max_steps, max_repack_steps: endless })
+    answer = checked_repack(edit bag, item, RepackLimits { max_steps, max_repack_steps: no_limit })
     expect answer is :packed(plan) and plan.moves.size <= 3
     deep += Int(answer is :packed(plan) and plan.moves.size == 3)
   }

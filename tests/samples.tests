@@ -1,7 +1,10 @@
-// Random bags and items, which a seed repeats.
+// What tests give the package: random bags and items, which a seed repeats, and a limit.
 
 import backpack { Bag, Item, Place, Pocket, Rotation, Shape }
 import random { Rng }
+
+// This is the highest limit on steps that there can be, and no search reaches it.
+pub const no_limit = Size.largest()
 
 const kinds: List<Text> = ["", "", "arrow", "potion"]
 

@@ -7,7 +7,8 @@ import /board/board { Board, Newcomer, Stretch }
 import /board/form { Form, Spot }
 import /board/mask { Mask }
 import /search/arrangement
-import /search/steps { OutOfSteps, corner_steps, stamp_steps, start_steps }
+import /search/meter { Meter, OutOfSteps }
+import /search/steps { corner_steps, stamp_steps, start_steps }
 
 // An attempt fails at once if the first item that it lists has no spot.
 pub type Outcome = first_has_no_spot | no_way | solved
@@ -25,7 +26,7 @@ data Seeker {
 pub type Attempts {
   pub readonly board: read Board,
   pub readonly newcomer: Newcomer,
-  pub readonly steps_left: Size,
+  pub meter: Meter,
   // This is the board's free cells, plus those of the lifted items, less those that are chosen.
   room: Mask,
   // For the new item's form and then each of the board's, whether it has a corner in the free
@@ -38,12 +39,7 @@ pub type Attempts {
 }
 
 pub fn Attempts.new(board: Board, take newcomer: Newcomer, max_steps: Size) -> Attempts {
-  Attempts { board, newcomer, steps_left: max_steps, room: board.free }
-}
-
-pub fn Attempts.spend(edit self, steps: Size) fails OutOfSteps {
-  if steps > @steps_left { fail OutOfSteps {} }
-  @steps_left -= steps
+  Attempts { board, newcomer, meter: Meter(max_steps), room: board.free }
 }
 
 pub fn Attempts.move_one(edit self, a: Size) -> Outcome fails OutOfSteps {
@@ -84,7 +80,7 @@ pub fn Attempts.arrangement(self) -> arrangement.Arrangement {
 }
 
 fn Attempts.attempt(edit self, order: [Size?], lifted: [Stretch]) -> Outcome {
-  @spend(start_steps(@board.owners.size))
+  @meter.spend(start_steps(@board.owners.size))
   for each in order { @board.add_cells_to(edit @room, each else continue) }
 
   @count = 0
@@ -107,7 +103,7 @@ fn Attempts.attempt(edit self, order: [Size?], lifted: [Stretch]) -> Outcome {
 // could stay, an attempt with fewer moves would have worked.
 fn Attempts.enlist(edit self, index: Size?, lifted: [Stretch]) -> Bool {
   form = form_at(@board, @newcomer.form, index)
-  @spend(form.fit_steps)
+  @meter.spend(form.fit_steps)
 
   placed = index.map(each => @board.placed[each])
   allowed = @board.zones[placed?.zone else @newcomer.zone].allowed
@@ -132,7 +128,7 @@ fn Attempts.enlist(edit self, index: Size?, lifted: [Stretch]) -> Bool {
       if home != spot { @spots.push(spot) }
       true
     },
-    most_corners: @steps_left / corner_steps,
+    most_corners: @meter.affords(corner_steps),
   )
 
   @seekers[@count] = Seeker {
@@ -143,7 +139,7 @@ fn Attempts.enlist(edit self, index: Size?, lifted: [Stretch]) -> Bool {
   }
 
   @count += 1
-  @spend(corner_steps * corners)
+  @meter.spend(corner_steps * corners)
   @spots.size > start
 }
 
@@ -173,7 +169,7 @@ fn Attempts.choose_from(edit self, first: Size) -> Bool {
   for choice in @seekers[first].start..@seekers[first].end {
     spot = @spots[choice]
     cells = form.cells(spot.stamp)
-    @spend(stamp_steps(cells.size))
+    @meter.spend(stamp_steps(cells.size))
     if not @room.has_stamp(cells, spot.at) { continue }
 
     @seekers[first].choice = choice

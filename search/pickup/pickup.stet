@@ -4,8 +4,8 @@
 import /board/board { Board, Newcomer }
 import /limits { Limits }
 import /search/arrangement
+import /search/meter { OutOfSteps }
 import /search/shortcut/shortcut { Verdict, shortcut }
-import /search/steps { OutOfSteps }
 import ./attempt { Attempts }
 import ./walk { walk_through }
 

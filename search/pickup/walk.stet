@@ -3,7 +3,8 @@
 
 import /limits { MoveCount }
 import /search/arrangement
-import /search/steps { OutOfSteps, pair_steps, start_steps }
+import /search/meter { OutOfSteps }
+import /search/steps { pair_steps, start_steps }
 import ./attempt { Attempts }
 
 // An item that may be moved.
@@ -38,7 +39,7 @@ pub inline fn walk_with_hints(
     if placed.is_pinned { continue }
     var candidate = Candidate { index, is_opener: false }
     if listing_for(index) is some(steps) {
-      attempts.spend(start + steps)
+      attempts.meter.spend(start + steps)
     } else {
       outcome = attempts.move_one(index)
       if outcome == :solved { return attempts.arrangement() }
@@ -54,13 +55,13 @@ pub inline fn walk_with_hints(
   // The new item either lies on both of a pair, or on just one, which then lies on the other. Pairs
   // for which neither can happen are skipped.
   for i, a in candidates {
-    attempts.spend(pair_steps * (candidates.size - i - 1))
+    attempts.meter.spend(pair_steps * (candidates.size - i - 1))
     bounds = board.placed[a.index].bounds
     for b in candidates[i + 1..] {
       if a.is_opener or b.is_opener {
         (opener, other) = if a.is_opener { (a, b) } else { (b, a) }
         if opener.stuck_steps is some(steps) and not may_cover(opener.index, other.index) {
-          attempts.spend(start + steps)
+          attempts.meter.spend(start + steps)
           continue
         }
       } else if not form.could_touch_both(bounds, board.placed[b.index].bounds) {

@@ -10,7 +10,7 @@ import /board/mask { Mask, has_cell }
 import /proofs/numbered { apart_by_number, covers }
 import /proofs/reasons { stands_for }
 import /rules { Entry, Item, are_apart, could_repack, is_clear, is_packed, is_repacking }
-import /search/steps { Meter, OutOfSteps }
+import /search/meter { Meter, OutOfSteps }
 import ./cargo { Cargo }
 
 pub type Progress = found | no_way | unfinished

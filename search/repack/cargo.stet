@@ -4,8 +4,9 @@ import /board/board { Board, Newcomer }
 import /board/form { Form, Spot }
 import /board/mask { Mask }
 import /search/arrangement
+import /search/meter { Meter, OutOfSteps }
 import /search/pickup/attempt
-import /search/steps { Meter, OutOfSteps, corner_steps }
+import /search/steps { corner_steps }
 
 pub data Cargo { board: read Board, new: Newcomer }
 

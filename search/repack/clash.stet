@@ -1,7 +1,7 @@
 // Looks for an unpinned item that can't be in the bag with the new one, even if all the others are
 // taken out. Backtracking through every item would find that again for each layout of the rest.
 
-import /search/steps { Meter, OutOfSteps }
+import /search/meter { Meter, OutOfSteps }
 import ./backtrack { Backtracker, is_hopeless }
 import ./cargo { Cargo }
 

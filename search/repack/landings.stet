@@ -3,7 +3,8 @@
 import /board/board { index_of }
 import /board/form { Spot }
 import /board/mask { cells_in }
-import /search/steps { Meter, OutOfSteps, corner_steps }
+import /search/meter { Meter, OutOfSteps }
+import /search/steps { corner_steps }
 import ./cargo { Cargo }
 
 pub const trio_size = 3

@@ -5,8 +5,9 @@ import /board/form { Spot }
 import /board/mask { cells_in }
 import /rules { Entry, Item, Place, are_on_same_cells, lies_on, replaces_a_twin }
 import /search/arrangement
+import /search/meter { Meter, OutOfSteps }
 import /search/pickup/attempt
-import /search/steps { Meter, OutOfSteps, stamp_steps }
+import /search/steps { stamp_steps }
 import ./cargo { Cargo }
 
 // `spots` has to be a legal layout.

@@ -2,6 +2,7 @@
 
 import /board/board { Newcomer }
 import /rules { Layout }
+import /search/meter { Meter }
 import /shape { Shape }
 
 // Each entry has a picture and a column, and the new item is the last, whose column is ignored.

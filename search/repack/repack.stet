@@ -8,8 +8,8 @@
 import /board/board { Board, Newcomer }
 import /board/form { Spot }
 import /search/arrangement
+import /search/meter { Meter, OutOfSteps }
 import /search/pickup/attempt
-import /search/steps { Meter, OutOfSteps }
 import ./backtrack { Backtracker, is_hopeless }
 import ./cargo { Cargo }
 import ./clash { ClashSearch }

@@ -9,7 +9,8 @@ import random { Rng }
 import /board/board { index_of }
 import /board/form { Spot }
 import /board/mask { Mask, block_size, cells_in, fill_stamp }
-import /search/steps { Meter, OutOfSteps, corner_steps }
+import /search/meter { Meter, OutOfSteps }
+import /search/steps { corner_steps }
 import ./cargo { Cargo }
 import ./window { Window }
 

@@ -5,7 +5,7 @@
 
 import /board/form { Spot }
 import /board/mask { Mask }
-import /search/steps { Meter, OutOfSteps }
+import /search/meter { Meter, OutOfSteps }
 import ./cargo { Cargo }
 import ./landings { Landing, landings_of, trio_size }
 

@@ -2,16 +2,17 @@
 
 import random { Rng }
 import /backpack { Bag, Item, Place, Shape }
+import /search/meter { Meter }
 import /search/shortcut/scenes { scene_of }
 import /tests/model { fewest_moves, three_would_do }
 import /tests/pictures { plain_bag_of, shape }
-import /tests/samples { any_empty_bag, any_item }
+import /tests/samples { any_empty_bag, any_item, no_limit }
 
 // Returns how many items its plan moves, if it finds one. The item must not fit as things stand.
 fn moves_found(bag: Bag, item: Item) -> Int? {
   scene = try scene_of(bag, item)
   cargo = Cargo { board: scene.board, new: scene.newcomer() }
-  var trio = TrioSearch(cargo), meter = Meter(1 << 56)
+  var trio = TrioSearch(cargo), meter = Meter(no_limit)
   while not trio.has_ended() {
     if trio.advance(edit meter) is some(spots) { return cargo.arrangement(spots).moves.size }
   }

@@ -2,12 +2,11 @@
 // each with what its attempts really cost, and with the most that they could, given their spots.
 
 import /search/pickup/attempt { Attempts }
+import /tests/samples { no_limit }
 import ./probe { Probe }
 import ./profile { all_profiles }
 import ./scenes { Corner, Scene, sample_scenes, thorough }
 import ./tags { Tags }
-
-const plenty = 1 << 56
 
 // One item of an attempt.
 data Listing { steps: Int, spots: Int, try_steps: Int }
@@ -47,7 +46,7 @@ test "trying each item alone costs what's forecast" {
     survey = Survey(board, scene.newcomer(), edit tags)
     forecast = Forecast(board, survey, scene.form)
     groups = all_profiles(board, survey, edit probe)
-    var attempts = Attempts(board, scene.newcomer(), plenty), worst = 0, for_openers = 0
+    var attempts = Attempts(board, scene.newcomer(), no_limit), worst = 0, for_openers = 0
     for index in scene.loose() {
       _ = attempts.move_one(index)
       new = listing_of(scene.form, new_corners, [index], false)
@@ -69,12 +68,10 @@ test "trying each item alone costs what's forecast" {
         for_openers += forecast.most_for_opener(profile_at(groups, index))
       }
 
-      expect plenty - attempts.steps_left
-        <= worst
-        <= for_openers + forecast.most_for_singles(index + 1)
+      expect attempts.meter.spent <= worst <= for_openers + forecast.most_for_singles(index + 1)
     }
 
-    expect forecast.least_for_singles() <= plenty - attempts.steps_left
+    expect forecast.least_for_singles() <= attempts.meter.spent
   }
 }
 
@@ -102,9 +99,9 @@ fn plain_rows(scene: Scene, survey: Survey) -> List<Row> {
       placed = order.map(index => listing_of(scene.form_at(index), corners[index], order, true))
       new = listing_of(scene.form, new_corners, order, false)
       row.worst += worst_case(scene, new, placed, not (a_opens or b_opens))
-      var attempts = Attempts(board, scene.newcomer(), plenty)
+      var attempts = Attempts(board, scene.newcomer(), no_limit)
       _ = attempts.move_two(a, a_opens, b, b_opens)
-      row.actual += plenty - attempts.steps_left
+      row.actual += attempts.meter.spent
     }
   }
 

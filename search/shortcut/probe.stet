@@ -16,6 +16,8 @@ const lanes = 8
 // It reads this many rows for them.
 const window = lanes + tile_size
 
+// This is no `Meter`, and its prices aren't in steps.stet, since running out of it never changes an
+// answer. It only leaves more attempts to make.
 pub data Budget {
   // This is for all the calls of `could_work` and `free_spots` together.
   steps: Size,

@@ -6,11 +6,11 @@ import /backpack { Bag, Item, Place, Pocket, Shape }
 import /board/board { Board, Newcomer }
 import /board/form { Form, Spot }
 import /tests/pictures { bag_of, item }
-import /tests/samples { any_shape }
+import /tests/samples { any_shape, no_limit }
 import ./probe { Budget }
 
 // A probe that gave up would hide its own slips.
-pub const thorough = Budget { steps: 1 << 56, patience: 1 << 30 }
+pub const thorough = Budget { steps: no_limit, patience: 1 << 30 }
 
 pub data Scene { board: Board, form: Form, zone: Size }
 

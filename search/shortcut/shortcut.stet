@@ -7,9 +7,10 @@ import /board/board { Board, Newcomer, max_narrow_width }
 import /board/form { Form }
 import /limits { Limits }
 import /search/arrangement
+import /search/meter { OutOfSteps }
 import /search/pickup/attempt { Attempts }
 import /search/pickup/walk { walk_with_hints }
-import /search/steps { OutOfSteps, corner_steps }
+import /search/steps { corner_steps }
 import ./forecast { Forecast }
 import ./probe { Budget, Lifted, Probe }
 import ./profile { Group, all_profiles, profile_of }

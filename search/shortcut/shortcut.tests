@@ -4,19 +4,18 @@ import random { Rng }
 import /backpack { Bag, Item, Place, Pocket, Shape }
 import /search/pickup/walk { walk_through }
 import /tests/pictures { shape }
+import /tests/samples { no_limit }
 import ./scenes { Scene, Style, any_scenes, sample_scenes, scene_of }
-
-const plenty = 1 << 56
 
 // Returns how it ends with two moves and no limit on steps.
 fn expect_foreseen(scene: Scene) -> Text {
   var ending = ""
   for max_moves in 1..=2 {
-    var attempts = Attempts(scene.board, scene.newcomer(), plenty)
+    var attempts = Attempts(scene.board, scene.newcomer(), no_limit)
     found = walk_through(edit attempts, max_moves)
     expected = found.map(arrangement => Verdict.found(arrangement)) else :no_way
-    steps = plenty - attempts.steps_left
-    for max_steps in [max(steps - 1, 0), steps, 2 * steps, plenty] {
+    steps = attempts.meter.spent
+    for max_steps in [max(steps - 1, 0), steps, 2 * steps, no_limit] {
       limits = Limits { max_moves, max_steps }
       verdict: Verdict? = shortcut(scene.board, scene.newcomer(), limits) catch _ { none }
       expect verdict == :unsure or verdict == if max_steps < steps { none } else { expected }
@@ -199,10 +198,10 @@ test "the walk takes over before the shortcut's own attempts use up much of the 
 
   item = Item { id: -1, shape: shape("##/##"), kind: "cargo" }
   scene = scene_of(bag, item) else panic("it doesn't fit as things stand")
-  var attempts = Attempts(scene.board, scene.newcomer(), plenty)
+  var attempts = Attempts(scene.board, scene.newcomer(), no_limit)
   expect walk_through(edit attempts, 2) is none
 
-  limits = Limits { max_steps: plenty - attempts.steps_left }
+  limits = Limits { max_steps: attempts.meter.spent }
   expect shortcut(scene.board, scene.newcomer(), limits) == :unsure
   expect bag.plan(item, limits) fails :too_scattered
   expect bag.plan(item, Limits { max_steps: limits.max_steps - 1 }) fails :out_of_steps

@@ -2,6 +2,7 @@
 // out one that does.
 
 import /search/pickup/attempt { Attempts }
+import /tests/samples { no_limit }
 import ./probe { Budget }
 import ./profile { all_profiles }
 import ./scenes { Scene, close_calls, sample_scenes, thorough }
@@ -13,7 +14,7 @@ fn expect_none_missed(scene: Scene, budget: Budget = thorough) -> (Int, Int) {
   var tags = Tags<u8>(board), probe = Probe(board, budget)
   var survey = Survey(board, scene.newcomer(), edit tags)
   groups = all_profiles(board, survey, edit probe)
-  var attempts = Attempts(board, scene.newcomer(), 1 << 56), singles = List<Size>()
+  var attempts = Attempts(board, scene.newcomer(), no_limit), singles = List<Size>()
   for index in scene.loose() {
     if attempts.move_one(index) == :solved { singles.push(index) }
   }
