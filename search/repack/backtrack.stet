@@ -11,6 +11,7 @@ import /proofs/numbered { apart_by_number, covers }
 import /proofs/reasons { stands_for }
 import /rules { Entry, Item, are_apart, could_repack, is_clear, is_packed, is_repacking }
 import /search/meter { Meter, OutOfSteps }
+import /search/steps { clash_start_steps, next_fit_steps, sort_items_steps }
 import ./cargo { Cargo }
 
 pub type Progress = found | no_way | unfinished
@@ -51,12 +52,10 @@ pub spec fn is_for(cargo: Cargo, item: Item) -> Bool {
     and stands_for(cargo.new, item, cargo.board)
 }
 
-const sort_steps_per_item = 150
-
 pub fn Backtracker.new(take cargo: Cargo, edit meter: Meter) -> Backtracker fails OutOfSteps {
   claim if succeeds { result.cargo == old cargo }
 
-  meter.spend(sort_steps_per_item * (cargo.new_index() + 1))
+  meter.spend(sort_items_steps(cargo.board.placed.size))
   order = awkward_first(cargo)
   Backtracker { order, room: cargo.board.loose, cargo }
 }
@@ -67,7 +66,7 @@ pub fn Backtracker.of_pair(take cargo: Cargo, index: Size, edit meter: Meter) ->
   proved require index < cargo.new_index() and cargo.is_movable(index)
   claim if succeeds { result.cargo == old cargo }
 
-  meter.spend(100 + cargo.board.owners.size / 128)
+  meter.spend(clash_start_steps(cargo.board.owners.size))
   new = cargo.new_index()
   is_larger = cargo.form(index).shape.area > cargo.form(new).shape.area
   order: List<Size> = if is_larger { [index, new] } else { [new, index] }
@@ -120,7 +119,7 @@ pub fn Backtracker.advance(edit self, edit meter: Meter) -> Progress fails OutOf
 
   from = Spot { stamp: @stamp, at: @at }
   (found, corners) = board.next_fit(form, from, @room, @cargo.allowed(index))
-  meter.spend(30 + 6 * form.cells(@stamp).size + form.shape.area + 3 * corners)
+  meter.spend(next_fit_steps(form.cells(@stamp).size, form.shape.area, corners))
   proof skips_no_layout(@cargo, @order, @path, @room, from, found else end_of_block(@at))
   if found is some(at) { @lay(Spot { ..from, at }) } else { @at = end_of_block(@at) }
   :unfinished

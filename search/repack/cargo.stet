@@ -6,7 +6,7 @@ import /board/mask { Mask }
 import /search/arrangement
 import /search/meter { Meter, OutOfSteps }
 import /search/pickup/attempt
-import /search/steps { corner_steps }
+import /search/steps { corner_steps, first_spot_steps }
 
 pub data Cargo { board: read Board, new: Newcomer }
 
@@ -49,7 +49,7 @@ pub fn Cargo.are_alike(self, a: Size, b: Size) -> Bool {
 pub fn Cargo.first_spot(self, index: Size, room: Mask, allowed: Mask, edit meter: Meter) -> Spot?
     fails OutOfSteps {
   (board, form) = (@board, @form(index))
-  meter.spend(20 + form.fit_steps)
+  meter.spend(first_spot_steps(form.fit_steps))
   var found: Spot? = none
   corners = board.each_fit(form, room, allowed, [board.whole()], spot => {
     found = spot

@@ -2,6 +2,7 @@
 // taken out. Backtracking through every item would find that again for each layout of the rest.
 
 import /search/meter { Meter, OutOfSteps }
+import /search/steps { clash_item_steps }
 import ./backtrack { Backtracker, is_hopeless }
 import ./cargo { Cargo }
 
@@ -36,7 +37,7 @@ pub fn ClashSearch.advance(edit self, edit meter: Meter) -> Bool fails OutOfStep
     return progress == :no_way
   }
 
-  meter.spend(15)
+  meter.spend(clash_item_steps)
   (index, placed) = (@next, @cargo.board.placed[@next])
   @next += 1
   if not placed.is_pinned and @seen.add((placed.form, placed.zone)) {

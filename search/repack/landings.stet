@@ -4,7 +4,7 @@ import /board/board { index_of }
 import /board/form { Spot }
 import /board/mask { cells_in }
 import /search/meter { Meter, OutOfSteps }
-import /search/steps { corner_steps }
+import /search/steps { list_landings_steps, look_under_steps }
 import ./cargo { Cargo }
 
 pub const trio_size = 3
@@ -36,7 +36,7 @@ pub fn landings_of(cargo: Cargo, index: Size, edit meter: Meter) -> List<Landing
   (board, form) = (cargo.board, cargo.form(index))
 
   // A stamp has at most one corner for each loose cell.
-  meter.spend(20 + form.fit_steps + corner_steps * form.stamps().size * board.loose.count())
+  meter.spend(list_landings_steps(form.fit_steps, form.stamps().size * board.loose.count()))
   var spots = List<Spot>(), landings = List<Landing>()
   _ = board.each_fit(form, board.loose, cargo.allowed(index), [board.whole()], spot => {
     spots.push(spot)
@@ -44,33 +44,34 @@ pub fn landings_of(cargo: Cargo, index: Size, edit meter: Meter) -> List<Landing
   })
 
   for spot in spots {
-    (landing, steps) = look_under(cargo, index, spot)
-    meter.spend(steps)
+    (landing, cells_seen) = look_under(cargo, index, spot)
+    meter.spend(look_under_steps(form.cells(spot.stamp).size, cells_seen))
     landings.push(landing else continue)
   }
 
   landings
 }
 
-// Also returns how many steps that took.
+// Also returns how many cells it looked at.
 inline fn look_under(cargo: Cargo, index: Size, spot: Spot) -> (Landing?, Size) {
   cells = cargo.form(index).cells(spot.stamp)
-  var landing = Landing { spot }, steps = cells.size, has_free_cell = false
+  var landing = Landing { spot }, cells_seen = 0, has_free_cell = false
   for cell in cells_in(cells) {
-    steps += 3
+    cells_seen += 1
     other = u32.of(index_of(cargo.board.owners[spot.at + cell])) else {
       has_free_cell = true
       continue
     }
 
     if landing.items().has(other) { continue }
-    if landing.count == trio_size { return (none, steps) }
+    if landing.count == trio_size { return (none, cells_seen) }
     landing.indexes[landing.count] = other
     landing.count += 1
   }
 
   is_within_one = landing.count == 1 and not has_free_cell
-  (if is_within_one and is_idle(cargo, index, landing.indexes[0]) { none } else { landing }, steps)
+  if is_within_one and is_idle(cargo, index, landing.indexes[0]) { return (none, cells_seen) }
+  (landing, cells_seen)
 }
 
 // Whether lying wholly on another item gains nothing. If the two are the same size and have the

@@ -7,7 +7,7 @@ import /rules { Entry, Item, Place, are_on_same_cells, lies_on, replaces_a_twin 
 import /search/arrangement
 import /search/meter { Meter, OutOfSteps }
 import /search/pickup/attempt
-import /search/steps { stamp_steps }
+import /search/steps { find_twin_steps, needless_start_steps, put_back_steps }
 import ./cargo { Cargo }
 
 // `spots` has to be a legal layout.
@@ -16,7 +16,7 @@ pub fn drop_needless_moves(
   take spots: List<Spot>,
   edit meter: Meter,
 ) -> arrangement.Arrangement fails OutOfSteps {
-  meter.spend(100 + 6 * spots.size + cargo.board.owners.size / 64)
+  meter.spend(needless_start_steps(cargo.board.placed.size, cargo.board.owners.size))
   leave_twins_at_home(cargo, edit spots, edit meter)
   put_back(cargo, edit spots, edit meter)
   cargo.arrangement(spots)
@@ -26,7 +26,7 @@ pub fn drop_needless_moves(
 fn leave_twins_at_home(cargo: Cargo, edit spots: [Spot], edit meter: Meter) fails OutOfSteps {
   for index in 0..spots.size {
     while cargo.is_away(index, spots[index]) {
-      meter.spend(30 + stamp_steps(cargo.form(index).cells(spots[index].stamp).size))
+      meter.spend(find_twin_steps(cargo.form(index).cells(spots[index].stamp).size))
       spots.swap(index, twin_at(cargo, index, spots[index]) else break)
     }
   }
@@ -53,7 +53,7 @@ fn put_back(cargo: Cargo, edit spots: [Spot], edit meter: Meter) fails OutOfStep
   loop {
     for index in away {
       (form, home) = (cargo.form(index), cargo.board.placed[index].spot)
-      meter.spend(20 + 4 * form.try_steps)
+      meter.spend(put_back_steps(form.try_steps))
       room.add_stamp(form.cells(spots[index].stamp), spots[index].at)
       if room.has_stamp(form.cells(home.stamp), home.at) { spots[index] = home }
       room.remove_stamp(form.cells(spots[index].stamp), spots[index].at)

@@ -10,7 +10,10 @@ import /board/board { index_of }
 import /board/form { Spot }
 import /board/mask { Mask, block_size, cells_in, fill_stamp }
 import /search/meter { Meter, OutOfSteps }
-import /search/steps { corner_steps }
+import /search/steps {
+  lay_steps, list_corners_steps, note_stuck_steps, set_window_steps, shove_start_steps, shove_steps,
+  slide_steps,
+}
 import ./cargo { Cargo }
 import ./window { Window }
 
@@ -59,7 +62,7 @@ pub fn Shover.new(take cargo: Cargo) -> Shover {
 // stops once more than `most_moves` items have left home.
 pub fn Shover.attempt(edit self, most_moves: Size, edit meter: Meter) -> List<Spot>?
     fails OutOfSteps {
-  meter.spend(200 + 8 * @costs.size + @cargo.board.owners.size / 2)
+  meter.spend(shove_start_steps(@cargo.board.placed.size, @cargo.board.owners.size))
   @start()
   var patience_left = @patience
   while @waiting.pop(is_larger) is some((_, index)) {
@@ -103,7 +106,7 @@ fn Shover.start(edit self) {
 fn Shover.note_stuck(edit self, index: Size, edit meter: Meter) fails OutOfSteps {
   all_placed = @cargo.board.placed
   stuck = all_placed.get(index) else return
-  meter.spend(2 * all_placed.size)
+  meter.spend(note_stuck_steps(all_placed.size))
   extra = stuck_twin_cost * @cargo.form(index).shape.area
   for i, placed in all_placed {
     @costs[i + 1] += extra * Int((placed.form == stuck.form) & (placed.zone == stuck.zone))
@@ -127,14 +130,14 @@ fn Shover.cheapest_spot(edit self, index: Size, edit meter: Meter) -> Spot fails
   (board, form) = (@cargo.board, @cargo.form(index))
   var best: Spot? = none, least = Int.max_value()
   for stamp_index, stamp in form.stamps() {
-    meter.spend(30 + 2 * form.shape.area + form.cells(stamp_index).size)
+    meter.spend(set_window_steps(form.cells(stamp_index).size, form.shape.area))
     @window.set_stamp(form.cells(stamp_index))
     block_count = (board.owners.size - stamp.span) / block_size + 1
     first = @rng.below(block_count)
     for i in 0..block_count {
       @list_corners(index, stamp_index, (first + i) % block_count * block_size, edit meter)
       distance = (@corners.last() else continue) - @corners[0]
-      meter.spend(3 * form.shape.area + 4 * distance * @window.run_count())
+      meter.spend(slide_steps(form.shape.area, distance, @window.run_count()))
       @window.slide(@grid, @costs, @corners, (at, cost) => {
         total = cost + Int(@rng.next() >> (64 - random_cost_bits))
         if total < least { (best, least) = (Spot { stamp: stamp_index, at }, total) }
@@ -164,13 +167,13 @@ simd fn Shover.list_corners(
     true
   })
 
-  meter.spend(20 + 6 * form.cells(stamp_index).size + form.shape.area + corner_steps * count)
+  meter.spend(list_corners_steps(form.cells(stamp_index).size, form.shape.area, count))
 }
 
 fn Shover.lay(edit self, index: Size, spot: Spot, edit meter: Meter) fails OutOfSteps {
   form = @cargo.form(index)
   cells = form.cells(spot.stamp)
-  meter.spend(50 + 4 * form.shape.area + 2 * form.try_steps)
+  meter.spend(lay_steps(form.shape.area, form.try_steps))
   for cell in cells_in(cells) {
     number = @grid[spot.at + cell]
     if number != nothing { @shove(number - 1, edit meter) }
@@ -183,7 +186,7 @@ fn Shover.lay(edit self, index: Size, spot: Spot, edit meter: Meter) fails OutOf
 
 fn Shover.shove(edit self, index: Size, edit meter: Meter) fails OutOfSteps {
   (form, spot) = (@cargo.form(index), @spots[index])
-  meter.spend(50 + 2 * form.shape.area + 2 * form.try_steps)
+  meter.spend(shove_steps(form.shape.area, form.try_steps))
   @room.add_stamp(form.cells(spot.stamp), spot.at)
   fill_stamp(edit @grid[spot.at..], form.cells(spot.stamp), nothing)
   @left_count += Int(not @has_left[index])

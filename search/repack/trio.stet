@@ -6,6 +6,9 @@
 import /board/form { Spot }
 import /board/mask { Mask }
 import /search/meter { Meter, OutOfSteps }
+import /search/steps {
+  lift_steps, sift_landings_steps, sort_landings_steps, trio_start_steps, try_landing_steps,
+}
 import ./cargo { Cargo }
 import ./landings { Landing, landings_of, trio_size }
 
@@ -58,7 +61,7 @@ fn TrioSearch.run_stage(edit self, edit meter: Meter) -> Bool fails OutOfSteps {
     return false
   }
 
-  meter.spend(20 + @cargo.board.owners.size / 128)
+  meter.spend(trio_start_steps(@cargo.board.owners.size))
   @room = @cargo.board.free
   @movers.clear()
   @movers.push(Mover { index: @cargo.new_index() })
@@ -73,7 +76,7 @@ const cells_per_item = 4
 
 fn list_starts(cargo: Cargo, edit meter: Meter) -> List<Landing> fails OutOfSteps {
   var starts = landings_of(cargo, cargo.new_index(), edit meter)
-  meter.spend(30 * starts.size)
+  meter.spend(sort_landings_steps(starts.size))
   starts.sort_by_int(
     start => start.items().sum(index => cells_per_item - cargo.form(index).shape.area)
   )
@@ -89,13 +92,13 @@ fn TrioSearch.try_landing(edit self, mover: Size, landing: Landing, edit meter: 
   before = @movers.size
   for index in landing.items() {
     if @is_lifted(index) { continue }
-    meter.spend(10 + 2 * @cargo.form(index).try_steps)
+    meter.spend(lift_steps(@cargo.form(index).try_steps))
     board.add_cells_to(edit @room, index)
     @movers.push(Mover { index })
   }
 
   (cells, at) = (form.cells(landing.spot.stamp), landing.spot.at)
-  meter.spend(10 + 3 * form.try_steps)
+  meter.spend(try_landing_steps(form.try_steps))
   if @room.has_stamp(cells, at) {
     @room.remove_stamp(cells, at)
     @movers[mover].spot = landing.spot
@@ -128,7 +131,7 @@ fn TrioSearch.lay_the_rest(edit self, edit meter: Meter) -> Bool fails OutOfStep
 
   mover = next else return true
   landings = @landings_for(@movers[mover].index, edit meter)
-  meter.spend(20 + 4 * landings.size)
+  meter.spend(sift_landings_steps(landings.size))
 
   // The new item lies under nothing, so its index fills the spare places.
   var lifted = [u32(@cargo.new_index()); trio_size]
