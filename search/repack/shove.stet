@@ -58,9 +58,11 @@ pub fn Shover.new(take cargo: Cargo) -> Shover {
   Shover { window: Window(costs.size), costs, room: cargo.board.free, cargo }
 }
 
-// Starts again from the player's layout, and returns a spot for each item if it finds them. It
-// stops once more than `most_moves` items have left home.
-pub fn Shover.attempt(edit self, most_moves: Size, edit meter: Meter) -> List<Spot>?
+pub fn Shover.has_started(self) -> Bool { not @spots.is_empty() }
+
+// Starts again from the player's layout, and returns a spot for each item if it finds them. If
+// `most_moves` is given, it stops once more items than that have left home.
+pub fn Shover.attempt(edit self, edit meter: Meter, most_moves: Size? = none) -> List<Spot>?
     fails OutOfSteps {
   meter.spend(shove_start_steps(@cargo.board.placed.size, @cargo.board.owners.size))
   @start()
@@ -79,7 +81,7 @@ pub fn Shover.attempt(edit self, most_moves: Size, edit meter: Meter) -> List<Sp
     patience_left -= 1
     @note_stuck(index, edit meter)
     @lay(index, @cheapest_spot(index, edit meter), edit meter)
-    if @left_count > most_moves { return none }
+    if most_moves is some(most) and @left_count > most { return none }
   }
 
   @spots

@@ -17,7 +17,6 @@ data Mover { index: Size, spot: Spot? = none }
 
 pub type TrioSearch {
   cargo: Cargo,
-  pub readonly spent: Size = 0,
   // A stage that needs more steps than this is dropped, so that it can't hold up the other searches
   // in a large bag. It's then run again with twice as many.
   allowance: Size = 400_000,
@@ -41,9 +40,7 @@ pub fn TrioSearch.has_ended(self) -> Bool { @starts is some(starts) and starts.i
 pub fn TrioSearch.advance(edit self, edit meter: Meter) -> List<Spot>? fails OutOfSteps {
   require not @has_ended()
 
-  before = meter.spent
   is_found = meter.within(@allowance, (edit share) => @run_stage(edit share))
-  @spent += meter.spent - before
   if is_found is none { @allowance *= 2 }
   if is_found != true { return none }
 
