@@ -11,8 +11,7 @@ import ./rules {
   follows, goes_straight_in, has_id, have_distinct_ids, is_carried_out, is_clear, is_packed,
   is_true_of, lies_on, lists, name_distinct_items, none_could_go_back, none_replaces_a_twin,
 }
-import ./search/arrangement
-import ./search/pickup/attempt
+import ./search/arrangement { Arrangement }
 import ./search/repack/needless { is_on_a_twin }
 import ./search/repack/repack { search_further }
 import ./search/search { agrees_with_count, find_room, is_true_reason }
@@ -332,7 +331,7 @@ spec fn Bag.count_agrees(self, reason: Refusal, item: Item) -> Bool {
   }
 }
 
-fn Bag.arrange(self, item: Item, piece: Piece, limits: Limits) -> arrangement.Arrangement {
+fn Bag.arrange(self, item: Item, piece: Piece, limits: Limits) -> Arrangement {
   proved require @board.is_piece(piece, item)
   claim if goes_straight_in(@layout, @entries, item) { succeeds and result.moves.is_empty() }
   claim (fails ItemError(_)) == has_id(@entries, item.id)
@@ -347,12 +346,7 @@ fn Bag.arrange(self, item: Item, piece: Piece, limits: Limits) -> arrangement.Ar
   find_room(@board, Newcomer { form, zone: piece.zone }, limits, proof_only(item))
 }
 
-fn Bag.arrange_freely(
-  self,
-  item: Item,
-  piece: Piece,
-  limits: RepackLimits,
-) -> arrangement.Arrangement {
+fn Bag.arrange_freely(self, item: Item, piece: Piece, limits: RepackLimits) -> Arrangement {
   proved require @board.is_piece(piece, item)
   claim (fails ItemError(_)) == has_id(@entries, item.id)
   claim never fails Refusal(:too_scattered)
@@ -370,7 +364,7 @@ fn Bag.arrange_freely(
   }
 }
 
-fn Bag.plan_for(self, form: Form, arrangement: arrangement.Arrangement) -> Plan {
+fn Bag.plan_for(self, form: Form, arrangement: Arrangement) -> Plan {
   claim describes(result.moves, arrangement, @entries)
 
   moves = arrangement.moves.map(((index, spot)) => Move {
@@ -383,7 +377,7 @@ fn Bag.plan_for(self, form: Form, arrangement: arrangement.Arrangement) -> Plan 
 }
 
 // Each move names the item that the arrangement moves, and where that lies now.
-spec fn describes(moves: [Move], arrangement: arrangement.Arrangement, entries: [Entry]) -> Bool {
+spec fn describes(moves: [Move], arrangement: Arrangement, entries: [Entry]) -> Bool {
   moves.size == arrangement.moves.size
     and every i, move in moves { starts_from(move, entries, arrangement.moves[i].0) }
 }
@@ -396,7 +390,7 @@ inline fn Bag.carry_out(
   edit self,
   take item: Item,
   take piece: Piece,
-  arrangement: arrangement.Arrangement,
+  arrangement: Arrangement,
   plan: Plan,
 ) {
   proved require @board.is_piece(piece, item) and not has_id(@entries, item.id)
@@ -488,7 +482,7 @@ fn check(board: Board, entries: [Entry], item: Item, place: Place) {
 }
 
 // This is for before the moves are made.
-fn Bag.check_none_replaces_a_twin(self, arrangement: arrangement.Arrangement, moves: [Move]) {
+fn Bag.check_none_replaces_a_twin(self, arrangement: Arrangement, moves: [Move]) {
   proved require describes(moves, arrangement, @entries)
   claim none_replaces_a_twin(moves, @entries)
 
@@ -500,7 +494,7 @@ fn Bag.check_none_replaces_a_twin(self, arrangement: arrangement.Arrangement, mo
 }
 
 // This is for after they're made.
-fn Bag.check_none_could_go_back(self, arrangement: arrangement.Arrangement, moves: [Move]) {
+fn Bag.check_none_could_go_back(self, arrangement: Arrangement, moves: [Move]) {
   proved require moves.size == arrangement.moves.size
     and every i, move in moves { @entries.get(arrangement.moves[i].0)?.item.id == move.id }
 

@@ -6,9 +6,8 @@ import /board/mask { Mask }
 import /limits { Limits }
 import /proofs/reasons { counts_empty_cells, legal_places_fit, repacking_needs_cells, stands_for }
 import /rules { Entry, Item, Layout, Place, could_repack, empty_cells, is_inside, may_lie }
-import ./arrangement
+import ./arrangement { Arrangement }
 import ./count { could_share, has_enough_cells }
-import ./pickup/attempt
 import ./pickup/pickup { search_few_moves }
 
 // If several reasons hold, the first of them is given.
@@ -84,12 +83,8 @@ pub spec fn agrees_with_count(reason: Refusal, board: Board, new: Newcomer) -> B
   }
 }
 
-pub fn find_room(
-  board: Board,
-  new: Newcomer,
-  limits: Limits,
-  item: ProofOnly<Item>,
-) -> arrangement.Arrangement fails Refusal {
+pub fn find_room(board: Board, new: Newcomer, limits: Limits, item: ProofOnly<Item>) -> Arrangement
+    fails Refusal {
   proved require new.form.is_for(board.width, board.height) and board.is_at_rest()
   proved require stands_for(new, item, board)
   claim if has_place(board, new, board.free) { succeeds and result.moves.is_empty() }
@@ -99,7 +94,7 @@ pub fn find_room(
       and agrees_with_count(reason, board, new)
   }
 
-  if fit_as_things_stand(board, new) is some(spot) { return arrangement.Arrangement { spot } }
+  if fit_as_things_stand(board, new) is some(spot) { return Arrangement { spot } }
   rule_out_hopeless(board, new, item)
   found = search_few_moves(board, new, limits) catch _ { fail :out_of_steps }
   found else fail :too_scattered

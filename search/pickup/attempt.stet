@@ -6,7 +6,7 @@
 import /board/board { Board, Newcomer, Stretch }
 import /board/form { Form, Spot }
 import /board/mask { Mask }
-import /search/arrangement
+import /search/arrangement { Arrangement }
 import /search/meter { Meter, OutOfSteps }
 import /search/steps { corner_steps, stamp_steps, start_steps }
 
@@ -69,14 +69,14 @@ pub fn Attempts.steps_for_no_spots(self) -> Size? {
 }
 
 // It's only valid right after an attempt that was solved.
-pub fn Attempts.arrangement(self) -> arrangement.Arrangement {
+pub fn Attempts.arrangement(self) -> Arrangement {
   var new_spot: Spot? = none, moves = List<(Size, Spot)>()
   for seeker in @seekers[..@count] {
     spot = @spots[seeker.choice]
     if seeker.index is some(index) { moves.push((index, spot)) } else { new_spot = spot }
   }
 
-  arrangement.Arrangement { spot: new_spot else panic("every attempt lists the new item"), moves }
+  Arrangement { spot: new_spot else panic("every attempt lists the new item"), moves }
 }
 
 fn Attempts.attempt(edit self, order: [Size?], lifted: [Stretch]) -> Outcome {

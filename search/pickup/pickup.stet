@@ -3,7 +3,7 @@
 
 import /board/board { Board, Newcomer }
 import /limits { Limits }
-import /search/arrangement
+import /search/arrangement { Arrangement }
 import /search/meter { OutOfSteps }
 import /search/shortcut/shortcut { Verdict, shortcut }
 import ./attempt { Attempts }
@@ -13,7 +13,7 @@ import ./walk { walk_through }
 const fewest_to_survey = 7
 
 // The new item must not fit as things stand.
-pub fn search_few_moves(board: Board, new: Newcomer, limits: Limits) -> arrangement.Arrangement?
+pub fn search_few_moves(board: Board, new: Newcomer, limits: Limits) -> Arrangement?
     fails OutOfSteps {
   if limits.max_moves == 0 { return none }
   has_few = board.placed.size - board.pinned_count < fewest_to_survey

@@ -2,7 +2,7 @@
 // what defines a pickup's answer.
 
 import /limits { MoveCount }
-import /search/arrangement
+import /search/arrangement { Arrangement }
 import /search/meter { OutOfSteps }
 import /search/steps { pair_steps, start_steps }
 import ./attempt { Attempts }
@@ -16,7 +16,7 @@ data Candidate {
   stuck_steps: Size? = none,
 }
 
-pub fn walk_through(edit attempts: Attempts, max_moves: MoveCount) -> arrangement.Arrangement?
+pub fn walk_through(edit attempts: Attempts, max_moves: MoveCount) -> Arrangement?
     fails OutOfSteps {
   walk_with_hints(edit attempts, max_moves, _ => none, (_, _) => true)
 }
@@ -31,7 +31,7 @@ pub inline fn walk_with_hints(
   max_moves: MoveCount,
   listing_for: fn(Size) -> Size?,
   may_cover: fn(Size, Size) -> Bool,
-) -> arrangement.Arrangement? fails OutOfSteps {
+) -> Arrangement? fails OutOfSteps {
   (board, form) = (attempts.board, attempts.newcomer.form)
   start = start_steps(board.owners.size)
   var candidates = List<Candidate>()

@@ -3,9 +3,8 @@
 import /board/board { Board, Newcomer }
 import /board/form { Form, Spot }
 import /board/mask { Mask }
-import /search/arrangement
+import /search/arrangement { Arrangement }
 import /search/meter { Meter, OutOfSteps }
-import /search/pickup/attempt
 import /search/steps { corner_steps, first_spot_steps }
 
 pub data Cargo { board: read Board, new: Newcomer }
@@ -67,11 +66,11 @@ pub fn Cargo.homes(self) -> List<Spot> {
   spots
 }
 
-pub fn Cargo.arrangement(self, spots: [Spot]) -> arrangement.Arrangement {
+pub fn Cargo.arrangement(self, spots: [Spot]) -> Arrangement {
   var moves = List<(Size, Spot)>()
   for index, placed in @board.placed {
     if spots[index] != placed.spot { moves.push((index, spots[index])) }
   }
 
-  arrangement.Arrangement { spot: spots[@new_index()], moves }
+  Arrangement { spot: spots[@new_index()], moves }
 }

@@ -4,18 +4,14 @@ import /board/board { Board }
 import /board/form { Spot }
 import /board/mask { cells_in }
 import /rules { Entry, Item, Place, are_on_same_cells, lies_on, replaces_a_twin }
-import /search/arrangement
+import /search/arrangement { Arrangement }
 import /search/meter { Meter, OutOfSteps }
-import /search/pickup/attempt
 import /search/steps { find_twin_steps, needless_start_steps, put_back_steps }
 import ./cargo { Cargo }
 
 // `spots` has to be a legal layout.
-pub fn drop_needless_moves(
-  cargo: Cargo,
-  take spots: List<Spot>,
-  edit meter: Meter,
-) -> arrangement.Arrangement fails OutOfSteps {
+pub fn drop_needless_moves(cargo: Cargo, take spots: List<Spot>, edit meter: Meter) -> Arrangement
+    fails OutOfSteps {
   meter.spend(needless_start_steps(cargo.board.placed.size, cargo.board.owners.size))
   leave_twins_at_home(cargo, edit spots, edit meter)
   put_back(cargo, edit spots, edit meter)
@@ -42,7 +38,7 @@ fn twin_at(cargo: Cargo, index: Size, spot: Spot) -> Size? {
 
 // Putting one item back may clear the home of another, so this goes on until none can go back.
 fn put_back(cargo: Cargo, edit spots: [Spot], edit meter: Meter) fails OutOfSteps {
-  arrangement.Arrangement { spot: new_spot, moves } = cargo.arrangement(spots)
+  Arrangement { spot: new_spot, moves } = cargo.arrangement(spots)
   var room = copy cargo.board.free, away = moves.map(move => move.0)
   for index in away { cargo.board.add_cells_to(edit room, index) }
   room.remove_stamp(cargo.new.form.cells(new_spot.stamp), new_spot.at)

@@ -8,9 +8,8 @@
 
 import /board/board { Board, Newcomer }
 import /board/form { Spot }
-import /search/arrangement
+import /search/arrangement { Arrangement }
 import /search/meter { Meter, OutOfSteps }
-import /search/pickup/attempt
 import ./backtrack { Backtracker, is_hopeless }
 import ./cargo { Cargo }
 import ./clash { ClashSearch }
@@ -77,7 +76,7 @@ type Repack {
   claim if @backtracker is some(backtracker) { backtracker.cargo == @cargo }
 
 // Returns none if there's no way at all.
-pub fn search_further(board: Board, new: Newcomer, max_steps: Size) -> arrangement.Arrangement?
+pub fn search_further(board: Board, new: Newcomer, max_steps: Size) -> Arrangement?
     fails OutOfSteps {
   claim if succeeds and result is none { is_hopeless(Cargo { board, new }) }
 
@@ -139,7 +138,7 @@ fn Repack.find_any(edit self) -> List<Spot>? fails OutOfSteps {
   }
 }
 
-fn Repack.improve(edit self, edit best: arrangement.Arrangement) fails OutOfSteps {
+fn Repack.improve(edit self, edit best: Arrangement) fails OutOfSteps {
   while @job_for_a_better_plan(best.moves.size) is some(job) {
     :layout(spots) = @run(job) else continue
     before = @meter.spent

@@ -6,7 +6,7 @@
 import /board/board { Board, Newcomer, max_narrow_width }
 import /board/form { Form }
 import /limits { Limits }
-import /search/arrangement
+import /search/arrangement { Arrangement }
 import /search/meter { OutOfSteps }
 import /search/pickup/attempt { Attempts }
 import /search/pickup/walk { walk_with_hints }
@@ -21,7 +21,7 @@ import ./tags { Tag, Tags }
 
 // It's unsure if the steps might just have lasted, if it has too many attempts to make, or if the
 // bag or the item doesn't suit it.
-pub type Verdict = found(arrangement.Arrangement) | no_way | unsure
+pub type Verdict = found(Arrangement) | no_way | unsure
 
 // A survey takes about this long, so it isn't started with fewer steps.
 const survey_steps_per_cell = 16
@@ -81,7 +81,7 @@ fn foresee<T: Tag + Ordered + Plain>(
 }
 
 // Also returns the most steps that the walk could take to get that far.
-simd fn Shortcut.try_singles(edit self) -> (arrangement.Arrangement?, Int) fails OutOfSteps {
+simd fn Shortcut.try_singles(edit self) -> (Arrangement?, Int) fails OutOfSteps {
   forecast = Forecast(@board, @survey, @newcomer.form)
   need = need_of(@newcomer)
   var most = 0
