@@ -1,22 +1,29 @@
 // A grid inventory for items of any shape. It finds every fit for an item, and makes room for one
 // by moving as few others as it can. A call that fails changes nothing.
+//
+// This file has the calls. DESIGN.md shows how the other files fit together.
 
 pub module
 
+part bag/planning, bag/contents
+
+import ./bag/moves {
+  check_is_clear, check_none_could_go_back, check_none_replaces_a_twin, describes, make_way,
+  move_back,
+}
+import ./bag/undo { Pickup, are_same_pickup, is_true_of_undo, remember }
 import ./board/board { Board, Newcomer, Piece }
 import ./board/form { Form }
 import ./board/zones { zone_of }
 import ./limits as search_limits
 import ./rules {
-  follows, goes_straight_in, has_id, have_distinct_ids, is_carried_out, is_clear, is_packed,
-  is_true_of, lies_on, lists, name_distinct_items, none_could_go_back, none_replaces_a_twin,
+  goes_straight_in, has_id, have_distinct_ids, is_carried_out, is_clear, is_packed, is_true_of,
+  lies_on, lists, none_could_go_back, none_replaces_a_twin,
 }
 import ./search/arrangement { Arrangement }
-import ./search/repack/needless { is_on_a_twin }
 import ./search/repack/repack { search_further }
 import ./search/search { agrees_with_count, find_room, is_true_reason }
 import ./shape
-import ./undo { Pickup, are_same_pickup, is_true_of_undo, remember }
 
 pub type Shape = shape.Shape
 pub type Rotation = shape.Rotation
@@ -213,9 +220,9 @@ pub fn Bag.repack(edit self, take item: Item, limits: RepackLimits = RepackLimit
   piece = @board.piece_for(item)
   arrangement = @arrange_freely(item, piece, limits)
   plan = @plan_for(@board.form_of(piece), arrangement)
-  @check_none_replaces_a_twin(arrangement, plan.moves)
+  check_none_replaces_a_twin(@board, @entries, arrangement, plan.moves)
   @carry_out(item, piece, arrangement, plan)
-  @check_none_could_go_back(arrangement, plan.moves)
+  check_none_could_go_back(@board, @entries, arrangement, plan.moves)
   plan
 }
 
@@ -314,209 +321,4 @@ pub fn Bag.set_pinned(edit self, id: Int, is_pinned: Bool) fails ItemError {
   @board.set_pinned(index, is_pinned)
   @entries[index].is_pinned = is_pinned
   proof @board.is_packed_at_rest()
-}
-
-spec fn Bag.remembers(self, plan: Plan, item: Item, before: [Entry]) -> Bool {
-  @last_pickup is some(pickup) and pickup.is_of(item, plan.moves, before)
-}
-
-spec fn Bag.count_agrees(self, reason: Refusal, item: Item) -> Bool {
-  opaque
-
-  any form: Form {
-    form.suits(item) and agrees_with_count(reason, @board, Newcomer {
-      form,
-      zone: zone_of(@board.kinds, item.kind),
-    })
-  }
-}
-
-fn Bag.arrange(self, item: Item, piece: Piece, limits: Limits) -> Arrangement {
-  proved require @board.is_piece(piece, item)
-  claim if goes_straight_in(@layout, @entries, item) { succeeds and result.moves.is_empty() }
-  claim (fails ItemError(_)) == has_id(@entries, item.id)
-  claim never fails Refusal(:no_arrangement)
-  claim if fails Refusal(reason) {
-    is_true_reason(reason, @layout, @entries, item) and @count_agrees(reason, item)
-  }
-
-  if @find(item.id) is not none { fail ItemError.already_in_bag(item.id) }
-  form = @board.form_of(piece)
-  proof @board.fit_is_clear(form, item, @board.free)
-  find_room(@board, Newcomer { form, zone: piece.zone }, limits, proof_only(item))
-}
-
-fn Bag.arrange_freely(self, item: Item, piece: Piece, limits: RepackLimits) -> Arrangement {
-  proved require @board.is_piece(piece, item)
-  claim (fails ItemError(_)) == has_id(@entries, item.id)
-  claim never fails Refusal(:too_scattered)
-  claim if fails Refusal(reason) {
-    is_true_reason(reason, @layout, @entries, item) and @count_agrees(reason, item)
-  }
-
-  @arrange(item, piece, limits.for_two_moves()) catch Refusal(:too_scattered | :out_of_steps) {
-    new = Newcomer { form: @board.form_of(piece), zone: piece.zone }
-    found = search_further(@board, new, limits.max_repack_steps) catch _ {
-      fail Refusal.out_of_steps
-    }
-
-    found else fail Refusal.no_arrangement
-  }
-}
-
-fn Bag.plan_for(self, form: Form, arrangement: Arrangement) -> Plan {
-  claim describes(result.moves, arrangement, @entries)
-
-  moves = arrangement.moves.map(((index, spot)) => Move {
-    id: @entries[index].item.id,
-    from: @entries[index].place,
-    to: @board.place_of(@board.forms[@board.placed[index].form], spot),
-  })
-
-  Plan { place: @board.place_of(form, arrangement.spot), moves }
-}
-
-// Each move names the item that the arrangement moves, and where that lies now.
-spec fn describes(moves: [Move], arrangement: Arrangement, entries: [Entry]) -> Bool {
-  moves.size == arrangement.moves.size
-    and every i, move in moves { starts_from(move, entries, arrangement.moves[i].0) }
-}
-
-spec fn starts_from(move: Move, entries: [Entry], index: Size) -> Bool {
-  index < entries.size and move.id == entries[index].item.id and move.from == entries[index].place
-}
-
-inline fn Bag.carry_out(
-  edit self,
-  take item: Item,
-  take piece: Piece,
-  arrangement: Arrangement,
-  plan: Plan,
-) {
-  proved require @board.is_piece(piece, item) and not has_id(@entries, item.id)
-  proved require describes(plan.moves, arrangement, @entries)
-  claim @layout == old @layout and is_carried_out(plan, old item, old @entries, @entries)
-  claim @remembers(plan, old item, old @entries)
-
-  lifted = arrangement.moves.map(move => move.0)
-  remember(edit @last_pickup, item, @entries, lifted)
-  make_way(edit @board, edit @entries, lifted, plan.moves)
-  check(@board, @entries, item, plan.place)
-  @board.push(item, piece, plan.place)
-  @first_indexes[item.id] = @entries.size
-  @entries.push(Entry { item, place: plan.place })
-  proof @board.is_packed_at_rest()
-}
-
-fn move_back(edit board: Board, edit entries: List<Entry>, pickup: Pickup) -> List<Move> {
-  proved require board.entries == entries and board.is_at_rest()
-  claim board.entries == entries and board.is_at_rest()
-  claim pickup.is_put_back(result, old entries, entries)
-
-  var away = List<Size>(), moves = List<Move>()
-  for index, entry in entries {
-    invariant away.size == moves.size and every k, move in moves {
-      away[k] < index
-        and starts_from(move, entries, away[k])
-        and move.to == pickup.restored(entries[away[k]]).place
-        and move.to != move.from
-    }
-
-    invariant every i in 0..index {
-      pickup.restored(entries[i]) == entries[i]
-        or any move in moves { move.id == entries[i].item.id }
-    }
-
-    home = pickup.home_of(entry)
-    if home == entry.place { continue }
-    away.push(index)
-    moves.push(Move { id: entry.item.id, from: entry.place, to: home })
-  }
-
-  make_way(edit board, edit entries, away, moves)
-  moves
-}
-
-// Nothing is proved about the plans that a search finds, so each move is checked as it's carried
-// out. `lifted` has the index of each move's item.
-fn make_way(edit board: Board, edit entries: List<Entry>, lifted: [Size], moves: [Move]) {
-  proved require board.entries == entries and board.is_at_rest() and lifted.size == moves.size
-  proved require every i, index in lifted { starts_from(moves[i], entries, index) }
-  claim board.entries == entries and board.is_at_rest() and entries.size == old entries.size
-  claim every i, was in old entries { follows(was, entries[i], moves) }
-  claim name_distinct_items(moves, old entries)
-
-  for i, index in lifted {
-    invariant every k, placed in board.placed { placed.is_lifted == lifted[..i].has(k) }
-    invariant every k in 0..i {
-      not entries[lifted[k]].is_pinned and every j in 0..k { lifted[j] != lifted[k] }
-    }
-
-    if entries[index].is_pinned { panic("the plan moves a pinned item") }
-    if board.placed[index].is_lifted { panic("the plan moves an item twice") }
-    board.lift(index)
-  }
-
-  for i, index in lifted {
-    invariant every k, placed in board.placed { placed.is_lifted == lifted[i..].has(k) }
-
-    // The entries that have been put down are in their new places, and no other has changed.
-    invariant every k, was in old entries { lifted[..i].has(k) or entries[k] == was }
-    invariant every j in 0..i {
-      entries[lifted[j]] == Entry { ..(old entries)[lifted[j]], place: moves[j].to }
-    }
-
-    check(board, entries, entries[index].item, moves[i].to)
-    board.put_down(index, moves[i].to)
-    entries[index].place = moves[i].to
-  }
-}
-
-fn check(board: Board, entries: [Entry], item: Item, place: Place) {
-  proved require entries == board.entries
-  claim board.is_clear(item, place)
-
-  if board.obstacle(entries, item, place) is some(obstacle) {
-    panic("the plan has a bad place for item {item.id}: {obstacle}")
-  }
-}
-
-// This is for before the moves are made.
-fn Bag.check_none_replaces_a_twin(self, arrangement: Arrangement, moves: [Move]) {
-  proved require describes(moves, arrangement, @entries)
-  claim none_replaces_a_twin(moves, @entries)
-
-  for i, move in moves {
-    if is_on_a_twin(@board, @entries, @entries[arrangement.moves[i].0].item, move.to) {
-      panic("the search moved item {move.id} to where its twin lay")
-    }
-  }
-}
-
-// This is for after they're made.
-fn Bag.check_none_could_go_back(self, arrangement: Arrangement, moves: [Move]) {
-  proved require moves.size == arrangement.moves.size
-    and every i, move in moves { @entries.get(arrangement.moves[i].0)?.item.id == move.id }
-
-  claim none_could_go_back(moves, @layout, @entries)
-
-  for i, move in moves {
-    if @obstacle(@entries[arrangement.moves[i].0].item, move.from) is none {
-      panic("the search moved item {move.id}, which could have stayed")
-    }
-  }
-}
-
-// It steps back once for each earlier entry that has been removed since this one came in.
-fn Bag.find(self, id: Int) -> Size? {
-  first = try @first_indexes.get(id)
-  @entries.first_items(first + 1).find_last_where(entry => entry.item.id == id)
-}
-
-fn Bag.index(self, id: Int) -> Size { @find(id) else fail ItemError.not_in_bag(id) }
-
-fn Bag.unpinned_index(self, id: Int) -> Size {
-  index = @index(id)
-  if @entries[index].is_pinned { fail ItemError.is_pinned(id) }
-  index
 }

@@ -1,9 +1,9 @@
 // Rules about several calls in a row. Nothing runs these, and they're proved for every bag.
 
 import ./backpack { Bag }
+import ./bag/undo { Pickup, UndoRefusal, is_true_of_undo }
 import ./limits { Limits, RepackLimits }
 import ./rules { Entry, Item, Plan, Undo, is_carried_out, is_packed }
-import ./undo { Pickup, UndoRefusal, is_true_of_undo }
 
 pub fn undo_reverses_add(take bag: Bag, item: Item, limits: Limits) -> Bool {
   claim succeeds and result
