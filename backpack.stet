@@ -70,9 +70,7 @@ pub type Bag {
 }
   claim is_packed(@layout, @entries) and have_distinct_ids(@entries)
   claim @board.layout == @layout and @board.entries == @entries and @board.is_at_rest()
-  claim every i, entry in @entries {
-    @first_indexes.get(entry.item.id) is some(first) and i <= first
-  }
+  claim are_indexed(@entries, @first_indexes)
   claim if @last_pickup is some(pickup) { pickup.knows_its_item(@entries) }
   claim every pub method { @layout == old @layout }
   claim every pub method except [add, repack, undo] {
@@ -239,9 +237,7 @@ pub fn Bag.undo(edit self) -> Undo fails UndoRefusal {
 
   pickup = @last_pickup else fail :nothing_to_undo
   leaving = pickup.check_undo(@board, @entries)
-  @board.remove(leaving)
-  item = @entries.remove(leaving).item
-  @first_indexes.swap_remove(item.id)
+  item = drop_entry(edit @board, edit @entries, edit @first_indexes, leaving)
   moves = move_back(edit @board, edit @entries, pickup)
   @last_pickup = none
   proof @board.is_packed_at_rest()
@@ -258,10 +254,8 @@ pub fn Bag.put(edit self, take item: Item, place: Place) fails ItemError | Obsta
 
   if @find(item.id) is not none { fail ItemError.already_in_bag(item.id) }
   if @obstacle(item, place) is some(obstacle) { fail obstacle }
-  @board.push(item, @board.piece_for(item), place)
-  @first_indexes[item.id] = @entries.size
-  @entries.push(Entry { item, place })
-  proof @board.is_packed_at_rest()
+  piece = @board.piece_for(item)
+  push_entry(edit @board, edit @entries, edit @first_indexes, item, piece, place)
 }
 
 // Moves or turns one item. The new place may overlap the old one.
@@ -302,10 +296,7 @@ pub fn Bag.remove(edit self, id: Int) -> Item fails ItemError {
 
   index = @unpinned_index(id)
   if edit @last_pickup is some(pickup) { pickup.note_removal(@entries[index].item) }
-  @board.remove(index)
-  @first_indexes.swap_remove(id)
-  proof @board.is_packed_at_rest()
-  @entries.remove(index).item
+  drop_entry(edit @board, edit @entries, edit @first_indexes, index)
 }
 
 // Nothing can move or remove a pinned item until it's unpinned.

@@ -2,6 +2,12 @@
 
 part of backpack
 
+spec fn are_indexed(entries: [Entry], first_indexes: Map<Int, Size>) -> Bool {
+  every i, entry in entries {
+    first_indexes.get(entry.item.id) is some(first) and i <= first
+  }
+}
+
 // It steps back once for each earlier entry that has been removed since this one came in.
 fn Bag.find(self, id: Int) -> Size? {
   first = try @first_indexes.get(id)
@@ -14,6 +20,41 @@ fn Bag.unpinned_index(self, id: Int) -> Size {
   index = @index(id)
   if @entries[index].is_pinned { fail ItemError.is_pinned(id) }
   index
+}
+
+// Only this and `drop_entry` change which items a bag has. They take its fields and not the bag,
+// since a pickup or an undo calls them while the bag's claim about its last pickup doesn't hold.
+inline fn push_entry(
+  edit board: Board,
+  edit entries: List<Entry>,
+  edit first_indexes: Map<Int, Size>,
+  take item: Item,
+  take piece: Piece,
+  place: Place,
+) {
+  proved require board.entries == entries and board.is_at_rest()
+  proved require board.is_piece(piece, item) and board.is_clear(item, place)
+  proved require not has_id(entries, item.id)
+
+  board.push(item, piece, place)
+  first_indexes[item.id] = entries.size
+  entries.push(Entry { item, place })
+  proof board.is_packed_at_rest()
+}
+
+inline fn drop_entry(
+  edit board: Board,
+  edit entries: List<Entry>,
+  edit first_indexes: Map<Int, Size>,
+  index: Size,
+) -> Item {
+  proved require board.entries == entries and board.is_at_rest()
+  proved require index < entries.size and not entries[index].is_pinned
+
+  board.remove(index)
+  proof board.is_packed_at_rest()
+  first_indexes.swap_remove(entries[index].item.id)
+  entries.remove(index).item
 }
 
 spec fn Bag.remembers(self, plan: Plan, item: Item, before: [Entry]) -> Bool {
@@ -36,8 +77,5 @@ inline fn Bag.carry_out(
   remember(edit @last_pickup, item, @entries, lifted)
   make_way(edit @board, edit @entries, lifted, plan.moves)
   check_is_clear(@board, @entries, item, plan.place)
-  @board.push(item, piece, plan.place)
-  @first_indexes[item.id] = @entries.size
-  @entries.push(Entry { item, place: plan.place })
-  proof @board.is_packed_at_rest()
+  push_entry(edit @board, edit @entries, edit @first_indexes, item, piece, plan.place)
 }
