@@ -139,9 +139,7 @@ pub fn Bag.plan(self, item: Item, limits: Limits = Limits {}) -> Plan fails Item
   claim if goes_straight_in(@layout, @entries, item) { succeeds and result.moves.is_empty() }
   claim (fails ItemError(_)) == has_id(@entries, item.id)
   claim never fails Refusal(:no_arrangement)
-  claim if fails Refusal(reason) {
-    is_true_reason(reason, @layout, @entries, item) and @count_agrees(reason, item)
-  }
+  claim if fails Refusal(reason) { @may_refuse(item, reason) }
 
   piece = @board.piece_for(item)
   @plan_for(@board.form_of(piece), @arrange(item, piece, limits))
@@ -159,9 +157,7 @@ pub fn Bag.add(edit self, take item: Item, limits: Limits = Limits {}) -> Plan
 
   claim (fails ItemError(_)) == has_id(old @entries, old item.id)
   claim never fails Refusal(:no_arrangement)
-  claim if fails Refusal(reason) {
-    is_true_reason(reason, @layout, @entries, old item) and @count_agrees(reason, old item)
-  }
+  claim if fails Refusal(reason) { @may_refuse(old item, reason) }
 
   claim if (old self).plan(old item, limits) returns planned { succeeds and result == planned }
 
@@ -177,9 +173,7 @@ pub fn Bag.plan_repack(self, item: Item, limits: RepackLimits = RepackLimits {})
     fails ItemError | Refusal {
   claim (fails ItemError(_)) == has_id(@entries, item.id)
   claim never fails Refusal(:too_scattered)
-  claim if fails Refusal(reason) {
-    is_true_reason(reason, @layout, @entries, item) and @count_agrees(reason, item)
-  }
+  claim if fails Refusal(reason) { @may_refuse(item, reason) }
 
   claim if @plan(item, limits.for_two_moves()) returns planned { succeeds and result == planned }
   claim if @plan(item, limits.for_two_moves()) fails Refusal(reason) {
@@ -203,9 +197,7 @@ pub fn Bag.repack(edit self, take item: Item, limits: RepackLimits = RepackLimit
 
   claim (fails ItemError(_)) == has_id(old @entries, old item.id)
   claim never fails Refusal(:too_scattered)
-  claim if fails Refusal(reason) {
-    is_true_reason(reason, @layout, @entries, old item) and @count_agrees(reason, old item)
-  }
+  claim if fails Refusal(reason) { @may_refuse(old item, reason) }
 
   claim if (old self).plan_repack(old item, limits) returns planned {
     succeeds and result == planned

@@ -2,6 +2,11 @@
 
 part of backpack
 
+// The reason is true, and is one that counting the cells allows.
+spec fn Bag.may_refuse(self, item: Item, reason: Refusal) -> Bool {
+  is_true_reason(reason, @layout, @entries, item) and @count_agrees(reason, item)
+}
+
 spec fn Bag.count_agrees(self, reason: Refusal, item: Item) -> Bool {
   opaque
 
@@ -16,11 +21,6 @@ spec fn Bag.count_agrees(self, reason: Refusal, item: Item) -> Bool {
 fn Bag.arrange(self, item: Item, piece: Piece, limits: Limits) -> Arrangement {
   proved require @board.is_piece(piece, item)
   claim if goes_straight_in(@layout, @entries, item) { succeeds and result.moves.is_empty() }
-  claim (fails ItemError(_)) == has_id(@entries, item.id)
-  claim never fails Refusal(:no_arrangement)
-  claim if fails Refusal(reason) {
-    is_true_reason(reason, @layout, @entries, item) and @count_agrees(reason, item)
-  }
 
   if @find(item.id) is not none { fail ItemError.already_in_bag(item.id) }
   form = @board.form_of(piece)
@@ -30,11 +30,6 @@ fn Bag.arrange(self, item: Item, piece: Piece, limits: Limits) -> Arrangement {
 
 fn Bag.arrange_freely(self, item: Item, piece: Piece, limits: RepackLimits) -> Arrangement {
   proved require @board.is_piece(piece, item)
-  claim (fails ItemError(_)) == has_id(@entries, item.id)
-  claim never fails Refusal(:too_scattered)
-  claim if fails Refusal(reason) {
-    is_true_reason(reason, @layout, @entries, item) and @count_agrees(reason, item)
-  }
 
   @arrange(item, piece, limits.for_two_moves()) catch Refusal(:too_scattered | :out_of_steps) {
     new = Newcomer { form: @board.form_of(piece), zone: piece.zone }
