@@ -45,7 +45,7 @@ fn compare(edit rng: Rng, bag: Bag, item: Item) -> Text? {
     none
   }
 
-  steps = attempts.meter.spent
+  steps = attempts.meter.spent()
 
   var ending: Text? = none
   for max_steps in [

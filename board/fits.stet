@@ -195,8 +195,8 @@ pub fn Board.is_one_block(self) -> Bool { @owners.size <= block_size }
 // Visits each spot where a form lies on cells that are both in the room and allowed, by rotation
 // and then in reading order. It may leave out spots that don't reach into any of the stretches,
 // which have to be in order. Returns how many corners it found, which includes those that it turned
-// down. It stops if `visit` returns false, or once it has found more than `most_corners`, if that's
-// given.
+// down. It stops if `visit` returns false, or once it has found more than `most_corners`. By
+// default that's more than any bag has, which is quicker to test than an optional.
 pub simd fn Board.each_fit(
   self,
   form: Form,
@@ -204,7 +204,7 @@ pub simd fn Board.each_fit(
   allowed: Mask,
   stretches: [Stretch],
   visit: fn(Spot) -> Bool,
-  most_corners: Size? = none,
+  most_corners: Size = Size.largest(),
 ) -> Size {
   var goes_on = true, corners = 0
   for index, stamp in form.stamps() {
@@ -220,7 +220,7 @@ pub simd fn Board.each_fit(
           goes_on
         })
 
-        if not goes_on or (most_corners is some(most) and corners > most) { return corners }
+        if not goes_on or corners > most_corners { return corners }
         block += block_size
       }
     }

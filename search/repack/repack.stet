@@ -98,7 +98,7 @@ pub fn search_further(board: Board, new: Newcomer, max_steps: Size) -> Arrangeme
 fn Repack.job_for_any_plan(self) -> Job {
   // Most repacks end with the head start or the first shove.
   if @backtracker is none {
-    if not @clashes.has_ended() and @meter.spent < head_start_steps { return :clash_head_start }
+    if not @clashes.has_ended() and @meter.spent() < head_start_steps { return :clash_head_start }
     return if @shover.has_started() { :prepare_backtracking } else { :shove }
   }
 
@@ -124,7 +124,7 @@ fn Repack.job_for_a_better_plan(self, moves: Size) -> Job? {
 }
 
 // The trio search gets half of all the steps, until it ends.
-fn Repack.is_trio_due(self) -> Bool { not @trio.has_ended() and 2 * @shares.trio < @meter.spent }
+fn Repack.is_trio_due(self) -> Bool { not @trio.has_ended() and 2 * @shares.trio < @meter.spent() }
 
 fn Repack.find_any(edit self) -> List<Spot>? fails OutOfSteps {
   claim if succeeds and result is none { is_hopeless(old @cargo) }
@@ -141,9 +141,9 @@ fn Repack.find_any(edit self) -> List<Spot>? fails OutOfSteps {
 fn Repack.improve(edit self, edit best: Arrangement) fails OutOfSteps {
   while @job_for_a_better_plan(best.moves.size) is some(job) {
     :layout(spots) = @run(job) else continue
-    before = @meter.spent
+    before = @meter.spent()
     found = drop_needless_moves(@cargo, spots, edit @meter)
-    @shares.improving += @meter.spent - before
+    @shares.improving += @meter.spent() - before
     if found.moves.size < best.moves.size { best = found }
   }
 }
@@ -152,7 +152,7 @@ inline fn Repack.run(edit self, job: Job) -> Finding fails OutOfSteps {
   claim @cargo == old @cargo
   claim if succeeds and result is :no_way { is_hopeless(@cargo) }
 
-  before = @meter.spent
+  before = @meter.spent()
   finding: Finding = match job {
     :clash_head_start | :clash => if @clashes.advance(edit @meter) { :no_way } else { :nothing_yet }
     :shove => finding_of(@shover.attempt(edit @meter))
@@ -172,7 +172,7 @@ inline fn Repack.run(edit self, job: Job) -> Finding fails OutOfSteps {
     }
   }
 
-  @shares.add(job, @meter.spent - before)
+  @shares.add(job, @meter.spent() - before)
   finding
 }
 

@@ -68,10 +68,10 @@ test "trying each item alone costs what's forecast" {
         for_openers += forecast.most_for_opener(profile_at(groups, index))
       }
 
-      expect attempts.meter.spent <= worst <= for_openers + forecast.most_for_singles(index + 1)
+      expect attempts.meter.spent() <= worst <= for_openers + forecast.most_for_singles(index + 1)
     }
 
-    expect forecast.least_for_singles() <= attempts.meter.spent
+    expect forecast.least_for_singles() <= attempts.meter.spent()
   }
 }
 
@@ -101,7 +101,7 @@ fn plain_rows(scene: Scene, survey: Survey) -> List<Row> {
       row.worst += worst_case(scene, new, placed, not (a_opens or b_opens))
       var attempts = Attempts(board, scene.newcomer(), no_limit)
       _ = attempts.move_two(a, a_opens, b, b_opens)
-      row.actual += attempts.meter.spent
+      row.actual += attempts.meter.spent()
     }
   }
 

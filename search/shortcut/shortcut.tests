@@ -14,7 +14,7 @@ fn expect_foreseen(scene: Scene) -> Text {
     var attempts = Attempts(scene.board, scene.newcomer(), no_limit)
     found = walk_through(edit attempts, max_moves)
     expected = found.map(arrangement => Verdict.found(arrangement)) else :no_way
-    steps = attempts.meter.spent
+    steps = attempts.meter.spent()
     for max_steps in [max(steps - 1, 0), steps, 2 * steps, no_limit] {
       limits = Limits { max_moves, max_steps }
       verdict: Verdict? = shortcut(scene.board, scene.newcomer(), limits) catch _ { none }
@@ -201,7 +201,7 @@ test "the walk takes over before the shortcut's own attempts use up much of the 
   var attempts = Attempts(scene.board, scene.newcomer(), no_limit)
   expect walk_through(edit attempts, 2) is none
 
-  limits = Limits { max_steps: attempts.meter.spent }
+  limits = Limits { max_steps: attempts.meter.spent() }
   expect shortcut(scene.board, scene.newcomer(), limits) == :unsure
   expect bag.plan(item, limits) fails :too_scattered
   expect bag.plan(item, Limits { max_steps: limits.max_steps - 1 }) fails :out_of_steps
