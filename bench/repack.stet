@@ -3,10 +3,11 @@
 
 import backpack { Bag, Item, Refusal, RepackLimits, Shape }
 import random
-import ./crowds {
+import ./common/crowds {
   each_disturbed_bag, each_stuck_pickup, half_full, limits_from, loot, pocketed, small_things,
   tetrominoes,
 }
+import ./common/timing { best_time }
 
 type Tally {
   limits: RepackLimits,
@@ -15,17 +16,12 @@ type Tally {
   gave_up: Int = 0,
 }
 
-// The machine may be busy, so this takes the best of three tries.
 fn Tally.measure(edit self, bag: Bag, item: Item) {
-  var best = 1h
-  for _ in 0..3 {
-    var scratch = copy bag
-    start = Clock.monotonic()
+  time = best_time(bag, 3, (edit scratch) => {
     _ = scratch.repack(item, @limits) catch _ {}
-    best = min(best, Clock.monotonic() - start)
-  }
+  })
 
-  @times.push(best)
+  @times.push(time)
   @moves.push(bag.plan_repack(item, @limits).moves.size) catch refusal {
     @gave_up += Int(refusal is Refusal(:out_of_steps))
   }

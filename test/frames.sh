@@ -2,5 +2,5 @@
 # Times mean little without optimization, so this builds its own program.
 set -e
 mkdir -p tmp
-stet build bench/frames.stet -o tmp/frames
+stet build bench/checks/frames.stet -o tmp/frames
 tmp/frames

@@ -2,5 +2,5 @@
 # Times mean little without optimization, so this builds its own program.
 set -e
 mkdir -p tmp
-stet build bench/large.stet -o tmp/large
+stet build bench/checks/large.stet -o tmp/large
 tmp/large

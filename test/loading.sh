@@ -2,5 +2,5 @@
 # Times mean little without optimization, so this builds its own program.
 set -e
 mkdir -p tmp
-stet build bench/loading.stet -o tmp/loading
+stet build bench/checks/loading.stet -o tmp/loading
 tmp/loading

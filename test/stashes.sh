@@ -2,5 +2,5 @@
 # Times mean little without optimization, so this builds its own program.
 set -e
 mkdir -p tmp
-stet build bench/stashes.stet -o tmp/stashes
+stet build bench/checks/stashes.stet -o tmp/stashes
 tmp/stashes

@@ -3,7 +3,7 @@
 // one of these tests fails, a change has given games other answers.
 
 import backpack { Bag, Item, Place, Pocket, RepackLimits, Shape }
-import /bench/crowds { Goods, each_stuck_pickup, loot, pocketed, tetrominoes }
+import /bench/common/crowds { Goods, each_stuck_pickup, loot, pocketed, tetrominoes }
 import ./pictures { plain_bag_of, shape }
 import ./repacked { preview }
 

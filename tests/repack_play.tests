@@ -2,7 +2,7 @@
 
 import backpack { Bag, Item, Refusal, RepackLimits, Shape }
 import random { Rng }
-import /bench/crowds { disturb }
+import /bench/common/crowds { disturb }
 import ./model { clashes_with_one, has_arrangement, three_would_do }
 import ./pictures { shape }
 import ./repacked { Answer, checked_repack, preview }

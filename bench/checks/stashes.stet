@@ -6,7 +6,7 @@
 
 import backpack { Bag, Item, Limits, Place, Pocket, Shape }
 import random { Rng }
-import ./frames { best_time, time_limit }
+import /bench/common/timing { pickup_time, pickup_time_limit }
 
 const default_bag_count = 400
 
@@ -90,10 +90,11 @@ fn main() -> u8 {
       item = Item { id: -1, shape, kind: "0" }
 
       // Looking for a plain fit and counting cells aren't part of the search.
-      before_search = best_time(bag, item, Limits { max_steps: 0 }, 1ms)
+      before_search = pickup_time(bag, item, Limits { max_steps: 0 }, 1ms)
       for i, limits in all_limits {
-        limit = time_limit(limits)
-        time = best_time(bag, item, limits, before_search + min(slowest[i], limit)) - before_search
+        limit = pickup_time_limit(limits)
+        time =
+          pickup_time(bag, item, limits, before_search + min(slowest[i], limit)) - before_search
         slowest[i] = max(slowest[i], time)
         if time > limit {
           stalls += 1

@@ -4,8 +4,9 @@
 
 import backpack { Bag, Item, Place, Pocket, Refusal, RepackLimits, Shape }
 import random { Rng }
-import ./crowds { limits_from }
-import ./frames
+import /bench/common/crowds { limits_from }
+import /bench/common/patterns { any_block_or_small_item, any_patterned_bag }
+import /bench/common/timing { best_time }
 
 const side = 64
 const default_bag_count = 300
@@ -76,31 +77,22 @@ fn any_bag(edit rng: Rng, kinds: [Text]) -> Bag {
   bag
 }
 
-// The machine may be busy, so a call that's slower than `enough` gets more tries.
-fn best_time(bag: Bag, item: Item, limits: RepackLimits, enough: Duration) -> (Duration, Text) {
-  var best = 1h, outcome = ""
-  for _ in 0..10 {
-    var scratch = copy bag
-    start = Clock.monotonic()
-    outcome = (if scratch.repack(item, limits).moves.size > 2 {
-      "many moves"
-    } else {
-      "few moves"
-    }) catch refusal {
-      if refusal is Refusal(:full(_)) { "full" } else { "{refusal}" }
-    }
-
-    best = min(best, Clock.monotonic() - start)
-    if best <= enough { break }
+fn repack_outcome(edit bag: Bag, item: Item, limits: RepackLimits) -> Text {
+  plan = bag.repack(item, limits) catch refusal {
+    return if refusal is Refusal(:full(_)) { "full" } else { "{refusal}" }
   }
 
-  (best, outcome)
+  if plan.moves.size > 2 { "many moves" } else { "few moves" }
 }
 
 type Tally { limits: RepackLimits, slowest: Duration = 0ms, outcomes: Map<Text, Int> = Map() }
 
 fn Tally.measure(edit self, name: Str, bag: Bag, item: Item) {
-  (time, outcome) = best_time(bag, item, @limits, min(@slowest, time_limit))
+  var outcome = ""
+  time = best_time(bag, 10, (edit scratch) => {
+    outcome = repack_outcome(edit scratch, item, @limits)
+  }, enough: min(@slowest, time_limit))
+
   @outcomes.increment(outcome)
   @slowest = max(@slowest, time)
   if time > time_limit { Console.print("A repack of {name} took {time}.") }
@@ -120,9 +112,9 @@ fn main() -> u8 {
     }
 
     // These are the slowest for the ordinary pickup that a repack starts with.
-    patterned = frames.any_bag(edit rng)
+    patterned = any_patterned_bag(edit rng)
     for _ in 0..4 {
-      tally.measure("patterned bag {seed}", patterned, frames.any_loot(edit rng))
+      tally.measure("patterned bag {seed}", patterned, any_block_or_small_item(edit rng))
     }
   }
 

@@ -1,16 +1,8 @@
-// Times pickups in crowded bags of many designs, and fails if any takes much longer than its
-// `max_steps` allow. test/frames.sh runs it.
-//
-// Each bag repeats one random patch of items. Whatever makes a search slow in that patch then does
-// so all over the bag, which chance alone would seldom draw.
+// Crowded bags that each repeat one random patch of items. Whatever makes a search slow in that
+// patch then does so all over the bag, which chance alone would seldom draw.
 
-import backpack { Bag, Item, Limits, Place, Pocket, Shape }
+import backpack { Bag, Item, Place, Pocket, Shape }
 import random { Rng }
-
-const default_bag_count = 1500
-
-// With the default steps, this is two frames at 60 Hz, which leaves room for a slower machine.
-pub fn time_limit(limits: Limits) -> Duration { 5ms + 7us * (limits.max_steps / 1000) }
 
 const small_shapes: List<Text> = [
   "#", "##", "#.#", "###", "##/#.", "####", "##/##", "###/.#.", "###/#..", ".##/##.", "##/##/#.",
@@ -42,7 +34,7 @@ fn any_patch(edit rng: Rng) -> Bag {
 }
 
 // In some bags the empty cells are reserved for loot, so that the other items can't use them.
-pub fn any_bag(edit rng: Rng) -> Bag {
+pub fn any_patterned_bag(edit rng: Rng) -> Bag {
   patch = any_patch(edit rng)
   (width, height) = (patch.layout.outline.width, patch.layout.outline.height)
   (columns, rows) = (1 + rng.below(70 / width), 1 + rng.below(70 / height))
@@ -78,52 +70,11 @@ pub fn any_bag(edit rng: Rng) -> Bag {
   bag
 }
 
-// The machine may be busy, so a call that's slower than `enough` gets more tries.
-pub fn best_time(bag: Bag, item: Item, limits: Limits, enough: Duration) -> Duration {
-  var best = 1h
-  for _ in 0..10 {
-    var scratch = copy bag
-    start = Clock.monotonic()
-    _ = scratch.add(item, limits) catch _ {}
-    best = min(best, Clock.monotonic() - start)
-    if best <= enough { break }
-  }
-
-  best
-}
-
-pub fn any_loot(edit rng: Rng) -> Item {
+pub fn any_block_or_small_item(edit rng: Rng) -> Item {
   block = Shape.rectangle(1 + rng.below(8), 1 + rng.below(8))
   Item {
     id: -1,
     shape: if rng.below(3) == 0 { block } else { any_small_shape(edit rng) },
     kind: "loot",
   }
-}
-
-fn count_stalls(bag_count: Int, limits: Limits) -> Int {
-  limit = time_limit(limits)
-  var stalls = 0, slowest = 0ms
-  for seed in 0..bag_count {
-    var rng = random.new(u64(seed))
-    bag = any_bag(edit rng)
-    for _ in 0..4 {
-      time = best_time(bag, any_loot(edit rng), limits, min(slowest, limit))
-      slowest = max(slowest, time)
-      if time > limit {
-        stalls += 1
-        Console.print("A pickup in bag {seed} took {time}.")
-      }
-    }
-  }
-
-  Console.print("{limits.max_steps} steps: {stalls} took over {limit}, and the slowest {slowest}.")
-  stalls
-}
-
-fn main() -> u8 {
-  bag_count = Env.args().first()?.to_int() else default_bag_count
-  stalls =
-    count_stalls(bag_count, Limits {}) + count_stalls(bag_count, Limits { max_steps: 400_000 })
-  if stalls == 0 { 0 } else { 1 }
 }

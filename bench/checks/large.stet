@@ -3,10 +3,11 @@
 
 import backpack { Bag, Item, Place, Pocket, RepackLimits, Shape }
 import random
+import /bench/common/timing { best_time }
 
-// This is one frame at 60 Hz. Each call should take a few milliseconds, and gets seven tries, since
-// the machine may be busy.
+// This is one frame at 60 Hz. Each call should take a few milliseconds.
 const time_limit = 16ms
+const tries = 7
 
 const kinds = List.filled_by(60, kind => "{kind}")
 
@@ -113,19 +114,15 @@ fn stash_passes(width: Int, refusal: Str, moves: Int) -> Bool {
 
 // Returns whether picking up the item ended as expected, and in time.
 fn ends_in_time(name: Str, bag: Bag, item: Item, expected: Str, call: Call) -> Bool {
-  var best = 1h, outcome = ""
-  for _ in 0..7 {
-    var scratch = copy bag
-    start = Clock.monotonic()
+  var outcome = ""
+  best = best_time(bag, tries, (edit scratch) => {
     outcome = {
       plan = if call == :add { scratch.add(item) } else { scratch.repack(item) }
       "moved {plan.moves.size}"
     } catch refusal {
       "{refusal}"
     }
-
-    best = min(best, Clock.monotonic() - start)
-  }
+  })
 
   Console.print("{name}, {bag.entries.size} items: {outcome}, in {best}")
   outcome == expected and best <= time_limit
@@ -137,17 +134,10 @@ fn undoes(name: Str, bag: Bag, take shape: Shape, least_moves: Int) -> Bool {
   limits = RepackLimits { max_repack_steps: 1_000_000_000 }
   _ = repacked.repack(Item { id: -1, shape, can_rotate: false }, limits)
 
-  var best = 1h, moved = 0, is_restored = true
-  for _ in 0..7 {
-    var scratch = copy repacked
-    start = Clock.monotonic()
-    moved = scratch.undo().moves.size
-    best = min(best, Clock.monotonic() - start)
-    is_restored = is_restored and scratch.entries == bag.entries
-  }
-
+  best = best_time(repacked, tries, (edit scratch) => { _ = scratch.undo() })
+  moved = repacked.undo().moves.size
   Console.print("{name}, {bag.entries.size} items: moved {moved}, in {best}")
-  is_restored and moved >= least_moves and best <= time_limit
+  repacked.entries == bag.entries and moved >= least_moves and best <= time_limit
 }
 
 fn main() -> u8 {
