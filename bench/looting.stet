@@ -4,10 +4,7 @@
 
 import backpack { Bag, Item, Limits, Obstacle, Place, Plan, Pocket, Refusal, Rotation, Shape }
 import random { Rng }
-
-const tetrominoes: List<Text> = [
-  "####", "##/##", "###/.#.", "###/#..", "###/..#", ".##/##.", "##./.##",
-]
+import ./common/shapes { shape, tetrominoes }
 
 const odd_shapes: List<Text> = [
   "#", "##", "#./.#", "###", "##/#.", "#####", "#.#/###", ".#./###/.#.", "###/.#./.#.", "##/##/#.",
@@ -164,7 +161,7 @@ fn Game.drop_any(edit self, edit bag: Bag) {
 
 fn main() {
   runs = Env.args().first()?.to_int() else 1
-  shapes = (tetrominoes + odd_shapes).map(picture => Shape.parse(picture.replace("/", "\n")))
+  shapes = (tetrominoes + odd_shapes).map(picture => shape(picture))
   var game = Game { rng: random.new(1), shapes }
   for (width, height, count) in bags {
     if Env.args().get(1) is some(size) and size != "{width}x{height}" { continue }

@@ -2,17 +2,14 @@
 
 import backpack { Bag, Item, Refusal, Shape }
 import random { Rng }
-
-const tetrominoes: List<Text> = [
-  "####", "##\n##", "###\n.#.", "###\n#..", "###\n..#", ".##\n##.", "##.\n.##",
-]
+import ./common/shapes { shape, tetrominoes }
 
 const odd_shapes: List<Text> = [
-  "#", "##", "##\n#.", "#.#\n###", ".#.\n###\n.#.", "#####\n##...", "###\n###\n###",
+  "#", "##", "##/#.", "#.#/###", ".#./###/.#.", "#####/##...", "###/###/###",
 ]
 
 fn any_item(edit rng: Rng, id: Int, pictures: [Text]) -> Item {
-  Item { id, shape: Shape.parse(pictures[rng.below(pictures.size)]) }
+  Item { id, shape: shape(pictures[rng.below(pictures.size)]) }
 }
 
 // Drops items at random until several in a row find no place, and pins one in ten.

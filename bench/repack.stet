@@ -5,7 +5,7 @@ import backpack { Bag, Item, Refusal, RepackLimits, Shape }
 import random
 import ./common/crowds {
   each_disturbed_bag, each_stuck_pickup, half_full, limits_from, loot, pocketed, small_things,
-  tetrominoes,
+  tetromino_goods,
 }
 import ./common/timing { best_time }
 
@@ -58,8 +58,8 @@ fn main() {
     ("12x12 loot", pocketed(12, 12, 2, 12), loot, 100),
     ("24x24 loot", pocketed(24, 24, 2, 12), loot, 10),
     ("64x64 loot", pocketed(64, 64, 2, 12), loot, 1),
-    ("10x6 tetrominoes", Bag(Shape.rectangle(10, 6)), tetrominoes, 20),
-    ("16x16 tetrominoes", Bag(Shape.rectangle(16, 16)), tetrominoes, 5),
+    ("10x6 tetrominoes", Bag(Shape.rectangle(10, 6)), tetromino_goods, 20),
+    ("16x16 tetrominoes", Bag(Shape.rectangle(16, 16)), tetromino_goods, 5),
   ] {
     var tally = Tally { limits }
     each_stuck_pickup(bag, goods, runs, (crowded, item) => tally.measure(crowded, item))

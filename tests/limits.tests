@@ -1,23 +1,15 @@
 // Loots random bags, and compares each plan, and the exact number of steps that it needs, with the
 // plain search's.
 
-import backpack { Bag, Item, Limits, Place, Plan, Pocket, Refusal, Shape }
+import backpack { Bag, Item, Limits, Plan, Refusal }
 import random { Rng }
-import ./pictures { shape }
-import ./samples { any_empty_bag, any_item, any_shape, no_limit }
+import ./samples { Mix, any_empty_bag, any_loot, drop_any, no_limit }
 import ./steps { plain_search }
 
 const common_shapes: List<Text> = [
   "#", "##", "###", "##/#.", "####", "##/##", "###/.#.", "###/#..", ".##/##.", "#.#/###",
   "##/##/#.", "###/###", "###/#.#/###", "#####/##...", "####/####/####",
 ]
-
-// A game's shapes come up again and again, while random ones are often in several parts.
-fn any_loot(edit rng: Rng, id: Int, percent_random: Int) -> Item {
-  item = any_item(edit rng, id, 4)
-  if rng.below(100) < percent_random { return item }
-  Item { ..item, shape: shape(common_shapes[rng.below(common_shapes.size)]) }
-}
 
 fn answer(bag: Bag, item: Item, limits: Limits) -> (Plan?, Refusal?) {
   (bag.plan(item, limits), none) catch Refusal(refusal) { (none, refusal) }
@@ -46,16 +38,14 @@ fn compare(edit rng: Rng, bag: Bag, item: Item) -> Int? {
 fn loot(seed: u64, width: Int, height: Int, rounds: Int) -> Set<Int?> {
   var rng = random.new(seed), outcomes = Set<Int?>()
   var bag = any_empty_bag(edit rng, width, height)
-  percent_random = [0, 10, 100][rng.below(3)]
+  mix = Mix { common: common_shapes, random: [0, 10, 100][rng.below(3)], out_of: 100 }
   filling = width * height / 2
   for id in 0..filling + rounds {
-    item = any_loot(edit rng, id, percent_random)
+    item = any_loot(edit rng, id, mix)
     if id >= filling { outcomes.add(compare(edit rng, bag, item)) }
     _ = bag.add(item, Limits { max_moves: if id < filling { 0 } else { 2 } }) catch _ {
       if id < filling and rng.below(4) > 0 { continue }
-      dropped = (rng.choice(bag.entries) else continue).item.id
-      bag.set_pinned(dropped, false)
-      _ = bag.remove(dropped)
+      drop_any(edit rng, edit bag)
       continue
     }
 

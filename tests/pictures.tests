@@ -2,11 +2,9 @@
 // a capital is a pinned one. A dot is an empty cell, and a space isn't part of the bag.
 
 import backpack { Bag, Item, Place, Pocket, Shape }
+import /bench/common/shapes { shape }
 
 pub fn id(letter: u8) -> Int { Int(letter) }
-
-// Rows may be separated by slashes.
-pub fn shape(picture: Str) -> Shape { Shape.parse(picture.replace("/", "\n")) }
 
 pub fn item(letter: u8, picture: Str) -> Item {
   Item { id: id(letter), shape: shape(picture), kind: kind(letter) }
@@ -26,7 +24,7 @@ pub fn pocket(kind: Str, picture: Str, x: Int, y: Int) -> Pocket {
 
 // An item's kind is its letter.
 pub fn bag_of(picture: Str, pockets: [Pocket] = []) -> Bag {
-  var bag = Bag(shape_where(picture, mark => mark != ' '), pockets)
+  var bag = Bag(shape_of_marks(picture, mark => mark != ' '), pockets)
   for letter in letters_in(picture) {
     bag.put(Item { ..item_in(picture, letter), kind: kind(letter) }, place_in(picture, letter))
     bag.set_pinned(id(letter), letter is 'A'..='Z')
@@ -38,7 +36,7 @@ pub fn bag_of(picture: Str, pockets: [Pocket] = []) -> Bag {
 // Here the items are plain goods, and none is pinned. They come in alphabetically, small letters
 // first. Those in `upright` can't turn.
 pub fn plain_bag_of(picture: Str, upright: Str = "") -> Bag {
-  var bag = Bag(shape_where(picture, mark => mark != ' '))
+  var bag = Bag(shape_of_marks(picture, mark => mark != ' '))
   for letter in letters_in(picture).sorted_by(letter => (letter < 'a', letter)) {
     can_rotate = not upright.has(letter)
     bag.put(Item { ..item_in(picture, letter), can_rotate }, place_in(picture, letter))
@@ -52,7 +50,7 @@ fn letters_in(picture: Str) -> List<u8> {
 }
 
 fn item_in(picture: Str, letter: u8) -> Item {
-  Item { id: id(letter), shape: shape_where(picture, mark => mark == letter) }
+  Item { id: id(letter), shape: shape_of_marks(picture, mark => mark == letter) }
 }
 
 fn place_in(picture: Str, letter: u8) -> Place {
@@ -62,7 +60,7 @@ fn place_in(picture: Str, letter: u8) -> Place {
   Place { x, y }
 }
 
-fn shape_where(picture: Str, is_cell: fn(u8) -> Bool) -> Shape {
+fn shape_of_marks(picture: Str, is_cell: fn(u8) -> Bool) -> Shape {
   var marks = ""
   for mark in picture.bytes {
     marks.push(if mark == '/' { '/' } else if is_cell(mark) { '#' } else { '.' })

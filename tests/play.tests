@@ -3,7 +3,7 @@
 import backpack { Bag, Entry, Item }
 import random
 import ./model { fewest_moves, is_sound, plain_refusal }
-import ./samples { any_empty_bag, any_item }
+import ./samples { any_empty_bag, any_item, drop_any }
 
 // Returns the number of moves, or the refusal's text.
 fn add_and_compare(edit bag: Bag, item: Item) -> Text {
@@ -40,11 +40,7 @@ fn play(seed: u64, width: Int, height: Int, rounds: Int, edit outcomes: Map<Text
     }
 
     outcomes.increment(add_and_compare(edit bag, item))
-    if rng.below(5) == 0 and rng.choice(bag.entries) is some(entry) {
-      dropped = entry.item.id
-      bag.set_pinned(dropped, false)
-      _ = bag.remove(dropped)
-    }
+    if rng.below(5) == 0 { drop_any(edit rng, edit bag) }
   }
 }
 

@@ -3,21 +3,25 @@
 import backpack { Bag, Item, Limits, Place, Pocket, Refusal, Shape }
 import random { Rng }
 import ./model { can_repack, plain_fits, plain_refusal }
-import ./samples { any_shape }
+import ./samples { any_kind, any_shape, any_upright_place }
 
 // The bags to draw. An item's box is at most `longest` cells each way.
 data Sample { width: Int, height: Int, kind_count: Int, longest: Int }
 
-fn any_goods(edit rng: Rng, id: Int, sample: Sample, longest: Int) -> Item {
+fn any_item_within(edit rng: Rng, id: Int, sample: Sample, longest: Int) -> Item {
   width = 1 + rng.below(min(longest, sample.width))
   height = 1 + rng.below(min(longest, sample.height))
-  Item { id, shape: any_shape(edit rng, width, height, 70), kind: "{rng.below(sample.kind_count)}" }
+  Item {
+    id,
+    shape: any_shape(edit rng, width, height, 70),
+    kind: any_kind(edit rng, sample.kind_count),
+  }
 }
 
-fn any_pocket(edit rng: Rng, sample: Sample) -> Pocket {
+fn any_shared_pocket(edit rng: Rng, sample: Sample) -> Pocket {
   width = 1 + rng.below(sample.width.ceil_div(2))
   height = 1 + rng.below(sample.height.ceil_div(2))
-  place = Place { x: rng.below(sample.width), y: rng.below(sample.height) }
+  place = any_upright_place(edit rng, sample.width, sample.height)
   percent = 10 + rng.below(70)
   var kinds = List<Text>()
   for kind in 0..sample.kind_count {
@@ -29,11 +33,12 @@ fn any_pocket(edit rng: Rng, sample: Sample) -> Pocket {
 
 // Items are dropped wherever they fit, so many of them lie outside their own pockets.
 fn crowded_bag(edit rng: Rng, sample: Sample) -> Bag {
-  pockets = List.filled_by(2 + rng.below(sample.kind_count), _ => any_pocket(edit rng, sample))
+  pockets =
+    List.filled_by(2 + rng.below(sample.kind_count), _ => any_shared_pocket(edit rng, sample))
   var bag = Bag(Shape.rectangle(sample.width, sample.height), pockets), misses = 0
   patience = 1 + rng.below(4)
   while misses < patience {
-    item = any_goods(edit rng, bag.entries.size, sample, sample.longest)
+    item = any_item_within(edit rng, bag.entries.size, sample, sample.longest)
     place = rng.choice(bag.fits(item)) else {
       misses += 1
       continue
@@ -70,7 +75,7 @@ test "the reason is the one that counting cells gives, whatever the limits" {
   for _ in 0..bag_count {
     bag = crowded_bag(edit rng, sample)
     for _ in 0..4 {
-      item = any_goods(edit rng, -1, sample, sample.longest + 2)
+      item = any_item_within(edit rng, -1, sample, sample.longest + 2)
       if not plain_fits(bag, item).is_empty() { continue }
       expected = plain_refusal(bag, item)
       seen.push_unique(expected)
@@ -132,7 +137,7 @@ test "a reason never sends the player to tidy in vain, or hides a way to make ro
   var rng = random.new(1), seen = List<Refusal>()
   for _ in 0..1000 {
     bag = crowded_bag(edit rng, sample)
-    item = any_goods(edit rng, -1, sample, sample.longest)
+    item = any_item_within(edit rng, -1, sample, sample.longest)
     loose = bag.entries.filter(entry => not entry.is_pinned).map(entry => entry.item)
     tidying_helps = can_repack(bag, [item] + loose)
     unpinning_helps = can_repack(bag, [item] + bag.entries.map(entry => entry.item))

@@ -1,8 +1,9 @@
 // Repacks bags that are drawn as pictures.
 
 import backpack { Bag, Item, Limits, Move, Place, Plan, Pocket, Refusal, RepackLimits, Shape }
+import /bench/common/shapes { shape }
 import ./model { cells_of }
-import ./pictures { bag_of, drawn, id, item, plain_bag_of, pocket, shape }
+import ./pictures { bag_of, drawn, id, item, plain_bag_of, pocket }
 import ./repacked { checked_repack }
 
 const checkers = "a.b./.c.d/e.f./.g.h"

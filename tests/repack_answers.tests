@@ -3,8 +3,9 @@
 // one of these tests fails, a change has given games other answers.
 
 import backpack { Bag, Item, Place, Pocket, RepackLimits, Shape }
-import /bench/common/crowds { Goods, each_stuck_pickup, loot, pocketed, tetrominoes }
-import ./pictures { plain_bag_of, shape }
+import /bench/common/crowds { Goods, each_stuck_pickup, loot, pocketed, tetromino_goods }
+import /bench/common/shapes { shape }
+import ./pictures { plain_bag_of }
 import ./repacked { preview }
 
 // Returns the lowest `max_repack_steps` that gives the same answer as the default.
@@ -41,7 +42,7 @@ test "repacks of loot give the same plans after the same steps" {
 
 test "so do those in a tight bag" {
   set_time_limit(120s)
-  expect answers_in(Bag(Shape.rectangle(6, 6)), tetrominoes, 4) == (2434464215, 3104032)
+  expect answers_in(Bag(Shape.rectangle(6, 6)), tetromino_goods, 4) == (2434464215, 3104032)
 }
 
 test "backtracking rules out any way after the same steps" {

@@ -3,14 +3,14 @@
 import backpack { Item, Shape }
 import random
 import /bench/common/crowds {
-  each_disturbed_bag, each_stuck_pickup, half_full, loot, pocketed, small_things, tetrominoes,
+  each_disturbed_bag, each_stuck_pickup, half_full, loot, pocketed, small_things, tetromino_goods,
 }
 import ./model { cells_of }
 import ./repacked { checked_repack, preview }
 
 test "a large item always goes in a half-full bag, for at most five moves on average" {
   set_time_limit(120s)
-  goods = each(small_things, tetrominoes)
+  goods = each(small_things, tetromino_goods)
   var rng = random.new(1), moves = List<Int>()
   for i in 0..400 {
     var bag = half_full(edit rng, 10, goods)

@@ -4,25 +4,18 @@ import backpack { Bag, Item, Refusal, RepackLimits, Shape }
 import random { Rng }
 import /bench/common/crowds { disturb }
 import ./model { clashes_with_one, has_arrangement, three_would_do }
-import ./pictures { shape }
 import ./repacked { Answer, checked_repack, preview }
-import ./samples { any_empty_bag, any_item, any_shape, no_limit }
-
-const common_shapes: List<Text> = ["#", "##", "#/#", "##/#.", "##/##", "###/.#."]
+import ./samples { Mix, any_empty_bag, any_item, any_loot, any_shape, drop_any, no_limit }
 
 // Half have a common shape, so that there are twins, and items that are nearly twins.
-fn any_loot(edit rng: Rng, id: Int) -> Item {
-  item = any_item(edit rng, id, 4)
-  if rng.below(2) == 0 { return item }
-  Item { ..item, shape: shape(common_shapes[rng.below(common_shapes.size)]) }
-}
+const twins = Mix { common: ["#", "##", "#/#", "##/#.", "##/##", "###/.#."], random: 1, out_of: 2 }
 
 // Scatters items about, and pins and drops some. It calls `pick_up` for each that doesn't fit.
 fn play(seed: u64, width: Int, height: Int, rounds: Int, pick_up: fn(edit Bag, Item)) {
   var rng = random.new(seed)
   var bag = any_empty_bag(edit rng, width, height)
   for id in 0..rounds {
-    item = any_loot(edit rng, id)
+    item = any_loot(edit rng, id, twins)
     if rng.choice(bag.fits(item)) is some(place) {
       bag.put(item, place)
       bag.set_pinned(id, rng.below(10) == 0)
@@ -30,11 +23,7 @@ fn play(seed: u64, width: Int, height: Int, rounds: Int, pick_up: fn(edit Bag, I
     }
 
     pick_up(edit bag, item)
-    if rng.below(4) == 0 and rng.choice(bag.entries) is some(entry) {
-      dropped = entry.item.id
-      bag.set_pinned(dropped, false)
-      _ = bag.remove(dropped)
-    }
+    if rng.below(4) == 0 { drop_any(edit rng, edit bag) }
   }
 }
 
@@ -72,7 +61,7 @@ test "so it does in any other small bag" (seed: u64, width: u8, height: u8) {
 // Fills a bag with loot, each at its first place, and pins some. Single cells would make it easy.
 fn tight_bag(edit rng: Rng, width: Int, height: Int) -> Bag {
   var bag = any_empty_bag(edit rng, width, height)
-  loot = List.filled_by(width * height / 2, id => any_loot(edit rng, id))
+  loot = List.filled_by(width * height / 2, id => any_loot(edit rng, id, twins))
   for item in loot.filter(each => each.shape.area > 1) {
     bag.put(item, bag.fits(item).first() else continue)
     bag.set_pinned(item.id, rng.below(10) == 0)

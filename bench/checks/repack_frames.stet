@@ -6,6 +6,7 @@ import backpack { Bag, Item, Place, Pocket, Refusal, RepackLimits, Shape }
 import random { Rng }
 import /bench/common/crowds { limits_from }
 import /bench/common/patterns { any_block_or_small_item, any_patterned_bag }
+import /bench/common/shapes { shape_where }
 import /bench/common/timing { best_time }
 
 const side = 64
@@ -15,47 +16,40 @@ const default_bag_count = 300
 const time_limit = 33ms
 
 // It's a block, a ring, a comb, a few far-flung cells or a random half of its box.
-fn any_shape(edit rng: Rng, longest: Int) -> Shape {
+fn any_awkward_shape(edit rng: Rng, longest: Int) -> Shape {
   (width, height, design) = (1 + rng.below(longest), 1 + rng.below(longest), rng.below(7))
-  var picture = ""
-  for y in 0..height {
-    for x in 0..width {
-      is_cell = match design {
-        0 => x == 0 or y == 0 or x == width - 1 or y == height - 1
-        1 => y == 0 or x % 2 == 0
-        2 => rng.below(width * height) < 3
-        3 => rng.below(2) == 0
-        else => true
-      }
-
-      picture.push(if is_cell or x + y == 0 { '#' } else { '.' })
+  shape_where(width, height, (x, y) => {
+    is_cell = match design {
+      0 => x == 0 or y == 0 or x == width - 1 or y == height - 1
+      1 => y == 0 or x % 2 == 0
+      2 => rng.below(width * height) < 3
+      3 => rng.below(2) == 0
+      else => true
     }
 
-    picture.push('\n')
-  }
-
-  Shape.parse(picture)
+    is_cell or x + y == 0
+  })
 }
 
-fn any_pocket(edit rng: Rng, kinds: [Text], longest: Int) -> Pocket {
+fn any_awkward_pocket(edit rng: Rng, kinds: [Text], longest: Int) -> Pocket {
   percent = [20, 80, 97][rng.below(3)]
   Pocket {
-    shape: any_shape(edit rng, longest),
+    shape: any_awkward_shape(edit rng, longest),
     place: Place { x: rng.below(side), y: rng.below(side) },
     kinds: kinds.filter(_ => rng.below(100) < percent),
   }
 }
 
 // It's filled with ever smaller items, until it's crowded enough or they find no place.
-fn any_bag(edit rng: Rng, kinds: [Text]) -> Bag {
+fn any_hard_bag(edit rng: Rng, kinds: [Text]) -> Bag {
   pocket_size = 2 + rng.below(16)
-  pockets = List.filled_by(kinds.size - 1, _ => any_pocket(edit rng, kinds, pocket_size))
+  pockets = List.filled_by(kinds.size - 1, _ => any_awkward_pocket(edit rng, kinds, pocket_size))
   var bag = Bag(Shape.rectangle(side, side), pockets)
   var cells_left = side * side * [50, 75, 90, 97, 99][rng.below(5)] / 100
   var longest = [1, 2, 3, 4, 8, 16, 40][rng.below(7)]
   (shape_count, percent_pinned) = ([1, 3, 300][rng.below(3)], [0, 0, 2, 30][rng.below(4)])
   while longest > 0 {
-    shapes = List.filled_by(shape_count, _ => any_shape(edit rng, longest))
+    shapes = List.filled_by(shape_count, _ => any_awkward_shape(edit rng, longest))
     var misses = 0
     while misses < 10 and cells_left > 0 {
       id = bag.entries.size
@@ -105,9 +99,9 @@ fn main() -> u8 {
   for seed in 0..bag_count {
     var rng = random.new(u64(seed))
     kinds = List.filled_by([1, 1, 4, 60, 250][rng.below(5)], kind => "{kind}")
-    bag = any_bag(edit rng, kinds)
+    bag = any_hard_bag(edit rng, kinds)
     for longest in [3, 5, 8, 16, 32, 64] {
-      item = Item { id: -1, shape: any_shape(edit rng, longest), kind: kinds[0] }
+      item = Item { id: -1, shape: any_awkward_shape(edit rng, longest), kind: kinds[0] }
       tally.measure("bag {seed}", bag, item)
     }
 

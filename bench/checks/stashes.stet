@@ -6,6 +6,7 @@
 
 import backpack { Bag, Item, Limits, Place, Pocket, Shape }
 import random { Rng }
+import /bench/common/shapes { shape_where }
 import /bench/common/timing { pickup_time, pickup_time_limit }
 
 const default_bag_count = 400
@@ -13,15 +14,9 @@ const default_bag_count = 400
 fn one_of(edit rng: Rng, choices: [Int]) -> Int { choices[rng.below(choices.size)] }
 
 // It has its top left cell, and each other cell of its box by chance.
-fn any_shape(edit rng: Rng, widest: Int, highest: Int, percent: Int) -> Shape {
+fn any_speckled_shape(edit rng: Rng, widest: Int, highest: Int, percent: Int) -> Shape {
   (width, height) = (1 + rng.below(widest), 1 + rng.below(highest))
-  var picture = ""
-  for cell in 0..width * height {
-    picture.push(if cell == 0 or rng.below(100) < percent { '#' } else { '.' })
-    if cell % width == width - 1 { picture.push('\n') }
-  }
-
-  Shape.parse(picture)
+  shape_where(width, height, (x, y) => x + y == 0 or rng.below(100) < percent)
 }
 
 // It has no pockets, or a few long ones for most kinds, or is all one pocket for every kind.
@@ -61,7 +56,7 @@ fn any_stash(edit rng: Rng) -> Bag {
   (longest, percent) = (one_of(edit rng, [1, 1, 2, 3, 8, 20]), one_of(edit rng, [15, 80, 100]))
   shapes = List.filled_by(
     one_of(edit rng, [1, 3, 1000]),
-    _ => any_shape(edit rng, min(longest, width), min(longest, outline.height), percent),
+    _ => any_speckled_shape(edit rng, min(longest, width), min(longest, outline.height), percent),
   )
 
   gap = one_of(edit rng, [2, 3, 7, 20, 200])
@@ -86,7 +81,7 @@ fn main() -> u8 {
     bag = any_stash(edit rng)
     Shape { width, height, .. } = bag.layout.outline
     for longest in [2, 3, 5, 8, 30] {
-      shape = any_shape(edit rng, min(longest, width), min(longest, height), 95)
+      shape = any_speckled_shape(edit rng, min(longest, width), min(longest, height), 95)
       item = Item { id: -1, shape, kind: "0" }
 
       // Looking for a plain fit and counting cells aren't part of the search.

@@ -1,16 +1,15 @@
-// Random pickups that two moves aren't enough for. The tests and bench/repack.stet share them.
+// Random pickups that two moves aren't enough for.
 
 import backpack { Bag, Item, Place, Pocket, Refusal, RepackLimits, Shape }
 import random { Rng }
+import ./shapes { shape, tetrominoes }
 
 pub data Goods { picture: Text, weight: Int = 1, kind: Text = "" }
 
-pub const tetrominoes: List<Goods> = [
-  "####", "##/##", "###/.#.", "###/#..", "###/..#", ".##/##.", "##./.##",
-].map(picture => Goods { picture })
+pub const tetromino_goods: List<Goods> = tetrominoes.map(picture => Goods { picture })
 
 // Each size from one to four cells is as likely as the others.
-pub const small_things: List<Goods> = tetrominoes + [
+pub const small_things: List<Goods> = tetromino_goods + [
   Goods { picture: "#", weight: 7 },
   Goods { picture: "##", weight: 7 },
   Goods { picture: "###", weight: 3 },
@@ -35,7 +34,7 @@ pub const loot: List<Goods> = [
 
 fn any_item(edit rng: Rng, id: Int, all_goods: [Goods]) -> Item {
   goods = all_goods[rng.weighted(all_goods.map(each => F64(each.weight))) else panic("no goods")]
-  Item { id, shape: Shape.parse(goods.picture.replace("/", "\n")), kind: goods.kind }
+  Item { id, shape: shape(goods.picture), kind: goods.kind }
 }
 
 // Puts items at random places in a plain square bag, until they cover half of it.

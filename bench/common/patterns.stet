@@ -3,15 +3,14 @@
 
 import backpack { Bag, Item, Place, Pocket, Shape }
 import random { Rng }
+import ./shapes { shape }
 
 const small_shapes: List<Text> = [
   "#", "##", "#.#", "###", "##/#.", "####", "##/##", "###/.#.", "###/#..", ".##/##.", "##/##/#.",
   ".#./###/.#.", "###/###",
 ]
 
-fn any_small_shape(edit rng: Rng) -> Shape {
-  Shape.parse(small_shapes[rng.below(small_shapes.size)].replace("/", "\n"))
-}
+fn any_small_shape(edit rng: Rng) -> Shape { shape(small_shapes[rng.below(small_shapes.size)]) }
 
 // It has one item that's nearly its own size, and then small ones until a few find no place.
 fn any_patch(edit rng: Rng) -> Bag {

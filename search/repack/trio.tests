@@ -2,11 +2,12 @@
 
 import random { Rng }
 import /backpack { Bag, Item, Place, Shape }
+import /bench/common/shapes { shape }
 import /search/meter { Meter }
 import /search/shortcut/scenes { scene_of }
 import /tests/model { fewest_moves, three_would_do }
-import /tests/pictures { plain_bag_of, shape }
-import /tests/samples { any_empty_bag, any_item, no_limit }
+import /tests/pictures { plain_bag_of }
+import /tests/samples { Mix, any_empty_bag, any_loot, no_limit }
 
 // Returns how many items its plan moves, if it finds one. The item must not fit as things stand.
 fn moves_found(bag: Bag, item: Item) -> Int? {
@@ -21,11 +22,7 @@ fn moves_found(bag: Bag, item: Item) -> Int? {
 }
 
 // Most are bars, so that many have the same cells but another picture, kind or freedom to turn.
-fn any_loot(edit rng: Rng, id: Int) -> Item {
-  item = any_item(edit rng, id, 3)
-  bars = ["##", "#/#", "###", "#/#/#"]
-  if rng.below(3) == 0 { item } else { Item { ..item, shape: shape(bars[rng.below(bars.size)]) } }
-}
+const bars = Mix { common: ["##", "#/#", "###", "#/#/#"], random: 1, out_of: 3, longest: 3 }
 
 test "it finds a plan just if one of at most three moves makes room" {
   set_time_limit(120s)
@@ -33,7 +30,7 @@ test "it finds a plan just if one of at most three moves makes room" {
   for i in 0..1500 {
     var bag = any_empty_bag(edit rng, 3 + i % 3, 3 + i % 2)
     for id in 0..12 {
-      item = any_loot(edit rng, id)
+      item = any_loot(edit rng, id, bars)
       if rng.choice(bag.fits(item)) is some(place) {
         bag.put(item, place)
         bag.set_pinned(id, rng.below(15) == 0)

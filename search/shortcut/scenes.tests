@@ -6,7 +6,7 @@ import /backpack { Bag, Item, Place, Pocket, Shape }
 import /board/board { Board, Newcomer }
 import /board/form { Form, Spot }
 import /tests/pictures { bag_of, item }
-import /tests/samples { any_shape, no_limit }
+import /tests/samples { any_kind, any_shape, any_upright_place, no_limit }
 import ./probe { Budget }
 
 // A probe that gave up would hide its own slips.
@@ -35,7 +35,7 @@ pub fn scene_of(bag: Bag, item: Item) -> Scene? {
 pub data Style { width: Int, height: Int, kind_count: Int, longest: Int, pinned_rows: Int = 0 }
 
 // A few are sticks that are too long for a tile.
-fn any_goods(edit rng: Rng, id: Int, style: Style) -> Item {
+fn any_item_or_stick(edit rng: Rng, id: Int, style: Style) -> Item {
   shape = if rng.below(12) == 0 {
     Shape.rectangle(7 + rng.below(4), 1)
   } else {
@@ -43,14 +43,14 @@ fn any_goods(edit rng: Rng, id: Int, style: Style) -> Item {
     any_shape(edit rng, width, height, 70)
   }
 
-  Item { id, shape, kind: "{rng.below(style.kind_count)}", can_rotate: rng.below(4) > 0 }
+  Item { id, shape, kind: any_kind(edit rng, style.kind_count), can_rotate: rng.below(4) > 0 }
 }
 
-fn any_pocket(edit rng: Rng, style: Style) -> Pocket {
+fn any_flat_pocket(edit rng: Rng, style: Style) -> Pocket {
   Pocket {
     shape: Shape.rectangle(1 + rng.below(style.width.ceil_div(3)), 1 + rng.below(2)),
-    place: Place { x: rng.below(style.width), y: rng.below(style.height) },
-    kinds: List.filled_by(1 + rng.below(2), _ => "{rng.below(style.kind_count)}"),
+    place: any_upright_place(edit rng, style.width, style.height),
+    kinds: List.filled_by(1 + rng.below(2), _ => any_kind(edit rng, style.kind_count)),
   }
 }
 
@@ -62,7 +62,8 @@ pub fn any_scenes(edit rng: Rng, style: Style) -> List<Scene> {
     any_shape(edit rng, style.width, style.height, if rng.below(3) == 0 { 90 } else { 100 })
   }
 
-  pockets = List.filled_by(rng.below(2 * style.kind_count - 1), _ => any_pocket(edit rng, style))
+  pockets =
+    List.filled_by(rng.below(2 * style.kind_count - 1), _ => any_flat_pocket(edit rng, style))
   var bag = Bag(outline, pockets), misses_left = 1 + rng.below(8)
   if style.pinned_rows > 0 {
     block = Item { id: 0, shape: Shape.rectangle(style.width, style.pinned_rows), kind: "0" }
@@ -71,7 +72,7 @@ pub fn any_scenes(edit rng: Rng, style: Style) -> List<Scene> {
   }
 
   while misses_left > 0 {
-    item = any_goods(edit rng, bag.entries.size, style)
+    item = any_item_or_stick(edit rng, bag.entries.size, style)
     place = rng.choice(bag.fits(item)) else {
       misses_left -= 1
       continue
@@ -81,7 +82,9 @@ pub fn any_scenes(edit rng: Rng, style: Style) -> List<Scene> {
     bag.set_pinned(item.id, rng.below(10) == 0) catch _ { panic("it's in the bag") }
   }
 
-  List.filled_by(6, _ => any_goods(edit rng, -1, style)).filter_map(item => scene_of(bag, item))
+  List
+    .filled_by(6, _ => any_item_or_stick(edit rng, -1, style))
+    .filter_map(item => scene_of(bag, item))
 }
 
 // Each has how many such bags to draw. Seven kinds are the most that a set of zones tells apart.

@@ -2,8 +2,8 @@
 
 import random { Rng }
 import /backpack { Bag, Item, Place, Pocket, Shape }
+import /bench/common/shapes { shape }
 import /search/pickup/walk { walk_through }
-import /tests/pictures { shape }
 import /tests/samples { no_limit }
 import ./scenes { Scene, Style, any_scenes, sample_scenes, scene_of }
 
