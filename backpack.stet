@@ -62,7 +62,8 @@ ItemError is Shown {
 pub type Bag {
   pub readonly layout: Layout,
   pub readonly entries: List<Entry>,
-  board: Board,
+  // The tests of the searches read this.
+  internal readonly board: Board,
   // For each id, the index that its entry had when it came in. Removals can only have lowered that.
   first_indexes: Map<Int, Size> = Map(),
   // The latest pickup or repack, until it's undone.

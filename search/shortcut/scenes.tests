@@ -19,12 +19,7 @@ pub fn Scene.newcomer(self) -> Newcomer { Newcomer { form: @form, zone: @zone } 
 // Returns none if the item fits as things stand, or is larger than the bag.
 pub fn scene_of(bag: Bag, item: Item) -> Scene? {
   if not bag.fits(item).is_empty() { return none }
-  var board = Board(bag.layout)
-  for index, entry in bag.entries {
-    board.push(entry.item, board.piece_for(entry.item), entry.place)
-    board.set_pinned(index, entry.is_pinned)
-  }
-
+  board = bag.board
   form = Form(item, board.width, board.height)
   if form.stamps().is_empty() { return none }
   Scene { form, zone: board.zone_for(item.kind), board }

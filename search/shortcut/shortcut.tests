@@ -5,25 +5,13 @@ import /backpack { Bag, Item, Place, Pocket, Shape }
 import /bench/common/shapes { shape }
 import /search/pickup/walk { walk_through }
 import /tests/samples { no_limit }
+import ./foreseen { expect_foreseen }
 import ./scenes { Scene, Style, any_scenes, sample_scenes, scene_of }
 
-// Returns how it ends with two moves and no limit on steps.
-fn expect_foreseen(scene: Scene) -> Text {
-  var ending = ""
-  for max_moves in 1..=2 {
-    var attempts = Attempts(scene.board, scene.newcomer(), no_limit)
-    found = walk_through(edit attempts, max_moves)
-    expected = found.map(arrangement => Verdict.found(arrangement)) else :no_way
-    steps = attempts.meter.spent()
-    for max_steps in [max(steps - 1, 0), steps, 2 * steps, no_limit] {
-      limits = Limits { max_moves, max_steps }
-      verdict: Verdict? = shortcut(scene.board, scene.newcomer(), limits) catch _ { none }
-      expect verdict == :unsure or verdict == if max_steps < steps { none } else { expected }
-      ending = if verdict == :unsure { "unsure" } else { "{found?.moves.size else 0} moved" }
-    }
-  }
-
-  ending
+// Checks it with one move and with two, and returns how it ends with two and no limit on steps.
+fn ending_of(scene: Scene) -> Text {
+  _ = expect_foreseen(scene, Limits { max_moves: 1, max_steps: no_limit }, steps => [2 * steps])
+  expect_foreseen(scene, Limits { max_moves: 2, max_steps: no_limit }, steps => [2 * steps])
 }
 
 // The shortcut answers by itself within its range, and leaves the rest to the walk.
@@ -39,7 +27,7 @@ const clutter = ["#", "##", "##/#.", "#.#", "###/.#.", "##/##"]
 fn crowd_out(edit rng: Rng, take bag: Bag, item: Item, stages: Int) -> List<Text> {
   var endings = List<Text>()
   for _ in 0..1000 {
-    if scene_of(bag, item) is some(scene) { endings.push(expect_foreseen(scene)) }
+    if scene_of(bag, item) is some(scene) { endings.push(ending_of(scene)) }
     if endings.size == stages { break }
 
     place = rng.choice(bag.fits(item)) else (bag.plan(item) catch _ { break }).place
@@ -54,7 +42,7 @@ fn crowd_out(edit rng: Rng, take bag: Bag, item: Item, stages: Int) -> List<Text
 
 test "the steps last to just the same point, with one move or two" {
   set_time_limit(120s)
-  for scene in sample_scenes() { expect expect_foreseen(scene) != "unsure" }
+  for scene in sample_scenes() { expect ending_of(scene) != "unsure" }
 }
 
 test "a bag may have 64 columns" {
@@ -148,7 +136,7 @@ test "in a bag that's too large to scan for each opener, the steps are still cou
   style = Style { width: each(5, 12), height: 12, kind_count: 2, longest: 3, pinned_rows: 2600 }
   var rng = random.new(1), endings = List<Text>()
   for _ in 0..30 {
-    endings.append(any_scenes(edit rng, style).map(scene => expect_foreseen(scene)))
+    endings.append(any_scenes(edit rng, style).map(scene => ending_of(scene)))
   }
 
   expect_range(endings, true)
@@ -164,7 +152,7 @@ test "there, a corner that only wraps around onto another item is still charged 
   }
 
   item = Item { id: -1, shape: shape("###") }
-  expect scene_of(bag, item).map(scene => expect_foreseen(scene)) == "0 moved"
+  expect scene_of(bag, item).map(scene => ending_of(scene)) == "no way"
 }
 
 // Each of 1,344 dominoes is an opener, and it takes two of them to make room.
@@ -178,7 +166,7 @@ test "with too many pairs to list, the walk takes over" {
   }
 
   item = Item { id: -1, shape: shape("###"), can_rotate: false }
-  expect scene_of(bag, item).map(scene => expect_foreseen(scene)) == "unsure"
+  expect scene_of(bag, item).map(scene => ending_of(scene)) == "unsure"
   expect bag.plan(item).moves.size == 2
 }
 
