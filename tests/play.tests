@@ -1,8 +1,9 @@
 // Plays at random, and compares each outcome with the plain version's.
 
-import backpack { Bag, Entry, Item }
+import backpack { Bag, Item }
 import random
-import ./model { fewest_moves, is_sound, plain_refusal }
+import ./carried_out { expect_carried_out }
+import ./model { fewest_moves, plain_refusal }
 import ./samples { any_empty_bag, any_item, drop_any }
 
 // Returns the number of moves, or the refusal's text.
@@ -16,14 +17,7 @@ fn add_and_compare(edit bag: Bag, item: Item) -> Text {
   }
 
   expect plan.moves.size == fewest and plan == before.plan(item)
-  var expected = copy before.entries
-  for move in plan.moves {
-    edit entry = expected.first_where(each => each.item.id == move.id) else panic("an unknown id")
-    expect not entry.is_pinned and entry.place == move.from and move.to != move.from
-    entry.place = move.to
-  }
-
-  expect bag.entries == expected + [Entry { item, place: plan.place }] and is_sound(bag)
+  expect_carried_out(before, bag, item, plan)
   "{plan.moves.size}"
 }
 

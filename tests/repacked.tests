@@ -1,7 +1,8 @@
 // Checks what has to be true of every repack, by the plain version of the rules.
 
-import backpack { Bag, Entry, Item, Limits, Plan, Refusal, RepackLimits }
-import ./model { cells_of, is_sound, plain_obstacle }
+import backpack { Bag, Item, Limits, Plan, Refusal, RepackLimits }
+import ./carried_out { expect_carried_out }
+import ./model { cells_of, plain_obstacle }
 
 pub type Answer = packed(Plan) | refused(Refusal)
 
@@ -27,23 +28,14 @@ pub fn checked_repack(edit bag: Bag, item: Item, limits: RepackLimits = RepackLi
   }
 
   match answer {
-    :packed(plan) => expect_carried_out(before, bag, item, plan)
+    :packed(plan) => {
+      expect_carried_out(before, bag, item, plan)
+      expect_no_needless_move(before, bag, plan)
+    }
     :refused(_) => expect bag.entries == before.entries
   }
 
   answer
-}
-
-fn expect_carried_out(before: Bag, after: Bag, item: Item, plan: Plan) {
-  var expected = copy before.entries
-  for move in plan.moves {
-    edit entry = expected.first_where(each => each.item.id == move.id) else panic("an unknown id")
-    expect not entry.is_pinned and entry.place == move.from and move.to != move.from
-    entry.place = move.to
-  }
-
-  expect after.entries == expected + [Entry { item, place: plan.place }] and is_sound(after)
-  expect_no_needless_move(before, after, plan)
 }
 
 fn expect_no_needless_move(before: Bag, after: Bag, plan: Plan) {
