@@ -3,12 +3,12 @@
 // Nothing is proved about the plans that a search finds, so each is checked here. A check that
 // fails has found a bug in the package, and panics.
 
-import /board/board { Board }
-import /rules {
+import ../board/board { Board }
+import ../rules {
   Entry, Item, Move, Place, follows, name_distinct_items, none_could_go_back, none_replaces_a_twin,
 }
-import /search/arrangement { Arrangement }
-import /search/repack/needless { is_on_a_twin }
+import ../search/arrangement { Arrangement }
+import ../search/repack/needless { is_on_a_twin }
 import ./undo { Pickup }
 
 // Each move names the item that the arrangement moves, and where that lies now.

@@ -1,7 +1,7 @@
 // Remembers a pickup, and says whether it can be undone after what the player has done since.
 
-import /board/board { Board }
-import /rules { Entry, Item, Move, Place, Undo, are_apart, follows, name_distinct_items }
+import ../board/board { Board }
+import ../rules { Entry, Item, Move, Place, Undo, are_apart, follows, name_distinct_items }
 
 // If several reasons hold, the first of them is given.
 pub type UndoRefusal =

@@ -4,14 +4,14 @@
 
 part form_store, obstacles, fits, proofs/board
 
-import /proofs/numbered {
+import ../proofs/numbered {
   apart_by_number, corner_of, covers, inside_by_number, is_unreserved, pockets_by_number, shifts,
 }
-import /rules {
+import ../rules {
   Entry, Item, Layout, Obstacle, Place, are_apart, have_distinct_ids, is_clear, is_in_box,
   is_in_the_way, is_inside, is_packed, is_true_of, lies_on, lists, may_lie,
 }
-import /shape { Length, Shape, fills_its_box, numbering }
+import ../shape { Length, Shape, fills_its_box, numbering }
 import ./form { Bounds, Form, Spot, Stamp, StampIndex }
 import ./mask { Mask, block_size, cells_in, has_cell }
 import ./zones {

@@ -1,8 +1,8 @@
 // A shape in one bag's terms. The items that look alike and turn alike share one.
 
-import /rules { Item }
-import /search/steps { scan_steps, stamp_steps }
-import /shape { Length, Rotation, Shape, first_alike_is_alike }
+import ../rules { Item }
+import ../search/steps { scan_steps, stamp_steps }
+import ../shape { Length, Rotation, Shape, first_alike_is_alike }
 import ./mask { fill_stamp, has_cell }
 
 // One rotation of a shape, with rows as long as the bag's, so that one shift moves it anywhere.

@@ -3,7 +3,7 @@
 
 part proofs/mask
 
-import /proofs/tally { counts_add_up, counts_no_more }
+import ../proofs/tally { counts_add_up, counts_no_more }
 
 pub type Mask { words: List<u64> }
 

@@ -1,8 +1,8 @@
 // Works out which cells a bag has, and which of them each kind of item may cover.
 
-import /proofs/numbered { covers, is_in_bag, is_unreserved, takes }
-import /rules { Layout, Pocket }
-import /shape { Length, Shape, fills_its_box, numbering }
+import ../proofs/numbered { covers, is_in_bag, is_unreserved, takes }
+import ../rules { Layout, Pocket }
+import ../shape { Length, Shape, fills_its_box, numbering }
 import ./mask { Mask, margin }
 
 // The cells that one kind of item may cover, and those of them that are in pockets.

@@ -1,11 +1,11 @@
 // The rules again, for cells that are numbered in reading order, as masks and the grid number them.
 // The lemmas say that the two agree.
 
-import /rules {
+import ../rules {
   Entry, Item, Layout, Place, Pocket, are_apart, have_distinct_ids, is_in_box, is_inside, is_packed,
   lies_on, respects_pockets,
 }
-import /shape { Length, Shape, numbering, stamps_its_area }
+import ../shape { Length, Shape, numbering, stamps_its_area }
 import ./tally { counts_by_index }
 
 pub spec fn covers(shape: Shape, place: Place, width: Length, cell: Int) -> Bool {

@@ -1,12 +1,12 @@
 // Why the reasons for a refusal are true of the bag's entries, and not just of its masks.
 
-import /board/board { Board, Newcomer }
-import /board/zones { zone_of }
-import /rules {
+import ../board/board { Board, Newcomer }
+import ../board/zones { zone_of }
+import ../rules {
   Entry, Item, Pins, Place, could_repack, empty_cells, has_id, is_clear, is_inside, is_packed,
   is_repacking, may_lie,
 }
-import /search/count {
+import ../search/count {
   Sharing, cells_in_play, could_share, for_newcomer, is_a_sharing, need_of, share_now, unused,
 }
 import ./numbered {

@@ -7,10 +7,10 @@
 
 part proofs/count
 
-import /board/board { Board, Newcomer }
-import /board/mask { Mask }
-import /proofs/tally { counts_by_index, counts_no_fewer, outnumbers }
-import /rules { Pins }
+import ../board/board { Board, Newcomer }
+import ../board/mask { Mask }
+import ../proofs/tally { counts_by_index, counts_no_fewer, outnumbers }
+import ../rules { Pins }
 
 // The new item, the empty cells, or all the movable items of one zone.
 data Holder { zone: Size, cells: Mask }

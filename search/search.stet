@@ -1,11 +1,11 @@
 // Finds a place for a new item, or the reason that it has none.
 
-import /board/board { Board, Newcomer }
-import /board/form { Spot }
-import /board/mask { Mask }
-import /limits { Limits }
-import /proofs/reasons { counts_empty_cells, legal_places_fit, repacking_needs_cells, stands_for }
-import /rules { Entry, Item, Layout, Place, could_repack, empty_cells, is_inside, may_lie }
+import ../board/board { Board, Newcomer }
+import ../board/form { Spot }
+import ../board/mask { Mask }
+import ../limits { Limits }
+import ../proofs/reasons { counts_empty_cells, legal_places_fit, repacking_needs_cells, stands_for }
+import ../rules { Entry, Item, Layout, Place, could_repack, empty_cells, is_inside, may_lie }
 import ./arrangement { Arrangement }
 import ./count { could_share, has_enough_cells }
 import ./pickup/pickup { search_few_moves }

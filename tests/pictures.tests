@@ -2,7 +2,7 @@
 // a capital is a pinned one. A dot is an empty cell, and a space isn't part of the bag.
 
 import backpack { Bag, Item, Place, Pocket, Shape }
-import /bench/common/shapes { shape }
+import ../bench/common/shapes { shape }
 
 pub fn id(letter: u8) -> Int { Int(letter) }
 

@@ -1,7 +1,7 @@
 // Repacks bags that are drawn as pictures.
 
 import backpack { Bag, Item, Limits, Move, Place, Plan, Pocket, Refusal, RepackLimits, Shape }
-import /bench/common/shapes { shape }
+import ../bench/common/shapes { shape }
 import ./model { cells_of }
 import ./pictures { bag_of, drawn, id, item, plain_bag_of, pocket }
 import ./repacked { checked_repack }

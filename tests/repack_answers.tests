@@ -3,8 +3,8 @@
 // one of these tests fails, a change has given games other answers.
 
 import backpack { Bag, Item, Place, Pocket, RepackLimits, Shape }
-import /bench/common/crowds { Goods, each_stuck_pickup, loot, pocketed, tetromino_goods }
-import /bench/common/shapes { shape }
+import ../bench/common/crowds { Goods, each_stuck_pickup, loot, pocketed, tetromino_goods }
+import ../bench/common/shapes { shape }
 import ./pictures { plain_bag_of }
 import ./repacked { preview }
 

@@ -2,7 +2,7 @@
 
 import backpack { Item, Shape }
 import random
-import /bench/common/crowds {
+import ../bench/common/crowds {
   each_disturbed_bag, each_stuck_pickup, half_full, loot, pocketed, small_things, tetromino_goods,
 }
 import ./model { cells_of }

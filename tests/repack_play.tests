@@ -2,7 +2,7 @@
 
 import backpack { Bag, Item, Refusal, RepackLimits, Shape }
 import random { Rng }
-import /bench/common/crowds { disturb }
+import ../bench/common/crowds { disturb }
 import ./model { clashes_with_one, has_arrangement, three_would_do }
 import ./repacked { Answer, checked_repack, preview }
 import ./samples { Mix, any_empty_bag, any_item, any_loot, any_shape, drop_any, no_limit }

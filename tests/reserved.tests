@@ -1,7 +1,7 @@
 // Tells apart room that's reserved, pins that are in the way, and cells that are too scattered.
 
 import backpack { Bag, Item, Limits, Move, Plan, Pocket, Refusal }
-import /bench/common/shapes { shape }
+import ../bench/common/shapes { shape }
 import ./pictures { column }
 
 // The kinds are a for ammo, b for bolts, c for a coin and p for a potion.

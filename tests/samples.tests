@@ -2,7 +2,7 @@
 
 import backpack { Bag, Item, Place, Pocket, Rotation, Shape }
 import random { Rng }
-import /bench/common/shapes { shape, shape_where }
+import ../bench/common/shapes { shape, shape_where }
 
 // This is the highest limit on steps that there can be, and no search reaches it.
 pub const no_limit = Size.largest()

@@ -3,8 +3,8 @@
 
 import backpack { Limits }
 import random
-import /bench/common/patterns { any_block_or_small_item, any_patterned_bag }
-import /bench/common/timing { pickup_time, pickup_time_limit }
+import ../common/patterns { any_block_or_small_item, any_patterned_bag }
+import ../common/timing { pickup_time, pickup_time_limit }
 
 const default_bag_count = 1500
 

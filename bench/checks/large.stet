@@ -3,7 +3,7 @@
 
 import backpack { Bag, Item, Place, Pocket, RepackLimits, Shape }
 import random
-import /bench/common/timing { best_time }
+import ../common/timing { best_time }
 
 // This is one frame at 60 Hz. Each call should take a few milliseconds.
 const time_limit = 16ms

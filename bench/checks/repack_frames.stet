@@ -4,10 +4,10 @@
 
 import backpack { Bag, Item, Place, Pocket, Refusal, RepackLimits, Shape }
 import random { Rng }
-import /bench/common/crowds { limits_from }
-import /bench/common/patterns { any_block_or_small_item, any_patterned_bag }
-import /bench/common/shapes { shape_where }
-import /bench/common/timing { best_time }
+import ../common/crowds { limits_from }
+import ../common/patterns { any_block_or_small_item, any_patterned_bag }
+import ../common/shapes { shape_where }
+import ../common/timing { best_time }
 
 const side = 64
 const default_bag_count = 300

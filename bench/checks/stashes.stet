@@ -6,8 +6,8 @@
 
 import backpack { Bag, Item, Limits, Place, Pocket, Shape }
 import random { Rng }
-import /bench/common/shapes { shape_where }
-import /bench/common/timing { pickup_time, pickup_time_limit }
+import ../common/shapes { shape_where }
+import ../common/timing { pickup_time, pickup_time_limit }
 
 const default_bag_count = 400
 

@@ -3,12 +3,12 @@
 // It lifts them out, lists every spot that each of them and the new item has in the room that
 // leaves, and looks for one spot from each list such that none overlap.
 
-import /board/board { Board, Newcomer, Stretch }
-import /board/form { Form, Spot }
-import /board/mask { Mask }
-import /search/arrangement { Arrangement }
-import /search/meter { Meter, OutOfSteps }
-import /search/steps { corner_steps, stamp_steps, start_steps }
+import ../../board/board { Board, Newcomer, Stretch }
+import ../../board/form { Form, Spot }
+import ../../board/mask { Mask }
+import ../arrangement { Arrangement }
+import ../meter { Meter, OutOfSteps }
+import ../steps { corner_steps, stamp_steps, start_steps }
 
 // An attempt fails at once if the first item that it lists has no spot.
 pub type Outcome = first_has_no_spot | no_way | solved

@@ -1,11 +1,11 @@
 // A pickup's search, which makes room by moving one item, or else two. It asks the shortcut first,
 // and walks through every item and pair if that's unsure.
 
-import /board/board { Board, Newcomer }
-import /limits { Limits }
-import /search/arrangement { Arrangement }
-import /search/meter { OutOfSteps }
-import /search/shortcut/shortcut { Verdict, shortcut }
+import ../../board/board { Board, Newcomer }
+import ../../limits { Limits }
+import ../arrangement { Arrangement }
+import ../meter { OutOfSteps }
+import ../shortcut/shortcut { Verdict, shortcut }
 import ./attempt { Attempts }
 import ./walk { walk_through }
 

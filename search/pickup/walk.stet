@@ -1,10 +1,10 @@
 // The walk tries each item and then each pair, until an attempt works or the steps run out. This is
 // what defines a pickup's answer.
 
-import /limits { MoveCount }
-import /search/arrangement { Arrangement }
-import /search/meter { OutOfSteps }
-import /search/steps { pair_steps, start_steps }
+import ../../limits { MoveCount }
+import ../arrangement { Arrangement }
+import ../meter { OutOfSteps }
+import ../steps { pair_steps, start_steps }
 import ./attempt { Attempts }
 
 // An item that may be moved.

@@ -4,14 +4,14 @@
 
 part proofs/backtrack
 
-import /board/board { end_of_block }
-import /board/form { Spot }
-import /board/mask { Mask, has_cell }
-import /proofs/numbered { apart_by_number, covers }
-import /proofs/reasons { stands_for }
-import /rules { Entry, Item, are_apart, could_repack, is_clear, is_packed, is_repacking }
-import /search/meter { Meter, OutOfSteps }
-import /search/steps { clash_start_steps, next_fit_steps, sort_items_steps }
+import ../../board/board { end_of_block }
+import ../../board/form { Spot }
+import ../../board/mask { Mask, has_cell }
+import ../../proofs/numbered { apart_by_number, covers }
+import ../../proofs/reasons { stands_for }
+import ../../rules { Entry, Item, are_apart, could_repack, is_clear, is_packed, is_repacking }
+import ../meter { Meter, OutOfSteps }
+import ../steps { clash_start_steps, next_fit_steps, sort_items_steps }
 import ./cargo { Cargo }
 
 pub type Progress = found | no_way | unfinished

@@ -1,11 +1,11 @@
 // All that a repack has to find room for: the board's items by their indexes, and then the new one.
 
-import /board/board { Board, Newcomer }
-import /board/form { Form, Spot }
-import /board/mask { Mask }
-import /search/arrangement { Arrangement }
-import /search/meter { Meter, OutOfSteps }
-import /search/steps { corner_steps, first_spot_steps }
+import ../../board/board { Board, Newcomer }
+import ../../board/form { Form, Spot }
+import ../../board/mask { Mask }
+import ../arrangement { Arrangement }
+import ../meter { Meter, OutOfSteps }
+import ../steps { corner_steps, first_spot_steps }
 
 pub data Cargo { board: read Board, new: Newcomer }
 

@@ -1,8 +1,8 @@
 // Looks for an unpinned item that can't be in the bag with the new one, even if all the others are
 // taken out. Backtracking through every item would find that again for each layout of the rest.
 
-import /search/meter { Meter, OutOfSteps }
-import /search/steps { clash_item_steps }
+import ../meter { Meter, OutOfSteps }
+import ../steps { clash_item_steps }
 import ./backtrack { Backtracker, is_hopeless }
 import ./cargo { Cargo }
 

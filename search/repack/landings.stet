@@ -1,10 +1,10 @@
 // Lists the spots that an item could take in a plan of at most three moves.
 
-import /board/board { index_of }
-import /board/form { Spot }
-import /board/mask { cells_in }
-import /search/meter { Meter, OutOfSteps }
-import /search/steps { list_landings_steps, look_under_steps }
+import ../../board/board { index_of }
+import ../../board/form { Spot }
+import ../../board/mask { cells_in }
+import ../meter { Meter, OutOfSteps }
+import ../steps { list_landings_steps, look_under_steps }
 import ./cargo { Cargo }
 
 pub const trio_size = 3

@@ -1,12 +1,12 @@
 // Takes the needless moves out of a repack's plan, and checks that none is left.
 
-import /board/board { Board }
-import /board/form { Spot }
-import /board/mask { cells_in }
-import /rules { Entry, Item, Place, are_on_same_cells, lies_on, replaces_a_twin }
-import /search/arrangement { Arrangement }
-import /search/meter { Meter, OutOfSteps }
-import /search/steps { find_twin_steps, needless_start_steps, put_back_steps }
+import ../../board/board { Board }
+import ../../board/form { Spot }
+import ../../board/mask { cells_in }
+import ../../rules { Entry, Item, Place, are_on_same_cells, lies_on, replaces_a_twin }
+import ../arrangement { Arrangement }
+import ../meter { Meter, OutOfSteps }
+import ../steps { find_twin_steps, needless_start_steps, put_back_steps }
 import ./cargo { Cargo }
 
 // `spots` has to be a legal layout.

@@ -1,9 +1,9 @@
 // Hands over plans with needless moves, in a bag of one row.
 
-import /board/board { Newcomer }
-import /rules { Layout }
-import /search/meter { Meter }
-import /shape { Shape }
+import ../../board/board { Newcomer }
+import ../../rules { Layout }
+import ../../shape { Shape }
+import ../meter { Meter }
 
 // Each entry has a picture and a column, and the new item is the last, whose column is ignored.
 // Returns the columns that are left of the planned ones.

@@ -6,10 +6,10 @@
 // until one has a plan, and `job_for_a_better_plan` does after that. Changing either changes
 // answers.
 
-import /board/board { Board, Newcomer }
-import /board/form { Spot }
-import /search/arrangement { Arrangement }
-import /search/meter { Meter, OutOfSteps }
+import ../../board/board { Board, Newcomer }
+import ../../board/form { Spot }
+import ../arrangement { Arrangement }
+import ../meter { Meter, OutOfSteps }
 import ./backtrack { Backtracker, is_hopeless }
 import ./cargo { Cargo }
 import ./clash { ClashSearch }

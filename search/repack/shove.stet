@@ -6,11 +6,11 @@
 // place. It may miss a way, and can't tell that there's none.
 
 import random { Rng }
-import /board/board { index_of }
-import /board/form { Spot }
-import /board/mask { Mask, block_size, cells_in, fill_stamp }
-import /search/meter { Meter, OutOfSteps }
-import /search/steps {
+import ../../board/board { index_of }
+import ../../board/form { Spot }
+import ../../board/mask { Mask, block_size, cells_in, fill_stamp }
+import ../meter { Meter, OutOfSteps }
+import ../steps {
   lay_steps, list_corners_steps, note_stuck_steps, set_window_steps, shove_start_steps, shove_steps,
   slide_steps,
 }

@@ -3,10 +3,10 @@
 // It lays the new item in each spot where that's on three items or fewer, and lifts those. Each of
 // them then needs a spot too, which may be on others for as long as there are moves to spare.
 
-import /board/form { Spot }
-import /board/mask { Mask }
-import /search/meter { Meter, OutOfSteps }
-import /search/steps {
+import ../../board/form { Spot }
+import ../../board/mask { Mask }
+import ../meter { Meter, OutOfSteps }
+import ../steps {
   lift_steps, sift_landings_steps, sort_landings_steps, trio_start_steps, try_landing_steps,
 }
 import ./cargo { Cargo }

@@ -1,13 +1,13 @@
 // Runs the trio search alone, since in a repack the other searches would hide most of its misses.
 
 import random { Rng }
-import /backpack { Bag, Item, Place, Shape }
-import /bench/common/shapes { shape }
-import /search/meter { Meter }
-import /search/shortcut/scenes { scene_of }
-import /tests/model { fewest_moves, three_would_do }
-import /tests/pictures { plain_bag_of }
-import /tests/samples { Mix, any_empty_bag, any_loot, no_limit }
+import ../../backpack { Bag, Item, Place, Shape }
+import ../../bench/common/shapes { shape }
+import ../../tests/model { fewest_moves, three_would_do }
+import ../../tests/pictures { plain_bag_of }
+import ../../tests/samples { Mix, any_empty_bag, any_loot, no_limit }
+import ../meter { Meter }
+import ../shortcut/scenes { scene_of }
 
 // Returns how many items its plan moves, if it finds one. The item must not fit as things stand.
 fn moves_found(bag: Bag, item: Item) -> Int? {

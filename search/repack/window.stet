@@ -3,7 +3,7 @@
 // One cell further on, each run of the stamp's cells has left just one cell and entered one, so a
 // large item costs little more than a small one.
 
-import /board/mask { cells_in }
+import ../../board/mask { cells_in }
 
 data Run { start: Size, end: Size }
 

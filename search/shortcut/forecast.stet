@@ -5,9 +5,9 @@
 // so each of the new item's spots can be charged for separately.
 
 import masks
-import /board/board { Board }
-import /board/form { Form }
-import /search/steps { corner_steps, pair_steps, start_steps }
+import ../../board/board { Board }
+import ../../board/form { Form }
+import ../steps { corner_steps, pair_steps, start_steps }
 import ./profile { Group, Profile, distance, gain, group_size, member, profile_at }
 import ./reach { Reach }
 import ./survey { Survey }

@@ -1,8 +1,8 @@
 // A bound is looser than most searches, so a slip in one seldom changes an answer. These compare
 // each with what its attempts really cost, and with the most that they could, given their spots.
 
-import /search/pickup/attempt { Attempts }
-import /tests/samples { no_limit }
+import ../../tests/samples { no_limit }
+import ../pickup/attempt { Attempts }
 import ./probe { Probe }
 import ./profile { all_profiles }
 import ./scenes { Corner, Scene, sample_scenes, thorough }

@@ -1,8 +1,8 @@
 // Compares the shortcut with the walk, on one scene.
 
-import /limits { Limits, MoveCount }
-import /search/pickup/attempt { Attempts }
-import /search/pickup/walk { walk_through }
+import ../../limits { Limits, MoveCount }
+import ../pickup/attempt { Attempts }
+import ../pickup/walk { walk_through }
 import ./scenes { Scene }
 import ./shortcut { Verdict, shortcut }
 

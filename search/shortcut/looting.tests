@@ -2,9 +2,9 @@
 // search in tests/steps.tests.
 
 import random { Rng }
-import /backpack { Bag, Item, Limits, Pocket, Refusal, Shape }
-import /bench/common/shapes { shape_where }
-import /tests/samples { any_kind, any_upright_place, drop_any }
+import ../../backpack { Bag, Item, Limits, Pocket, Refusal, Shape }
+import ../../bench/common/shapes { shape_where }
+import ../../tests/samples { any_kind, any_upright_place, drop_any }
 import ./foreseen { expect_foreseen }
 import ./scenes { Scene, scene_of }
 

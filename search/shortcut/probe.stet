@@ -6,8 +6,8 @@
 // A thorough look can cost far more than the attempt that it might save. So each has only so many
 // steps, and if those run out, it says that the attempt could work.
 
-import /board/board { Board, Placed, row_margin }
-import /board/form { Bounds, Form, Tile, tile_size }
+import ../../board/board { Board, Placed, row_margin }
+import ../../board/form { Bounds, Form, Tile, tile_size }
 import ./tags { TaggedSpot }
 
 // A scan tries this many rows of corners together.

@@ -1,7 +1,7 @@
 // The facts about each item that say whether moving it could help, and what trying could cost.
 
-import /board/board { Board }
-import /search/steps { corner_steps }
+import ../../board/board { Board }
+import ../steps { corner_steps }
 import ./probe { Probe }
 import ./survey { Survey }
 

@@ -3,7 +3,7 @@
 //
 // The counts may be too high, since they go by rough sets of zones, but are never too low.
 
-import /board/board { Board }
+import ../../board/board { Board }
 import ./profile { Fact, group_size }
 import ./survey { Survey }
 import ./tags { Tag, Tags }

@@ -2,11 +2,11 @@
 // on them. The tests of the shortcut's parts share these.
 
 import random { Rng }
-import /backpack { Bag, Item, Place, Pocket, Shape }
-import /board/board { Board, Newcomer }
-import /board/form { Form, Spot }
-import /tests/pictures { bag_of, item }
-import /tests/samples { any_kind, any_shape, any_upright_place, no_limit }
+import ../../backpack { Bag, Item, Place, Pocket, Shape }
+import ../../board/board { Board, Newcomer }
+import ../../board/form { Form, Spot }
+import ../../tests/pictures { bag_of, item }
+import ../../tests/samples { any_kind, any_shape, any_upright_place, no_limit }
 import ./probe { Budget }
 
 // A probe that gave up would hide its own slips.

@@ -3,14 +3,14 @@
 // It only makes the attempts that the sieve lets through, in the same order, so the first to work
 // is the same. The forecast then says whether the steps would have lasted that long.
 
-import /board/board { Board, Newcomer, max_narrow_width }
-import /board/form { Form }
-import /limits { Limits }
-import /search/arrangement { Arrangement }
-import /search/meter { OutOfSteps }
-import /search/pickup/attempt { Attempts }
-import /search/pickup/walk { walk_with_hints }
-import /search/steps { corner_steps }
+import ../../board/board { Board, Newcomer, max_narrow_width }
+import ../../board/form { Form }
+import ../../limits { Limits }
+import ../arrangement { Arrangement }
+import ../meter { OutOfSteps }
+import ../pickup/attempt { Attempts }
+import ../pickup/walk { walk_with_hints }
+import ../steps { corner_steps }
 import ./forecast { Forecast }
 import ./probe { Budget, Lifted, Probe }
 import ./profile { Group, all_profiles, profile_of }

@@ -1,10 +1,10 @@
 // Compares the shortcut with the walk, on both sides of each edge of its range.
 
 import random { Rng }
-import /backpack { Bag, Item, Place, Pocket, Shape }
-import /bench/common/shapes { shape }
-import /search/pickup/walk { walk_through }
-import /tests/samples { no_limit }
+import ../../backpack { Bag, Item, Place, Pocket, Shape }
+import ../../bench/common/shapes { shape }
+import ../../tests/samples { no_limit }
+import ../pickup/walk { walk_through }
 import ./foreseen { expect_foreseen }
 import ./scenes { Scene, Style, any_scenes, sample_scenes, scene_of }
 

@@ -5,9 +5,9 @@
 // and each lifted one that can't go elsewhere.
 
 import masks
-import /board/board { Newcomer }
-import /board/form { Form }
-import /board/zones { zone_set }
+import ../../board/board { Newcomer }
+import ../../board/form { Form }
+import ../../board/zones { zone_set }
 import ./probe { Lifted, Probe }
 import ./profile { Fact, Group, Profile, distance, gain, group_size, member, profile_at }
 import ./reach { Reach }

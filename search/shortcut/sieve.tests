@@ -1,8 +1,8 @@
 // Makes every attempt, and not just those up to the first that works, to see that no filter rules
 // out one that does.
 
-import /search/pickup/attempt { Attempts }
-import /tests/samples { no_limit }
+import ../../tests/samples { no_limit }
+import ../pickup/attempt { Attempts }
 import ./probe { Budget }
 import ./profile { all_profiles }
 import ./scenes { Scene, close_calls, sample_scenes, thorough }

@@ -1,9 +1,9 @@
 // Finds, in a few passes over the whole bag, which items the new one could displace, and how much
 // free room is beside each.
 
-import /board/board { Board, Newcomer, Placed }
-import /board/form { Form }
-import /board/zones { ZoneSet, every_zone, zone_set, zones_told_apart }
+import ../../board/board { Board, Newcomer, Placed }
+import ../../board/form { Form }
+import ../../board/zones { ZoneSet, every_zone, zone_set, zones_told_apart }
 import ./tags { Hole, Tag, TaggedSpot, Tags }
 
 // The largest bag that can be surveyed, so that counts of its cells and items fit in 15 bits.

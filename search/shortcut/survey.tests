@@ -1,6 +1,6 @@
 // Compares what the shortcut finds out about a bag with a plain list of corners.
 
-import /search/steps { corner_steps }
+import ../steps { corner_steps }
 import ./probe { Budget, Probe }
 import ./profile { profile_of }
 import ./reach { Reach }

@@ -4,9 +4,9 @@
 // taking those two for many corners at once tells which items each would displace.
 
 import masks
-import /board/board { Board }
-import /board/form { Cell, Form, StampIndex, max_small_span }
-import /board/zones { ZoneSet, every_zone }
+import ../../board/board { Board }
+import ../../board/form { Cell, Form, StampIndex, max_small_span }
+import ../../board/zones { ZoneSet, every_zone }
 
 // A cell's tag is 0 if it's free, or one more than the index of its item. The narrowest type that
 // has room for them is the fastest.
