@@ -93,36 +93,39 @@ fn awkward_first(cargo: Cargo) -> List<Size> {
   order
 }
 
-// Looks for the next item's next spot in one block of cells, or else takes back the last item.
+// Looks for the next spot in one block of cells, after taking back any items that have none left.
 pub fn Backtracker.advance(edit self, edit meter: Meter) -> Progress fails OutOfSteps {
   claim @cargo == old @cargo
   claim if succeeds and result is :no_way { is_hopeless(@cargo) }
 
-  index = @order.get(@path.size) else return :found
-  (board, form) = (@cargo.board, @cargo.form(index))
-  if @stamp >= form.stamps().size {
-    proof runs_out_of_stamps(@cargo, @order, @path, @stamp, @at)
-    if @path.is_empty() {
-      proof rules_out_repacking(@cargo, @order)
-      return :no_way
+  // Moving on to another stamp or item costs no steps, so it needn't wait for another call.
+  loop {
+    index = @order.get(@path.size) else return :found
+    (board, form) = (@cargo.board, @cargo.form(index))
+    if @stamp >= form.stamps().size {
+      proof runs_out_of_stamps(@cargo, @order, @path, @stamp, @at)
+      if @path.is_empty() {
+        proof rules_out_repacking(@cargo, @order)
+        return :no_way
+      }
+
+      @take_back()
+      continue
     }
 
-    @take_back()
+    if @at > board.owners.size - form.stamps()[@stamp].span {
+      proof runs_out_of_cells(@cargo, @order, @path, @stamp, @at)
+      (@stamp, @at) = (@stamp + 1, 0)
+      continue
+    }
+
+    from = Spot { stamp: @stamp, at: @at }
+    (found, corners) = board.next_fit(form, from, @room, @cargo.allowed(index))
+    meter.spend(next_fit_steps(form.cells(@stamp).size, form.shape.area, corners))
+    proof skips_no_layout(@cargo, @order, @path, @room, from, found else end_of_block(@at))
+    if found is some(at) { @lay(Spot { ..from, at }) } else { @at = end_of_block(@at) }
     return :unfinished
   }
-
-  if @at > board.owners.size - form.stamps()[@stamp].span {
-    proof runs_out_of_cells(@cargo, @order, @path, @stamp, @at)
-    (@stamp, @at) = (@stamp + 1, 0)
-    return :unfinished
-  }
-
-  from = Spot { stamp: @stamp, at: @at }
-  (found, corners) = board.next_fit(form, from, @room, @cargo.allowed(index))
-  meter.spend(next_fit_steps(form.cells(@stamp).size, form.shape.area, corners))
-  proof skips_no_layout(@cargo, @order, @path, @room, from, found else end_of_block(@at))
-  if found is some(at) { @lay(Spot { ..from, at }) } else { @at = end_of_block(@at) }
-  :unfinished
 }
 
 fn Backtracker.lay(edit self, spot: Spot) {

@@ -44,17 +44,17 @@ pub fn landings_of(cargo: Cargo, index: Size, edit meter: Meter) -> List<Landing
   })
 
   for spot in spots {
-    (landing, cells_seen) = look_under(cargo, index, spot)
-    meter.spend(look_under_steps(form.cells(spot.stamp).size, cells_seen))
+    cells = form.cells(spot.stamp)
+    (landing, cells_seen) = look_under(cargo, index, cells, spot)
+    meter.spend(look_under_steps(cells.size, cells_seen))
     landings.push(landing else continue)
   }
 
   landings
 }
 
-// Also returns how many cells it looked at.
-inline fn look_under(cargo: Cargo, index: Size, spot: Spot) -> (Landing?, Size) {
-  cells = cargo.form(index).cells(spot.stamp)
+// `cells` is the spot's stamp. It also returns how many cells it looked at.
+inline fn look_under(cargo: Cargo, index: Size, cells: [u64], spot: Spot) -> (Landing?, Size) {
   var landing = Landing { spot }, cells_seen = 0, has_free_cell = false
   for cell in cells_in(cells) {
     cells_seen += 1

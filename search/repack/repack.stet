@@ -53,7 +53,7 @@ data Shares {
   improving: Size = 0,
 }
 
-fn Shares.add(edit self, job: Job, steps: Size) {
+inline fn Shares.add(edit self, job: Job, steps: Size) {
   match job {
     :clash_head_start | :shove | :prepare_backtracking => @shoving += steps
     :clash | :backtrack => @ruling_out += steps
@@ -95,7 +95,7 @@ pub fn search_further(board: Board, new: Newcomer, max_steps: Size) -> Arrangeme
   best
 }
 
-fn Repack.job_for_any_plan(self) -> Job {
+inline fn Repack.job_for_any_plan(self) -> Job {
   // Most repacks end with the head start or the first shove.
   if @backtracker is none {
     if not @clashes.has_ended() and @meter.spent() < head_start_steps { return :clash_head_start }

@@ -132,8 +132,9 @@ fn Shover.cheapest_spot(edit self, index: Size, edit meter: Meter) -> Spot fails
   (board, form) = (@cargo.board, @cargo.form(index))
   var best: Spot? = none, least = Int.max_value()
   for stamp_index, stamp in form.stamps() {
-    meter.spend(set_window_steps(form.cells(stamp_index).size, form.shape.area))
-    @window.set_stamp(form.cells(stamp_index))
+    cells = form.cells(stamp_index)
+    meter.spend(set_window_steps(cells.size, form.shape.area))
+    @window.set_stamp(cells)
     block_count = (board.owners.size - stamp.span) / block_size + 1
     first = @rng.below(block_count)
     for i in 0..block_count {
@@ -161,15 +162,16 @@ simd fn Shover.list_corners(
   edit meter: Meter,
 ) fails OutOfSteps {
   (board, form) = (@cargo.board, @cargo.form(index))
+  (stamp, cells) = (form.stamps()[stamp_index], form.cells(stamp_index))
   @corners.clear()
   var count = 0
-  board.loose.scan(@cargo.allowed(index), form.cells(stamp_index), block, at => {
+  board.loose.scan(@cargo.allowed(index), cells, block, at => {
     count += 1
-    if board.is_within_edges(form.stamps()[stamp_index], at) { @corners.push(at) }
+    if board.is_within_edges(stamp, at) { @corners.push(at) }
     true
   })
 
-  meter.spend(list_corners_steps(form.cells(stamp_index).size, form.shape.area, count))
+  meter.spend(list_corners_steps(cells.size, form.shape.area, count))
 }
 
 fn Shover.lay(edit self, index: Size, spot: Spot, edit meter: Meter) fails OutOfSteps {
