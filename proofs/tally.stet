@@ -38,7 +38,6 @@ pub proof fn outnumbers(
 
     // Each count is that of the lower labels, plus that of the last.
     takes_off_the_last(a, is_chosen, low, high - 1)
-    takes_off_the_last(b, is_chosen, low, high - 1)
   }
 }
 
