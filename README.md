@@ -119,7 +119,7 @@ A place is *clear* for an item if the item would be inside the bag, in no pocket
 - **A pickup or a repack does what it says.** Each move that it returns has happened, from where the item lay, and no other item has moved. If the preview has a plan, it carries out that one. If the item has a clear place, `add` succeeds and moves nothing, whatever the limits.
 - **A repack starts as a pickup.** With the same `max_steps`, it gives the plan or refusal of a pickup of up to two moves, unless that's `:too_scattered` or `:out_of_steps`. It never says `:too_scattered`, and a pickup never says `:no_arrangement`.
 - **Most refusals are true.** That's so of `:too_big`, `:pockets_in_the_way` and the number in `:full(n)`, and a bag that's short of cells is never given a later reason. After `:only_pockets_left`, no rearrangement could make room. After `:pins_in_the_way` or `:no_arrangement`, none could that leaves the pinned items where they are. `:too_scattered` and `:out_of_steps` are only given if every item could have cells, by counting.
-- **An undo puts things back.** Straight after a pickup or a repack, it succeeds and restores the entries exactly. Whenever it succeeds, the new item is out, each moved one that's still in the bag is back where it lay, and no other has moved. It's only refused for a true reason. Only a successful `add`, `repack` or `undo` changes what there is to undo.
+- **An undo puts things back.** Straight after a pickup or a repack, it succeeds and restores the entries exactly. Whenever it succeeds, the new item is out, each moved one that's still in the bag is back where it lay, and no other has moved. It's only refused for a true reason. Only a successful `add`, `repack` or `undo` changes which pickup there is to undo.
 
 The plans themselves aren't proved, but are checked on every call. `add`, `repack` and `undo` would panic if a move broke one of those rules. `repack` would also panic on a needless move, which is of an item that could have stayed, or onto just the cells left by one with the same picture, kind and freedom to turn. What's proved is that a plan which passes the checks keeps the rules. The previews make no checks.
 
