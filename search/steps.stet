@@ -4,7 +4,7 @@
 // also shares out its work by them, so they decide which plan it finds. tests/steps.tests and
 // tests/repack_answers.tests are there to notice.
 //
-// A step is about a nanosecond. A pickup is charged as if it tried every item and pair and scanned
+// A step is a nanosecond or two. A pickup is charged as if it tried every item and pair and scanned
 // the whole bag each time, however much of that work is skipped.
 //
 // Below, `cell_count` is the cells of the bag's box, `word_count` is the words of a stamp, and

@@ -1,7 +1,7 @@
 // A slow and plain version of the search, which says what a plan is and what it costs in steps. It
 // works on lists of cell numbers, and tries every item and then every pair.
 
-import backpack { Bag, Entry, Item, Move, Place, Plan, Rotation }
+import backpack { Bag, Item, Move, Place, Plan, Rotation }
 import ./model { cells_of, open_to }
 
 // One rotation of an item. Its cells are numbered as the bag's are, from its top left corner.

@@ -1,6 +1,6 @@
 // Runs the trio search alone, since in a repack the other searches would hide most of its misses.
 
-import random { Rng }
+import random
 import ../../backpack { Bag, Item, Place, Shape }
 import ../../bench/common/shapes { shape }
 import ../../tests/model { fewest_moves, three_would_do }

@@ -4,7 +4,7 @@ import ../steps { corner_steps }
 import ./probe { Budget, Probe }
 import ./profile { profile_of }
 import ./reach { Reach }
-import ./scenes { Corner, Scene, sample_scenes, thorough }
+import ./scenes { Corner, sample_scenes, thorough }
 import ./tags { Tags }
 
 fn spots_of(spots: [TaggedSpot]) -> List<(Int, Int)> {

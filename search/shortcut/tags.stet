@@ -5,7 +5,7 @@
 
 import masks
 import ../../board/board { Board }
-import ../../board/form { Cell, Form, StampIndex, max_small_span }
+import ../../board/form { Cell, Form, max_small_span }
 import ../../board/zones { ZoneSet, every_zone }
 
 // A cell's tag is 0 if it's free, or one more than the index of its item. The narrowest type that
